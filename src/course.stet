@@ -1,0 +1,53 @@
+// What the teacher has set: who is in the class, what each assignment needs, and by when.
+import zone
+
+pub data Student { id: Text, name: Text }
+
+pub data Assignment {
+  id: Text,
+  pieces: List<Text>,
+  due: Moment,  // the last instant that's on time
+  zone: zone.Zone,
+}
+
+pub data Extension { student: Text, assignment: Text, due: Moment }
+
+// The teacher's decision that this file counts as this piece of a student's work.
+pub data Choice { student: Text, file: Text, piece: Text }
+
+// One file that was handed in. It may hold several pieces, and count for several students.
+pub data Upload {
+  file: Text,
+  sender: Text,
+  received: Moment,
+  assignment: Text,
+  pieces: List<Text>,
+  members: List<Text>,  // the students that it counts for
+  digest: [u8; 32],
+  tag: Text,  // how the names of its copies end
+}
+
+// The name of this upload's copy in a student's folders.
+pub fn Upload.copy_name(self, piece: Str) -> Text { "{piece}_{@tag}" }
+
+// Returns the last instant at which this student's work is on time.
+pub fn deadline(assignment: Assignment, student: Str, extensions: [Extension]) -> Moment {
+  // An extension never brings a deadline forward, and only helps the student who holds it.
+  claim result >= assignment.due
+  claim every granted in extensions {
+    if granted.student == student and granted.assignment == assignment.id { result >= granted.due }
+  }
+
+  claim result == assignment.due or any granted in extensions {
+    granted.student == student and granted.assignment == assignment.id and granted.due == result
+  }
+
+  var due = assignment.due
+  for granted in extensions {
+    if granted.student == student and granted.assignment == assignment.id and granted.due > due {
+      due = granted.due
+    }
+  }
+
+  due
+}
