@@ -15,6 +15,8 @@ pub data Extension { student: Text, assignment: Text, due: Moment }
 // The teacher's decision that this file counts as this piece of a student's work.
 pub data Choice { student: Text, file: Text, piece: Text }
 
+pub data Mark { student: Text, assignment: Text, mark: Text }
+
 // One file that was handed in. It may hold several pieces, and count for several students.
 pub data Upload {
   file: Text,
@@ -25,6 +27,21 @@ pub data Upload {
   members: List<Text>,  // the students that it counts for
   digest: [u8; 32],
   tag: Text,  // how the names of its copies end
+}
+
+pub type Students = List<Student>
+  where every student in it { it.count(other => other.id == student.id) == 1 }
+
+pub type Assignments = List<Assignment>
+  where every assignment in it { it.count(other => other.id == assignment.id) == 1 }
+
+pub data Course {
+  students: Students,
+  assignments: Assignments,
+  uploads: List<Upload> = [],
+  extensions: List<Extension> = [],
+  choices: List<Choice> = [],
+  marks: List<Mark> = [],
 }
 
 // The name of this upload's copy in a student's folders.

@@ -1,0 +1,202 @@
+// Assembles each student's version of each assignment.
+import ./course { Assignment, Choice, Course, Student, Upload, deadline }
+import ./folders { Held, Holdings }
+import ./pieces { Attempt }
+
+pub data Piece {
+  name: Text,
+  attempts: List<Attempt>,
+  counted: Attempt?,
+  alternatives: List<Attempt>,
+}
+
+// One student's work on one assignment.
+pub data Work {
+  student: Student,
+  assignment: Text,
+  due: Moment,  // with any extension
+  pieces: List<Piece>,
+  held: List<Held>,
+  mark: Text?,
+  is_marked: Bool,
+}
+
+pub type Status = complete | late | missing
+
+pub fn Piece.is_late(self) -> Bool { @counted is some(attempt) and attempt.is_late }
+
+pub fn Work.status(self) -> Status {
+  claim (result is :missing) == any piece in @pieces { piece.counted is none }
+  claim (result is :complete)
+    == every piece in @pieces { piece.counted is some(attempt) and not attempt.is_late }
+
+  if @pieces.any(piece => piece.counted is none) { return :missing }
+  if @pieces.any(piece => piece.is_late()) { :late } else { :complete }
+}
+
+spec fn was_sent_for(upload: Upload, work: Work, piece: Piece) -> Bool {
+  upload.assignment == work.assignment
+    and upload.members.has(work.student.id)
+    and upload.pieces.has(piece.name)
+}
+
+// A piece is only ever filled from an upload that lists the student.
+spec fn counts_only_own(course: Course, work: Work) -> Bool {
+  every piece in work.pieces {
+    if piece.counted is some(attempt) {
+      course.uploads.has(attempt.upload)
+        and was_sent_for(attempt.upload, work, piece)
+        and attempt.is_late == (attempt.upload.received > work.due)
+    }
+  }
+}
+
+// The teacher chose this upload for this piece, or has marked it.
+spec fn teacher_took(course: Course, work: Work, piece: Piece, upload: Upload) -> Bool {
+  course.choices.has(Choice { student: work.student.id, file: upload.file, piece: piece.name })
+    or (work.is_marked and any file in work.held {
+      file.place.shelf is :marking and file.place.name == upload.copy_name(piece.name)
+    })
+}
+
+// A piece that was sent isn't missing, and one that came on time gives way to a late one only at
+// the teacher's word.
+spec fn honors_uploads(course: Course, work: Work) -> Bool {
+  every piece in work.pieces {
+    every upload in course.uploads {
+      if was_sent_for(upload, work, piece) {
+        piece.counted is some(attempt)
+          and if upload.received <= work.due {
+            attempt.upload.received <= work.due or teacher_took(course, work, piece, attempt.upload)
+          }
+      }
+    }
+  }
+}
+
+// Returns one Work for each assignment and student, in the order that the teacher listed them.
+pub fn assemble_all(course: Course, holdings: Holdings) -> List<Work> {
+  // Every student appears exactly once for each assignment, and nobody else appears.
+  claim every assignment in course.assignments {
+    every student in course.students {
+      result.count(work => work.assignment == assignment.id and work.student.id == student.id) == 1
+    }
+  }
+
+  claim result.size == course.assignments.size * course.students.size
+  claim every work in result {
+    counts_only_own(course, work) and honors_uploads(course, work)
+  }
+
+  var works = List<Work>()
+  for done, assignment in course.assignments {
+    invariant works.size == done * course.students.size
+    invariant every work in works {
+      counts_only_own(course, work) and honors_uploads(course, work)
+    }
+
+    invariant every a in course.assignments {
+      every s in course.students {
+        works.count(work => work.assignment == a.id and work.student.id == s.id)
+          == course.assignments[..done].count(other => other.id == a.id)
+      }
+    }
+
+    works.append(assemble_class(course, assignment, holdings))
+  }
+
+  works
+}
+
+fn assemble_class(course: Course, assignment: Assignment, holdings: Holdings) -> List<Work> {
+  claim result.size == course.students.size
+  claim every work in result { work.assignment == assignment.id }
+  claim every student in course.students {
+    result.count(work => work.student.id == student.id) == 1
+  }
+
+  claim every work in result {
+    counts_only_own(course, work) and honors_uploads(course, work)
+  }
+
+  uploads = course.uploads.filter(upload => upload.assignment == assignment.id)
+  course.students.map(student => {
+    held = holdings.get((assignment.id, student.id)) else []
+    assemble(course, assignment, student, uploads, held)
+  })
+}
+
+fn assemble(
+  course: Course,
+  assignment: Assignment,
+  student: Student,
+  uploads: [Upload],
+  held: [Held],
+) -> Work {
+  proved require uploads == course.uploads.filter(upload => upload.assignment == assignment.id)
+  claim result.student == student and result.assignment == assignment.id
+  claim result.due == deadline(assignment, student.id, course.extensions)
+  claim result.pieces.map(piece => piece.name) == assignment.pieces
+  claim counts_only_own(course, result)
+  claim honors_uploads(course, result)
+
+  due = deadline(assignment, student.id, course.extensions)
+  mark = course.marks.first_where(
+    given => given.student == student.id and given.assignment == assignment.id
+  )?.mark
+  in_marking = held.filter(file => file.place.shelf is :marking)
+  is_marked = mark is not none or in_marking.any(file => not file.is_untouched)
+  marked_names = if is_marked { in_marking.map(file => file.place.name) } else { [] }
+  choices = course.choices.filter(choice => choice.student == student.id)
+  own = uploads.filter(upload => upload.members.has(student.id))
+
+  Work {
+    student,
+    assignment: assignment.id,
+    due,
+    pieces: assignment.pieces.map(name => assemble_piece(name, own, due, choices, marked_names)),
+    held,
+    mark,
+    is_marked,
+  }
+}
+
+fn assemble_piece(
+  name: Text,
+  uploads: [Upload],
+  due: Moment,
+  choices: [Choice],
+  marked_names: [Text],
+) -> Piece {
+  claim result.name == name
+  claim if result.counted is some(attempt) {
+    uploads.has(attempt.upload)
+      and attempt.upload.pieces.has(name)
+      and attempt.is_late == (attempt.upload.received > due)
+  }
+
+  claim every upload in uploads {
+    if upload.pieces.has(name) {
+      result.counted is some(attempt)
+        and if upload.received <= due {
+          attempt.upload.received <= due
+            or marked_names.has(attempt.upload.copy_name(name))
+            or any choice in choices { choice.file == attempt.upload.file and choice.piece == name }
+        }
+    }
+  }
+
+  attempts = uploads.filter(upload => upload.pieces.has(name)).map(upload => Attempt {
+    upload,
+    is_late: upload.received > due,
+    is_chosen: choices.any(choice => choice.file == upload.file and choice.piece == name),
+    is_marked: marked_names.has(upload.copy_name(name)),
+  })
+
+  Piece {
+    name,
+    attempts,
+    counted: pieces.counted(attempts),
+    alternatives: pieces.alternatives(attempts),
+  }
+}
