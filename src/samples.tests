@@ -1,7 +1,7 @@
 // Small values that several modules' tests share.
 import sha256
 import zone
-import ./course { Assignment, Upload }
+import ./course { Assignment, Course, Student, Upload }
 
 pub fn hour(number: Int) -> Moment { Moment.epoch() + 1h * number }
 
@@ -21,5 +21,14 @@ pub fn upload(file: Str, at: Int) -> Upload {
     members: ["ann"],
     digest: sha256.sha256(file),
     tag: file,
+  }
+}
+
+// Ann and Bob have the essay to write.
+pub fn class_with(uploads: List<Upload>) -> Course {
+  Course {
+    students: ["ann", "bob"].map(id => Student { id, name: id }),
+    assignments: [essay()],
+    uploads,
   }
 }

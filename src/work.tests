@@ -1,14 +1,6 @@
 import ./course { Extension, Mark }
 import ./folders { Place }
-import ./samples { essay, hour, upload }
-
-fn class_with(uploads: List<Upload>) -> Course {
-  Course {
-    students: ["ann", "bob"].map(id => Student { id, name: id }),
-    assignments: [essay()],
-    uploads,
-  }
-}
+import ./samples { class_with, hour, upload }
 
 fn whole_essay(file: Str, at: Int, members: List<Text>) -> Upload {
   Upload { ..upload(file, at), pieces: ["p1", "p2"], members }

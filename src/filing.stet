@@ -1,0 +1,83 @@
+// Works out the copies and moves that bring a student's folders in line with their work.
+import ./course { Upload }
+import ./folders { Held, Place, Shelf }
+import ./work { Piece, Work }
+
+pub type Step = add(upload: Upload, to: Place) | move(from: Place, to: Place)
+
+pub data Plan { work: Work, steps: List<Step> }
+
+// Where an attempt's copy belongs.
+pub fn place_for(work: Work, piece: Piece, upload: Upload) -> Place {
+  name = upload.copy_name(piece.name)
+  counts = piece.counted is some(attempt) and attempt.upload.copy_name(piece.name) == name
+  in_marking = Place { shelf: :marking, name }
+  if work.is_marked {
+    if work.held.any(file => file.place == in_marking) { return in_marking }
+  } else if counts {
+    return in_marking
+  }
+
+  is_offered = piece.alternatives.any(attempt => attempt.upload.copy_name(piece.name) == name)
+  Place { shelf: if counts or is_offered { :alternatives } else { :history }, name }
+}
+
+fn is_frozen(work: Work, shelf: Shelf) -> Bool { work.is_marked and shelf is :marking }
+
+spec fn spares_teachers_work(work: Work, step: Step) -> Bool {
+  match step {
+    :add(_, to) => not (work.is_marked and to.shelf is :marking)
+    :move(from, to) => work.held.has(Held { place: from, is_untouched: true })
+      and not (work.is_marked and (from.shelf is :marking or to.shelf is :marking))
+  }
+}
+
+// The moves come first, so that a marking folder never holds two versions of a piece.
+pub fn plan(work: Work) -> Plan {
+  // Nothing enters or leaves a marked folder, and no file that the teacher changed or added moves.
+  claim result.work == work
+  claim every step in result.steps { spares_teachers_work(work, step) }
+
+  wanted = work.pieces.flat_map(piece => {
+    piece.attempts.map(attempt => (attempt.upload, place_for(work, piece, attempt.upload)))
+  })
+
+  var steps = List<Step>(), taken = work.held.map(file => file.place)
+
+  for shelf in Shelf.all {
+    if is_frozen(work, shelf) { continue }
+    for file in work.held {
+      if file.place.shelf != shelf or not file.is_untouched { continue }
+      name = file.place.name
+      var to = wanted.first_where(((_, place)) => place.name == name)?.1
+        else Place { shelf: :history, name }
+      if to == file.place { continue }
+      if taken.has(to) or is_frozen(work, to.shelf) {
+        if shelf is :history { continue }
+        to = free_place_in_history(name, taken)
+      }
+
+      steps.push(:move(file.place, to))
+      taken.push(to)
+    }
+  }
+
+  for (upload, to) in wanted {
+    if taken.has(to) or is_frozen(work, to.shelf) { continue }
+    steps.push(:add(upload, to))
+    taken.push(to)
+  }
+
+  Plan { work, steps }
+}
+
+// A spare copy, such as one that the teacher made, is kept like any other.
+fn free_place_in_history(name: Str, taken: [Place]) -> Place {
+  var place = Place { shelf: :history, name }, number = 1
+  while taken.has(place) {
+    number += 1
+    place.name = "copy {number} of {name}"
+  }
+
+  place
+}
