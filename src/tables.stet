@@ -1,0 +1,79 @@
+// Reads the teacher's CSV files as rows, whose mistakes are reported by file and row.
+import csv
+import unicode
+
+// Mistakes that stop a run before it changes anything. Each is a line for the teacher.
+pub data Refusal { problems: List<Text> }
+
+pub type Row { file: Text, number: Int, cells: Map<Text, Text> }
+
+// The cell without the spaces around it, or "" if it's blank or there's no such column.
+pub fn Row.cell(self, column: Str) -> Str { unicode.trim(@cells.get(column) else "") }
+
+pub fn Row.required(self, column: Str) -> Str {
+  cell = @cell(column)
+  if cell.is_empty() { fail @refusal("{column} is blank") }
+  cell
+}
+
+// The items of a cell that lists several, as in "ann; bob".
+pub fn Row.items(self, column: Str) -> List<Text> {
+  var items = List<Text>()
+  for part in @cell(column).split(';') {
+    item = unicode.trim(part)
+    if not item.is_empty() { items.push(item) }
+  }
+
+  items
+}
+
+pub fn Row.remark(self, message: Str) -> Text { "{@file}, row {@number}: {message}" }
+
+pub fn Row.refusal(self, message: Str) -> Refusal { Refusal { problems: [@remark(message)] } }
+
+// Reads a table that has to have these columns, and may have others.
+pub fn rows(file: Str, contents: [u8], columns: [Str]) -> List<Row> {
+  text = contents.utf8() else fail refusal(file, "it isn't UTF-8. Save it as \"CSV UTF-8\"")
+  parse(file, text, columns) catch csv.ParseError(error) { fail refusal(file, "{error}") }
+}
+
+fn refusal(file: Str, message: Str) -> Refusal { Refusal { problems: ["{file}: {message}"] } }
+
+fn parse(file: Str, text: Str, columns: [Str]) -> List<Row> {
+  // Only the header decides, since the lists in the rows have semicolons whatever the separator is.
+  var reader = csv.reader(text, csv.guess_separator(text.trim_start().cut('\n').0))
+  if not reader.next() { return [] }
+  names = reader.row.map(heading => column_name(heading))
+  for column in columns {
+    if not names.has(column) { fail refusal(file, "there's no column called {column}") }
+  }
+
+  for name in names {
+    if name != "" and names.count(other => other == name) > 1 {
+      fail refusal(file, "two columns are called {name}")
+    }
+  }
+
+  var found = List<Row>()
+  while reader.next() {
+    if reader.row.all(cell => cell.is_blank()) { continue }
+    var row = Row { file, number: reader.row_number, cells: Map() }
+    for index, cell in reader.row {
+      if names.get(index) is some(name) {
+        row.cells[name] = cell
+      } else if not cell.is_blank() {
+        fail row.refusal("there are more cells than columns. Put ; between the items of a list")
+      }
+    }
+
+    found.push(row)
+  }
+
+  found
+}
+
+// An unknown column is skipped, so the likeliest slips in an optional one's name are accepted.
+fn column_name(heading: Str) -> Text {
+  name = unicode.name_key(heading)
+  if name is "piece" | "member" { "{name}s" } else { name }
+}

@@ -1,0 +1,39 @@
+// Reads deadlines and arrival times. One with no offset is in the assignment's zone, and where a
+// clock change gives it two meanings, it has the one that favors the student.
+import time
+import zone { Zone }
+
+pub data Arrival {
+  moment: Moment,
+  stamp: Text,  // the time as it was written, in a form that suits a file's name
+}
+
+// Returns the last instant that's on time. A deadline lasts to the end of the day, the minute or
+// the second that it names.
+pub fn deadline(text: Str, local: Zone) -> Moment? {
+  if time.Date.parse(text) is some(date) { return local.start_of_day(try date.plus_days(1)) - 1us }
+
+  start = match (try parse(text)).moment_in(local) {
+    :unique(moment) | :ambiguous(_, moment) | :skipped(_, moment) => moment
+  }
+
+  has_seconds = text.get(16) == ':'
+  has_fraction = has_seconds and text.get(19) is some('.' | ',')
+  if has_fraction { start } else if has_seconds { start + 1s - 1us } else { start + 1m - 1us }
+}
+
+pub fn arrival(text: Str, local: Zone) -> Arrival? {
+  parsed = try parse(text)
+  moment = match parsed.moment_in(local) {
+    :unique(moment) | :ambiguous(moment, _) | :skipped(moment, _) => moment
+  }
+
+  written = parsed.local_time()
+  Arrival { moment, stamp: zone.format("%F_%H%M%S", written.date.at(written.time)) }
+}
+
+// Accepts only the forms that begin with a date, an hour and a minute, as in 2027-01-05 14:03.
+fn parse(text: Str) -> zone.ParsedTime? {
+  if text.get(7) != '-' or text.get(13) != ':' { return none }
+  zone.parse_iso8601(text)
+}
