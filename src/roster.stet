@@ -1,0 +1,57 @@
+// Reads roster.csv, and finds a student by any name that they go by.
+import unicode
+import ./course { Student }
+import ./folders
+import ./tables { Row }
+
+pub type Roster {
+  pub readonly students: List<Student>,
+  by_address: Map<Text, Text>,  // a student's id, by their id or an email address
+  by_name: Map<Text, List<Text>>,
+}
+
+pub fn Roster.read(contents: [u8]) -> Roster {
+  var roster = Roster { students: [], by_address: Map(), by_name: Map() }
+  for row in tables.rows("roster.csv", contents, ["id"]) {
+    id = row.required("id")
+    if not folders.is_usable_name(id) { fail row.refusal("\"{id}\" {folders.naming_rule}") }
+    addresses = [Text(id)] + row.items("email")
+    if addresses.first_where(address => roster.by_address.has(unicode.name_key(address)))
+        is some(taken) {
+      fail row.refusal("\"{taken}\" is on an earlier row too")
+    }
+
+    for address in addresses { roster.by_address[unicode.name_key(address)] = id }
+    name = row.cell("name")
+    if name != "" {
+      roster.by_name.get_or_insert(unicode.name_key(name), []).push(id)
+    }
+
+    roster.students.push(Student { id, name })
+  }
+
+  roster
+}
+
+// Returns the id of the one student who goes by this id, address or name.
+pub fn Roster.find(self, who: Str) -> Text? {
+  key = unicode.name_key(who)
+  if @by_address.get(key) is some(id) { return id }
+  [id] = try @by_name.get(key) else return none
+  id
+}
+
+// Says why `find` found nobody.
+pub fn Roster.doubt(self, who: Str) -> Text {
+  if @by_name.has(unicode.name_key(who)) {
+    "\"{who}\" is the name of several students"
+  } else {
+    "\"{who}\" isn't on the roster"
+  }
+}
+
+// Returns the id of the student that a row of the teacher's is about.
+pub fn Roster.student_in(self, row: Row) -> Text {
+  who = row.required("student")
+  @find(who) else fail row.refusal(@doubt(who))
+}

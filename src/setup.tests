@@ -1,0 +1,46 @@
+import time
+import ./samples { essay }
+
+fn problem_of(read: fn() fails tables.Refusal) -> Text {
+  read() catch refusal { return refusal.problems.join("\n") }
+  "none"
+}
+
+fn assignments_problem(rows: Str) -> Text {
+  problem_of(() => { _ = assignments("id,due,zone,pieces\n{rows}") })
+}
+
+fn class() -> Roster { Roster.read("id,name\nann,Ann Lee\n") }
+
+test "an assignment is due in its own zone" {
+  [lab] = assignments("id,due,zone,pieces\nlab,2027-01-05 17:00,Asia/Tokyo,report; data\n")
+    else panic("there's one row")
+  expect lab.pieces == ["report", "data"]
+  expect time.format(lab.due) == "2027-01-05T08:00:59.999999Z"
+}
+
+test "a mistake in an assignment is refused" {
+  expect assignments_problem("a,soon,UTC,p").contains(`row 2: "soon" isn't a deadline`)
+  expect assignments_problem("a,2027-01-05,Mars,p").contains("isn't a time zone")
+  expect assignments_problem("a,2027-01-05,UTC,").contains("pieces is blank")
+  expect assignments_problem("a,2027-01-05,UTC,p;P").contains("two pieces")
+  expect assignments_problem("a,2027-01-05,UTC,\"p, q\"").contains("can't name")
+  expect assignments_problem("a,2027-01-05,UTC,p\nA,2027-01-05,UTC,p").contains("earlier row")
+}
+
+test "an extension has to name a student and an assignment" {
+  header = "student,assignment,due\n"
+  found = extensions("{header}Ann Lee,ESSAY,2027-01-09", class(), [essay()])
+  expect found.map(granted => "{granted.student} {granted.assignment}") == ["ann essay"]
+  wrong = each("an,essay,2027-01-09", "ann,esay,2027-01-09")
+  expect extensions("{header}{wrong}", class(), [essay()]) fails tables.Refusal { .. }
+}
+
+test "a blank mark is no mark, and two marks are a mistake" {
+  header = "student,assignment,mark\n"
+  expect marks("{header}ann,essay,\n", class(), [essay()]).is_empty()
+  expect marks("{header}ann,essay,0\n", class(), [essay()]).map(given => given.mark) == ["0"]
+  expect problem_of(() => {
+    _ = marks("{header}ann,essay,A\nann,essay,B\n", class(), [essay()])
+  }) == "marks.csv, row 3: ann already has a mark for essay"
+}
