@@ -1,0 +1,66 @@
+// Finds which assignment and piece a file's name speaks of, where the list of uploads doesn't say.
+import unicode
+import ./course { Assignment }
+import ./folders
+
+// The assignment may be named by a folder above the file.
+pub fn assignment_of(file: Str, assignments: [Assignment]) -> Text? {
+  only_one_named(words(file), assignments.map(assignment => assignment.id))
+}
+
+pub fn piece_of(file: Str, assignment: Assignment) -> Text? {
+  if assignment.pieces is [only] { return only }
+  all = words(base_name(file))
+
+  // In "lab report data.csv", the word "report" may be the assignment's, and not a piece's.
+  title = words(assignment.id)
+  if find_run(all, title) is some(at) {
+    rest = all[..at] + [""] + all[at + title.size..]
+    if only_one_named(rest, assignment.pieces) is some(piece) { return piece }
+  }
+
+  only_one_named(all, assignment.pieces)
+}
+
+// The ending that says which program opens the file, such as ".pdf", or "" if it has none.
+pub fn ending_of(file: Str) -> Text {
+  (stem, some(last)) = base_name(file).cut_last('.') else return ""
+  if last.is_empty() or not last.bytes.all(byte => byte.is_letter() or byte.is_digit()) {
+    return ""
+  }
+
+  // What follows the last dot of "v1.myfinalessayaboutrivers" isn't a kind of file.
+  if last.size > 12 { "" } else if stem.ends_with(".tar") { ".tar.{last}" } else { ".{last}" }
+}
+
+pub fn base_name(file: Str) -> Str { file.cut_last('/').1 else file }
+
+// Where both "lab" and "lab 2" are found, only the longer is meant.
+fn only_one_named(in_name: [Text], names: [Text]) -> Text? {
+  found = names.filter(name => find_run(in_name, words(name)) is not none)
+  longest = found.filter(name => found.all(other => {
+    other == name or find_run(words(other), words(name)) is none
+  }))
+
+  if longest is [only] { only } else { none }
+}
+
+fn find_run(all: [Text], run: [Text]) -> Size? {
+  for at in 0..all.size {
+    if all[at..].first_items(run.size) == run { return at }
+  }
+
+  none
+}
+
+// Splits a name into words and numbers, so that "Page_02" and "page2" are alike.
+fn words(name: Str) -> List<Text> {
+  var spaced = "", was_digit = false
+  for c in unicode.name_key(name).chars {
+    if c.is_digit() != was_digit { spaced.push(' ') }
+    spaced.push_char(if folders.is_alphanumeric(c) { c } else { ' ' })
+    was_digit = c.is_digit()
+  }
+
+  spaced.words().map(word => if word.to_u64() is some(number) { "{number}" } else { Text(word) })
+}

@@ -1,0 +1,39 @@
+import ./samples { essay }
+
+fn task(id: Str, pieces: List<Text> = ["all"]) -> Assignment {
+  Assignment { ..essay(), id, pieces }
+}
+
+test "a piece is found however it's spaced" {
+  pages = task("essay", ["page1", "page2", "page10"])
+  expect piece_of(each("Page_02.jpg", "ann-page 2 (1).png", "page1/PAGE2"), pages) == "page2"
+  expect piece_of("page10.jpg", pages) == "page10"
+}
+
+test "a name that fits no piece, or several, isn't guessed at" {
+  pages = task("essay", ["page1", "page2"])
+  expect piece_of(each("IMG_2.jpg", "page12.jpg", "homepage1", "page1 page2.pdf"), pages) is none
+}
+
+test "an assignment's only piece needs no name" {
+  expect piece_of("IMG_2.jpg", task("quiz")) == "all"
+}
+
+test "an assignment's name may hold a piece's" {
+  lab = task("lab report", ["report", "data"])
+  expect piece_of("lab report data.csv", lab) == "data"
+  expect piece_of("lab report.pdf", lab) == "report"
+}
+
+test "an assignment is found in the file's name or its folder's" {
+  all = [task("lab"), task("lab2"), task("essay")]
+  expect assignment_of("Essay/ann.pdf", all) == "essay"
+  expect assignment_of("ann lab 2.pdf", all) == "lab2"
+  expect assignment_of(each("lab/essay.pdf", "poem.pdf"), all) is none
+}
+
+test "a copy keeps a plain ending" {
+  expect ending_of("a.b/scan.PDF") == ".PDF"
+  expect ending_of("code.tar.gz") == ".tar.gz"
+  expect ending_of(each("a.b/scan", "scan.", "v1.2 final", "a.{"x".repeat(240)}")) == ""
+}
