@@ -1,0 +1,154 @@
+// Reads uploads.csv, which says who sent each file and when, and the teacher's choices among them.
+import codec
+import ./course { Assignment, Choice, Upload }
+import ./file_names
+import ./roster { Roster }
+import ./setup
+import ./tables { Refusal, Row }
+import ./times
+
+// A file that was found in uploads/.
+pub data Download { size: Int, digest: [u8; 32] }
+
+pub data Heap {
+  uploads: List<Upload> = [],
+  warnings: List<Text> = [],  // what doesn't count, and why
+}
+
+// A student's mistake, which keeps one upload from counting but doesn't stop the run.
+data SetAside { reason: Text }
+
+// A row whose file or time is lost is refused and not skipped, as it may be an on-time piece that a
+// late one would then displace.
+pub fn read(
+  contents: [u8],
+  downloads: Map<Text, Download>,
+  roster: Roster,
+  assignments: [Assignment],
+) -> Heap {
+  var heap = Heap {}, problems = List<Text>(), listed = Set<Text>()
+  for row in tables.rows("uploads.csv", contents, ["file", "sender", "received"]) {
+    file = row.required("file")
+    if not listed.add(file) {
+      problems.push(row.remark("\"{file}\" is on an earlier row too"))
+    } else if row.cell("pieces") != "-" {
+      heap.add(row, downloads, roster, assignments) catch failure {
+        match failure {
+          SetAside(aside) =>
+            heap.warnings.push(row.remark("\"{file}\" is set aside: {aside.reason}"))
+          Refusal(refusal) => problems.extend(refusal.problems)
+        }
+      }
+    }
+  }
+
+  if not problems.is_empty() { fail Refusal { problems } }
+  for file, _ in downloads {
+    if not listed.has(file) {
+      heap.warnings.push("uploads/{file} isn't listed in uploads.csv")
+    }
+  }
+
+  heap
+}
+
+fn Heap.add(
+  edit self,
+  row: Row,
+  downloads: Map<Text, Download>,
+  roster: Roster,
+  assignments: [Assignment],
+) {
+  file = row.cell("file")
+  download = downloads.get(file) else fail row.refusal("\"{file}\" isn't a file in uploads/")
+  assignment = assignment_in(row, assignments)
+  received = row.required("received")
+  arrival = times.arrival(received, assignment.zone)
+    else fail row.refusal("\"{received}\" isn't a time, such as 2027-01-05 14:03")
+  if download.size == 0 { fail SetAside { reason: "it's empty" } }
+  pieces = pieces_in(row, assignment)
+  members = @members_in(row, roster)
+
+  @uploads.push(Upload {
+    file,
+    sender: roster.find(row.cell("sender")) else row.cell("sender"),
+    received: arrival.moment,
+    assignment: assignment.id,
+    pieces,
+    members,
+    digest: download.digest,
+    tag: "{arrival.stamp}_{codec.hex(download.digest[..4])}{file_names.ending_of(file)}",
+  })
+}
+
+// Whether this has the form of an upload's tag, as in 2027-01-05_140309_3fa9c2d1.pdf.
+pub fn is_tag(text: Str) -> Bool {
+  stem = text.cut('.').0
+  stem.size == 26
+    and [4, 7].all(at => stem[at] == '-')
+    and [10, 17].all(at => stem[at] == '_')
+    and text[26..] == file_names.ending_of(text)
+}
+
+fn assignment_in(row: Row, assignments: [Assignment]) -> read Assignment {
+  var id = Text(row.cell("assignment"))
+  if id.is_empty() {
+    id = file_names.assignment_of(row.cell("file"), assignments)
+      else fail SetAside { reason: "its name doesn't say which assignment it's for" }
+  }
+
+  setup.find_assignment(assignments, id)
+    else fail SetAside { reason: "there's no assignment called \"{id}\"" }
+}
+
+fn pieces_in(row: Row, assignment: Assignment) -> List<Text> {
+  names = row.items("pieces")
+  if names.is_empty() {
+    piece = file_names.piece_of(row.cell("file"), assignment)
+      else fail SetAside { reason: "its name doesn't say which piece of {assignment.id} it is" }
+    return [piece]
+  }
+
+  names.map(name => {
+    setup.find_piece(assignment.pieces, name)
+      else fail SetAside { reason: "{assignment.id} has no piece called \"{name}\"" }
+  })
+}
+
+// An upload counts for the members that it lists, or if it lists none, for its sender.
+fn Heap.members_in(edit self, row: Row, roster: Roster) -> List<Text> {
+  var listed = row.items("members")
+  if listed.is_empty() { listed.push(row.cell("sender")) }
+  members = listed.filter_map(who => roster.find(who))
+  doubts = listed.filter(who => roster.find(who) is none).map(who => roster.doubt(who))
+  if members.is_empty() { fail SetAside { reason: doubts.join(", and ") } }
+  for doubt in doubts {
+    @warnings.push(row.remark("{doubt}, so it counts only for the others"))
+  }
+
+  members
+}
+
+// A choice names a file, so that it can't also let in one that comes later.
+pub fn choices(contents: [u8], roster: Roster, uploads: [Upload]) -> List<Choice> {
+  var found = Map<(Text, Text, Text), Choice>()
+  for row in tables.rows("choices.csv", contents, ["student", "file"]) {
+    student = roster.student_in(row)
+    file = row.required("file")
+    upload = uploads.first_where(sent => sent.file == file and sent.members.has(student))
+      else fail row.refusal("\"{file}\" isn't one of the uploads that count for {student}")
+
+    names = row.items("pieces")
+    for name in if names.is_empty() { upload.pieces } else { names } {
+      piece = setup.find_piece(upload.pieces, name)
+        else fail row.refusal("\"{file}\" holds no piece called \"{name}\"")
+      chosen =
+        found.get_or_insert((student, upload.assignment, piece), Choice { student, file, piece })
+      if chosen.file != file {
+        fail row.refusal("an earlier row chooses \"{chosen.file}\" as {student}'s {piece}")
+      }
+    }
+  }
+
+  found.values()
+}

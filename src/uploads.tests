@@ -1,0 +1,82 @@
+import sha256
+import ./samples { essay, upload }
+
+fn class() -> Roster { Roster.read("id,email\nann,ann@x\nbob,\ncat,\n") }
+
+// Reads one row about the only downloaded file.
+fn heap_of(file: Str, rest_of_row: Str, contents: Str = "words") -> Heap {
+  download = Download { size: contents.size, digest: sha256.sha256(contents) }
+  text = "file,sender,received,assignment,pieces,members\n{file},{rest_of_row}\n"
+  read(text, Map.of_pairs([(Text(file), download)]), class(), [essay()])
+}
+
+fn outcome(file: Str, rest_of_row: Str, contents: Str = "words") -> Text {
+  heap = heap_of(file, rest_of_row, contents) catch refusal {
+    return "refused: {refusal.problems.join("; ")}"
+  }
+
+  counts = heap.uploads.map(sent => "{sent.pieces.join("+")} for {sent.members.join("+")}")
+  (counts + heap.warnings).join("; ").replace("uploads.csv, row 2: ", "")
+}
+
+const noon = "2027-01-05 12:00"
+
+test "a sender and a time are enough" {
+  expect outcome("essay p2.pdf", "ANN@x,{noon}") == "p2 for ann"
+  tag = heap_of("essay p2.pdf", "ann,{noon}").uploads[0].tag
+  expect tag == "2027-01-05_120000_dba36bff.pdf"
+  expect is_tag(tag) and not is_tag(tag.replace(".pdf", " marked.pdf")) and not is_tag("notes.txt")
+}
+
+test "the columns win over the file's name" {
+  expect outcome("p1.pdf", "ann,{noon},Essay,P2") == "p2 for ann"
+  expect outcome("all.pdf", "ann,{noon},essay,p1;p2") == "p1+p2 for ann"
+}
+
+test "a list of members is the whole list" {
+  expect outcome("essay p1", "ann,{noon},,,bob;cat") == "p1 for bob+cat"
+  expect outcome("essay p1", "a parent,{noon},,,bob") == "p1 for bob"
+  expect outcome("essay p1", "ann,{noon},,,bob;dan")
+    == `p1 for bob; "dan" isn't on the roster, so it counts only for the others`
+  expect outcome("essay p1", "ann,{noon},,,dan")
+    == `"essay p1" is set aside: "dan" isn't on the roster`
+}
+
+test "an upload that can't be placed is set aside" {
+  expect outcome("essay p1", "dan,{noon}").ends_with(`set aside: "dan" isn't on the roster`)
+  expect outcome("p1", "ann,{noon}").contains("doesn't say which assignment")
+  expect outcome("essay", "ann,{noon}").contains("doesn't say which piece")
+  expect outcome("p1", "ann,{noon},poem").contains("no assignment called")
+  expect outcome("p1", "ann,{noon},essay,p1;p3").contains("no piece called")
+  expect outcome("essay p1", "ann,{noon}", contents: "").ends_with("set aside: it's empty")
+  expect outcome("cat.jpg", "ann,{noon},,-") == ""
+}
+
+test "a damaged list is refused, with all of its mistakes" {
+  expect outcome("essay p1", "ann,noon\nessay p1,ann,{noon}\n../x,ann,{noon}")
+    == [
+      `refused: uploads.csv, row 2: "noon" isn't a time, such as 2027-01-05 14:03`,
+      `uploads.csv, row 3: "essay p1" is on an earlier row too`,
+      `uploads.csv, row 4: "../x" isn't a file in uploads/`,
+    ].join("; ")
+}
+
+fn chosen(rows: Str) -> Text {
+  sent = [Upload { ..upload("all", 11), pieces: ["p1", "p2"] }, upload("one", 12)]
+  found = choices("student,file,pieces\n{rows}", class(), sent) catch refusal {
+    return refusal.problems.join("; ")
+  }
+
+  found.map(choice => "{choice.piece}={choice.file}").join(" ")
+}
+
+test "a choice takes a whole file, or some of its pieces" {
+  expect chosen("ann,all") == "p1=all p2=all"
+  expect chosen("ann,all,P2\nann,one\nann,one") == "p2=all p1=one"
+}
+
+test "a choice that can't be followed is refused" {
+  expect chosen("bob,all").contains("isn't one of the uploads that count for bob")
+  expect chosen("ann,one,p2").contains("holds no piece")
+  expect chosen("ann,all\nann,one").ends_with(`an earlier row chooses "all" as ann's p1`)
+}
