@@ -3,6 +3,10 @@ import unicode
 
 pub type Shelf = marking | alternatives | history
 
+pub fn Shelf.folder(self, assignment: Str, student: Str) -> Text {
+  "{@name}/{assignment}/{student}"
+}
+
 pub data Place { shelf: Shelf, name: Text }
 
 // A file that was found in one of a student's folders.

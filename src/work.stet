@@ -1,4 +1,5 @@
 // Assembles each student's version of each assignment.
+import zone { Zone }
 import ./course { Assignment, Choice, Course, Student, Upload, deadline }
 import ./folders { Held, Holdings }
 import ./pieces { Attempt }
@@ -15,6 +16,7 @@ pub data Work {
   student: Student,
   assignment: Text,
   due: Moment,  // with any extension
+  zone: Zone,
   pieces: List<Piece>,
   held: List<Held>,
   mark: Text?,
@@ -154,6 +156,7 @@ fn assemble(
     student,
     assignment: assignment.id,
     due,
+    zone: assignment.zone,
     pieces: assignment.pieces.map(name => assemble_piece(name, own, due, choices, marked_names)),
     held,
     mark,

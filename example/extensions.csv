@@ -1,0 +1,2 @@
+student,assignment,due
+bob,lab,2027-01-08

@@ -1,0 +1,1 @@
+Rivers: page 1, corrected.

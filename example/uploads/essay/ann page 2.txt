@@ -1,0 +1,1 @@
+Rivers: page 2, with a better ending.

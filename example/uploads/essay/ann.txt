@@ -1,0 +1,1 @@
+Rivers: both pages, first draft.

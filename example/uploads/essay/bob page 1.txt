@@ -1,0 +1,1 @@
+Mountains: page 1.

@@ -1,0 +1,1 @@
+A longer pendulum swings more slowly.

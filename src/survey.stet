@@ -1,0 +1,101 @@
+// Reads a course's folder: the teacher's tables, the download, and what has been filed so far.
+import io
+import sha256
+import ./course { Assignment, Course }
+import ./file_names
+import ./folders { Held, Holdings, Place, Shelf }
+import ./roster { Roster }
+import ./setup
+import ./tables { Refusal }
+import ./uploads { Download }
+
+pub data Survey { course: Course, holdings: Holdings, warnings: List<Text> }
+
+pub fn take_survey(root: io.Folder) -> Survey {
+  roster = Roster.read(root.read("roster.csv"))
+  assignments = setup.assignments(root.read("assignments.csv"))
+  heap = uploads.read(root.read("uploads.csv"), read_downloads(root), roster, assignments)
+  course = Course {
+    students: roster.students,
+    assignments,
+    uploads: heap.uploads,
+    extensions: setup.extensions(read_optional(root, "extensions.csv"), roster, assignments),
+    choices: uploads.choices(read_optional(root, "choices.csv"), roster, heap.uploads),
+    marks: setup.marks(read_optional(root, "marks.csv"), roster, assignments),
+  }
+
+  Survey { course, holdings: read_holdings(root, course), warnings: heap.warnings }
+}
+
+fn read_optional(root: io.Folder, name: Str) -> List<u8> {
+  root.read(name) catch io.Error { reason: :missing, .. } { [] }
+}
+
+fn read_downloads(root: io.Folder) -> Map<Text, Download> {
+  var downloads = Map<Text, Download>()
+  for entry in root.walk("uploads", _ => true) {
+    if entry.stat.kind is :file and not is_clutter(file_names.base_name(entry.name)) {
+      digest = digest_of(root, "uploads/{entry.name}")
+      downloads[entry.name] = Download { size: entry.stat.size, digest }
+    }
+  }
+
+  downloads
+}
+
+fn read_holdings(root: io.Folder, course: Course) -> Holdings {
+  digests = Map.of(course.uploads, upload => (upload.tag, upload.digest))
+  var holdings: Holdings = Map(), problems = List<Text>()
+  for assignment in course.assignments {
+    for student in course.students {
+      for shelf in Shelf.all {
+        folder = shelf.folder(assignment.id, student.id)
+        for entry in list_files(root, folder) {
+          path = "{folder}/{entry.name}"
+          tag = tag_in(entry.name, assignment) else ""
+          digest = digests.get(tag)
+
+          // If this piece were forgotten, a late one could take its place.
+          if shelf is :marking and tag != "" and digest is none {
+            problems.push(
+              "{path} is from an upload that's no longer listed, or has changed. Restore it, or take this copy out"
+            )
+          }
+
+          is_untouched =
+            entry.stat.kind is :file and digest is not none and digest == digest_of(root, path)
+          held = Held { place: Place { shelf, name: entry.name }, is_untouched }
+          holdings.get_or_insert((assignment.id, student.id), []).push(held)
+        }
+      }
+    }
+  }
+
+  if not problems.is_empty() { fail Refusal { problems } }
+  holdings
+}
+
+// Returns the upload's tag, if this is a name that the program gives to copies.
+fn tag_in(name: Str, assignment: Assignment) -> Text? {
+  for piece in assignment.pieces {
+    if name.strip_prefix("{piece}_") is some(rest) and uploads.is_tag(rest) { return rest }
+  }
+
+  none
+}
+
+fn list_files(root: io.Folder, folder: Str) -> List<io.Entry> {
+  entries = root.list(folder) catch io.Error { reason: :missing, .. } { return [] }
+  entries.filter(entry => not is_clutter(entry.name))
+}
+
+// A file manager leaves these when someone only looks at a folder.
+fn is_clutter(name: Str) -> Bool {
+  name is ".DS_Store" | ".directory" | "Thumbs.db" | "desktop.ini" or name.starts_with("._")
+}
+
+fn digest_of(root: io.Folder, path: Str) -> [u8; 32] {
+  var hash = sha256.Sha256.new()
+  root.open(path).read_with(chunk => hash.add(chunk))
+  hash.digest()
+}
