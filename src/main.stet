@@ -1,9 +1,11 @@
 // homework preview COURSE
+// homework sort COURSE
 import cli
 import io
-import ./filing
+import ./disk
+import ./filing { Plan }
 import ./report
-import ./survey
+import ./survey { Survey }
 import ./tables { Refusal }
 import ./work
 
@@ -11,6 +13,7 @@ import ./work
 // COURSE is a folder with roster.csv, assignments.csv, uploads.csv and uploads/.
 type Command =
   | preview(course: cli.File)  // show which uploads count, and change nothing
+  | sort(course: cli.File)     // fill the marking folders
 
 Command is cli.Cli
 
@@ -18,18 +21,33 @@ Command is cli.Cli
 data Outcome { text: Text, warnings: List<Text> }
 
 fn preview(course: Path) -> Outcome {
-  claim never uses files except [files.read]
+  claim never uses files except [files.read, io.Folder.lock]
 
   root = io.Folder.open_to_read(course)
+  _lock = root.lock(shared: true)
   found = survey.take_survey(root)
-  plans = work.assemble_all(found.course, found.holdings).map(each => filing.plan(each))
+  plans = plans_for(found)
   text = report.details(plans) + "\n" + report.summary(plans, is_done: false)
   Outcome { text, warnings: found.warnings }
+}
+
+fn sort(course: Path) -> Outcome {
+  root = io.Folder.open_to_edit(course)
+  _lock = root.lock()
+  found = survey.take_survey(root)
+  plans = plans_for(found)
+  disk.file_work(root, found, plans)
+  Outcome { text: report.summary(plans, is_done: true), warnings: found.warnings }
+}
+
+fn plans_for(found: Survey) -> List<Plan> {
+  work.assemble_all(found.course, found.holdings).map(one => filing.plan(one))
 }
 
 fn run(command: Command) -> u8 {
   outcome = match command {
     :preview(course) => preview(course.path())
+    :sort(course) => sort(course.path())
   }
 
   io.with_stdout(add => add(outcome.text))

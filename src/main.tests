@@ -1,5 +1,7 @@
 // These tests run the real main on a simulated machine, where the course's folder is c.
-import server/scenarios { CommandResult, read_file, remove_file, run_command, write_file }
+import server/scenarios {
+  CommandResult, main_host, read_file, remove_file, run_command, write_file,
+}
 
 const roster = "id,name,email\nann,Ann Lee,ann@x\nbob,Bob Roy,bob@x\n"
 const assignments = "id,due,zone,pieces\nessay,2027-01-05 17:00,Europe/London,p1;p2\n"
@@ -19,6 +21,25 @@ fn with_course(scene: fn()) {
 fn send(file: Str, rest_of_row: Str) {
   write_file("c/uploads/{file}", file)
   write_file("c/uploads.csv", "{read_file("c/uploads.csv") else ""}{file},{rest_of_row}\n")
+}
+
+// The paths of the files below this one, in order.
+fn files_in(folder: Str) -> List<Text> {
+  main_host()
+    .edit_disk(disk => disk.files.keys())
+    .filter(path => path.starts_with("c/{folder}/"))
+    .sorted()
+}
+
+// What the files in a folder contain.
+fn contents_of(folder: Str) -> Text {
+  files_in(folder).map(path => read_file(path) else "?").join(" ")
+}
+
+fn sort_course() -> Text {
+  result = run_command("sort c")
+  expect result.stderr == "" and result.exit_code == 0
+  result.stdout
 }
 
 test "a preview shows where each attempt goes" with scenarios {
@@ -69,5 +90,105 @@ test "a mistake in a table exits with 2, and a file that can't be read with 3" w
     remove_file("c/roster.csv")
     expect run_command("preview c")
       == CommandResult { exit_code: 3, stderr: "homework: c/roster.csv: no such file or folder\n" }
+  })
+}
+
+test "a page that's sent again moves the old one to history" with scenarios {
+  with_course(() => {
+    expect sort_course().ends_with("Copied 2 files and moved 0.\n")
+    send("essay-p2.txt", "ann,2027-01-05 10:00")
+    expect sort_course() == """
+      marking/essay/ann/p2_2027-01-04_090000_aab97556.txt -> history
+      essay: 1 complete, 0 late, 1 missing; 0 with an alternative
+      Copied 1 file and moved 1.
+
+      """
+    expect contents_of("marking/essay/ann") == "first.txt essay-p2.txt"
+    expect contents_of("history/essay/ann") == "first.txt"
+    expect contents_of("uploads") == "essay-p2.txt first.txt"
+    expect sort_course().ends_with("Copied 0 files and moved 0.\n")
+  })
+}
+
+test "a late page waits for the teacher's choice, which can be taken back" with scenarios {
+  with_course(() => {
+    send("essay-p2.txt", "ann,2027-01-06 10:00")
+    _ = sort_course()
+    expect contents_of("marking") == "first.txt first.txt"
+    expect contents_of("alternatives") == "essay-p2.txt"
+
+    write_file("c/choices.csv", "student,file\nann,essay-p2.txt\n")
+    expect sort_course().contains("0 complete, 1 late")
+    expect contents_of("marking") == "first.txt essay-p2.txt"
+    expect contents_of("alternatives") == ""
+
+    remove_file("c/choices.csv")
+    _ = sort_course()
+    expect contents_of("marking") == "first.txt first.txt"
+  })
+}
+
+type Marking = annotate | add_feedback | rename | record_mark
+
+test "marked work stays, however it was marked" with scenarios {
+  with_course(() => {
+    _ = sort_course()
+    page = files_in("marking")[0]
+    match each(Marking.all) {
+      :annotate => write_file(page, "first.TXT")
+      :add_feedback => write_file("c/marking/essay/ann/notes/feedback.txt", "Good")
+      :rename => {
+        write_file(page.replace("/p1_", "/done p1_"), "first.txt")
+        remove_file(page)
+      }
+      :record_mark => write_file("c/marks.csv", "student,assignment,mark\nann,essay,B\n")
+    }
+
+    marked = (files_in("marking"), contents_of("marking"))
+
+    send("better.txt", "ann,2027-01-05 10:00,essay,p1;p2")
+    write_file("c/choices.csv", "student,file\nann,better.txt\n")
+    _ = sort_course()
+    expect (files_in("marking"), contents_of("marking")) == marked
+    expect contents_of("alternatives") == "better.txt better.txt"
+  })
+}
+
+test "looking at a folder doesn't mark it" with scenarios {
+  with_course(() => {
+    _ = sort_course()
+    write_file("c/marking/essay/ann/.DS_Store", "-")
+    send("better.txt", "ann,2027-01-05 10:00,essay,p1;p2")
+    _ = sort_course()
+    expect contents_of("marking") == "- better.txt better.txt"
+  })
+}
+
+test "a student who is taken off a group's list loses its upload" with scenarios {
+  with_course(() => {
+    send("group.txt", "ann,2027-01-05 10:00,essay,p1,ann;bob")
+    _ = sort_course()
+    expect contents_of("marking/essay/bob") == "group.txt"
+    write_file("c/uploads.csv", (read_file("c/uploads.csv") else "").replace("ann;bob", "ann"))
+    _ = sort_course()
+    expect contents_of("marking/essay/bob") == ""
+    expect contents_of("history/essay/bob") == "group.txt"
+  })
+}
+
+test "a download that has lost the on-time upload can't put a late one in its place"
+    with scenarios {
+  with_course(() => {
+    _ = sort_course()
+    if each(true, false) {
+      write_file("c/uploads.csv", "file,sender,received,assignment,pieces\n")
+    } else {
+      write_file("c/uploads/first.txt", "a late upload with the same name")
+    }
+
+    send("late.txt", "ann,2027-01-06 10:00,essay,p1;p2")
+    result = run_command("sort c")
+    expect result.exit_code == 2 and result.stderr.contains("no longer listed, or has changed")
+    expect contents_of("marking") == "first.txt first.txt"
   })
 }

@@ -27,6 +27,15 @@ pub fn take_survey(root: io.Folder) -> Survey {
   Survey { course, holdings: read_holdings(root, course), warnings: heap.warnings }
 }
 
+// Refuses to go on if the teacher has marked anything since the survey.
+pub fn confirm_marking(root: io.Folder, found: Survey) {
+  roster = Roster.read(root.read("roster.csv"))
+  marks = setup.marks(read_optional(root, "marks.csv"), roster, found.course.assignments)
+  if marks != found.course.marks or read_holdings(root, found.course) != found.holdings {
+    fail Refusal { problems: ["some work was marked or moved during the sort. Run it again"] }
+  }
+}
+
 fn read_optional(root: io.Folder, name: Str) -> List<u8> {
   root.read(name) catch io.Error { reason: :missing, .. } { [] }
 }

@@ -1,0 +1,77 @@
+// Carries out the plans. This is the only module that changes files.
+import codec
+import io
+import sha256
+import ./course { Upload }
+import ./filing { Plan }
+import ./folders { Place, Shelf }
+import ./survey { Survey }
+import ./work { Work }
+
+// New files are finished here first, since half a copy in a marking folder would look like the
+// teacher's edit.
+pub const staging = ".sorting"
+
+// If this is cut short, every file is whole and in some place, and the next run finishes the work.
+pub fn file_work(root: io.Folder, found: Survey, plans: [Plan]) {
+  root.remove_tree(staging)
+  root.make_folders(staging)
+  for plan in plans {
+    for step in plan.steps {
+      if step is :add(upload, to) { stage_copy(root, upload, staged_path(plan.work, to)) }
+    }
+  }
+
+  root.sync_tree(staging)
+
+  // Copying may have taken minutes, and the teacher may have been marking meanwhile.
+  if plans.any(plan => not plan.steps.is_empty()) { survey.confirm_marking(root, found) }
+  for plan in plans { carry_out(root, plan) }
+
+  for shelf in Shelf.all {
+    if root.exists(shelf.name) { root.sync_tree(shelf.name) }
+  }
+
+  root.remove_tree(staging)
+}
+
+fn stage_copy(root: io.Folder, upload: Upload, at: Str) {
+  source = root.open("uploads/{upload.file}")
+  staged = root.create_new(at, replacing: none)
+  var hash = sha256.Sha256.new()
+  source.read_with(chunk => {
+    hash.add(chunk)
+    staged.add(chunk)
+  })
+
+  staged.close()
+  if hash.digest() != upload.digest { fail source.error(:changed) }
+}
+
+fn carry_out(root: io.Folder, plan: Plan) {
+  work = plan.work
+  for step in plan.steps {
+    (from, to) = match step {
+      :add(_, place) => (staged_path(work, place), place)
+      :move(old_place, place) => (path_of(work, old_place), place)
+    }
+
+    root.make_folders(folder_of(work, to.shelf), durable: false)
+    root.rename_new(from, path_of(work, to), durable: false)
+  }
+
+  // An empty folder would suggest that there's something to look at.
+  for step in plan.steps {
+    if step is :move(from, _) {
+      _ = root.remove_folder_if_empty(folder_of(work, from.shelf), durable: false)
+    }
+  }
+}
+
+fn folder_of(work: Work, shelf: Shelf) -> Text { shelf.folder(work.assignment, work.student.id) }
+
+fn path_of(work: Work, place: Place) -> Text { "{folder_of(work, place.shelf)}/{place.name}" }
+
+fn staged_path(work: Work, place: Place) -> Text {
+  "{staging}/{codec.hex(sha256.sha256(path_of(work, place)))}"
+}
