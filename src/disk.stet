@@ -5,6 +5,7 @@ import sha256
 import ./course { Upload }
 import ./filing { Plan }
 import ./folders { Place, Shelf }
+import ./sheet
 import ./survey { Survey }
 import ./work { Work }
 
@@ -28,6 +29,7 @@ pub fn file_work(root: io.Folder, found: Survey, plans: [Plan]) {
   if plans.any(plan => not plan.steps.is_empty()) { survey.confirm_marking(root, found) }
   for plan in plans { carry_out(root, plan) }
 
+  save_sheet(root, sheet.text(plans.map(plan => plan.work)))
   for shelf in Shelf.all {
     if root.exists(shelf.name) { root.sync_tree(shelf.name) }
   }
@@ -66,6 +68,29 @@ fn carry_out(root: io.Folder, plan: Plan) {
       _ = root.remove_folder_if_empty(folder_of(work, from.shelf), durable: false)
     }
   }
+}
+
+// The archive's copy comes first, or a crash would leave a sheet that looks edited.
+fn save_sheet(root: io.Folder, text: Str) {
+  archived = sheet.archived_path(text)
+  root.make_folders(sheet.archive)
+  if not root.exists(archived) {
+    root.rename_new(stage_text(root, text, "archived"), archived)
+  }
+
+  root.sync(sheet.archive)
+
+  staged = stage_text(root, text, "sheet")
+  survey.confirm_sheet(root)
+  root.rename(staged, sheet.path)
+}
+
+fn stage_text(root: io.Folder, text: Str, name: Str) -> Text {
+  path = "{staging}/{name}"
+  file = root.create_new(path, replacing: none)
+  file.add(text)
+  file.sync()
+  path
 }
 
 fn folder_of(work: Work, shelf: Shelf) -> Text { shelf.folder(work.assignment, work.student.id) }

@@ -22,6 +22,15 @@ pub fn place_for(work: Work, piece: Piece, upload: Upload) -> Place {
   Place { shelf: if counts or is_offered { :alternatives } else { :history }, name }
 }
 
+// Names each upload that waits among the alternatives, as in "page2: scan.pdf".
+pub fn offered(work: Work) -> List<Text> {
+  work.pieces.flat_map(piece => {
+    piece.attempts
+      .filter(attempt => place_for(work, piece, attempt.upload).shelf is :alternatives)
+      .map(attempt => "{piece.name}: {attempt.upload.file}")
+  })
+}
+
 fn is_frozen(work: Work, shelf: Shelf) -> Bool { work.is_marked and shelf is :marking }
 
 spec fn spares_teachers_work(work: Work, step: Step) -> Bool {

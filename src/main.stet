@@ -5,15 +5,38 @@ import io
 import ./disk
 import ./filing { Plan }
 import ./report
+import ./sheet
 import ./survey { Survey }
 import ./tables { Refusal }
 import ./work
+
+// The program deletes nothing but its own unfinished copies and empty folders, and the sheet is the
+// only file that it replaces. `create_new` and `rename_new` fail if the name is taken.
+claim before io.Folder.remove_tree(_, path, _) { path == ".sorting" }
+claim before io.Folder.rename(_, _, to, _, _) { to == "gradebook.csv" }
+
+claim never uses files except [
+  files.read,
+  io.Folder.open_to_edit,
+  io.Folder.lock,
+  io.Folder.make_folders,
+  io.Folder.create_new,
+  io.File.add,
+  io.File.close,
+  io.File.sync,
+  io.Folder.sync,
+  io.Folder.sync_tree,
+  io.Folder.rename_new,
+  io.Folder.rename,
+  io.Folder.remove_folder_if_empty,
+  io.Folder.remove_tree,
+]
 
 // Sorts student uploads into marking folders, and says whose work is complete, late or missing.
 // COURSE is a folder with roster.csv, assignments.csv, uploads.csv and uploads/.
 type Command =
   | preview(course: cli.File)  // show which uploads count, and change nothing
-  | sort(course: cli.File)     // fill the marking folders
+  | sort(course: cli.File)     // fill the marking folders, and write gradebook.csv
 
 Command is cli.Cli
 
@@ -37,7 +60,8 @@ fn sort(course: Path) -> Outcome {
   found = survey.take_survey(root)
   plans = plans_for(found)
   disk.file_work(root, found, plans)
-  Outcome { text: report.summary(plans, is_done: true), warnings: found.warnings }
+  text = report.summary(plans, is_done: true) + "Wrote {sheet.path}.\n"
+  Outcome { text, warnings: found.warnings }
 }
 
 fn plans_for(found: Survey) -> List<Plan> {

@@ -1,6 +1,8 @@
 // These tests run the real main on a simulated machine, where the course's folder is c.
+import csv
 import server/scenarios {
-  CommandResult, main_host, read_file, remove_file, run_command, write_file,
+  CommandResult, check_concurrent, main_host, power_loss, read_file, remove_file, run_command,
+  write_file,
 }
 
 const roster = "id,name,email\nann,Ann Lee,ann@x\nbob,Bob Roy,bob@x\n"
@@ -95,18 +97,19 @@ test "a mistake in a table exits with 2, and a file that can't be read with 3" w
 
 test "a page that's sent again moves the old one to history" with scenarios {
   with_course(() => {
-    expect sort_course().ends_with("Copied 2 files and moved 0.\n")
+    expect sort_course().ends_with("Copied 2 files and moved 0.\nWrote gradebook.csv.\n")
     send("essay-p2.txt", "ann,2027-01-05 10:00")
     expect sort_course() == """
       marking/essay/ann/p2_2027-01-04_090000_aab97556.txt -> history
       essay: 1 complete, 0 late, 1 missing; 0 with an alternative
       Copied 1 file and moved 1.
+      Wrote gradebook.csv.
 
       """
     expect contents_of("marking/essay/ann") == "first.txt essay-p2.txt"
     expect contents_of("history/essay/ann") == "first.txt"
     expect contents_of("uploads") == "essay-p2.txt first.txt"
-    expect sort_course().ends_with("Copied 0 files and moved 0.\n")
+    expect sort_course().ends_with("Copied 0 files and moved 0.\nWrote gradebook.csv.\n")
   })
 }
 
@@ -190,5 +193,87 @@ test "a download that has lost the on-time upload can't put a late one in its pl
     result = run_command("sort c")
     expect result.exit_code == 2 and result.stderr.contains("no longer listed, or has changed")
     expect contents_of("marking") == "first.txt first.txt"
+  })
+}
+
+fn sheet_rows() -> List<Text> {
+  csv.rows(read_file("c/gradebook.csv") else "", ',')[1..].map(cells => cells.join(","))
+}
+
+test "the sheet says what's late, missing, offered and marked" with scenarios {
+  with_course(() => {
+    send("late.txt", "bob,2027-01-05 17:30,essay,p2,ann;bob")
+    _ = sort_course()
+    write_file("c/marks.csv", "student,assignment,mark\nann,essay,=A\n")
+    _ = sort_course()
+    expect sheet_rows() == [
+      "essay,ann,Ann Lee,complete,2027-01-05 17:00,2027-01-04 09:00,,,,p2: late.txt,yes,'=A",
+      "essay,bob,Bob Roy,missing,2027-01-05 17:00,2027-01-05 17:30,30,p2,p1,,no,",
+    ]
+  })
+}
+
+test "marks that were typed into the sheet are never written over" with scenarios {
+  with_course(() => {
+    _ = sort_course()
+    edited = (read_file("c/gradebook.csv") else "").replace(",no,", ",no,B")
+    write_file("c/gradebook.csv", edited)
+    send("better.txt", "ann,2027-01-05 10:00,essay,p1;p2")
+    result = run_command(each("sort c", "preview c"))
+    expect result.exit_code == 2 and result.stderr.contains("gradebook.csv has been edited")
+    expect read_file("c/gradebook.csv") == edited
+    expect contents_of("marking") == "first.txt first.txt"
+  })
+}
+
+// Leaves a sort with a copy to make on each shelf, a move in each direction and a marked folder.
+fn prepare_busy_sort() {
+  send("bobs.txt", "bob,2027-01-04 09:00,essay,p1")
+  send("late.txt", "ann,2027-01-06 09:00,essay,p1")
+  _ = sort_course()
+  write_file(files_in("marking/essay/bob")[0], "annotated")
+  write_file("c/choices.csv", "student,file\nann,late.txt\n")
+  send("group.txt", "bob,2027-01-05 09:00,essay,p1;p2,ann;bob")
+}
+
+test "whatever cuts a sort short, the next one finishes it" with scenarios {
+  set_time_limit(300s)
+  with_course(() => {
+    prepare_busy_sort()
+    _ = simulate(() => run_command("sort c"))
+
+    expect contents_of("marking/essay/bob") == "annotated"
+    expect files_in("marking/essay/ann").all(path => {
+      read_file(path) is some("first.txt" | "late.txt" | "group.txt")
+    })
+
+    _ = sort_course()
+    power_loss()
+    expect contents_of("marking") == "late.txt group.txt annotated"
+    expect contents_of("alternatives") == "group.txt group.txt"
+    expect contents_of("history/essay") == "first.txt group.txt first.txt"
+    expect contents_of("uploads") == "bobs.txt first.txt group.txt late.txt"
+    expect files_in(".sorting").is_empty()
+    expect sheet_rows().map(row => row.split(',').get(3) else "") == ["late", "complete"]
+  })
+}
+
+test "two commands at once act as if one ran after the other" with scenarios {
+  set_time_limit(300s)
+  with_course(() => {
+    _ = sort_course()
+    send("again.txt", "ann,2027-01-05 09:00,essay,p1")
+    (first, second) = each(("sort c", "sort c"), ("sort c", "preview c"), ("preview c", "sort c"))
+    check_concurrent(first, second)
+  })
+}
+
+test "a preview changes no file" with scenarios {
+  with_course(() => {
+    prepare_busy_sort()
+    before = main_host().edit_disk(disk => disk.files)
+    expect run_command("preview c").stdout.contains("would copy 4 files and move 3")
+    expect main_host().edit_disk(disk => disk.files) == before
+    expect sort_course().contains("Copied 4 files and moved 3")
   })
 }

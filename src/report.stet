@@ -62,7 +62,7 @@ pub fn summary(plans: [Plan], is_done: Bool) -> Text {
   for assignment, works in plans.map(plan => plan.work).group_by(work => work.assignment) {
     counts =
       Status.all.map(status => "{works.count(work => work.status() == status)} {status.name}")
-    offered = works.count(work => work.pieces.any(piece => not piece.alternatives.is_empty()))
+    offered = works.count(work => not filing.offered(work).is_empty())
     text.add("{assignment}: {counts.join(", ")}; {offered} with an alternative\n")
   }
 

@@ -6,12 +6,14 @@ import ./file_names
 import ./folders { Held, Holdings, Place, Shelf }
 import ./roster { Roster }
 import ./setup
+import ./sheet
 import ./tables { Refusal }
 import ./uploads { Download }
 
 pub data Survey { course: Course, holdings: Holdings, warnings: List<Text> }
 
 pub fn take_survey(root: io.Folder) -> Survey {
+  confirm_sheet(root)
   roster = Roster.read(root.read("roster.csv"))
   assignments = setup.assignments(root.read("assignments.csv"))
   heap = uploads.read(root.read("uploads.csv"), read_downloads(root), roster, assignments)
@@ -33,6 +35,17 @@ pub fn confirm_marking(root: io.Folder, found: Survey) {
   marks = setup.marks(read_optional(root, "marks.csv"), roster, found.course.assignments)
   if marks != found.course.marks or read_holdings(root, found.course) != found.holdings {
     fail Refusal { problems: ["some work was marked or moved during the sort. Run it again"] }
+  }
+}
+
+// Refuses to go on if the teacher has written in the sheet, since that may be the only record of
+// what has been marked.
+pub fn confirm_sheet(root: io.Folder) {
+  contents = read_optional(root, sheet.path)
+  if not contents.is_empty() and not root.exists(sheet.archived_path(contents)) {
+    fail Refusal {
+      problems: ["{sheet.path} has been edited. Put any marks in marks.csv, and then rename it"],
+    }
   }
 }
 
