@@ -1,8 +1,8 @@
 // These tests run the real main on a simulated machine, where the course's folder is c.
 import csv
 import server/scenarios {
-  CommandResult, check_concurrent, main_host, power_loss, read_file, remove_file, run_command,
-  write_file,
+  CommandResult, check_concurrent, main_host, power_loss, becomes_true, set_disk_fault,
+  start_command, read_file, remove_file, run_command, write_file,
 }
 
 const roster = "id,name,email\nann,Ann Lee,ann@x\nbob,Bob Roy,bob@x\n"
@@ -275,5 +275,139 @@ test "a preview changes no file" with scenarios {
     expect run_command("preview c").stdout.contains("would copy 4 files and move 3")
     expect main_host().edit_disk(disk => disk.files) == before
     expect sort_course().contains("Copied 4 files and moved 3")
+  })
+}
+
+test "work that's marked while a sort is copying stays in its folder" with scenarios {
+  with_course(() => {
+    _ = sort_course()
+    page = files_in("marking")[0]
+    send("again.txt", "ann,2027-01-05 09:00,essay,p1")
+
+    // A slow disk holds the sort among its copies, after it has made its plan.
+    set_disk_fault(:slow(1s))
+    sorting = start_command("sort c")
+    expect becomes_true(1h, () => not files_in(".sorting").is_empty())
+    if each(true, false) {
+      write_file(page, "annotated")
+    } else {
+      write_file("c/marks.csv", "student,assignment,mark\nann,essay,B\n")
+    }
+
+    expect sorting.wait_for_exit(1h) == 2 and sorting.stderr().contains("during the sort")
+    expect files_in("marking")[0] == page
+  })
+}
+
+// The rest of this file plays random terms, and compares the folders and the sheet after each sort
+// with a plain model of the rules.
+type Who = ann | bob
+type Page = p1 | p2
+type Day = Int where 3 <= it <= 8  // The essay is due on the 5th.
+
+type Event =
+  | upload(sender: Who, is_for_ann: Bool, is_for_bob: Bool, page: Page?, day: Day)
+  | extend(Who, Day)
+  | choose_last(Who, Page)
+  | mark(Who)
+  | sort
+
+type Term = List<Event> where it.size <= 16
+
+data Sent { file: Text, day: Day }
+
+// What the model knows about one page of one student's essay.
+data Slot { sent: List<Sent> = [], chosen: Sent? = none, filed: Sent? = none }
+data Pupil { due: Day = 5, is_marked: Bool = false, slots: [Slot; 2] = [Slot {}, Slot {}] }
+
+fn Pupil.version(self, slot: Slot) -> Sent? {
+  if @is_marked and slot.filed is not none { return slot.filed }
+  if slot.chosen is not none { return slot.chosen }
+  in_order = slot.sent.sorted_by(sent => sent.day)
+  in_order.last_where(sent => sent.day <= @due) else in_order.last()
+}
+
+fn Pupil.status(self) -> Str {
+  days = @slots.filter_map(slot => @version(slot)?.day)
+  if days.size < 2 { "missing" } else if days.any(day => day > @due) { "late" } else { "complete" }
+}
+
+fn write_decisions(pupils: [Pupil]) {
+  var extensions = "student,assignment,due\n", choices = "student,file,pieces\n"
+  var marks = "student,assignment,mark\n"
+  for who in Who.all {
+    pupil = pupils[Int(who)]
+    extensions.add("{who.name},essay,2027-01-0{pupil.due}\n")
+    if pupil.is_marked { marks.add("{who.name},essay,A\n") }
+    for page in Page.all {
+      if pupil.slots[Int(page)].chosen is some(sent) {
+        choices.add("{who.name},{sent.file},{page.name}\n")
+      }
+    }
+  }
+
+  write_file("c/extensions.csv", extensions)
+  write_file("c/choices.csv", choices)
+  write_file("c/marks.csv", marks)
+}
+
+fn sort_and_compare(edit pupils: List<Pupil>) {
+  write_decisions(pupils)
+  _ = sort_course()
+  expect sheet_rows().map(row => row.split(',').list()[..4].join(" "))
+    == ["essay ann Ann Lee {pupils[0].status()}", "essay bob Bob Roy {pupils[1].status()}"]
+
+  for who in Who.all {
+    edit pupil = pupils[Int(who)]
+    if not pupil.is_marked {
+      for page in 0..2 { pupil.slots[page].filed = pupil.version(pupil.slots[page]) }
+    }
+
+    expect contents_of("marking/essay/{who.name}")
+      == pupil.slots.filter_map(slot => slot.filed?.file).join(" ")
+
+    // Every attempt is on exactly one shelf, and the newest isn't buried in history.
+    shelves =
+      ["marking", "alternatives", "history"].map(shelf => contents_of("{shelf}/essay/{who.name}"))
+    expect shelves.join(" ").words().map(file => Text(file)).sorted()
+      == pupil.slots.flat_map(slot => slot.sent.map(sent => sent.file)).sorted()
+    for slot in pupil.slots {
+      if slot.sent.sorted_by(sent => sent.day).last() is some(newest) {
+        expect shelves[..2].join(" ").words().has(newest.file)
+      }
+    }
+  }
+}
+
+test "a term matches a plain model" (term: Term) with scenarios {
+  set_time_limit(300s)
+  with_course(() => {
+    first = Slot { sent: [Sent { file: "first.txt", day: 4 }] }
+    var pupils: List<Pupil> = [Pupil { slots: [first, first] }, Pupil {}]
+    for number, event in term {
+      match event {
+        :upload(sender, is_for_ann, is_for_bob, page, day) => {
+          members = Who.all.filter(who => if who is :ann { is_for_ann } else { is_for_bob })
+          pages = Page.all.filter(one => page is none or page == one)
+          file = "{number}.txt"
+          cells = [pages.map(one => one.name).join(";"), members.map(who => who.name).join(";")]
+          send(file, "{sender.name}@x,2027-01-0{day} 09:00,essay,{cells.join(",")}")
+          for who in if members.is_empty() { [sender] } else { members } {
+            for one in pages {
+              pupils[Int(who)].slots[Int(one)].sent.push(Sent { file, day })
+            }
+          }
+        }
+        :extend(who, day) => pupils[Int(who)].due = max(day, 5)
+        :choose_last(who, page) => {
+          edit slot = pupils[Int(who)].slots[Int(page)]
+          slot.chosen = slot.sent.last()
+        }
+        :mark(who) => pupils[Int(who)].is_marked = true
+        :sort => sort_and_compare(edit pupils)
+      }
+    }
+
+    sort_and_compare(edit pupils)
   })
 }
