@@ -69,9 +69,9 @@ pub fn summary(plans: [Plan], is_done: Bool) -> Text {
   files = copies.with_noun("file", "files")
   text
     + if is_done {
-      "Copied {files} and moved {moves}.\n"
+      "Copied {files} and moved {moves.with_commas()}.\n"
     } else {
-      "A sort would copy {files} and move {moves}. Nothing was changed.\n"
+      "A sort would copy {files} and move {moves.with_commas()}. Nothing was changed.\n"
     }
 }
 

@@ -1,0 +1,40 @@
+#!/bin/sh
+# Sorts a lecture course's term with the built program: by default 300 students, each with 10
+# assignments of 2 pages. Every tenth student then sends one page again, and another one late.
+set -eu
+
+students=${STUDENTS:-300}
+mkdir -p course/uploads
+cd course
+
+awk -v students="$students" 'BEGIN {
+  print "id" > "roster.csv"
+  for (s = 1; s <= students; s++) print "student" s > "roster.csv"
+  print "id,due,zone,pieces" > "assignments.csv"
+  for (a = 1; a <= 10; a++) print "week" a ",2027-01-05,UTC,page1;page2" > "assignments.csv"
+  print "file,sender,received" > "uploads.csv"
+}'
+
+# send STEP PAGE DAY: every STEPth student sends this page of every assignment on this day.
+send() {
+  awk -v students="$students" -v step="$1" -v page="$2" -v day="$3" 'BEGIN {
+    for (a = 1; a <= 10; a++) for (s = step; s <= students; s += step) {
+      file = "week" a " page" page " s" s " d" day ".txt"
+      print file > ("uploads/" file)
+      close("uploads/" file)
+      print file ",student" s ",2027-01-0" day " 12:00"
+    }
+  }' >> uploads.csv
+}
+
+send 1 1 3
+send 1 2 3
+"$PROGRAM" sort . > ../first.txt
+tr -d , < ../first.txt | grep -qF "Copied $((students * 20)) files and moved 0."
+
+send 10 1 4
+send 10 2 6
+"$PROGRAM" sort . > ../second.txt
+tr -d , < ../second.txt | grep -qF "Copied $((students * 2)) files and moved $students."
+grep -qF "week10: $students complete, 0 late, 0 missing; $((students / 10)) with" ../second.txt
+[ "$(wc -l < gradebook.csv)" -eq $((students * 10 + 1)) ]
