@@ -10,9 +10,8 @@ pub data Arrival {
 
 // Returns the last instant that's on time. A deadline lasts to the end of the day, the minute or
 // the second that it names.
-pub fn deadline(text: Str, local: Zone) -> Moment? {
-  if time.Date.parse(text) is some(date) { return local.start_of_day(try date.plus_days(1)) - 1us }
-
+pub fn deadline(written: Str, local: Zone) -> Moment? {
+  text = if time.Date.parse(written) is none { Text(written) } else { "{written} 23:59" }
   start = match (try parse(text)).moment_in(local) {
     :unique(moment) | :ambiguous(_, moment) | :skipped(_, moment) => moment
   }

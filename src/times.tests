@@ -16,6 +16,10 @@ test "a deadline lasts to the end of the day, minute or second that it names" {
   expect not is_on_time("2027-01-05 17:00:00.6", "2027-01-05 17:00:00.5")
 }
 
+test "an extension may run to the last day there is" {
+  expect is_on_time("2027-01-05 10:00", "9999-12-31")
+}
+
 test "an offset overrides the zone" {
   expect is_on_time("2027-06-05T22:59:00Z", "2027-06-05")
   expect not is_on_time("2027-06-05T23:00:00Z", "2027-06-05")
