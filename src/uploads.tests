@@ -61,6 +61,13 @@ test "a damaged list is refused, with all of its mistakes" {
     ].join("; ")
 }
 
+test "no name or cell that a student sends can cause a panic" (file: Text, cell: Text) {
+  _ = is_tag("2027-01-05_140309_{file}")
+  _ = outcome("essay {file}", "{cell},{noon}")
+  _ = outcome("essay p1.{file}", "ann,{noon}{cell}")
+  _ = outcome("essay p1", "ann,{noon},,,{cell}")
+}
+
 fn chosen(rows: Str) -> Text {
   sent = [Upload { ..upload("all", 11), pieces: ["p1", "p2"] }, upload("one", 12)]
   found = choices("student,file,pieces\n{rows}", class(), sent) catch refusal {

@@ -139,6 +139,10 @@ fn assemble(
   claim result.student == student and result.assignment == assignment.id
   claim result.due == deadline(assignment, student.id, course.extensions)
   claim result.pieces.map(piece => piece.name) == assignment.pieces
+  claim result.held == held
+  claim result.is_marked
+    == (course.marks.any(given => given.student == student.id and given.assignment == assignment.id)
+      or held.any(file => file.place.shelf is :marking and not file.is_untouched))
   claim counts_only_own(course, result)
   claim honors_uploads(course, result)
 
