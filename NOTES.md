@@ -19,3 +19,22 @@ SPEC.md is a short brief. These are the choices that its owner is likeliest to w
 5. Nobody who handed in every piece by their own deadline is called late or missing, unless I chose or marked a late piece.
 6. No upload, and nothing that I wrote, is ever lost, even if a sort is cut short.
 7. A preview changes nothing, and shows what a sort would do.
+
+## Other rules
+- A deadline lasts to the end of the day, minute or second that it names, so 17:00:59 is on time for 17:00. `minutes_late` is rounded up.
+- Times are written year first. One with no offset is in the assignment's zone. Where a clock change gives it two meanings, it has the one that favors the student.
+- Of a student's extensions and the class's deadline, the latest holds.
+- Of two uploads with the same time, the one lower in uploads.csv is the newer.
+- Only the newest late attempt is an alternative, and not if it has the same bytes as the one that counts.
+- A choice is for one student and one file, and holds against later uploads. Two choices for one piece, or two marks for one work, are refused. A blank mark is no mark.
+- For marked work, the sheet describes the pieces in the marked folder. A piece that isn't there under its own name is judged as usual, and its copy goes to alternatives/.
+- An upload is set aside, and reported, if it's empty, if its assignment or piece can't be told, or if it counts for nobody on the roster. A file that uploads.csv doesn't list is reported too. Neither shows on the sheet.
+- A group upload counts for its known members even if its sender, or another member, isn't on the roster.
+- A run is refused if a listed file is absent, is a link, is listed twice or has an unreadable time. It's also refused if a marking folder holds a copy of an upload that's no longer listed, is now set aside, or has other bytes or another time. Skipping those could let a late piece displace an on-time one.
+- A file's name is matched by whole words and numbers, so `Page_02` is page2 and `page10` isn't page1. An assignment with one piece takes any file. A name that fits two pieces isn't guessed at.
+- Ids, names, addresses and headings ignore case, and files' names don't. A name that two students share finds neither. Unknown columns are skipped.
+- A copy is named for its piece, its time as uploads.csv gives it, and a hash of its bytes. An upload with several pieces is copied once for each.
+- Dragging a copy between shelves isn't a choice, and the next sort moves it back. A copy that's deleted is made again, and a spare one goes to history.
+- A file that the teacher changed or added never moves, on any shelf. What a file manager leaves, such as .DS_Store, doesn't count as marking.
+- The folders of a student or an assignment that's no longer listed are left alone. If a piece is renamed or dropped, its copies look like the teacher's, so their folders count as marked until they're taken out.
+- Every version of the sheet is kept in history/_sheets/. A sheet that has no copy there counts as edited.
