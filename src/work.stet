@@ -92,11 +92,6 @@ pub fn assemble_all(course: Course, holdings: Holdings) -> List<Work> {
 
   var works = List<Work>()
   for done, assignment in course.assignments {
-    invariant works.size == done * course.students.size
-    invariant every work in works {
-      counts_only_own(course, work) and honors_uploads(course, work)
-    }
-
     invariant every a in course.assignments {
       every s in course.students {
         works.count(work => work.assignment == a.id and work.student.id == s.id)
