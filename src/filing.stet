@@ -54,17 +54,14 @@ pub fn plan(work: Work) -> Plan {
   var steps = List<Step>(), taken = work.held.map(file => file.place)
 
   for shelf in Shelf.all {
-    if is_frozen(work, shelf) { continue }
+    if is_frozen(work, shelf) or shelf is :spares { continue }
     for file in work.held {
       if file.place.shelf != shelf or not file.is_untouched { continue }
       name = file.place.name
       var to = wanted.first_where(((_, place)) => place.name == name)?.1
         else Place { shelf: :history, name }
       if to == file.place { continue }
-      if taken.has(to) or is_frozen(work, to.shelf) {
-        if shelf is :history { continue }
-        to = free_place_in_history(name, taken)
-      }
+      if taken.has(to) or is_frozen(work, to.shelf) { to = spare_place(name, taken) }
 
       steps.push(:move(file.place, to))
       taken.push(to)
@@ -80,9 +77,10 @@ pub fn plan(work: Work) -> Plan {
   Plan { work, steps }
 }
 
-// A spare copy, such as one that the teacher made, is kept like any other.
-fn free_place_in_history(name: Str, taken: [Place]) -> Place {
-  var place = Place { shelf: :history, name }, number = 1
+// A power cut during a move can leave a copy on two shelves, and so can the teacher. The second is
+// kept out of history, where it would pass for a superseded attempt.
+fn spare_place(name: Str, taken: [Place]) -> Place {
+  var place = Place { shelf: :spares, name }, number = 1
   while taken.has(place) {
     number += 1
     place.name = "copy {number} of {name}"

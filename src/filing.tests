@@ -40,7 +40,14 @@ test "a file that the teacher changed stays, on any shelf" {
     == "+history/p1_a +marking/p1_b +alternatives/p1_c"
 }
 
-test "a spare copy goes to history under a free name" {
+test "a second copy goes among the spares, under a free name" {
   files: List<Held> = [held(:marking, "p1_a"), held(:history, "p1_a"), held(:marking, "p1_b")]
-  expect steps_from(files) == "marking>history/copy 2 of p1_a +alternatives/p1_c"
+  expect steps_from(files) == "marking>spares/p1_a +alternatives/p1_c"
+  expect steps_from(files + [held(:spares, "p1_a")])
+    == "marking>spares/copy 2 of p1_a +alternatives/p1_c"
+}
+
+test "a move that a power cut left half done doesn't put the piece that counts in history" {
+  expect steps_from([held(:marking, "p1_b"), held(each(Shelf.alternatives, Shelf.history), "p1_b")])
+    .ends_with(">spares/p1_b +history/p1_a +alternatives/p1_c")
 }

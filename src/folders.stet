@@ -1,7 +1,7 @@
 // The folders that the program fills. Each shelf has one for each assignment and student.
 import unicode
 
-pub type Shelf = marking | alternatives | history
+pub type Shelf = marking | alternatives | history | spares
 
 pub fn Shelf.folder(self, assignment: Str, student: Str) -> Text {
   "{@name}/{assignment}/{student}"

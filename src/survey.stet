@@ -65,6 +65,9 @@ fn read_downloads(root: io.Folder) -> Map<Text, Download> {
   downloads
 }
 
+const lost_upload =
+  "is from an upload that's no longer listed, or has changed. Restore it, or take this copy out"
+
 fn read_holdings(root: io.Folder, course: Course) -> Holdings {
   digests = Map.of(course.uploads, upload => (upload.tag, upload.digest))
   var holdings: Holdings = Map(), problems = List<Text>()
@@ -79,9 +82,7 @@ fn read_holdings(root: io.Folder, course: Course) -> Holdings {
 
           // If this piece were forgotten, a late one could take its place.
           if shelf is :marking and tag != "" and digest is none {
-            problems.push(
-              "{path} is from an upload that's no longer listed, or has changed. Restore it, or take this copy out"
-            )
+            problems.push("{path} {lost_upload}")
           }
 
           is_untouched =
