@@ -19,9 +19,9 @@ fn with_course(scene: fn()) {
   })
 }
 
-// Adds an upload, whose contents are its name.
-fn send(file: Str, rest_of_row: Str) {
-  write_file("c/uploads/{file}", file)
+// Adds an upload, whose contents are its name unless they're given.
+fn send(file: Str, rest_of_row: Str, contents: Str? = none) {
+  write_file("c/uploads/{file}", contents else file)
   write_file("c/uploads.csv", "{read_file("c/uploads.csv") else ""}{file},{rest_of_row}\n")
 }
 
@@ -223,6 +223,108 @@ test "marks that were typed into the sheet are never written over" with scenario
     expect result.exit_code == 2 and result.stderr.contains("gradebook.csv has been edited")
     expect read_file("c/gradebook.csv") == edited
     expect contents_of("marking") == "first.txt first.txt"
+  })
+}
+
+// Runs a test on a course whose essay has one piece, which Ann and Bob have both sent on time.
+fn with_drafts(scene: fn()) {
+  scenarios.run(main, autostart: false, () => {
+    write_file("c/roster.csv", "id\nann\nbob\n")
+    write_file("c/assignments.csv", "id,due,zone,pieces\nessay,2027-01-05 17:00,UTC,draft\n")
+    write_file("c/uploads.csv", "file,sender,received,members\n")
+    send("essay/ann.docx", "ann,2027-01-04 09:00", contents: "Ann's essay\n")
+    send("essay/bob.docx", "bob,2027-01-04 10:00", contents: "Bob's essay\n")
+    scene()
+  })
+}
+
+// The path of the copy of Ann's draft, without its ending.
+const anns_draft = "c/marking/essay/ann/draft_2027-01-04_090000_af658c44"
+
+fn drafts_preview(anns_status: Str, anns_shelf: Str, offers: Int, copies: Str) -> CommandResult {
+  stdout = """
+    essay/ann: {anns_status}, due 2027-01-05 17:00
+      draft  {anns_shelf}  2027-01-04 09:00  essay/ann.docx
+    essay/bob: complete, due 2027-01-05 17:00
+      draft  marking  2027-01-04 10:00  essay/bob.docx
+
+    essay: 2 complete, 0 late, 0 missing; {offers} with an alternative
+    A sort would copy {copies} and move 0. Nothing was changed.
+
+    """
+  CommandResult { stdout }
+}
+
+test "a copy that's saved as a PDF marks the work, and the others are sorted" with scenarios {
+  with_drafts(() => {
+    expect sort_course() == """
+      essay: 2 complete, 0 late, 0 missing; 0 with an alternative
+      Copied 2 files and moved 0.
+      Wrote gradebook.csv.
+
+      """
+    write_file("{anns_draft}.pdf", "Good work\n")
+    expect run_command("preview c") == drafts_preview("complete, marked", "marking", 0, "0 files")
+
+    send("essay/ann again.docx", "ann,2027-01-05 09:00", contents: "Ann's second try\n")
+    send("essay/bob again.docx", "bob,2027-01-05 10:00", contents: "Bob's second try\n")
+    expect sort_course() == """
+      marking/essay/bob/draft_2027-01-04_100000_15a9b256.docx -> history
+      essay: 2 complete, 0 late, 0 missing; 1 with an alternative
+      Copied 2 files and moved 1.
+      Wrote gradebook.csv.
+
+      """
+    expect files_in("marking/essay/ann") == ["{anns_draft}.docx", "{anns_draft}.pdf"]
+    expect contents_of("marking/essay/ann") == "Ann's essay\n Good work\n"
+    expect sheet_rows().map(row => row.ends_with(",yes,")) == [true, false]
+  })
+}
+
+test "keeping only the PDF is like renaming the copy" with scenarios {
+  with_drafts(() => {
+    write_file(each("{anns_draft}.pdf", "c/marking/essay/ann/comments.pdf"), "Good work\n")
+    expect run_command("preview c")
+      == drafts_preview("complete, marked", "alternatives", 1, "2 files")
+  })
+}
+
+test "a PDF on another shelf stays there, and marks nothing" with scenarios {
+  with_drafts(() => {
+    shelf = each("alternatives", "history", "spares")
+    write_file("{anns_draft}.docx", "Ann's essay\n")
+    write_file("{anns_draft.replace("marking", shelf)}.pdf", "Good work\n")
+    expect run_command("preview c") == drafts_preview("complete", "marking", 0, "1 file")
+  })
+}
+
+// Expects a sort to change nothing, and to say that this is the copy of a lost upload.
+fn expect_lost(path: Str) {
+  before = main_host().edit_disk(disk => disk.files)
+  result = run_command("sort c")
+  expect result.exit_code == 2 and result.stdout == ""
+  expect result.stderr.contains("{path.trim_prefix("c/")} is from an upload that's no longer")
+  expect main_host().edit_disk(disk => disk.files) == before
+}
+
+fn unlist(file: Str) {
+  rows = (read_file("c/uploads.csv") else "").lines().map(row => "{row}\n")
+  write_file("c/uploads.csv", rows.filter(row => not row.starts_with("{file},")).join(""))
+}
+
+test "a lost upload's copy stops the run, with or without a PDF beside it" with scenarios {
+  with_drafts(() => {
+    write_file("{anns_draft}.docx", "Ann's essay\n")
+    if each(true, false) { write_file("{anns_draft}.pdf", "Good work\n") }
+    if each(true, false) {
+      unlist("essay/ann.docx")
+      remove_file("c/uploads/essay/ann.docx")
+      send("essay/ann late.docx", "ann,2027-01-06 09:00", contents: "Ann's late try\n")
+    } else {
+      write_file("c/uploads/essay/ann.docx", "Other words\n")
+    }
+
+    expect_lost("{anns_draft}.docx")
   })
 }
 
