@@ -4,6 +4,7 @@ import server/scenarios {
   CommandResult, check_concurrent, main_host, power_loss, becomes_true, set_disk_fault,
   start_command, read_file, remove_file, run_command, write_file,
 }
+import ./folders { Shelf }
 
 const roster = "id,name,email\nann,Ann Lee,ann@x\nbob,Bob Roy,bob@x\n"
 const assignments = "id,due,zone,pieces\nessay,2027-01-05 17:00,Europe/London,p1;p2\n"
@@ -407,11 +408,27 @@ type Who = ann | bob
 type Page = p1 | p2
 type Day = Int where 3 <= it <= 8  // The essay is due on the 5th.
 
+// Every upload in a term ends with .txt.
+table Format | ending: Str {
+  pdf        | ".pdf"
+  bare       | ""
+  capitals   | ".TXT"
+  archive    | ".tar.gz"
+  added      | ".txt.pdf"
+}
+
+// The teacher saves one of a student's copies in another format, beside it.
+data Export { shelf: Shelf, page: Page, format: Format, has_comments: Bool, deletes_copy: Bool }
+
+type Loss = unlisted | set_aside | other_bytes | other_time
+
 type Event =
   | upload(sender: Who, is_for_ann: Bool, is_for_bob: Bool, page: Page?, day: Day)
   | extend(Who, Day)
   | choose_last(Who, Page)
   | mark(Who)
+  | export(Who, Export)
+  | lose(Who, Page, Loss)
   | sort
 
 type Term = List<Event> where it.size <= 16
@@ -420,10 +437,33 @@ data Sent { file: Text, day: Day }
 
 // What the model knows about one page of one student's essay.
 data Slot { sent: List<Sent> = [], chosen: Sent? = none, filed: Sent? = none }
-data Pupil { due: Day = 5, is_marked: Bool = false, slots: [Slot; 2] = [Slot {}, Slot {}] }
+
+data Pupil {
+  due: Day = 5,
+  has_mark: Bool = false,
+  slots: [Slot; 2] = [Slot {}, Slot {}],
+  teachers_files: Map<Text, Text> = Map(),  // their contents, by their paths
+}
+
+fn Pupil.is_marked(self) -> Bool {
+  @has_mark or @teachers_files.keys().any(path => path.starts_with("c/marking/"))
+}
+
+// The paths of the files in a folder, without the teacher's.
+fn Pupil.copies_in(self, folder: Str) -> List<Text> {
+  files_in(folder).filter(path => not @teachers_files.has(path))
+}
+
+fn Pupil.copy_of(self, page: Page, folder: Str) -> Text? {
+  @copies_in(folder).first_where(path => path.contains("/{page.name}_"))
+}
+
+fn Pupil.contents_of(self, folder: Str) -> Text {
+  @copies_in(folder).map(path => read_file(path) else "?").join(" ")
+}
 
 fn Pupil.version(self, slot: Slot) -> Sent? {
-  if @is_marked and slot.filed is not none { return slot.filed }
+  if @is_marked() and slot.filed is not none { return slot.filed }
   if slot.chosen is not none { return slot.chosen }
   in_order = slot.sent.sorted_by(sent => sent.day)
   in_order.last_where(sent => sent.day <= @due) else in_order.last()
@@ -440,7 +480,7 @@ fn write_decisions(pupils: [Pupil]) {
   for who in Who.all {
     pupil = pupils[Int(who)]
     extensions.add("{who.name},essay,2027-01-0{pupil.due}\n")
-    if pupil.is_marked { marks.add("{who.name},essay,A\n") }
+    if pupil.has_mark { marks.add("{who.name},essay,A\n") }
     for page in Page.all {
       if pupil.slots[Int(page)].chosen is some(sent) {
         choices.add("{who.name},{sent.file},{page.name}\n")
@@ -461,16 +501,19 @@ fn sort_and_compare(edit pupils: List<Pupil>) {
 
   for who in Who.all {
     edit pupil = pupils[Int(who)]
-    if not pupil.is_marked {
+    expect sheet_rows()[Int(who)].contains(",yes,") == pupil.is_marked()
+    for path, contents in pupil.teachers_files { expect read_file(path) == contents }
+    if not pupil.is_marked() {
       for page in 0..2 { pupil.slots[page].filed = pupil.version(pupil.slots[page]) }
     }
 
-    expect contents_of("marking/essay/{who.name}")
+    expect pupil.contents_of("marking/essay/{who.name}")
       == pupil.slots.filter_map(slot => slot.filed?.file).join(" ")
 
     // Every attempt is on exactly one shelf, and the newest isn't buried in history.
-    shelves =
-      ["marking", "alternatives", "history"].map(shelf => contents_of("{shelf}/essay/{who.name}"))
+    shelves = ["marking", "alternatives", "history"].map(
+      shelf => pupil.contents_of("{shelf}/essay/{who.name}")
+    )
     expect shelves.join(" ").words().map(file => Text(file)).sorted()
       == pupil.slots.flat_map(slot => slot.sent.map(sent => sent.file)).sorted()
     for slot in pupil.slots {
@@ -479,6 +522,38 @@ fn sort_and_compare(edit pupils: List<Pupil>) {
       }
     }
   }
+}
+
+fn Pupil.export(edit self, who: Who, export: Export) {
+  original = @copy_of(export.page, "{export.shelf.name}/essay/{who.name}") else return
+  path = original.replace(".txt", export.format.ending)
+  contents = if export.has_comments { "Good" } else { read_file(original) else "?" }
+  write_file(path, contents)
+  @teachers_files[path] = contents
+  if export.deletes_copy {
+    remove_file(original)
+    if export.shelf is :marking { @slots[Int(export.page)].filed = none }
+  }
+}
+
+// Loses the upload behind a page in the marking folder, expects a refusal, and restores it.
+fn Pupil.lose(self, who: Who, page: Page, loss: Loss) {
+  path = @copy_of(page, "marking/essay/{who.name}") else return
+  file = read_file(path) else "?"
+  list = read_file("c/uploads.csv") else "?"
+  match loss {
+    :unlisted => unlist(file)
+    :set_aside => write_file("c/uploads/{file}", "")
+    :other_bytes => write_file("c/uploads/{file}", "other words")
+    :other_time => {
+      unlist(file)
+      send(file, "{who.name},2027-01-09 09:00,essay,{page.name}")
+    }
+  }
+
+  expect_lost(path)
+  write_file("c/uploads.csv", list)
+  write_file("c/uploads/{file}", file)
 }
 
 test "a term matches a plain model" (term: Term) with scenarios {
@@ -505,7 +580,16 @@ test "a term matches a plain model" (term: Term) with scenarios {
           edit slot = pupils[Int(who)].slots[Int(page)]
           slot.chosen = slot.sent.last()
         }
-        :mark(who) => pupils[Int(who)].is_marked = true
+        :mark(who) => pupils[Int(who)].has_mark = true
+        :export(who, export) => {
+          sort_and_compare(edit pupils)
+          pupils[Int(who)].export(who, export)
+        }
+        :lose(who, page, loss) => {
+          sort_and_compare(edit pupils)
+          remove_file("c/choices.csv")  // A choice of the lost upload would be refused first.
+          pupils[Int(who)].lose(who, page, loss)
+        }
         :sort => sort_and_compare(edit pupils)
       }
     }
