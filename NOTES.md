@@ -9,6 +9,7 @@ SPEC.md is a short brief. These are the choices that its owner is likeliest to w
 - **Must a partner agree to be listed?** No. A partner's newer on-time page supersedes a student's own. The preview names the sender, and the teacher can choose the other page.
 - **Does one member's extension cover the group?** No. Each member is judged by their own deadline.
 - **How does the program know that work is marked?** It has a mark in marks.csv, or its marking folder holds a file that the teacher changed or added.
+- **Whose is a file with a copy's name and bytes, but another ending?** The teacher's, if that upload counts for this student's piece or its copy is beside it, since saving in another format must never stop a run. So if only an upload's ending changes in the download, its old copy makes the work marked, and the run isn't refused.
 - **Does "moves into history" take files out of the download?** No. The download is only read. Copies move between the folders that the program fills.
 
 ## Rules that must always hold
@@ -19,6 +20,8 @@ SPEC.md is a short brief. These are the choices that its owner is likeliest to w
 5. Nobody who handed in every piece by their own deadline is called late or missing, unless I chose or marked a late piece.
 6. No upload, and nothing that I wrote, is ever lost, even if a sort is cut short.
 7. A preview changes nothing, and shows what a sort would do.
+8. While the uploads are as they were, saving a copy in another format never stops a run. In a marking folder, it makes the work marked.
+9. Losing an on-time upload from the download never lets a late one take its place in a marking folder.
 
 ## Other rules
 - A deadline lasts to the end of the day, minute or second that it names, so 17:00:59 is on time for 17:00. `minutes_late` is rounded up.

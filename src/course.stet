@@ -47,6 +47,10 @@ pub data Course {
 // The name of this upload's copy in a student's folders.
 pub fn Upload.copy_name(self, piece: Str) -> Text { "{piece}_{@tag}" }
 
+pub fn Upload.is_for(self, assignment: Str, student: Str, piece: Str) -> Bool {
+  @assignment == assignment and @members.has(student) and @pieces.has(piece)
+}
+
 // Returns the last instant at which this student's work is on time.
 pub fn deadline(assignment: Assignment, student: Str, extensions: [Extension]) -> Moment {
   // An extension never brings a deadline forward, and only helps the student who holds it.

@@ -329,6 +329,51 @@ test "a lost upload's copy stops the run, with or without a PDF beside it" with 
   })
 }
 
+test "a lost upload isn't hidden by another with the same time and bytes" with scenarios {
+  with_course(() => {
+    write_file("c/assignments.csv", "{assignments}lab,2027-01-05,UTC,p1\n")
+    (sender, task) = each(("ann", "essay,p1"), ("bob", "essay,p2"), ("bob", "lab,p1"))
+    send("twin.md", "{sender},2027-01-05 09:00,{task}", contents: "the same")
+    send("bobs.txt", "bob,2027-01-05 09:00,essay,p1", contents: "the same")
+    send("late.txt", "bob,2027-01-06 09:00,essay,p1")
+    _ = sort_course()
+    unlist("bobs.txt")
+    expect_lost(files_in("marking/essay/bob")[0])
+  })
+}
+
+test "losing one of a student's two identical uploads keeps a late one out" with scenarios {
+  with_course(() => {
+    send("twin.md", "bob,2027-01-05 09:00,essay,p1", contents: "the same")
+    send("bobs.txt", "bob,2027-01-05 09:00,essay,p1", contents: "the same")
+    send("late.txt", "bob,2027-01-06 09:00,essay,p1")
+    _ = sort_course()
+    filed = files_in("marking/essay/bob")
+
+    // Its copy can't be told from the other's, renamed by the teacher.
+    unlist("bobs.txt")
+    remove_file("c/uploads/bobs.txt")
+    _ = sort_course()
+    expect files_in("marking/essay/bob") == filed
+  })
+}
+
+test "a PDF is still the teacher's once its student is taken off the group's list" with scenarios {
+  with_course(() => {
+    send("group.txt", "ann,2027-01-05 10:00,essay,p1,ann;bob")
+    _ = sort_course()
+    page = files_in("marking/essay/bob")[0]
+    (contents, deletes_copy) = each(("Good", false), ("Good", true), ("group.txt", false))
+    write_file(page.replace(".txt", ".pdf"), contents)
+    if deletes_copy { remove_file(page) }
+    marked = files_in("marking/essay/bob")
+
+    write_file("c/uploads.csv", (read_file("c/uploads.csv") else "").replace("ann;bob", "ann"))
+    _ = sort_course()
+    expect files_in("marking/essay/bob") == marked
+  })
+}
+
 // Leaves a sort with a copy to make on each shelf, a move in each direction and a marked folder.
 fn prepare_busy_sort() {
   send("bobs.txt", "bob,2027-01-04 09:00,essay,p1")

@@ -1,7 +1,7 @@
 // Reads a course's folder: the teacher's tables, the download, and what has been filed so far.
 import io
 import sha256
-import ./course { Assignment, Course }
+import ./course { Assignment, Course, Upload }
 import ./file_names
 import ./folders { Held, Holdings, Place, Shelf }
 import ./roster { Roster }
@@ -70,23 +70,25 @@ const lost_upload =
 
 fn read_holdings(root: io.Folder, course: Course) -> Holdings {
   digests = Map.of(course.uploads, upload => (upload.tag, upload.digest))
+  by_stem = course.uploads.group_by(upload => Text(uploads.stem_of(upload.tag)))
   var holdings: Holdings = Map(), problems = List<Text>()
   for assignment in course.assignments {
     for student in course.students {
       for shelf in Shelf.all {
         folder = shelf.folder(assignment.id, student.id)
-        for entry in list_files(root, folder) {
-          path = "{folder}/{entry.name}"
-          tag = tag_in(entry.name, assignment) else ""
-          digest = digests.get(tag)
+        entries = list_files(root, folder)
 
-          // If this piece were forgotten, a late one could take its place.
-          if shelf is :marking and tag != "" and digest is none {
-            problems.push("{path} {lost_upload}")
+        // If such a piece were forgotten, a late one could take its place.
+        if shelf is :marking {
+          for entry in lost_copies(root, assignment, student.id, entries, by_stem) {
+            problems.push("{folder}/{entry.name} {lost_upload}")
           }
+        }
 
-          is_untouched =
-            entry.stat.kind is :file and digest is not none and digest == digest_of(root, path)
+        for entry in entries {
+          is_untouched = piece_and_tag(entry.name, assignment) is some((_, tag))
+            and digests.get(tag) is some(digest)
+            and has_digest(root, folder, entry, digest)
           held = Held { place: Place { shelf, name: entry.name }, is_untouched }
           holdings.get_or_insert((assignment.id, student.id), []).push(held)
         }
@@ -98,10 +100,34 @@ fn read_holdings(root: io.Folder, course: Course) -> Holdings {
   holdings
 }
 
-// Returns the upload's tag, if this is a name that the program gives to copies.
-fn tag_in(name: Str, assignment: Assignment) -> Text? {
+// Returns the files in a marking folder that are named like copies, but are neither the copy of a
+// listed upload, nor that copy as the teacher saved it under another ending.
+fn lost_copies(
+  root: io.Folder,
+  assignment: Assignment,
+  student: Str,
+  entries: [io.Entry],
+  by_stem: Map<Text, List<Upload>>,
+) -> List<io.Entry> {
+  folder = Shelf.marking.folder(assignment.id, student)
+  entries.filter(entry => {
+    (piece, tag) = piece_and_tag(entry.name, assignment) else return false
+    originals = by_stem.get(uploads.stem_of(tag)) else return true
+    belongs_here = originals.any(upload => {
+      entries.any(other => other.name == upload.copy_name(piece))
+        or upload.is_for(assignment.id, student, piece)
+    })
+
+    // Partners may send the same bytes at the same time, so one's upload can't vouch for what may
+    // be the copy of the other's.
+    not belongs_here and originals.any(upload => has_digest(root, folder, entry, upload.digest))
+  })
+}
+
+// Splits a name of the kind that the program gives to copies, or returns none for any other.
+fn piece_and_tag(name: Str, assignment: Assignment) -> (Str, Str)? {
   for piece in assignment.pieces {
-    if name.strip_prefix("{piece}_") is some(rest) and uploads.is_tag(rest) { return rest }
+    if name.strip_prefix("{piece}_") is some(rest) and uploads.is_tag(rest) { return (piece, rest) }
   }
 
   none
@@ -115,6 +141,10 @@ fn list_files(root: io.Folder, folder: Str) -> List<io.Entry> {
 // A file manager leaves these when someone only looks at a folder.
 fn is_clutter(name: Str) -> Bool {
   name is ".DS_Store" | ".directory" | "Thumbs.db" | "desktop.ini" or name.starts_with("._")
+}
+
+fn has_digest(root: io.Folder, folder: Str, entry: io.Entry, digest: [u8; 32]) -> Bool {
+  entry.stat.kind is :file and digest_of(root, "{folder}/{entry.name}") == digest
 }
 
 fn digest_of(root: io.Folder, path: Str) -> [u8; 32] {
