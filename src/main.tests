@@ -290,6 +290,14 @@ test "keeping only the PDF is like renaming the copy" with scenarios {
   })
 }
 
+test "notes whose name is only shaped like a copy's mark the work" with scenarios {
+  with_drafts(() => {
+    write_file("{anns_draft}.docx", "Ann's essay\n")
+    write_file("c/marking/essay/ann/draft_2027-01-08_marked_feedback.txt", "Good work\n")
+    expect run_command("preview c") == drafts_preview("complete, marked", "marking", 0, "1 file")
+  })
+}
+
 test "a PDF on another shelf stays there, and marks nothing" with scenarios {
   with_drafts(() => {
     shelf = each("alternatives", "history", "spares")
