@@ -68,6 +68,65 @@ test "no name or cell that a student sends can cause a panic" (file: Text, cell:
   _ = outcome("essay p1", "ann,{noon},,,{cell}")
 }
 
+// These run a little past what a calendar and a clock allow.
+data Written { year: Year, month: Month, day: Day, hour: Hour, minute: Sixtieth, second: Sixtieth }
+type Year = Int where 0 <= it <= 9999
+type Month = Int where 0 <= it <= 13
+type Day = Int where 0 <= it <= 32
+type Hour = Int where 0 <= it <= 24
+type Sixtieth = Int where 0 <= it <= 60
+
+fn Written.date(self) -> Text {
+  "{@year.zero_pad(4)}-{@month.zero_pad(2)}-{@day.zero_pad(2)}"
+}
+
+fn Written.time(self, between: Str) -> Text {
+  [@hour, @minute, @second].map(part => part.zero_pad(2)).join(between)
+}
+
+fn Written.is_real(self) -> Bool {
+  is_leap = @year % 4 == 0 and (@year % 100 != 0 or @year % 400 == 0)
+  lengths = [31, if is_leap { 29 } else { 28 }, 31, 30, 31, 30, 31, 31, 30, 31, 30, 31]
+  1 <= @month <= 12
+    and 1 <= @day <= lengths[@month - 1]
+    and @hour < 24
+    and @minute < 60
+    and @second < 60
+}
+
+test "a tag has a real date and time" (at: Written, hash: u32) {
+  expect is_tag("{at.date()}_{at.time("")}_{Int(hash).hex(8)}.pdf") == at.is_real()
+}
+
+test "a tag has only the characters that one is given" (drawn: Char) {
+  stem = "2020-01-01_101010_3fa9c2d1"
+  for at, kind in "9999-19-39_295959_ffffffff".char_list() {
+    for c in [drawn] + "0139afgAF-_+: T".char_list() {
+      fits = match kind {
+        '-' | '_' => c == kind
+        'f' => c is '0'..='9' | 'a'..='f'
+        else => '0' <= c <= kind
+      }
+
+      if not fits { expect not is_tag("{stem[..at]}{c}{stem[at + 1..]}.pdf") }
+    }
+  }
+}
+
+// Otherwise its copy would pass for the teacher's, and its loss wouldn't be noticed.
+test "whatever an upload is given is a tag" (at: Written, name: Text, contents: Text) {
+  file = "work{each("", ".PDF", ".tar.gz", ".tar", ".{name}", ".tar.{name}")}"
+  received = "{at.date()} {at.time(":")}{each("", ".5Z", "-12:00")}"
+  heap = heap_of(file, "ann,{received},essay,p1", contents) catch _ { return }
+  for sent in heap.uploads { expect is_tag(sent.tag) }
+}
+
+test "the first and last times, and those that roll over, give tags" {
+  received =
+    each("0000-01-01 00:00+14:00", "9999-12-31 24:00", "2016-12-31 23:59:60", "2028-02-28 24:00")
+  expect is_tag(heap_of("essay p1", "ann,{received}").uploads[0].tag)
+}
+
 fn chosen(rows: Str) -> Text {
   sent = [Upload { ..upload("all", 11), pieces: ["p1", "p2"] }, upload("one", 12)]
   found = choices("student,file,pieces\n{rows}", class(), sent) catch refusal {
