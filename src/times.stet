@@ -31,6 +31,13 @@ pub fn arrival(text: Str, local: Zone) -> Arrival? {
   Arrival { moment, stamp: zone.format("%F_%H%M%S", written.date.at(written.time)) }
 }
 
+// Whether some arrival has this stamp.
+pub fn is_stamp(text: Str) -> Bool {
+  if text.size != 17 or not text.is_ascii() { return false }
+  written = "{text[..10]} {text[11..13]}:{text[13..15]}:{text[15..]}"
+  arrival(written, Zone.new_utc())?.stamp == text
+}
+
 // Accepts only the forms that begin with a date, an hour and a minute, as in 2027-01-05 14:03.
 fn parse(text: Str) -> zone.ParsedTime? {
   if text.get(7) != '-' or text.get(13) != ':' { return none }

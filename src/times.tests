@@ -36,6 +36,11 @@ test "a time that could be misread is refused" {
   expect arrival(text, Zone.new_utc()) is none
 }
 
+test "a stamp's length in other letters isn't a stamp" {
+  expect is_stamp("2027-01-05_140309")
+  expect not is_stamp(each("2027-01-08_marked", "2027-01-08_1é309", "2027-01-0é140309"))
+}
+
 test "an arrival needs its time of day, and is stamped as it was written" {
   expect arrival("2027-01-05", Zone.new_utc()) is none
   expect arrival("2027-01-05T14:03:09+09:00", Zone.new_utc())?.stamp == "2027-01-05_140309"

@@ -84,12 +84,13 @@ fn Heap.add(
 // A tag without its ending, which leaves the upload's time and hash.
 pub fn stem_of(tag: Str) -> Str { tag.cut('.').0 }
 
-// Whether this has the form of an upload's tag, as in 2027-01-05_140309_3fa9c2d1.pdf.
+// Whether some upload could have been given this tag, as in 2027-01-05_140309_3fa9c2d1.pdf.
 pub fn is_tag(text: Str) -> Bool {
   stem = stem_of(text)
   stem.size == 26
-    and [4, 7].all(at => stem[at] == '-')
-    and [10, 17].all(at => stem[at] == '_')
+    and stem[17] == '_'
+    and times.is_stamp(stem[..17])
+    and stem[18..].bytes.all(byte => byte is '0'..='9' | 'a'..='f')
     and text[26..] == file_names.ending_of(text)
 }
 

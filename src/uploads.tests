@@ -101,7 +101,7 @@ test "a tag has a real date and time" (at: Written, hash: u32) {
 test "a tag has only the characters that one is given" (drawn: Char) {
   stem = "2020-01-01_101010_3fa9c2d1"
   for at, kind in "9999-19-39_295959_ffffffff".char_list() {
-    for c in [drawn] + "0139afgAF-_+: T".char_list() {
+    for c in [drawn] + "0139afgAF-_+: Té".char_list() {
       fits = match kind {
         '-' | '_' => c == kind
         'f' => c is '0'..='9' | 'a'..='f'
