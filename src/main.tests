@@ -366,6 +366,20 @@ test "losing one of a student's two identical uploads keeps a late one out" with
   })
 }
 
+test "a partner's identical upload doesn't let a late one replace a lost one" with scenarios {
+  with_course(() => {
+    send("twin.txt", "ann,2027-01-05 09:00,essay,p1", contents: "the same")
+    send("bobs.txt", "bob,2027-01-05 09:00,essay,p1", contents: "the same")
+    send("late.txt", "bob,2027-01-06 09:00,essay,p1")
+    _ = sort_course()
+    unlist("bobs.txt")
+    remove_file("c/uploads/bobs.txt")
+    result = run_command(each("sort c", "preview c"))
+    expect contents_of("marking/essay/bob") == "the same"
+    expect result.exit_code == 2 and result.stderr.contains("marking/essay/bob/p1_2027-01-05")
+  })
+}
+
 test "a PDF is still the teacher's once its student is taken off the group's list" with scenarios {
   with_course(() => {
     send("group.txt", "ann,2027-01-05 10:00,essay,p1,ann;bob")
