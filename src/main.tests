@@ -603,11 +603,7 @@ fn Pupil.export(edit self, who: Who, export: Export) {
   }
 }
 
-// Loses the upload behind a page in the marking folder, expects a refusal, and restores it.
-fn Pupil.lose(self, who: Who, page: Page, loss: Loss) {
-  path = @copy_of(page, "marking/essay/{who.name}") else return
-  file = read_file(path) else "?"
-  list = read_file("c/uploads.csv") else "?"
+fn lose_upload(file: Str, who: Who, page: Page, loss: Loss) {
   match loss {
     :unlisted => unlist(file)
     :set_aside => write_file("c/uploads/{file}", "")
@@ -617,7 +613,14 @@ fn Pupil.lose(self, who: Who, page: Page, loss: Loss) {
       send(file, "{who.name},2027-01-09 09:00,essay,{page.name}")
     }
   }
+}
 
+// Loses the upload behind a page in the marking folder, expects a refusal, and restores it.
+fn Pupil.lose(self, who: Who, page: Page, loss: Loss) {
+  path = @copy_of(page, "marking/essay/{who.name}") else return
+  file = read_file(path) else "?"
+  list = read_file("c/uploads.csv") else "?"
+  lose_upload(file, who, page, loss)
   expect_lost(path)
   write_file("c/uploads.csv", list)
   write_file("c/uploads/{file}", file)
@@ -662,5 +665,21 @@ test "a term matches a plain model" (term: Term) with scenarios {
     }
 
     sort_and_compare(edit pupils)
+  })
+}
+
+test "a lost upload's copy stays in its folder, whatever other upload is like it" with scenarios {
+  with_course(() => {
+    write_file("c/assignments.csv", "{assignments}lab,2027-01-05,UTC,p1;p2\n")
+    row = "{each(Who.all).name},2027-01-05 09:00,{each("essay", "lab")},{each(Page.all).name}"
+    send("twin{each(".txt", ".md", "")}", row, contents: "bobs.txt")
+    send("bobs.txt", "bob,2027-01-05 09:00,essay,p1")
+    send("late.txt", "bob,2027-01-06 09:00,essay,p1")
+    _ = sort_course()
+    filed = files_in("marking/essay/bob")[0]
+    lose_upload("bobs.txt", :bob, :p1, each(Loss.all))
+    _ = run_command("sort c")
+    expect files_in("marking/essay/bob").filter(path => path.contains("/p1_")) == [filed]
+    expect read_file(filed) == "bobs.txt"
   })
 }
