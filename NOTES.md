@@ -10,6 +10,7 @@ SPEC.md is a short brief. These are the choices that its owner is likeliest to w
 - **Does one member's extension cover the group?** No. Each member is judged by their own deadline.
 - **How does the program know that work is marked?** It has a mark in marks.csv, or its marking folder holds a file that the teacher changed or added.
 - **Whose is a file with a copy's name and bytes, but another ending?** The teacher's, if that upload counts for this student's piece or its copy is beside it, since saving in another format must never stop a run. So if only an upload's ending changes in the download, its old copy makes the work marked, and the run isn't refused.
+- **May a late upload replace an on-time copy whose upload now counts only for other work,** as when a student is taken off a group's list? No, the run is refused until the teacher chooses the late one or takes the copy out. It looks just like losing an upload that a partner sent too.
 - **Does "moves into history" take files out of the download?** No. The download is only read. Copies move between the folders that the program fills.
 
 ## Rules that must always hold

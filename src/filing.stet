@@ -31,6 +31,28 @@ pub fn offered(work: Work) -> List<Text> {
   })
 }
 
+// Returns the paths of the on-time copies in a marking folder that no longer count for their piece,
+// and that a late upload would replace without the teacher's choice. The download may have lost
+// such a copy's upload, and only list someone else's with the same time and bytes.
+pub fn displaced(work: Work, uploads: [Upload]) -> List<Text> {
+  if work.is_marked { return [] }
+  var paths = List<Text>()
+  for piece in work.pieces {
+    counted = piece.counted else continue
+    if not counted.is_late or counted.is_chosen { continue }
+    for file in work.held {
+      if file.place.shelf is not :marking { continue }
+      tag = file.place.name.strip_prefix("{piece.name}_") else continue
+      if piece.attempts.any(attempt => attempt.upload.tag == tag) { continue }
+      if uploads.any(upload => upload.tag == tag and upload.received <= work.due) {
+        paths.push("{Shelf.marking.folder(work.assignment, work.student.id)}/{file.place.name}")
+      }
+    }
+  }
+
+  paths
+}
+
 fn is_frozen(work: Work, shelf: Shelf) -> Bool { work.is_marked and shelf is :marking }
 
 spec fn spares_teachers_work(work: Work, step: Step) -> Bool {

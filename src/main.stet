@@ -64,8 +64,16 @@ fn sort(course: Path) -> Outcome {
   Outcome { text, warnings: found.warnings }
 }
 
+const displaced_copy = "came on time but no longer counts here, and a late upload would take its place. Restore its upload, choose the late one, or take this copy out"
+
 fn plans_for(found: Survey) -> List<Plan> {
-  work.assemble_all(found.course, found.holdings).map(one => filing.plan(one))
+  works = work.assemble_all(found.course, found.holdings)
+  displaced = works.flat_map(one => filing.displaced(one, found.course.uploads))
+  if not displaced.is_empty() {
+    fail Refusal { problems: displaced.map(path => "{path} {displaced_copy}") }
+  }
+
+  works.map(one => filing.plan(one))
 }
 
 fn run(command: Command) -> u8 {

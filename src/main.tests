@@ -180,6 +180,37 @@ test "a student who is taken off a group's list loses its upload" with scenarios
   })
 }
 
+test "a late page only replaces a former group's on-time one at the teacher's word" with scenarios {
+  with_course(() => {
+    send("group.txt", "ann,2027-01-05 10:00,essay,p1,ann;bob")
+    send("late.txt", "bob,2027-01-06 10:00,essay,p1")
+    _ = sort_course()
+    write_file("c/uploads.csv", (read_file("c/uploads.csv") else "").replace("ann;bob", "ann"))
+    result = run_command("sort c")
+    expect result.exit_code == 2 and result.stderr.contains("a late upload would take its place")
+
+    if each(true, false) {
+      write_file("c/choices.csv", "student,file\nbob,late.txt\n")
+    } else {
+      remove_file(files_in("marking/essay/bob")[0])
+    }
+
+    _ = sort_course()
+    expect contents_of("marking/essay/bob") == "late.txt"
+  })
+}
+
+test "a late page replaces a former group's late one" with scenarios {
+  with_course(() => {
+    send("late.txt", "bob,2027-01-06 10:00,essay,p1")
+    send("group.txt", "ann,2027-01-07 10:00,essay,p1,ann;bob")
+    _ = sort_course()
+    write_file("c/uploads.csv", (read_file("c/uploads.csv") else "").replace("ann;bob", "ann"))
+    _ = sort_course()
+    expect contents_of("marking/essay/bob") == "late.txt"
+  })
+}
+
 test "a download that has lost the on-time upload can't put a late one in its place"
     with scenarios {
   with_course(() => {
@@ -668,18 +699,25 @@ test "a term matches a plain model" (term: Term) with scenarios {
   })
 }
 
-test "a lost upload's copy stays in its folder, whatever other upload is like it" with scenarios {
+test "no late upload replaces a lost one, whatever other upload is like it" with scenarios {
   with_course(() => {
     write_file("c/assignments.csv", "{assignments}lab,2027-01-05,UTC,p1;p2\n")
     row = "{each(Who.all).name},2027-01-05 09:00,{each("essay", "lab")},{each(Page.all).name}"
-    send("twin{each(".txt", ".md", "")}", row, contents: "bobs.txt")
+    (ending, loss) = (each(".txt", ".md", ""), each(Loss.all))
+    send("twin{ending}", row, contents: "bobs.txt")
     send("bobs.txt", "bob,2027-01-05 09:00,essay,p1")
     send("late.txt", "bob,2027-01-06 09:00,essay,p1")
     _ = sort_course()
     filed = files_in("marking/essay/bob")[0]
-    lose_upload("bobs.txt", :bob, :p1, each(Loss.all))
+    lose_upload("bobs.txt", :bob, :p1, loss)
     _ = run_command("sort c")
-    expect files_in("marking/essay/bob").filter(path => path.contains("/p1_")) == [filed]
-    expect read_file(filed) == "bobs.txt"
+    [page] = files_in("marking/essay/bob").filter(path => path.contains("/p1_"))
+      else panic("the folder has one first page")
+    if ending == ".txt" and loss is :other_bytes {
+      // The old copy passes for the twin's, and the changed upload is still on time.
+      expect read_file(page) == "other words"
+    } else {
+      expect page == filed and read_file(page) == "bobs.txt"
+    }
   })
 }
