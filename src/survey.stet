@@ -77,18 +77,17 @@ fn read_holdings(root: io.Folder, course: Course) -> Holdings {
       for shelf in Shelf.all {
         folder = shelf.folder(assignment.id, student.id)
         entries = list_files(root, folder)
+        for entry in entries {
+          digest = listed_digest(entry.name, assignment, digests)
 
-        // If such a piece were forgotten, a late one could take its place.
-        if shelf is :marking {
-          for entry in lost_copies(root, assignment, student.id, entries, by_stem) {
+          // If this piece were forgotten, a late one could take its place.
+          if shelf is :marking
+              and digest is none
+              and is_lost(root, assignment, student.id, entry, entries, by_stem) {
             problems.push("{folder}/{entry.name} {lost_upload}")
           }
-        }
 
-        for entry in entries {
-          is_untouched = piece_and_tag(entry.name, assignment) is some((_, tag))
-            and digests.get(tag) is some(digest)
-            and has_digest(root, folder, entry, digest)
+          is_untouched = digest is some(listed) and has_digest(root, folder, entry, listed)
           held = Held { place: Place { shelf, name: entry.name }, is_untouched }
           holdings.get_or_insert((assignment.id, student.id), []).push(held)
         }
@@ -100,28 +99,39 @@ fn read_holdings(root: io.Folder, course: Course) -> Holdings {
   holdings
 }
 
-// Returns the files in a marking folder that are named like copies, but are neither the copy of a
-// listed upload, nor that copy as the teacher saved it under another ending.
-fn lost_copies(
+// Returns the digest of the listed upload whose copy would have this very name.
+fn listed_digest(name: Str, assignment: Assignment, digests: Map<Text, [u8; 32]>) -> [u8; 32]? {
+  for piece in assignment.pieces {
+    if name.strip_prefix("{piece}_") is some(tag) and digests.get(tag) is some(digest) {
+      return digest
+    }
+  }
+
+  none
+}
+
+// Whether a file in a marking folder, which isn't a listed upload's copy, may be a lost upload's.
+// Otherwise it's the teacher's: no copy could have its name, or it's one saved under another
+// ending.
+fn is_lost(
   root: io.Folder,
   assignment: Assignment,
   student: Str,
-  entries: [io.Entry],
+  entry: io.Entry,
+  beside: [io.Entry],
   by_stem: Map<Text, List<Upload>>,
-) -> List<io.Entry> {
-  folder = Shelf.marking.folder(assignment.id, student)
-  entries.filter(entry => {
-    (piece, tag) = piece_and_tag(entry.name, assignment) else return false
-    originals = by_stem.get(uploads.stem_of(tag)) else return true
-    belongs_here = originals.any(upload => {
-      entries.any(other => other.name == upload.copy_name(piece))
-        or upload.is_for(assignment.id, student, piece)
-    })
-
-    // Partners may send the same bytes at the same time, so one's upload can't vouch for what may
-    // be the copy of the other's.
-    not belongs_here and originals.any(upload => has_digest(root, folder, entry, upload.digest))
+) -> Bool {
+  (piece, tag) = piece_and_tag(entry.name, assignment) else return false
+  originals = by_stem.get(uploads.stem_of(tag)) else return true
+  belongs_here = originals.any(upload => {
+    upload.is_for(assignment.id, student, piece)
+      or beside.any(other => other.name == upload.copy_name(piece))
   })
+
+  // Partners may send the same bytes at the same time, so one's upload can't vouch for what may be
+  // the copy of the other's.
+  folder = Shelf.marking.folder(assignment.id, student)
+  not belongs_here and originals.any(upload => has_digest(root, folder, entry, upload.digest))
 }
 
 // Splits a name of the kind that the program gives to copies, or returns none for any other.
