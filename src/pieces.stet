@@ -16,6 +16,9 @@ fn newest(attempts: [Attempt], passes: fn(Attempt) -> Bool) -> Attempt? {
 
 // Returns the attempt that would count if nothing had been marked.
 fn preferred(attempts: [Attempt]) -> Attempt? {
+  claim (result is none) == attempts.is_empty()
+  claim if result is some(best) { attempts.has(best) and is_best_unmarked(best, attempts) }
+
   newest(attempts, attempt => attempt.is_chosen)
     else newest(attempts, attempt => not attempt.is_late)
     else newest(attempts, _ => true)
@@ -35,23 +38,66 @@ pub fn counted(attempts: [Attempt]) -> Attempt? {
 }
 
 spec fn rank(attempt: Attempt) -> Int {
-  if attempt.is_marked {
-    3
-  } else if attempt.is_chosen {
-    2
-  } else if attempt.is_late {
-    0
-  } else {
-    1
+  if attempt.is_marked { 3 } else { unmarked_rank(attempt) }
+}
+
+spec fn unmarked_rank(attempt: Attempt) -> Int {
+  if attempt.is_chosen { 2 } else if attempt.is_late { 0 } else { 1 }
+}
+
+spec fn is_best_unmarked(best: Attempt, attempts: [Attempt]) -> Bool {
+  every other in attempts {
+    unmarked_rank(other) < unmarked_rank(best)
+      or (unmarked_rank(other) == unmarked_rank(best)
+        and other.upload.received <= best.upload.received)
   }
+}
+
+spec fn is_newest(attempt: Attempt, attempts: [Attempt]) -> Bool {
+  every other in attempts { other.upload.received <= attempt.upload.received }
+}
+
+// The teacher sees this attempt's bytes, in the one that counts or in an alternative.
+spec fn is_shown(attempt: Attempt, winner: Attempt, offers: [Attempt]) -> Bool {
+  attempt.upload.digest == winner.upload.digest
+    or any offer in offers { offer.upload.digest == attempt.upload.digest }
 }
 
 // Returns the attempts that the teacher may want in place of the one that counts: the newest, and
 // one that would count but for the marking. The same bytes, sent again, aren't an alternative.
 pub fn alternatives(attempts: [Attempt]) -> List<Attempt> {
+  // Nothing else is offered, and no bytes are shown twice.
+  claim every offer in result {
+    attempts.has(offer) and (is_newest(offer, attempts) or is_best_unmarked(offer, attempts))
+  }
+
+  claim every at, offer in result {
+    offer.upload.digest != counted(attempts)?.upload.digest
+      and every earlier in result[..at] { earlier.upload.digest != offer.upload.digest }
+  }
+
+  // Neither of the two is ever hidden from the teacher.
+  claim if counted(attempts) is some(winner) {
+    any attempt in attempts {
+      is_newest(attempt, attempts) and is_shown(attempt, winner, result)
+    }
+  }
+
+  claim if counted(attempts) is some(winner) {
+    any attempt in attempts {
+      is_best_unmarked(attempt, attempts) and is_shown(attempt, winner, result)
+    }
+  }
+
   var found = List<Attempt>()
   winner = counted(attempts) else return found
-  for candidate in [preferred(attempts), newest(attempts, _ => true)] {
+  candidates = [preferred(attempts), newest(attempts, _ => true)]
+  prove candidates[1] is some(last) and attempts.has(last) and is_newest(last, attempts)
+  for at, candidate in candidates {
+    invariant every i in 0..at {
+      if candidates[i] is some(seen) { is_shown(seen, winner, found) }
+    }
+
     attempt = candidate else continue
     digest = attempt.upload.digest
     if digest != winner.upload.digest and found.all(other => other.upload.digest != digest) {
@@ -59,5 +105,7 @@ pub fn alternatives(attempts: [Attempt]) -> List<Attempt> {
     }
   }
 
+  prove candidates[0] is some(best) and is_shown(best, winner, found)
+  prove candidates[1] is some(last) and is_shown(last, winner, found)
   found
 }
