@@ -76,6 +76,24 @@ spec fn honors_uploads(course: Course, work: Work) -> Bool {
   }
 }
 
+// The work has this assignment's pieces, and its student's own deadline.
+spec fn is_set_by(course: Course, assignment: Assignment, work: Work) -> Bool {
+  work.assignment == assignment.id
+    and work.due == deadline(assignment, work.student.id, course.extensions)
+    and work.pieces.map(piece => piece.name) == assignment.pieces
+}
+
+// The work holds what was found in its own folders. It's marked exactly when it has a mark, or its
+// marking folder has a file that the teacher changed or added.
+spec fn is_as_found(course: Course, holdings: Holdings, work: Work) -> Bool {
+  has_mark = course.marks.any(
+    given => given.student == work.student.id and given.assignment == work.assignment
+  )
+  work.held == (holdings.get((work.assignment, work.student.id)) else [])
+    and work.is_marked
+      == (has_mark or work.held.any(file => file.place.shelf is :marking and not file.is_untouched))
+}
+
 // Returns one Work for each assignment and student, in the order that the teacher listed them.
 pub fn assemble_all(course: Course, holdings: Holdings) -> List<Work> {
   // Every student appears exactly once for each assignment, and nobody else appears.
@@ -88,6 +106,12 @@ pub fn assemble_all(course: Course, holdings: Holdings) -> List<Work> {
   claim result.size == course.assignments.size * course.students.size
   claim every work in result {
     counts_only_own(course, work) and honors_uploads(course, work)
+  }
+
+  claim every work in result {
+    course.students.has(work.student)
+      and is_as_found(course, holdings, work)
+      and any assignment in course.assignments { is_set_by(course, assignment, work) }
   }
 
   var works = List<Work>()
@@ -114,6 +138,12 @@ fn assemble_class(course: Course, assignment: Assignment, holdings: Holdings) ->
 
   claim every work in result {
     counts_only_own(course, work) and honors_uploads(course, work)
+  }
+
+  claim every work in result {
+    course.students.has(work.student)
+      and is_as_found(course, holdings, work)
+      and is_set_by(course, assignment, work)
   }
 
   uploads = course.uploads.filter(upload => upload.assignment == assignment.id)
