@@ -45,7 +45,15 @@ pub data Course {
 }
 
 // The name of this upload's copy in a student's folders.
-pub fn Upload.copy_name(self, piece: Str) -> Text { "{piece}_{@tag}" }
+pub fn Upload.copy_name(self, piece: Str) -> Text {
+  claim result == name_of_copy(self, piece)
+
+  "{piece}_{@tag}"
+}
+
+pub spec fn name_of_copy(upload: Upload, piece: Str) -> [u8] {
+  piece.bytes + ['_'] + upload.tag.bytes
+}
 
 pub fn Upload.is_for(self, assignment: Str, student: Str, piece: Str) -> Bool {
   @assignment == assignment and @members.has(student) and @pieces.has(piece)

@@ -26,15 +26,18 @@ fn preferred(attempts: [Attempt]) -> Attempt? {
 
 // Returns the attempt that counts.
 pub fn counted(attempts: [Attempt]) -> Attempt? {
-  claim (result is none) == attempts.is_empty()
-  claim if result is some(winner) {
-    attempts.has(winner) and every other in attempts {
-      rank(other) < rank(winner)
-        or (rank(other) == rank(winner) and other.upload.received <= winner.upload.received)
-    }
-  }
+  claim is_counted(result, attempts)
 
   newest(attempts, attempt => attempt.is_marked) else preferred(attempts)
+}
+
+// Of the attempts with the highest rank, the newest counts.
+pub spec fn is_counted(found: Attempt?, attempts: [Attempt]) -> Bool {
+  winner = found else return attempts.is_empty()
+  attempts.has(winner) and every other in attempts {
+    rank(other) < rank(winner)
+      or (rank(other) == rank(winner) and other.upload.received <= winner.upload.received)
+  }
 }
 
 spec fn rank(attempt: Attempt) -> Int {

@@ -1,15 +1,17 @@
 // Assembles each student's version of each assignment.
 import zone { Zone }
-import ./course { Assignment, Choice, Course, Student, Upload, deadline }
+import ./course { Assignment, Choice, Course, Student, Upload, deadline, name_of_copy }
 import ./folders { Held, Holdings }
 import ./pieces { Attempt }
 
-pub data Piece {
-  name: Text,
-  attempts: List<Attempt>,
-  counted: Attempt?,
-  alternatives: List<Attempt>,
+pub type Piece {
+  pub readonly name: Text,
+  pub readonly attempts: List<Attempt>,
+  pub readonly counted: Attempt?,
+  pub readonly alternatives: List<Attempt>,
 }
+  claim pieces.is_counted(@counted, @attempts)
+  claim @alternatives == pieces.alternatives(@attempts)
 
 // One student's work on one assignment.
 pub data Work {
@@ -53,12 +55,37 @@ spec fn counts_only_own(course: Course, work: Work) -> Bool {
   }
 }
 
-// The teacher chose this upload for this piece, or has marked it.
-spec fn teacher_took(course: Course, work: Work, piece: Piece, upload: Upload) -> Bool {
+spec fn was_chosen(course: Course, work: Work, piece: Piece, upload: Upload) -> Bool {
   course.choices.has(Choice { student: work.student.id, file: upload.file, piece: piece.name })
-    or (work.is_marked and any file in work.held {
-      file.place.shelf is :marking and file.place.name == upload.copy_name(piece.name)
+}
+
+spec fn was_marked(work: Work, piece: Piece, upload: Upload) -> Bool {
+  work.is_marked and any file in work.held {
+    file.place.shelf is :marking and file.place.name == name_of_copy(upload, piece.name)
+  }
+}
+
+spec fn teacher_took(course: Course, work: Work, piece: Piece, upload: Upload) -> Bool {
+  was_chosen(course, work, piece, upload) or was_marked(work, piece, upload)
+}
+
+// A piece's attempts are the uploads that were sent for it, and each says truly whether it's late,
+// chosen or marked.
+spec fn lists_attempts(course: Course, work: Work) -> Bool {
+  every piece in work.pieces {
+    (every attempt in piece.attempts {
+      course.uploads.has(attempt.upload)
+        and was_sent_for(attempt.upload, work, piece)
+        and attempt.is_late == (attempt.upload.received > work.due)
+        and attempt.is_chosen == was_chosen(course, work, piece, attempt.upload)
+        and attempt.is_marked == was_marked(work, piece, attempt.upload)
     })
+      and every upload in course.uploads {
+        if was_sent_for(upload, work, piece) {
+          any attempt in piece.attempts { attempt.upload == upload }
+        }
+      }
+  }
 }
 
 // A piece that was sent isn't missing, and one that came on time gives way to a late one only at
@@ -105,7 +132,7 @@ pub fn assemble_all(course: Course, holdings: Holdings) -> List<Work> {
 
   claim result.size == course.assignments.size * course.students.size
   claim every work in result {
-    counts_only_own(course, work) and honors_uploads(course, work)
+    lists_attempts(course, work) and counts_only_own(course, work) and honors_uploads(course, work)
   }
 
   claim every work in result {
@@ -137,7 +164,7 @@ fn assemble_class(course: Course, assignment: Assignment, holdings: Holdings) ->
   }
 
   claim every work in result {
-    counts_only_own(course, work) and honors_uploads(course, work)
+    lists_attempts(course, work) and counts_only_own(course, work) and honors_uploads(course, work)
   }
 
   claim every work in result {
@@ -168,6 +195,7 @@ fn assemble(
   claim result.is_marked
     == (course.marks.any(given => given.student == student.id and given.assignment == assignment.id)
       or held.any(file => file.place.shelf is :marking and not file.is_untouched))
+  claim lists_attempts(course, result)
   claim counts_only_own(course, result)
   claim honors_uploads(course, result)
 
@@ -215,6 +243,22 @@ fn assemble_piece(
             or marked_names.has(attempt.upload.copy_name(name))
             or any choice in choices { choice.file == attempt.upload.file and choice.piece == name }
         }
+    }
+  }
+
+  claim every attempt in result.attempts {
+    uploads.has(attempt.upload)
+      and attempt.upload.pieces.has(name)
+      and attempt.is_late == (attempt.upload.received > due)
+      and attempt.is_chosen
+        == choices.any(choice => choice.file == attempt.upload.file and choice.piece == name)
+      and attempt.is_marked
+        == any marked in marked_names { marked == name_of_copy(attempt.upload, name) }
+  }
+
+  claim every upload in uploads {
+    if upload.pieces.has(name) {
+      any attempt in result.attempts { attempt.upload == upload }
     }
   }
 
