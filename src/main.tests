@@ -228,6 +228,22 @@ test "a download that has lost the on-time upload can't put a late one in its pl
   })
 }
 
+test "a late upload can't get into a marking folder under an on-time copy's name" with scenarios {
+  with_course(() => {
+    // The hashes of both begin with ef12abd0. Such a pair takes under a second to find.
+    send("late.txt", "bob,2027-01-05 16:00-05:00,essay,p1", contents: "late 44364")
+    send("on time.txt", "bob,2027-01-05 16:00,essay,p1", contents: "on time 76846")
+    result = run_command("sort c")
+    expect contents_of("marking/essay/bob") == ""
+    expect result.exit_code == 2 and result.stderr.contains(`row 4: "on time.txt" and "late.txt"`)
+
+    unlist("on time.txt")
+    send("on time.txt", "bob,2027-01-05 16:00:01,essay,p1", contents: "on time 76846")
+    _ = sort_course()
+    expect contents_of("marking/essay/bob") == "on time 76846"
+  })
+}
+
 fn sheet_rows() -> List<Text> {
   csv.rows(read_file("c/gradebook.csv") else "", ',')[1..].map(cells => cells.join(","))
 }

@@ -10,10 +10,13 @@ import ./times
 // A file that was found in uploads/.
 pub data Download { size: Int, digest: [u8; 32] }
 
-pub data Heap {
-  uploads: List<Upload> = [],
-  warnings: List<Text> = [],  // what doesn't count, and why
+pub type Heap {
+  pub readonly uploads: List<Upload> = [],
+  pub readonly warnings: List<Text> = [],  // what doesn't count, and why
+  digests: Map<Text, [u8; 32]> = Map(),    // by tag
 }
+  // A tag stands for one file's bytes, so the rest of the program can tell copies by their names.
+  claim every upload in @uploads { @digests.get(upload.tag) == upload.digest }
 
 // A student's mistake, which keeps one upload from counting but doesn't stop the run.
 data SetAside { reason: Text }
@@ -69,7 +72,7 @@ fn Heap.add(
   pieces = pieces_in(row, assignment)
   members = @members_in(row, roster)
 
-  @uploads.push(Upload {
+  @push(row, Upload {
     file,
     sender: roster.find(row.cell("sender")) else row.cell("sender"),
     received: arrival.moment,
@@ -79,6 +82,20 @@ fn Heap.add(
     digest: download.digest,
     tag: "{arrival.stamp}_{codec.hex(download.digest[..4])}{file_names.ending_of(file)}",
   })
+}
+
+const name_clash = "differ, but their copies would have one name. Change either's time by a second"
+
+// A tag has only 32 bits of the hash, so a student can easily make two files that share it.
+fn Heap.push(edit self, row: Row, take upload: Upload) {
+  if @digests.get(upload.tag) is some(digest) and digest != upload.digest {
+    other = @uploads.first_where(earlier => earlier.tag == upload.tag)
+      else panic("each tag came from an upload")
+    fail row.refusal("\"{upload.file}\" and \"{other.file}\" {name_clash}")
+  }
+
+  @digests[upload.tag] = upload.digest
+  @uploads.push(upload)
 }
 
 // A tag without its ending, which leaves the upload's time and hash.
