@@ -1,6 +1,7 @@
 // Works out the copies and moves that bring a student's folders in line with their work.
 import ./course { Upload }
 import ./folders { Held, Place, Shelf }
+import ./times
 import ./work { Piece, Work }
 
 pub type Step = add(upload: Upload, to: Place) | move(from: Place, to: Place)
@@ -44,13 +45,22 @@ pub fn displaced(work: Work, uploads: [Upload]) -> List<Text> {
       if file.place.shelf is not :marking { continue }
       tag = file.place.name.strip_prefix("{piece.name}_") else continue
       if piece.attempts.any(attempt => attempt.upload.tag == tag) { continue }
-      if uploads.any(upload => upload.tag == tag and upload.received <= work.due) {
+      if uploads.any(upload => upload.tag == tag and looks_on_time(work, upload)) {
         paths.push("{Shelf.marking.folder(work.assignment, work.student.id)}/{file.place.name}")
       }
     }
   }
 
   paths
+}
+
+// Whether a copy with this upload's tag may have come on time for this work. Another assignment may
+// have another zone, in which the same written time is later.
+fn looks_on_time(work: Work, upload: Upload) -> Bool {
+  if upload.received <= work.due { return true }
+  upload.assignment != work.assignment
+    and times.read_stamp(upload.tag.first_bytes(17), work.zone) is some(arrival)
+    and arrival.moment <= work.due
 }
 
 fn is_frozen(work: Work, shelf: Shelf) -> Bool { work.is_marked and shelf is :marking }

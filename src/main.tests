@@ -427,6 +427,34 @@ test "a partner's identical upload doesn't let a late one replace a lost one" wi
   })
 }
 
+test "a twin in another assignment's zone doesn't let a late upload replace a lost one"
+    with scenarios {
+  with_course(() => {
+    write_file("c/assignments.csv", "{assignments}lab,2027-01-05,America/New_York,p1\n")
+    send("twin.txt", "bob,2027-01-05 16:00,lab,p1", contents: "the same")
+    send("bobs.txt", "bob,2027-01-05 16:00,essay,p1", contents: "the same")
+    send("late.txt", "bob,2027-01-06 09:00,essay,p1")
+    _ = sort_course()
+    unlist("bobs.txt")
+    result = run_command("sort c")
+    expect contents_of("marking/essay/bob") == "the same"
+    expect result.exit_code == 2 and result.stderr.contains("a late upload would take its place")
+  })
+}
+
+test "a late page replaces a late one that was listed for the wrong assignment" with scenarios {
+  with_course(() => {
+    write_file("c/assignments.csv", "{assignments}lab,2027-01-05,America/New_York,p1\n")
+    send("late.txt", "bob,2027-01-06 09:00,essay,p1")
+    send("wrong.txt", "bob,2027-01-06 10:00,essay,p1")
+    _ = sort_course()
+    unlist("wrong.txt")
+    send("wrong.txt", "bob,2027-01-06 10:00,lab,p1")
+    _ = sort_course()
+    expect contents_of("marking/essay/bob") == "late.txt"
+  })
+}
+
 test "a PDF is still the teacher's once its student is taken off the group's list" with scenarios {
   with_course(() => {
     send("group.txt", "ann,2027-01-05 10:00,essay,p1,ann;bob")

@@ -32,10 +32,12 @@ pub fn arrival(text: Str, local: Zone) -> Arrival? {
 }
 
 // Whether some arrival has this stamp.
-pub fn is_stamp(text: Str) -> Bool {
-  if text.size != 17 or not text.is_ascii() { return false }
-  written = "{text[..10]} {text[11..13]}:{text[13..15]}:{text[15..]}"
-  arrival(written, Zone.new_utc())?.stamp == text
+pub fn is_stamp(text: Str) -> Bool { read_stamp(text, Zone.new_utc())?.stamp == text }
+
+// A stamp keeps no offset, so this reads it as a time in the zone.
+pub fn read_stamp(text: Str, local: Zone) -> Arrival? {
+  if text.size != 17 or not text.is_ascii() { return none }
+  arrival("{text[..10]} {text[11..13]}:{text[13..15]}:{text[15..]}", local)
 }
 
 // Accepts only the forms that begin with a date, an hour and a minute, as in 2027-01-05 14:03.
