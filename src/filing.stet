@@ -1,5 +1,5 @@
 // Works out the copies and moves that bring a student's folders in line with their work.
-import ./course { Upload }
+import ./course { Upload, name_of_copy }
 import ./folders { Held, Place, Shelf }
 import ./times
 import ./work { Piece, Work }
@@ -32,10 +32,33 @@ pub fn offered(work: Work) -> List<Text> {
   })
 }
 
+spec fn starts_with_file(work: Work, shelf: Shelf, name: [u8]) -> Bool {
+  any file in work.held { file.place.shelf == shelf and file.place.name == name }
+}
+
+// The marking folder has what looks like an on-time copy of this upload, though none of the piece's
+// attempts would have that name, and what counts now is late and wasn't chosen.
+spec fn is_displaced(work: Work, piece: Piece, upload: Upload) -> Bool {
+  piece.counted is some(counted)
+    and counted.is_late
+    and not counted.is_chosen
+    and starts_with_file(work, :marking, name_of_copy(upload, piece.name))
+    and piece.attempts.all(attempt => attempt.upload.tag != upload.tag)
+    and looks_on_time(work, upload)
+}
+
+pub spec fn displaces_a_copy(work: Work, uploads: [Upload]) -> Bool {
+  not work.is_marked and any piece in work.pieces {
+    any upload in uploads { is_displaced(work, piece, upload) }
+  }
+}
+
 // Returns the paths of the on-time copies in a marking folder that no longer count for their piece,
 // and that a late upload would replace without the teacher's choice. The download may have lost
 // such a copy's upload, and only list someone else's with the same time and bytes.
 pub fn displaced(work: Work, uploads: [Upload]) -> List<Text> {
+  claim result.is_empty() != displaces_a_copy(work, uploads)
+
   if work.is_marked { return [] }
   var paths = List<Text>()
   for piece in work.pieces {
@@ -57,6 +80,9 @@ pub fn displaced(work: Work, uploads: [Upload]) -> List<Text> {
 // Whether a copy with this upload's tag may have come on time for this work. Another assignment may
 // have another zone, in which the same written time is later.
 fn looks_on_time(work: Work, upload: Upload) -> Bool {
+  claim if upload.received <= work.due { result }
+  claim if upload.assignment == work.assignment { result == (upload.received <= work.due) }
+
   if upload.received <= work.due { return true }
   upload.assignment != work.assignment
     and times.read_stamp(upload.tag.first_bytes(17), work.zone) is some(arrival)
