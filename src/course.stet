@@ -3,9 +3,14 @@ import zone
 
 pub data Student { id: Text, name: Text }
 
+pub type PieceNames = List<Text>
+  where every j in 0..it.size {
+    every i in 0..j { it[i] != it[j] }
+  }
+
 pub data Assignment {
   id: Text,
-  pieces: List<Text>,
+  pieces: PieceNames,
   due: Moment,  // the last instant that's on time
   zone: zone.Zone,
 }
@@ -17,6 +22,10 @@ pub data Choice { student: Text, file: Text, piece: Text }
 
 pub data Mark { student: Text, assignment: Text, mark: Text }
 
+// How the names of an upload's copies end, as in 2027-01-05_140309_3fa9c2d1.pdf. A piece's name may
+// have underscores too, so it's their number here that says where a copy's name divides.
+pub type Tag = Text where it.bytes.count(byte => byte == '_') == 2
+
 // One file that was handed in. It may hold several pieces, and count for several students.
 pub data Upload {
   file: Text,
@@ -26,7 +35,7 @@ pub data Upload {
   pieces: List<Text>,
   members: List<Text>,  // the students that it counts for
   digest: [u8; 32],
-  tag: Text,  // how the names of its copies end
+  tag: Tag,
 }
 
 pub type Students = List<Student>
@@ -53,6 +62,28 @@ pub fn Upload.copy_name(self, piece: Str) -> Text {
 
 pub spec fn name_of_copy(upload: Upload, piece: Str) -> [u8] {
   piece.bytes + ['_'] + upload.tag.bytes
+}
+
+// A copy of one piece can't pass for a copy of another, whatever the pieces are called.
+pub proof fn names_tell_copies_apart(a: Upload, piece_a: Str, b: Upload, piece_b: Str) {
+  about name_of_copy(a, piece_a), name_of_copy(b, piece_b)
+  claim (name_of_copy(a, piece_a) == name_of_copy(b, piece_b))
+    == (piece_a == piece_b and a.tag == b.tag)
+
+  if name_of_copy(a, piece_a) == name_of_copy(b, piece_b) {
+    piece_is_no_shorter(a, piece_a, b, piece_b)
+    piece_is_no_shorter(b, piece_b, a, piece_a)
+  }
+}
+
+proof fn piece_is_no_shorter(a: Upload, piece_a: Str, b: Upload, piece_b: Str) {
+  require name_of_copy(a, piece_a) == name_of_copy(b, piece_b)
+  claim piece_a.size >= piece_b.size
+
+  if piece_a.size < piece_b.size {
+    // Then a's tag would have a third underscore.
+    prove a.tag.bytes == piece_b.bytes[piece_a.size + 1..] + ['_'] + b.tag.bytes
+  }
 }
 
 pub fn Upload.is_for(self, assignment: Str, student: Str, piece: Str) -> Bool {

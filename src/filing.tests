@@ -1,8 +1,9 @@
-import ./samples { class_with, upload }
+import ./samples { class_with, stamp, upload }
 import ./work { assemble_all }
 
+// These tests leave the stamp out of the names that they give and show.
 fn held(shelf: Shelf, name: Str, is_untouched: Bool = true) -> Held {
-  Held { place: Place { shelf, name }, is_untouched }
+  Held { place: Place { shelf, name: name.replace("_", "_{stamp}") }, is_untouched }
 }
 
 // Shows the steps for Ann's folders. Of her uploads, a and b came on time, and c came late.
@@ -14,7 +15,7 @@ fn steps_from(files: List<Held>) -> Text {
     :move(from, to) => "{from.shelf.name}>{to.shelf.name}/{to.name}"
   })
 
-  lines.join(" ")
+  lines.join(" ").replace(stamp, "")
 }
 
 test "each attempt is copied to one shelf, once" {

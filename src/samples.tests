@@ -3,6 +3,9 @@ import sha256
 import zone
 import ./course { Assignment, Course, Student, Upload }
 
+// Stands for the date and the time that every tag begins with.
+pub const stamp = "date_time_"
+
 pub fn hour(number: Int) -> Moment { Moment.epoch() + 1h * number }
 
 // It has two pages, and is due at hour 10.
@@ -20,7 +23,7 @@ pub fn upload(file: Str, at: Int) -> Upload {
     pieces: ["p1"],
     members: ["ann"],
     digest: sha256.sha256(file),
-    tag: file,
+    tag: "{stamp}{file}",
   }
 }
 

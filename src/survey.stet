@@ -69,7 +69,7 @@ const lost_upload =
   "is from an upload that's no longer listed, or has changed. Restore it, or take this copy out"
 
 fn read_holdings(root: io.Folder, course: Course) -> Holdings {
-  digests = Map.of(course.uploads, upload => (upload.tag, upload.digest))
+  digests = Map.of(course.uploads, upload => (Text(upload.tag), upload.digest))
   by_stem = course.uploads.group_by(upload => Text(uploads.stem_of(upload.tag)))
   var holdings: Holdings = Map(), problems = List<Text>()
   for assignment in course.assignments {
