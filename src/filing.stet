@@ -1,15 +1,31 @@
-// Works out the copies and moves that bring a student's folders in line with their work.
+// Decides where each attempt's copy belongs, and plans a student's folders to match.
 import ./course { Upload, name_of_copy }
-import ./folders { Held, Place, Shelf }
+import ./folders { Place, Shelf }
+import ./shelving {
+  Step, Wanted, ends_with_file, is_at, spares_teachers_work, starts_with_file, steps_toward,
+  uses_free_places,
+}
 import ./times
 import ./work { Piece, Work }
 
-pub type Step = add(upload: Upload, to: Place) | move(from: Place, to: Place)
-
 pub data Plan { work: Work, steps: List<Step> }
+
+spec fn shelf_for(work: Work, piece: Piece, upload: Upload) -> Shelf {
+  if work.is_marked and starts_with_file(work, :marking, name_of_copy(upload, piece.name)) {
+    :marking
+  } else if piece.counted is some(counted) and counted.upload.tag == upload.tag {
+    if work.is_marked { :alternatives } else { :marking }
+  } else if any offer in piece.alternatives { offer.upload.tag == upload.tag } {
+    :alternatives
+  } else {
+    :history
+  }
+}
 
 // Where an attempt's copy belongs.
 pub fn place_for(work: Work, piece: Piece, upload: Upload) -> Place {
+  claim is_at(result, shelf_for(work, piece, upload), name_of_copy(upload, piece.name))
+
   name = upload.copy_name(piece.name)
   counts = piece.counted is some(attempt) and attempt.upload.copy_name(piece.name) == name
   in_marking = Place { shelf: :marking, name }
@@ -30,10 +46,6 @@ pub fn offered(work: Work) -> List<Text> {
       .filter(attempt => place_for(work, piece, attempt.upload).shelf is :alternatives)
       .map(attempt => "{piece.name}: {attempt.upload.file}")
   })
-}
-
-spec fn starts_with_file(work: Work, shelf: Shelf, name: [u8]) -> Bool {
-  any file in work.held { file.place.shelf == shelf and file.place.name == name }
 }
 
 // The marking folder has what looks like an on-time copy of this upload, though none of the piece's
@@ -89,60 +101,54 @@ fn looks_on_time(work: Work, upload: Upload) -> Bool {
     and arrival.moment <= work.due
 }
 
-fn is_frozen(work: Work, shelf: Shelf) -> Bool { work.is_marked and shelf is :marking }
+spec fn is_copy_of(one: Wanted, work: Work, piece: Piece, upload: Upload) -> Bool {
+  one.upload == upload
+    and is_at(one.place, shelf_for(work, piece, upload), name_of_copy(upload, piece.name))
+}
 
-spec fn spares_teachers_work(work: Work, step: Step) -> Bool {
-  match step {
-    :add(_, to) => not (work.is_marked and to.shelf is :marking)
-    :move(from, to) => work.held.has(Held { place: from, is_untouched: true })
-      and not (work.is_marked and (from.shelf is :marking or to.shelf is :marking))
+spec fn lists_copies(work: Work, wanted: [Wanted]) -> Bool {
+  (every one in wanted {
+    any piece in work.pieces {
+      any attempt in piece.attempts { is_copy_of(one, work, piece, attempt.upload) }
+    }
+  })
+    and every piece in work.pieces {
+      every attempt in piece.attempts {
+        any one in wanted { is_copy_of(one, work, piece, attempt.upload) }
+      }
+    }
+}
+
+spec fn places_every_attempt(work: Work, steps: [Step]) -> Bool {
+  every piece in work.pieces {
+    every attempt in piece.attempts {
+      ends_with_file(
+        work,
+        steps,
+        shelf_for(work, piece, attempt.upload),
+        name_of_copy(attempt.upload, piece.name),
+      )
+    }
   }
 }
 
-// The moves come first, so that a marking folder never holds two versions of a piece.
 pub fn plan(work: Work) -> Plan {
   // Nothing enters or leaves a marked folder, and no file that the teacher changed or added moves.
   claim result.work == work
   claim every step in result.steps { spares_teachers_work(work, step) }
+  claim places_every_attempt(work, result.steps)
+  claim uses_free_places(work, result.steps)
 
-  wanted = work.pieces.flat_map(piece => {
-    piece.attempts.map(attempt => (attempt.upload, place_for(work, piece, attempt.upload)))
-  })
-
-  var steps = List<Step>(), taken = work.held.map(file => file.place)
-
-  for shelf in Shelf.all {
-    if is_frozen(work, shelf) or shelf is :spares { continue }
-    for file in work.held {
-      if file.place.shelf != shelf or not file.is_untouched { continue }
-      name = file.place.name
-      var to = wanted.first_where(((_, place)) => place.name == name)?.1
-        else Place { shelf: :history, name }
-      if to == file.place { continue }
-      if taken.has(to) or is_frozen(work, to.shelf) { to = spare_place(name, taken) }
-
-      steps.push(:move(file.place, to))
-      taken.push(to)
-    }
-  }
-
-  for (upload, to) in wanted {
-    if taken.has(to) or is_frozen(work, to.shelf) { continue }
-    steps.push(:add(upload, to))
-    taken.push(to)
-  }
-
-  Plan { work, steps }
+  Plan { work, steps: steps_toward(work, wanted_copies(work)) }
 }
 
-// A power cut during a move can leave a copy on two shelves, and so can the teacher. The second is
-// kept out of history, where it would pass for a superseded attempt.
-fn spare_place(name: Str, taken: [Place]) -> Place {
-  var place = Place { shelf: :spares, name }, number = 1
-  while taken.has(place) {
-    number += 1
-    place.name = "copy {number} of {name}"
-  }
+fn wanted_copies(work: Work) -> List<Wanted> {
+  claim lists_copies(work, result)
 
-  place
+  work.pieces.flat_map(piece => {
+    piece.attempts.map(attempt => Wanted {
+      upload: attempt.upload,
+      place: place_for(work, piece, attempt.upload),
+    })
+  })
 }

@@ -1,3 +1,4 @@
+import ./folders { Held }
 import ./samples { class_with, stamp, upload }
 import ./work { assemble_all }
 

@@ -14,16 +14,20 @@ pub type Piece {
   claim @alternatives == pieces.alternatives(@attempts)
 
 // One student's work on one assignment.
-pub data Work {
-  student: Student,
-  assignment: Text,
-  due: Moment,  // with any extension
-  zone: Zone,
-  pieces: List<Piece>,
-  held: List<Held>,
-  mark: Text?,
-  is_marked: Bool,
+pub type Work {
+  pub readonly student: Student,
+  pub readonly assignment: Text,
+  pub readonly due: Moment,  // with any extension
+  pub readonly zone: Zone,
+  pub readonly pieces: List<Piece>,
+  pub readonly held: List<Held>,
+  pub readonly mark: Text?,
+  pub readonly is_marked: Bool,
 }
+  claim every j in 0..@pieces.size {
+    every i in 0..j { @pieces[i].name != @pieces[j].name }
+  }
+  claim @is_marked or every file in @held { file.is_untouched or file.place.shelf is not :marking }
 
 pub type Status = complete | late | missing
 
