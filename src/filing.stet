@@ -8,7 +8,18 @@ import ./shelving {
 import ./times
 import ./work { Piece, Work }
 
-pub data Plan { work: Work, steps: List<Step> }
+pub type Plan { pub readonly work: Work, pub readonly steps: List<Step> }
+  // Nothing enters or leaves a marked folder, and no file that the teacher changed or added moves.
+  claim every step in @steps { spares_teachers_work(@work, step) }
+  // Any other marking folder ends up with a copy of each piece that counts, and nothing else.
+  claim @work.is_marked or leaves_only_what_counts(@work, @steps)
+  // Every attempt ends up on its shelf, and only the teacher's edit of it stays on another.
+  claim places_every_attempt(@work, @steps)
+  claim places_none_twice(@work, @steps)
+  // A copy is made from the upload that it's named for, and keeps its name unless it's a spare.
+  claim every step in @steps { keeps_names_true(@work, step) }
+  // No step lands on another file.
+  claim uses_free_places(@work, @steps)
 
 spec fn shelf_for(work: Work, piece: Piece, upload: Upload) -> Shelf {
   if work.is_marked and starts_with_file(work, :marking, name_of_copy(upload, piece.name)) {
@@ -132,12 +143,43 @@ spec fn places_every_attempt(work: Work, steps: [Step]) -> Bool {
   }
 }
 
+spec fn places_none_twice(work: Work, steps: [Step]) -> Bool {
+  every piece in work.pieces {
+    every attempt in piece.attempts {
+      every shelf: Shelf {
+        if ends_with_file(work, steps, shelf, name_of_copy(attempt.upload, piece.name)) {
+          shelf == shelf_for(work, piece, attempt.upload)
+            or shelf is :spares
+            or any file in work.held {
+              is_at(file.place, shelf, name_of_copy(attempt.upload, piece.name))
+                and not file.is_untouched
+            }
+        }
+      }
+    }
+  }
+}
+
+spec fn leaves_only_what_counts(work: Work, steps: [Step]) -> Bool {
+  every name: Text {
+    ends_with_file(work, steps, :marking, name) == any piece in work.pieces {
+      piece.counted is some(counted) and name == name_of_copy(counted.upload, piece.name)
+    }
+  }
+}
+
+spec fn keeps_names_true(work: Work, step: Step) -> Bool {
+  match step {
+    :add(upload, to) => any piece in work.pieces {
+      to.name == name_of_copy(upload, piece.name)
+        and any attempt in piece.attempts { attempt.upload == upload }
+    }
+    :move(from, to) => to.name == from.name or to.shelf is :spares
+  }
+}
+
 pub fn plan(work: Work) -> Plan {
-  // Nothing enters or leaves a marked folder, and no file that the teacher changed or added moves.
   claim result.work == work
-  claim every step in result.steps { spares_teachers_work(work, step) }
-  claim places_every_attempt(work, result.steps)
-  claim uses_free_places(work, result.steps)
 
   Plan { work, steps: steps_toward(work, wanted_copies(work)) }
 }
