@@ -5,6 +5,7 @@ import io
 import ./disk
 import ./filing { Plan }
 import ./report
+import ./rules
 import ./sheet
 import ./survey { Survey }
 import ./tables { Refusal }
@@ -67,13 +68,30 @@ fn sort(course: Path) -> Outcome {
 const displaced_copy = "came on time but no longer counts here, and a late upload would take its place. Restore its upload, choose the late one, or take this copy out"
 
 fn plans_for(found: Survey) -> List<Plan> {
+  claim if succeeds {
+    result.map(plan => plan.work) == work.assemble_all(found.course, found.holdings)
+  }
+
+  claim if succeeds {
+    every plan in result { rules.keeps_rules(found.course, plan) }
+  }
+
+  claim fails == any one in work.assemble_all(found.course, found.holdings) {
+    filing.displaces_a_copy(one, found.course.uploads)
+  }
+
   works = work.assemble_all(found.course, found.holdings)
   displaced = works.flat_map(one => filing.displaced(one, found.course.uploads))
   if not displaced.is_empty() {
     fail Refusal { problems: displaced.map(path => "{path} {displaced_copy}") }
   }
 
-  works.map(one => filing.plan(one))
+  plans = works.map(one => filing.plan(one))
+  prove every plan in plans { rules.keeps_rules(found.course, plan) } by {
+    rules.plan_keeps_rules(found.course, plan)
+  }
+
+  plans
 }
 
 fn run(command: Command) -> u8 {

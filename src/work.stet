@@ -42,7 +42,7 @@ pub fn Work.status(self) -> Status {
   if @pieces.any(piece => piece.is_late()) { :late } else { :complete }
 }
 
-spec fn was_sent_for(upload: Upload, work: Work, piece: Piece) -> Bool {
+pub spec fn was_sent_for(upload: Upload, work: Work, piece: Piece) -> Bool {
   upload.assignment == work.assignment
     and upload.members.has(work.student.id)
     and upload.pieces.has(piece.name)
@@ -59,7 +59,7 @@ spec fn counts_only_own(course: Course, work: Work) -> Bool {
   }
 }
 
-spec fn was_chosen(course: Course, work: Work, piece: Piece, upload: Upload) -> Bool {
+pub spec fn was_chosen(course: Course, work: Work, piece: Piece, upload: Upload) -> Bool {
   course.choices.has(Choice { student: work.student.id, file: upload.file, piece: piece.name })
 }
 
@@ -75,7 +75,7 @@ spec fn teacher_took(course: Course, work: Work, piece: Piece, upload: Upload) -
 
 // A piece's attempts are the uploads that were sent for it, and each says truly whether it's late,
 // chosen or marked.
-spec fn lists_attempts(course: Course, work: Work) -> Bool {
+pub spec fn lists_attempts(course: Course, work: Work) -> Bool {
   every piece in work.pieces {
     (every attempt in piece.attempts {
       course.uploads.has(attempt.upload)

@@ -1,0 +1,109 @@
+// The teacher's rules, said of the uploads that were read and the folders that a plan leaves. They
+// don't mention how attempts are ranked, so a mistake in the ranking can't be repeated here.
+import ./course { Course, Upload, name_of_copy }
+import ./filing { Plan, displaces_a_copy }
+import ./shelving { ends_with_file, starts_with_file }
+import ./work { Piece, lists_attempts, was_chosen, was_sent_for }
+
+// A marked folder doesn't change at all, which Plan claims.
+pub spec fn keeps_rules(course: Course, plan: Plan) -> Bool {
+  copies_only_own(course, plan)
+    and (plan.work.is_marked or every piece in plan.work.pieces {
+      files_one_own_version(course, plan, piece)
+        and follows_choice(course, plan, piece)
+        and if came_on_time(course, plan, piece) or has_on_time_copy(course, plan, piece) {
+          keeps_late_out(course, plan, piece)
+        }
+    })
+}
+
+// After the sort, the marking folder has a copy of this upload as this piece.
+spec fn is_filed(plan: Plan, piece: Piece, upload: Upload) -> Bool {
+  ends_with_file(plan.work, plan.steps, :marking, name_of_copy(upload, piece.name))
+}
+
+// An upload is only copied to the folders of its members, and for its own assignment.
+spec fn copies_only_own(course: Course, plan: Plan) -> Bool {
+  every step in plan.steps {
+    if step is :add(upload, _) {
+      course.uploads.has(upload)
+        and upload.members.has(plan.work.student.id)
+        and upload.assignment == plan.work.assignment
+    }
+  }
+}
+
+// The folder has one version of a piece that was sent for this student, and none of any other.
+spec fn files_one_own_version(course: Course, plan: Plan, piece: Piece) -> Bool {
+  if any sent in course.uploads { was_sent_for(sent, plan.work, piece) } {
+    any own in course.uploads {
+      was_sent_for(own, plan.work, piece) and is_filed_alone(plan, piece, own)
+    }
+  } else {
+    every upload: Upload { not is_filed(plan, piece, upload) }
+  }
+}
+
+spec fn is_filed_alone(plan: Plan, piece: Piece, upload: Upload) -> Bool {
+  is_filed(plan, piece, upload) and every other: Upload {
+    if is_filed(plan, piece, other) { other.tag == upload.tag }
+  }
+}
+
+spec fn is_choice(course: Course, plan: Plan, piece: Piece, upload: Upload) -> Bool {
+  was_sent_for(upload, plan.work, piece) and was_chosen(course, plan.work, piece, upload)
+}
+
+spec fn follows_choice(course: Course, plan: Plan, piece: Piece) -> Bool {
+  if any upload in course.uploads { is_choice(course, plan, piece, upload) } {
+    any upload in course.uploads {
+      is_choice(course, plan, piece, upload) and is_filed(plan, piece, upload)
+    }
+  }
+}
+
+spec fn came_on_time(course: Course, plan: Plan, piece: Piece) -> Bool {
+  any upload in course.uploads {
+    was_sent_for(upload, plan.work, piece) and upload.received <= plan.work.due
+  }
+}
+
+// Before the sort, the folder has a copy of an upload that came by this student's deadline, whoever
+// it counts for now. The copy isn't also one of a late upload of the student's own.
+spec fn has_on_time_copy(course: Course, plan: Plan, piece: Piece) -> Bool {
+  any upload in course.uploads {
+    starts_with_file(plan.work, :marking, name_of_copy(upload, piece.name))
+      and upload.received <= plan.work.due
+      and every own in course.uploads {
+        if was_sent_for(own, plan.work, piece) and own.tag == upload.tag {
+          own.received <= plan.work.due
+        }
+      }
+  }
+}
+
+// Whatever the folder ends up with for this piece came on time, or was chosen.
+spec fn keeps_late_out(course: Course, plan: Plan, piece: Piece) -> Bool {
+  every filed: Upload {
+    if is_filed(plan, piece, filed) {
+      any own in course.uploads {
+        own.tag == filed.tag
+          and was_sent_for(own, plan.work, piece)
+          and (own.received <= plan.work.due or was_chosen(course, plan.work, piece, own))
+      }
+    }
+  }
+}
+
+pub proof fn plan_keeps_rules(course: Course, plan: Plan) {
+  require lists_attempts(course, plan.work), not displaces_a_copy(plan.work, course.uploads)
+  claim keeps_rules(course, plan)
+
+  if not plan.work.is_marked {
+    prove every piece in plan.work.pieces {
+      every upload: Upload {
+        is_filed(plan, piece, upload) == (piece.counted?.upload.tag == upload.tag)
+      }
+    }
+  }
+}
