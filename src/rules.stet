@@ -2,8 +2,9 @@
 // don't mention how attempts are ranked, so a mistake in the ranking can't be repeated here.
 import ./course { Course, Upload, name_of_copy }
 import ./filing { Plan, displaces_a_copy }
+import ./folders { Holdings }
 import ./shelving { ends_with_file, starts_with_file }
-import ./work { Piece, lists_attempts, was_chosen, was_sent_for }
+import ./work { Piece, Work, assemble_all, lists_attempts, teacher_took, was_chosen, was_sent_for }
 
 // A marked folder doesn't change at all, which Plan claims.
 pub spec fn keeps_rules(course: Course, plan: Plan) -> Bool {
@@ -11,7 +12,7 @@ pub spec fn keeps_rules(course: Course, plan: Plan) -> Bool {
     and (plan.work.is_marked or every piece in plan.work.pieces {
       files_one_own_version(course, plan, piece)
         and follows_choice(course, plan, piece)
-        and if came_on_time(course, plan, piece) or has_on_time_copy(course, plan, piece) {
+        and if came_on_time(course, plan.work, piece) or has_on_time_copy(course, plan, piece) {
           keeps_late_out(course, plan, piece)
         }
     })
@@ -35,7 +36,7 @@ spec fn copies_only_own(course: Course, plan: Plan) -> Bool {
 
 // The folder has one version of a piece that was sent for this student, and none of any other.
 spec fn files_one_own_version(course: Course, plan: Plan, piece: Piece) -> Bool {
-  if any sent in course.uploads { was_sent_for(sent, plan.work, piece) } {
+  if was_sent(course, plan.work, piece) {
     any own in course.uploads {
       was_sent_for(own, plan.work, piece) and is_filed_alone(plan, piece, own)
     }
@@ -62,9 +63,13 @@ spec fn follows_choice(course: Course, plan: Plan, piece: Piece) -> Bool {
   }
 }
 
-spec fn came_on_time(course: Course, plan: Plan, piece: Piece) -> Bool {
+spec fn was_sent(course: Course, work: Work, piece: Piece) -> Bool {
+  any upload in course.uploads { was_sent_for(upload, work, piece) }
+}
+
+spec fn came_on_time(course: Course, work: Work, piece: Piece) -> Bool {
   any upload in course.uploads {
-    was_sent_for(upload, plan.work, piece) and upload.received <= plan.work.due
+    was_sent_for(upload, work, piece) and upload.received <= work.due
   }
 }
 
@@ -105,5 +110,27 @@ pub proof fn plan_keeps_rules(course: Course, plan: Plan) {
         is_filed(plan, piece, upload) == (piece.counted?.upload.tag == upload.tag)
       }
     }
+  }
+}
+
+spec fn teacher_took_late(course: Course, work: Work, piece: Piece) -> Bool {
+  any upload in course.uploads {
+    was_sent_for(upload, work, piece)
+      and upload.received > work.due
+      and teacher_took(course, work, piece, upload)
+  }
+}
+
+pub proof fn status_is_fair(course: Course, holdings: Holdings, work: Work) {
+  require assemble_all(course, holdings).has(work)
+  claim (work.status() is :missing)
+    == any piece in work.pieces { not was_sent(course, work, piece) }
+  claim if work.status() is :complete {
+    every piece in work.pieces { came_on_time(course, work, piece) }
+  }
+
+  // Nobody who sent every piece on time is called late, unless the teacher took a late one.
+  claim work.status() is :complete or any piece in work.pieces {
+    not came_on_time(course, work, piece) or teacher_took_late(course, work, piece)
   }
 }

@@ -69,7 +69,7 @@ spec fn was_marked(work: Work, piece: Piece, upload: Upload) -> Bool {
   }
 }
 
-spec fn teacher_took(course: Course, work: Work, piece: Piece, upload: Upload) -> Bool {
+pub spec fn teacher_took(course: Course, work: Work, piece: Piece, upload: Upload) -> Bool {
   was_chosen(course, work, piece, upload) or was_marked(work, piece, upload)
 }
 
