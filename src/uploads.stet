@@ -21,6 +21,35 @@ pub type Heap {
 // A student's mistake, which keeps one upload from counting but doesn't stop the run.
 data SetAside { reason: Text }
 
+const columns: [Str; 3] = ["file", "sender", "received"]
+
+// The row names this student among its members, or has none and names them as its sender.
+spec fn names_member(row: Row, roster: Roster, student: Str) -> Bool {
+  if row.items("members").is_empty() {
+    roster.find(row.cell("sender")) == student
+  } else {
+    any who in row.items("members") { roster.find(who) == student }
+  }
+}
+
+spec fn are_members(members: [Text], row: Row, roster: Roster) -> Bool {
+  every student: Text { members.has(student) == names_member(row, roster, student) }
+}
+
+// The upload has the row's file and members, and its time, read in the assignment's zone.
+spec fn is_from(upload: Upload, row: Row, roster: Roster, assignments: [Assignment]) -> Bool {
+  upload.file == row.cell("file")
+    and are_members(upload.members, row, roster)
+    and any assignment in assignments {
+      assignment.id == upload.assignment
+        and times.arrival(row.cell("received"), assignment.zone)?.moment == upload.received
+    }
+}
+
+spec fn is_covered(row: Row, uploads: [Upload], roster: Roster, assignments: [Assignment]) -> Bool {
+  row.cell("pieces") == "-" or any upload in uploads { is_from(upload, row, roster, assignments) }
+}
+
 // A row whose file or time is lost is refused and not skipped, as it may be an on-time piece that a
 // late one would then displace.
 pub fn read(
@@ -29,8 +58,28 @@ pub fn read(
   roster: Roster,
   assignments: [Assignment],
 ) -> Heap {
+  claim if succeeds {
+    every upload in result.uploads {
+      any row in tables.rows("uploads.csv", contents, columns) {
+        is_from(upload, row, roster, assignments)
+      }
+    }
+  }
+
+  // A row is never dropped without a word, unless it says to ignore its file.
+  claim if succeeds and result.warnings.is_empty() {
+    every row in tables.rows("uploads.csv", contents, columns) {
+      is_covered(row, result.uploads, roster, assignments)
+    }
+  }
+
   var heap = Heap {}, problems = List<Text>(), listed = Set<Text>()
-  for row in tables.rows("uploads.csv", contents, ["file", "sender", "received"]) {
+  rows = tables.rows("uploads.csv", contents, columns)
+  for at, row in rows {
+    invariant if problems.is_empty() and heap.warnings.is_empty() {
+      every i in 0..at { is_covered(rows[i], heap.uploads, roster, assignments) }
+    }
+
     file = row.required("file")
     if not listed.add(file) {
       problems.push(row.remark("\"{file}\" is on an earlier row too"))
@@ -62,6 +111,17 @@ fn Heap.add(
   roster: Roster,
   assignments: [Assignment],
 ) {
+  claim if fails {
+    @uploads == old @uploads
+  } else {
+    @uploads.last() is some(added)
+      and @uploads == old @uploads + [added]
+      and is_from(added, row, roster, assignments)
+  }
+
+  claim @warnings.size >= old @warnings.size
+  claim if fails Refusal(refusal) { not refusal.problems.is_empty() }
+
   file = row.cell("file")
   download = downloads.get(file) else fail row.refusal("\"{file}\" isn't a file in uploads/")
   assignment = assignment_in(row, assignments)
@@ -138,6 +198,9 @@ fn pieces_in(row: Row, assignment: Assignment) -> List<Text> {
 
 // An upload counts for the members that it lists, or if it lists none, for its sender.
 fn Heap.members_in(edit self, row: Row, roster: Roster) -> List<Text> {
+  claim if succeeds { are_members(result, row, roster) }
+  claim @warnings.size >= old @warnings.size
+
   var listed = row.items("members")
   if listed.is_empty() { listed.push(row.cell("sender")) }
   members = listed.filter_map(who => roster.find(who))
