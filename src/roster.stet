@@ -10,7 +10,32 @@ pub type Roster {
   by_name: Map<Text, List<Text>>,
 }
 
+// This is the key of the row's id, its name or one of its addresses.
+spec fn has_key(row: Row, key: Str) -> Bool {
+  unicode.name_key(row.cell("id")) == key
+    or unicode.name_key(row.cell("name")) == key
+    or any address in row.items("email") { unicode.name_key(address) == key }
+}
+
+spec fn goes_by(rows: [Row], id: Str, key: Str) -> Bool {
+  any row in rows { row.cell("id") == id and has_key(row, key) }
+}
+
 pub fn Roster.read(contents: [u8]) -> Roster {
+  claim if succeeds {
+    result.students.map(student => student.id)
+      == tables.rows("roster.csv", contents, ["id"]).map(row => Text(row.cell("id")))
+  }
+
+  // Nobody is found by a name or an address that isn't on their own row.
+  claim if succeeds {
+    every who: Text {
+      if result.find(who) is some(id) {
+        goes_by(tables.rows("roster.csv", contents, ["id"]), id, unicode.name_key(who))
+      }
+    }
+  }
+
   var roster = Roster { students: [], by_address: Map(), by_name: Map() }
   for row in tables.rows("roster.csv", contents, ["id"]) {
     id = row.required("id")
