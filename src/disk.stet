@@ -6,6 +6,7 @@ import ./course { Upload }
 import ./filing { Plan }
 import ./folders { Place, Shelf }
 import ./sheet
+import ./shelving { Step }
 import ./survey { Survey }
 import ./work { Work }
 
@@ -15,6 +16,18 @@ pub const staging = ".sorting"
 
 // If this is cut short, every file is whole and in some place, and the next run finishes the work.
 pub fn file_work(root: io.Folder, found: Survey, plans: [Plan]) {
+  // No file moves until the marking has been checked again, and that check follows the slow
+  // copying.
+  claim before carry_out(_, plan) {
+    plans.has(plan) and (plan.steps.is_empty() or survey.confirm_marking returned _)
+  }
+
+  claim before stage_copy(_, _, _) { survey.confirm_marking never called }
+  claim before save_sheet(_, text) { text == sheet.text(plans.map(plan => plan.work)) }
+  claim if succeeds {
+    save_sheet returned _ and every one in plans { carry_out(plan: one) returned _ }
+  }
+
   root.remove_tree(staging)
   root.make_folders(staging)
   for plan in plans {
@@ -50,7 +63,27 @@ fn stage_copy(root: io.Folder, upload: Upload, at: Str) {
   if hash.digest() != upload.digest { fail source.error(:changed) }
 }
 
+spec fn is_rename_for(work: Work, step: Step, from: Str, to: Str) -> Bool {
+  match step {
+    :add(_, place) => from == staged_path(work, place) and to == path_of(work, place)
+    :move(old_place, place) => from == path_of(work, old_place) and to == path_of(work, place)
+  }
+}
+
 fn carry_out(root: io.Folder, plan: Plan) {
+  // The renames are the plan's steps, and no step is left out.
+  claim before io.Folder.rename_new(_, from, to, _, _) {
+    any step in plan.steps { is_rename_for(plan.work, step, from, to) }
+  }
+
+  claim if succeeds {
+    every step in plan.steps {
+      any io.Folder.rename_new(_, from, to, _, _) returned _ {
+        is_rename_for(plan.work, step, from, to)
+      }
+    }
+  }
+
   work = plan.work
   for step in plan.steps {
     (from, to) = match step {
@@ -72,6 +105,8 @@ fn carry_out(root: io.Folder, plan: Plan) {
 
 // The archive's copy comes first, or a crash would leave a sheet that looks edited.
 fn save_sheet(root: io.Folder, text: Str) {
+  claim before io.Folder.rename(_, _, _, _, _) { survey.confirm_sheet returned _ }
+
   archived = sheet.archived_path(text)
   root.make_folders(sheet.archive)
   if not root.exists(archived) {

@@ -16,6 +16,21 @@ import ./work
 claim before io.Folder.remove_tree(_, path, _) { path == ".sorting" }
 claim before io.Folder.rename(_, _, to, _, _) { to == "gradebook.csv" }
 
+// A preview shows, and a sort carries out, the plans for what was read. Nothing else moves a file.
+claim before report.details(plans) {
+  last survey.take_survey returned found and plans == plans_for(found)
+}
+
+claim before report.summary(plans, _) {
+  last survey.take_survey returned found and plans == plans_for(found)
+}
+
+claim before disk.file_work(_, given, plans) {
+  last survey.take_survey returned found and identical(given, found) and plans == plans_for(found)
+}
+
+claim never uses io.Folder.rename_new except [disk.carry_out, disk.save_sheet]
+
 claim never uses files except [
   files.read,
   io.Folder.open_to_edit,
