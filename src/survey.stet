@@ -1,7 +1,7 @@
 // Reads a course's folder: the teacher's tables, the download, and what has been filed so far.
 import io
 import sha256
-import ./course { Assignment, Course, Upload }
+import ./course { Assignment, Course, Upload, name_of_copy }
 import ./file_names
 import ./folders { Held, Holdings, Place, Shelf }
 import ./roster { Roster }
@@ -12,7 +12,38 @@ import ./uploads { Download }
 
 pub data Survey { course: Course, holdings: Holdings, warnings: List<Text> }
 
+// A file only passes for the program's own if a listed upload's copy could have its name. So a lost
+// upload's copy never moves, unless a listed one has the same tag.
+spec fn trusts_only_listed(course: Course, holdings: Holdings) -> Bool {
+  every _, files in holdings {
+    every file in files {
+      if file.is_untouched { is_listed_name(course, file.place.name) }
+    }
+  }
+}
+
+spec fn is_listed_name(course: Course, name: Str) -> Bool {
+  any assignment in course.assignments {
+    any piece in assignment.pieces {
+      any upload in course.uploads { name == name_of_copy(upload, piece) }
+    }
+  }
+}
+
 pub fn take_survey(root: io.Folder) -> Survey {
+  // The course has the students and the uploads that were read, and no warning is dropped.
+  claim if succeeds {
+    last Roster.read returned class and result.course.students == class.students
+  }
+
+  claim if succeeds {
+    last uploads.read returned sent
+      and result.course.uploads == sent.uploads
+      and result.warnings == sent.warnings
+  }
+
+  claim if succeeds { trusts_only_listed(result.course, result.holdings) }
+
   confirm_sheet(root)
   roster = Roster.read(root.read("roster.csv"))
   assignments = setup.assignments(root.read("assignments.csv"))
@@ -69,16 +100,31 @@ const lost_upload =
   "is from an upload that's no longer listed, or has changed. Restore it, or take this copy out"
 
 fn read_holdings(root: io.Folder, course: Course) -> Holdings {
+  claim if succeeds { trusts_only_listed(course, result) }
+
   digests = Map.of(course.uploads, upload => (Text(upload.tag), upload.digest))
+  prove every tag, _ in digests {
+    any upload in course.uploads { upload.tag == tag }
+  }
+
   by_stem = course.uploads.group_by(upload => Text(uploads.stem_of(upload.tag)))
   var holdings: Holdings = Map(), problems = List<Text>()
   for assignment in course.assignments {
+    invariant trusts_only_listed(course, holdings)
+
     for student in course.students {
+      invariant trusts_only_listed(course, holdings)
+
       for shelf in Shelf.all {
+        invariant trusts_only_listed(course, holdings)
+
         folder = shelf.folder(assignment.id, student.id)
         entries = list_files(root, folder)
         for entry in entries {
+          invariant trusts_only_listed(course, holdings)
+
           digest = listed_digest(entry.name, assignment, digests)
+          prove digest is none or is_listed_name(course, entry.name)
 
           // If this piece were forgotten, a late one could take its place.
           if shelf is :marking
@@ -101,6 +147,12 @@ fn read_holdings(root: io.Folder, course: Course) -> Holdings {
 
 // Returns the digest of the listed upload whose copy would have this very name.
 fn listed_digest(name: Str, assignment: Assignment, digests: Map<Text, [u8; 32]>) -> [u8; 32]? {
+  claim if result is not none {
+    any piece in assignment.pieces {
+      any tag, _ in digests { name == piece.bytes + ['_'] + tag.bytes }
+    }
+  }
+
   for piece in assignment.pieces {
     if name.strip_prefix("{piece}_") is some(tag) and digests.get(tag) is some(digest) {
       return digest
