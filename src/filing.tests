@@ -7,11 +7,14 @@ fn held(shelf: Shelf, name: Str, is_untouched: Bool = true) -> Held {
   Held { place: Place { shelf, name: name.replace("_", "_{stamp}") }, is_untouched }
 }
 
-// Shows the steps for Ann's folders. Of her uploads, a and b came on time, and c came late.
-fn steps_from(files: List<Held>) -> Text {
+// Plans Ann's folders. Of her uploads, a and b came on time, and c came late.
+fn plan_from(files: List<Held>) -> Plan {
   course = class_with([upload("a", 1), upload("b", 2), upload("c", 11)])
-  works = assemble_all(course, Map.of_pairs([((Text("essay"), Text("ann")), files)]))
-  lines: List<Text> = plan(works[0]).steps.map(step => match step {
+  plan(assemble_all(course, Map.of_pairs([((Text("essay"), Text("ann")), files)]))[0])
+}
+
+fn steps_from(files: List<Held>) -> Text {
+  lines: List<Text> = plan_from(files).steps.map(step => match step {
     :add(_, to) => "+{to.shelf.name}/{to.name}"
     :move(from, to) => "{from.shelf.name}>{to.shelf.name}/{to.name}"
   })
@@ -52,4 +55,58 @@ test "a second copy goes among the spares, under a free name" {
 test "a move that a power cut left half done doesn't put the piece that counts in history" {
   expect steps_from([held(:marking, "p1_b"), held(each(Shelf.alternatives, Shelf.history), "p1_b")])
     .ends_with(">spares/p1_b +history/p1_a +alternatives/p1_c")
+}
+
+// Takes a step as the disk would, where a rename needs its file and a free name.
+fn take_step(edit files: List<Held>, step: Step) {
+  to = match step {
+    :add(_, place) => place
+    :move(from, place) => {
+      _ = files.remove(
+        files.find(Held { place: from, is_untouched: true }) else panic("it isn't there to move")
+      )
+      place
+    }
+  }
+
+  expect files.all(file => file.place != to)
+  files.push(Held { place: to, is_untouched: true })
+}
+
+fn names_on(shelf: Shelf, files: [Held]) -> Text {
+  names = files.filter(file => file.place.shelf == shelf).map(file => file.place.name)
+  names.sorted().join(" ").replace(stamp, "")
+}
+
+// The claims say where a plan ends, and this covers the order of its steps.
+test "from any arrangement of copies, the steps work in order and leave nothing to do" {
+  copies = ["p1_a", "p1_b", "p1_c", "p1_others"].flat_map(name => {
+    [Shelf.marking, :alternatives, :history].map(shelf => held(shelf, name))
+  })
+
+  for subset in 0..(1 << copies.size) {
+    var files = List<Held>()
+    for bit, file in copies {
+      if ((subset >> bit) & 1) == 1 { files.push(file) }
+    }
+
+    history = if files.any(file => file.place.name.ends_with("others")) {
+      "p1_a p1_others"
+    } else {
+      "p1_a"
+    }
+
+    for step in plan_from(files).steps {
+      had_none = not names_on(:marking, files).contains("p1_b")
+      take_step(edit files, step)
+      if had_none and names_on(:marking, files).contains("p1_b") {
+        expect names_on(:marking, files) == "p1_b"
+      }
+    }
+
+    expect names_on(:marking, files) == "p1_b"
+    expect names_on(:alternatives, files) == "p1_c"
+    expect names_on(:history, files) == history
+    expect plan_from(files).steps.is_empty()
+  }
 }
