@@ -528,11 +528,7 @@ test "work that's marked while a sort is copying stays in its folder" with scena
     _ = sort_course()
     page = files_in("marking")[0]
     send("again.txt", "ann,2027-01-05 09:00,essay,p1")
-
-    // A slow disk holds the sort among its copies, after it has made its plan.
-    set_disk_fault(:slow(1s))
-    sorting = start_command("sort c")
-    expect becomes_true(1h, () => not files_in(".sorting").is_empty())
+    sorting = start_slow_sort()
     if each(true, false) {
       write_file(page, "annotated")
     } else {
@@ -541,6 +537,41 @@ test "work that's marked while a sort is copying stays in its folder" with scena
 
     expect sorting.wait_for_exit(1h) == 2 and sorting.stderr().contains("during the sort")
     expect files_in("marking")[0] == page
+  })
+}
+
+// A slow disk holds the sort among its copies, after it has made its plan.
+fn start_slow_sort() -> scenarios.HostProcess {
+  set_disk_fault(:slow(1s))
+  sorting = start_command("sort c")
+  expect becomes_true(1h, () => not files_in(".sorting").is_empty())
+  sorting
+}
+
+test "marks that are typed into the sheet during a sort aren't written over" with scenarios {
+  with_course(() => {
+    _ = sort_course()
+    send("again.txt", "ann,2027-01-05 09:00,essay,p1")
+    sorting = start_slow_sort()
+    write_file("c/gradebook.csv", "ann,B")
+    expect sorting.wait_for_exit(1h) == 2 and sorting.stderr().contains("has been edited")
+    expect read_file("c/gradebook.csv") == "ann,B"
+  })
+}
+
+test "an upload that's replaced during a sort isn't filed under its old name" with scenarios {
+  with_course(() => {
+    send("bobs.txt", "bob,2027-01-05 09:00,essay,p1")
+
+    // This holds the sort after its survey, and before its first copy.
+    write_file("c/.sorting/left over", "")
+    set_disk_fault(:stalled("c/.sorting"))
+    sorting = start_command("sort c")
+    scenarios.wait(1s)
+    write_file("c/uploads/bobs.txt", "a late try")
+    set_disk_fault(:ok)
+    expect sorting.wait_for_exit(1h) == 3 and sorting.stderr().contains("uploads/bobs.txt")
+    expect files_in("marking").is_empty()
   })
 }
 
@@ -605,7 +636,10 @@ fn Pupil.contents_of(self, folder: Str) -> Text {
 }
 
 fn Pupil.version(self, slot: Slot) -> Sent? {
-  if @is_marked() and slot.filed is not none { return slot.filed }
+  if @is_marked() and slot.filed is not none { slot.filed } else { @unmarked_version(slot) }
+}
+
+fn Pupil.unmarked_version(self, slot: Slot) -> Sent? {
   if slot.chosen is not none { return slot.chosen }
   in_order = slot.sent.sorted_by(sent => sent.day)
   in_order.last_where(sent => sent.day <= @due) else in_order.last()
@@ -614,6 +648,57 @@ fn Pupil.version(self, slot: Slot) -> Sent? {
 fn Pupil.status(self) -> Str {
   days = @slots.filter_map(slot => @version(slot)?.day)
   if days.size < 2 { "missing" } else if days.any(day => day > @due) { "late" } else { "complete" }
+}
+
+fn Pupil.shelf_of(self, slot: Slot, sent: Sent) -> Shelf {
+  if slot.filed == sent { return :marking }
+  is_newest = slot.sent.sorted_by(one => one.day).last() == sent
+  if is_newest or @unmarked_version(slot) == sent { :alternatives } else { :history }
+}
+
+// The sheet's cells, from the status on.
+fn Pupil.cells(self) -> Text {
+  last = @slots.filter_map(slot => @version(slot)?.day).max()
+  var late = List<Text>(), missing = List<Text>(), offers = List<Text>()
+  for page in Page.all {
+    slot = @slots[Int(page)]
+    if @version(slot) is none { missing.push(page.name) }
+    if @version(slot) is some(sent) and sent.day > @due { late.push(page.name) }
+    for sent in slot.sent {
+      if @shelf_of(slot, sent) is :alternatives { offers.push("{page.name}: {sent.file}") }
+    }
+  }
+
+  cells: List<Text> = [
+    @status(),
+    "2027-01-0{@due} 23:59",
+    last.map(day => "2027-01-0{day} 09:00") else "",
+    // A deadline ends just before midnight, so 09:00 is a little over 540 minutes later.
+    if last is some(day) and day > @due { "{(day - @due - 1) * 1440 + 541}" } else { "" },
+    late.join("; "),
+    missing.join("; "),
+    offers.join("; "),
+    if @is_marked() { "yes" } else { "no" },
+    if @has_mark { "A" } else { "" },
+  ]
+  cells.join(",")
+}
+
+// Expects a preview to change nothing, and to give the moves and counts of the sort that follows.
+// Returns the piece, shelf and file of each attempt that it shows.
+fn preview_and_sort() -> List<Text> {
+  before = main_host().edit_disk(disk => disk.files)
+  (details, summary) = run_command("preview c").stdout.cut_text("\n\n")
+  expect main_host().edit_disk(disk => disk.files) == before
+  expect summary
+    == sort_course()
+      .replace("Copied", "A sort would copy")
+      .replace("moved", "move")
+      .replace("\nWrote gradebook.csv", " Nothing was changed")
+  details.lines().filter_map(line => {
+    [piece, shelf, _, _, file, ..] = (try line.strip_prefix("  ")).words().list() else return none
+    "{piece} {shelf} {file}"
+  })
 }
 
 fn write_decisions(pupils: [Pupil]) {
@@ -637,13 +722,10 @@ fn write_decisions(pupils: [Pupil]) {
 
 fn sort_and_compare(edit pupils: List<Pupil>) {
   write_decisions(pupils)
-  _ = sort_course()
-  expect sheet_rows().map(row => row.split(',').list()[..4].join(" "))
-    == ["essay ann Ann Lee {pupils[0].status()}", "essay bob Bob Roy {pupils[1].status()}"]
-
+  shown = preview_and_sort()
+  var placed = List<Text>()
   for who in Who.all {
     edit pupil = pupils[Int(who)]
-    expect sheet_rows()[Int(who)].contains(",yes,") == pupil.is_marked()
     for path, contents in pupil.teachers_files { expect read_file(path) == contents }
     if not pupil.is_marked() {
       for page in 0..2 { pupil.slots[page].filed = pupil.version(pupil.slots[page]) }
@@ -663,7 +745,21 @@ fn sort_and_compare(edit pupils: List<Pupil>) {
         expect shelves[..2].join(" ").words().has(newest.file)
       }
     }
+
+    for page in Page.all {
+      slot = pupil.slots[Int(page)]
+      for sent in slot.sent.sorted_by(one => one.day) {
+        shelf = pupil.shelf_of(slot, sent).name
+        expect pupil.copies_in("{shelf}/essay/{who.name}")
+          .any(path => path.contains("/{page.name}_") and read_file(path) == sent.file)
+        placed.push("{page.name} {shelf} {sent.file}")
+      }
+    }
   }
+
+  expect shown == placed
+  expect sheet_rows()
+    == ["essay,ann,Ann Lee,{pupils[0].cells()}", "essay,bob,Bob Roy,{pupils[1].cells()}"]
 }
 
 fn Pupil.export(edit self, who: Who, export: Export) {
