@@ -35,21 +35,73 @@ pub fn assignments(contents: [u8]) -> List<Assignment> {
   found
 }
 
+fn extension_rows(contents: [u8]) -> List<Row> {
+  tables.rows("extensions.csv", contents, ["student", "assignment", "due"])
+}
+
+spec fn grants(row: Row, roster: Roster, all: [Assignment], granted: Extension) -> Bool {
+  roster.find(row.cell("student")) == granted.student
+    and find_assignment(all, row.cell("assignment")) is some(assignment)
+    and assignment.id == granted.assignment
+    and times.deadline(row.cell("due"), assignment.zone) == granted.due
+}
+
 pub fn extensions(contents: [u8], roster: Roster, all: [Assignment]) -> List<Extension> {
-  tables.rows("extensions.csv", contents, ["student", "assignment", "due"]).map(row => {
-    assignment = assignment_in(row, all)
-    Extension {
-      student: roster.student_in(row),
-      assignment: assignment.id,
-      due: due_in(row, assignment.zone),
-    }
-  })
+  claim if succeeds {
+    result.size == extension_rows(contents).size
+      and every at, row in extension_rows(contents) { grants(row, roster, all, result[at]) }
+  }
+
+  extension_rows(contents).map(row => extension_in(row, roster, all))
+}
+
+fn extension_in(row: Row, roster: Roster, all: [Assignment]) -> Extension {
+  claim if succeeds { grants(row, roster, all, result) }
+
+  assignment = assignment_in(row, all)
+  Extension {
+    student: roster.student_in(row),
+    assignment: assignment.id,
+    due: due_in(row, assignment.zone),
+  }
+}
+
+fn mark_rows(contents: [u8]) -> List<Row> {
+  tables.rows("marks.csv", contents, ["student", "assignment", "mark"])
+}
+
+spec fn gives(row: Row, roster: Roster, all: [Assignment], given: Mark) -> Bool {
+  roster.find(row.cell("student")) == given.student
+    and find_assignment(all, row.cell("assignment"))?.id == given.assignment
+    and row.cell("mark") == given.mark
+    and given.mark != ""
 }
 
 // A row with a blank mark is skipped, so the file can be a list that's filled in over time.
 pub fn marks(contents: [u8], roster: Roster, all: [Assignment]) -> List<Mark> {
+  claim if succeeds {
+    every given in result {
+      any row in mark_rows(contents) { gives(row, roster, all, given) }
+    }
+  }
+
+  claim if succeeds {
+    every row in mark_rows(contents) {
+      row.cell("mark") == "" or any given in result { gives(row, roster, all, given) }
+    }
+  }
+
   var found = Map<(Text, Text), Mark>()
-  for row in tables.rows("marks.csv", contents, ["student", "assignment", "mark"]) {
+  rows = mark_rows(contents)
+  for at, row in rows {
+    invariant every _, given in found {
+      any source in rows { gives(source, roster, all, given) }
+    }
+
+    invariant every i in 0..at {
+      rows[i].cell("mark") == "" or any _, given in found { gives(rows[i], roster, all, given) }
+    }
+
     if row.cell("mark").is_empty() { continue }
     student = roster.student_in(row)
     assignment = assignment_in(row, all).id
@@ -57,7 +109,9 @@ pub fn marks(contents: [u8], roster: Roster, all: [Assignment]) -> List<Mark> {
       fail row.refusal("{student} already has a mark for {assignment}")
     }
 
-    found[(student, assignment)] = Mark { student, assignment, mark: row.cell("mark") }
+    mark = Mark { student, assignment, mark: row.cell("mark") }
+    prove gives(row, roster, all, mark)
+    found[(student, assignment)] = mark
   }
 
   found.values()
@@ -70,6 +124,10 @@ pub fn find_assignment(all: [Assignment], id: Str) -> read Assignment? {
 
 // Returns the piece's name as assignments.csv spells it.
 pub fn find_piece(pieces: [Text], name: Str) -> Text? {
+  claim if result is some(piece) {
+    pieces.has(piece) and unicode.name_key(piece) == unicode.name_key(name)
+  }
+
   key = unicode.name_key(name)
   pieces.first_where(piece => unicode.name_key(piece) == key)
 }

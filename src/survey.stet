@@ -31,7 +31,7 @@ spec fn is_listed_name(course: Course, name: Str) -> Bool {
 }
 
 pub fn take_survey(root: io.Folder) -> Survey {
-  // The course has the students and the uploads that were read, and no warning is dropped.
+  // The course has all that was read from each table, and no warning is dropped.
   claim if succeeds {
     last Roster.read returned class and result.course.students == class.students
   }
@@ -40,6 +40,22 @@ pub fn take_survey(root: io.Folder) -> Survey {
     last uploads.read returned sent
       and result.course.uploads == sent.uploads
       and result.warnings == sent.warnings
+  }
+
+  claim if succeeds {
+    last setup.assignments returned set and result.course.assignments == set
+  }
+
+  claim if succeeds {
+    last setup.extensions returned granted and result.course.extensions == granted
+  }
+
+  claim if succeeds {
+    last uploads.choices returned chosen and result.course.choices == chosen
+  }
+
+  claim if succeeds {
+    last setup.marks returned given and result.course.marks == given
   }
 
   claim if succeeds { trusts_only_listed(result.course, result.holdings) }

@@ -1,5 +1,6 @@
 // Reads uploads.csv, which says who sent each file and when, and the teacher's choices among them.
 import codec
+import unicode
 import ./course { Assignment, Choice, Upload }
 import ./file_names
 import ./roster { Roster }
@@ -213,10 +214,34 @@ fn Heap.members_in(edit self, row: Row, roster: Roster) -> List<Text> {
   members
 }
 
+fn choice_rows(contents: [u8]) -> List<Row> {
+  tables.rows("choices.csv", contents, ["student", "file"])
+}
+
+// The row names the student and the file, and either this piece or no piece.
+spec fn chooses(row: Row, roster: Roster, choice: Choice) -> Bool {
+  roster.find(row.cell("student")) == choice.student
+    and row.cell("file") == choice.file
+    and (row.items("pieces").is_empty() or any name in row.items("pieces") {
+      unicode.name_key(name) == unicode.name_key(choice.piece)
+    })
+}
+
 // A choice names a file, so that it can't also let in one that comes later.
 pub fn choices(contents: [u8], roster: Roster, uploads: [Upload]) -> List<Choice> {
+  claim if succeeds {
+    every choice in result {
+      any row in choice_rows(contents) { chooses(row, roster, choice) }
+    }
+  }
+
   var found = Map<(Text, Text, Text), Choice>()
-  for row in tables.rows("choices.csv", contents, ["student", "file"]) {
+  rows = choice_rows(contents)
+  for row in rows {
+    invariant every _, choice in found {
+      any source in rows { chooses(source, roster, choice) }
+    }
+
     student = roster.student_in(row)
     file = row.required("file")
     upload = uploads.first_where(sent => sent.file == file and sent.members.has(student))
@@ -224,8 +249,13 @@ pub fn choices(contents: [u8], roster: Roster, uploads: [Upload]) -> List<Choice
 
     names = row.items("pieces")
     for name in if names.is_empty() { upload.pieces } else { names } {
+      invariant every _, choice in found {
+        any source in rows { chooses(source, roster, choice) }
+      }
+
       piece = setup.find_piece(upload.pieces, name)
         else fail row.refusal("\"{file}\" holds no piece called \"{name}\"")
+      prove chooses(row, roster, Choice { student, file, piece })
       chosen =
         found.get_or_insert((student, upload.assignment, piece), Choice { student, file, piece })
       if chosen.file != file {
