@@ -132,7 +132,7 @@ test "a late page waits for the teacher's choice, which can be taken back" with 
   })
 }
 
-type Marking = annotate | add_feedback | rename | record_mark
+type Marking = annotate | add_feedback | add_hidden_file | make_folder | rename | record_mark
 
 test "marked work stays, however it was marked" with scenarios {
   with_course(() => {
@@ -141,6 +141,12 @@ test "marked work stays, however it was marked" with scenarios {
     match each(Marking.all) {
       :annotate => write_file(page, "first.TXT")
       :add_feedback => write_file("c/marking/essay/ann/notes/feedback.txt", "Good")
+      :add_hidden_file => write_file("c/marking/essay/ann/.annotations", "Good")
+      :make_folder => {
+        // Some programs save a document as a folder with the same name.
+        remove_file(page)
+        write_file("{page}/contents", "Good")
+      }
       :rename => {
         write_file(page.replace("/p1_", "/done p1_"), "first.txt")
         remove_file(page)
@@ -161,7 +167,8 @@ test "marked work stays, however it was marked" with scenarios {
 test "looking at a folder doesn't mark it" with scenarios {
   with_course(() => {
     _ = sort_course()
-    write_file("c/marking/essay/ann/.DS_Store", "-")
+    name = each(".DS_Store", ".directory", "Thumbs.db", "desktop.ini", "._p1.txt")
+    write_file("c/marking/essay/ann/{name}", "-")
     send("better.txt", "ann,2027-01-05 10:00,essay,p1;p2")
     _ = sort_course()
     expect contents_of("marking") == "- better.txt better.txt"

@@ -30,6 +30,11 @@ test "an hour that happens twice favors the student" {
   expect is_on_time("2027-10-31 01:45", "2027-10-31 01:15")
 }
 
+test "an hour that's skipped favors the student" {
+  expect is_on_time("2027-03-28 02:15", "2027-03-28 01:30")
+  expect is_on_time("2027-03-28 01:30", "2027-03-28 00:45")
+}
+
 test "a time that could be misread is refused" {
   text = each("05/01/2027 10:00", "2027-02-30 10:00", "2027-01-05 10", "2027-01-05 5:00 PM", "")
   expect deadline(text, Zone.new_utc()) is none

@@ -141,6 +141,16 @@ test "a choice takes a whole file, or some of its pieces" {
   expect chosen("ann,all,P2\nann,one\nann,one") == "p2=all p1=one"
 }
 
+test "choices for other students and assignments don't clash" {
+  sent = [
+    upload("a", 11),
+    Upload { ..upload("b", 11), assignment: "lab" },
+    Upload { ..upload("c", 11), members: ["bob"] },
+  ]
+  expect choices("student,file\nann,a\nann,b\nbob,c", class(), sent).map(choice => choice.file)
+    == ["a", "b", "c"]
+}
+
 test "a choice that can't be followed is refused" {
   expect chosen("bob,all").contains("isn't one of the uploads that count for bob")
   expect chosen("ann,one,p2").contains("holds no piece")
