@@ -70,6 +70,7 @@ pub proof fn names_tell_copies_apart(a: Upload, piece_a: Str, b: Upload, piece_b
   claim (name_of_copy(a, piece_a) == name_of_copy(b, piece_b))
     == (piece_a == piece_b and a.tag == b.tag)
 
+  // Neither piece's name is shorter, so both names divide at the same place.
   if name_of_copy(a, piece_a) == name_of_copy(b, piece_b) {
     piece_is_no_shorter(a, piece_a, b, piece_b)
     piece_is_no_shorter(b, piece_b, a, piece_a)

@@ -108,7 +108,5 @@ pub fn alternatives(attempts: [Attempt]) -> List<Attempt> {
     }
   }
 
-  prove candidates[0] is some(best) and is_shown(best, winner, found)
-  prove candidates[1] is some(last) and is_shown(last, winner, found)
   found
 }

@@ -69,6 +69,7 @@ fn csv_of(lines: [List<Text>]) -> Text {
 
   var writer = csv.Writer.for_people(',')
   for at, line in lines {
+    // What has been written reads back as the lines so far.
     invariant csv.is_written_table(writer.pending_text(), lines[..at], ',', true)
 
     spec before = writer.pending_text()

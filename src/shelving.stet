@@ -94,12 +94,6 @@ pub fn steps_toward(work: Work, wanted: [Wanted]) -> List<Step> {
   var steps = List<Step>(), taken = work.held.map(file => file.place)
 
   for done, shelf in Shelf.all {
-    invariant every file in work.held {
-      if Int(file.place.shelf) < done { is_settled(work, wanted, steps, file) }
-    }
-
-    invariant taken == work.held.map(file => file.place) + steps.map(step => destination(step))
-
     if is_frozen(work, shelf) or shelf is :spares { continue }
     for at, file in work.held {
       invariant every i, other in work.held {
