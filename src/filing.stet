@@ -13,7 +13,7 @@ pub type Plan { pub readonly work: Work, pub readonly steps: List<Step> }
   claim every step in @steps { spares_teachers_work(@work, step) }
   // Any other marking folder ends up with a copy of each piece that counts, and nothing else.
   claim @work.is_marked or leaves_only_what_counts(@work, @steps)
-  // Every attempt ends up on its shelf, and only the teacher's edit of it stays on another.
+  // Every attempt ends up on its shelf, and only a spare or the teacher's edit of it is on another.
   claim places_every_attempt(@work, @steps)
   claim places_none_twice(@work, @steps)
   // A copy is made from the upload that it's named for, and keeps its name unless it's a spare.

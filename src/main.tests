@@ -251,6 +251,20 @@ test "a late upload can't get into a marking folder under an on-time copy's name
   })
 }
 
+// If both were accepted, marking the on-time copy would make the work late, and losing the on-time
+// upload would go unnoticed.
+test "one copy can't stand for two times, unless they're in the same second" with scenarios {
+  with_course(() => {
+    send("on time.txt", "bob,2027-01-05 16:00,essay,p1", contents: "the same")
+    send("twice.txt", "bob,2027-01-05 16:00:00.999999Z,essay,p1", contents: "the same")
+    _ = sort_course()
+    offset = each("-05:00", "+00:01")
+    send("other.txt", "bob,2027-01-05 16:00{offset},essay,p1", contents: "the same")
+    result = run_command("sort c")
+    expect result.exit_code == 2 and result.stderr.contains(`row 5: "other.txt" and "on time.txt"`)
+  })
+}
+
 fn sheet_rows() -> List<Text> {
   csv.rows(read_file("c/gradebook.csv") else "", ',')[1..].map(cells => cells.join(","))
 }

@@ -13,8 +13,9 @@ pub data Download { size: Int, digest: [u8; 32] }
 
 pub type Heap {
   pub readonly uploads: List<Upload> = [],
-  pub readonly warnings: List<Text> = [],  // what doesn't count, and why
-  digests: Map<Text, [u8; 32]> = Map(),    // by tag
+  pub readonly warnings: List<Text> = [],       // what doesn't count, and why
+  digests: Map<Text, [u8; 32]> = Map(),         // by tag
+  arrivals: Map<(Text, Text), Moment> = Map(),  // the first listed, by assignment and tag
 }
   // A tag stands for one file's bytes, so the rest of the program can tell copies by their names.
   claim every upload in @uploads { @digests.get(upload.tag) == upload.digest }
@@ -145,16 +146,24 @@ fn Heap.add(
   })
 }
 
-const name_clash = "differ, but their copies would have one name. Change either's time by a second"
+const name_clash = "differ in bytes or offset, but their copies would have one name. Change either's time by a second"
 
-// A tag has only 32 bits of the hash, so a student can easily make two files that share it.
+// A tag has only 32 bits of the hash, so a student can easily make two files that share it. Nor has
+// it an offset, or the fraction of a second that may lie between two clicks.
 fn Heap.push(edit self, row: Row, take upload: Upload) {
-  if @digests.get(upload.tag) is some(digest) and digest != upload.digest {
-    other = @uploads.first_where(earlier => earlier.tag == upload.tag)
-      else panic("each tag came from an upload")
+  key = (upload.assignment, Text(upload.tag))
+  first = @arrivals.get(key) else upload.received
+  has_other_offset = not (first - 1s < upload.received < first + 1s)
+  has_other_bytes = @digests.get(upload.tag) is some(digest) and digest != upload.digest
+  if has_other_bytes or has_other_offset {
+    other = @uploads.first_where(
+      earlier => earlier.tag == upload.tag
+        and (has_other_bytes or earlier.assignment == upload.assignment)
+    ) else panic("each tag came from an upload")
     fail row.refusal("\"{upload.file}\" and \"{other.file}\" {name_clash}")
   }
 
+  @arrivals[key] = first
   @digests[upload.tag] = upload.digest
   @uploads.push(upload)
 }
