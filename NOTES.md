@@ -11,6 +11,8 @@ SPEC.md is a short brief. These are the choices that its owner is likeliest to w
 - **How does the program know that work is marked?** It has a mark in marks.csv, or its marking folder holds a file that the teacher changed or added.
 - **Whose is a file with a copy's name and bytes, but another ending?** The teacher's, if that upload counts for this student's piece or its copy is beside it, since saving in another format must never stop a run. So if only an upload's ending changes in the download, its old copy makes the work marked, and the run isn't refused.
 - **May a late upload replace an on-time copy whose upload now counts only for other work,** as when a student is taken off a group's list? No, the run is refused until the teacher chooses the late one or takes the copy out. It looks just like losing an upload that a partner sent too.
+- **Should a sort remember which uploads it has seen?** It keeps no record but the copies' names, so rule 9 has two gaps, each where a lost upload has a listed twin with the same written time, bytes and ending. If no late upload is waiting, the copy goes to history, and a late one that comes afterward fills the gap. And the copy passes for a late one if the twin is late and the name can't show that the lost one wasn't: it had its own offset and the twin is for another assignment, or a deadline falls inside their second. Such a deadline also makes marked work late, against rule 5.
+- **May two uploads whose copies would have one name stop the run?** They do, though a student can make such a pair on purpose. Setting one aside could drop on-time work, and longer names would disown the copies that are already filed.
 - **Does "moves into history" take files out of the download?** No. The download is only read. Copies move between the folders that the program fills.
 
 ## Rules that must always hold
