@@ -180,6 +180,7 @@ spec fn keeps_names_true(work: Work, step: Step) -> Bool {
 
 pub fn plan(work: Work) -> Plan {
   claim result.work == work
+  claim every step in result.steps { spares_teachers_work(work, step) }
 
   Plan { work, steps: steps_toward(work, wanted_copies(work)) }
 }

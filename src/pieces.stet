@@ -26,6 +26,7 @@ fn preferred(attempts: [Attempt]) -> Attempt? {
 
 // Returns the attempt that counts.
 pub fn counted(attempts: [Attempt]) -> Attempt? {
+  claim (result is none) == attempts.is_empty()
   claim is_counted(result, attempts)
 
   newest(attempts, attempt => attempt.is_marked) else preferred(attempts)
