@@ -61,7 +61,7 @@ pub fn offered(work: Work) -> List<Text> {
 
 // The marking folder has what looks like an on-time copy of this upload, though none of the piece's
 // attempts would have that name, and what counts now is late and wasn't chosen.
-spec fn is_displaced(work: Work, piece: Piece, upload: Upload) -> Bool {
+pub spec fn is_displaced(work: Work, piece: Piece, upload: Upload) -> Bool {
   piece.counted is some(counted)
     and counted.is_late
     and not counted.is_chosen
@@ -71,6 +71,7 @@ spec fn is_displaced(work: Work, piece: Piece, upload: Upload) -> Bool {
 }
 
 pub spec fn displaces_a_copy(work: Work, uploads: [Upload]) -> Bool {
+  opaque
   not work.is_marked and any piece in work.pieces {
     any upload in uploads { is_displaced(work, piece, upload) }
   }

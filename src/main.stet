@@ -101,6 +101,12 @@ fn plans_for(found: Survey) -> List<Plan> {
     fail Refusal { problems: displaced.map(path => "{path} {displaced_copy}") }
   }
 
+  // Without this step, the proof of the rules takes a long search.
+  prove every one in works {
+    work.lists_attempts(found.course, one)
+      and not filing.displaces_a_copy(one, found.course.uploads)
+  }
+
   plans = works.map(one => filing.plan(one))
   prove every plan in plans { rules.keeps_rules(found.course, plan) } by {
     rules.plan_keeps_rules(found.course, plan)

@@ -1,21 +1,25 @@
 // The teacher's rules, said of the uploads that were read and the folders that a plan leaves. They
 // don't mention how attempts are ranked, so a mistake in the ranking can't be repeated here.
 import ./course { Course, Upload, name_of_copy }
-import ./filing { Plan, displaces_a_copy }
+import ./filing { Plan, displaces_a_copy, is_displaced }
 import ./folders { Holdings }
 import ./shelving { ends_with_file, starts_with_file }
 import ./work { Piece, Work, assemble_all, lists_attempts, teacher_took, was_chosen, was_sent_for }
 
 // A marked folder doesn't change at all, which Plan claims.
 pub spec fn keeps_rules(course: Course, plan: Plan) -> Bool {
+  opaque
   copies_only_own(course, plan)
-    and (plan.work.is_marked or every piece in plan.work.pieces {
-      files_one_own_version(course, plan, piece)
-        and follows_choice(course, plan, piece)
-        and if came_on_time(course, plan.work, piece) or has_on_time_copy(course, plan, piece) {
-          keeps_late_out(course, plan, piece)
-        }
-    })
+    and (plan.work.is_marked
+      or every piece in plan.work.pieces { piece_keeps_rules(course, plan, piece) })
+}
+
+spec fn piece_keeps_rules(course: Course, plan: Plan, piece: Piece) -> Bool {
+  files_one_own_version(course, plan, piece)
+    and follows_choice(course, plan, piece)
+    and if came_on_time(course, plan.work, piece) or has_on_time_copy(course, plan, piece) {
+      keeps_late_out(course, plan, piece)
+    }
 }
 
 // After the sort, the marking folder has a copy of this upload as this piece.
@@ -104,12 +108,37 @@ pub proof fn plan_keeps_rules(course: Course, plan: Plan) {
   require lists_attempts(course, plan.work), not displaces_a_copy(plan.work, course.uploads)
   claim keeps_rules(course, plan)
 
+  // Taking the rules one at a time keeps the search short.
+  prove copies_only_own(course, plan)
+
   if not plan.work.is_marked {
-    prove every piece in plan.work.pieces {
-      every upload: Upload {
-        is_filed(plan, piece, upload) == (piece.counted?.upload.tag == upload.tag)
-      }
+    prove every piece in plan.work.pieces { piece_keeps_rules(course, plan, piece) } by {
+      filing_is_fair(course, plan, piece)
     }
+  }
+}
+
+proof fn filing_is_fair(course: Course, plan: Plan, piece: Piece) {
+  require lists_attempts(course, plan.work), not displaces_a_copy(plan.work, course.uploads)
+  require not plan.work.is_marked, plan.work.pieces.has(piece)
+  claim piece_keeps_rules(course, plan, piece)
+
+  // What's filed is the attempt that counts, and each rule follows from how that one is ranked.
+  prove every upload: Upload {
+    is_filed(plan, piece, upload) == (piece.counted?.upload.tag == upload.tag)
+  }
+
+  prove files_one_own_version(course, plan, piece) and follows_choice(course, plan, piece)
+
+  // A late attempt that wasn't chosen only counts if all of them are late, and it displaces
+  // nothing.
+  if piece.counted is some(counted) and counted.is_late and not counted.is_chosen {
+    prove every attempt in piece.attempts { attempt.is_late }
+    prove not came_on_time(course, plan.work, piece)
+    prove every upload in course.uploads { not is_displaced(plan.work, piece, upload) }
+    prove not has_on_time_copy(course, plan, piece)
+  } else {
+    prove keeps_late_out(course, plan, piece)
   }
 }
 
