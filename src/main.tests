@@ -4,6 +4,7 @@ import server/scenarios {
   CommandResult, check_concurrent, main_host, power_loss, becomes_true, set_disk_fault,
   start_command, read_file, remove_file, run_command, write_file,
 }
+import sim
 import ./folders { Shelf }
 
 const roster = "id,name,email\nann,Ann Lee,ann@x\nbob,Bob Roy,bob@x\n"
@@ -558,6 +559,45 @@ test "work that's marked while a sort is copying stays in its folder" with scena
 
     expect sorting.wait_for_exit(1h) == 2 and sorting.stderr().contains("during the sort")
     expect files_in("marking")[0] == page
+  })
+}
+
+test "work that's marked before a sort gets to it stays in its folder" with scenarios {
+  set_time_limit(300s)
+  with_drafts(() => {
+    _ = sort_course()
+    page = files_in("marking/essay/bob")[0]
+    send("essay/again.docx", "ann,2027-01-05 09:00,ann;bob")
+    (path, contents) = each(
+      (page, "BOB'S ESSAY\n"),
+      (Text("c/marking/essay/bob/feedback.txt"), "Good"),
+      (Text("c/marks.csv"), "student,assignment,mark\nbob,essay,B\n"),
+    )
+
+    // Bob's work is marked before each file operation in turn, until the sort has filed Ann's.
+    last = 200
+    operation = each(1..=last)
+    (result, was_marked) = sim.pause_at_file_operation(
+      operation,
+      1m,
+      () => run_command("sort c"),
+      _ => {
+        if contents_of("marking/essay/ann") == "essay/again.docx" { return false }
+        write_file(path, contents)
+        true
+      },
+    )
+
+    if operation == last { expect was_marked != true }  // So no operation was left out.
+    if was_marked != true { return }
+    expect files_in("marking/essay/bob")[0] == page
+    if result.exit_code != 0 {
+      expect result.exit_code == 2 and result.stderr.contains("during the sort")
+      _ = sort_course()
+    }
+
+    expect contents_of("marking/essay/ann") == "essay/again.docx"
+    expect contents_of("alternatives/essay/bob") == "essay/again.docx"
   })
 }
 
