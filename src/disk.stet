@@ -84,6 +84,12 @@ fn carry_out(root: io.Folder, plan: Plan) {
     }
   }
 
+  // However long the other works took, this one's marking folder and the marks are looked at again.
+  claim before io.Folder.rename_new(_, _, _, _, _) {
+    io.Folder.list(path: folder_of(plan.work, :marking)) called
+      and io.Folder.stat(path: "marks.csv") returned _
+  }
+
   work = plan.work
   for step in plan.steps {
     (from, to) = match step {
