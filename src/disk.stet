@@ -7,7 +7,7 @@ import ./filing { Plan }
 import ./folders { Place, Shelf }
 import ./sheet
 import ./shelving { Step }
-import ./survey { Survey }
+import ./survey { Glance, Survey }
 import ./work { Work }
 
 // New files are finished here first, since half a copy in a marking folder would look like the
@@ -18,7 +18,7 @@ pub const staging = ".sorting"
 pub fn file_work(root: io.Folder, found: Survey, plans: [Plan]) {
   // No file moves until the marking has been checked again, and that check follows the slow
   // copying.
-  claim before carry_out(_, plan) {
+  claim before carry_out(_, plan, _) {
     plans.has(plan) and (plan.steps.is_empty() or survey.confirm_marking returned _)
   }
 
@@ -38,9 +38,11 @@ pub fn file_work(root: io.Folder, found: Survey, plans: [Plan]) {
 
   root.sync_tree(staging)
 
-  // Copying may have taken minutes, and the teacher may have been marking meanwhile.
+  // Copying may have taken minutes, and the teacher may have been marking meanwhile. The check for
+  // that is slow too, so the glances come first, and will show what has been marked since.
+  glances = plans.map(plan => survey.glance(root, folder_of(plan.work, :marking)))
   if plans.any(plan => not plan.steps.is_empty()) { survey.confirm_marking(root, found) }
-  for plan in plans { carry_out(root, plan) }
+  for at, plan in plans { carry_out(root, plan, glances[at]) }
 
   save_sheet(root, sheet.text(plans.map(plan => plan.work)))
   for shelf in Shelf.all {
@@ -70,7 +72,7 @@ spec fn is_rename_for(work: Work, step: Step, from: Str, to: Str) -> Bool {
   }
 }
 
-fn carry_out(root: io.Folder, plan: Plan) {
+fn carry_out(root: io.Folder, plan: Plan, earlier: Glance) {
   // The renames are the plan's steps, and no step is left out.
   claim before io.Folder.rename_new(_, from, to, _, _) {
     any step in plan.steps { is_rename_for(plan.work, step, from, to) }
@@ -90,7 +92,9 @@ fn carry_out(root: io.Folder, plan: Plan) {
       and io.Folder.stat(path: "marks.csv") returned _
   }
 
+  if plan.steps.is_empty() { return }
   work = plan.work
+  survey.confirm_glance(root, folder_of(work, :marking), earlier)
   for step in plan.steps {
     (from, to) = match step {
       :add(_, place) => (staged_path(work, place), place)

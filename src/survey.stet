@@ -76,13 +76,26 @@ pub fn take_survey(root: io.Folder) -> Survey {
   Survey { course, holdings: read_holdings(root, course), warnings: heap.warnings }
 }
 
+const marked_meanwhile = "some work was marked or moved during the sort. Run it again"
+
 // Refuses to go on if the teacher has marked anything since the survey.
 pub fn confirm_marking(root: io.Folder, found: Survey) {
   roster = Roster.read(root.read("roster.csv"))
   marks = setup.marks(read_optional(root, "marks.csv"), roster, found.course.assignments)
   if marks != found.course.marks or read_holdings(root, found.course) != found.holdings {
-    fail Refusal { problems: ["some work was marked or moved during the sort. Run it again"] }
+    fail Refusal { problems: [marked_meanwhile] }
   }
+}
+
+// What shows of a work's marking without reading any file: names, sizes and times.
+pub type Glance { marks: io.Stat?, files: List<io.Entry> }
+
+pub fn glance(root: io.Folder, marking_folder: Str) -> Glance {
+  Glance { marks: root.stat("marks.csv"), files: list_files(root, marking_folder) }
+}
+
+pub fn confirm_glance(root: io.Folder, marking_folder: Str, earlier: Glance) {
+  if glance(root, marking_folder) != earlier { fail Refusal { problems: [marked_meanwhile] } }
 }
 
 // Refuses to go on if the teacher has written in the sheet, since that may be the only record of

@@ -2,7 +2,7 @@
 import csv
 import unicode
 
-// Mistakes that stop a run before it changes anything. Each is a line for the teacher.
+// Mistakes that stop a run. Each is a line for the teacher.
 pub data Refusal { problems: List<Text> }
 
 pub type Row { file: Text, number: Int, cells: Map<Text, Text> }
