@@ -283,6 +283,42 @@ test "the sheet says what's late, missing, offered and marked" with scenarios {
   })
 }
 
+test "a late page that's dragged beside the on-time one only counts if it's edited or chosen"
+    with scenarios {
+  with_course(() => {
+    send("late.txt", "ann,2027-01-06 09:00,essay,p1")
+    _ = sort_course()
+    on_time = files_in("marking")[0]
+    late = files_in("alternatives")[0].replace("alternatives", "marking")
+    write_file(late, "late.txt")
+    feedback = Text("c/marking/essay/ann/feedback.txt")
+    (written, chosen, status) = each(
+      (on_time, "", "complete"),
+      (on_time, "ann,late.txt", "complete"),
+      (feedback, "", "complete"),
+      (feedback, "ann,first.txt", "complete"),
+      (feedback, "ann,late.txt", "late"),
+      (late, "", "late"),
+    )
+    write_file(written, "Good")
+    write_file("c/choices.csv", "student,file\n{chosen}")
+    _ = sort_course()
+    expect sheet_rows()[0].starts_with("essay,ann,Ann Lee,{status},")
+  })
+}
+
+test "marking a copy that came both just before and just after the deadline leaves it on time"
+    with scenarios {
+  with_course(() => {
+    write_file("c/assignments.csv", assignments.replace("17:00", "17:00:00.5"))
+    send("once.txt", "ann,2027-01-05 17:00:00.2,essay,p1", contents: "the same")
+    send("twice.txt", "ann,2027-01-05 17:00:00.7,essay,p1", contents: "the same")
+    _ = sort_course()
+    write_file(each(files_in("marking")), "annotated")
+    expect sort_course().contains("1 complete, 0 late")
+  })
+}
+
 test "marks that were typed into the sheet are never written over" with scenarios {
   with_course(() => {
     _ = sort_course()
