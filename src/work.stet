@@ -69,8 +69,24 @@ spec fn was_marked(work: Work, piece: Piece, upload: Upload) -> Bool {
   }
 }
 
+spec fn was_edited(work: Work, piece: Piece, upload: Upload) -> Bool {
+  any file in work.held {
+    file.place.shelf is :marking
+      and file.place.name == name_of_copy(upload, piece.name)
+      and not file.is_untouched
+  }
+}
+
+// The teacher accepted this late upload. It isn't enough that it lies beside an on-time one.
 pub spec fn teacher_took(course: Course, work: Work, piece: Piece, upload: Upload) -> Bool {
-  was_chosen(course, work, piece, upload) or was_marked(work, piece, upload)
+  was_chosen(course, work, piece, upload)
+    or (was_marked(work, piece, upload) and every other in course.uploads {
+      if was_sent_for(other, work, piece)
+          and other.received <= work.due
+          and was_marked(work, piece, other) {
+        was_edited(work, piece, upload) and not was_edited(work, piece, other)
+      }
+    })
 }
 
 // A piece's attempts are the uploads that were sent for it, and each says truly whether it's late,
