@@ -11,7 +11,7 @@ SPEC.md is a short brief. These are the choices that its owner is likeliest to w
 - **How does the program know that work is marked?** It has a mark in marks.csv, or its marking folder holds a file that the teacher changed or added.
 - **Whose is a file with a copy's name and bytes, but another ending?** The teacher's, if that upload counts for this student's piece or its copy is beside it, since saving in another format must never stop a run. So if only an upload's ending changes in the download, its old copy makes the work marked, and the run isn't refused.
 - **May a late upload replace an on-time copy whose upload now counts only for other work,** as when a student is taken off a group's list? No, the run is refused until the teacher chooses the late one or takes the copy out. It looks just like losing an upload that a partner sent too.
-- **Should a sort remember which uploads it has seen?** It keeps no record but the copies' names, so rule 9 has two gaps, each where a lost upload has a listed twin with the same written time, bytes and ending. If no late upload is waiting, the copy goes to history, and a late one that comes afterward fills the gap. And the copy passes for a late one if the twin is late and the name can't show that the lost one wasn't: it had its own offset and the twin is for another assignment, or a deadline falls inside their second. Such a deadline also makes marked work late, against rule 5.
+- **Should a sort remember which uploads it has seen?** It keeps no record but the copies' names, so rule 9 has two gaps, each where a lost upload has a listed twin with the same written time, bytes and ending. If no late upload is waiting, the copy goes to history, and a late one that comes afterward fills the gap. And the copy passes for a late one if the twin is late and the name can't show that the lost one wasn't: it had its own offset and the twin is for another assignment, or a deadline falls inside their second.
 - **May two uploads whose copies would have one name stop the run?** They do, though a student can make such a pair on purpose. Setting one aside could drop on-time work, and longer names would disown the copies that are already filed.
 - **Does "moves into history" take files out of the download?** No. The download is only read. Copies move between the folders that the program fills.
 
@@ -33,7 +33,7 @@ SPEC.md is a short brief. These are the choices that its owner is likeliest to w
 - Of two uploads with the same time, the one lower in uploads.csv is the newer.
 - Only the newest late attempt is an alternative, and not if it has the same bytes as the one that counts.
 - A choice is for one student and one file, and holds against later uploads. Two choices for one piece, or two marks for one work, are refused. A blank mark is no mark.
-- For marked work, the sheet describes the pieces in the marked folder. A piece that isn't there under its own name is judged as usual, and its copy goes to alternatives/.
+- For marked work, the sheet describes the pieces in the marked folder. Of several versions there, one that the teacher edited counts, then a chosen one, then one that came on time. A piece that isn't there under its own name is judged as usual, and its copy goes to alternatives/.
 - An upload is set aside, and reported, if it's empty, if its assignment or piece can't be told, or if it counts for nobody on the roster. A file that uploads.csv doesn't list is reported too. Neither shows on the sheet.
 - A group upload counts for its known members even if its sender, or another member, isn't on the roster.
 - A run is refused if a listed file is absent, is a link, is listed twice or has an unreadable time. It's also refused if a marking folder holds a copy of an upload that's no longer listed, is now set aside, or has other bytes or another time. Skipping those could let a late piece displace an on-time one.

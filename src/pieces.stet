@@ -7,6 +7,7 @@ pub data Attempt {
   is_late: Bool,
   is_chosen: Bool,  // The teacher chose it.
   is_marked: Bool,  // It's in a marking folder that has been marked.
+  is_edited: Bool,  // It's in a marking folder, and the teacher has changed it there.
 }
 
 // Returns the newest of the attempts that pass the test. In a tie, that's the one listed last.
@@ -29,7 +30,10 @@ pub fn counted(attempts: [Attempt]) -> Attempt? {
   claim (result is none) == attempts.is_empty()
   claim is_counted(result, attempts)
 
-  newest(attempts, attempt => attempt.is_marked) else preferred(attempts)
+  // A marked folder may hold several, if the teacher dragged one in.
+  preferred(attempts.filter(attempt => attempt.is_edited))
+    else preferred(attempts.filter(attempt => attempt.is_marked))
+    else preferred(attempts)
 }
 
 // Of the attempts with the highest rank, the newest counts.
@@ -42,7 +46,7 @@ pub spec fn is_counted(found: Attempt?, attempts: [Attempt]) -> Bool {
 }
 
 spec fn rank(attempt: Attempt) -> Int {
-  if attempt.is_marked { 3 } else { unmarked_rank(attempt) }
+  unmarked_rank(attempt) + if attempt.is_edited { 6 } else if attempt.is_marked { 3 } else { 0 }
 }
 
 spec fn unmarked_rank(attempt: Attempt) -> Int {

@@ -1,7 +1,7 @@
 import ./samples { upload }
 
 fn sent(file: Str, at: Int, is_chosen: Bool = false, is_marked: Bool = false) -> Attempt {
-  Attempt { upload: upload(file, at), is_late: at > 10, is_chosen, is_marked }
+  Attempt { upload: upload(file, at), is_late: at > 10, is_chosen, is_marked, is_edited: false }
 }
 
 // Shows the file that counts, and then the alternatives.

@@ -90,7 +90,7 @@ pub spec fn teacher_took(course: Course, work: Work, piece: Piece, upload: Uploa
 }
 
 // A piece's attempts are the uploads that were sent for it, and each says truly whether it's late,
-// chosen or marked.
+// chosen, marked or edited.
 pub spec fn lists_attempts(course: Course, work: Work) -> Bool {
   every piece in work.pieces {
     (every attempt in piece.attempts {
@@ -99,6 +99,7 @@ pub spec fn lists_attempts(course: Course, work: Work) -> Bool {
         and attempt.is_late == (attempt.upload.received > work.due)
         and attempt.is_chosen == was_chosen(course, work, piece, attempt.upload)
         and attempt.is_marked == was_marked(work, piece, attempt.upload)
+        and attempt.is_edited == was_edited(work, piece, attempt.upload)
     })
       and every upload in course.uploads {
         if was_sent_for(upload, work, piece) {
@@ -111,6 +112,7 @@ pub spec fn lists_attempts(course: Course, work: Work) -> Bool {
 // A piece that was sent isn't missing, and one that came on time gives way to a late one only at
 // the teacher's word.
 spec fn honors_uploads(course: Course, work: Work) -> Bool {
+  opaque
   every piece in work.pieces {
     every upload in course.uploads {
       if was_sent_for(upload, work, piece) {
@@ -121,6 +123,11 @@ spec fn honors_uploads(course: Course, work: Work) -> Bool {
       }
     }
   }
+}
+
+proof fn ranking_honors_uploads(course: Course, work: Work) {
+  require lists_attempts(course, work)
+  claim honors_uploads(course, work)
 }
 
 // The work has this assignment's pieces, and its student's own deadline.
@@ -225,20 +232,38 @@ fn assemble(
   )?.mark
   in_marking = held.filter(file => file.place.shelf is :marking)
   is_marked = mark is not none or in_marking.any(file => not file.is_untouched)
-  marked_names = if is_marked { in_marking.map(file => file.place.name) } else { [] }
+  marked = if is_marked { in_marking } else { [] }
   choices = course.choices.filter(choice => choice.student == student.id)
   own = uploads.filter(upload => upload.members.has(student.id))
 
-  Work {
+  work = Work {
     student,
     assignment: assignment.id,
     due,
     zone: assignment.zone,
-    pieces: assignment.pieces.map(name => assemble_piece(name, own, due, choices, marked_names)),
+    pieces: assignment.pieces.map(name => assemble_piece(name, own, due, choices, marked)),
     held,
     mark,
     is_marked,
   }
+
+  prove every piece in work.pieces {
+    every attempt in piece.attempts { attempt.is_marked == was_marked(work, piece, attempt.upload) }
+  }
+
+  prove every piece in work.pieces {
+    every attempt in piece.attempts { attempt.is_edited == was_edited(work, piece, attempt.upload) }
+  }
+
+  prove every piece in work.pieces {
+    every attempt in piece.attempts {
+      attempt.is_chosen == was_chosen(course, work, piece, attempt.upload)
+    }
+  }
+
+  prove lists_attempts(course, work)
+  proof ranking_honors_uploads(course, work)
+  work
 }
 
 fn assemble_piece(
@@ -246,7 +271,7 @@ fn assemble_piece(
   uploads: [Upload],
   due: Moment,
   choices: [Choice],
-  marked_names: [Text],
+  marked: [Held],
 ) -> Piece {
   claim result.name == name
   claim if result.counted is some(attempt) {
@@ -260,7 +285,7 @@ fn assemble_piece(
       result.counted is some(attempt)
         and if upload.received <= due {
           attempt.upload.received <= due
-            or marked_names.has(attempt.upload.copy_name(name))
+            or attempt.is_marked
             or any choice in choices { choice.file == attempt.upload.file and choice.piece == name }
         }
     }
@@ -273,7 +298,10 @@ fn assemble_piece(
       and attempt.is_chosen
         == choices.any(choice => choice.file == attempt.upload.file and choice.piece == name)
       and attempt.is_marked
-        == any marked in marked_names { marked == name_of_copy(attempt.upload, name) }
+        == any file in marked { file.place.name == name_of_copy(attempt.upload, name) }
+      and attempt.is_edited == any file in marked {
+        file.place.name == name_of_copy(attempt.upload, name) and not file.is_untouched
+      }
   }
 
   claim every upload in uploads {
@@ -286,7 +314,10 @@ fn assemble_piece(
     upload,
     is_late: upload.received > due,
     is_chosen: choices.any(choice => choice.file == upload.file and choice.piece == name),
-    is_marked: marked_names.has(upload.copy_name(name)),
+    is_marked: marked.any(file => file.place.name == upload.copy_name(name)),
+    is_edited: marked.any(
+      file => file.place.name == upload.copy_name(name) and not file.is_untouched
+    ),
   })
 
   Piece {
