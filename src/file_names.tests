@@ -32,6 +32,14 @@ test "an assignment is found in the file's name or its folder's" {
   expect assignment_of(each("lab/essay.pdf", "poem.pdf"), all) is none
 }
 
+test "an assignment's number isn't a piece's" {
+  expect piece_of("hw1 question two.pdf", task("hw1", ["1", "2"])) is none
+}
+
+test "a folder's name doesn't run on into the file's" {
+  expect assignment_of("lab/02 ann.pdf", [task("lab"), task("lab2")]) == "lab"
+}
+
 test "a copy keeps a plain ending" {
   expect ending_of("a.b/scan.PDF") == ".PDF"
   expect ending_of("code.tar.gz") == ".tar.gz"
