@@ -40,6 +40,26 @@ test "a folder's name doesn't run on into the file's" {
   expect assignment_of("lab/02 ann.pdf", [task("lab"), task("lab2")]) == "lab"
 }
 
+test "a numbered piece is found exactly when the name gives it beside the assignment's" {
+  id = "{each("hw", "week ", "unit 2.")}{each(1..=3)}"
+  title = each(id, "{id}_ann_{id}")
+  given = ["1", "2", "3"].filter(_ => each(false, true))
+  found = piece_of("{title} q{given.join(" q")}.pdf", task(id, ["1", "2", "3"]))
+  if given is [only] { expect found == only } else { expect found is none }
+}
+
+test "a piece may begin with its assignment's number, or be all of it" {
+  expect piece_of("hw1.2.pdf", task("hw1", ["1.1", "1.2"])) == "1.2"
+  expect piece_of(each("1/1.pdf", "1-1.pdf"), task("1", ["1", "2"])) == "1"
+}
+
+test "a file that names no assignment is for the one that its folders name" {
+  all = ["lab", "lab2", "lab report", "week1"].map(id => task(id))
+  (folder, id) = each(("lab", "lab"), ("ann/lab", "lab"), ("lab/2", "lab2"), ("week 1", "week1"))
+  expect assignment_of("{folder}/{each("1", "2", "02 ann", "report", "scan")}.pdf", all) == id
+  expect assignment_of("week/1.pdf", all) == "week1"
+}
+
 test "a copy keeps a plain ending" {
   expect ending_of("a.b/scan.PDF") == ".PDF"
   expect ending_of("code.tar.gz") == ".tar.gz"
