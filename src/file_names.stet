@@ -5,22 +5,37 @@ import ./folders
 
 // The assignment may be named by a folder above the file.
 pub fn assignment_of(file: Str, assignments: [Assignment]) -> Text? {
-  only_one_named(words(file), assignments.map(assignment => assignment.id))
+  ids = assignments.map(assignment => assignment.id)
+
+  // "lab/2.pdf" is only for "lab 2" if there's no "lab".
+  (folder, name) = file.cut_last('/')
+  only_one_named(words(folder) + [""] + words(name else ""), ids)
+    else only_one_named(words(file), ids)
 }
 
 pub fn piece_of(file: Str, assignment: Assignment) -> Text? {
   if assignment.pieces is [only] { return only }
   all = words(base_name(file))
+  title = words(assignment.id)
+  pieces = assignment.pieces.filter(piece => not only_numbers_title(words(piece), title, all))
 
   // In "lab report data.csv", the word "report" may be the assignment's, and not a piece's.
-  title = words(assignment.id)
-  if find_run(all, title) is some(at) {
-    rest = all[..at] + [""] + all[at + title.size..]
-    if only_one_named(rest, assignment.pieces) is some(piece) { return piece }
+  if without_run(all, title) is some(rest) and only_one_named(rest, pieces) is some(piece) {
+    return piece
   }
 
-  only_one_named(all, assignment.pieces)
+  only_one_named(all, pieces)
 }
+
+// Whether a piece is a number that the name has only as its assignment's, like the 1 in "hw1.pdf".
+fn only_numbers_title(piece: [Text], title: [Text], in_name: [Text]) -> Bool {
+  if not are_numbers(piece) or are_numbers(title) or find_run(title, piece) is none { return false }
+  var rest = copy in_name
+  while without_run(rest, title) is some(shorter) { rest = shorter }
+  find_run(rest, piece) is none
+}
+
+fn are_numbers(all: [Text]) -> Bool { all.all(word => word.to_u64() is not none) }
 
 // The ending that says which program opens the file, such as ".pdf", or "" if it has none.
 pub fn ending_of(file: Str) -> Text {
@@ -51,6 +66,12 @@ fn find_run(all: [Text], run: [Text]) -> Size? {
   }
 
   none
+}
+
+// Leaves a gap where the run first comes, so that the words around it don't meet.
+fn without_run(all: [Text], run: [Text]) -> List<Text>? {
+  at = try find_run(all, run)
+  all[..at] + [""] + all[at + run.size..]
 }
 
 // Splits a name into words and numbers, so that "Page_02" and "page2" are alike.
