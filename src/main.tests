@@ -83,6 +83,27 @@ test "an upload that doesn't count is reported, with exit code 1" with scenarios
   })
 }
 
+test "an upload counts, and can be chosen, though its name has a space at one end" with scenarios {
+  with_course(() => {
+    send(" late.txt", "ann,2027-01-06 10:00,essay,p1")
+    send("first.txt ", "bob,2027-01-05 10:00,essay,p1")
+    write_file("c/choices.csv", "student,file\nann, late.txt\n")
+    _ = sort_course()
+    expect contents_of("marking/essay/ann") == " late.txt first.txt"
+    expect contents_of("marking/essay/bob") == "first.txt "
+  })
+}
+
+test "a file manager's own file is set aside if it's listed" with scenarios {
+  with_course(() => {
+    name = each("._first.txt", "essay/Thumbs.db", ".DS_Store")
+    send(name, "ann,2027-01-05 10:00,essay,p1")
+    result = run_command("sort c")
+    expect result.exit_code == 1 and result.stderr.contains("\"{name}\" is set aside")
+    expect contents_of("marking") == "first.txt first.txt"
+  })
+}
+
 test "a mistake in a table exits with 2, and a file that can't be read with 3" with scenarios {
   with_course(() => {
     write_file("c/extensions.csv", "student,assignment,due\nanne,essay,2027-01-09\n")
