@@ -104,6 +104,22 @@ test "a file manager's own file is set aside if it's listed" with scenarios {
   })
 }
 
+test "no name that a student gives a file stops the run" (drawn: Text) with scenarios {
+  with_course(() => {
+    middle = drawn.first_bytes(100).replace("/", "").replace("\u{0}", "")  // No disk allows more.
+    name = "{each("", " ", "._")}{middle}x{middle}{each("", "\u{a0}")}"
+    write_file("c/uploads/{name}", "Bob's")
+    row = "\"{name.replace("\"", "\"\"")}\",bob,2027-01-05 10:00,essay,p1\n"
+    write_file("c/uploads.csv", ((read_file("c/uploads.csv") else "").bytes) + row)
+    exit_code = run_command("sort c").exit_code
+    if name.starts_with("._") {
+      expect exit_code == 1 and contents_of("marking/essay/bob") == ""
+    } else {
+      expect exit_code == 0 and contents_of("marking/essay/bob") == "Bob's"
+    }
+  })
+}
+
 test "a mistake in a table exits with 2, and a file that can't be read with 3" with scenarios {
   with_course(() => {
     write_file("c/extensions.csv", "student,assignment,due\nanne,essay,2027-01-09\n")
