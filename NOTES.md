@@ -34,11 +34,11 @@ SPEC.md is a short brief. These are the choices that its owner is likeliest to w
 - Only the newest late attempt is an alternative, and not if it has the same bytes as the one that counts.
 - A choice is for one student and one file, and holds against later uploads. Two choices for one piece, or two marks for one work, are refused. A blank mark is no mark.
 - For marked work, the sheet describes the pieces in the marked folder. Of several versions there, one that the teacher edited counts, then a chosen one, then one that came on time. A piece that isn't there under its own name is judged as usual, and its copy goes to alternatives/.
-- An upload is set aside, and reported, if it's empty, if its assignment or piece can't be told, or if it counts for nobody on the roster. A file that uploads.csv doesn't list is reported too. Neither shows on the sheet.
+- An upload is set aside, and reported, if it's empty, if it's named like a file manager's own, if its assignment or piece can't be told, or if it counts for nobody on the roster. A file that uploads.csv doesn't list is reported too. Neither shows on the sheet.
 - A group upload counts for its known members even if its sender, or another member, isn't on the roster.
 - A run is refused if a listed file is absent, is a link, is listed twice or has an unreadable time. It's also refused if a marking folder holds a copy of an upload that's no longer listed, is now set aside, or has other bytes or another time. Skipping those could let a late piece displace an on-time one.
 - A file's name is matched by whole words and numbers, so `Page_02` is page2 and `page10` isn't page1. An assignment with one piece takes any file. A name that fits two pieces isn't guessed at. The 1 of `hw1` isn't piece 1, and `lab/2.pdf` is only for lab2 if there's no lab.
-- Ids, names, addresses and headings ignore case, and files' names don't. A name that two students share finds neither. Unknown columns are skipped.
+- Ids, names, addresses and headings ignore case, and files' names don't. A name that two students share finds neither. Unknown columns are skipped. So are the spaces around a cell, unless a file's name has them too.
 - A copy is named for its piece, its time as uploads.csv gives it, and a hash of its bytes. An upload with several pieces is copied once for each. A run is refused if two uploads with different bytes have the same time, ending and short hash, since one could pass for the other. So it is if two for one assignment have the same bytes, ending and written time, but other offsets.
 - Dragging a copy between shelves isn't a choice, and the next sort moves it back. A copy that's deleted is made again, and a second one, as a power cut can leave, goes to spares/.
 - A file that the teacher changed or added never moves, on any shelf. What a file manager leaves, such as .DS_Store, doesn't count as marking.

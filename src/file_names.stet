@@ -48,7 +48,13 @@ pub fn ending_of(file: Str) -> Text {
   if last.size > 12 { "" } else if stem.ends_with(".tar") { ".tar.{last}" } else { ".{last}" }
 }
 
-pub fn base_name(file: Str) -> Str { file.cut_last('/').1 else file }
+// A file manager leaves these when someone only looks at a folder.
+pub fn is_clutter(file: Str) -> Bool {
+  name = base_name(file)
+  name is ".DS_Store" | ".directory" | "Thumbs.db" | "desktop.ini" or name.starts_with("._")
+}
+
+fn base_name(file: Str) -> Str { file.cut_last('/').1 else file }
 
 // Where both "lab" and "lab 2" are found, only the longer is meant.
 fn only_one_named(in_name: [Text], names: [Text]) -> Text? {

@@ -110,7 +110,7 @@ test "no name that a student gives a file stops the run" (drawn: Text) with scen
     name = "{each("", " ", "._")}{middle}x{middle}{each("", "\u{a0}")}"
     write_file("c/uploads/{name}", "Bob's")
     row = "\"{name.replace("\"", "\"\"")}\",bob,2027-01-05 10:00,essay,p1\n"
-    write_file("c/uploads.csv", ((read_file("c/uploads.csv") else "").bytes) + row)
+    write_file("c/uploads.csv", "{read_file("c/uploads.csv") else ""}{row}")
     exit_code = run_command("sort c").exit_code
     if name.starts_with("._") {
       expect exit_code == 1 and contents_of("marking/essay/bob") == ""

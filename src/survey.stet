@@ -116,7 +116,7 @@ fn read_optional(root: io.Folder, name: Str) -> List<u8> {
 fn read_downloads(root: io.Folder) -> Map<Text, Download> {
   var downloads = Map<Text, Download>()
   for entry in root.walk("uploads", _ => true) {
-    if entry.stat.kind is :file and not is_clutter(file_names.base_name(entry.name)) {
+    if entry.stat.kind is :file and not file_names.is_clutter(entry.name) {
       digest = digest_of(root, "uploads/{entry.name}")
       downloads[entry.name] = Download { size: entry.stat.size, digest }
     }
@@ -226,12 +226,7 @@ fn piece_and_tag(name: Str, assignment: Assignment) -> (Str, Str)? {
 
 fn list_files(root: io.Folder, folder: Str) -> List<io.Entry> {
   entries = root.list(folder) catch io.Error { reason: :missing, .. } { return [] }
-  entries.filter(entry => not is_clutter(entry.name))
-}
-
-// A file manager leaves these when someone only looks at a folder.
-fn is_clutter(name: Str) -> Bool {
-  name is ".DS_Store" | ".directory" | "Thumbs.db" | "desktop.ini" or name.starts_with("._")
+  entries.filter(entry => not file_names.is_clutter(entry.name))
 }
 
 fn has_digest(root: io.Folder, folder: Str, entry: io.Entry, digest: [u8; 32]) -> Bool {

@@ -7,8 +7,11 @@ pub data Refusal { problems: List<Text> }
 
 pub type Row { file: Text, number: Int, cells: Map<Text, Text> }
 
-// The cell without the spaces around it, or "" if it's blank or there's no such column.
-pub fn Row.cell(self, column: Str) -> Str { unicode.trim(@cells.get(column) else "") }
+// The cell as it was written, or "" if there's no such column.
+pub fn Row.written(self, column: Str) -> Str { @cells.get(column) else "" }
+
+// The cell without the spaces around it.
+pub fn Row.cell(self, column: Str) -> Str { unicode.trim(@written(column)) }
 
 pub fn Row.required(self, column: Str) -> Str {
   cell = @cell(column)

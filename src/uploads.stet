@@ -38,9 +38,13 @@ spec fn are_members(members: [Text], row: Row, roster: Roster) -> Bool {
   every student: Text { members.has(student) == names_member(row, roster, student) }
 }
 
+spec fn names_file(row: Row, file: Str) -> Bool {
+  file == row.written("file") or file == row.cell("file")
+}
+
 // The upload has the row's file and members, and its time, read in the assignment's zone.
 spec fn is_from(upload: Upload, row: Row, roster: Roster, assignments: [Assignment]) -> Bool {
-  upload.file == row.cell("file")
+  names_file(row, upload.file)
     and are_members(upload.members, row, roster)
     and any assignment in assignments {
       assignment.id == upload.assignment
@@ -82,7 +86,7 @@ pub fn read(
       every i in 0..at { is_covered(rows[i], heap.uploads, roster, assignments) }
     }
 
-    file = row.required("file")
+    file = file_in(row, name => downloads.has(name))
     if not listed.add(file) {
       problems.push(row.remark("\"{file}\" is on an earlier row too"))
     } else if row.cell("pieces") != "-" {
@@ -124,7 +128,11 @@ fn Heap.add(
   claim @warnings.size >= old @warnings.size
   claim if fails Refusal(refusal) { not refusal.problems.is_empty() }
 
-  file = row.cell("file")
+  file = file_in(row, name => downloads.has(name))
+  if file_names.is_clutter(file) {
+    fail SetAside { reason: "it's named like a file manager's own" }
+  }
+
   download = downloads.get(file) else fail row.refusal("\"{file}\" isn't a file in uploads/")
   assignment = assignment_in(row, assignments)
   received = row.required("received")
@@ -181,6 +189,11 @@ pub fn is_tag(text: Str) -> Bool {
     and text[26..] == file_names.ending_of(text)
 }
 
+// The spaces around the cell are kept only if a file's name has them too.
+fn file_in(row: Row, exists: fn(Str) -> Bool) -> Text {
+  if exists(row.written("file")) { row.written("file") } else { row.required("file") }
+}
+
 fn assignment_in(row: Row, assignments: [Assignment]) -> read Assignment {
   var id = Text(row.cell("assignment"))
   if id.is_empty() {
@@ -230,7 +243,7 @@ fn choice_rows(contents: [u8]) -> List<Row> {
 // The row names the student and the file, and either this piece or no piece.
 spec fn chooses(row: Row, roster: Roster, choice: Choice) -> Bool {
   roster.find(row.cell("student")) == choice.student
-    and row.cell("file") == choice.file
+    and names_file(row, choice.file)
     and (row.items("pieces").is_empty() or any name in row.items("pieces") {
       unicode.name_key(name) == unicode.name_key(choice.piece)
     })
@@ -252,7 +265,7 @@ pub fn choices(contents: [u8], roster: Roster, uploads: [Upload]) -> List<Choice
     }
 
     student = roster.student_in(row)
-    file = row.required("file")
+    file = file_in(row, name => uploads.any(sent => sent.file == name))
     upload = uploads.first_where(sent => sent.file == file and sent.members.has(student))
       else fail row.refusal("\"{file}\" isn't one of the uploads that count for {student}")
 
