@@ -202,6 +202,19 @@ test "marked work stays, however it was marked" with scenarios {
   })
 }
 
+test "marked work isn't forgotten when its student's id gets a capital" with scenarios {
+  with_course(() => {
+    _ = sort_course()
+    write_file(files_in("marking")[0], "annotated")
+    send("better.txt", "ann,2027-01-05 10:00,essay,p1;p2")
+    write_file("c/roster.csv", roster.replace("ann,", "Ann,"))
+    result = run_command("sort c")
+    expect contents_of("marking") == "annotated first.txt"
+    expect result.exit_code == 2
+      and result.stderr.contains("marking/essay/ann has an id's old spelling. Rename it to Ann")
+  })
+}
+
 test "looking at a folder doesn't mark it" with scenarios {
   with_course(() => {
     _ = sort_course()
