@@ -215,6 +215,31 @@ test "marked work isn't forgotten when its student's id gets a capital" with sce
   })
 }
 
+test "however an id is respelled, a work keeps one marking folder" with scenarios {
+  with_course(() => {
+    write_file("c/roster.csv", "id,email\nzoë,ann@x\n")
+    _ = sort_course()
+    filed = files_in("marking")
+    (table, id, respelled) = each(
+      ("c/roster.csv", "zoë", "ZOË"),
+      ("c/roster.csv", "zoë", "zoe\u{308}"),
+      ("c/assignments.csv", "essay", "Essay"),
+    )
+    write_file(table, (read_file(table) else "").replace(id, respelled))
+    expect run_command(each("sort c", "preview c")).exit_code == 2
+    expect files_in("marking") == filed
+  })
+}
+
+test "on a disk that ignores case, a respelled id finds its folder" with scenarios {
+  with_course(() => {
+    main_host().edit_disk(disk => { disk.ignores_case = true })
+    _ = sort_course()
+    write_file("c/roster.csv", roster.replace("ann,", "Ann,"))
+    expect sort_course().contains("Copied 0 files")
+  })
+}
+
 test "looking at a folder doesn't mark it" with scenarios {
   with_course(() => {
     _ = sort_course()
