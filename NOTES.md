@@ -42,5 +42,5 @@ SPEC.md is a short brief. These are the choices that its owner is likeliest to w
 - A copy is named for its piece, its time as uploads.csv gives it, and a hash of its bytes. An upload with several pieces is copied once for each. A run is refused if two uploads with different bytes have the same time, ending and short hash, since one could pass for the other. So it is if two for one assignment have the same bytes, ending and written time, but other offsets.
 - Dragging a copy between shelves isn't a choice, and the next sort moves it back. A copy that's deleted is made again, and a second one, as a power cut can leave, goes to spares/.
 - A file that the teacher changed or added never moves, on any shelf. What a file manager leaves, such as .DS_Store, doesn't count as marking.
-- The folders of a student or an assignment that's no longer listed are left alone. If a piece is renamed or dropped, its copies look like the teacher's, so their folders count as marked until they're taken out.
+- The folders of a student or an assignment that's no longer listed are left alone. If only an id's case changes, and the disk tells the two apart, the run is refused until its marking folder is renamed. If a piece is renamed or dropped, its copies look like the teacher's, so their folders count as marked until they're taken out.
 - Every version of the sheet is kept in history/_sheets/. A sheet that has no copy there counts as edited.

@@ -1,6 +1,7 @@
 // Reads a course's folder: the teacher's tables, the download, and what has been filed so far.
 import io
 import sha256
+import unicode
 import ./course { Assignment, Course, Upload, name_of_copy }
 import ./file_names
 import ./folders { Held, Holdings, Place, Shelf }
@@ -73,6 +74,7 @@ pub fn take_survey(root: io.Folder) -> Survey {
     marks: setup.marks(read_optional(root, "marks.csv"), roster, assignments),
   }
 
+  confirm_spellings(root, course)
   Survey { course, holdings: read_holdings(root, course), warnings: heap.warnings }
 }
 
@@ -107,6 +109,27 @@ pub fn confirm_sheet(root: io.Folder) {
       problems: ["{sheet.path} has been edited. Put any marks in marks.csv, and then rename it"],
     }
   }
+}
+
+// Ids ignore case, but a disk may not. Marked work would be overlooked under an old spelling.
+fn confirm_spellings(root: io.Folder, course: Course) {
+  top = Shelf.marking.name
+  var problems = old_spellings(root, top, course.assignments.map(assignment => assignment.id))
+  students = course.students.map(student => student.id)
+  for assignment in course.assignments {
+    problems.append(old_spellings(root, "{top}/{assignment.id}", students))
+  }
+
+  if not problems.is_empty() { fail Refusal { problems } }
+}
+
+fn old_spellings(root: io.Folder, folder: Str, ids: [Text]) -> List<Text> {
+  by_key = Map.of(ids, id => (unicode.name_key(id), id))
+  list_files(root, folder).filter_map(entry => {
+    id = try by_key.get(unicode.name_key(entry.name))
+    if root.exists("{folder}/{id}") { return none }
+    "{folder}/{entry.name} has an id's old spelling. Rename it to {id}"
+  })
 }
 
 fn read_optional(root: io.Folder, name: Str) -> List<u8> {
