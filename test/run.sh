@@ -27,6 +27,15 @@ lab,bob,Bob Roy,complete,2027-01-08 23:59,2027-01-07 07:45,,,,,no,
 END
 tr -d '\r' < course/gradebook.csv | diff expected.csv -
 
+# A sheet that the teacher made private stays so, and its new marks aren't left open in the archive.
+chmod 600 course/gradebook.csv
+printf 'student,assignment,mark\nann,essay,distinction\n' > course/marks.csv
+(umask 022 && "$PROGRAM" sort course > marked.txt)
+modes=$(grep -l distinction course/gradebook.csv course/history/_sheets/* | while read -r sheet; do
+  ls -l "$sheet" | cut -c 1-10
+done)
+[ "$(echo $modes)" = '-rw------- -rw-------' ]
+
 # A link among the uploads can't bring another file into a marking folder.
 ln -s ../roster.csv course/uploads/link.txt
 echo 'link.txt,cat,2027-01-05 10:00' >> course/uploads.csv
