@@ -43,4 +43,4 @@ SPEC.md is a short brief. These are the choices that its owner is likeliest to w
 - Dragging a copy between shelves isn't a choice, and the next sort moves it back. A copy that's deleted is made again, and a second one, as a power cut can leave, goes to spares/.
 - A file that the teacher changed or added never moves, on any shelf. What a file manager leaves, such as .DS_Store, doesn't count as marking.
 - The folders of a student or an assignment that's no longer listed are left alone. If only an id's case changes, and the disk tells the two apart, the run is refused until its marking folder is renamed. If a piece is renamed or dropped, its copies look like the teacher's, so their folders count as marked until they're taken out.
-- Every version of the sheet is kept in history/_sheets/. A sheet that has no copy there counts as edited.
+- Every version of the sheet is kept in history/_sheets/. A sheet that has no copy there counts as edited. A new sheet and its copy get the permissions of the one that's replaced.

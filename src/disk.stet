@@ -120,19 +120,19 @@ fn save_sheet(root: io.Folder, text: Str) {
   archived = sheet.archived_path(text)
   root.make_folders(sheet.archive)
   if not root.exists(archived) {
-    root.rename_new(stage_text(root, text, "archived"), archived)
+    root.rename_new(stage_sheet(root, text, "archived"), archived)
   }
 
   root.sync(sheet.archive)
 
-  staged = stage_text(root, text, "sheet")
+  staged = stage_sheet(root, text, "sheet")
   survey.confirm_sheet(root)
   root.rename(staged, sheet.path)
 }
 
-fn stage_text(root: io.Folder, text: Str, name: Str) -> Text {
+fn stage_sheet(root: io.Folder, text: Str, name: Str) -> Text {
   path = "{staging}/{name}"
-  file = root.create_new(path, replacing: none)
+  file = root.create_new(path, replacing: sheet.path)
   file.add(text)
   file.sync()
   path
