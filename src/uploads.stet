@@ -257,34 +257,66 @@ pub fn choices(contents: [u8], roster: Roster, uploads: [Upload]) -> List<Choice
     }
   }
 
-  var found = Map<(Text, Text, Text), Choice>()
-  rows = choice_rows(contents)
-  for row in rows {
-    invariant every _, choice in found {
-      any source in rows { chooses(source, roster, choice) }
-    }
-
-    student = roster.student_in(row)
-    file = file_in(row, name => uploads.any(sent => sent.file == name))
-    upload = uploads.first_where(sent => sent.file == file and sent.members.has(student))
-      else fail row.refusal("\"{file}\" isn't one of the uploads that count for {student}")
-
-    names = row.items("pieces")
-    for name in if names.is_empty() { upload.pieces } else { names } {
-      invariant every _, choice in found {
-        any source in rows { chooses(source, roster, choice) }
-      }
-
-      piece = setup.find_piece(upload.pieces, name)
-        else fail row.refusal("\"{file}\" holds no piece called \"{name}\"")
-      prove chooses(row, roster, Choice { student, file, piece })
-      chosen =
-        found.get_or_insert((student, upload.assignment, piece), Choice { student, file, piece })
-      if chosen.file != file {
-        fail row.refusal("an earlier row chooses \"{chosen.file}\" as {student}'s {piece}")
-      }
+  // No choice is dropped.
+  claim if succeeds {
+    every row in choice_rows(contents) {
+      every choice in choices_in(row, roster, uploads).choices { result.has(choice) }
     }
   }
 
-  found.values()
+  var found = List<Choice>(), files = Map<(Text, Text, Text), Text>()
+  rows = choice_rows(contents)
+  for at, row in rows {
+    invariant every choice in found {
+      any source in rows { chooses(source, roster, choice) }
+    }
+
+    invariant every i in 0..at {
+      every choice in choices_in(rows[i], roster, uploads).choices { found.has(choice) }
+    }
+
+    chosen = choices_in(row, roster, uploads)
+    for choice in chosen.choices {
+      first =
+        files.get_or_insert((choice.student, chosen.upload.assignment, choice.piece), choice.file)
+      if first != choice.file {
+        fail row.refusal("an earlier row chooses \"{first}\" as {choice.student}'s {choice.piece}")
+      }
+    }
+
+    found.append(chosen.choices.filter(choice => not found.has(choice)))
+  }
+
+  found
+}
+
+data ChosenUpload { upload: Upload, choices: List<Choice> }
+
+// A row chooses each piece that it names, or if it names none, each piece of its upload.
+fn choices_in(row: Row, roster: Roster, uploads: [Upload]) -> ChosenUpload {
+  claim if succeeds {
+    uploads.has(result.upload) and every choice in result.choices {
+      chooses(row, roster, choice) and choice.file == result.upload.file
+    }
+  }
+
+  claim if succeeds {
+    names = if row.items("pieces").is_empty() { result.upload.pieces } else { row.items("pieces") }
+    result.choices.size == names.size and every at, choice in result.choices {
+      setup.find_piece(result.upload.pieces, names[at]) == choice.piece
+    }
+  }
+
+  student = roster.student_in(row)
+  file = file_in(row, name => uploads.any(sent => sent.file == name))
+  upload = uploads.first_where(sent => sent.file == file and sent.members.has(student))
+    else fail row.refusal("\"{file}\" isn't one of the uploads that count for {student}")
+  listed = row.items("pieces")
+  found = (if listed.is_empty() { upload.pieces } else { listed }).map(name => {
+    piece = setup.find_piece(upload.pieces, name)
+      else fail row.refusal("\"{file}\" holds no piece called \"{name}\"")
+    Choice { student, file, piece }
+  })
+
+  ChosenUpload { upload, choices: found }
 }
