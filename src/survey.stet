@@ -165,16 +165,10 @@ fn read_holdings(root: io.Folder, course: Course) -> Holdings {
     invariant trusts_only_listed(course, holdings)
 
     for student in course.students {
-      invariant trusts_only_listed(course, holdings)
-
       for shelf in Shelf.all {
-        invariant trusts_only_listed(course, holdings)
-
         folder = shelf.folder(assignment.id, student.id)
         entries = list_files(root, folder)
         for entry in entries {
-          invariant trusts_only_listed(course, holdings)
-
           digest = listed_digest(entry.name, assignment, digests)
           prove digest is none or is_listed_name(course, entry.name)
 

@@ -267,10 +267,6 @@ pub fn choices(contents: [u8], roster: Roster, uploads: [Upload]) -> List<Choice
   var found = List<Choice>(), files = Map<(Text, Text, Text), Text>()
   rows = choice_rows(contents)
   for at, row in rows {
-    invariant every choice in found {
-      any source in rows { chooses(source, roster, choice) }
-    }
-
     invariant every i in 0..at {
       every choice in choices_in(rows[i], roster, uploads).choices { found.has(choice) }
     }

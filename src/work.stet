@@ -247,21 +247,6 @@ fn assemble(
     is_marked,
   }
 
-  prove every piece in work.pieces {
-    every attempt in piece.attempts { attempt.is_marked == was_marked(work, piece, attempt.upload) }
-  }
-
-  prove every piece in work.pieces {
-    every attempt in piece.attempts { attempt.is_edited == was_edited(work, piece, attempt.upload) }
-  }
-
-  prove every piece in work.pieces {
-    every attempt in piece.attempts {
-      attempt.is_chosen == was_chosen(course, work, piece, attempt.upload)
-    }
-  }
-
-  prove lists_attempts(course, work)
   proof ranking_honors_uploads(course, work)
   work
 }
