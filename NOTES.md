@@ -13,6 +13,11 @@ SPEC.md is a short brief. These are the choices that its owner is likeliest to w
 - **May a late upload replace an on-time copy whose upload now counts only for other work,** as when a student is taken off a group's list? No, the run is refused until the teacher chooses the late one or takes the copy out. It looks just like losing an upload that a partner sent too.
 - **Should a sort remember which uploads it has seen?** It keeps no record but the copies' names, so rule 9 has two gaps, each where a lost upload has a listed twin with the same written time, bytes and ending. If no late upload is waiting, the copy goes to history, and a late one that comes afterward fills the gap. And the copy passes for a late one if the twin is late and the name can't show that the lost one wasn't: it had its own offset and the twin is for another assignment, or a deadline falls inside their second.
 - **May two uploads whose copies would have one name stop the run?** They do, though a student can make such a pair on purpose. Setting one aside could drop on-time work, and longer names would disown the copies that are already filed.
+- **Should the sheet follow a marked copy that was renamed, or kept only as a PDF?** It doesn't: that piece is judged as if it weren't marked. So if the teacher marked one that was 10 minutes late, and the student sends another a day later, the folder stays as it is but the sheet gives the later time. The sheet could go by the time and hash in the file's name.
+- **Should renaming or dropping a piece stop the run?** It doesn't, since its old copies can't be told from ones that the teacher renamed. So every folder that has one is called marked, and takes no newer work, even if only the piece's case changed.
+- **Whose is a name that's also another student's id or address?** That other student's, with no warning. It could find neither, as a shared name does.
+- **Should a cell under a blank heading be refused?** It's skipped, as it may be a note. So a partner who's typed into the cell beside `members` gets no credit and no warning.
+- **Should a name with a spare number be set aside?** It isn't. `page 1-2.pdf` is only page1, and a browser's `lab (2).pdf` is for lab2 if there is one.
 - **Does "moves into history" take files out of the download?** No. The download is only read. Copies move between the folders that the program fills.
 
 ## Rules that must always hold
@@ -24,7 +29,7 @@ SPEC.md is a short brief. These are the choices that its owner is likeliest to w
 6. No upload, and nothing that I wrote, is ever lost, even if a sort is cut short.
 7. A preview changes nothing, and shows what a sort would do.
 8. While the uploads are as they were, saving a copy in another format never stops a run. In a marking folder, it makes the work marked.
-9. Losing an on-time upload from the download never lets a late one take its place in a marking folder.
+9. Losing an on-time upload from the download never lets a late one take its place in a marking folder. The open questions give two gaps in this.
 
 ## Other rules
 - A deadline lasts to the end of the day, minute or second that it names, so 17:00:59 is on time for 17:00. `minutes_late` is rounded up.
