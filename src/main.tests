@@ -462,11 +462,66 @@ test "a copy that's saved as a PDF marks the work, and the others are sorted" wi
   })
 }
 
-test "keeping only the PDF is like renaming the copy" with scenarios {
+test "a PDF that's kept alone stands for the copy, if it has the copy's name" with scenarios {
   with_drafts(() => {
-    write_file(each("{anns_draft}.pdf", "c/marking/essay/ann/comments.pdf"), "Good work\n")
-    expect run_command("preview c")
-      == drafts_preview("complete, marked", "alternatives", 1, "2 files")
+    (path, shelf, offers, copies) = each(
+      ("{anns_draft}.pdf", "marking", 0, "1 file"),
+      (Text("c/marking/essay/ann/comments.pdf"), "alternatives", 1, "2 files"),
+    )
+    write_file(path, "Good work\n")
+    expect run_command("preview c") == drafts_preview("complete, marked", shelf, offers, copies)
+  })
+}
+
+test "the sheet describes a marked copy that was renamed, or kept only as a PDF" with scenarios {
+  with_drafts(() => {
+    unlist("essay/ann.docx")
+    send("essay/ann.docx", "ann,2027-01-05 17:10", contents: "Ann's essay\n")
+    send("essay/ann again.docx", "ann,2027-01-06 09:00", contents: "Ann's second try\n")
+    send("essay/bob again.docx", "bob,2027-01-05 10:00", contents: "Bob's second try\n")
+    write_file("c/marking/essay/ann/done draft_2027-01-05_171000_af658c44.docx", "Ann's essay\n")
+    write_file("c/marking/essay/bob/draft_2027-01-04_100000_15a9b256.pdf", "Good work\n")
+    stdout = """
+      essay/ann: late, marked, due 2027-01-05 17:00
+        draft  marking       2027-01-05 17:10  essay/ann.docx (late)
+        draft  alternatives  2027-01-06 09:00  essay/ann again.docx (late)
+      essay/bob: complete, marked, due 2027-01-05 17:00
+        draft  marking       2027-01-04 10:00  essay/bob.docx
+        draft  alternatives  2027-01-05 10:00  essay/bob again.docx
+
+      essay: 1 complete, 1 late, 0 missing; 2 with an alternative
+      A sort would copy 2 files and move 0. Nothing was changed.
+
+      """
+    expect run_command("preview c") == CommandResult { stdout }
+    _ = sort_course()
+    expect sheet_rows()[0].contains(",2027-01-05 17:10,10,draft,,draft: essay/ann again.docx,yes,")
+  })
+}
+
+test "a renamed copy only counts where the piece has none under its own name" with scenarios {
+  with_drafts(() => {
+    send("essay/ann again.docx", "ann,2027-01-06 09:00", contents: "Ann's second try\n")
+    send("essay/bob again.docx", "bob,2027-01-06 10:00", contents: "Bob's second try\n")
+    write_file("c/marking/essay/ann/draft_2027-01-06_090000_aa4906b3 marked.pdf", "Good work\n")
+    write_file("c/marking/essay/bob/draft_2027-01-04_100000_15a9b256.docx", "Bob's essay\n")
+    write_file(
+      "c/marking/essay/bob/ignore draft_2027-01-06_100000_9f2650ce.docx",
+      "Bob's second try\n",
+    )
+    stdout = """
+      essay/ann: late, marked, due 2027-01-05 17:00
+        draft  alternatives  2027-01-04 09:00  essay/ann.docx
+        draft  marking       2027-01-06 09:00  essay/ann again.docx (late)
+      essay/bob: complete, marked, due 2027-01-05 17:00
+        draft  marking       2027-01-04 10:00  essay/bob.docx
+        draft  alternatives  2027-01-06 10:00  essay/bob again.docx (late)
+
+      essay: 1 complete, 1 late, 0 missing; 2 with an alternative
+      A sort would copy 2 files and move 0. Nothing was changed.
+
+      """
+    expect run_command("preview c") == CommandResult { stdout }
   })
 }
 
