@@ -525,6 +525,68 @@ test "a renamed copy only counts where the piece has none under its own name" wi
   })
 }
 
+// Ann's versions of a page, and the minute at which each came. The deadline is 17:00.
+const versions: List<(Text, Text)> = [("a.txt", "16:00"), ("b.txt", "17:10"), ("c.txt", "18:00")]
+
+// What the teacher types around the parts of a copy's name.
+data Renaming { before: Text, between: Text?, after: Text }
+
+fn Renaming.apply(self, name: Str, piece: Str) -> Text {
+  (time, hash) = (name[piece.size + 1..][..17], name[piece.size + 19..][..8])
+  gap = @between.map(text => " {without_names(text)} ")
+  middle = if gap is some(words) {
+    [" {piece}", time, hash].join(words)
+  } else {
+    "{piece}_{time}_{hash}"
+  }
+
+  "{without_names(@before)}{middle}{without_names(@after)}"
+}
+
+// A file's name can't have these, a file manager's begins with a dot, and each piece has a p.
+fn without_names(text: Str) -> Text {
+  text.first_bytes(30).replace("/", "").replace("\u{0}", "").replace("p", "").trim_start_chars(".")
+}
+
+test "renaming marked copies shows the same as editing them" (renaming: Renaming, kept: [Bool; 3])
+    with scenarios {
+  with_course(() => {
+    // Each of these names is within another.
+    pieces = ["p1", "p10", "top_p1"]
+    write_file("c/assignments.csv", assignments.replace("p1;p2", pieces.join(";")))
+    unlist("first.txt")
+    remove_file("c/uploads/first.txt")
+    for (file, minute) in versions {
+      send(file, "ann,2027-01-05 {minute},essay,{pieces.join(";")}")
+    }
+
+    _ = sort_course()
+
+    // The marking folder is left with only some versions of one piece, all edited.
+    piece = each(pieces)
+    copies = ["marking", "history", "alternatives"].map(shelf => {
+      path = files_in("{shelf}/essay").first_where(one => one.contains("/{piece}_")) else "?"
+      remove_file(path)
+      Text(path.cut_last('/').1 else "?")
+    })
+
+    for path in files_in("marking") { remove_file(path) }
+    write_file("c/marking/essay/ann/feedback.txt", "Good")
+    names = [0, 1, 2].filter(at => kept[at]).map(at => copies[at])
+    for name in names { write_file("c/marking/essay/ann/{name}", "Good") }
+    _ = sort_course()
+    edited = (run_command("preview c"), sheet_rows())
+
+    for name in names {
+      remove_file("c/marking/essay/ann/{name}")
+      write_file("c/marking/essay/ann/{renaming.apply(name, piece)}", "Good")
+    }
+
+    expect sort_course().contains("Copied 0 files and moved 0.")
+    expect (run_command("preview c"), sheet_rows()) == edited
+  })
+}
+
 test "notes whose name is only shaped like a copy's mark the work" with scenarios {
   with_drafts(() => {
     write_file("{anns_draft}.docx", "Ann's essay\n")
@@ -836,7 +898,15 @@ type Term = List<Event> where it.size <= 16
 data Sent { file: Text, day: Day }
 
 // What the model knows about one page of one student's essay.
-data Slot { sent: List<Sent> = [], chosen: Sent? = none, filed: Sent? = none }
+data Slot {
+  sent: List<Sent> = [],
+  chosen: Sent? = none,
+  filed: Sent? = none,
+  is_converted: Bool = false,  // Only a file of the teacher's is left of the filed copy.
+}
+
+// Whether the folders should have the program's own copy of this attempt.
+fn Slot.has_copy(self, sent: Sent) -> Bool { not (@is_converted and @filed == sent) }
 
 data Pupil {
   due: Day = 5,
@@ -959,16 +1029,22 @@ fn sort_and_compare(edit pupils: List<Pupil>) {
     }
 
     expect pupil.contents_of("marking/essay/{who.name}")
-      == pupil.slots.filter_map(slot => slot.filed?.file).join(" ")
+      == pupil.slots
+        .filter(slot => not slot.is_converted)
+        .filter_map(slot => slot.filed?.file)
+        .join(" ")
 
     // Every attempt is on exactly one shelf, and the newest isn't buried in history.
     shelves = ["marking", "alternatives", "history"].map(
       shelf => pupil.contents_of("{shelf}/essay/{who.name}")
     )
     expect shelves.join(" ").words().map(file => Text(file)).sorted()
-      == pupil.slots.flat_map(slot => slot.sent.map(sent => sent.file)).sorted()
+      == pupil.slots
+        .flat_map(slot => slot.sent.filter(sent => slot.has_copy(sent)))
+        .map(sent => sent.file)
+        .sorted()
     for slot in pupil.slots {
-      if slot.sent.sorted_by(sent => sent.day).last() is some(newest) {
+      if slot.sent.sorted_by(sent => sent.day).last() is some(newest) and slot.has_copy(newest) {
         expect shelves[..2].join(" ").words().has(newest.file)
       }
     }
@@ -977,7 +1053,7 @@ fn sort_and_compare(edit pupils: List<Pupil>) {
       slot = pupil.slots[Int(page)]
       for sent in slot.sent.sorted_by(one => one.day) {
         shelf = pupil.shelf_of(slot, sent).name
-        expect pupil.copies_in("{shelf}/essay/{who.name}")
+        expect slot.has_copy(sent) == pupil.copies_in("{shelf}/essay/{who.name}")
           .any(path => path.contains("/{page.name}_") and read_file(path) == sent.file)
         placed.push("{page.name} {shelf} {sent.file}")
       }
@@ -997,7 +1073,7 @@ fn Pupil.export(edit self, who: Who, export: Export) {
   @teachers_files[path] = contents
   if export.deletes_copy {
     remove_file(original)
-    if export.shelf is :marking { @slots[Int(export.page)].filed = none }
+    if export.shelf is :marking { @slots[Int(export.page)].is_converted = true }
   }
 }
 
