@@ -13,7 +13,6 @@ SPEC.md is a short brief. These are the choices that its owner is likeliest to w
 - **May a late upload replace an on-time copy whose upload now counts only for other work,** as when a student is taken off a group's list? No, the run is refused until the teacher chooses the late one or takes the copy out. It looks just like losing an upload that a partner sent too.
 - **Should a sort remember which uploads it has seen?** It keeps no record but the copies' names, so rule 9 has two gaps, each where a lost upload has a listed twin with the same written time, bytes and ending. If no late upload is waiting, the copy goes to history, and a late one that comes afterward fills the gap. And the copy passes for a late one if the twin is late and the name can't show that the lost one wasn't: it had its own offset and the twin is for another assignment, or a deadline falls inside their second.
 - **May two uploads whose copies would have one name stop the run?** They do, though a student can make such a pair on purpose. Setting one aside could drop on-time work, and longer names would disown the copies that are already filed.
-- **Should the sheet follow a marked copy that was renamed, or kept only as a PDF?** It doesn't: that piece is judged as if it weren't marked. So if the teacher marked one that was 10 minutes late, and the student sends another a day later, the folder stays as it is but the sheet gives the later time. The sheet could go by the time and hash in the file's name.
 - **Should renaming or dropping a piece stop the run?** It doesn't, since its old copies can't be told from ones that the teacher renamed. So every folder that has one is called marked, and takes no newer work, even if only the piece's case changed.
 - **Whose is a name that's also another student's id or address?** That other student's, with no warning. It could find neither, as a shared name does.
 - **Should a cell under a blank heading be refused?** It's skipped, as it may be a note. So a partner who's typed into the cell beside `members` gets no credit and no warning.
@@ -30,6 +29,7 @@ SPEC.md is a short brief. These are the choices that its owner is likeliest to w
 7. A preview changes nothing, and shows what a sort would do.
 8. While the uploads are as they were, saving a copy in another format never stops a run. In a marking folder, it makes the work marked.
 9. Losing an on-time upload from the download never lets a late one take its place in a marking folder. The open questions give two gaps in this.
+10. Renaming or converting a piece's only marked copy, keeping its piece, time and hash, never changes its lateness.
 
 ## Other rules
 - A deadline lasts to the end of the day, minute or second that it names, so 17:00:59 is on time for 17:00. `minutes_late` is rounded up.
@@ -38,7 +38,8 @@ SPEC.md is a short brief. These are the choices that its owner is likeliest to w
 - Of two uploads with the same time, the one lower in uploads.csv is the newer.
 - Only the newest late attempt is an alternative, and not if it has the same bytes as the one that counts.
 - A choice is for one student and one file, and holds against later uploads. Two choices for one piece, or two marks for one work, are refused. A blank mark is no mark.
-- For marked work, the sheet describes the pieces in the marked folder. Of several versions there, one that the teacher edited counts, then a chosen one, then one that came on time. A piece that isn't there under its own name is judged as usual, and its copy goes to alternatives/.
+- For marked work, the sheet describes the pieces in the marked folder. Of several versions there, one that the teacher edited counts, then a chosen one, then one that came on time. Files that stand for copies rank as edited ones. A piece that isn't there in either way is judged as usual, and its copy goes to alternatives/.
+- A file that stands for a copy may have other words around or between the piece, time and hash, but each keeps its case. If the piece is apart from the time, it has to be there in whole words. An unchanged copy of that attempt on another shelf goes to spares/.
 - An upload is set aside, and reported, if it's empty, if it's named like a file manager's own, if its assignment or piece can't be told, or if it counts for nobody on the roster. A file that uploads.csv doesn't list is reported too. Neither shows on the sheet.
 - A group upload counts for its known members even if its sender, or another member, isn't on the roster.
 - A run is refused if a listed file is absent, is a link, is listed twice or has an unreadable time. It's also refused if a marking folder holds a copy of an upload that's no longer listed, is now set aside, or has other bytes or another time. Skipping those could let a late piece displace an on-time one.

@@ -26,6 +26,9 @@ pub data Mark { student: Text, assignment: Text, mark: Text }
 // have underscores too, so it's their number here that says where a copy's name divides.
 pub type Tag = Text where it.bytes.count(byte => byte == '_') == 2
 
+// A tag without its ending, which leaves the upload's time and hash.
+pub fn stem_of(tag: Str) -> Str { tag.cut('.').0 }
+
 // One file that was handed in. It may hold several pieces, and count for several students.
 pub data Upload {
   file: Text,

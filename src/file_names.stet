@@ -1,6 +1,7 @@
-// Finds which assignment and piece a file's name speaks of, where the list of uploads doesn't say.
+// Finds which assignment and piece a file's name speaks of, where the list of uploads doesn't say,
+// and which copy a file of the teacher's was named after.
 import unicode
-import ./course { Assignment }
+import ./course { Assignment, stem_of }
 import ./folders
 
 // The assignment may be named by a folder above the file.
@@ -36,6 +37,24 @@ fn only_numbers_title(piece: [Text], title: [Text], in_name: [Text]) -> Bool {
 }
 
 fn are_numbers(all: [Text]) -> Bool { all.all(word => word.to_u64() is not none) }
+
+// Whether a name still holds the piece, time and hash of the copy with this tag. The tag may be on
+// copies of several pieces, and "final_draft" doesn't hold "draft" if it's one of them.
+pub fn is_named_after(name: Str, piece: Str, tag: Str, pieces: [Text]) -> Bool {
+  stem = stem_of(tag)
+  (time, some(hash)) = stem.cut_last('_') else return false
+  if not name.contains(time) or not name.contains(hash) { return false }
+  var found = pieces.filter(one => name.contains("{one}_{stem}"))
+
+  // The teacher has typed between the parts, so a piece has to be there in whole words.
+  if found.is_empty() {
+    rest = name.replace(time, "/").replace(hash, "/")
+    found =
+      pieces.filter(one => rest.contains(one) and find_run(words(rest), words(one)) is not none)
+  }
+
+  found.has(piece) and found.all(other => other == piece or not other.contains(piece))
+}
 
 // The ending that says which program opens the file, such as ".pdf", or "" if it has none.
 pub fn ending_of(file: Str) -> Text {

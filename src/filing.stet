@@ -13,7 +13,8 @@ pub type Plan { pub readonly work: Work, pub readonly steps: List<Step> }
   claim every step in @steps { spares_teachers_work(@work, step) }
   // Any other marking folder ends up with a copy of each piece that counts, and nothing else.
   claim @work.is_marked or leaves_only_what_counts(@work, @steps)
-  // Every attempt ends up on its shelf, and only a spare or the teacher's edit of it is on another.
+  // Every attempt ends up on its shelf, unless a file of the teacher's stands for it there. Only a
+  // spare or the teacher's edit of it is on another.
   claim places_every_attempt(@work, @steps)
   claim places_none_twice(@work, @steps)
   // A copy is made from the upload that it's named for, and keeps its name unless it's a spare.
@@ -21,8 +22,14 @@ pub type Plan { pub readonly work: Work, pub readonly steps: List<Step> }
   // No step lands on another file.
   claim uses_free_places(@work, @steps)
 
+spec fn has_stand_in(work: Work, piece: Piece, upload: Upload) -> Bool {
+  work.is_marked and any other in piece.renamed { other.tag == upload.tag }
+}
+
 spec fn shelf_for(work: Work, piece: Piece, upload: Upload) -> Shelf {
   if work.is_marked and starts_with_file(work, :marking, name_of_copy(upload, piece.name)) {
+    :marking
+  } else if has_stand_in(work, piece, upload) {
     :marking
   } else if piece.counted is some(counted) and counted.upload.tag == upload.tag {
     if work.is_marked { :alternatives } else { :marking }
@@ -41,7 +48,8 @@ pub fn place_for(work: Work, piece: Piece, upload: Upload) -> Place {
   counts = piece.counted is some(attempt) and attempt.upload.copy_name(piece.name) == name
   in_marking = Place { shelf: :marking, name }
   if work.is_marked {
-    if work.held.any(file => file.place == in_marking) { return in_marking }
+    is_renamed = piece.renamed.any(other => other.tag == upload.tag)
+    if is_renamed or work.held.any(file => file.place == in_marking) { return in_marking }
   } else if counts {
     return in_marking
   }
@@ -134,12 +142,13 @@ spec fn lists_copies(work: Work, wanted: [Wanted]) -> Bool {
 spec fn places_every_attempt(work: Work, steps: [Step]) -> Bool {
   every piece in work.pieces {
     every attempt in piece.attempts {
-      ends_with_file(
-        work,
-        steps,
-        shelf_for(work, piece, attempt.upload),
-        name_of_copy(attempt.upload, piece.name),
-      )
+      has_stand_in(work, piece, attempt.upload)
+        or ends_with_file(
+          work,
+          steps,
+          shelf_for(work, piece, attempt.upload),
+          name_of_copy(attempt.upload, piece.name),
+        )
     }
   }
 }

@@ -40,6 +40,11 @@ test "a marked folder stays as it is, and what's newer is offered beside it" {
     == "+history/p1_a +alternatives/p1_b +alternatives/p1_c"
 }
 
+test "a copy that was made again before a renamed one stood for it goes among the spares" {
+  expect steps_from([held(:marking, "done p1_b", is_untouched: false), held(:alternatives, "p1_b")])
+    == "alternatives>spares/p1_b +history/p1_a +alternatives/p1_c"
+}
+
 test "a file that the teacher changed stays, on any shelf" {
   expect steps_from([held(:alternatives, "p1_b", is_untouched: false)])
     == "+history/p1_a +marking/p1_b +alternatives/p1_c"

@@ -4,7 +4,7 @@ import zone
 import ./course { Assignment, Course, Student, Upload }
 
 // Stands for the date and the time that every tag begins with.
-pub const stamp = "date_time_"
+pub const stamp = "YMD_HMS_"
 
 pub fn hour(number: Int) -> Moment { Moment.epoch() + 1h * number }
 

@@ -2,7 +2,7 @@
 import io
 import sha256
 import unicode
-import ./course { Assignment, Course, Upload, name_of_copy }
+import ./course { Assignment, Course, Upload, name_of_copy, stem_of }
 import ./file_names
 import ./folders { Held, Holdings, Place, Shelf }
 import ./roster { Roster }
@@ -159,7 +159,7 @@ fn read_holdings(root: io.Folder, course: Course) -> Holdings {
     any upload in course.uploads { upload.tag == tag }
   }
 
-  by_stem = course.uploads.group_by(upload => Text(uploads.stem_of(upload.tag)))
+  by_stem = course.uploads.group_by(upload => Text(stem_of(upload.tag)))
   var holdings: Holdings = Map(), problems = List<Text>()
   for assignment in course.assignments {
     invariant trusts_only_listed(course, holdings)
@@ -220,7 +220,7 @@ fn is_lost(
   by_stem: Map<Text, List<Upload>>,
 ) -> Bool {
   (piece, tag) = piece_and_tag(entry.name, assignment) else return false
-  originals = by_stem.get(uploads.stem_of(tag)) else return true
+  originals = by_stem.get(stem_of(tag)) else return true
   belongs_here = originals.any(upload => {
     upload.is_for(assignment.id, student, piece)
       or beside.any(other => other.name == upload.copy_name(piece))

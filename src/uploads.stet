@@ -1,7 +1,7 @@
 // Reads uploads.csv, which says who sent each file and when, and the teacher's choices among them.
 import codec
 import unicode
-import ./course { Assignment, Choice, Upload }
+import ./course { Assignment, Choice, Upload, stem_of }
 import ./file_names
 import ./roster { Roster }
 import ./setup
@@ -175,9 +175,6 @@ fn Heap.push(edit self, row: Row, take upload: Upload) {
   @digests[upload.tag] = upload.digest
   @uploads.push(upload)
 }
-
-// A tag without its ending, which leaves the upload's time and hash.
-pub fn stem_of(tag: Str) -> Str { tag.cut('.').0 }
 
 // Whether some upload could have been given this tag, as in 2027-01-05_140309_3fa9c2d1.pdf.
 pub fn is_tag(text: Str) -> Bool {

@@ -1,6 +1,7 @@
 // Assembles each student's version of each assignment.
 import zone { Zone }
 import ./course { Assignment, Choice, Course, Student, Upload, deadline, name_of_copy }
+import ./file_names
 import ./folders { Held, Holdings }
 import ./pieces { Attempt }
 
@@ -9,6 +10,7 @@ pub type Piece {
   pub readonly attempts: List<Attempt>,
   pub readonly counted: Attempt?,
   pub readonly alternatives: List<Attempt>,
+  pub readonly renamed: List<Upload>,  // those whose copy a file of the teacher's stands for
 }
   claim pieces.is_counted(@counted, @attempts)
   claim @alternatives == pieces.alternatives(@attempts)
@@ -63,14 +65,18 @@ pub spec fn was_chosen(course: Course, work: Work, piece: Piece, upload: Upload)
   course.choices.has(Choice { student: work.student.id, file: upload.file, piece: piece.name })
 }
 
-spec fn was_marked(work: Work, piece: Piece, upload: Upload) -> Bool {
+spec fn has_own_name(work: Work, piece: Piece, upload: Upload) -> Bool {
   work.is_marked and any file in work.held {
     file.place.shelf is :marking and file.place.name == name_of_copy(upload, piece.name)
   }
 }
 
+spec fn was_marked(work: Work, piece: Piece, upload: Upload) -> Bool {
+  has_own_name(work, piece, upload) or (work.is_marked and piece.renamed.has(upload))
+}
+
 spec fn was_edited(work: Work, piece: Piece, upload: Upload) -> Bool {
-  any file in work.held {
+  (work.is_marked and piece.renamed.has(upload)) or any file in work.held {
     file.place.shelf is :marking
       and file.place.name == name_of_copy(upload, piece.name)
       and not file.is_untouched
@@ -130,6 +136,73 @@ proof fn ranking_honors_uploads(course: Course, work: Work) {
   claim honors_uploads(course, work)
 }
 
+spec fn has_its_name(file: Held, upload: Upload, piece: Str) -> Bool {
+  is_made_from(file, upload, piece) returns _ and is_made_from(file, upload, piece)
+}
+
+spec fn has_other_name(work: Work, piece: Piece, upload: Upload) -> Bool {
+  any file in work.held {
+    file.place.shelf is :marking and has_its_name(file, upload, piece.name)
+  }
+}
+
+// A file of the teacher's stands for an attempt's copy exactly when it's named after it, and no
+// version of the piece is in the folder under its own name.
+spec fn finds_renamed(course: Course, work: Work, piece: Piece) -> Bool {
+  opaque
+  every upload: Upload {
+    piece.renamed.has(upload)
+      == (course.uploads.has(upload)
+        and was_sent_for(upload, work, piece)
+        and has_other_name(work, piece, upload)
+        and not any other in course.uploads {
+          was_sent_for(other, work, piece) and has_own_name(work, piece, other)
+        })
+  }
+}
+
+spec fn lies_in_marking(work: Work, piece: Piece, upload: Upload) -> Bool {
+  has_own_name(work, piece, upload) or has_other_name(work, piece, upload)
+}
+
+// If a marked folder has any version of a piece, under whatever name, one that it has counts. So
+// renaming its only version can't change the piece's lateness.
+pub proof fn marked_version_counts(course: Course, holdings: Holdings, work: Work, piece: Piece) {
+  require assemble_all(course, holdings).has(work), work.pieces.has(piece)
+  claim every upload in course.uploads {
+    if was_sent_for(upload, work, piece) and lies_in_marking(work, piece, upload) {
+      piece.counted is some(counted) and lies_in_marking(work, piece, counted.upload)
+    }
+  }
+
+  prove lists_attempts(course, work) and finds_renamed(course, work, piece)
+
+  marked_version_outranks(course, work, piece)
+}
+
+proof fn marked_version_outranks(course: Course, work: Work, piece: Piece) {
+  require lists_attempts(course, work), finds_renamed(course, work, piece), work.pieces.has(piece)
+  claim every upload in course.uploads {
+    if was_sent_for(upload, work, piece) and lies_in_marking(work, piece, upload) {
+      piece.counted is some(counted) and lies_in_marking(work, piece, counted.upload)
+    }
+  }
+
+  prove every upload in course.uploads {
+    if was_sent_for(upload, work, piece) and lies_in_marking(work, piece, upload) {
+      any other in course.uploads {
+        was_sent_for(other, work, piece) and was_marked(work, piece, other)
+      }
+    }
+  }
+
+  prove every upload in course.uploads {
+    if was_sent_for(upload, work, piece) and was_marked(work, piece, upload) {
+      piece.counted is some(counted) and was_marked(work, piece, counted.upload)
+    }
+  }
+}
+
 // The work has this assignment's pieces, and its student's own deadline.
 spec fn is_set_by(course: Course, assignment: Assignment, work: Work) -> Bool {
   work.assignment == assignment.id
@@ -160,6 +233,10 @@ pub fn assemble_all(course: Course, holdings: Holdings) -> List<Work> {
   claim result.size == course.assignments.size * course.students.size
   claim every work in result {
     lists_attempts(course, work) and counts_only_own(course, work) and honors_uploads(course, work)
+  }
+
+  claim every work in result {
+    every piece in work.pieces { finds_renamed(course, work, piece) }
   }
 
   claim every work in result {
@@ -195,6 +272,10 @@ fn assemble_class(course: Course, assignment: Assignment, holdings: Holdings) ->
   }
 
   claim every work in result {
+    every piece in work.pieces { finds_renamed(course, work, piece) }
+  }
+
+  claim every work in result {
     course.students.has(work.student)
       and is_as_found(course, holdings, work)
       and is_set_by(course, assignment, work)
@@ -225,6 +306,7 @@ fn assemble(
   claim lists_attempts(course, result)
   claim counts_only_own(course, result)
   claim honors_uploads(course, result)
+  claim every piece in result.pieces { finds_renamed(course, result, piece) }
 
   due = deadline(assignment, student.id, course.extensions)
   mark = course.marks.first_where(
@@ -241,10 +323,16 @@ fn assemble(
     assignment: assignment.id,
     due,
     zone: assignment.zone,
-    pieces: assignment.pieces.map(name => assemble_piece(name, own, due, choices, marked)),
+    pieces: assignment.pieces.map(
+      name => assemble_piece(name, own, due, choices, marked, renamed_in(marked, name, own))
+    ),
     held,
     mark,
     is_marked,
+  }
+
+  prove every piece in work.pieces { finds_renamed(course, work, piece) } by {
+    renamed_are_found(course, work, piece, own, marked)
   }
 
   proof ranking_honors_uploads(course, work)
@@ -257,8 +345,9 @@ fn assemble_piece(
   due: Moment,
   choices: [Choice],
   marked: [Held],
+  renamed: [Upload],
 ) -> Piece {
-  claim result.name == name
+  claim result.name == name and result.renamed == renamed
   claim if result.counted is some(attempt) {
     uploads.has(attempt.upload)
       and attempt.upload.pieces.has(name)
@@ -283,10 +372,12 @@ fn assemble_piece(
       and attempt.is_chosen
         == choices.any(choice => choice.file == attempt.upload.file and choice.piece == name)
       and attempt.is_marked
-        == any file in marked { file.place.name == name_of_copy(attempt.upload, name) }
-      and attempt.is_edited == any file in marked {
-        file.place.name == name_of_copy(attempt.upload, name) and not file.is_untouched
-      }
+        == (renamed.has(attempt.upload)
+          or any file in marked { file.place.name == name_of_copy(attempt.upload, name) })
+      and attempt.is_edited
+        == (renamed.has(attempt.upload) or any file in marked {
+          file.place.name == name_of_copy(attempt.upload, name) and not file.is_untouched
+        })
   }
 
   claim every upload in uploads {
@@ -299,10 +390,9 @@ fn assemble_piece(
     upload,
     is_late: upload.received > due,
     is_chosen: choices.any(choice => choice.file == upload.file and choice.piece == name),
-    is_marked: marked.any(file => file.place.name == upload.copy_name(name)),
-    is_edited: marked.any(
-      file => file.place.name == upload.copy_name(name) and not file.is_untouched
-    ),
+    is_marked: renamed.has(upload) or marked.any(file => file.place.name == upload.copy_name(name)),
+    is_edited: renamed.has(upload)
+      or marked.any(file => file.place.name == upload.copy_name(name) and not file.is_untouched),
   })
 
   Piece {
@@ -310,5 +400,67 @@ fn assemble_piece(
     attempts,
     counted: pieces.counted(attempts),
     alternatives: pieces.alternatives(attempts),
+    renamed,
+  }
+}
+
+spec fn is_renamed_in(marked: [Held], piece: Str, uploads: [Upload], upload: Upload) -> Bool {
+  uploads.has(upload)
+    and upload.pieces.has(piece)
+    and (any file in marked { has_its_name(file, upload, piece) })
+    and not any other in uploads {
+      other.pieces.has(piece)
+        and any file in marked { file.place.name == name_of_copy(other, piece) }
+    }
+}
+
+// Returns the uploads whose copy of this piece a file of the teacher's stands for.
+fn renamed_in(marked: [Held], piece: Str, uploads: [Upload]) -> List<Upload> {
+  claim every upload: Upload {
+    result.has(upload) == is_renamed_in(marked, piece, uploads, upload)
+  }
+
+  sent = uploads.filter(upload => upload.pieces.has(piece))
+  if sent.any(upload => marked.any(file => file.place.name == upload.copy_name(piece))) {
+    return []
+  }
+
+  sent.filter(upload => marked.any(file => is_made_from(file, upload, piece)))
+}
+
+fn is_made_from(file: Held, upload: Upload, piece: Str) -> Bool {
+  not file.is_untouched
+    and file_names.is_named_after(file.place.name, piece, upload.tag, upload.pieces)
+}
+
+proof fn renamed_are_found(
+  course: Course,
+  work: Work,
+  piece: Piece,
+  own: [Upload],
+  marked: [Held],
+) {
+  require piece.renamed == renamed_in(marked, piece.name, own)
+  require every upload: Upload {
+    own.has(upload)
+      == (course.uploads.has(upload)
+        and upload.assignment == work.assignment
+        and upload.members.has(work.student.id))
+  }
+
+  require every file: Held {
+    marked.has(file) == (work.is_marked and work.held.has(file) and file.place.shelf is :marking)
+  }
+
+  claim finds_renamed(course, work, piece)
+
+  prove every upload: Upload {
+    has_other_name(work, piece, upload)
+      == any file in marked { has_its_name(file, upload, piece.name) }
+  }
+
+  prove every upload: Upload {
+    has_own_name(work, piece, upload)
+      == any file in marked { file.place.name == name_of_copy(upload, piece.name) }
   }
 }
