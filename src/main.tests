@@ -677,6 +677,66 @@ test "a partner's identical upload doesn't let a late one replace a lost one" wi
   })
 }
 
+// Runs a test on a sorted course in which Ann and Bob sent the same bytes at the same time, and Bob
+// sent his for Cat too.
+fn with_twins(scene: fn()) {
+  scenarios.run(main, autostart: false, () => {
+    write_file("c/roster.csv", "id\nann\nbob\ncat\n")
+    write_file("c/assignments.csv", "id,due,zone,pieces\nessay,2027-01-05 17:00,UTC,draft\n")
+    write_file("c/uploads.csv", "file,sender,received,members\n")
+    send("essay/ann.docx", "ann,2027-01-04 09:00,", contents: "Our essay\n")
+    send("essay/bob.docx", "bob,2027-01-04 09:00,bob;cat", contents: "Our essay\n")
+    expect sort_course() == """
+      essay: 3 complete, 0 late, 0 missing; 0 with an alternative
+      Copied 3 files and moved 0.
+      Wrote gradebook.csv.
+
+      """
+    scene()
+  })
+}
+
+const anns_twin = "c/marking/essay/ann/draft_2027-01-04_090000_07b51e58.docx"
+
+fn edit_file(path: Str, from: Str, to: Str) {
+  write_file(path, (read_file(path) else "").replace(from, to))
+}
+
+test "a lost upload with a twin stops the very next sort, but leaving a group doesn't"
+    with scenarios {
+  with_twins(() => {
+    unlist("essay/ann.docx")
+    expect_lost(anns_twin)
+
+    send("essay/ann.docx", "ann,2027-01-04 09:00,", contents: "Our essay\n")
+    edit_file("c/uploads.csv", "bob;cat", "bob")
+    expect sort_course() == """
+      marking/essay/cat/draft_2027-01-04_090000_07b51e58.docx -> history
+      essay: 2 complete, 0 late, 1 missing; 0 with an alternative
+      Copied 0 files and moved 1.
+      Wrote gradebook.csv.
+
+      """
+  })
+}
+
+test "a lost upload isn't hidden by its sender's late one with the same stamp" with scenarios {
+  with_course(() => {
+    write_file(
+      "c/assignments.csv",
+      "{assignments.replace("17:00", "17:00:00.5")}lab,2027-01-05,UTC,p1\n",
+    )
+    (lost, twin) =
+      each(("18:00+02:00,essay", "18:00,lab"), ("17:00:00.2,essay", "17:00:00.7,essay"))
+    send("bobs.txt", "bob,2027-01-05 {lost},p1", contents: "the same")
+    send("twin.txt", "bob,2027-01-05 {twin},p1", contents: "the same")
+    send("late.txt", "bob,2027-01-06 09:00,essay,p1")
+    _ = sort_course()
+    unlist("bobs.txt")
+    expect_lost(files_in("marking/essay/bob")[0])
+  })
+}
+
 test "a twin in another assignment's zone doesn't let a late upload replace a lost one"
     with scenarios {
   with_course(() => {
