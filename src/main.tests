@@ -1205,7 +1205,8 @@ test "a term matches a plain model" (term: Term) with scenarios {
 test "no late upload replaces a lost one, whatever other upload is like it" with scenarios {
   with_course(() => {
     write_file("c/assignments.csv", "{assignments}lab,2027-01-05,UTC,p1;p2\n")
-    row = "{each(Who.all).name},2027-01-05 09:00,{each("essay", "lab")},{each(Page.all).name}"
+    sender = each(Who.all)
+    row = "{sender.name},2027-01-05 09:00,{each("essay", "lab")},{each(Page.all).name}"
     (ending, loss) = (each(".txt", ".md", ""), each(Loss.all))
     send("twin{ending}", row, contents: "bobs.txt")
     send("bobs.txt", "bob,2027-01-05 09:00,essay,p1")
@@ -1213,14 +1214,128 @@ test "no late upload replaces a lost one, whatever other upload is like it" with
     _ = sort_course()
     filed = files_in("marking/essay/bob")[0]
     lose_upload("bobs.txt", :bob, :p1, loss)
-    _ = run_command("sort c")
+    if ending == ".txt" and loss is :other_bytes and sender is :bob {
+      // Bob's twin has the old time and bytes, so nothing is lost, and the new bytes are on time.
+      _ = sort_course()
+      expect contents_of("marking/essay/bob").starts_with("other words")
+      return
+    }
+
+    expect run_command("sort c").exit_code == 2 or sender is :bob
     [page] = files_in("marking/essay/bob").filter(path => path.contains("/p1_"))
       else panic("the folder has one first page")
-    if ending == ".txt" and loss is :other_bytes {
-      // The old copy passes for the twin's, and the changed upload is still on time.
-      expect read_file(page) == "other words"
-    } else {
-      expect page == filed and read_file(page) == "bobs.txt"
+    expect page == filed and read_file(page) == "bobs.txt"
+  })
+}
+
+// Another upload with the bytes, the ending and the stamp of Bob's first page.
+data Twin { sender: Who, member: Who, is_for_lab: Bool, page: Page, time: TwinTime }
+
+// The lab is in New York, and the essay in London.
+table TwinTime | written: Str {
+  local        | "16:00"
+  utc          | "16:00:00Z"
+  fraction     | "16:00:00.5Z"
+}
+
+fn Twin.has_same_time(self) -> Bool { @time is :utc or (@time is :local and not @is_for_lab) }
+
+// What the teacher does between sorts, none of which loses an upload.
+type Upkeep = rename_file | change_sender | drop_bob | mark | edit_copy | keep_pdf | rename_copy
+type Upkeeps = List<Upkeep> where it.size <= 4
+
+test "an upload's loss is refused, whatever twin it has and whatever came between" (
+  twin: Twin,
+  upkeeps: Upkeeps,
+  loss: Loss,
+  is_late_waiting: Bool,
+) with scenarios {
+  set_time_limit(300s)
+  with_course(() => {
+    write_file("c/assignments.csv", "{assignments}lab,2027-01-05,America/New_York,p1;p2\n")
+    var file = "bobs.txt", sender = Who.bob
+    send(file, "bob,2027-01-05 16:00,essay,p1,bob", contents: "the same")
+    _ = sort_course()
+    var filed = files_in("marking/essay/bob")[0]
+
+    // The twin is the newer, but shares the copy's name if it's for Bob's first page too.
+    task = "{if twin.is_for_lab { "lab" } else { "essay" }},{twin.page.name},{twin.member.name}"
+    send(
+      "twin.txt",
+      "{twin.sender.name},2027-01-05 {twin.time.written},{task}",
+      contents: "the same",
+    )
+    _ = sort_course()
+    for upkeep in upkeeps {
+      unlist(file)
+      remove_file("c/uploads/{file}")
+      match upkeep {
+        :rename_file => file = "new {file}"
+        :change_sender => sender = if sender is :bob { :ann } else { :bob }
+        :drop_bob => write_file("c/roster.csv", "id,email\nann,ann@x\n")
+        :mark => write_file("c/marks.csv", "student,assignment,mark\nbob,essay,B\n")
+        :edit_copy => write_file(filed, "Good")
+        :keep_pdf | :rename_copy => {
+          remove_file(filed)
+          filed = if upkeep is :keep_pdf {
+            filed.replace(".txt", ".pdf")
+          } else {
+            filed.replace("/p1_", "/done p1_")
+          }
+
+          write_file(filed, "Good")
+        }
+      }
+
+      send(file, "{sender.name},2027-01-05 16:00,essay,p1,bob", contents: "the same")
+      if upkeep is :drop_bob {
+        remove_file("c/marks.csv")
+        expect run_command("sort c").exit_code == 1
+        write_file("c/roster.csv", roster)
+      } else {
+        _ = sort_course()
+      }
     }
+
+    lose_upload(file, :bob, :p1, loss)
+    if is_late_waiting { send("late.txt", "bob,2027-01-06 09:00,essay,p1") }
+    if twin.sender == sender and twin.has_same_time() {
+      expect not run_command("sort c").stderr.contains("no longer listed")
+      return
+    }
+
+    expect_lost(filed)
+    send("later.txt", "bob,2027-01-07 09:00,essay,p1")
+    expect_lost(filed)
+
+    remove_file(filed)
+    for _ in 0..2 { expect run_command("sort c").exit_code <= 1 }
+  })
+}
+
+test "no correction to a row passes for a loss, if it keeps the file's name or the sender"
+    with scenarios {
+  with_course(() => {
+    write_file("c/assignments.csv", "{assignments}lab,2027-01-05,America/New_York,p1;p2\n")
+    send("bobs.txt", "bob,2027-01-05 16:00,essay,p1", contents: "the same")
+    _ = sort_course()
+    unlist("bobs.txt")
+    remove_file("c/uploads/bobs.txt")
+    (file, sender) = each(("bobs.txt", "ann"), ("renamed.txt", "Bob Roy"))
+    (time, task) = each(
+      ("16:00", "essay,p1,bob"),
+      ("16:00:00Z", "essay,p1,bob"),
+      ("16:00", "essay,p2,bob"),
+      ("16:00", "essay,p1,ann"),
+      ("16:00", "lab,p1,bob"),
+    )
+    if time == "16:00" and each(false, true) {
+      edit_file("c/assignments.csv", "Europe/London", "Asia/Tokyo")
+    }
+
+    send(file, "{sender},2027-01-05 {time},{task}", contents: "the same")
+    _ = sort_course()
+    expect contents_of("marking").count("the same") == 1
+    expect sort_course().contains("Copied 0 files and moved 0.")
   })
 }
