@@ -11,7 +11,6 @@ SPEC.md is a short brief. These are the choices that its owner is likeliest to w
 - **How does the program know that work is marked?** It has a mark in marks.csv, or its marking folder holds a file that the teacher changed or added.
 - **Whose is a file with a copy's name and bytes, but another ending?** The teacher's, if that upload counts for this student's piece or its copy is beside it, since saving in another format must never stop a run. So if only an upload's ending changes in the download, its old copy makes the work marked, and the run isn't refused.
 - **May a late upload replace an on-time copy whose upload now counts only for other work,** as when a student is taken off a group's list? No, the run is refused until the teacher chooses the late one or takes the copy out. It looks just like losing an upload that a partner sent too.
-- **Should a sort remember which uploads it has seen?** It keeps no record but the copies' names, so rule 9 has two gaps, each where a lost upload has a listed twin with the same written time, bytes and ending. If no late upload is waiting, the copy goes to history, and a late one that comes afterward fills the gap. And the copy passes for a late one if the twin is late and the name can't show that the lost one wasn't: it had its own offset and the twin is for another assignment, or a deadline falls inside their second.
 - **May two uploads whose copies would have one name stop the run?** They do, though a student can make such a pair on purpose. Setting one aside could drop on-time work, and longer names would disown the copies that are already filed.
 - **Should renaming or dropping a piece stop the run?** It doesn't, since its old copies can't be told from ones that the teacher renamed. So every folder that has one is called marked, and takes no newer work, even if only the piece's case changed.
 - **Whose is a name that's also another student's id or address?** That other student's, with no warning. It could find neither, as a shared name does.
@@ -28,7 +27,7 @@ SPEC.md is a short brief. These are the choices that its owner is likeliest to w
 6. No upload, and nothing that I wrote, is ever lost, even if a sort is cut short.
 7. A preview changes nothing, and shows what a sort would do.
 8. While the uploads are as they were, saving a copy in another format never stops a run. In a marking folder, it makes the work marked.
-9. Losing an on-time upload from the download never lets a late one take its place in a marking folder. The open questions give two gaps in this.
+9. Losing an on-time upload from the download never lets a late one take its place in a marking folder, however many sorts come between.
 10. Renaming or converting a piece's only marked copy, keeping its piece, time and hash, never changes its lateness.
 
 ## Other rules
@@ -42,7 +41,9 @@ SPEC.md is a short brief. These are the choices that its owner is likeliest to w
 - A file that stands for a copy may have other words around or between the piece, time and hash, but each keeps its case. If the piece is apart from the time, it has to be there in whole words. An unchanged copy of that attempt on another shelf goes to spares/.
 - An upload is set aside, and reported, if it's empty, if it's named like a file manager's own, if its assignment or piece can't be told, or if it counts for nobody on the roster. A file that uploads.csv doesn't list is reported too. Neither shows on the sheet.
 - A group upload counts for its known members even if its sender, or another member, isn't on the roster.
-- A run is refused if a listed file is absent, is a link, is listed twice or has an unreadable time. It's also refused if a marking folder holds a copy of an upload that's no longer listed, is now set aside, or has other bytes or another time. Skipping those could let a late piece displace an on-time one.
+- A run is refused if a listed file is absent, is a link, is listed twice or has an unreadable time. Skipping those could let a late piece displace an on-time one.
+- A row keeps its upload's time if it gives the same moment, or is written as before under a corrected assignment or zone. But if it's rewritten with another hour and offset, its copy's name no longer fits, and passes for a lost upload's. A lost upload's copy is refused even if a twin's would have the same name there, and a blank isn't a sender that two uploads share.
+- .filed gets the permissions of uploads.csv whenever it changes. A run is refused if it's damaged.
 - A file's name is matched by whole words and numbers, so `Page_02` is page2 and `page10` isn't page1. An assignment with one piece takes any file. A name that fits two pieces isn't guessed at. The 1 of `hw1` isn't piece 1, and `lab/2.pdf` is only for lab2 if there's no lab.
 - Ids, names, addresses and headings ignore case, and files' names don't. A name that two students share finds neither. Unknown columns are skipped. So are the spaces around a cell, unless a file's name has them too.
 - A copy is named for its piece, its time as uploads.csv gives it, and a hash of its bytes. An upload with several pieces is copied once for each. A run is refused if two uploads with different bytes have the same time, ending and short hash, since one could pass for the other. So it is if two for one assignment have the same bytes, ending and written time, but other offsets.

@@ -34,6 +34,7 @@ pub data Upload {
   file: Text,
   sender: Text,
   received: Moment,
+  written_time: Text,  // as uploads.csv gives it
   assignment: Text,
   pieces: List<Text>,
   members: List<Text>,  // the students that it counts for

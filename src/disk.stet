@@ -5,6 +5,7 @@ import sha256
 import ./course { Upload }
 import ./filing { Plan }
 import ./folders { Place, Shelf }
+import ./record
 import ./sheet
 import ./shelving { Step }
 import ./survey { Glance, Survey }
@@ -22,6 +23,8 @@ pub fn file_work(root: io.Folder, found: Survey, plans: [Plan]) {
     plans.has(plan) and (plan.steps.is_empty() or survey.confirm_marking returned _)
   }
 
+  // No copy gets into a folder before the record has it.
+  claim before carry_out(_, _, _) { save_record returned _ }
   claim before stage_copy(_, _, _) { survey.confirm_marking never called }
   claim before save_sheet(_, text) { text == sheet.text(plans.map(plan => plan.work)) }
   claim if succeeds {
@@ -37,6 +40,7 @@ pub fn file_work(root: io.Folder, found: Survey, plans: [Plan]) {
   }
 
   root.sync_tree(staging)
+  save_record(root, found)
 
   // Copying may have taken minutes, and the teacher may have been marking meanwhile. The check for
   // that is slow too, so the glances come first, and will show what has been marked since.
@@ -63,6 +67,17 @@ fn stage_copy(root: io.Folder, upload: Upload, at: Str) {
 
   staged.close()
   if hash.digest() != upload.digest { fail source.error(:changed) }
+}
+
+// The record repeats what uploads.csv says, so it gets that file's permissions.
+fn save_record(root: io.Folder, found: Survey) {
+  updated = found.record.updated(found.course, found.holdings)
+  if updated != found.record {
+    root.rename(stage_file(root, updated.contents(), "record", like: "uploads.csv"), record.path)
+  }
+
+  // A sort that was killed may have renamed it without a sync.
+  root.sync()
 }
 
 spec fn is_rename_for(work: Work, step: Step, from: Str, to: Str) -> Bool {
@@ -120,20 +135,21 @@ fn save_sheet(root: io.Folder, text: Str) {
   archived = sheet.archived_path(text)
   root.make_folders(sheet.archive)
   if not root.exists(archived) {
-    root.rename_new(stage_sheet(root, text, "archived"), archived)
+    root.rename_new(stage_file(root, text, "archived", like: sheet.path), archived)
   }
 
   root.sync(sheet.archive)
 
-  staged = stage_sheet(root, text, "sheet")
+  staged = stage_file(root, text, "sheet", like: sheet.path)
   survey.confirm_sheet(root)
   root.rename(staged, sheet.path)
 }
 
-fn stage_sheet(root: io.Folder, text: Str, name: Str) -> Text {
+// The new file gets the permissions of the one that it's like.
+fn stage_file(root: io.Folder, contents: [u8], name: Str, like: Str) -> Text {
   path = "{staging}/{name}"
-  file = root.create_new(path, replacing: sheet.path)
-  file.add(text)
+  file = root.create_new(path, replacing: like)
+  file.add(contents)
   file.sync()
   path
 }

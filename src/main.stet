@@ -11,10 +11,10 @@ import ./survey { Survey }
 import ./tables { Refusal }
 import ./work
 
-// The program deletes nothing but its own unfinished copies and empty folders, and the sheet is the
-// only file that it replaces. `create_new` and `rename_new` fail if the name is taken.
+// The program deletes nothing but its own unfinished copies and empty folders, and replaces
+// only the sheet and its own record. `create_new` and `rename_new` fail if the name is taken.
 claim before io.Folder.remove_tree(_, path, _) { path == ".sorting" }
-claim before io.Folder.rename(_, _, to, _, _) { to == "gradebook.csv" }
+claim before io.Folder.rename(_, _, to, _, _) { to == "gradebook.csv" or to == ".filed" }
 
 // A preview shows, and a sort carries out, the plans for what was read. Nothing else moves a file.
 claim before report.details(plans) {

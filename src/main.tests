@@ -2,7 +2,7 @@
 import csv
 import server/scenarios {
   CommandResult, check_concurrent, main_host, power_loss, becomes_true, set_disk_fault,
-  start_command, read_file, remove_file, run_command, write_file,
+  start_command, read_file, read_file_bytes, remove_file, run_command, write_file,
 }
 import sim
 import ./folders { Shelf }
@@ -737,6 +737,68 @@ test "a lost upload isn't hidden by its sender's late one with the same stamp" w
   })
 }
 
+test "a course without a record sorts, and starts one" with scenarios {
+  with_twins(() => {
+    remove_file("c/.filed")
+    expect run_command("preview c").exit_code == 0 and read_file_bytes("c/.filed") is none
+    expect sort_course().ends_with("Copied 0 files and moved 0.\nWrote gradebook.csv.\n")
+    unlist("essay/ann.docx")
+    expect_lost(anns_twin)
+  })
+}
+
+test "a damaged record is refused, and isn't written over" with scenarios {
+  with_twins(() => {
+    whole = read_file_bytes("c/.filed") else panic("a sort keeps a record")
+    part = whole[..each(0, 1, whole.size - 1)]
+    write_file("c/.filed", part)
+    result = run_command("sort c")
+    expect result.exit_code == 2 and result.stderr.contains(".filed is damaged")
+    expect read_file_bytes("c/.filed") == part
+  })
+}
+
+test "two uploads with no sender can't hide each other's loss" with scenarios {
+  with_course(() => {
+    for who in ["ann", "bob"] {
+      send("{who}.txt", ",2027-01-05 09:00,essay,p1,{who}", contents: "the same")
+    }
+
+    _ = sort_course()
+    unlist("bob.txt")
+    expect_lost(files_in("marking/essay/bob")[0])
+  })
+}
+
+test "a lost upload whose copy is in history doesn't stop its twin from being filed"
+    with scenarios {
+  with_course(() => {
+    for who in ["ann", "bob"] {
+      send("{who}.txt", "{who},2027-01-05 09:00,essay,p1,bob", contents: "the same")
+    }
+
+    send("newer.txt", "bob,2027-01-05 10:00,essay,p1")
+    _ = sort_course()
+    unlist("ann.txt")
+    remove_file("c/uploads/ann.txt")
+    write_file("c/choices.csv", "student,file\nbob,bob.txt\n")
+    for _ in 0..2 { _ = sort_course() }
+    expect contents_of("marking/essay/bob") == "the same"
+  })
+}
+
+test "whatever cuts a sort short, the record has each copy that it filed" with scenarios {
+  set_time_limit(300s)
+  with_drafts(() => {
+    send("essay/twin.docx", "bob,2027-01-04 09:00", contents: "Ann's essay\n")
+    _ = simulate(() => run_command("sort c"))
+    power_loss()
+    if files_in("marking/essay/ann").is_empty() { return }
+    unlist("essay/ann.docx")
+    expect_lost("{anns_draft}.docx")
+  })
+}
+
 test "a twin in another assignment's zone doesn't let a late upload replace a lost one"
     with scenarios {
   with_course(() => {
@@ -746,6 +808,9 @@ test "a twin in another assignment's zone doesn't let a late upload replace a lo
     send("late.txt", "bob,2027-01-06 09:00,essay,p1")
     _ = sort_course()
     unlist("bobs.txt")
+    expect_lost(files_in("marking/essay/bob")[0])
+
+    remove_file("c/.filed")
     result = run_command("sort c")
     expect contents_of("marking/essay/bob") == "the same"
     expect result.exit_code == 2 and result.stderr.contains("a late upload would take its place")

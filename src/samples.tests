@@ -19,6 +19,7 @@ pub fn upload(file: Str, at: Int) -> Upload {
     file,
     sender: "ann",
     received: hour(at),
+    written_time: "hour {at}",
     assignment: "essay",
     pieces: ["p1"],
     members: ["ann"],

@@ -5,13 +5,14 @@ import unicode
 import ./course { Assignment, Course, Upload, name_of_copy, stem_of }
 import ./file_names
 import ./folders { Held, Holdings, Place, Shelf }
+import ./record { Record }
 import ./roster { Roster }
 import ./setup
 import ./sheet
 import ./tables { Refusal }
 import ./uploads { Download }
 
-pub data Survey { course: Course, holdings: Holdings, warnings: List<Text> }
+pub data Survey { course: Course, holdings: Holdings, record: Record, warnings: List<Text> }
 
 // A file only passes for the program's own if a listed upload's copy could have its name. So a lost
 // upload's copy never moves, unless a listed one has the same tag.
@@ -75,7 +76,20 @@ pub fn take_survey(root: io.Folder) -> Survey {
   }
 
   confirm_spellings(root, course)
-  Survey { course, holdings: read_holdings(root, course), warnings: heap.warnings }
+  earlier = read_record(root)
+  var lost = Set<Text>()
+  holdings = read_holdings(root, course, edit lost)
+  lost.extend(earlier.lost_copies(course, holdings))
+  if not lost.is_empty() {
+    fail Refusal { problems: lost.map(path => "{path} {lost_upload}") }
+  }
+
+  Survey { course, holdings, record: earlier, warnings: heap.warnings }
+}
+
+fn read_record(root: io.Folder) -> Record {
+  contents = root.read(record.path) catch io.Error { reason: :missing, .. } { return Record {} }
+  Record.read(contents)
 }
 
 const marked_meanwhile = "some work was marked or moved during the sort. Run it again"
@@ -84,7 +98,9 @@ const marked_meanwhile = "some work was marked or moved during the sort. Run it 
 pub fn confirm_marking(root: io.Folder, found: Survey) {
   roster = Roster.read(root.read("roster.csv"))
   marks = setup.marks(read_optional(root, "marks.csv"), roster, found.course.assignments)
-  if marks != found.course.marks or read_holdings(root, found.course) != found.holdings {
+  var lost = Set<Text>()
+  holdings = read_holdings(root, found.course, edit lost)
+  if marks != found.course.marks or holdings != found.holdings or not lost.is_empty() {
     fail Refusal { problems: [marked_meanwhile] }
   }
 }
@@ -151,7 +167,8 @@ fn read_downloads(root: io.Folder) -> Map<Text, Download> {
 const lost_upload =
   "is from an upload that's no longer listed, or has changed. Restore it, or take this copy out"
 
-fn read_holdings(root: io.Folder, course: Course) -> Holdings {
+// Adds the path of each file in a marking folder whose name shows that its upload may be lost.
+fn read_holdings(root: io.Folder, course: Course, edit lost: Set<Text>) -> Holdings {
   claim if succeeds { trusts_only_listed(course, result) }
 
   digests = Map.of(course.uploads, upload => (Text(upload.tag), upload.digest))
@@ -160,7 +177,7 @@ fn read_holdings(root: io.Folder, course: Course) -> Holdings {
   }
 
   by_stem = course.uploads.group_by(upload => Text(stem_of(upload.tag)))
-  var holdings: Holdings = Map(), problems = List<Text>()
+  var holdings: Holdings = Map()
   for assignment in course.assignments {
     invariant trusts_only_listed(course, holdings)
 
@@ -176,7 +193,7 @@ fn read_holdings(root: io.Folder, course: Course) -> Holdings {
           if shelf is :marking
               and digest is none
               and is_lost(root, assignment, student.id, entry, entries, by_stem) {
-            problems.push("{folder}/{entry.name} {lost_upload}")
+            _ = lost.add("{folder}/{entry.name}")
           }
 
           is_untouched = digest is some(listed) and has_digest(root, folder, entry, listed)
@@ -187,7 +204,6 @@ fn read_holdings(root: io.Folder, course: Course) -> Holdings {
     }
   }
 
-  if not problems.is_empty() { fail Refusal { problems } }
   holdings
 }
 

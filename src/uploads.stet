@@ -146,6 +146,7 @@ fn Heap.add(
     file,
     sender: roster.find(row.cell("sender")) else row.cell("sender"),
     received: arrival.moment,
+    written_time: received,
     assignment: assignment.id,
     pieces,
     members,

@@ -36,6 +36,12 @@ modes=$(grep -l distinction course/gradebook.csv course/history/_sheets/* | whil
 done)
 [ "$(echo $modes)" = '-rw------- -rw-------' ]
 
+# The record repeats uploads.csv, and is as private as that.
+chmod 600 course/uploads.csv
+rm course/.filed
+(umask 022 && "$PROGRAM" sort course > again.txt)
+[ "$(ls -l course/.filed | cut -c 1-10)" = '-rw-------' ]
+
 # A link among the uploads can't bring another file into a marking folder.
 ln -s ../roster.csv course/uploads/link.txt
 echo 'link.txt,cat,2027-01-05 10:00' >> course/uploads.csv

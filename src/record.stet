@@ -1,0 +1,162 @@
+// Remembers which upload each copy was made from. A copy's name can't tell that from another with
+// the same time and bytes.
+import bytes { Bytes }
+import unicode
+import ./course { Assignment, Course, Upload }
+import ./file_names
+import ./folders { Held, Holdings, Shelf }
+import ./tables { Refusal }
+
+pub const path = ".filed"
+
+// What tells one upload from another. Its assignment, pieces and members may all be corrected.
+pub data Origin { file: Text, sender: Text, written_time: Text, received: Moment, digest: [u8; 32] }
+
+pub data Filed { piece: Text, tag: Text, origin: Origin }
+
+// The copies in each work's folders, by the keys of its assignment's and its student's ids.
+pub data Record { copies: Map<(Text, Text), List<Filed>> = Map() }
+
+pub Record is Bytes { is_saved = true }
+
+pub fn Record.read(contents: [u8]) -> Record {
+  bytes.try_decode<Record>(contents)
+    else fail Refusal { problems: ["{path} is damaged. Restore it, or take it out to start anew"] }
+}
+
+pub fn Record.contents(self) -> List<u8> { bytes.encode(self) }
+
+pub fn Filed.name(self) -> Text { "{@piece}_{@tag}" }
+
+fn key_of(assignment: Str, student: Str) -> (Text, Text) {
+  (unicode.name_key(assignment), unicode.name_key(student))
+}
+
+fn origin_of(upload: Upload) -> Origin {
+  Origin {
+    file: upload.file,
+    sender: unicode.name_key(upload.sender),
+    written_time: upload.written_time,
+    received: upload.received,
+    digest: upload.digest,
+  }
+}
+
+// The uploads that count now.
+type Listing {
+  by_file: Map<Text, Origin>,
+  by_sender: Map<(Text, [u8; 32]), List<Origin>>,  // and by their bytes
+  recorded_files: Set<Text>,
+}
+
+fn Listing.new(uploads: [Upload], record: Record) -> Listing {
+  origins = uploads.map(upload => origin_of(upload))
+  var recorded_files = Set<Text>()
+  for _, copies in record.copies { recorded_files.extend(copies.map(one => one.origin.file)) }
+  Listing {
+    by_file: Map.of(origins, origin => (origin.file, origin)),
+    by_sender: origins.group_by(origin => (origin.sender, origin.digest)),
+    recorded_files,
+  }
+}
+
+// Returns the upload as it's listed now, or none if it's lost: no row has its time and bytes
+// together with either its file's name or its sender.
+fn Listing.find(self, earlier: Origin) -> Origin? {
+  if @by_file.get(earlier.file) is some(origin)
+      and origin.digest == earlier.digest
+      and keeps_time(origin, earlier) {
+    return origin
+  }
+
+  // A file that's new may be this one, renamed. Any other was a separate upload all along, so it
+  // needs the very same moment, and a blank isn't a sender that they share.
+  others = try @by_sender.get((earlier.sender, earlier.digest))
+  others.first_where(other => not @recorded_files.has(other.file) and keeps_time(other, earlier))
+    else others.first_where(other => other.received == earlier.received and other.sender != "")
+}
+
+// A corrected assignment or zone gives the same written time another moment.
+fn keeps_time(origin: Origin, earlier: Origin) -> Bool {
+  origin.received == earlier.received or origin.written_time == earlier.written_time
+}
+
+// Returns the paths of the files in marking folders that are, or stand for, a lost upload's copy.
+pub fn Record.lost_copies(self, course: Course, holdings: Holdings) -> List<Text> {
+  listing = Listing(course.uploads, self)
+  var paths = List<Text>()
+  for assignment in course.assignments {
+    for student in course.students {
+      copies = @copies.get(key_of(assignment.id, student.id)) else continue
+      held = holdings.get((assignment.id, student.id)) else continue
+      for one in copies {
+        if not assignment.pieces.has(one.piece) or listing.find(one.origin) is not none { continue }
+        marking = held.filter(file => file.place.shelf is :marking)
+        for file in marking.filter(
+          file => is_or_stands_for(file, one, marking, copies, assignment)
+        ) {
+          paths.push("{Shelf.marking.folder(assignment.id, student.id)}/{file.place.name}")
+        }
+      }
+    }
+  }
+
+  paths
+}
+
+fn is_or_stands_for(
+  file: Held,
+  one: Filed,
+  marking: [Held],
+  copies: [Filed],
+  assignment: Assignment,
+) -> Bool {
+  has_own_name = copies.any(
+    other => other.piece == one.piece and marking.any(there => there.place.name == other.name())
+  )
+  if has_own_name { return file.place.name == one.name() }
+  not file.is_untouched
+    and file_names.is_named_after(file.place.name, one.piece, one.tag, assignment.pieces)
+}
+
+// Returns the record for a sort to leave. It has every attempt's copy, and each earlier copy that's
+// still there, so it also holds if the sort is cut short.
+pub fn Record.updated(self, course: Course, holdings: Holdings) -> Record {
+  listing = Listing(course.uploads, self)
+  var copies = copy @copies
+
+  // A work that's no longer listed keeps its record, as it does its folders.
+  for assignment in course.assignments {
+    for student in course.students {
+      edit earlier = copies.get(key_of(assignment.id, student.id)) else continue
+      held = holdings.get((assignment.id, student.id)) else []
+
+      // A lost upload is forgotten once its copy is out of the marking folder, since a twin's copy
+      // may come there under the same name.
+      earlier.retain(one => {
+        name = one.name()
+        held.any(
+          file => file.place.name == name
+            and (file.place.shelf is :marking or listing.find(one.origin) is not none)
+        )
+      })
+    }
+  }
+
+  // A row's sender and its file's name may both change, in two sorts.
+  for _, edit kept in copies {
+    for edit one in kept {
+      if listing.find(one.origin) is some(origin) { one.origin = origin }
+    }
+  }
+
+  for upload in course.uploads {
+    origin = origin_of(upload)
+    for member in upload.members {
+      edit all = copies.get_or_insert(key_of(upload.assignment, member), [])
+      for piece in upload.pieces { all.push_unique(Filed { piece, tag: upload.tag, origin }) }
+    }
+  }
+
+  Record { copies }
+}
