@@ -737,6 +737,27 @@ test "a lost upload isn't hidden by its sender's late one with the same stamp" w
   })
 }
 
+test "renaming a piece stops the run, and names the copies that would look marked" with scenarios {
+  with_twins(() => {
+    edit_file("c/assignments.csv", "draft", "Draft")
+    expect_left_over(["ann", "bob", "cat"].map(who => anns_twin.replace("ann", who)))
+    edit_file("c/assignments.csv", "Draft", "draft")
+    expect sort_course().contains("Copied 0 files and moved 0.")
+  })
+}
+
+// Expects a run to change nothing, and to say that just these are copies of a former piece.
+fn expect_left_over(paths: [Text]) {
+  before = main_host().edit_disk(disk => disk.files)
+  advice = "is a copy of a piece that's been renamed or dropped. Restore the piece in assignments.csv, or take this copy out"
+  stderr = paths.map(path => "homework: {path.trim_prefix("c/")} {advice}\n").join("")
+  for command in ["preview c", "sort c"] {
+    expect run_command(command) == CommandResult { exit_code: 2, stderr }
+  }
+
+  expect main_host().edit_disk(disk => disk.files) == before
+}
+
 test "a course without a record sorts, and starts one" with scenarios {
   with_twins(() => {
     remove_file("c/.filed")
