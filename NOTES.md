@@ -12,7 +12,6 @@ SPEC.md is a short brief. These are the choices that its owner is likeliest to w
 - **Whose is a file with a copy's name and bytes, but another ending?** The teacher's, if that upload counts for this student's piece or its copy is beside it, since saving in another format must never stop a run. So if only an upload's ending changes in the download, its old copy makes the work marked, and the run isn't refused.
 - **May a late upload replace an on-time copy whose upload now counts only for other work,** as when a student is taken off a group's list? No, the run is refused until the teacher chooses the late one or takes the copy out. It looks just like losing an upload that a partner sent too.
 - **May two uploads whose copies would have one name stop the run?** They do, though a student can make such a pair on purpose. Setting one aside could drop on-time work, and longer names would disown the copies that are already filed.
-- **Should renaming or dropping a piece stop the run?** It doesn't, since its old copies can't be told from ones that the teacher renamed. So every folder that has one is called marked, and takes no newer work, even if only the piece's case changed.
 - **Whose is a name that's also another student's id or address?** That other student's, with no warning. It could find neither, as a shared name does.
 - **Should a cell under a blank heading be refused?** It's skipped, as it may be a note. So a partner who's typed into the cell beside `members` gets no credit and no warning.
 - **Should a name with a spare number be set aside?** It isn't. `page 1-2.pdf` is only page1, and a browser's `lab (2).pdf` is for lab2 if there is one.
@@ -49,5 +48,5 @@ SPEC.md is a short brief. These are the choices that its owner is likeliest to w
 - A copy is named for its piece, its time as uploads.csv gives it, and a hash of its bytes. An upload with several pieces is copied once for each. A run is refused if two uploads with different bytes have the same time, ending and short hash, since one could pass for the other. So it is if two for one assignment have the same bytes, ending and written time, but other offsets.
 - Dragging a copy between shelves isn't a choice, and the next sort moves it back. A copy that's deleted is made again, and a second one, as a power cut can leave, goes to spares/.
 - A file that the teacher changed or added never moves, on any shelf. What a file manager leaves, such as .DS_Store, doesn't count as marking.
-- The folders of a student or an assignment that's no longer listed are left alone. If only an id's case changes, and the disk tells the two apart, the run is refused until its marking folder is renamed. If a piece is renamed or dropped, its copies look like the teacher's, so their folders count as marked until they're taken out.
+- The folders of a student or an assignment that's no longer listed are left alone. If only an id's case changes, and the disk tells the two apart, the run is refused until its marking folder is renamed. A former piece's copies stay where they are, on any shelf.
 - Every version of the sheet is kept in history/_sheets/. A sheet that has no copy there counts as edited. A new sheet and its copy get the permissions of the one that's replaced.

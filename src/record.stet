@@ -119,6 +119,12 @@ fn is_or_stands_for(
     and file_names.is_named_after(file.place.name, one.piece, one.tag, assignment.pieces)
 }
 
+// Returns the copies that were made for pieces that the assignment no longer has.
+pub fn Record.former_copies(self, assignment: Assignment, student: Str) -> List<Filed> {
+  copies = @copies.get(key_of(assignment.id, student)) else return []
+  copies.filter(one => not assignment.pieces.has(one.piece))
+}
+
 // Returns the record for a sort to leave. It has every attempt's copy, and each earlier copy that's
 // still there, so it also holds if the sort is cut short.
 pub fn Record.updated(self, course: Course, holdings: Holdings) -> Record {

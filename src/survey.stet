@@ -80,10 +80,9 @@ pub fn take_survey(root: io.Folder) -> Survey {
   var lost = Set<Text>()
   holdings = read_holdings(root, course, edit lost)
   lost.extend(earlier.lost_copies(course, holdings))
-  if not lost.is_empty() {
-    fail Refusal { problems: lost.map(path => "{path} {lost_upload}") }
-  }
-
+  problems = lost.map(path => "{path} {lost_upload}")
+    + left_over_copies(root, course, holdings, earlier).map(path => "{path} {former_piece}")
+  if not problems.is_empty() { fail Refusal { problems } }
   Survey { course, holdings, record: earlier, warnings: heap.warnings }
 }
 
@@ -255,6 +254,44 @@ fn piece_and_tag(name: Str, assignment: Assignment) -> (Str, Str)? {
   }
 
   none
+}
+
+const former_piece = "is a copy of a piece that's been renamed or dropped. Restore the piece in assignments.csv, or take this copy out"
+
+// Returns the paths of the unchanged copies of former pieces, where they're all that would make a
+// work marked. Only the record tells them from copies that the teacher renamed.
+fn left_over_copies(
+  root: io.Folder,
+  course: Course,
+  holdings: Holdings,
+  earlier: Record,
+) -> List<Text> {
+  var paths = List<Text>()
+  for assignment in course.assignments {
+    for student in course.students {
+      former = earlier.former_copies(assignment, student.id)
+      if former.is_empty() { continue }
+      if course.marks.any(
+        given => given.student == student.id and given.assignment == assignment.id
+      ) {
+        continue
+      }
+
+      held = holdings.get((assignment.id, student.id)) else continue
+      folder = Shelf.marking.folder(assignment.id, student.id)
+      others = list_files(root, folder).filter(entry => {
+        held.has(Held { place: Place { shelf: :marking, name: entry.name }, is_untouched: false })
+      })
+
+      are_left_over = others.all(entry => former.any(one => {
+        one.name() == entry.name and has_digest(root, folder, entry, one.origin.digest)
+      }))
+
+      if are_left_over { paths.append(others.map(entry => "{folder}/{entry.name}")) }
+    }
+  }
+
+  paths
 }
 
 fn list_files(root: io.Folder, folder: Str) -> List<io.Entry> {
