@@ -83,6 +83,45 @@ test "an upload that doesn't count is reported, with exit code 1" with scenarios
   })
 }
 
+test "a spare number in a file's name doesn't misfile it" with scenarios {
+  with_course(() => {
+    write_file("c/roster.csv", "id\nann\n")
+    tasks = [("essay", "page1;page2"), ("lab", "report"), ("lab2", "report")]
+    rows = tasks.map(((id, pieces)) => "{id},2027-01-05 17:00,UTC,{pieces}\n")
+    write_file("c/assignments.csv", "id,due,zone,pieces\n{rows.join("")}")
+    unlist("first.txt")
+    remove_file("c/uploads/first.txt")
+    names = [
+      "lab2", "lab (2)", "essay/page1 (2)", "essay/page2 v1", "essay/page (2)", "essay/page 1-2",
+    ]
+    for at, name in names {
+      send("{name}.pdf", "ann,2027-01-04 09:0{at}", contents: "Upload {at}\n")
+    }
+
+    stdout = """
+      essay/ann: complete, due 2027-01-05 17:00
+        page1  marking  2027-01-04 09:02  essay/page1 (2).pdf
+        page2  marking  2027-01-04 09:03  essay/page2 v1.pdf
+      lab/ann: complete, due 2027-01-05 17:00
+        report  marking  2027-01-04 09:01  lab (2).pdf
+      lab2/ann: complete, due 2027-01-05 17:00
+        report  marking  2027-01-04 09:00  lab2.pdf
+
+      essay: 1 complete, 0 late, 0 missing; 0 with an alternative
+      lab: 1 complete, 0 late, 0 missing; 0 with an alternative
+      lab2: 1 complete, 0 late, 0 missing; 0 with an alternative
+      A sort would copy 4 files and move 0. Nothing was changed.
+
+      """
+    stderr = """
+      homework: uploads.csv, row 6: "essay/page (2).pdf" is set aside: its name doesn't say which piece of essay it is
+      homework: uploads.csv, row 7: "essay/page 1-2.pdf" is set aside: its name doesn't say which piece of essay it is
+
+      """
+    expect run_command("preview c") == CommandResult { exit_code: 1, stdout, stderr }
+  })
+}
+
 test "an upload counts, and can be chosen, though its name has a space at one end" with scenarios {
   with_course(() => {
     send(" late.txt", "ann,2027-01-06 10:00,essay,p1")
