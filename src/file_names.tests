@@ -60,6 +60,45 @@ test "a file that names no assignment is for the one that its folders name" {
   expect assignment_of("week/1.pdf", all) == "week1"
 }
 
+type Word = lab | page | hw | ann | one | two | twelve
+type Name = List<Word> where it.size <= 5
+
+test "a browser's number changes neither the assignment nor the piece" (name: Name, number: u8) {
+  stem =
+    name.map(word => ["lab", "page", "hw", "ann", "1", "2", "12"][Int(word)]).join(each(" ", "/"))
+  ending = each(".pdf", ".tar.gz", "")
+  (plain, again) = ("{stem}{ending}", "{stem}{each(" ", "")}({each(1, 2, Int(number))}){ending}")
+  all = [task("lab", ["page1", "page2"]), task("lab2", ["page", "page12"]), task("hw1", ["1", "2"])]
+  expect assignment_of(again, all) == assignment_of(plain, all)
+  for one in all { expect piece_of(again, one) == piece_of(plain, one) }
+}
+
+test "only a number in round brackets, just before the ending, is ignored" {
+  all = [task("lab"), task("lab2")]
+  name =
+    each("lab (2) ann.pdf", "lab [2].pdf", "lab (2a).pdf", "lab (2)/ann.pdf", "lab (2) (1).pdf")
+  expect assignment_of(name, all) == "lab2"
+}
+
+test "a piece's number may only run on into one that would name no other piece" {
+  (prefix, id) = (each("page", "part 2.", "q"), each("essay", "hw7", "7"))
+  numbered = task(id, [1, 2, 10].map(number => "{prefix}{number}"))
+  (first, second) = (each(1, 2, 10), each(1, 2, 3, 10, 2027))
+  gap = each("-", " ", ", ", "_0", " & ", " (", "–")
+  found = piece_of("{each("", "{id} ann ")}{prefix}{first}{gap}{second} ann.pdf", numbered)
+  names_another = second != first and second is 1 | 2 | 10
+  expect found == if names_another { none } else { Text("{prefix}{first}") }
+  expect piece_of("{prefix}{first} v{second}.pdf", numbered) == "{prefix}{first}"
+}
+
+test "a number that runs on in an assignment's name isn't a piece's" {
+  expect piece_of("page 1-2 summary page1.pdf", task("page 1-2 summary", ["page1", "page2"]))
+    == "page1"
+  expect piece_of("1.2.1.pdf", task("1.2", ["1", "2"])) == "1"
+  expect piece_of("2/page 1-2.pdf", task("2", ["page1", "page2"])) is none
+  expect piece_of("page1 7.pdf", task("essay", ["page", "page1"])) == "page1"
+}
+
 test "a file is named after a copy only if it holds that copy's piece, time and hash" {
   (time, hash) = ("2027-01-05_171000", "af658c44")
   pieces: List<Text> = ["1", "2", "d", "draft", "final draft"]

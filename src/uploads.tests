@@ -30,6 +30,7 @@ test "a sender and a time are enough" {
 
 test "the columns win over the file's name" {
   expect outcome("p1.pdf", "ann,{noon},Essay,P2") == "p2 for ann"
+  expect outcome(each("p (2).pdf", "p 1-2.pdf"), "ann,{noon},essay,p2") == "p2 for ann"
   expect outcome("all.pdf", "ann,{noon},essay,p1;p2") == "p1+p2 for ann"
 }
 
