@@ -14,7 +14,6 @@ SPEC.md is a short brief. These are the choices that its owner is likeliest to w
 - **May two uploads whose copies would have one name stop the run?** They do, though a student can make such a pair on purpose. Setting one aside could drop on-time work, and longer names would disown the copies that are already filed.
 - **Whose is a name that's also another student's id or address?** That other student's, with no warning. It could find neither, as a shared name does.
 - **Should a cell under a blank heading be refused?** It's skipped, as it may be a note. So a partner who's typed into the cell beside `members` gets no credit and no warning.
-- **Should a name with a spare number be set aside?** It isn't. `page 1-2.pdf` is only page1, and a browser's `lab (2).pdf` is for lab2 if there is one.
 - **Does "moves into history" take files out of the download?** No. The download is only read. Copies move between the folders that the program fills.
 
 ## Rules that must always hold

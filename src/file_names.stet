@@ -9,23 +9,57 @@ pub fn assignment_of(file: Str, assignments: [Assignment]) -> Text? {
   ids = assignments.map(assignment => assignment.id)
 
   // "lab/2.pdf" is only for "lab 2" if there's no "lab".
-  (folder, name) = file.cut_last('/')
+  path = without_download_number(file)
+  (folder, name) = path.cut_last('/')
   only_one_named(words(folder) + [""] + words(name else ""), ids)
-    else only_one_named(words(file), ids)
+    else only_one_named(words(path), ids)
 }
 
 pub fn piece_of(file: Str, assignment: Assignment) -> Text? {
   if assignment.pieces is [only] { return only }
-  all = words(base_name(file))
+  all = words(without_download_number(base_name(file)))
   title = words(assignment.id)
   pieces = assignment.pieces.filter(piece => not only_numbers_title(words(piece), title, all))
 
   // In "lab report data.csv", the word "report" may be the assignment's, and not a piece's.
   if without_run(all, title) is some(rest) and only_one_named(rest, pieces) is some(piece) {
-    return piece
+    return if runs_on(piece, rest, all, pieces) { none } else { piece }
   }
 
-  only_one_named(all, pieces)
+  piece = try only_one_named(all, pieces)
+  if runs_on(piece, all, all, pieces) { none } else { piece }
+}
+
+// A browser calls the second download of "lab.pdf" "lab (2).pdf".
+fn without_download_number(file: Str) -> Text {
+  ending = ending_of(file)
+  bracketed = file.trim_suffix(ending).strip_suffix(")") else return file
+  (name, some(number)) = bracketed.cut_last('(') else return file
+  if number != "" and number.bytes.all(byte => byte.is_digit()) { name + ending } else { file }
+}
+
+// Whether the piece's number is followed by one that in its place would name another piece, as in
+// "page 1-2". The words that were searched are all of the name's, but may have gaps.
+fn runs_on(piece: Str, searched: [Text], all: [Text], pieces: [Text]) -> Bool {
+  run = words(piece)
+  for next in 1..all.size {
+    if not searched[..next].ends_with(run) or not are_numbers(all[next - 1..next + 1]) { continue }
+    renumbered = all[..next - 1] + all[next..]
+    if pieces.any(other => other != piece and has_run_over(renumbered, words(other), next - 1)) {
+      return true
+    }
+  }
+
+  false
+}
+
+// Whether the run comes at a place where it includes this word.
+fn has_run_over(all: [Text], run: [Text], word: Size) -> Bool {
+  for at in 0..=word {
+    if word < at + run.size and all[at..].starts_with(run) { return true }
+  }
+
+  false
 }
 
 // Whether a piece is a number that the name has only as its assignment's, like the 1 in "hw1.pdf".
@@ -93,10 +127,10 @@ fn find_run(all: [Text], run: [Text]) -> Size? {
   none
 }
 
-// Leaves a gap where the run first comes, so that the words around it don't meet.
+// Blanks the run where it first comes, so that the words around it keep their places.
 fn without_run(all: [Text], run: [Text]) -> List<Text>? {
   at = try find_run(all, run)
-  all[..at] + [""] + all[at + run.size..]
+  all[..at] + run.map(_ => Text("")) + all[at + run.size..]
 }
 
 // Splits a name into words and numbers, so that "Page_02" and "page2" are alike.
