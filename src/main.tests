@@ -122,6 +122,26 @@ test "a spare number in a file's name doesn't misfile it" with scenarios {
   })
 }
 
+test "a partner who's typed under a blank heading is reported, and gets no credit" with scenarios {
+  with_drafts(() => {
+    for path in files_in("uploads") { remove_file(path) }
+    write_file("c/uploads.csv", "file,sender,received,members,\n")
+    send("essay/ours.docx", "ann,2027-01-04 09:00,ann,bob", contents: "Our essay\n")
+    stdout = """
+      essay/ann: complete, due 2027-01-05 17:00
+        draft  marking  2027-01-04 09:00  essay/ours.docx
+      essay/bob: missing, due 2027-01-05 17:00
+        draft  missing
+
+      essay: 1 complete, 0 late, 1 missing; 0 with an alternative
+      A sort would copy 1 file and move 0. Nothing was changed.
+
+      """
+    stderr = "homework: uploads.csv, row 2: \"bob\" is under a blank heading, so it gives no credit. List partners under members\n"
+    expect run_command("preview c") == CommandResult { exit_code: 1, stdout, stderr }
+  })
+}
+
 test "an upload counts, and can be chosen, though its name has a space at one end" with scenarios {
   with_course(() => {
     send(" late.txt", "ann,2027-01-06 10:00,essay,p1")
