@@ -43,6 +43,37 @@ test "a list of members is the whole list" {
     == `"essay p1" is set aside: "dan" isn't on the roster`
 }
 
+// What a cell under a blank heading may hold, and whether that names a student.
+table Aside | text: Str       | names_student: Bool {
+  empty     | ""              | false
+  note      | "ask bob"       | false
+  stranger  | "dan"           | false
+  id        | " BOB "         | true
+  address   | "bob@x"         | true
+  full_name | "Bob Roy"       | true
+  shared    | "Cat Lee"       | true
+  listed    | "dan; bob; cat" | true
+}
+
+test "each cell under a blank heading is reported exactly if it names a student" (
+  asides: [Aside; 3],
+) {
+  roster = Roster.read("id,name,email\nann,,\nbob,Bob Roy,bob@x\ncat,Cat Lee,\ncat2,Cat Lee,\n")
+  pieces = each("p1", "-")
+  [first, second, third] = asides.map(aside => aside.text) else panic("there are three")
+  text = ",file,sender,received,pieces,notes, ,\n{first},essay,ann,{noon},{pieces},bob,{second},{third}\n"
+  download = Download { size: 1, digest: sha256.sha256("?") }
+  heap = read(text, Map.of_pairs([(Text("essay"), download)]), roster, [essay()])
+  reported = asides.filter(aside => aside.names_student)
+  expect heap.warnings.size == reported.size
+  for at, aside in reported {
+    expect heap.warnings[at].starts_with("uploads.csv, row 2: \"{aside.text.trim()}\"")
+  }
+
+  expect heap.uploads.flat_map(sent => sent.members).join(";")
+    == if pieces == "-" { "" } else { "ann" }
+}
+
 test "an upload that can't be placed is set aside" {
   expect outcome("essay p1", "dan,{noon}").ends_with(`set aside: "dan" isn't on the roster`)
   expect outcome("p1", "ann,{noon}").contains("doesn't say which assignment")
