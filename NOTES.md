@@ -13,7 +13,6 @@ SPEC.md is a short brief. These are the choices that its owner is likeliest to w
 - **May a late upload replace an on-time copy whose upload now counts only for other work,** as when a student is taken off a group's list? No, the run is refused until the teacher chooses the late one or takes the copy out. It looks just like losing an upload that a partner sent too.
 - **May two uploads whose copies would have one name stop the run?** They do, though a student can make such a pair on purpose. Setting one aside could drop on-time work, and longer names would disown the copies that are already filed.
 - **Whose is a name that's also another student's id or address?** That other student's, with no warning. It could find neither, as a shared name does.
-- **Should a cell under a blank heading be refused?** It's skipped, as it may be a note. So a partner who's typed into the cell beside `members` gets no credit and no warning.
 - **Does "moves into history" take files out of the download?** No. The download is only read. Copies move between the folders that the program fills.
 
 ## Rules that must always hold
@@ -44,6 +43,7 @@ SPEC.md is a short brief. These are the choices that its owner is likeliest to w
 - .filed gets the permissions of uploads.csv whenever it changes. A run is refused if it's damaged.
 - A file's name is matched by whole words and numbers, so `Page_02` is page2 and `page10` isn't page1. An assignment with one piece takes any file. A name that fits two pieces isn't guessed at. The 1 of `hw1` isn't piece 1, and `lab/2.pdf` is only for lab2 if there's no lab.
 - Ids, names, addresses and headings ignore case, and files' names don't. A name that two students share finds neither. Unknown columns are skipped. So are the spaces around a cell, unless a file's name has them too.
+- A cell under a blank heading names a student if it, or an item of its `;` list, is an id, an address or a name on the roster, even a shared name. It's reported even if that student is a member already, or the row has `-`.
 - A copy is named for its piece, its time as uploads.csv gives it, and a hash of its bytes. An upload with several pieces is copied once for each. A run is refused if two uploads with different bytes have the same time, ending and short hash, since one could pass for the other. So it is if two for one assignment have the same bytes, ending and written time, but other offsets.
 - Dragging a copy between shelves isn't a choice, and the next sort moves it back. A copy that's deleted is made again, and a second one, as a power cut can leave, goes to spares/.
 - A file that the teacher changed or added never moves, on any shelf. What a file manager leaves, such as .DS_Store, doesn't count as marking.

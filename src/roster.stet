@@ -66,6 +66,12 @@ pub fn Roster.find(self, who: Str) -> Text? {
   id
 }
 
+// Whether any student goes by this id, address or name, even if several do.
+pub fn Roster.knows(self, who: Str) -> Bool {
+  key = unicode.name_key(who)
+  @by_address.has(key) or @by_name.has(key)
+}
+
 // Says why `find` found nobody.
 pub fn Roster.doubt(self, who: Str) -> Text {
   if @by_name.has(unicode.name_key(who)) {

@@ -5,7 +5,12 @@ import unicode
 // Mistakes that stop a run. Each is a line for the teacher.
 pub data Refusal { problems: List<Text> }
 
-pub type Row { file: Text, number: Int, cells: Map<Text, Text> }
+pub type Row {
+  file: Text,
+  number: Int,
+  cells: Map<Text, Text>,
+  pub readonly unheaded: List<Text> = [],  // the cells that are under a blank heading
+}
 
 // The cell as it was written, or "" if there's no such column.
 pub fn Row.written(self, column: Str) -> Str { @cells.get(column) else "" }
@@ -20,9 +25,11 @@ pub fn Row.required(self, column: Str) -> Str {
 }
 
 // The items of a cell that lists several, as in "ann; bob".
-pub fn Row.items(self, column: Str) -> List<Text> {
+pub fn Row.items(self, column: Str) -> List<Text> { items_in(@cell(column)) }
+
+pub fn items_in(cell: Str) -> List<Text> {
   var items = List<Text>()
-  for part in @cell(column).split(';') {
+  for part in cell.split(';') {
     item = unicode.trim(part)
     if not item.is_empty() { items.push(item) }
   }
@@ -63,7 +70,7 @@ fn parse(file: Str, text: Str, columns: [Str]) -> List<Row> {
     var row = Row { file, number: reader.row_number, cells: Map() }
     for index, cell in reader.row {
       if names.get(index) is some(name) {
-        row.cells[name] = cell
+        if name == "" { row.unheaded.push(unicode.trim(cell)) } else { row.cells[name] = cell }
       } else if not cell.is_blank() {
         fail row.refusal("there are more cells than columns. Put ; between the items of a list")
       }

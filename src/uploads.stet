@@ -101,6 +101,7 @@ pub fn read(
   }
 
   if not problems.is_empty() { fail Refusal { problems } }
+  heap.warnings.append(rows.flat_map(row => stray_names(row, roster)))
   for file, _ in downloads {
     if not listed.has(file) {
       heap.warnings.push("uploads/{file} isn't listed in uploads.csv")
@@ -108,6 +109,15 @@ pub fn read(
   }
 
   heap
+}
+
+const stray_name = "is under a blank heading, so it gives no credit. List partners under members"
+
+// A cell with no heading is usually a note, but one that names a student may be a partner.
+fn stray_names(row: Row, roster: Roster) -> List<Text> {
+  row.unheaded
+    .filter(cell => tables.items_in(cell).any(who => roster.knows(who)))
+    .map(cell => row.remark("\"{cell}\" {stray_name}"))
 }
 
 fn Heap.add(
