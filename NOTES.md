@@ -1,19 +1,9 @@
 # Notes
 
 ## Open questions
-SPEC.md is a short brief. These are the choices that its owner is likeliest to want another way.
-
-- **Should a late piece fill a gap?** It does, when nothing came on time for that piece, since it displaces nothing. The work is then `late`. Of several late tries, the newest counts.
-- **What is work with only some of its pieces?** It's `missing`, and the sheet names the pieces. So is work that isn't due yet, since the program never looks at today's date.
-- **Does a group upload count for a sender who isn't on its list?** No, since it counts "only for its listed members".
-- **Must a partner agree to be listed?** No. A partner's newer on-time page supersedes a student's own. The preview names the sender, and the teacher can choose the other page.
-- **Does one member's extension cover the group?** No. Each member is judged by their own deadline.
-- **How does the program know that work is marked?** It has a mark in marks.csv, or its marking folder holds a file that the teacher changed or added.
-- **Whose is a file with a copy's name and bytes, but another ending?** The teacher's, if that upload counts for this student's piece or its copy is beside it, since saving in another format must never stop a run. So if only an upload's ending changes in the download, its old copy makes the work marked, and the run isn't refused.
-- **May a late upload replace an on-time copy whose upload now counts only for other work,** as when a student is taken off a group's list? No, the run is refused until the teacher chooses the late one or takes the copy out. It looks just like losing an upload that a partner sent too.
-- **May two uploads whose copies would have one name stop the run?** They do, though a student can make such a pair on purpose. Setting one aside could drop on-time work, and longer names would disown the copies that are already filed.
-- **Whose is a name that's also another student's id or address?** That other student's, with no warning. It could find neither, as a shared name does.
-- **Does "moves into history" take files out of the download?** No. The download is only read. Copies move between the folders that the program fills.
+- **Should a lost upload stop the run if its copy was renamed, as to `done page1_…`?** It does, since that file stands for the copy, and the sheet would otherwise turn to a late upload. A name without the time and hash lets the run go on.
+- **Should a file stand for a copy if its piece is in another case?** It doesn't, as files' names keep their case. So once `page1` becomes `Page1`, a marked `page1_…` keeps its work marked, but that piece is judged as if it weren't.
+- **Which does a renamed copy stand for, if two of a student's attempts have its piece, time and hash?** Both, and they rank as two edited copies. Rule 10 can then fail, if they differ in their endings and also in lateness, by an offset or a fraction of a second.
 
 ## Rules that must always hold
 1. A late upload never displaces an on-time piece, unless I chose it.
@@ -28,6 +18,8 @@ SPEC.md is a short brief. These are the choices that its owner is likeliest to w
 10. Renaming or converting a piece's only marked copy, keeping its piece, time and hash, never changes its lateness.
 
 ## Other rules
+- Work with only some of its pieces is `missing`, and the sheet names them. So is work that isn't due yet, since the program never looks at today's date. A late piece that fills a gap makes the work `late`.
+- A partner needn't agree to be listed, so their newer on-time page supersedes a student's own. The preview names the sender. Each member is judged by their own deadline.
 - A deadline lasts to the end of the day, minute or second that it names, so 17:00:59 is on time for 17:00. `minutes_late` is rounded up.
 - Times are written year first. One with no offset is in the assignment's zone. Where a clock change gives it two meanings, it has the one that favors the student.
 - Of a student's extensions and the class's deadline, the latest holds.
@@ -38,13 +30,14 @@ SPEC.md is a short brief. These are the choices that its owner is likeliest to w
 - A file that stands for a copy may have other words around or between the piece, time and hash, but each keeps its case. If the piece is apart from the time, it has to be there in whole words. An unchanged copy of that attempt on another shelf goes to spares/.
 - An upload is set aside, and reported, if it's empty, if it's named like a file manager's own, if its assignment or piece can't be told, or if it counts for nobody on the roster. A file that uploads.csv doesn't list is reported too. Neither shows on the sheet.
 - A group upload counts for its known members even if its sender, or another member, isn't on the roster.
-- A run is refused if a listed file is absent, is a link, is listed twice or has an unreadable time. Skipping those could let a late piece displace an on-time one.
+- A run is refused if a listed file is absent, is a link, is listed twice or has an unreadable time. Skipping such a row could let a late piece displace an on-time one.
 - A row keeps its upload's time if it gives the same moment, or is written as before under a corrected assignment or zone. But if it's rewritten with another hour and offset, its copy's name no longer fits, and passes for a lost upload's. A lost upload's copy is refused even if a twin's would have the same name there, and a blank isn't a sender that two uploads share.
 - .filed gets the permissions of uploads.csv whenever it changes. A run is refused if it's damaged.
 - A file's name is matched by whole words and numbers, so `Page_02` is page2 and `page10` isn't page1. An assignment with one piece takes any file. A name that fits two pieces isn't guessed at. The 1 of `hw1` isn't piece 1, and `lab/2.pdf` is only for lab2 if there's no lab.
-- Ids, names, addresses and headings ignore case, and files' names don't. A name that two students share finds neither. Unknown columns are skipped. So are the spaces around a cell, unless a file's name has them too.
+- Ids, names, addresses and headings ignore case, and files' names don't. A name that two students share finds neither, and one that's also another student's id or address finds that other student, with no warning. Unknown columns are skipped. So are the spaces around a cell, unless a file's name has them too.
 - A cell under a blank heading names a student if it, or an item of its `;` list, is an id, an address or a name on the roster, even a shared name. It's reported even if that student is a member already, or the row has `-`.
 - A copy is named for its piece, its time as uploads.csv gives it, and a hash of its bytes. An upload with several pieces is copied once for each. A run is refused if two uploads with different bytes have the same time, ending and short hash, since one could pass for the other. So it is if two for one assignment have the same bytes, ending and written time, but other offsets.
+- If only an upload's ending changes in the download, its old copy is taken for the teacher's, and makes the work marked.
 - Dragging a copy between shelves isn't a choice, and the next sort moves it back. A copy that's deleted is made again, and a second one, as a power cut can leave, goes to spares/.
 - A file that the teacher changed or added never moves, on any shelf. What a file manager leaves, such as .DS_Store, doesn't count as marking.
 - The folders of a student or an assignment that's no longer listed are left alone. If only an id's case changes, and the disk tells the two apart, the run is refused until its marking folder is renamed. A former piece's copies stay where they are, on any shelf.
