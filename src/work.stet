@@ -175,8 +175,6 @@ pub proof fn marked_version_counts(course: Course, holdings: Holdings, work: Wor
     }
   }
 
-  prove lists_attempts(course, work) and finds_renamed(course, work, piece)
-
   marked_version_outranks(course, work, piece)
 }
 
