@@ -7,7 +7,7 @@ pub data Attempt {
   is_late: Bool,
   is_chosen: Bool,  // The teacher chose it.
   is_marked: Bool,  // It's in a marking folder that has been marked.
-  is_edited: Bool,  // It's in a marking folder, and the teacher has changed it there.
+  is_edited: Bool,  // It's in a marking folder, and the teacher has changed or renamed it there.
 }
 
 // Returns the newest of the attempts that pass the test. In a tie, that's the one listed last.

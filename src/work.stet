@@ -136,6 +136,7 @@ proof fn ranking_honors_uploads(course: Course, work: Work) {
   claim honors_uploads(course, work)
 }
 
+// The code doesn't ask this of every file, so a proof can't suppose that each call returns.
 spec fn has_its_name(file: Held, upload: Upload, piece: Str) -> Bool {
   is_made_from(file, upload, piece) returns _ and is_made_from(file, upload, piece)
 }
@@ -426,6 +427,7 @@ fn renamed_in(marked: [Held], piece: Str, uploads: [Upload]) -> List<Upload> {
   sent.filter(upload => marked.any(file => is_made_from(file, upload, piece)))
 }
 
+// Whether this is a file of the teacher's that's named after the upload's copy of this piece.
 fn is_made_from(file: Held, upload: Upload, piece: Str) -> Bool {
   not file.is_untouched
     and file_names.is_named_after(file.place.name, piece, upload.tag, upload.pieces)
