@@ -389,7 +389,7 @@ fn assemble_piece(
     upload,
     is_late: upload.received > due,
     is_chosen: choices.any(choice => choice.file == upload.file and choice.piece == name),
-    is_marked: renamed.has(upload) or marked.any(file => file.place.name == upload.copy_name(name)),
+    is_marked: renamed.has(upload) or has_copy(marked, upload, name),
     is_edited: renamed.has(upload)
       or marked.any(file => file.place.name == upload.copy_name(name) and not file.is_untouched),
   })
@@ -401,6 +401,13 @@ fn assemble_piece(
     alternatives: pieces.alternatives(attempts),
     renamed,
   }
+}
+
+fn has_copy(files: [Held], upload: Upload, piece: Str) -> Bool {
+  claim result == any file in files { file.place.name == name_of_copy(upload, piece) }
+
+  name = upload.copy_name(piece)
+  files.any(file => file.place.name == name)
 }
 
 spec fn is_renamed_in(marked: [Held], piece: Str, uploads: [Upload], upload: Upload) -> Bool {
@@ -420,9 +427,7 @@ fn renamed_in(marked: [Held], piece: Str, uploads: [Upload]) -> List<Upload> {
   }
 
   sent = uploads.filter(upload => upload.pieces.has(piece))
-  if sent.any(upload => marked.any(file => file.place.name == upload.copy_name(piece))) {
-    return []
-  }
+  if sent.any(upload => has_copy(marked, upload, piece)) { return [] }
 
   sent.filter(upload => marked.any(file => is_made_from(file, upload, piece)))
 }
