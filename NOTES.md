@@ -1,9 +1,8 @@
 # Notes
 
 ## Open questions
-- **Should a lost upload stop the run if its copy was renamed, as to `done page1_…`?** It does, since that file stands for the copy, and the sheet would otherwise turn to a late upload. A name without the time and hash lets the run go on.
-- **Should a file stand for a copy if its piece is in another case?** It doesn't, as files' names keep their case. So once `page1` becomes `Page1`, a marked `page1_…` keeps its work marked, but that piece is judged as if it weren't.
-- **Which does a renamed copy stand for, if two of a student's attempts have its piece, time and hash?** Both, and they rank as two edited copies. Rule 10 can then fail, if they differ in their endings and also in lateness, by an offset or a fraction of a second.
+- **Should `doubts` guard a name that a spreadsheet would run as a formula, such as `=scan.pdf`?** It doesn't: files and senders are exactly as uploads.csv has them, so the list is no safer to open than that is. The sheet does guard them, with a `'`.
+- **Is a correction a mistake if it only settles part of a doubt?** It isn't. Pieces for an upload whose assignment is unknown are accepted unchecked, and so is an assignment that lacks the pieces that uploads.csv gives. The upload is then doubtful.
 
 ## Rules that must always hold
 1. A late upload never displaces an on-time piece, unless I chose it.
@@ -15,10 +14,13 @@
 7. A preview changes nothing, and shows what a sort would do.
 8. While the uploads are as they were, saving a copy in another format never stops a run. In a marking folder, it makes the work marked.
 9. Losing an on-time upload from the download never lets a late one take its place in a marking folder, however many sorts come between.
-10. Renaming or converting a piece's only marked copy, keeping its piece, time and hash, never changes its lateness.
+10. Renaming or converting a piece's only marked copy, keeping its piece, time and hash, never changes its lateness. The one exception is a file that stands for two attempts, as below.
+11. Nobody's work is called late or missing while a doubtful upload that concerns it came by their deadline.
+12. A doubtful upload gives no credit: it never makes work complete, and is never copied.
+13. Apart from `-`, an accepted correction gives the same folders and sheet as typing it into uploads.csv.
 
 ## Other rules
-- Work with only some of its pieces is `missing`, and the sheet names them. So is work that isn't due yet, since the program never looks at today's date. A late piece that fills a gap makes the work `late`.
+- Work with only some of its pieces is `missing`, unless a doubt makes it `check`, and the sheet names them. So is work that isn't due yet, since the program never looks at today's date. A late piece that fills a gap makes the work `late`.
 - A partner needn't agree to be listed, so their newer on-time page supersedes a student's own. The preview names the sender. Each member is judged by their own deadline.
 - A deadline lasts to the end of the day, minute or second that it names, so 17:00:59 is on time for 17:00. `minutes_late` is rounded up.
 - Times are written year first. One with no offset is in the assignment's zone. Where a clock change gives it two meanings, it has the one that favors the student.
@@ -28,10 +30,15 @@
 - A choice is for one student and one file, and holds against later uploads. Two choices for one piece, or two marks for one work, are refused. A blank mark is no mark.
 - For marked work, the sheet describes the pieces in the marked folder. Of several versions there, one that the teacher edited counts, then a chosen one, then one that came on time. Files that stand for copies rank as edited ones. A piece that isn't there in either way is judged as usual, and its copy goes to alternatives/.
 - A file that stands for a copy may have other words around or between the piece, time and hash, but each keeps its case. If the piece is apart from the time, it has to be there in whole words. An unchanged copy of that attempt on another shelf goes to spares/.
-- An upload is set aside, and reported, if it's empty, if it's named like a file manager's own, if its assignment or piece can't be told, or if it counts for nobody on the roster. A file that uploads.csv doesn't list is reported too. Neither shows on the sheet.
+- Once `page1` becomes `Page1`, a marked `page1_…` keeps its work marked, but that piece is judged as if it weren't.
+- If two of a student's attempts have a renamed copy's piece, time and hash, it stands for both, and they rank as two edited copies.
+- An upload is set aside, and reported, if it's empty, if it's named like a file manager's own, if its assignment or piece can't be told, or if it counts for nobody on the roster. A file that uploads.csv doesn't list is reported too. Only the doubtful ones show on the sheet, and an empty file isn't doubtful even if it's reported for its assignment.
+- `doubts` gives none of a preview's warnings. On a terminal it replaces control characters, as a preview does, but not when it's saved or piped.
+- A correction is checked even if its file is empty or ignored. Its pieces replace a `-` in uploads.csv, and so does its own `-`. A warning about a corrected upload names its row of uploads.csv.
+- A file that a correction ignores may be absent, have an unreadable time, or clash with another upload over a copy's name. But it's then lost, as it is if its time or bytes change. It never hides the loss of another upload that was listed beside it at a sort.
 - A group upload counts for its known members even if its sender, or another member, isn't on the roster.
 - A run is refused if a listed file is absent, is a link, is listed twice or has an unreadable time. Skipping such a row could let a late piece displace an on-time one.
-- A row keeps its upload's time if it gives the same moment, or is written as before under a corrected assignment or zone. But if it's rewritten with another hour and offset, its copy's name no longer fits, and passes for a lost upload's. A lost upload's copy is refused even if a twin's would have the same name there, and a blank isn't a sender that two uploads share.
+- A row keeps its upload's time if it gives the same moment, or is written as before under a corrected assignment or zone. But if it's rewritten with another hour and offset, its copy's name no longer fits, and passes for a lost upload's. A lost upload's copy is refused even if it's renamed, as to `done page1_…`, or a twin's would have the same name there, and a blank isn't a sender that two uploads share.
 - .filed gets the permissions of uploads.csv whenever it changes. A run is refused if it's damaged.
 - A file's name is matched by whole words and numbers, so `Page_02` is page2 and `page10` isn't page1. An assignment with one piece takes any file. A name that fits two pieces isn't guessed at. The 1 of `hw1` isn't piece 1, and `lab/2.pdf` is only for lab2 if there's no lab.
 - Ids, names, addresses and headings ignore case, and files' names don't. A name that two students share finds neither, and one that's also another student's id or address finds that other student, with no warning. Unknown columns are skipped. So are the spaces around a cell, unless a file's name has them too.
