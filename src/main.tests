@@ -1548,3 +1548,68 @@ test "a former piece's copy is refused even if its upload no longer counts, or i
     expect_left_over([dragged])
   })
 }
+
+fn correct(rows: Str) {
+  write_file("c/corrections.csv", "file,assignment,pieces,members\n{rows}")
+}
+
+test "a corrected upload counts, and can be chosen" with scenarios {
+  with_course(() => {
+    send("IMG_1.jpg", "ann,2027-01-06 09:00")
+    correct("IMG_1.jpg,essay,p1,Ann Lee;bob")
+    write_file("c/choices.csv", "student,file\nann,IMG_1.jpg\n")
+    _ = sort_course()
+    expect contents_of("marking") == "IMG_1.jpg first.txt IMG_1.jpg"
+
+    write_file("c/roster.csv", "{roster}ann2,Ann Lee,\n")
+    stderr = "homework: corrections.csv, row 2: \"Ann Lee\" is the name of several students\n"
+    expect run_command("sort c") == CommandResult { exit_code: 2, stderr }
+  })
+}
+
+// What a row of either table says of an upload. Both assignments have both pages.
+data Cells { task: Task?, pages: [Bool; 2], members: [Bool; 2] }
+type Task = essay | lab
+
+fn Cells.texts(self) -> List<Text> {
+  [
+    @task?.name else "",
+    Page.all.filter(page => @pages[Int(page)]).map(page => page.name).join(";"),
+    Who.all.filter(who => @members[Int(who)]).map(who => who.name).join(";"),
+  ]
+}
+
+data Corrected { sender: Who?, day: Day, listed: Cells, correction: Cells }
+type Corrections = List<Corrected> where it.size <= 5
+
+test "corrections give the same output and files as typing them into uploads.csv" (all: Corrections)
+    with scenarios {
+  set_time_limit(300s)
+  with_course(() => {
+    write_file("c/assignments.csv", "{assignments}lab,2027-01-05,America/New_York,p1;p2\n")
+    var typed = read_file("c/uploads.csv") else "?", rows = ""
+    for number, one in all {
+      start = "{one.sender?.name else "eve"},2027-01-0{one.day} 09:00"
+      (listed, correction) = (one.listed.texts(), one.correction.texts())
+      send("{number}.txt", "{start},{listed.join(",")}")
+      rows = "{number}.txt,{correction.join(",")}\n{rows}"
+      cells = [0, 1, 2].map(at => if correction[at] == "" { listed[at] } else { correction[at] })
+      typed.add("{number}.txt,{start},{cells.join(",")}\n")
+    }
+
+    expect run_command("sort c").exit_code <= 1
+    before = main_host().edit_disk(disk => disk.files)
+    correct(rows)
+    result = run_command("sort c")
+    expect not result.stderr.contains("corrections.csv")
+    remove_file("c/corrections.csv")
+    write_file("c/uploads.csv", typed)
+    after = main_host().edit_disk(disk => disk.files)
+
+    for path, _ in after { remove_file(path) }
+    for path, contents in before { write_file(path, contents) }
+    write_file("c/uploads.csv", typed)
+    expect run_command("sort c") == result
+    expect main_host().edit_disk(disk => disk.files) == after
+  })
+}

@@ -132,7 +132,7 @@ pub fn find_piece(pieces: [Text], name: Str) -> Text? {
   pieces.first_where(piece => unicode.name_key(piece) == key)
 }
 
-fn assignment_in(row: Row, all: [Assignment]) -> read Assignment {
+pub fn assignment_in(row: Row, all: [Assignment]) -> read Assignment {
   id = row.required("assignment")
   find_assignment(all, id) else fail row.refusal("there's no assignment called \"{id}\"")
 }

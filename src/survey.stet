@@ -10,7 +10,7 @@ import ./roster { Roster }
 import ./setup
 import ./sheet
 import ./tables { Refusal }
-import ./uploads { Download }
+import ./uploads { Download, Heap }
 
 pub data Survey { course: Course, holdings: Holdings, record: Record, warnings: List<Text> }
 
@@ -65,7 +65,7 @@ pub fn take_survey(root: io.Folder) -> Survey {
   confirm_sheet(root)
   roster = Roster.read(root.read("roster.csv"))
   assignments = setup.assignments(root.read("assignments.csv"))
-  heap = uploads.read(root.read("uploads.csv"), read_downloads(root), roster, assignments)
+  heap = read_heap(root, roster, assignments)
   course = Course {
     students: roster.students,
     assignments,
@@ -84,6 +84,12 @@ pub fn take_survey(root: io.Folder) -> Survey {
     + left_over_copies(root, course, holdings, earlier).map(path => "{path} {former_piece}")
   if not problems.is_empty() { fail Refusal { problems } }
   Survey { course, holdings, record: earlier, warnings: heap.warnings }
+}
+
+fn read_heap(root: io.Folder, roster: Roster, assignments: [Assignment]) -> Heap {
+  list = root.read("uploads.csv")
+  corrections = read_optional(root, "corrections.csv")
+  uploads.read(list, corrections, read_downloads(root), roster, assignments)
 }
 
 fn read_record(root: io.Folder) -> Record {

@@ -27,6 +27,13 @@ pub fn Row.required(self, column: Str) -> Str {
 // The items of a cell that lists several, as in "ann; bob".
 pub fn Row.items(self, column: Str) -> List<Text> { items_in(@cell(column)) }
 
+// Takes the correction's assignment, pieces and members, where those are filled in.
+pub fn Row.correct(edit self, correction: Row) {
+  for column in ["assignment", "pieces", "members"] {
+    if correction.cell(column) != "" { @cells[column] = correction.written(column) }
+  }
+}
+
 pub fn items_in(cell: Str) -> List<Text> {
   var items = List<Text>()
   for part in cell.split(';') {

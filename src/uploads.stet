@@ -1,4 +1,6 @@
 // Reads uploads.csv, which says who sent each file and when, and the teacher's choices among them.
+part corrections
+
 import codec
 import unicode
 import ./course { Assignment, Choice, Upload, stem_of }
@@ -60,13 +62,14 @@ spec fn is_covered(row: Row, uploads: [Upload], roster: Roster, assignments: [As
 // late one would then displace.
 pub fn read(
   contents: [u8],
+  corrections: [u8],
   downloads: Map<Text, Download>,
   roster: Roster,
   assignments: [Assignment],
 ) -> Heap {
   claim if succeeds {
     every upload in result.uploads {
-      any row in tables.rows("uploads.csv", contents, columns) {
+      any row in corrected_rows(contents, corrections, downloads, roster, assignments) {
         is_from(upload, row, roster, assignments)
       }
     }
@@ -74,13 +77,13 @@ pub fn read(
 
   // A row is never dropped without a word, unless it says to ignore its file.
   claim if succeeds and result.warnings.is_empty() {
-    every row in tables.rows("uploads.csv", contents, columns) {
+    every row in corrected_rows(contents, corrections, downloads, roster, assignments) {
       is_covered(row, result.uploads, roster, assignments)
     }
   }
 
   var heap = Heap {}, problems = List<Text>(), listed = Set<Text>()
-  rows = tables.rows("uploads.csv", contents, columns)
+  rows = corrected_rows(contents, corrections, downloads, roster, assignments)
   for at, row in rows {
     invariant if problems.is_empty() and heap.warnings.is_empty() {
       every i in 0..at { is_covered(rows[i], heap.uploads, roster, assignments) }

@@ -4,14 +4,14 @@ import ./samples { essay, upload }
 fn class() -> Roster { Roster.read("id,email\nann,ann@x\nbob,\ncat,\n") }
 
 // Reads one row about the only downloaded file.
-fn heap_of(file: Str, rest_of_row: Str, contents: Str = "words") -> Heap {
+fn heap_of(file: Str, rest_of_row: Str, contents: Str = "words", corrections: Str = "") -> Heap {
   download = Download { size: contents.size, digest: sha256.sha256(contents) }
   text = "file,sender,received,assignment,pieces,members\n{file},{rest_of_row}\n"
-  read(text, Map.of_pairs([(Text(file), download)]), class(), [essay()])
+  read(text, corrections, Map.of_pairs([(Text(file), download)]), class(), [essay()])
 }
 
-fn outcome(file: Str, rest_of_row: Str, contents: Str = "words") -> Text {
-  heap = heap_of(file, rest_of_row, contents) catch refusal {
+fn outcome(file: Str, rest_of_row: Str, contents: Str = "words", corrections: Str = "") -> Text {
+  heap = heap_of(file, rest_of_row, contents, corrections) catch refusal {
     return "refused: {refusal.problems.join("; ")}"
   }
 
@@ -63,7 +63,7 @@ test "each cell under a blank heading is reported exactly if it names a student"
   [first, second, third] = asides.map(aside => aside.text) else panic("there are three")
   text = ",file,sender,received,pieces,notes, ,\n{first},essay,ann,{noon},{pieces},bob,{second},{third}\n"
   download = Download { size: 1, digest: sha256.sha256("?") }
-  heap = read(text, Map.of_pairs([(Text("essay"), download)]), roster, [essay()])
+  heap = read(text, "", Map.of_pairs([(Text("essay"), download)]), roster, [essay()])
   reported = asides.filter(aside => aside.names_student)
   expect heap.warnings.size == reported.size
   for at, aside in reported {
@@ -91,6 +91,55 @@ test "a damaged list is refused, with all of its mistakes" {
       `uploads.csv, row 3: "essay p1" is on an earlier row too`,
       `uploads.csv, row 4: "../x" isn't a file in uploads/`,
     ].join("; ")
+}
+
+fn corrected(file: Str, cells: Str, rows: Str) -> Text {
+  outcome(file, "ann,{noon},{cells}", corrections: "file,assignment,pieces,members\n{rows}")
+}
+
+test "a correction's filled cells replace the row's, and its blank ones don't" {
+  expect corrected("scan", "poem,p9,dan", "scan,Essay,P2,bob;ann@x") == "p2 for bob+ann"
+  expect corrected("scan", "essay,p1,cat", " scan , , ,") == "p1 for cat"
+  expect corrected("essay p1", ",-", "essay p1,,p2") == "p2 for ann"
+  expect corrected("essay p1", ",-", "essay p1,,,bob") == ""
+  expect corrected("essay p1", "", "essay p1,,-") == ""
+}
+
+test "a correction can't change a sender or a time" {
+  corrections = "file,sender,received,\nessay p1,bob,2027-01-01 09:00,cat"
+  expect heap_of("essay p1", "ann,{noon}", corrections: corrections)
+    == heap_of("essay p1", "ann,{noon}")
+}
+
+test "a mistake in a correction is refused, even if its file is ignored" {
+  (row, mistake) = each(
+    ("Essay,,p1", `"Essay" isn't listed in uploads.csv`),
+    (",,p1", "file is blank"),
+    ("essay,poem", `there's no assignment called "poem"`),
+    ("essay,poem,-", `there's no assignment called "poem"`),
+    ("essay,,,bob;dan", `"dan" isn't on the roster`),
+    ("essay,,-,dan", `"dan" isn't on the roster`),
+    ("essay,,p1;p3", `essay has no piece called "p3"`),
+    ("essay,,p1;-", `essay has no piece called "-"`),
+  )
+  expect corrected("essay", each("", ",-"), row) == "refused: corrections.csv, row 2: {mistake}"
+}
+
+test "each mistaken correction is named" {
+  expect corrected("essay", "", "essay\nessay \npoem")
+    == [
+      `refused: corrections.csv, row 3: "essay" is on an earlier row too`,
+      `corrections.csv, row 4: "poem" isn't listed in uploads.csv`,
+    ].join("; ")
+}
+
+test "what a correction leaves unsettled is still the student's mistake" {
+  expect corrected("scan", "", "scan,,p1")
+    == `"scan" is set aside: its name doesn't say which assignment it's for`
+  expect corrected("scan", ",p3", "scan,essay")
+    == `"scan" is set aside: essay has no piece called "p3"`
+  expect corrected("scan", ",,dan", "scan,essay,p1")
+    == `"scan" is set aside: "dan" isn't on the roster`
 }
 
 test "no name or cell that a student sends can cause a panic" (file: Text, cell: Text) {
