@@ -44,8 +44,8 @@ fn confirm_correction(correction: Row, corrected: Row, roster: Roster, assignmen
     if roster.find(who) is none { fail correction.refusal(roster.doubt(who)) }
   }
 
-  if correction.items("pieces").is_empty() or correction.cell("pieces") == "-" { return }
-  assignment = assignment_in(corrected, assignments) catch SetAside(_) { return }
+  if correction.items("pieces").is_empty() or corrected.is_withdrawn { return }
+  assignment = told_assignment(corrected, assignments) else return
   _ = pieces_in(corrected, assignment) catch SetAside(aside) {
     fail correction.refusal(aside.reason)
   }

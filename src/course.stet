@@ -35,7 +35,7 @@ pub data Upload {
   sender: Text,
   received: Moment,
   written_time: Text,  // as uploads.csv gives it
-  assignment: Text,
+  assignment: Text,    // blank if it's withdrawn, and that can't be told
   pieces: List<Text>,
   members: List<Text>,  // the students that it counts for
   digest: [u8; 32],
@@ -90,6 +90,10 @@ proof fn piece_is_no_shorter(a: Upload, piece_a: Str, b: Upload, piece_b: Str) {
     prove a.tag.bytes == piece_b.bytes[piece_a.size + 1..] + ['_'] + b.tag.bytes
   }
 }
+
+// An upload that a correction ignores is withdrawn. It counts for nobody, like a group's whose
+// members have all been taken off its list, so its copies are still known for what they are.
+pub fn Upload.is_withdrawn(self) -> Bool { @members.is_empty() }
 
 pub fn Upload.is_for(self, assignment: Str, student: Str, piece: Str) -> Bool {
   @assignment == assignment and @members.has(student) and @pieces.has(piece)

@@ -109,11 +109,27 @@ pub fn displaced(work: Work, uploads: [Upload]) -> List<Text> {
   paths
 }
 
+// A withdrawn upload may no longer say which assignment it was for, so its time is read in the
+// work's zone.
+pub spec fn came_by_deadline(work: Work, upload: Upload) -> Bool {
+  if upload.members.is_empty() {
+    times.arrival(upload.written_time, work.zone) is some(arrival) and arrival.moment <= work.due
+  } else {
+    upload.received <= work.due
+  }
+}
+
 // Whether a copy with this upload's tag may have come on time for this work. Another assignment may
 // have another zone, in which the same written time is later.
 fn looks_on_time(work: Work, upload: Upload) -> Bool {
-  claim if upload.received <= work.due { result }
-  claim if upload.assignment == work.assignment { result == (upload.received <= work.due) }
+  claim if came_by_deadline(work, upload) { result }
+  claim if upload.assignment == work.assignment or upload.is_withdrawn() {
+    result == came_by_deadline(work, upload)
+  }
+
+  if upload.is_withdrawn() {
+    return times.came_by(upload.written_time, work.zone, work.due)
+  }
 
   if upload.received <= work.due { return true }
   upload.assignment != work.assignment

@@ -1613,3 +1613,104 @@ test "corrections give the same output and files as typing them into uploads.csv
     expect main_host().edit_disk(disk => disk.files) == after
   })
 }
+
+test "ignoring a file by a correction is like taking its student off a group's list"
+    with scenarios {
+  set_time_limit(300s)
+  with_course(() => {
+    // The file's name doesn't say which zone it's in, and the first assignment's would mislead.
+    zone = each("Asia/Tokyo", "America/New_York")
+    write_file("c/assignments.csv", assignments.replace("essay", "lab,2027-01-05,{zone},p1\nessay"))
+    (time, is_on_time) =
+      each(("17:00", true), ("17:01", false), ("18:00+02:00", true), ("16:00-02:00", false))
+    send("scan.txt", "bob,2027-01-05 {time}")
+    correct("scan.txt,essay,p1")
+    _ = sort_course()
+    page = files_in("marking/essay/bob")[0]
+    (has_late, is_chosen) = each((false, false), (true, false), (true, true))
+    if has_late { send("late.txt", "bob,2027-01-06 09:00,essay,p1") }
+    if is_chosen { write_file("c/choices.csv", "student,file\nbob,late.txt\n") }
+    is_marked = each(false, true)
+    if is_marked {
+      write_file(page.replace(".txt", each(".txt", ".pdf")), "Good")
+    }
+
+    correct(each("scan.txt,,-", "scan.txt,essay,p1,ann"))
+    if is_on_time and has_late and not is_chosen and not is_marked {
+      stderr = "homework: {page.trim_prefix("c/")} {displaced_copy}\n"
+      expect run_command("sort c") == CommandResult { exit_code: 2, stderr }
+      return
+    }
+
+    _ = sort_course()
+    expect sort_course().contains("Copied 0 files and moved 0.")
+    expect files_in("marking").has(page) == is_marked
+    expect files_in("history").has(page.replace("marking", "history")) != is_marked
+  })
+}
+
+test "an upload is lost if uploads.csv ignores it, or if it's ignored and has changed"
+    with scenarios {
+  with_course(() => {
+    send("bobs.txt", "bob,2027-01-05 09:00,essay,p2")
+    _ = sort_course()
+    if each(true, false) {
+      edit_file("c/uploads.csv", "essay,p2", "essay,-")
+      correct("bobs.txt,,,bob")
+    } else {
+      lose_upload("bobs.txt", :bob, :p2, each(Loss.set_aside, :other_bytes, :other_time))
+      correct("bobs.txt,,-")
+    }
+
+    expect_lost(files_in("marking/essay/bob")[0])
+  })
+}
+
+test "a file that a correction ignores doesn't hide the loss of its twin" with scenarios {
+  with_course(() => {
+    for file in ["bobs.txt", "twin.txt"] {
+      send(file, "bob,2027-01-05 09:00,essay,p1", contents: "the same")
+    }
+
+    correct(each("", "twin.txt,,-"))
+    _ = sort_course()
+    correct("twin.txt,,-")
+    if each(true, false) { _ = sort_course() }
+    unlist("bobs.txt")
+    expect_lost(files_in("marking/essay/bob")[0])
+  })
+}
+
+test "a file that a correction ignores may be renamed, and may count again" with scenarios {
+  with_course(() => {
+    _ = sort_course()
+    filed = files_in("marking")
+    if each(true, false) {
+      write_file("c/marks.csv", "student,assignment,mark\nann,essay,B\n")
+    }
+
+    correct(each("", "first.txt,,-"))
+    _ = sort_course()
+    remove_file("c/uploads/first.txt")
+    write_file("c/uploads/new.txt", "first.txt")
+    edit_file("c/uploads.csv", "first.txt", "new.txt")
+    correct("new.txt,,-")
+    expect sort_course().contains("0 complete")
+    correct("")
+    expect sort_course().contains("1 complete") and files_in("marking") == filed
+  })
+}
+
+test "a correction can ignore a file that would stop the run" with scenarios {
+  with_course(() => {
+    send("absent.txt", "bob,2027-01-05 09:00,essay,p1")
+    remove_file("c/uploads/absent.txt")
+    send("timeless.txt", "bob,noon,essay,p1")
+    send("other bytes.txt", "bob,2027-01-05 16:00,essay,p1", contents: "late 44364")
+    send("other offset.txt", "bob,2027-01-05 16:00-05:00,essay,p1", contents: "on time 76846")
+    send("bobs.txt", "bob,2027-01-05 16:00,essay,p1", contents: "on time 76846")
+    correct("absent.txt,,-\ntimeless.txt,,-\nother bytes.txt,,-\nother offset.txt,,-")
+    for _ in 0..2 { _ = sort_course() }
+    expect contents_of("marking/essay/bob") == "on time 76846" and sheet_rows()[1].contains(",no,")
+  })
+}

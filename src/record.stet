@@ -14,8 +14,12 @@ pub data Origin { file: Text, sender: Text, written_time: Text, received: Moment
 
 pub data Filed { piece: Text, tag: Text, origin: Origin }
 
-// The copies in each work's folders, by the keys of its assignment's and its student's ids.
-pub data Record { copies: Map<(Text, Text), List<Filed>> = Map() }
+pub data Record {
+  // The copies in each work's folders, by the keys of its assignment's and its student's ids.
+  copies: Map<(Text, Text), List<Filed>> = Map(),
+  // The files that were withdrawn, which may have no copies to be known by.
+  uncounted: Set<Text> = Set(),
+}
 
 pub Record is Bytes { is_saved = true }
 
@@ -42,7 +46,7 @@ fn origin_of(upload: Upload) -> Origin {
   }
 }
 
-// The uploads that count now.
+// The uploads that count now, or are withdrawn.
 type Listing {
   by_file: Map<Text, Origin>,
   by_sender: Map<(Text, [u8; 32]), List<Origin>>,  // and by their bytes
@@ -50,14 +54,21 @@ type Listing {
 }
 
 fn Listing.new(uploads: [Upload], record: Record) -> Listing {
-  origins = uploads.map(upload => origin_of(upload))
   var recorded_files = Set<Text>()
   for _, copies in record.copies { recorded_files.extend(copies.map(one => one.origin.file)) }
-  Listing {
-    by_file: Map.of(origins, origin => (origin.file, origin)),
-    by_sender: origins.group_by(origin => (origin.sender, origin.digest)),
-    recorded_files,
+  var listing = Listing { by_file: Map(), by_sender: Map(), recorded_files }
+  for upload in uploads {
+    origin = origin_of(upload)
+    listing.by_file[origin.file] = origin
+
+    // A withdrawn upload may be an earlier one, renamed, but it can't make up for a twin's loss.
+    is_new = not listing.recorded_files.has(origin.file) and not record.uncounted.has(origin.file)
+    if is_new or not upload.is_withdrawn() {
+      listing.by_sender.get_or_insert((origin.sender, origin.digest), []).push(origin)
+    }
   }
+
+  listing
 }
 
 // Returns the upload as it's listed now, or none if it's lost: no row has its time and bytes
@@ -164,5 +175,6 @@ pub fn Record.updated(self, course: Course, holdings: Holdings) -> Record {
     }
   }
 
-  Record { copies }
+  withdrawn = course.uploads.filter(upload => upload.is_withdrawn()).map(upload => upload.file)
+  Record { copies, uncounted: Set.of(withdrawn) }
 }

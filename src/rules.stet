@@ -1,7 +1,7 @@
 // The teacher's rules, said of the uploads that were read and the folders that a plan leaves. They
 // don't mention how attempts are ranked, so a mistake in the ranking can't be repeated here.
 import ./course { Course, Upload, name_of_copy }
-import ./filing { Plan, displaces_a_copy, is_displaced }
+import ./filing { Plan, came_by_deadline, displaces_a_copy, is_displaced }
 import ./folders { Holdings }
 import ./shelving { ends_with_file, starts_with_file }
 import ./work { Piece, Work, assemble_all, lists_attempts, teacher_took, was_chosen, was_sent_for }
@@ -82,7 +82,7 @@ spec fn came_on_time(course: Course, work: Work, piece: Piece) -> Bool {
 spec fn has_on_time_copy(course: Course, plan: Plan, piece: Piece) -> Bool {
   any upload in course.uploads {
     starts_with_file(plan.work, :marking, name_of_copy(upload, piece.name))
-      and upload.received <= plan.work.due
+      and came_by_deadline(plan.work, upload)
       and every own in course.uploads {
         if was_sent_for(own, plan.work, piece) and own.tag == upload.tag {
           own.received <= plan.work.due

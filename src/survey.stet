@@ -40,7 +40,7 @@ pub fn take_survey(root: io.Folder) -> Survey {
 
   claim if succeeds {
     last uploads.read returned sent
-      and result.course.uploads == sent.uploads
+      and result.course.uploads == sent.uploads + sent.withdrawn
       and result.warnings == sent.warnings
   }
 
@@ -69,7 +69,7 @@ pub fn take_survey(root: io.Folder) -> Survey {
   course = Course {
     students: roster.students,
     assignments,
-    uploads: heap.uploads,
+    uploads: heap.uploads + heap.withdrawn,
     extensions: setup.extensions(read_optional(root, "extensions.csv"), roster, assignments),
     choices: uploads.choices(read_optional(root, "choices.csv"), roster, heap.uploads),
     marks: setup.marks(read_optional(root, "marks.csv"), roster, assignments),

@@ -31,6 +31,10 @@ pub fn arrival(text: Str, local: Zone) -> Arrival? {
   Arrival { moment, stamp: zone.format("%F_%H%M%S", written.date.at(written.time)) }
 }
 
+pub fn came_by(received: Str, local: Zone, due: Moment) -> Bool {
+  arrival(received, local) is some(came) and came.moment <= due
+}
+
 // Whether some arrival has this stamp.
 pub fn is_stamp(text: Str) -> Bool { read_stamp(text, Zone.new_utc())?.stamp == text }
 

@@ -8,19 +8,22 @@ import ./file_names
 import ./roster { Roster }
 import ./setup
 import ./tables { Refusal, Row }
-import ./times
+import ./times { Arrival }
 
 // A file that was found in uploads/.
 pub data Download { size: Int, digest: [u8; 32] }
 
 pub type Heap {
   pub readonly uploads: List<Upload> = [],
+  pub readonly withdrawn: List<Upload> = [],
   pub readonly warnings: List<Text> = [],       // what doesn't count, and why
   digests: Map<Text, [u8; 32]> = Map(),         // by tag
   arrivals: Map<(Text, Text), Moment> = Map(),  // the first listed, by assignment and tag
 }
   // A tag stands for one file's bytes, so the rest of the program can tell copies by their names.
   claim every upload in @uploads { @digests.get(upload.tag) == upload.digest }
+  claim every upload in @withdrawn { @digests.get(upload.tag) == upload.digest }
+  claim every upload in @withdrawn { upload.members.is_empty() }
 
 // A student's mistake, which keeps one upload from counting but doesn't stop the run.
 data SetAside { reason: Text }
@@ -104,6 +107,10 @@ pub fn read(
   }
 
   if not problems.is_empty() { fail Refusal { problems } }
+  for row in rows {
+    if row.is_withdrawn { heap.withdraw(row, downloads, roster, assignments) }
+  }
+
   heap.warnings.append(rows.flat_map(row => stray_names(row, roster)))
   for file, _ in downloads {
     if not listed.has(file) {
@@ -155,17 +162,50 @@ fn Heap.add(
   pieces = pieces_in(row, assignment)
   members = @members_in(row, roster)
 
-  @push(row, Upload {
+  sent = unplaced_upload(row, file, download, arrival, roster)
+  @push(row, Upload { ..sent, assignment: assignment.id, pieces, members })
+}
+
+// Nothing is asked of a file that's ignored. If it can't account for its copies, it's left out, and
+// they're found to be a lost upload's.
+fn Heap.withdraw(
+  edit self,
+  row: Row,
+  downloads: Map<Text, Download>,
+  roster: Roster,
+  assignments: [Assignment],
+) {
+  file = file_in(row, name => downloads.has(name))
+  download = downloads.get(file) else return
+  told = told_assignment(row, assignments)
+  local = told?.zone else assignments.first()?.zone else return
+  arrival = times.arrival(row.cell("received"), local) else return
+  sent = unplaced_upload(row, file, download, arrival, roster)
+  upload = Upload { ..sent, assignment: told?.id else "" }
+  if @has_other_bytes(upload) or @has_other_offset(upload) { return }
+  @digests[upload.tag] = upload.digest
+  @withdrawn.push(upload)
+}
+
+// Returns what was sent, without saying what it counts as, or for whom.
+fn unplaced_upload(
+  row: Row,
+  file: Str,
+  download: Download,
+  arrival: Arrival,
+  roster: Roster,
+) -> Upload {
+  Upload {
     file,
     sender: roster.find(row.cell("sender")) else row.cell("sender"),
     received: arrival.moment,
-    written_time: received,
-    assignment: assignment.id,
-    pieces,
-    members,
+    written_time: row.cell("received"),
+    assignment: "",
+    pieces: [],
+    members: [],
     digest: download.digest,
     tag: "{arrival.stamp}_{codec.hex(download.digest[..4])}{file_names.ending_of(file)}",
-  })
+  }
 }
 
 const name_clash = "differ in bytes or offset, but their copies would have one name. Change either's time by a second"
@@ -173,11 +213,8 @@ const name_clash = "differ in bytes or offset, but their copies would have one n
 // A tag has only 32 bits of the hash, so a student can easily make two files that share it. Nor has
 // it an offset, or the fraction of a second that may lie between two clicks.
 fn Heap.push(edit self, row: Row, take upload: Upload) {
-  key = (upload.assignment, Text(upload.tag))
-  first = @arrivals.get(key) else upload.received
-  has_other_offset = not (first - 1s < upload.received < first + 1s)
-  has_other_bytes = @digests.get(upload.tag) is some(digest) and digest != upload.digest
-  if has_other_bytes or has_other_offset {
+  has_other_bytes = @has_other_bytes(upload)
+  if has_other_bytes or @has_other_offset(upload) {
     other = @uploads.first_where(
       earlier => earlier.tag == upload.tag
         and (has_other_bytes or earlier.assignment == upload.assignment)
@@ -185,9 +222,18 @@ fn Heap.push(edit self, row: Row, take upload: Upload) {
     fail row.refusal("\"{upload.file}\" and \"{other.file}\" {name_clash}")
   }
 
-  @arrivals[key] = first
+  _ = @arrivals.get_or_insert((upload.assignment, Text(upload.tag)), upload.received)
   @digests[upload.tag] = upload.digest
   @uploads.push(upload)
+}
+
+fn Heap.has_other_bytes(self, upload: Upload) -> Bool {
+  @digests.get(upload.tag) is some(digest) and digest != upload.digest
+}
+
+fn Heap.has_other_offset(self, upload: Upload) -> Bool {
+  first = @arrivals.get((upload.assignment, Text(upload.tag))) else return false
+  not (first - 1s < upload.received < first + 1s)
 }
 
 // Whether some upload could have been given this tag, as in 2027-01-05_140309_3fa9c2d1.pdf.
@@ -214,6 +260,10 @@ fn assignment_in(row: Row, assignments: [Assignment]) -> read Assignment {
 
   setup.find_assignment(assignments, id)
     else fail SetAside { reason: "there's no assignment called \"{id}\"" }
+}
+
+fn told_assignment(row: Row, assignments: [Assignment]) -> read Assignment? {
+  assignment_in(row, assignments) catch SetAside(_) { return none }
 }
 
 fn pieces_in(row: Row, assignment: Assignment) -> List<Text> {
