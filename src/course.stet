@@ -42,6 +42,19 @@ pub data Upload {
   tag: Tag,
 }
 
+// The first of an upload's cells that the teacher has to settle.
+pub type Need = assignment | pieces | members
+
+// An upload that was set aside, but may be somebody's work. It gives no credit.
+pub data Doubt {
+  file: Text,
+  sender: Text,         // as uploads.csv gives it
+  written_time: Text,   // to be read in each assignment's zone
+  assignment: Text?,    // none if it's unknown
+  members: List<Text>,  // the students that it would count for
+  needs: Need,
+}
+
 pub type Students = List<Student>
   where every student in it { it.count(other => other.id == student.id) == 1 }
 
@@ -52,6 +65,7 @@ pub data Course {
   students: Students,
   assignments: Assignments,
   uploads: List<Upload> = [],
+  doubts: List<Doubt> = [],
   extensions: List<Extension> = [],
   choices: List<Choice> = [],
   marks: List<Mark> = [],

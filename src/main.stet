@@ -1,5 +1,6 @@
 // homework preview COURSE
 // homework sort COURSE
+// homework doubts COURSE
 import cli
 import io
 import ./disk
@@ -53,11 +54,12 @@ claim never uses files except [
 type Command =
   | preview(course: cli.File)  // show which uploads count, and change nothing
   | sort(course: cli.File)     // fill the marking folders, and write gradebook.csv
+  | doubts(course: cli.File)   // list the doubtful uploads, to fill in as corrections.csv
 
 Command is cli.Cli
 
 // What a run has to tell the teacher.
-data Outcome { text: Text, warnings: List<Text> }
+data Outcome { text: Text, warnings: List<Text> = [], lists_doubts: Bool = false }
 
 fn preview(course: Path) -> Outcome {
   claim never uses files except [files.read, io.Folder.lock]
@@ -78,6 +80,15 @@ fn sort(course: Path) -> Outcome {
   disk.file_work(root, found, plans)
   text = report.summary(plans, is_done: true) + "Wrote {sheet.path}.\n"
   Outcome { text, warnings: found.warnings }
+}
+
+fn doubts(course: Path) -> Outcome {
+  claim never uses files except [files.read]
+
+  found = survey.read_doubts(io.Folder.open_to_read(course))
+  var text = report.list_to_fill_in(found)
+  if Terminal.is_terminal(:output) { text = text.lines().map(row => report.line(row)).join("") }
+  Outcome { text, lists_doubts: not found.is_empty() }
 }
 
 const displaced_copy = "came on time but no longer counts here, and a late upload would take its place. Restore its upload, choose the late one, or take this copy out"
@@ -119,11 +130,12 @@ fn run(command: Command) -> u8 {
   outcome = match command {
     :preview(course) => preview(course.path())
     :sort(course) => sort(course.path())
+    :doubts(course) => doubts(course.path())
   }
 
   io.with_stdout(add => add(outcome.text))
   complain(outcome.warnings)
-  if outcome.warnings.is_empty() { 0 } else { 1 }
+  if outcome.warnings.is_empty() and not outcome.lists_doubts { 0 } else { 1 }
 }
 
 fn complain(problems: [Text]) {

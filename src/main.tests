@@ -1714,3 +1714,73 @@ test "a correction can ignore a file that would stop the run" with scenarios {
     expect contents_of("marking/essay/bob") == "on time 76846" and sheet_rows()[1].contains(",no,")
   })
 }
+
+test "a doubtful file that's then ignored doesn't hide the loss of its twin" with scenarios {
+  with_course(() => {
+    send("bobs.txt", "bob,2027-01-05 09:00,essay,p1", contents: "the same")
+    send("twin.txt", "bob,2027-01-05 09:00", contents: "the same")
+    expect run_command("sort c").exit_code == 1
+    correct("twin.txt,,-")
+    unlist("bobs.txt")
+    expect_lost(files_in("marking/essay/bob")[0])
+  })
+}
+
+const doubts_heading = "file,assignment,pieces,members,sender,needs\n"
+
+test "doubts works whatever else is wrong, and writes nothing" with scenarios {
+  with_course(() => {
+    _ = sort_course()
+    unlist("first.txt")
+    for name in ["extensions.csv", "choices.csv", "marks.csv", "gradebook.csv", ".filed"] {
+      write_file("c/{name}", "\"")
+    }
+
+    expect run_command("doubts c") == CommandResult { stdout: doubts_heading }
+    send("scan.txt", "ANN@x,2027-01-05 09:00,essay,p9,bob")
+    before = main_host().edit_disk(disk => disk.files)
+    expect run_command("doubts c")
+      == CommandResult { exit_code: 1, stdout: "{doubts_heading}scan.txt,,,,ANN@x,pieces\n" }
+    expect main_host().edit_disk(disk => disk.files) == before
+  })
+}
+
+test "doubts refuses a mistake in its own tables as a preview does" with scenarios {
+  with_course(() => {
+    write_file(
+      "c/{each("roster", "assignments", "uploads", "corrections")}.csv",
+      "file\nscan.txt\n",
+    )
+    result = run_command("doubts c")
+    expect result.exit_code == 2 and result == run_command("preview c")
+  })
+}
+
+test "the list of doubts changes nothing as corrections.csv, whatever the names" (drawn: Text)
+    with scenarios {
+  with_course(() => {
+    middle = drawn.first_bytes(100).replace("/", "").replace("\u{0}", "")  // No disk allows more.
+    for start in ["", " ", "=", "'=", "-", "\u{1b}", "\r", "\n", "\";,;"] {
+      name = "{start}x{middle}x"
+      write_file("c/uploads/{name}", "?")
+      cell = "\"{name.replace("\"", "\"\"")}\""
+      row = "{cell},{cell},2027-01-05 10:00\n"
+      write_file("c/uploads.csv", "{read_file("c/uploads.csv") else ""}{row}")
+    }
+
+    (list, shown) = (run_command("doubts c"), run_command("preview c"))
+    expect list.exit_code == 1 and csv.rows(list.stdout, ',').size == 10
+    write_file("c/corrections.csv", list.stdout)
+    expect (run_command("doubts c"), run_command("preview c")) == (list, shown)
+  })
+}
+
+test "a doubtful file's name can't drive the terminal" with scenarios {
+  with_course(() => {
+    send("\u{1b}[2J.txt", "ann,2027-01-05 10:00")
+    command = start_command("doubts c", has_terminal: true)
+    expect command.wait_for_exit(1h) == 1
+    shown = command.terminal_output()
+    expect shown.contains("\u{fffd}[2J.txt") and not shown.contains("\u{1b}")
+  })
+}

@@ -17,7 +17,7 @@ pub data Filed { piece: Text, tag: Text, origin: Origin }
 pub data Record {
   // The copies in each work's folders, by the keys of its assignment's and its student's ids.
   copies: Map<(Text, Text), List<Filed>> = Map(),
-  // The files that were withdrawn, which may have no copies to be known by.
+  // The files that were withdrawn or doubtful, which may have no copies to be known by.
   uncounted: Set<Text> = Set(),
 }
 
@@ -176,5 +176,5 @@ pub fn Record.updated(self, course: Course, holdings: Holdings) -> Record {
   }
 
   withdrawn = course.uploads.filter(upload => upload.is_withdrawn()).map(upload => upload.file)
-  Record { copies, uncounted: Set.of(withdrawn) }
+  Record { copies, uncounted: Set.of(withdrawn + course.doubts.map(doubt => doubt.file)) }
 }

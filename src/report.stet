@@ -1,6 +1,8 @@
-// Describes the plans for the terminal.
+// Describes the plans and the doubts for the terminal.
+import csv
 import printf
 import unicode
+import ./course { Doubt }
 import ./filing { Plan, place_for }
 import ./pieces { Attempt }
 import ./work { Piece, Status, Work }
@@ -73,6 +75,17 @@ pub fn summary(plans: [Plan], is_done: Bool) -> Text {
     } else {
       "A sort would copy {files} and move {moves.with_commas()}. Nothing was changed.\n"
     }
+}
+
+// The cells are unaltered, since the list has to name the same files once it's corrections.csv.
+pub fn list_to_fill_in(doubts: [Doubt]) -> Text {
+  var writer = csv.Writer.for_programs(',', line_ending: :lf)
+  writer.write_row(["file", "assignment", "pieces", "members", "sender", "needs"])
+  for doubt in doubts {
+    writer.write_row([doubt.file, "", "", "", doubt.sender, doubt.needs.name])
+  }
+
+  writer.take_text()
 }
 
 // Names come from students, and mustn't be able to drive the terminal.

@@ -2,7 +2,7 @@
 import io
 import sha256
 import unicode
-import ./course { Assignment, Course, Upload, name_of_copy, stem_of }
+import ./course { Assignment, Course, Doubt, Upload, name_of_copy, stem_of }
 import ./file_names
 import ./folders { Held, Holdings, Place, Shelf }
 import ./record { Record }
@@ -41,6 +41,7 @@ pub fn take_survey(root: io.Folder) -> Survey {
   claim if succeeds {
     last uploads.read returned sent
       and result.course.uploads == sent.uploads + sent.withdrawn
+      and result.course.doubts == sent.doubts
       and result.warnings == sent.warnings
   }
 
@@ -70,6 +71,7 @@ pub fn take_survey(root: io.Folder) -> Survey {
     students: roster.students,
     assignments,
     uploads: heap.uploads + heap.withdrawn,
+    doubts: heap.doubts,
     extensions: setup.extensions(read_optional(root, "extensions.csv"), roster, assignments),
     choices: uploads.choices(read_optional(root, "choices.csv"), roster, heap.uploads),
     marks: setup.marks(read_optional(root, "marks.csv"), roster, assignments),
@@ -84,6 +86,12 @@ pub fn take_survey(root: io.Folder) -> Survey {
     + left_over_copies(root, course, holdings, earlier).map(path => "{path} {former_piece}")
   if not problems.is_empty() { fail Refusal { problems } }
   Survey { course, holdings, record: earlier, warnings: heap.warnings }
+}
+
+// Reads no more than it needs, so that the teacher can get the list while a sort is refused.
+pub fn read_doubts(root: io.Folder) -> List<Doubt> {
+  roster = Roster.read(root.read("roster.csv"))
+  read_heap(root, roster, setup.assignments(root.read("assignments.csv"))).doubts
 }
 
 fn read_heap(root: io.Folder, roster: Roster, assignments: [Assignment]) -> Heap {

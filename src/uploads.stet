@@ -3,7 +3,8 @@ part corrections
 
 import codec
 import unicode
-import ./course { Assignment, Choice, Upload, stem_of }
+import zone { Zone }
+import ./course { Assignment, Choice, Doubt, Need, Upload, stem_of }
 import ./file_names
 import ./roster { Roster }
 import ./setup
@@ -16,6 +17,7 @@ pub data Download { size: Int, digest: [u8; 32] }
 pub type Heap {
   pub readonly uploads: List<Upload> = [],
   pub readonly withdrawn: List<Upload> = [],
+  pub readonly doubts: List<Doubt> = [],
   pub readonly warnings: List<Text> = [],       // what doesn't count, and why
   digests: Map<Text, [u8; 32]> = Map(),         // by tag
   arrivals: Map<(Text, Text), Moment> = Map(),  // the first listed, by assignment and tag
@@ -26,7 +28,10 @@ pub type Heap {
   claim every upload in @withdrawn { upload.members.is_empty() }
 
 // A student's mistake, which keeps one upload from counting but doesn't stop the run.
-data SetAside { reason: Text }
+data SetAside {
+  reason: Text,
+  needs: Need? = none,  // none if no correction could make it count
+}
 
 const columns: [Str; 3] = ["file", "sender", "received"]
 
@@ -96,12 +101,8 @@ pub fn read(
     if not listed.add(file) {
       problems.push(row.remark("\"{file}\" is on an earlier row too"))
     } else if row.cell("pieces") != "-" {
-      heap.add(row, downloads, roster, assignments) catch failure {
-        match failure {
-          SetAside(aside) =>
-            heap.warnings.push(row.remark("\"{file}\" is set aside: {aside.reason}"))
-          Refusal(refusal) => problems.extend(refusal.problems)
-        }
+      heap.add_or_set_aside(row, downloads, roster, assignments) catch refusal {
+        problems.extend(refusal.problems)
       }
     }
   }
@@ -130,6 +131,34 @@ fn stray_names(row: Row, roster: Roster) -> List<Text> {
     .map(cell => row.remark("\"{cell}\" {stray_name}"))
 }
 
+fn Heap.add_or_set_aside(
+  edit self,
+  row: Row,
+  downloads: Map<Text, Download>,
+  roster: Roster,
+  assignments: [Assignment],
+) {
+  @add(row, downloads, roster, assignments) catch SetAside(aside) {
+    file = file_in(row, name => downloads.has(name))
+    @warnings.push(row.remark("\"{file}\" is set aside: {aside.reason}"))
+    if aside.needs is some(needs) and downloads.get(file)?.size != 0 {
+      @doubts.push(doubt_in(row, file, needs, roster, assignments))
+    }
+  }
+}
+
+fn doubt_in(row: Row, file: Str, needs: Need, roster: Roster, assignments: [Assignment]) -> Doubt {
+  _ = arrival_in(row, Zone.new_utc())  // A time that's readable in one zone is so in all.
+  Doubt {
+    file,
+    sender: row.cell("sender"),
+    written_time: row.cell("received"),
+    assignment: told_assignment(row, assignments)?.id,
+    members: listed_members(row).filter_map(who => roster.find(who)),
+    needs,
+  }
+}
+
 fn Heap.add(
   edit self,
   row: Row,
@@ -155,9 +184,7 @@ fn Heap.add(
 
   download = downloads.get(file) else fail row.refusal("\"{file}\" isn't a file in uploads/")
   assignment = assignment_in(row, assignments)
-  received = row.required("received")
-  arrival = times.arrival(received, assignment.zone)
-    else fail row.refusal("\"{received}\" isn't a time, such as 2027-01-05 14:03")
+  arrival = arrival_in(row, assignment.zone)
   if download.size == 0 { fail SetAside { reason: "it's empty" } }
   pieces = pieces_in(row, assignment)
   members = @members_in(row, roster)
@@ -251,15 +278,23 @@ fn file_in(row: Row, exists: fn(Str) -> Bool) -> Text {
   if exists(row.written("file")) { row.written("file") } else { row.required("file") }
 }
 
+fn arrival_in(row: Row, local: Zone) -> Arrival {
+  received = row.required("received")
+  times.arrival(received, local)
+    else fail row.refusal("\"{received}\" isn't a time, such as 2027-01-05 14:03")
+}
+
 fn assignment_in(row: Row, assignments: [Assignment]) -> read Assignment {
   var id = Text(row.cell("assignment"))
   if id.is_empty() {
-    id = file_names.assignment_of(row.cell("file"), assignments)
-      else fail SetAside { reason: "its name doesn't say which assignment it's for" }
+    id = file_names.assignment_of(row.cell("file"), assignments) else fail SetAside {
+      reason: "its name doesn't say which assignment it's for",
+      needs: :assignment,
+    }
   }
 
   setup.find_assignment(assignments, id)
-    else fail SetAside { reason: "there's no assignment called \"{id}\"" }
+    else fail SetAside { reason: "there's no assignment called \"{id}\"", needs: :assignment }
 }
 
 fn told_assignment(row: Row, assignments: [Assignment]) -> read Assignment? {
@@ -269,29 +304,42 @@ fn told_assignment(row: Row, assignments: [Assignment]) -> read Assignment? {
 fn pieces_in(row: Row, assignment: Assignment) -> List<Text> {
   names = row.items("pieces")
   if names.is_empty() {
-    piece = file_names.piece_of(row.cell("file"), assignment)
-      else fail SetAside { reason: "its name doesn't say which piece of {assignment.id} it is" }
+    piece = file_names.piece_of(row.cell("file"), assignment) else fail SetAside {
+      reason: "its name doesn't say which piece of {assignment.id} it is",
+      needs: :pieces,
+    }
+
     return [piece]
   }
 
   names.map(name => {
-    setup.find_piece(assignment.pieces, name)
-      else fail SetAside { reason: "{assignment.id} has no piece called \"{name}\"" }
+    setup.find_piece(assignment.pieces, name) else fail SetAside {
+      reason: "{assignment.id} has no piece called \"{name}\"",
+      needs: :pieces,
+    }
   })
 }
 
 // An upload counts for the members that it lists, or if it lists none, for its sender.
+fn listed_members(row: Row) -> List<Text> {
+  var listed = row.items("members")
+  if listed.is_empty() { listed.push(row.cell("sender")) }
+  listed
+}
+
 fn Heap.members_in(edit self, row: Row, roster: Roster) -> List<Text> {
   claim if succeeds { are_members(result, row, roster) }
   claim @warnings.size >= old @warnings.size
 
-  var listed = row.items("members")
-  if listed.is_empty() { listed.push(row.cell("sender")) }
+  listed = listed_members(row)
   members = listed.filter_map(who => roster.find(who))
-  doubts = listed.filter(who => roster.find(who) is none).map(who => roster.doubt(who))
-  if members.is_empty() { fail SetAside { reason: doubts.join(", and ") } }
-  for doubt in doubts {
-    @warnings.push(row.remark("{doubt}, so it counts only for the others"))
+  unknown = listed.filter(who => roster.find(who) is none).map(who => roster.doubt(who))
+  if members.is_empty() {
+    fail SetAside { reason: unknown.join(", and "), needs: :members }
+  }
+
+  for reason in unknown {
+    @warnings.push(row.remark("{reason}, so it counts only for the others"))
   }
 
   members

@@ -84,6 +84,35 @@ test "an upload that can't be placed is set aside" {
   expect outcome("cat.jpg", "ann,{noon},,-") == ""
 }
 
+// Shows what a doubt needs, and whose work on which assignment it concerns.
+fn doubted(file: Str, rest_of_row: Str, contents: Str = "words") -> Text {
+  heap_of(file, rest_of_row, contents).doubts
+    .map(doubt => "{doubt.needs.name}: {doubt.assignment else "?"} for {doubt.members.join("+")}")
+    .join("; ")
+}
+
+test "a doubt needs the first cell that's unsettled, and concerns those it would count for" {
+  expect doubted("scan", "dan,{noon}") == "assignment: ? for "
+  expect doubted("essay p1", "ANN@x,{noon},poem") == "assignment: ? for ann"
+  expect doubted("essay", "dan,{noon}") == "pieces: essay for "
+  expect doubted("essay", "ann,{noon},,p1;p3,bob;dan;cat") == "pieces: essay for bob+cat"
+  expect doubted("essay p1", "ann,{noon},,,dan") == "members: essay for "
+}
+
+test "files that count, and empty, ignored and a file manager's ones, aren't doubtful" {
+  expect doubted("essay p1", "ann,{noon},,,bob;dan") == ""
+  expect doubted(each("scan", "essay", "essay p1"), "dan,{noon}", contents: "") == ""
+  expect doubted("scan", "ann,noon", contents: "") == ""
+  expect doubted("scan", "ann,noon,,-") == ""
+  expect doubted("._scan", "ann,noon") == ""
+}
+
+test "a doubtful upload is refused if its time is unreadable" {
+  file = each("scan", "essay", "essay p1")
+  expect outcome(file, "dan,noon").starts_with(`refused: uploads.csv, row 2: "noon" isn't a time`)
+  expect outcome(file, "dan,") == "refused: uploads.csv, row 2: received is blank"
+}
+
 test "a damaged list is refused, with all of its mistakes" {
   expect outcome("essay p1", "ann,noon\nessay p1,ann,{noon}\n../x,ann,{noon}")
     == [
