@@ -55,6 +55,10 @@ pub data Doubt {
   needs: Need,
 }
 
+pub fn Doubt.may_be_for(self, assignment: Str) -> Bool {
+  @assignment is none or @assignment == assignment
+}
+
 pub type Students = List<Student>
   where every student in it { it.count(other => other.id == student.id) == 1 }
 

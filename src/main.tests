@@ -102,6 +102,8 @@ test "a spare number in a file's name doesn't misfile it" with scenarios {
       essay/ann: complete, due 2027-01-05 17:00
         page1  marking  2027-01-04 09:02  essay/page1 (2).pdf
         page2  marking  2027-01-04 09:03  essay/page2 v1.pdf
+        doubtful: essay/page (2).pdf
+        doubtful: essay/page 1-2.pdf
       lab/ann: complete, due 2027-01-05 17:00
         report  marking  2027-01-04 09:01  lab (2).pdf
       lab2/ann: complete, due 2027-01-05 17:00
@@ -411,8 +413,8 @@ test "the sheet says what's late, missing, offered and marked" with scenarios {
     write_file("c/marks.csv", "student,assignment,mark\nann,essay,=A\n")
     _ = sort_course()
     expect sheet_rows() == [
-      "essay,ann,Ann Lee,complete,2027-01-05 17:00,2027-01-04 09:00,,,,p2: late.txt,yes,'=A",
-      "essay,bob,Bob Roy,missing,2027-01-05 17:00,2027-01-05 17:30,30,p2,p1,,no,",
+      "essay,ann,Ann Lee,complete,2027-01-05 17:00,2027-01-04 09:00,,,,p2: late.txt,yes,'=A,",
+      "essay,bob,Bob Roy,missing,2027-01-05 17:00,2027-01-05 17:30,30,p2,p1,,no,,",
     ]
   })
 }
@@ -517,7 +519,7 @@ test "a copy that's saved as a PDF marks the work, and the others are sorted" wi
       """
     expect files_in("marking/essay/ann") == ["{anns_draft}.docx", "{anns_draft}.pdf"]
     expect contents_of("marking/essay/ann") == "Ann's essay\n Good work\n"
-    expect sheet_rows().map(row => row.ends_with(",yes,")) == [true, false]
+    expect sheet_rows().map(row => row.ends_with(",yes,,")) == [true, false]
   })
 }
 
@@ -1091,6 +1093,7 @@ type Loss = unlisted | set_aside | other_bytes | other_time
 
 type Event =
   | upload(sender: Who, is_for_ann: Bool, is_for_bob: Bool, page: Page?, day: Day)
+  | doubt(Who, day: Day, names_essay: Bool)
   | extend(Who, Day)
   | choose_last(Who, Page)
   | mark(Who)
@@ -1117,6 +1120,7 @@ data Pupil {
   due: Day = 5,
   has_mark: Bool = false,
   slots: [Slot; 2] = [Slot {}, Slot {}],
+  doubts: List<Sent> = [],
   teachers_files: Map<Text, Text> = Map(),  // their contents, by their paths
 }
 
@@ -1149,7 +1153,19 @@ fn Pupil.unmarked_version(self, slot: Slot) -> Sent? {
 
 fn Pupil.status(self) -> Str {
   days = @slots.filter_map(slot => @version(slot)?.day)
-  if days.size < 2 { "missing" } else if days.any(day => day > @due) { "late" } else { "complete" }
+  usual = if days.size < 2 {
+    "missing"
+  } else if days.any(day => day > @due) {
+    "late"
+  } else {
+    "complete"
+  }
+
+  match usual {
+    "missing" if not @doubts.is_empty() => "check"
+    "late" if @doubts.any(sent => sent.day <= @due) => "check"
+    else => usual
+  }
 }
 
 fn Pupil.shelf_of(self, slot: Slot, sent: Sent) -> Shelf {
@@ -1182,22 +1198,28 @@ fn Pupil.cells(self) -> Text {
     offers.join("; "),
     if @is_marked() { "yes" } else { "no" },
     if @has_mark { "A" } else { "" },
+    @doubts.map(sent => sent.file).join("; "),
   ]
   cells.join(",")
 }
 
 // Expects a preview to change nothing, and to give the moves and counts of the sort that follows.
-// Returns the piece, shelf and file of each attempt that it shows.
-fn preview_and_sort() -> List<Text> {
+// Returns the piece, shelf and file of each attempt that it shows, and each doubtful file's line.
+fn preview_and_sort(doubts: [Sent]) -> List<Text> {
   before = main_host().edit_disk(disk => disk.files)
   (details, summary) = run_command("preview c").stdout.cut_text("\n\n")
   expect main_host().edit_disk(disk => disk.files) == before
+  sorted = run_command("sort c")
+  expect sorted.exit_code == if doubts.is_empty() { 0 } else { 1 }
+  expect sorted.stderr.lines().size == doubts.size
+  expect doubts.all(sent => sorted.stderr.contains("\"{sent.file}\" is set aside"))
   expect summary
-    == sort_course()
+    == sorted.stdout
       .replace("Copied", "A sort would copy")
       .replace("moved", "move")
       .replace("\nWrote gradebook.csv", " Nothing was changed")
   details.lines().filter_map(line => {
+    if line.starts_with("  doubtful: ") { return Text(line) }
     [piece, shelf, _, _, file, ..] = (try line.strip_prefix("  ")).words().list() else return none
     "{piece} {shelf} {file}"
   })
@@ -1224,7 +1246,7 @@ fn write_decisions(pupils: [Pupil]) {
 
 fn sort_and_compare(edit pupils: List<Pupil>) {
   write_decisions(pupils)
-  shown = preview_and_sort()
+  shown = preview_and_sort(pupils.flat_map(pupil => pupil.doubts))
   var placed = List<Text>()
   for who in Who.all {
     edit pupil = pupils[Int(who)]
@@ -1263,6 +1285,8 @@ fn sort_and_compare(edit pupils: List<Pupil>) {
         placed.push("{page.name} {shelf} {sent.file}")
       }
     }
+
+    for sent in pupil.doubts { placed.push("  doubtful: {sent.file}") }
   }
 
   expect shown == placed
@@ -1323,6 +1347,11 @@ test "a term matches a plain model" (term: Term) with scenarios {
               pupils[Int(who)].slots[Int(one)].sent.push(Sent { file, day })
             }
           }
+        }
+        :doubt(who, day, names_essay) => {
+          file = "{number}.txt"
+          send(file, "{who.name}@x,2027-01-0{day} 09:00,{if names_essay { "essay" } else { "" }}")
+          pupils[Int(who)].doubts.push(Sent { file, day })
         }
         :extend(who, day) => pupils[Int(who)].due = max(day, 5)
         :choose_last(who, page) => {
@@ -1782,5 +1811,148 @@ test "a doubtful file's name can't drive the terminal" with scenarios {
     expect command.wait_for_exit(1h) == 1
     shown = command.terminal_output()
     expect shown.contains("\u{fffd}[2J.txt") and not shown.contains("\u{1b}")
+  })
+}
+
+// Runs a test on a course with an upload that needs its pieces, one that needs its members, one
+// that needs its assignment, and an empty one.
+fn with_doubts(scene: fn()) {
+  scenarios.run(main, autostart: false, () => {
+    write_file("c/roster.csv", "id\nann\nbob\ncat\n")
+    write_file(
+      "c/assignments.csv",
+      "id,due,zone,pieces\nessay,2027-01-05 17:00,UTC,page1;page2\nlab,2027-01-03 17:00,UTC,report\n",
+    )
+    write_file("c/uploads.csv", "file,sender,received\n")
+    send("essay/IMG_1.jpg", "ann,2027-01-04 09:00", contents: "Ann's first page\n")
+    send("essay/ann page1.pdf", "ann,2027-01-06 09:00", contents: "Ann's first page again\n")
+    send("essay/ann page2.pdf", "ann,2027-01-04 09:05", contents: "Ann's second page\n")
+    send("essay/page1.pdf", "bob@home.example,2027-01-04 10:00", contents: "Bob's first page\n")
+    send("essay/IMG_2.jpg", "bob,2027-01-04 10:05", contents: "")
+    send("scan.pdf", "cat,2027-01-06 11:00", contents: "Cat's essay\n")
+    send("lab/report.pdf", "cat,2027-01-04 12:00", contents: "Cat's report\n")
+    scene()
+  })
+}
+
+test "a preview shows the doubtful uploads, and the work to check" with scenarios {
+  with_doubts(() => {
+    result = run_command("preview c")
+    expect result.exit_code == 1 and result.stderr.contains("scan.pdf")
+    expect result.stdout == """
+      essay/ann: check, due 2027-01-05 17:00
+        page1  marking  2027-01-06 09:00  essay/ann page1.pdf (late)
+        page2  marking  2027-01-04 09:05  essay/ann page2.pdf
+        doubtful: essay/IMG_1.jpg
+      essay/bob: missing, due 2027-01-05 17:00
+        page1  missing
+        page2  missing
+      essay/cat: check, due 2027-01-05 17:00
+        page1  missing
+        page2  missing
+        doubtful: scan.pdf
+      lab/ann: missing, due 2027-01-03 17:00
+        report  missing
+      lab/bob: missing, due 2027-01-03 17:00
+        report  missing
+      lab/cat: late, due 2027-01-03 17:00
+        report  marking  2027-01-04 12:00  lab/report.pdf (late)
+        doubtful: scan.pdf
+
+      essay: 0 complete, 0 late, 1 missing, 2 to check; 0 with an alternative
+      lab: 0 complete, 1 late, 2 missing; 0 with an alternative
+      A sort would copy 3 files and move 0. Nothing was changed.
+
+      """
+  })
+}
+
+test "the teacher fills in the list of doubts, and then changes it" with scenarios {
+  with_doubts(() => {
+    list = """
+      file,assignment,pieces,members,sender,needs
+      essay/IMG_1.jpg,,,,ann,pieces
+      essay/page1.pdf,,,,bob@home.example,members
+      scan.pdf,,,,cat,assignment
+
+      """
+    expect run_command("doubts c") == CommandResult { exit_code: 1, stdout: list }
+    write_file("c/corrections.csv", list)
+    unfilled = run_command("sort c")
+    expect unfilled.exit_code == 1 and unfilled.stderr.contains("IMG_1.jpg")
+    expect unfilled.stdout == """
+      essay: 0 complete, 0 late, 1 missing, 2 to check; 0 with an alternative
+      lab: 0 complete, 1 late, 2 missing; 0 with an alternative
+      Copied 3 files and moved 0.
+      Wrote gradebook.csv.
+
+      """
+
+    filled = """
+      essay/IMG_1.jpg,,page1,
+      essay/page1.pdf,,,bob
+      essay/IMG_2.jpg,,-,
+      scan.pdf,essay,page1;page2,
+      lab/report.pdf,,,ann;cat
+      """
+    correct(filled)
+    expect sort_course() == """
+      marking/essay/ann/page1_2027-01-06_090000_d7107f34.pdf -> alternatives
+      essay: 1 complete, 1 late, 1 missing; 1 with an alternative
+      lab: 0 complete, 2 late, 1 missing; 0 with an alternative
+      Copied 5 files and moved 1.
+      Wrote gradebook.csv.
+
+      """
+
+    correct(filled.replace("IMG_1.jpg,,page1", "IMG_1.jpg,,-"))
+    page = "marking/essay/ann/page1_2027-01-04_090000_b143fb30.jpg"
+    expect run_command("sort c")
+      == CommandResult { exit_code: 2, stderr: "homework: {page} {displaced_copy}\n" }
+
+    correct(filled.replace(",,,bob", ",,-,"))
+    expect sort_course() == """
+      marking/essay/bob/page1_2027-01-04_100000_db197e4b.pdf -> history
+      essay: 1 complete, 1 late, 1 missing; 1 with an alternative
+      lab: 0 complete, 2 late, 1 missing; 0 with an alternative
+      Copied 0 files and moved 1.
+      Wrote gradebook.csv.
+
+      """
+
+    correct(filled.replace("ann;cat", "anne;cat"))
+    stderr = "homework: corrections.csv, row 6: \"anne\" isn't on the roster\n"
+    expect run_command("sort c") == CommandResult { exit_code: 2, stderr }
+  })
+}
+
+test "a doubt concerns its members, marked or not, each by their own deadline" with scenarios {
+  scenarios.run(main, autostart: false, () => {
+    write_file("c/roster.csv", "id\nann\nbob\ncat\n")
+    write_file(
+      "c/assignments.csv",
+      "id,due,zone,pieces\nessay,2027-01-05 17:00,America/New_York,draft\n",
+    )
+    write_file("c/extensions.csv", "student,assignment,due\nbob,essay,2027-01-06 09:00\n")
+    write_file("c/marks.csv", "student,assignment,mark\nbob,essay,7\n")
+    write_file("c/uploads.csv", "file,sender,received,members\n")
+    send("scan.pdf", "cat,2027-01-06 09:00:59,ann;bob")
+    send("essay/ours.pdf", "ann,2027-01-07 09:00,ann;bob")
+    result = run_command("preview c")
+    expect result.exit_code == 1 and result.stderr.contains("scan.pdf")
+    expect result.stdout == """
+      essay/ann: late, due 2027-01-05 17:00
+        draft  marking  2027-01-07 09:00  essay/ours.pdf (late)
+        doubtful: scan.pdf
+      essay/bob: check, marked, due 2027-01-06 09:00
+        draft  alternatives  2027-01-07 09:00  essay/ours.pdf (late, from ann)
+        doubtful: scan.pdf
+      essay/cat: missing, due 2027-01-05 17:00
+        draft  missing
+
+      essay: 0 complete, 1 late, 1 missing, 1 to check; 1 with an alternative
+      A sort would copy 2 files and move 0. Nothing was changed.
+
+      """
   })
 }

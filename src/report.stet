@@ -19,6 +19,7 @@ pub fn details(plans: [Plan]) -> Text {
       line("{work.assignment}/{work.student.id}{name}: {work.status().name}{marked}, due {due}")
     )
     text.add(unicode.format_table(work.pieces.flat_map(piece => piece_rows(work, piece)), []))
+    for doubt in work.doubts { text.add(line("  doubtful: {doubt.file}")) }
   }
 
   text
@@ -63,7 +64,7 @@ pub fn summary(plans: [Plan], is_done: Bool) -> Text {
 
   for assignment, works in plans.map(plan => plan.work).group_by(work => work.assignment) {
     counts =
-      Status.all.map(status => "{works.count(work => work.status() == status)} {status.name}")
+      Status.all.filter_map(status => tally(status, works.count(work => work.status() == status)))
     offered = works.count(work => not filing.offered(work).is_empty())
     text.add("{assignment}: {counts.join(", ")}; {offered} with an alternative\n")
   }
@@ -75,6 +76,11 @@ pub fn summary(plans: [Plan], is_done: Bool) -> Text {
     } else {
       "A sort would copy {files} and move {moves.with_commas()}. Nothing was changed.\n"
     }
+}
+
+fn tally(status: Status, count: Int) -> Text? {
+  if status is not :check { return "{count} {status.name}" }
+  if count == 0 { none } else { "{count} to check" }
 }
 
 // The cells are unaltered, since the list has to name the same files once it's corrections.csv.

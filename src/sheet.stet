@@ -20,7 +20,7 @@ pub fn archived_path(contents: [u8]) -> Text {
 
 const header: List<Text> = [
   "assignment", "student", "name", "status", "due", "received", "minutes_late", "late_pieces",
-  "missing_pieces", "alternatives", "marked", "mark",
+  "missing_pieces", "alternatives", "marked", "mark", "doubtful",
 ]
 
 pub fn text(works: [Work]) -> Text {
@@ -106,5 +106,6 @@ fn cells(work: Work) -> List<Text> {
     filing.offered(work).join("; "),
     if work.is_marked { "yes" } else { "no" },
     work.mark else "",
+    work.doubts.map(doubt => doubt.file).join("; "),
   ]
 }

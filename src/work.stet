@@ -1,9 +1,10 @@
 // Assembles each student's version of each assignment.
 import zone { Zone }
-import ./course { Assignment, Choice, Course, Student, Upload, deadline, name_of_copy }
+import ./course { Assignment, Choice, Course, Doubt, Student, Upload, deadline, name_of_copy }
 import ./file_names
 import ./folders { Held, Holdings }
 import ./pieces { Attempt }
+import ./times
 
 pub type Piece {
   pub readonly name: Text,
@@ -22,6 +23,7 @@ pub type Work {
   pub readonly due: Moment,  // with any extension
   pub readonly zone: Zone,
   pub readonly pieces: List<Piece>,
+  pub readonly doubts: List<Doubt>,  // those that concern it
   pub readonly held: List<Held>,
   pub readonly mark: Text?,
   pub readonly is_marked: Bool,
@@ -31,17 +33,22 @@ pub type Work {
   }
   claim @is_marked or every file in @held { file.is_untouched or file.place.shelf is not :marking }
 
-pub type Status = complete | late | missing
+pub type Status = complete | late | missing | check
 
 pub fn Piece.is_late(self) -> Bool { @counted is some(attempt) and attempt.is_late }
 
 pub fn Work.status(self) -> Status {
-  claim (result is :missing) == any piece in @pieces { piece.counted is none }
+  claim (result is :missing)
+    == (@doubts.is_empty() and any piece in @pieces { piece.counted is none })
   claim (result is :complete)
     == every piece in @pieces { piece.counted is some(attempt) and not attempt.is_late }
 
-  if @pieces.any(piece => piece.counted is none) { return :missing }
-  if @pieces.any(piece => piece.is_late()) { :late } else { :complete }
+  if @pieces.any(piece => piece.counted is none) {
+    return if @doubts.is_empty() { :missing } else { :check }
+  }
+
+  if not @pieces.any(piece => piece.is_late()) { return :complete }
+  if @doubts.any(doubt => times.came_by(doubt.written_time, @zone, @due)) { :check } else { :late }
 }
 
 pub spec fn was_sent_for(upload: Upload, work: Work, piece: Piece) -> Bool {
@@ -281,9 +288,10 @@ fn assemble_class(course: Course, assignment: Assignment, holdings: Holdings) ->
   }
 
   uploads = course.uploads.filter(upload => upload.assignment == assignment.id)
+  doubts = course.doubts.filter(doubt => doubt.may_be_for(assignment.id))
   course.students.map(student => {
     held = holdings.get((assignment.id, student.id)) else []
-    assemble(course, assignment, student, uploads, held)
+    assemble(course, assignment, student, uploads, doubts, held)
   })
 }
 
@@ -292,6 +300,7 @@ fn assemble(
   assignment: Assignment,
   student: Student,
   uploads: [Upload],
+  doubts: [Doubt],
   held: [Held],
 ) -> Work {
   proved require uploads == course.uploads.filter(upload => upload.assignment == assignment.id)
@@ -325,6 +334,7 @@ fn assemble(
     pieces: assignment.pieces.map(
       name => assemble_piece(name, own, due, choices, marked, renamed_in(marked, name, own))
     ),
+    doubts: doubts.filter(doubt => doubt.members.has(student.id)),
     held,
     mark,
     is_marked,

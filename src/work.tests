@@ -1,6 +1,7 @@
 import ./course { Extension, Mark }
 import ./folders { Place }
 import ./samples { class_with, hour, upload }
+import ./setup
 
 fn whole_essay(file: Str, at: Int, members: List<Text>) -> Upload {
   Upload { ..upload(file, at), pieces: ["p1", "p2"], members }
@@ -35,6 +36,32 @@ test "each member is judged by their own deadline" {
   var course = class_with([whole_essay("all", 11, ["ann", "bob"])])
   course.extensions.push(Extension { student: "bob", assignment: "essay", due: hour(11) })
   expect outcome(course) == "ann late all all, bob complete all all"
+}
+
+test "a doubt's time is read in each assignment's zone, unless it has an offset" {
+  due = "2027-01-05 17:00"
+  assignments =
+    setup.assignments("id,due,zone,pieces\na,{due}Z,Asia/Tokyo,p1\nb,{due}Z,America/Lima,p1")
+  late = Upload { ..upload("late", 0), received: assignments[0].due + 1h }
+  (time, statuses) = each(
+    ("12:00:59", "check check"),
+    ("12:01", "check late"),
+    ("17:00:59Z", "check check"),
+    ("17:01Z", "late late"),
+  )
+  doubt = Doubt {
+    file: "scan",
+    sender: "ann",
+    written_time: "2027-01-05 {time}",
+    assignment: none,
+    members: ["ann"],
+    needs: :assignment,
+  }
+
+  uploads = assignments.map(assignment => Upload { ..late, assignment: assignment.id })
+  works = assemble_all(Course { ..class_with(uploads), assignments, doubts: [doubt] }, Map())
+  expect works.filter(work => work.student.id == "ann").map(work => work.status().name).join(" ")
+    == statuses
 }
 
 test "a choice covers one student and one piece" {

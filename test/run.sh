@@ -17,13 +17,13 @@ diff course/history/essay/ann/page1_*.txt course/uploads/essay/ann.txt
 
 printf '\357\273\277' > expected.csv
 cat >> expected.csv <<'END'
-assignment,student,name,status,due,received,minutes_late,late_pieces,missing_pieces,alternatives,marked,mark
-essay,ann,Ann Lee,complete,2027-01-05 17:00,2027-01-05 16:40,,,,page2: essay/ann page 2.txt,no,
-essay,bob,Bob Roy,missing,2027-01-05 17:00,2027-01-05 11:30,,,page2,,no,
-"essay","cat","Cat Diaz","missing","2027-01-05 17:00","","","","page1; page2","","no",""
-lab,ann,Ann Lee,late,2027-01-06 23:59,2027-01-07 07:45,466,data,,,no,
-lab,bob,Bob Roy,complete,2027-01-08 23:59,2027-01-07 07:45,,,,,no,
-"lab","cat","Cat Diaz","missing","2027-01-06 23:59","","","","report; data","","no",""
+assignment,student,name,status,due,received,minutes_late,late_pieces,missing_pieces,alternatives,marked,mark,doubtful
+essay,ann,Ann Lee,complete,2027-01-05 17:00,2027-01-05 16:40,,,,page2: essay/ann page 2.txt,no,,
+essay,bob,Bob Roy,missing,2027-01-05 17:00,2027-01-05 11:30,,,page2,,no,,
+"essay","cat","Cat Diaz","missing","2027-01-05 17:00","","","","page1; page2","","no","",""
+lab,ann,Ann Lee,late,2027-01-06 23:59,2027-01-07 07:45,466,data,,,no,,
+lab,bob,Bob Roy,complete,2027-01-08 23:59,2027-01-07 07:45,,,,,no,,
+"lab","cat","Cat Diaz","missing","2027-01-06 23:59","","","","report; data","","no","",""
 END
 tr -d '\r' < course/gradebook.csv | diff expected.csv -
 
