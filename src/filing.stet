@@ -113,7 +113,7 @@ pub fn displaced(work: Work, uploads: [Upload]) -> List<Text> {
 // work's zone.
 pub spec fn came_by_deadline(work: Work, upload: Upload) -> Bool {
   if upload.members.is_empty() {
-    times.arrival(upload.written_time, work.zone) is some(arrival) and arrival.moment <= work.due
+    times.is_no_later(upload.written_time, work.zone, work.due)
   } else {
     upload.received <= work.due
   }

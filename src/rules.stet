@@ -1,10 +1,14 @@
 // The teacher's rules, said of the uploads that were read and the folders that a plan leaves. They
 // don't mention how attempts are ranked, so a mistake in the ranking can't be repeated here.
-import ./course { Course, Upload, name_of_copy }
+import ./course { Course, Doubt, Upload, name_of_copy }
 import ./filing { Plan, came_by_deadline, displaces_a_copy, is_displaced }
 import ./folders { Holdings }
 import ./shelving { ends_with_file, starts_with_file }
-import ./work { Piece, Work, assemble_all, lists_attempts, teacher_took, was_chosen, was_sent_for }
+import ./times
+import ./work {
+  Piece, Work, assemble_all, concerns, lists_attempts, lists_doubts, teacher_took, was_chosen,
+  was_sent_for,
+}
 
 // A marked folder doesn't change at all, which Plan claims.
 pub spec fn keeps_rules(course: Course, plan: Plan) -> Bool {
@@ -150,10 +154,14 @@ spec fn teacher_took_late(course: Course, work: Work, piece: Piece) -> Bool {
   }
 }
 
+spec fn has_gap(course: Course, work: Work) -> Bool {
+  any piece in work.pieces { not was_sent(course, work, piece) }
+}
+
 pub proof fn status_is_fair(course: Course, holdings: Holdings, work: Work) {
   require assemble_all(course, holdings).has(work)
   claim (work.status() is :missing)
-    == any piece in work.pieces { not was_sent(course, work, piece) }
+    == (has_gap(course, work) and not any doubt in course.doubts { concerns(doubt, work) })
   claim if work.status() is :complete {
     every piece in work.pieces { came_on_time(course, work, piece) }
   }
@@ -162,4 +170,31 @@ pub proof fn status_is_fair(course: Course, holdings: Holdings, work: Work) {
   claim work.status() is :complete or any piece in work.pieces {
     not came_on_time(course, work, piece) or teacher_took_late(course, work, piece)
   }
+
+  prove lists_doubts(course, work)
+}
+
+spec fn may_be_on_time_work(doubt: Doubt, work: Work) -> Bool {
+  concerns(doubt, work) and times.is_no_later(doubt.written_time, work.zone, work.due)
+}
+
+pub proof fn doubts_are_heeded(course: Course, holdings: Holdings, work: Work) {
+  require assemble_all(course, holdings).has(work)
+
+  // Nobody is called late or missing while something that they sent in time is in doubt.
+  claim if work.status() is :late | :missing {
+    every doubt in course.doubts { not may_be_on_time_work(doubt, work) }
+  }
+
+  // The teacher is only asked to check work that a doubt may change.
+  claim if work.status() is :check {
+    any doubt in course.doubts {
+      concerns(doubt, work) and (has_gap(course, work) or may_be_on_time_work(doubt, work))
+    }
+  }
+
+  claim if has_gap(course, work) { work.status() is :missing | :check }
+
+  prove lists_doubts(course, work)
+  prove has_gap(course, work) == any piece in work.pieces { piece.counted is none }
 }

@@ -31,7 +31,17 @@ pub fn arrival(text: Str, local: Zone) -> Arrival? {
   Arrival { moment, stamp: zone.format("%F_%H%M%S", written.date.at(written.time)) }
 }
 
+// The code doesn't read every time in every zone, so a proof can't suppose that each call returns.
+pub spec fn is_no_later(received: Str, local: Zone, due: Moment) -> Bool {
+  opaque
+  arrival(received, local) returns _
+    and arrival(received, local) is some(came)
+    and came.moment <= due
+}
+
 pub fn came_by(received: Str, local: Zone, due: Moment) -> Bool {
+  claim result == is_no_later(received, local, due)
+
   arrival(received, local) is some(came) and came.moment <= due
 }
 

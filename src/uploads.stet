@@ -138,6 +138,8 @@ fn Heap.add_or_set_aside(
   roster: Roster,
   assignments: [Assignment],
 ) {
+  claim if fails Refusal(refusal) { not refusal.problems.is_empty() }
+
   @add(row, downloads, roster, assignments) catch SetAside(aside) {
     file = file_in(row, name => downloads.has(name))
     @warnings.push(row.remark("\"{file}\" is set aside: {aside.reason}"))

@@ -42,6 +42,10 @@ pub fn Work.status(self) -> Status {
     == (@doubts.is_empty() and any piece in @pieces { piece.counted is none })
   claim (result is :complete)
     == every piece in @pieces { piece.counted is some(attempt) and not attempt.is_late }
+  claim if result is not :complete and every piece in @pieces { piece.counted is not none } {
+    (result is :check)
+      == any doubt in @doubts { times.is_no_later(doubt.written_time, @zone, @due) }
+  }
 
   if @pieces.any(piece => piece.counted is none) {
     return if @doubts.is_empty() { :missing } else { :check }
@@ -227,6 +231,24 @@ spec fn is_as_found(course: Course, holdings: Holdings, work: Work) -> Bool {
       == (has_mark or work.held.any(file => file.place.shelf is :marking and not file.is_untouched))
 }
 
+pub spec fn concerns(doubt: Doubt, work: Work) -> Bool {
+  doubt.members.has(work.student.id) and if doubt.assignment is some(id) { id == work.assignment }
+}
+
+pub spec fn lists_doubts(course: Course, work: Work) -> Bool {
+  opaque
+  work.doubts == course.doubts.filter(doubt => concerns(doubt, work))
+}
+
+proof fn filters_find_doubts(doubts: [Doubt], work: Work) {
+  claim doubts
+      .filter(doubt => doubt.may_be_for(work.assignment))
+      .filter(doubt => doubt.members.has(work.student.id))
+    == doubts.filter(doubt => concerns(doubt, work))
+
+  if not doubts.is_empty() { filters_find_doubts(doubts[..doubts.size - 1], work) }
+}
+
 // Returns one Work for each assignment and student, in the order that the teacher listed them.
 pub fn assemble_all(course: Course, holdings: Holdings) -> List<Work> {
   // Every student appears exactly once for each assignment, and nobody else appears.
@@ -250,6 +272,8 @@ pub fn assemble_all(course: Course, holdings: Holdings) -> List<Work> {
       and is_as_found(course, holdings, work)
       and any assignment in course.assignments { is_set_by(course, assignment, work) }
   }
+
+  claim every work in result { lists_doubts(course, work) }
 
   var works = List<Work>()
   for done, assignment in course.assignments {
@@ -287,6 +311,8 @@ fn assemble_class(course: Course, assignment: Assignment, holdings: Holdings) ->
       and is_set_by(course, assignment, work)
   }
 
+  claim every work in result { lists_doubts(course, work) }
+
   uploads = course.uploads.filter(upload => upload.assignment == assignment.id)
   doubts = course.doubts.filter(doubt => doubt.may_be_for(assignment.id))
   course.students.map(student => {
@@ -304,6 +330,7 @@ fn assemble(
   held: [Held],
 ) -> Work {
   proved require uploads == course.uploads.filter(upload => upload.assignment == assignment.id)
+  proved require doubts == course.doubts.filter(doubt => doubt.may_be_for(assignment.id))
   claim result.student == student and result.assignment == assignment.id
   claim result.due == deadline(assignment, student.id, course.extensions)
   claim result.pieces.map(piece => piece.name) == assignment.pieces
@@ -312,6 +339,7 @@ fn assemble(
     == (course.marks.any(given => given.student == student.id and given.assignment == assignment.id)
       or held.any(file => file.place.shelf is :marking and not file.is_untouched))
   claim lists_attempts(course, result)
+  claim lists_doubts(course, result)
   claim counts_only_own(course, result)
   claim honors_uploads(course, result)
   claim every piece in result.pieces { finds_renamed(course, result, piece) }
@@ -345,6 +373,7 @@ fn assemble(
   }
 
   proof ranking_honors_uploads(course, work)
+  proof filters_find_doubts(course.doubts, work)
   work
 }
 
