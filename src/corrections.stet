@@ -5,6 +5,15 @@ fn correction_rows(contents: [u8]) -> List<Row> {
   tables.rows("corrections.csv", contents, ["file"])
 }
 
+fn listed_rows(contents: [u8]) -> List<Row> { tables.rows("uploads.csv", contents, columns) }
+
+// The correction is for the listed row's file, and has been typed into it.
+spec fn applies(correction: Row, listed: Row, row: Row) -> Bool {
+  opaque
+  (names_file(listed, correction.written("file")) or names_file(listed, correction.cell("file")))
+    and tables.is_corrected(row, listed, correction)
+}
+
 // Returns the rows of uploads.csv as if the teacher had typed the corrections there.
 fn corrected_rows(
   contents: [u8],
@@ -13,11 +22,43 @@ fn corrected_rows(
   roster: Roster,
   assignments: [Assignment],
 ) -> List<Row> {
-  var rows = tables.rows("uploads.csv", contents, columns), positions = Map<Text, Size>()
-  for at, row in rows { positions[file_in(row, name => downloads.has(name))] = at }
+  claim if succeeds {
+    result.size == listed_rows(contents).size and every at, row in listed_rows(contents) {
+      identical(result[at], row)
+        or any correction in correction_rows(corrections) { applies(correction, row, result[at]) }
+    }
+  }
+
+  // No correction is dropped.
+  claim if succeeds {
+    every correction in correction_rows(corrections) {
+      any at, row in listed_rows(contents) { applies(correction, row, result[at]) }
+    }
+  }
+
+  var rows = listed_rows(contents), positions = Map<Text, Size>()
+  spec listed = rows
+  for at, row in rows {
+    invariant every file, i in positions { i < rows.size and names_file(rows[i], file) }
+
+    positions[file_of(row, downloads)] = at
+  }
 
   var problems = List<Text>(), corrected = Set<Size>()
-  for correction in correction_rows(corrections) {
+  all = correction_rows(corrections)
+  for done, correction in all {
+    invariant rows.size == listed.size
+    invariant every at, row in listed {
+      identical(rows[at], row)
+        or (corrected.has(at) and any one in all { applies(one, row, rows[at]) })
+    }
+
+    invariant if problems.is_empty() {
+      every i in 0..done {
+        any at, row in listed { corrected.has(at) and applies(all[i], row, rows[at]) }
+      }
+    }
+
     {
       file = file_in(correction, name => positions.has(name))
       at = positions.get(file)
@@ -27,6 +68,7 @@ fn corrected_rows(
       }
 
       rows[at].correct(correction)
+      prove applies(correction, listed[at], rows[at])
       confirm_correction(correction, rows[at], roster, assignments)
     } catch refusal {
       problems.extend(refusal.problems)

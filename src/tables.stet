@@ -28,8 +28,22 @@ pub fn Row.required(self, column: Str) -> Str {
 // The items of a cell that lists several, as in "ann; bob".
 pub fn Row.items(self, column: Str) -> List<Text> { items_in(@cell(column)) }
 
+// The row is the original with the correction's filled cells typed in, under three headings only.
+pub spec fn is_corrected(row: Row, original: Row, correction: Row) -> Bool {
+  opaque
+  every column: Text {
+    if column is "assignment" | "pieces" | "members" and correction.cell(column) != "" {
+      row.written(column) == correction.written(column)
+    } else {
+      row.written(column) == original.written(column)
+    }
+  }
+}
+
 // Takes the correction's assignment, pieces and members, where those are filled in.
 pub fn Row.correct(edit self, correction: Row) {
+  claim is_corrected(self, old self, correction)
+
   for column in ["assignment", "pieces", "members"] {
     if correction.cell(column) != "" { @cells[column] = correction.written(column) }
   }

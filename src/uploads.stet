@@ -66,6 +66,13 @@ spec fn is_covered(row: Row, uploads: [Upload], roster: Roster, assignments: [As
   row.cell("pieces") == "-" or any upload in uploads { is_from(upload, row, roster, assignments) }
 }
 
+// The doubt has the row's file, time and members.
+spec fn is_about(doubt: Doubt, row: Row, roster: Roster) -> Bool {
+  names_file(row, doubt.file)
+    and doubt.written_time == row.cell("received")
+    and are_members(doubt.members, row, roster)
+}
+
 // A row whose file or time is lost is refused and not skipped, as it may be an on-time piece that a
 // late one would then displace.
 pub fn read(
@@ -90,6 +97,21 @@ pub fn read(
     }
   }
 
+  claim if succeeds {
+    every doubt in result.doubts {
+      any row in corrected_rows(contents, corrections, downloads, roster, assignments) {
+        is_about(doubt, row, roster)
+      }
+    }
+  }
+
+  // A doubtful file gives no credit, since only uploads do.
+  claim if succeeds {
+    every doubt in result.doubts {
+      every upload in result.uploads { upload.file != doubt.file }
+    }
+  }
+
   var heap = Heap {}, problems = List<Text>(), listed = Set<Text>()
   rows = corrected_rows(contents, corrections, downloads, roster, assignments)
   for at, row in rows {
@@ -97,7 +119,12 @@ pub fn read(
       every i in 0..at { is_covered(rows[i], heap.uploads, roster, assignments) }
     }
 
-    file = file_in(row, name => downloads.has(name))
+    invariant every upload in heap.uploads { listed.has(upload.file) }
+    invariant every doubt in heap.doubts {
+      listed.has(doubt.file) and every upload in heap.uploads { upload.file != doubt.file }
+    }
+
+    file = file_of(row, downloads)
     if not listed.add(file) {
       problems.push(row.remark("\"{file}\" is on an earlier row too"))
     } else if row.cell("pieces") != "-" {
@@ -138,10 +165,24 @@ fn Heap.add_or_set_aside(
   roster: Roster,
   assignments: [Assignment],
 ) {
+  // The row gives an upload, a doubt or neither.
+  claim @uploads == old @uploads
+    or (@uploads.last() is some(added)
+      and @uploads == old @uploads + [added]
+      and added.file == file_of(row, downloads)
+      and is_from(added, row, roster, assignments)
+      and @doubts == old @doubts)
+  claim @doubts == old @doubts
+    or (@doubts.last() is some(added)
+      and @doubts == old @doubts + [added]
+      and added.file == file_of(row, downloads)
+      and is_about(added, row, roster))
+  claim @warnings.size >= old @warnings.size
+  claim if succeeds and @warnings.is_empty() { @uploads != old @uploads }
   claim if fails Refusal(refusal) { not refusal.problems.is_empty() }
 
   @add(row, downloads, roster, assignments) catch SetAside(aside) {
-    file = file_in(row, name => downloads.has(name))
+    file = file_of(row, downloads)
     @warnings.push(row.remark("\"{file}\" is set aside: {aside.reason}"))
     if aside.needs is some(needs) and downloads.get(file)?.size != 0 {
       @doubts.push(doubt_in(row, file, needs, roster, assignments))
@@ -173,13 +214,15 @@ fn Heap.add(
   } else {
     @uploads.last() is some(added)
       and @uploads == old @uploads + [added]
+      and added.file == file_of(row, downloads)
       and is_from(added, row, roster, assignments)
   }
 
+  claim @doubts == old @doubts
   claim @warnings.size >= old @warnings.size
   claim if fails Refusal(refusal) { not refusal.problems.is_empty() }
 
-  file = file_in(row, name => downloads.has(name))
+  file = file_of(row, downloads)
   if file_names.is_clutter(file) {
     fail SetAside { reason: "it's named like a file manager's own" }
   }
@@ -204,7 +247,7 @@ fn Heap.withdraw(
   roster: Roster,
   assignments: [Assignment],
 ) {
-  file = file_in(row, name => downloads.has(name))
+  file = file_of(row, downloads)
   download = downloads.get(file) else return
   told = told_assignment(row, assignments)
   local = told?.zone else assignments.first()?.zone else return
@@ -278,6 +321,10 @@ pub fn is_tag(text: Str) -> Bool {
 // The spaces around the cell are kept only if a file's name has them too.
 fn file_in(row: Row, exists: fn(Str) -> Bool) -> Text {
   if exists(row.written("file")) { row.written("file") } else { row.required("file") }
+}
+
+fn file_of(row: Row, downloads: Map<Text, Download>) -> Text {
+  file_in(row, name => downloads.has(name))
 }
 
 fn arrival_in(row: Row, local: Zone) -> Arrival {
