@@ -38,3 +38,13 @@ send 10 2 6
 tr -d , < ../second.txt | grep -qF "Copied $((students * 2)) files and moved $students."
 grep -qF "week10: $students complete, 0 late, 0 missing; $((students / 10)) with" ../second.txt
 [ "$(wc -l < gradebook.csv)" -eq $((students * 10 + 1)) ]
+
+# Every student then sends a page that can't be placed, and the teacher corrects them all.
+send 1 9 5
+code=0
+"$PROGRAM" doubts . > ../doubts.csv || code=$?
+[ "$code" = 1 ]
+[ "$(wc -l < ../doubts.csv)" -eq $((students * 10 + 1)) ]
+sed 's/,,,,/,,page2,,/' ../doubts.csv > corrections.csv
+"$PROGRAM" sort . > ../third.txt
+tr -d , < ../third.txt | grep -qF "Copied $((students * 10)) files and moved $((students * 10))."
