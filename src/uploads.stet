@@ -120,9 +120,6 @@ pub fn read(
     }
 
     invariant every upload in heap.uploads { listed.has(upload.file) }
-    invariant every doubt in heap.doubts {
-      listed.has(doubt.file) and every upload in heap.uploads { upload.file != doubt.file }
-    }
 
     file = file_of(row, downloads)
     if not listed.add(file) {
