@@ -1,8 +1,7 @@
 # Notes
 
 ## Open questions
-- **Should `doubts` guard a name that a spreadsheet would run as a formula, such as `=scan.pdf`?** It doesn't: files and senders are exactly as uploads.csv has them, so the list is no safer to open than that is. The sheet does guard them, with a `'`.
-- **Is a correction a mistake if it only settles part of a doubt?** It isn't. Pieces for an upload whose assignment is unknown are accepted unchecked, and so is an assignment that lacks the pieces that uploads.csv gives. The upload is then doubtful.
+- **Does a too-late upload still count if it's in a folder that's already marked,** as when `closes` is added after the marking? It does, since marked work is never replaced (rule 2), and the sheet describes what was marked. Its copy stays, the preview remarks `too late`, and the sheet has the piece as late. The student's other attempts give the alternatives.
 
 ## Rules that must always hold
 1. A late upload never displaces an on-time piece, unless I chose it.
@@ -18,6 +17,8 @@
 11. Nobody's work is called late or missing while a doubtful upload that concerns it came by their deadline.
 12. A doubtful upload gives no credit: it never makes work complete, and is never copied.
 13. Apart from `-`, an accepted correction gives the same folders and sheet as typing it into uploads.csv.
+14. No sort puts a too-late upload into a marking folder, unless I chose it.
+15. An assignment that never closes is sorted as if there were no `closes` column: none of its uploads is too late.
 
 ## Other rules
 - Work with only some of its pieces is `missing`, unless a doubt makes it `check`, and the sheet names them. So is work that isn't due yet, since the program never looks at today's date. A late piece that fills a gap makes the work `late`.
@@ -25,15 +26,21 @@
 - A deadline lasts to the end of the day, minute or second that it names, so 17:00:59 is on time for 17:00. `minutes_late` is rounded up.
 - Times are written year first. One with no offset is in the assignment's zone. Where a clock change gives it two meanings, it has the one that favors the student.
 - Of a student's extensions and the class's deadline, the latest holds.
+- An upload is too late if it comes after both `closes` and the student's own deadline. So an extension past `closes` holds, and leaves no time for late work after it. A group's upload may be too late for only some of its members.
+- `closes` and `due` are compared by their last instants, so `2027-01-05 17:00` is earlier than `2027-01-05`. `doubts` refuses a mistaken `closes` too.
+- A too-late upload that's chosen ranks as a chosen late one, so it waits in alternatives/ if the work is marked without it.
+- If `closes` has a fraction of a second, and the same file comes on both sides of it within that second, the two share one copy, which goes where the earlier one belongs.
 - Of two uploads with the same time, the one lower in uploads.csv is the newer.
 - Only the newest late attempt is an alternative, and not if it has the same bytes as the one that counts.
 - A choice is for one student and one file, and holds against later uploads. Two choices for one piece, or two marks for one work, are refused. A blank mark is no mark.
-- For marked work, the sheet describes the pieces in the marked folder. Of several versions there, one that the teacher edited counts, then a chosen one, then one that came on time. Files that stand for copies rank as edited ones. A piece that isn't there in either way is judged as usual, and its copy goes to alternatives/.
+- For marked work, the sheet describes the pieces in the marked folder. Of several versions there, one that the teacher edited counts, then a chosen one, then one that came on time, then one that isn't too late. Files that stand for copies rank as edited ones. A piece that isn't there in either way is judged as usual, and its copy goes to alternatives/.
 - A file that stands for a copy may have other words around or between the piece, time and hash, but each keeps its case. If the piece is apart from the time, it has to be there in whole words. An unchanged copy of that attempt on another shelf goes to spares/.
 - Once `page1` becomes `Page1`, a marked `page1_…` keeps its work marked, but that piece is judged as if it weren't.
 - If two of a student's attempts have a renamed copy's piece, time and hash, it stands for both, and they rank as two edited copies.
 - An upload is set aside, and reported, if it's empty, if it's named like a file manager's own, if its assignment or piece can't be told, or if it counts for nobody on the roster. A file that uploads.csv doesn't list is reported too. Only the doubtful ones show on the sheet, and an empty file isn't doubtful even if it's reported for its assignment.
+- `doubts` prints files and senders exactly as uploads.csv has them, even one that a spreadsheet would run as a formula, such as `=scan.pdf`. The sheet guards those with a `'`.
 - `doubts` gives none of a preview's warnings. On a terminal it replaces control characters, as a preview does, but not when it's saved or piped.
+- A correction may settle only part of a doubt, and the upload is then doubtful. Pieces for an upload whose assignment is unknown are accepted unchecked, and so is an assignment that lacks the pieces that uploads.csv gives.
 - A correction is checked even if its file is empty or ignored. Its pieces replace a `-` in uploads.csv, and so does its own `-`. A warning about a corrected upload names its row of uploads.csv.
 - A file that a correction ignores may be absent, have an unreadable time, or clash with another upload over a copy's name. But it's then lost, as it is if its time or bytes change. It doesn't hide the loss of its sender's twin, unless the last sort didn't record it, when it passes for that file renamed. A sort records the files that count, are doubtful or are ignored by a correction.
 - A group upload counts for its known members even if its sender, or another member, isn't on the roster.
