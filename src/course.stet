@@ -11,7 +11,8 @@ pub type PieceNames = List<Text>
 pub data Assignment {
   id: Text,
   pieces: PieceNames,
-  due: Moment,  // the last instant that's on time
+  due: Moment,             // the last instant that's on time
+  closes: Moment? = none,  // the last instant at which late work is taken
   zone: zone.Zone,
 }
 

@@ -29,7 +29,8 @@ pub fn assignments(contents: [u8]) -> List<Assignment> {
     zone_name = row.required("zone")
     local = tzdata.load(zone_name)
       else fail row.refusal("\"{zone_name}\" isn't a time zone, such as Europe/London or UTC")
-    found.push(Assignment { id, pieces, due: due_in(row, local), zone: local })
+    due = deadline_in(row, "due", local)
+    found.push(Assignment { id, pieces, due, closes: closes_in(row, due, local), zone: local })
   }
 
   found
@@ -62,7 +63,7 @@ fn extension_in(row: Row, roster: Roster, all: [Assignment]) -> Extension {
   Extension {
     student: roster.student_in(row),
     assignment: assignment.id,
-    due: due_in(row, assignment.zone),
+    due: deadline_in(row, "due", assignment.zone),
   }
 }
 
@@ -137,8 +138,15 @@ pub fn assignment_in(row: Row, all: [Assignment]) -> read Assignment {
   find_assignment(all, id) else fail row.refusal("there's no assignment called \"{id}\"")
 }
 
-fn due_in(row: Row, local: Zone) -> Moment {
-  text = row.required("due")
+fn closes_in(row: Row, due: Moment, local: Zone) -> Moment? {
+  if row.cell("closes").is_empty() { return none }
+  closes = deadline_in(row, "closes", local)
+  if closes < due { fail row.refusal("closes is earlier than due") }
+  closes
+}
+
+fn deadline_in(row: Row, column: Str, local: Zone) -> Moment {
+  text = row.required(column)
   times.deadline(text, local)
     else fail row.refusal("\"{text}\" isn't a deadline, such as 2027-01-05 or 2027-01-05 17:00")
 }
