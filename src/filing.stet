@@ -62,7 +62,10 @@ pub fn place_for(work: Work, piece: Piece, upload: Upload) -> Place {
 pub fn offered(work: Work) -> List<Text> {
   work.pieces.flat_map(piece => {
     piece.attempts
-      .filter(attempt => place_for(work, piece, attempt.upload).shelf is :alternatives)
+      .filter(
+        attempt => attempt.is_eligible()
+          and place_for(work, piece, attempt.upload).shelf is :alternatives
+      )
       .map(attempt => "{piece.name}: {attempt.upload.file}")
   })
 }
@@ -71,7 +74,7 @@ pub fn offered(work: Work) -> List<Text> {
 // attempts would have that name, and what counts now is late and wasn't chosen.
 pub spec fn is_displaced(work: Work, piece: Piece, upload: Upload) -> Bool {
   piece.counted is some(counted)
-    and counted.is_late
+    and counted.is_late()
     and not counted.is_chosen
     and starts_with_file(work, :marking, name_of_copy(upload, piece.name))
     and piece.attempts.all(attempt => attempt.upload.tag != upload.tag)
@@ -95,7 +98,7 @@ pub fn displaced(work: Work, uploads: [Upload]) -> List<Text> {
   var paths = List<Text>()
   for piece in work.pieces {
     counted = piece.counted else continue
-    if not counted.is_late or counted.is_chosen { continue }
+    if not counted.is_late() or counted.is_chosen { continue }
     for file in work.held {
       if file.place.shelf is not :marking { continue }
       tag = file.place.name.strip_prefix("{piece.name}_") else continue

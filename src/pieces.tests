@@ -1,7 +1,8 @@
 import ./samples { upload }
 
 fn sent(file: Str, at: Int, is_chosen: Bool = false, is_marked: Bool = false) -> Attempt {
-  Attempt { upload: upload(file, at), is_late: at > 10, is_chosen, is_marked, is_edited: false }
+  timing: Timing = if at <= 10 { :on_time } else if at <= 20 { :late } else { :too_late }
+  Attempt { upload: upload(file, at), timing, is_chosen, is_marked, is_edited: false }
 }
 
 // Shows the file that counts, and then the alternatives.
@@ -37,4 +38,24 @@ test "a choice holds against whatever comes later" {
 test "what was marked holds against a newer attempt, and against a choice" {
   expect outcome([sent("a", 1, is_marked: true), sent("b", 2), sent("c", 12)]) == "a b c"
   expect outcome([sent("a", 1, is_marked: true), sent("b", 11, is_chosen: true)]) == "a b"
+}
+
+test "a too-late attempt neither counts nor is offered" {
+  expect outcome([sent("a", 21)]) == "nothing"
+  expect outcome([sent("b", 21), sent("a", 11)]) == "a"
+  expect outcome([sent("a", 1), sent("b", 11), sent("c", 21)]) == "a b"
+}
+
+test "a too-late attempt that's chosen is like a late one" {
+  chosen = sent("c", 21, is_chosen: true)
+  expect outcome([sent("a", 1), sent("b", 11), chosen, sent("d", 22)]) == "c"
+  expect outcome([sent("a", 1, is_marked: true), sent("b", 11), chosen]) == "a c"
+}
+
+test "a too-late attempt that was marked counts, unless another was marked as much" {
+  marked = sent("c", 21, is_marked: true)
+  expect outcome([marked, sent("d", 22)]) == "c"
+  expect outcome([sent("a", 1), sent("b", 11), marked]) == "c a b"
+  expect outcome([sent("b", 11, is_marked: true), marked]) == "b"
+  expect outcome([sent("b", 11, is_marked: true), Attempt { ..marked, is_edited: true }]) == "c b"
 }

@@ -40,7 +40,8 @@ fn piece_rows(work: Work, piece: Piece) -> List<List<Text>> {
 
 fn remarks(work: Work, attempt: Attempt) -> Text {
   var found = List<Text>()
-  if attempt.is_late { found.push("late") }
+  if attempt.timing is :late { found.push("late") }
+  if attempt.timing is :too_late { found.push("too late") }
   if attempt.is_chosen { found.push("chosen") }
   if attempt.upload.sender != work.student.id { found.push("from {attempt.upload.sender}") }
   if found.is_empty() { "" } else { " ({found.join(", ")})" }

@@ -136,8 +136,8 @@ proof fn filing_is_fair(course: Course, plan: Plan, piece: Piece) {
 
   // A late attempt that wasn't chosen only counts if all of them are late, and it displaces
   // nothing.
-  if piece.counted is some(counted) and counted.is_late and not counted.is_chosen {
-    prove every attempt in piece.attempts { attempt.is_late }
+  if piece.counted is some(counted) and counted.is_late() and not counted.is_chosen {
+    prove every attempt in piece.attempts { attempt.is_late() }
     prove not came_on_time(course, plan.work, piece)
     prove every upload in course.uploads { not is_displaced(plan.work, piece, upload) }
     prove not has_on_time_copy(course, plan, piece)

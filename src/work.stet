@@ -3,7 +3,7 @@ import zone { Zone }
 import ./course { Assignment, Choice, Course, Doubt, Student, Upload, deadline, name_of_copy }
 import ./file_names
 import ./folders { Held, Holdings }
-import ./pieces { Attempt }
+import ./pieces { Attempt, Timing }
 import ./times
 
 pub type Piece {
@@ -21,6 +21,7 @@ pub type Work {
   pub readonly student: Student,
   pub readonly assignment: Text,
   pub readonly due: Moment,  // with any extension
+  pub readonly closes: Moment?,
   pub readonly zone: Zone,
   pub readonly pieces: List<Piece>,
   pub readonly doubts: List<Doubt>,  // those that concern it
@@ -35,13 +36,13 @@ pub type Work {
 
 pub type Status = complete | late | missing | check
 
-pub fn Piece.is_late(self) -> Bool { @counted is some(attempt) and attempt.is_late }
+pub fn Piece.is_late(self) -> Bool { @counted is some(attempt) and attempt.is_late() }
 
 pub fn Work.status(self) -> Status {
   claim (result is :missing)
     == (@doubts.is_empty() and any piece in @pieces { piece.counted is none })
   claim (result is :complete)
-    == every piece in @pieces { piece.counted is some(attempt) and not attempt.is_late }
+    == every piece in @pieces { piece.counted is some(attempt) and not attempt.is_late() }
   claim if result is not :complete and every piece in @pieces { piece.counted is not none } {
     (result is :check)
       == any doubt in @doubts { times.is_no_later(doubt.written_time, @zone, @due) }
@@ -61,13 +62,22 @@ pub spec fn was_sent_for(upload: Upload, work: Work, piece: Piece) -> Bool {
     and upload.pieces.has(piece.name)
 }
 
+fn timing_of(received: Moment, due: Moment, closes: Moment?) -> Timing {
+  if received <= due { return :on_time }
+  if closes is some(last) and received > last { :too_late } else { :late }
+}
+
+pub spec fn came_too_late(upload: Upload, work: Work) -> Bool {
+  upload.received > work.due and work.closes is some(closes) and upload.received > closes
+}
+
 // A piece is only ever filled from an upload that lists the student.
 spec fn counts_only_own(course: Course, work: Work) -> Bool {
   every piece in work.pieces {
     if piece.counted is some(attempt) {
       course.uploads.has(attempt.upload)
         and was_sent_for(attempt.upload, work, piece)
-        and attempt.is_late == (attempt.upload.received > work.due)
+        and attempt.is_late() == (attempt.upload.received > work.due)
     }
   }
 }
@@ -107,13 +117,14 @@ pub spec fn teacher_took(course: Course, work: Work, piece: Piece, upload: Uploa
 }
 
 // A piece's attempts are the uploads that were sent for it, and each says truly whether it's late,
-// chosen, marked or edited.
+// too late, chosen, marked or edited.
 pub spec fn lists_attempts(course: Course, work: Work) -> Bool {
   every piece in work.pieces {
     (every attempt in piece.attempts {
       course.uploads.has(attempt.upload)
         and was_sent_for(attempt.upload, work, piece)
-        and attempt.is_late == (attempt.upload.received > work.due)
+        and attempt.is_late() == (attempt.upload.received > work.due)
+        and (attempt.timing is :too_late) == came_too_late(attempt.upload, work)
         and attempt.is_chosen == was_chosen(course, work, piece, attempt.upload)
         and attempt.is_marked == was_marked(work, piece, attempt.upload)
         and attempt.is_edited == was_edited(work, piece, attempt.upload)
@@ -126,13 +137,13 @@ pub spec fn lists_attempts(course: Course, work: Work) -> Bool {
   }
 }
 
-// A piece that was sent isn't missing, and one that came on time gives way to a late one only at
-// the teacher's word.
+// A piece that was sent isn't missing, unless it came too late, and one that came on time gives way
+// to a late one only at the teacher's word.
 spec fn honors_uploads(course: Course, work: Work) -> Bool {
   opaque
   every piece in work.pieces {
     every upload in course.uploads {
-      if was_sent_for(upload, work, piece) {
+      if was_sent_for(upload, work, piece) and not came_too_late(upload, work) {
         piece.counted is some(attempt)
           and if upload.received <= work.due {
             attempt.upload.received <= work.due or teacher_took(course, work, piece, attempt.upload)
@@ -213,10 +224,11 @@ proof fn marked_version_outranks(course: Course, work: Work, piece: Piece) {
   }
 }
 
-// The work has this assignment's pieces, and its student's own deadline.
+// The work has this assignment's pieces and closing time, and its student's own deadline.
 spec fn is_set_by(course: Course, assignment: Assignment, work: Work) -> Bool {
   work.assignment == assignment.id
     and work.due == deadline(assignment, work.student.id, course.extensions)
+    and work.closes == assignment.closes
     and work.pieces.map(piece => piece.name) == assignment.pieces
 }
 
@@ -333,6 +345,7 @@ fn assemble(
   proved require doubts == course.doubts.filter(doubt => doubt.may_be_for(assignment.id))
   claim result.student == student and result.assignment == assignment.id
   claim result.due == deadline(assignment, student.id, course.extensions)
+  claim result.closes == assignment.closes
   claim result.pieces.map(piece => piece.name) == assignment.pieces
   claim result.held == held
   claim result.is_marked
@@ -345,6 +358,7 @@ fn assemble(
   claim every piece in result.pieces { finds_renamed(course, result, piece) }
 
   due = deadline(assignment, student.id, course.extensions)
+  closes = assignment.closes
   mark = course.marks.first_where(
     given => given.student == student.id and given.assignment == assignment.id
   )?.mark
@@ -358,9 +372,10 @@ fn assemble(
     student,
     assignment: assignment.id,
     due,
+    closes,
     zone: assignment.zone,
     pieces: assignment.pieces.map(
-      name => assemble_piece(name, own, due, choices, marked, renamed_in(marked, name, own))
+      name => assemble_piece(name, own, due, closes, choices, marked, renamed_in(marked, name, own))
     ),
     doubts: doubts.filter(doubt => doubt.members.has(student.id)),
     held,
@@ -381,6 +396,7 @@ fn assemble_piece(
   name: Text,
   uploads: [Upload],
   due: Moment,
+  closes: Moment?,
   choices: [Choice],
   marked: [Held],
   renamed: [Upload],
@@ -389,11 +405,11 @@ fn assemble_piece(
   claim if result.counted is some(attempt) {
     uploads.has(attempt.upload)
       and attempt.upload.pieces.has(name)
-      and attempt.is_late == (attempt.upload.received > due)
+      and attempt.is_late() == (attempt.upload.received > due)
   }
 
   claim every upload in uploads {
-    if upload.pieces.has(name) {
+    if upload.pieces.has(name) and timing_of(upload.received, due, closes) is not :too_late {
       result.counted is some(attempt)
         and if upload.received <= due {
           attempt.upload.received <= due
@@ -406,7 +422,7 @@ fn assemble_piece(
   claim every attempt in result.attempts {
     uploads.has(attempt.upload)
       and attempt.upload.pieces.has(name)
-      and attempt.is_late == (attempt.upload.received > due)
+      and attempt.timing == timing_of(attempt.upload.received, due, closes)
       and attempt.is_chosen
         == choices.any(choice => choice.file == attempt.upload.file and choice.piece == name)
       and attempt.is_marked
@@ -426,7 +442,7 @@ fn assemble_piece(
 
   attempts = uploads.filter(upload => upload.pieces.has(name)).map(upload => Attempt {
     upload,
-    is_late: upload.received > due,
+    timing: timing_of(upload.received, due, closes),
     is_chosen: choices.any(choice => choice.file == upload.file and choice.piece == name),
     is_marked: renamed.has(upload) or has_copy(marked, upload, name),
     is_edited: renamed.has(upload)

@@ -1,6 +1,6 @@
 import ./course { Extension, Mark }
 import ./folders { Place }
-import ./samples { class_with, hour, upload }
+import ./samples { class_with, essay, hour, upload }
 import ./setup
 
 fn whole_essay(file: Str, at: Int, members: List<Text>) -> Upload {
@@ -78,4 +78,15 @@ test "a mark, or a changed file, keeps the version that's in the folder" {
   expect outcome(course, [Held { place, is_untouched: false }]).starts_with("ann complete first ")
   course.marks.push(Mark { student: "ann", assignment: "essay", mark: "B" })
   expect outcome(course, [Held { place, is_untouched: true }]).starts_with("ann complete first ")
+}
+
+test "an extension holds past the closing time, and nothing is taken after it" {
+  (at, bobs) = each((30, "complete all all"), (31, "missing - -"))
+  course = Course {
+    ..class_with([whole_essay("all", at, ["ann", "bob"])]),
+    assignments: [Assignment { ..essay(), closes: hour(20) }],
+    extensions: [Extension { student: "bob", assignment: "essay", due: hour(30) }],
+  }
+
+  expect outcome(course) == "ann missing - -, bob {bobs}"
 }
