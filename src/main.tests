@@ -1076,6 +1076,7 @@ test "an upload that's replaced during a sort isn't filed under its old name" wi
 type Who = ann | bob
 type Page = p1 | p2
 type Day = Int where 3 <= it <= 8  // The essay is due on the 5th.
+type Closing = Int where 5 <= it <= 7
 
 // Every upload in a term ends with .txt.
 table Format | ending: Str {
@@ -1095,6 +1096,7 @@ type Event =
   | upload(sender: Who, is_for_ann: Bool, is_for_bob: Bool, page: Page?, day: Day)
   | doubt(Who, day: Day, names_essay: Bool)
   | extend(Who, Day)
+  | close(Closing?)
   | choose_last(Who, Page)
   | mark(Who)
   | export(Who, Export)
@@ -1118,6 +1120,7 @@ fn Slot.has_copy(self, sent: Sent) -> Bool { not (@is_converted and @filed == se
 
 data Pupil {
   due: Day = 5,
+  closes: Closing? = none,
   has_mark: Bool = false,
   slots: [Slot; 2] = [Slot {}, Slot {}],
   doubts: List<Sent> = [],
@@ -1141,13 +1144,20 @@ fn Pupil.contents_of(self, folder: Str) -> Text {
   @copies_in(folder).map(path => read_file(path) else "?").join(" ")
 }
 
+// The attempts from oldest to newest, without those that are too late and weren't chosen.
+fn Pupil.accepted(self, slot: Slot) -> List<Sent> {
+  in_order = slot.sent.sorted_by(sent => sent.day)
+  closes = @closes else return in_order
+  in_order.filter(sent => sent.day <= max(@due, closes) or slot.chosen == sent)
+}
+
 fn Pupil.version(self, slot: Slot) -> Sent? {
   if @is_marked() and slot.filed is not none { slot.filed } else { @unmarked_version(slot) }
 }
 
 fn Pupil.unmarked_version(self, slot: Slot) -> Sent? {
   if slot.chosen is not none { return slot.chosen }
-  in_order = slot.sent.sorted_by(sent => sent.day)
+  in_order = @accepted(slot)
   in_order.last_where(sent => sent.day <= @due) else in_order.last()
 }
 
@@ -1170,7 +1180,7 @@ fn Pupil.status(self) -> Str {
 
 fn Pupil.shelf_of(self, slot: Slot, sent: Sent) -> Shelf {
   if slot.filed == sent { return :marking }
-  is_newest = slot.sent.sorted_by(one => one.day).last() == sent
+  is_newest = @accepted(slot).last() == sent
   if is_newest or @unmarked_version(slot) == sent { :alternatives } else { :history }
 }
 
@@ -1261,7 +1271,7 @@ fn sort_and_compare(edit pupils: List<Pupil>) {
         .filter_map(slot => slot.filed?.file)
         .join(" ")
 
-    // Every attempt is on exactly one shelf, and the newest isn't buried in history.
+    // Every attempt is on exactly one shelf, and the newest accepted one isn't buried in history.
     shelves = ["marking", "alternatives", "history"].map(
       shelf => pupil.contents_of("{shelf}/essay/{who.name}")
     )
@@ -1271,7 +1281,7 @@ fn sort_and_compare(edit pupils: List<Pupil>) {
         .map(sent => sent.file)
         .sorted()
     for slot in pupil.slots {
-      if slot.sent.sorted_by(sent => sent.day).last() is some(newest) and slot.has_copy(newest) {
+      if pupil.accepted(slot).last() is some(newest) and slot.has_copy(newest) {
         expect shelves[..2].join(" ").words().has(newest.file)
       }
     }
@@ -1329,8 +1339,24 @@ fn Pupil.lose(self, who: Who, page: Page, loss: Loss) {
   write_file("c/uploads/{file}", file)
 }
 
+fn set_closing(edit pupils: List<Pupil>, closes: Closing?) {
+  cell = closes.map(day => "2027-01-0{day}") else ""
+  set_assignments(["essay,2027-01-05 17:00,Europe/London,p1;p2,{cell}"])
+  for edit pupil in pupils { pupil.closes = closes }
+}
+
 test "a term matches a plain model" (term: Term) with scenarios {
   set_time_limit(300s)
+  play(term)
+}
+
+test "a term whose essay closes from the start matches the model" (closes: Closing, term: Term)
+    with scenarios {
+  set_time_limit(300s)
+  play([Event.close(closes)] + term)
+}
+
+fn play(term: [Event]) {
   with_course(() => {
     first = Slot { sent: [Sent { file: "first.txt", day: 4 }] }
     var pupils: List<Pupil> = [Pupil { slots: [first, first] }, Pupil {}]
@@ -1354,6 +1380,7 @@ test "a term matches a plain model" (term: Term) with scenarios {
           pupils[Int(who)].doubts.push(Sent { file, day })
         }
         :extend(who, day) => pupils[Int(who)].due = max(day, 5)
+        :close(closes) => set_closing(edit pupils, closes)
         :choose_last(who, page) => {
           edit slot = pupils[Int(who)].slots[Int(page)]
           slot.chosen = slot.sent.last()
