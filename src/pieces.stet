@@ -117,7 +117,7 @@ pub fn alternatives(attempts: [Attempt]) -> List<Attempt> {
     }
   }
 
-  claim if counted(attempts) is some(winner) {
+  claim if counted(attempts) is some(winner) and attempts.any(attempt => attempt.is_eligible()) {
     any attempt in attempts {
       is_best_unmarked(attempt, attempts) and is_shown(attempt, winner, result)
     }

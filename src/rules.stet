@@ -6,14 +6,15 @@ import ./folders { Holdings }
 import ./shelving { ends_with_file, starts_with_file }
 import ./times
 import ./work {
-  Piece, Work, assemble_all, concerns, lists_attempts, lists_doubts, teacher_took, was_chosen,
-  was_sent_for,
+  Piece, Work, assemble_all, came_too_late, concerns, lists_attempts, lists_doubts, teacher_took,
+  was_chosen, was_marked, was_sent_for,
 }
 
 // A marked folder doesn't change at all, which Plan claims.
 pub spec fn keeps_rules(course: Course, plan: Plan) -> Bool {
   opaque
   copies_only_own(course, plan)
+    and (every piece in plan.work.pieces { keeps_too_late_out(course, plan, piece) })
     and (plan.work.is_marked
       or every piece in plan.work.pieces { piece_keeps_rules(course, plan, piece) })
 }
@@ -42,11 +43,11 @@ spec fn copies_only_own(course: Course, plan: Plan) -> Bool {
   }
 }
 
-// The folder has one version of a piece that was sent for this student, and none of any other.
+// The folder has one version of a piece that was accepted from this student, and none of any other.
 spec fn files_one_own_version(course: Course, plan: Plan, piece: Piece) -> Bool {
-  if was_sent(course, plan.work, piece) {
+  if any own in course.uploads { is_accepted(course, plan.work, piece, own) } {
     any own in course.uploads {
-      was_sent_for(own, plan.work, piece) and is_filed_alone(plan, piece, own)
+      is_accepted(course, plan.work, piece, own) and is_filed_alone(plan, piece, own)
     }
   } else {
     every upload: Upload { not is_filed(plan, piece, upload) }
@@ -71,8 +72,9 @@ spec fn follows_choice(course: Course, plan: Plan, piece: Piece) -> Bool {
   }
 }
 
-spec fn was_sent(course: Course, work: Work, piece: Piece) -> Bool {
-  any upload in course.uploads { was_sent_for(upload, work, piece) }
+spec fn is_accepted(course: Course, work: Work, piece: Piece, upload: Upload) -> Bool {
+  was_sent_for(upload, work, piece)
+    and (not came_too_late(upload, work) or was_chosen(course, work, piece, upload))
 }
 
 spec fn came_on_time(course: Course, work: Work, piece: Piece) -> Bool {
@@ -108,12 +110,48 @@ spec fn keeps_late_out(course: Course, plan: Plan, piece: Piece) -> Bool {
   }
 }
 
+// Every upload that this copy could be made from came too late, and none of them was chosen.
+spec fn is_too_late_copy(course: Course, work: Work, piece: Piece, upload: Upload) -> Bool {
+  was_sent_for(upload, work, piece) and every own in course.uploads {
+    if own.tag == upload.tag { not is_accepted(course, work, piece, own) }
+  }
+}
+
+// Such a copy only ends up in a marking folder if it was there already, and the work is marked.
+// Unless it was marked, it ends up in history.
+spec fn keeps_too_late_out(course: Course, plan: Plan, piece: Piece) -> Bool {
+  opaque
+  every upload in course.uploads {
+    if is_too_late_copy(course, plan.work, piece, upload) {
+      name = name_of_copy(upload, piece.name)
+      (if is_filed(plan, piece, upload) {
+        plan.work.is_marked and starts_with_file(plan.work, :marking, name)
+      })
+        and (ends_with_file(plan.work, plan.steps, :history, name)
+          or any own: Upload { own.tag == upload.tag and was_marked(plan.work, piece, own) })
+    }
+  }
+}
+
+proof fn closing_is_heeded(course: Course, plan: Plan, piece: Piece) {
+  require lists_attempts(course, plan.work), plan.work.pieces.has(piece)
+  claim keeps_too_late_out(course, plan, piece)
+
+  // Such a copy is neither offered, nor counts unless it was marked.
+  prove every offer in piece.alternatives { is_accepted(course, plan.work, piece, offer.upload) }
+
+  counting_is_fair(course, plan.work, piece)
+}
+
 pub proof fn plan_keeps_rules(course: Course, plan: Plan) {
   require lists_attempts(course, plan.work), not displaces_a_copy(plan.work, course.uploads)
   claim keeps_rules(course, plan)
 
   // Taking the rules one at a time keeps the search short.
   prove copies_only_own(course, plan)
+  prove every piece in plan.work.pieces { keeps_too_late_out(course, plan, piece) } by {
+    closing_is_heeded(course, plan, piece)
+  }
 
   if not plan.work.is_marked {
     prove every piece in plan.work.pieces { piece_keeps_rules(course, plan, piece) } by {
@@ -154,8 +192,24 @@ spec fn teacher_took_late(course: Course, work: Work, piece: Piece) -> Bool {
   }
 }
 
+spec fn may_count(course: Course, work: Work, piece: Piece, upload: Upload) -> Bool {
+  is_accepted(course, work, piece, upload)
+    or (was_sent_for(upload, work, piece) and was_marked(work, piece, upload))
+}
+
+// A too-late upload only counts if it was chosen or marked, and any other upload fills its piece.
+proof fn counting_is_fair(course: Course, work: Work, piece: Piece) {
+  require lists_attempts(course, work), work.pieces.has(piece)
+  claim if piece.counted is some(counted) { may_count(course, work, piece, counted.upload) }
+  claim (piece.counted is none) == is_absent(course, work, piece)
+}
+
+spec fn is_absent(course: Course, work: Work, piece: Piece) -> Bool {
+  every upload in course.uploads { not may_count(course, work, piece, upload) }
+}
+
 spec fn has_gap(course: Course, work: Work) -> Bool {
-  any piece in work.pieces { not was_sent(course, work, piece) }
+  any piece in work.pieces { is_absent(course, work, piece) }
 }
 
 pub proof fn status_is_fair(course: Course, holdings: Holdings, work: Work) {
@@ -172,6 +226,11 @@ pub proof fn status_is_fair(course: Course, holdings: Holdings, work: Work) {
   }
 
   prove lists_doubts(course, work)
+  prove every piece in work.pieces {
+    (piece.counted is none) == is_absent(course, work, piece)
+  } by {
+    counting_is_fair(course, work, piece)
+  }
 }
 
 spec fn may_be_on_time_work(doubt: Doubt, work: Work) -> Bool {

@@ -92,7 +92,7 @@ spec fn has_own_name(work: Work, piece: Piece, upload: Upload) -> Bool {
   }
 }
 
-spec fn was_marked(work: Work, piece: Piece, upload: Upload) -> Bool {
+pub spec fn was_marked(work: Work, piece: Piece, upload: Upload) -> Bool {
   has_own_name(work, piece, upload) or (work.is_marked and piece.renamed.has(upload))
 }
 
