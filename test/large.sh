@@ -48,3 +48,13 @@ code=0
 sed 's/,,,,/,,page2,,/' ../doubts.csv > corrections.csv
 "$PROGRAM" sort . > ../third.txt
 tr -d , < ../third.txt | grep -qF "Copied $((students * 10)) files and moved $((students * 10))."
+
+# Every student then sends a page late. Closing the assignments moves those to history.
+send 1 1 8
+"$PROGRAM" sort . > ../fourth.txt
+grep -qF "week10: $students complete, 0 late, 0 missing; $students with" ../fourth.txt
+sed '1s/$/,closes/; 2,$s/$/,2027-01-07/' assignments.csv > ../closing.csv
+mv ../closing.csv assignments.csv
+"$PROGRAM" sort . > ../fifth.txt
+tr -d , < ../fifth.txt | grep -qF "Copied 0 files and moved $((students * 10))."
+grep -qF "week10: $students complete, 0 late, 0 missing; $((students / 10)) with" ../fifth.txt
