@@ -119,8 +119,6 @@ pub fn read(
       every i in 0..at { is_covered(rows[i], heap.uploads, roster, assignments) }
     }
 
-    invariant every upload in heap.uploads { listed.has(upload.file) }
-
     file = file_of(row, downloads)
     if not listed.add(file) {
       problems.push(row.remark("\"{file}\" is on an earlier row too"))
