@@ -42,7 +42,7 @@
 - `doubts` gives none of a preview's warnings. On a terminal it replaces control characters, as a preview does, but not when it's saved or piped.
 - A correction may settle only part of a doubt, and the upload is then doubtful. Pieces for an upload whose assignment is unknown are accepted unchecked, and so is an assignment that lacks the pieces that uploads.csv gives.
 - A correction is checked even if its file is empty or ignored. Its pieces replace a `-` in uploads.csv, and so does its own `-`. A warning about a corrected upload names its row of uploads.csv.
-- A file that a correction ignores may be absent, have an unreadable time, or clash with another upload over a copy's name. But it's then lost, as it is if its time or bytes change. It doesn't hide the loss of its sender's twin, unless the last sort didn't record it, when it passes for that file renamed. A sort records the files that count, are doubtful or are ignored by a correction.
+- A file that a correction ignores may be absent, have an unreadable time, or clash with another upload over a copy's name. But it's then lost, as it is if its time or bytes change. It doesn't hide the loss of its sender's twin, unless the last sort didn't record it, when it passes for that file renamed. A sort records the files that count, are too late, are doubtful or are ignored by a correction.
 - A group upload counts for its known members even if its sender, or another member, isn't on the roster.
 - A run is refused if a listed file is absent, is a link, is listed twice or has an unreadable time. Skipping such a row could let a late piece displace an on-time one.
 - A row keeps its upload's time if it gives the same moment, or is written as before under a corrected assignment or zone. But if it's rewritten with another hour and offset, its copy's name no longer fits, and passes for a lost upload's. A lost upload's copy is refused even if it's renamed, as to `done page1_…`, or a twin's would have the same name there, and a blank isn't a sender that two uploads share.
