@@ -1,7 +1,7 @@
 # Notes
 
 ## Open questions
-- **Does a too-late upload still count if it's in a folder that's already marked,** as when `closes` is added after the marking? It does, since marked work is never replaced (rule 2), and the sheet describes what was marked. Its copy stays, the preview remarks `too late`, and the sheet has the piece as late. The student's other attempts give the alternatives.
+None.
 
 ## Rules that must always hold
 1. A late upload never displaces an on-time piece, unless I chose it.
@@ -29,6 +29,7 @@
 - An upload is too late if it comes after both `closes` and the student's own deadline. So an extension past `closes` holds, and leaves no time for late work after it. A group's upload may be too late for only some of its members.
 - `closes` and `due` are compared by their last instants, so `2027-01-05 17:00` is earlier than `2027-01-05`. `doubts` refuses a mistaken `closes` too.
 - A too-late upload that's chosen ranks as a chosen late one, so it waits in alternatives/ if the work is marked without it.
+- A too-late upload that's in a marked folder still counts, as when `closes` is added after the marking. Its copy stays, the preview remarks `too late`, and the sheet has the piece as late. The student's other attempts give the alternatives.
 - If `closes` has a fraction of a second, and the same file comes on both sides of it within that second, the two share one copy, which goes where the earlier one belongs.
 - Of two uploads with the same time, the one lower in uploads.csv is the newer.
 - Only the newest late attempt is an alternative, and not if it has the same bytes as the one that counts.
