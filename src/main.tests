@@ -2158,3 +2158,38 @@ test "a too-late upload isn't offered for sharing a late one's copy" with scenar
     expect sheet_rows()[0].ends_with(",text: a2.txt,no,,")
   })
 }
+
+test "a file that's named for its piece isn't filed as a shorter one" with scenarios {
+  with_closing_essay(["ann", "bob"], "", () => {
+    set_assignments([
+      "lab,2027-01-05 17:00,UTC,pre-lab report;report,",
+      "final,2027-01-05 17:00,UTC,draft;final draft,",
+    ])
+    send("lab/report.txt", "ann,2027-01-03 10:00")
+    send("lab/pre-lab report.txt", "ann,2027-01-04 10:00")
+    send("lab/Bob Pre_Lab Report (2).txt", "bob,2027-01-03 11:00")
+    send("lab report.txt", "bob,2027-01-04 11:00")
+    send("final/draft.txt", "ann,2027-01-03 12:00")
+    send("final/final draft.txt", "ann,2027-01-04 12:00")
+    send("final draft.txt", "bob,2027-01-04 13:00")
+    expect preview_course() == """
+      lab/ann: complete, due 2027-01-05 17:00
+        pre-lab report  marking  2027-01-04 10:00  lab/pre-lab report.txt
+        report          marking  2027-01-03 10:00  lab/report.txt
+      lab/bob: complete, due 2027-01-05 17:00
+        pre-lab report  marking  2027-01-03 11:00  lab/Bob Pre_Lab Report (2).txt
+        report          marking  2027-01-04 11:00  lab report.txt
+      final/ann: complete, due 2027-01-05 17:00
+        draft        marking  2027-01-03 12:00  final/draft.txt
+        final draft  marking  2027-01-04 12:00  final/final draft.txt
+      final/bob: missing, due 2027-01-05 17:00
+        draft        missing
+        final draft  marking  2027-01-04 13:00  final draft.txt
+
+      lab: 2 complete, 0 late, 0 missing; 0 with an alternative
+      final: 1 complete, 0 late, 1 missing; 0 with an alternative
+      A sort would copy 7 files and move 0. Nothing was changed.
+
+      """
+  })
+}
