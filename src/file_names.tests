@@ -63,9 +63,38 @@ test "a file that names no assignment is for the one that its folders name" {
 type Word = lab | page | hw | ann | one | two | twelve
 type Name = List<Word> where it.size <= 5
 
+fn spell(name: [Word], gap: Str = " ") -> Text {
+  name.map(word => ["lab", "page", "hw", "ann", "1", "2", "12"][Int(word)]).join(gap)
+}
+
+// Every run of one or more neighboring words.
+fn parts_of(name: [Word]) -> List<Text> {
+  var parts = List<Text>()
+  for end in 1..=name.size {
+    for start in 0..end { parts.push_unique(spell(name[start..end])) }
+  }
+
+  parts
+}
+
+test "a piece's whole name is never taken for a shorter piece, whatever the assignment is called" (
+  before: Name,
+  piece: Name,
+  after: Name,
+) {
+  (whole, name) = (spell(piece), before + piece + after)
+  for id in parts_of(name) + ["essay"] {
+    for shorter in parts_of(piece).filter(part => part != whole) {
+      found = piece_of("{spell(name, "_")}.pdf", task(id, [shorter, whole]))
+
+      // A piece that ends in a number may run on into another, or be the assignment's number.
+      expect found == whole or (found is none and piece.last() is some(:one | :two | :twelve))
+    }
+  }
+}
+
 test "a browser's number changes neither the assignment nor the piece" (name: Name, number: u8) {
-  stem =
-    name.map(word => ["lab", "page", "hw", "ann", "1", "2", "12"][Int(word)]).join(each(" ", "/"))
+  stem = spell(name, each(" ", "/"))
   ending = each(".pdf", ".tar.gz", "")
   (plain, again) = ("{stem}{ending}", "{stem}{each(" ", "")}({each(1, 2, Int(number))}){ending}")
   all = [task("lab", ["page1", "page2"]), task("lab2", ["page", "page12"]), task("hw1", ["1", "2"])]
