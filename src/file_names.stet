@@ -22,12 +22,15 @@ pub fn piece_of(file: Str, assignment: Assignment) -> Text? {
   pieces = assignment.pieces.filter(piece => not only_numbers_title(words(piece), title, all))
 
   // In "lab report data.csv", the word "report" may be the assignment's, and not a piece's.
-  if without_run(all, title) is some(rest) and only_one_named(rest, pieces) is some(piece) {
+  if without_run(all, title) is some(rest)
+      and only_one_named(rest, pieces) is some(piece)
+      and not has_longer(all, piece, assignment.pieces) {
     return if runs_on(piece, rest, all, pieces) { none } else { piece }
   }
 
   piece = try only_one_named(all, pieces)
-  if runs_on(piece, all, all, pieces) { none } else { piece }
+  if runs_on(piece, all, all, pieces) or has_longer(all, piece, assignment.pieces) { return none }
+  piece
 }
 
 // A browser calls the second download of "lab.pdf" "lab (2).pdf".
@@ -112,11 +115,17 @@ fn base_name(file: Str) -> Str { file.cut_last('/').1 else file }
 // Where both "lab" and "lab 2" are found, only the longer is meant.
 fn only_one_named(in_name: [Text], names: [Text]) -> Text? {
   found = names.filter(name => find_run(in_name, words(name)) is not none)
-  longest = found.filter(name => found.all(other => {
-    other == name or find_run(words(other), words(name)) is none
-  }))
-
+  longest = found.filter(name => not has_longer(in_name, name, found))
   if longest is [only] { only } else { none }
+}
+
+// Whether the words hold another of the names, which this one is part of.
+fn has_longer(in_name: [Text], name: Str, names: [Text]) -> Bool {
+  names.any(other => {
+    other != name
+      and find_run(in_name, words(other)) is not none
+      and find_run(words(other), words(name)) is not none
+  })
 }
 
 fn find_run(all: [Text], run: [Text]) -> Size? {
