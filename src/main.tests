@@ -807,10 +807,14 @@ test "renaming a piece stops the run, and names the copies that would look marke
   })
 }
 
-// Expects a run to change nothing, and to say that just these are copies of a former piece.
 fn expect_left_over(paths: [Text]) {
-  before = main_host().edit_disk(disk => disk.files)
   advice = "is a copy of a piece that's been renamed or dropped. Restore the piece in assignments.csv, or take this copy out"
+  expect_refusal(paths, advice)
+}
+
+// Expects a run to change nothing, and to give this advice on just these files.
+fn expect_refusal(paths: [Text], advice: Str) {
+  before = main_host().edit_disk(disk => disk.files)
   stderr = paths.map(path => "homework: {path.trim_prefix("c/")} {advice}\n").join("")
   for command in ["preview c", "sort c"] {
     expect run_command(command) == CommandResult { exit_code: 2, stderr }
@@ -2191,5 +2195,37 @@ test "a file that's named for its piece isn't filed as a shorter one" with scena
       A sort would copy 7 files and move 0. Nothing was changed.
 
       """
+  })
+}
+
+fn move_file(from: Str, to: Str) {
+  contents = read_file(from) else panic("it isn't there to move")
+  remove_file(from)
+  write_file(to, contents)
+}
+
+fn expect_misplaced(path: Text) {
+  advice = "is a copy that no sort filed for this work and piece. Undo your change, or correct the upload in corrections.csv"
+  expect_refusal([path], advice)
+}
+
+test "a copy that's given to another piece or student is refused until its upload counts there"
+    with scenarios {
+  with_course(() => {
+    send("bobs.txt", "bob,2027-01-05 09:00,essay,p1")
+    _ = sort_course()
+    page = files_in("marking/essay/bob")[0]
+    (from, to, correction) = each(("/p1_", "/p2_", "p2"), ("/bob/", "/ann/", "p1,ann"))
+    renamed = page.replace(from, to)
+    move_file(page, renamed)
+    expect_misplaced(renamed)
+
+    (day, shelf) = each((6, "marking"), (5, "history"))
+    send("again.txt", "bob,2027-01-0{day} 10:00,essay,p1;p2,ann;bob")
+    expect_misplaced(renamed)
+
+    correct("bobs.txt,,{correction}")
+    _ = sort_course()
+    expect files_in(shelf).has(renamed.replace("marking", shelf))
   })
 }
