@@ -2229,3 +2229,39 @@ test "a copy that's given to another piece or student is refused until its uploa
     expect files_in(shelf).has(renamed.replace("marking", shelf))
   })
 }
+
+test "no sort undoes a renaming in marking/, whatever was sent and corrected before" (
+  all: Corrections,
+  pick: u8,
+  task: Task,
+  who: Who,
+  page: Page,
+) with scenarios {
+  set_time_limit(300s)
+  with_course(() => {
+    write_file("c/assignments.csv", "{assignments}lab,2027-01-05,America/New_York,p1;p2\n")
+    var rows = ""
+    for number, one in all {
+      file = "essay p1 v{number}.txt"
+      start = "{one.sender?.name else "ann"},2027-01-0{one.day} 09:00"
+      send(file, "{start},{one.listed.texts().join(",")}")
+      rows.add("{file},{one.correction.texts().join(",")}\n")
+    }
+
+    _ = sort_course()
+    correct(rows)
+    if run_command("sort c").stderr.contains(displaced_copy) { correct("") }
+
+    filed = files_in("marking")
+    original = filed[Int(pick) % filed.size]
+    renamed = "c/marking/{task.name}/{who.name}/{page.name}_{original.cut('_').1 else "?"}"
+    move_file(original, renamed)
+    if not filed.has(renamed) {
+      expect_misplaced(renamed)
+      move_file(renamed, original)
+    }
+
+    _ = sort_course()
+    expect files_in("marking") == filed
+  })
+}
