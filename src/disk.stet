@@ -5,7 +5,7 @@ import sha256
 import ./course { Upload }
 import ./filing { Plan }
 import ./folders { Place, Shelf }
-import ./record
+import ./record { Record }
 import ./sheet
 import ./shelving { Step }
 import ./survey { Glance, Survey }
@@ -71,8 +71,9 @@ fn stage_copy(root: io.Folder, upload: Upload, at: Str) {
 
 // The record repeats what uploads.csv says, so it gets that file's permissions.
 fn save_record(root: io.Folder, found: Survey) {
-  updated = found.record.updated(found.course, found.holdings)
-  if updated != found.record {
+  earlier = found.record else Record {}
+  updated = earlier.updated(found.course, found.holdings)
+  if updated != earlier {
     root.rename(stage_file(root, updated.contents(), "record", like: "uploads.csv"), record.path)
   }
 
@@ -82,8 +83,8 @@ fn save_record(root: io.Folder, found: Survey) {
 
 spec fn is_rename_for(work: Work, step: Step, from: Str, to: Str) -> Bool {
   match step {
-    :add(_, place) => from == staged_path(work, place) and to == path_of(work, place)
-    :move(old_place, place) => from == path_of(work, old_place) and to == path_of(work, place)
+    :add(_, place) => from == staged_path(work, place) and to == work.path_of(place)
+    :move(old_place, place) => from == work.path_of(old_place) and to == work.path_of(place)
   }
 }
 
@@ -113,11 +114,11 @@ fn carry_out(root: io.Folder, plan: Plan, earlier: Glance) {
   for step in plan.steps {
     (from, to) = match step {
       :add(_, place) => (staged_path(work, place), place)
-      :move(old_place, place) => (path_of(work, old_place), place)
+      :move(old_place, place) => (work.path_of(old_place), place)
     }
 
     root.make_folders(folder_of(work, to.shelf), durable: false)
-    root.rename_new(from, path_of(work, to), durable: false)
+    root.rename_new(from, work.path_of(to), durable: false)
   }
 
   // An empty folder would suggest that there's something to look at.
@@ -156,8 +157,6 @@ fn stage_file(root: io.Folder, contents: [u8], name: Str, like: Str) -> Text {
 
 fn folder_of(work: Work, shelf: Shelf) -> Text { shelf.folder(work.assignment, work.student.id) }
 
-fn path_of(work: Work, place: Place) -> Text { "{folder_of(work, place.shelf)}/{place.name}" }
-
 fn staged_path(work: Work, place: Place) -> Text {
-  "{staging}/{codec.hex(sha256.sha256(path_of(work, place)))}"
+  "{staging}/{codec.hex(sha256.sha256(work.path_of(place)))}"
 }

@@ -104,7 +104,7 @@ pub fn displaced(work: Work, uploads: [Upload]) -> List<Text> {
       tag = file.place.name.strip_prefix("{piece.name}_") else continue
       if piece.attempts.any(attempt => attempt.upload.tag == tag) { continue }
       if uploads.any(upload => upload.tag == tag and looks_on_time(work, upload)) {
-        paths.push("{Shelf.marking.folder(work.assignment, work.student.id)}/{file.place.name}")
+        paths.push(work.path_of(file.place))
       }
     }
   }

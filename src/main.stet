@@ -92,6 +92,17 @@ fn doubts(course: Path) -> Outcome {
 }
 
 const displaced_copy = "came on time but no longer counts here, and a late upload would take its place. Restore its upload, choose the late one, or take this copy out"
+const misplaced_copy = "is a copy that no sort filed for this work and piece. Undo your change, or correct the upload in corrections.csv"
+
+// Without a record, a copy that the teacher renamed can't be told from one that a sort filed.
+fn misplaced_copies(found: Survey, plans: [Plan]) -> List<Text> {
+  if found.record is some(record) { record.misplaced_copies(plans) } else { [] }
+}
+
+spec fn has_copy_to_settle(found: Survey, works: [work.Work]) -> Bool {
+  not misplaced_copies(found, works.map(one => filing.plan(one))).is_empty()
+    or any one in works { filing.displaces_a_copy(one, found.course.uploads) }
+}
 
 fn plans_for(found: Survey) -> List<Plan> {
   claim if succeeds {
@@ -102,11 +113,15 @@ fn plans_for(found: Survey) -> List<Plan> {
     every plan in result { rules.keeps_rules(found.course, plan) }
   }
 
-  claim fails == any one in work.assemble_all(found.course, found.holdings) {
-    filing.displaces_a_copy(one, found.course.uploads)
-  }
+  claim fails == has_copy_to_settle(found, work.assemble_all(found.course, found.holdings))
 
   works = work.assemble_all(found.course, found.holdings)
+  plans = works.map(one => filing.plan(one))
+  misplaced = misplaced_copies(found, plans)
+  if not misplaced.is_empty() {
+    fail Refusal { problems: misplaced.map(path => "{path} {misplaced_copy}") }
+  }
+
   displaced = works.flat_map(one => filing.displaced(one, found.course.uploads))
   if not displaced.is_empty() {
     fail Refusal { problems: displaced.map(path => "{path} {displaced_copy}") }
@@ -118,7 +133,6 @@ fn plans_for(found: Survey) -> List<Plan> {
       and not filing.displaces_a_copy(one, found.course.uploads)
   }
 
-  plans = works.map(one => filing.plan(one))
   prove every plan in plans { rules.keeps_rules(found.course, plan) } by {
     rules.plan_keeps_rules(found.course, plan)
   }

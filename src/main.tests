@@ -2265,3 +2265,29 @@ test "no sort undoes a renaming in marking/, whatever was sent and corrected bef
     expect files_in("marking") == filed
   })
 }
+
+test "a copy that's dragged or copied in from its own work's history moves back" with scenarios {
+  with_course(() => {
+    send("second.txt", "ann,2027-01-05 09:00,essay,p2")
+    _ = sort_course()
+    (filed, earlier) = (files_in("marking"), files_in("history/essay"))
+    write_file(earlier[0].replace("history", "marking"), "first.txt")
+    if each(true, false) { remove_file(earlier[0]) }
+    _ = sort_course()
+    expect (files_in("marking"), files_in("history/essay")) == (filed, earlier)
+  })
+}
+
+test "a course without a record takes a misplaced copy out, but only once" with scenarios {
+  with_course(() => {
+    _ = sort_course()
+    misplaced = files_in("marking")[0].replace("/ann/", "/bob/")
+    write_file(misplaced, "first.txt")
+    remove_file("c/.filed")
+    _ = sort_course()
+    expect contents_of("history/essay/bob") == "first.txt"
+
+    write_file(misplaced, "first.txt")
+    expect_misplaced(misplaced)
+  })
+}

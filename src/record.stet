@@ -4,8 +4,10 @@ import bytes { Bytes }
 import unicode
 import ./course { Assignment, Course, Upload }
 import ./file_names
+import ./filing { Plan }
 import ./folders { Held, Holdings, Shelf }
 import ./tables { Refusal }
+import ./work { Work }
 
 pub const path = ".filed"
 
@@ -134,6 +136,41 @@ fn is_or_stands_for(
 pub fn Record.former_copies(self, assignment: Assignment, student: Str) -> List<Filed> {
   copies = @copies.get(key_of(assignment.id, student)) else return []
   copies.filter(one => not assignment.pieces.has(one.piece))
+}
+
+fn Record.find(self, work: Work, name: Str) -> Filed? {
+  copies = try @copies.get(key_of(work.assignment, work.student.id))
+  copies.first_where(one => one.name() == name)
+}
+
+// Returns the paths of the copies that the plans would take out of marking folders, though it was
+// the teacher who gave them to that work and piece.
+pub fn Record.misplaced_copies(self, plans: [Plan]) -> List<Text> {
+  var vanished = Set<[u8; 32]>()  // the digests of the copies that would be made again
+  for plan in plans {
+    for step in plan.steps {
+      if step is :add(upload, to) and @find(plan.work, to.name) is not none {
+        _ = vanished.add(upload.digest)
+      }
+    }
+  }
+
+  var paths = List<Text>()
+  for plan in plans {
+    for step in plan.steps {
+      :move(from, to) = step else continue
+      if from.shelf is not :marking { continue }
+      is_misplaced = match @find(plan.work, from.name) {
+        none => not plan.work.has_attempt_named(from.name)
+        // The copy that a sort filed is on another shelf, so this is one that vanished, renamed.
+        some(one) => to.shelf is :spares and vanished.has(one.origin.digest)
+      }
+
+      if is_misplaced { paths.push(plan.work.path_of(from)) }
+    }
+  }
+
+  paths
 }
 
 // Returns the record for a sort to leave. It has every attempt's copy, and each earlier copy that's

@@ -12,7 +12,7 @@ import ./sheet
 import ./tables { Refusal }
 import ./uploads { Download, Heap }
 
-pub data Survey { course: Course, holdings: Holdings, record: Record, warnings: List<Text> }
+pub data Survey { course: Course, holdings: Holdings, record: Record?, warnings: List<Text> }
 
 // A file only passes for the program's own if a listed upload's copy could have its name. So a lost
 // upload's copy never moves, unless a listed one has the same tag.
@@ -78,14 +78,15 @@ pub fn take_survey(root: io.Folder) -> Survey {
   }
 
   confirm_spellings(root, course)
-  earlier = read_record(root)
+  kept = read_record(root)
+  earlier = kept else Record {}
   var lost = Set<Text>()
   holdings = read_holdings(root, course, edit lost)
   lost.extend(earlier.lost_copies(course, holdings))
   problems = lost.map(path => "{path} {lost_upload}")
     + left_over_copies(root, course, holdings, earlier).map(path => "{path} {former_piece}")
   if not problems.is_empty() { fail Refusal { problems } }
-  Survey { course, holdings, record: earlier, warnings: heap.warnings }
+  Survey { course, holdings, record: kept, warnings: heap.warnings }
 }
 
 // Reads no more than it needs, so that the teacher can get the list while a sort is refused.
@@ -100,8 +101,8 @@ fn read_heap(root: io.Folder, roster: Roster, assignments: [Assignment]) -> Heap
   uploads.read(list, corrections, read_downloads(root), roster, assignments)
 }
 
-fn read_record(root: io.Folder) -> Record {
-  contents = root.read(record.path) catch io.Error { reason: :missing, .. } { return Record {} }
+fn read_record(root: io.Folder) -> Record? {
+  contents = root.read(record.path) catch io.Error { reason: :missing, .. } { return none }
   Record.read(contents)
 }
 

@@ -2,7 +2,7 @@
 import zone { Zone }
 import ./course { Assignment, Choice, Course, Doubt, Student, Upload, deadline, name_of_copy }
 import ./file_names
-import ./folders { Held, Holdings }
+import ./folders { Held, Holdings, Place }
 import ./pieces { Attempt, Timing }
 import ./times
 
@@ -37,6 +37,16 @@ pub type Work {
 pub type Status = complete | late | missing | check
 
 pub fn Piece.is_late(self) -> Bool { @counted is some(attempt) and attempt.is_late() }
+
+pub fn Work.path_of(self, place: Place) -> Text {
+  "{place.shelf.folder(@assignment, @student.id)}/{place.name}"
+}
+
+pub fn Work.has_attempt_named(self, copy_name: Str) -> Bool {
+  @pieces.any(piece => {
+    piece.attempts.any(attempt => attempt.upload.copy_name(piece.name) == copy_name)
+  })
+}
 
 pub fn Work.status(self) -> Status {
   claim (result is :missing)
