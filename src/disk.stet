@@ -40,7 +40,10 @@ pub fn file_work(root: io.Folder, found: Survey, plans: [Plan]) {
   }
 
   root.sync_tree(staging)
-  save_record(root, found)
+  earlier = found.record else Record {}
+  finished = earlier.updated(found.course, found.holdings)
+  unfinished = Record { ..finished, leaving: Set.of(plans.flat_map(plan => plan.leaving())) }
+  save_record(root, earlier, unfinished)
 
   // Copying may have taken minutes, and the teacher may have been marking meanwhile. The check for
   // that is slow too, so the glances come first, and will show what has been marked since.
@@ -53,6 +56,7 @@ pub fn file_work(root: io.Folder, found: Survey, plans: [Plan]) {
     if root.exists(shelf.name) { root.sync_tree(shelf.name) }
   }
 
+  save_record(root, unfinished, finished)
   root.remove_tree(staging)
 }
 
@@ -70,9 +74,7 @@ fn stage_copy(root: io.Folder, upload: Upload, at: Str) {
 }
 
 // The record repeats what uploads.csv says, so it gets that file's permissions.
-fn save_record(root: io.Folder, found: Survey) {
-  earlier = found.record else Record {}
-  updated = earlier.updated(found.course, found.holdings)
+fn save_record(root: io.Folder, earlier: Record, updated: Record) {
   if updated != earlier {
     root.rename(stage_file(root, updated.contents(), "record", like: "uploads.csv"), record.path)
   }

@@ -22,6 +22,13 @@ pub type Plan { pub readonly work: Work, pub readonly steps: List<Step> }
   // No step lands on another file.
   claim uses_free_places(@work, @steps)
 
+// The paths of the copies that it takes out of the marking folder.
+pub fn Plan.leaving(self) -> List<Text> {
+  @steps.filter_map(step => {
+    if step is :move(from, _) and from.shelf is :marking { @work.path_of(from) } else { none }
+  })
+}
+
 spec fn has_stand_in(work: Work, piece: Piece, upload: Upload) -> Bool {
   work.is_marked and any other in piece.renamed { other.tag == upload.tag }
 }

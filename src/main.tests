@@ -2291,3 +2291,19 @@ test "a course without a record takes a misplaced copy out, but only once" with 
     expect_misplaced(misplaced)
   })
 }
+
+test "a copy that a sort was about to take out isn't then blamed on the teacher" with scenarios {
+  set_time_limit(300s)
+  with_drafts(() => {
+    _ = sort_course()
+    correct("essay/ann.docx,,,bob")
+    if each(true, false) { remove_file("c/.filed") }
+    _ = simulate(() => run_command("sort c"))
+
+    _ = sort_course()
+    expect contents_of("marking") == "Bob's essay\n"
+
+    // A power cut can lose a copy in mid-move, and only an attempt's is made again.
+    expect contents_of("history/essay/bob") == "Ann's essay\n"
+  })
+}

@@ -21,6 +21,9 @@ pub data Record {
   copies: Map<(Text, Text), List<Filed>> = Map(),
   // The files that were withdrawn or doubtful, which may have no copies to be known by.
   uncounted: Set<Text> = Set(),
+  // The paths of the copies that an unfinished sort was taking out of marking folders. What it left
+  // half done can look like the teacher's renaming.
+  leaving: Set<Text> = Set(),
 }
 
 pub Record is Bytes { is_saved = true }
@@ -159,14 +162,15 @@ pub fn Record.misplaced_copies(self, plans: [Plan]) -> List<Text> {
   for plan in plans {
     for step in plan.steps {
       :move(from, to) = step else continue
-      if from.shelf is not :marking { continue }
+      copy_path = plan.work.path_of(from)
+      if from.shelf is not :marking or @leaving.has(copy_path) { continue }
       is_misplaced = match @find(plan.work, from.name) {
         none => not plan.work.has_attempt_named(from.name)
         // The copy that a sort filed is on another shelf, so this is one that vanished, renamed.
         some(one) => to.shelf is :spares and vanished.has(one.origin.digest)
       }
 
-      if is_misplaced { paths.push(plan.work.path_of(from)) }
+      if is_misplaced { paths.push(copy_path) }
     }
   }
 
