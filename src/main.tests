@@ -2307,3 +2307,36 @@ test "a copy that a sort was about to take out isn't then blamed on the teacher"
     expect contents_of("history/essay/bob") == "Ann's essay\n"
   })
 }
+
+// Takes an upload out of the download altogether.
+fn drop_upload(file: Str) {
+  unlist(file)
+  remove_file("c/uploads/{file}")
+}
+
+const restore_advice = "is from an upload that's no longer listed, or has changed. Restore it, or take this copy out of the course"
+
+test "a lost on-time page is refused while its copy waits beside marked work" with scenarios {
+  with_course(() => {
+    send("one.txt", "bob,2027-01-04 10:00,essay,p1")
+    _ = sort_course()
+    write_file("c/marking/essay/bob/notes.txt", "Good")
+    send("two.txt", "bob,2027-01-05 10:00,essay,p2")
+    send("late.txt", "bob,2027-01-06 10:00,essay,p2")
+    _ = sort_course()
+    waiting = files_in("alternatives/essay/bob")[0]
+    drop_upload("two.txt")
+    expect_refusal([waiting], restore_advice)
+
+    for path in files_in("marking/essay/bob") { remove_file(path) }
+    expect_refusal([waiting], restore_advice)
+
+    if each(true, false) {
+      send("two.txt", "bob,2027-01-05 10:00,essay,p2")
+      expect sort_course().contains("2 complete, 0 late")
+    } else {
+      move_file(waiting, waiting.replace("c/alternatives", each("elsewhere", "c/spares")))
+      expect sort_course().contains("1 complete, 1 late")
+    }
+  })
+}
