@@ -2340,3 +2340,87 @@ test "a lost on-time page is refused while its copy waits beside marked work" wi
     }
   })
 }
+
+// One of Bob's tries at his first page.
+data Try {
+  file: Text,
+  day: Day,
+  is_lost: Bool = false,
+  is_ignored: Bool = false,
+  was_ignored: Bool = false,  // by the last sort that listed it
+}
+
+type Turn = lose(u8) | restore(u8) | ignore(u8) | choose(u8) | discard(u8) | extend(Day) | mark
+type Turns = List<Turn> where it.size <= 10
+type Days = List<Day> where 1 <= it.size <= 3
+
+fn Try.copies(self, shelf: Str) -> List<Text> {
+  files_in("{shelf}/essay/bob").filter(path => read_file(path) == @file)
+}
+
+fn Try.list(edit self) {
+  unlist(@file)
+  send(@file, "bob,2027-01-0{@day} 09:00,essay,p1")
+  @is_lost = false
+  @is_ignored = false
+}
+
+fn copies_to_refuse(tries: [Try], due: Day) -> List<Text> {
+  has_on_time = tries.any(one => one.day <= due and not one.is_lost and not one.is_ignored)
+  tries.filter(one => one.is_lost).flat_map(one => {
+    if has_on_time or one.day > due or one.was_ignored { return one.copies("marking") }
+    ["marking", "alternatives", "history"].flat_map(shelf => one.copies(shelf))
+  })
+}
+
+test "a loss is refused exactly when it matters, on whatever shelf and however many sorts later" (
+  days: Days,
+  turns: Turns,
+) with scenarios {
+  set_time_limit(300s)
+  with_course(() => {
+    var tries = List<Try>(), due: Day = 5, chosen: Size? = none
+    for number, day in days { tries.push(Try { file: "{number}.txt", day }) }
+    for edit one in tries { one.list() }
+
+    // In the end they're all lost, and each in turn is the last.
+    ending = [Turn.lose(0), :lose(1), :lose(2), :extend(8), :discard(2), :discard(1), :discard(0)]
+    for turn in [Turn.extend(5)] + turns + ending {
+      match turn {
+        :lose(pick) => {
+          edit one = tries[Int(pick) % days.size]
+          drop_upload(one.file)
+          one.is_lost = true
+        }
+        :restore(pick) => tries[Int(pick) % days.size].list()
+        :ignore(pick) => tries[Int(pick) % days.size].is_ignored = true
+        :choose(pick) => chosen = Int(pick) % days.size
+        :discard(pick) => for shelf in Shelf.all {
+          for path in tries[Int(pick) % days.size].copies(shelf.name) { remove_file(path) }
+        }
+        :extend(day) => due = max(day, 5)
+        :mark => write_file("c/marks.csv", "student,assignment,mark\nbob,essay,B\n")
+      }
+
+      listed = tries.filter(one => not one.is_lost)
+      correct(listed.filter(one => one.is_ignored).map(one => "{one.file},,-\n").join(""))
+      choice = listed.first_where(one => not one.is_ignored and one == chosen.map(at => tries[at]))
+      write_file("c/choices.csv", "student,file\n{choice.map(one => "bob,{one.file}") else ""}")
+      write_file("c/extensions.csv", "student,assignment,due\nbob,essay,2027-01-0{due}\n")
+
+      refused = copies_to_refuse(tries, due).map(path => Text(path.trim_prefix("c/")))
+      result = run_command("sort c")
+      if refused.is_empty() and result.stderr.contains(displaced_copy) {
+        expect listed.any(one => one.is_ignored and not one.copies("marking").is_empty())
+        continue
+      }
+
+      named = result.stderr.lines().map(line => Text(line.words().get(1) else "?"))
+      expect named.sorted() == refused.sorted()
+      expect result.exit_code == if refused.is_empty() { 0 } else { 2 }
+      for edit one in tries {
+        if refused.is_empty() and not one.is_lost { one.was_ignored = one.is_ignored }
+      }
+    }
+  })
+}
