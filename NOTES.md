@@ -1,7 +1,7 @@
 # Notes
 
 ## Open questions
-None.
+- **Should a lost upload's copy in history/ stop the run if the upload had already stopped counting there,** as when the student was taken off a group's list, or its piece was corrected? It does, if it came on time and they have no other on-time attempt, since the only exception that was asked for is an upload that a sort had ignored.
 
 ## Rules that must always hold
 1. A late upload never displaces an on-time piece, unless I chose it.
@@ -12,7 +12,7 @@ None.
 6. No upload, and nothing that I wrote, is ever lost, even if a sort is cut short.
 7. A preview changes nothing, and shows what a sort would do.
 8. While the uploads are as they were, saving a copy in another format never stops a run. In a marking folder, it makes the work marked.
-9. Losing an on-time upload from the download never lets a late one take its place in a marking folder, however many sorts come between.
+9. Losing an on-time upload from the download never lets a late one take its place, whether its copy is in marking/, alternatives/ or history/, however many sorts come between.
 10. Renaming or converting a piece's only marked copy, keeping its piece, time and hash, never changes its lateness. The one exception is a file that stands for two attempts, as below.
 11. Nobody's work is called late or missing while a doubtful upload that concerns it came by their deadline.
 12. A doubtful upload gives no credit: it never makes work complete, and is never copied.
@@ -48,6 +48,7 @@ None.
 - A group upload counts for its known members even if its sender, or another member, isn't on the roster.
 - A run is refused if a listed file is absent, is a link, is listed twice or has an unreadable time. Skipping such a row could let a late piece displace an on-time one.
 - A row keeps its upload's time if it gives the same moment, or is written as before under a corrected assignment or zone. But if it's rewritten with another hour and offset, its copy's name no longer fits, and passes for a lost upload's. A lost upload's copy is refused even if it's renamed, as to `done page1_…`, or a twin's would have the same name there, and a blank isn't a sender that two uploads share.
+- A lost upload is remembered while its copy is on any shelf under its own name, edited or not, unless a twin that's an attempt at that piece shares the copy. So a loss that stopped nothing is refused later, if an extension makes it on time or the other on-time attempt goes.
 - .filed gets the permissions of uploads.csv whenever it changes. A run is refused if it's damaged.
 - A file's name is matched by whole words and numbers, so `Page_02` is page2 and `page10` isn't page1. An assignment with one piece takes any file. A name that fits two pieces isn't guessed at. The 1 of `hw1` isn't piece 1, and `lab/2.pdf` is only for lab2 if there's no lab.
 - Ids, names, addresses and headings ignore case, and files' names don't. A name that two students share finds neither, and one that's also another student's id or address finds that other student, with no warning. Unknown columns are skipped. So are the spaces around a cell, unless a file's name has them too.

@@ -96,7 +96,7 @@ const misplaced_copy = "is a copy that no sort filed for this work and piece. Un
 
 // Without a record, a copy that the teacher renamed can't be told from one that a sort filed.
 fn misplaced_copies(found: Survey, plans: [Plan]) -> List<Text> {
-  if found.record is some(record) { record.misplaced_copies(plans) } else { [] }
+  if found.record is some(earlier) { earlier.misplaced_copies(plans) } else { [] }
 }
 
 spec fn has_copy_to_settle(found: Survey, works: [work.Work]) -> Bool {

@@ -6,6 +6,7 @@ import server/scenarios {
 }
 import sim
 import ./folders { Shelf }
+import ./record
 
 const roster = "id,name,email\nann,Ann Lee,ann@x\nbob,Bob Roy,bob@x\n"
 const assignments = "id,due,zone,pieces\nessay,2027-01-05 17:00,Europe/London,p1;p2\n"
@@ -2422,5 +2423,29 @@ test "a loss is refused exactly when it matters, on whatever shelf and however m
         if refused.is_empty() and not one.is_lost { one.was_ignored = one.is_ignored }
       }
     }
+  })
+}
+
+test "an older record still tells which lost uploads a sort had ignored" with scenarios {
+  with_course(() => {
+    _ = sort_course()
+    was_ignored = each(true, false)
+    correct(if was_ignored { "first.txt,,-" } else { "first.txt,,,bob" })
+    _ = sort_course()
+
+    var older = record.Record.read(read_file_bytes("c/.filed") else panic("a sort keeps a record"))
+    for _, edit copies in older.copies {
+      for edit one in copies { one.was_ignored = none }
+    }
+
+    write_file("c/.filed", older.contents())
+    for path in files_in("marking") { remove_file(path) }
+    correct("")
+    drop_upload("first.txt")
+    if not was_ignored {
+      return expect_refusal(files_in("history/essay"), restore_advice)
+    }
+
+    for _ in 0..2 { _ = sort_course() }
   })
 }

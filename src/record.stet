@@ -2,11 +2,12 @@
 // the same time and bytes.
 import bytes { Bytes }
 import unicode
-import ./course { Assignment, Course, Upload }
+import ./course { Assignment, Course, Upload, deadline }
 import ./file_names
 import ./filing { Plan }
-import ./folders { Held, Holdings, Shelf }
+import ./folders { Held, Holdings }
 import ./tables { Refusal }
+import ./times
 import ./work { Work }
 
 pub const path = ".filed"
@@ -14,7 +15,13 @@ pub const path = ".filed"
 // What tells one upload from another. Its assignment, pieces and members may all be corrected.
 pub data Origin { file: Text, sender: Text, written_time: Text, received: Moment, digest: [u8; 32] }
 
-pub data Filed { piece: Text, tag: Text, origin: Origin }
+pub data Filed {
+  piece: Text,
+  tag: Text,
+  origin: Origin,
+  // Whether a correction ignored the upload in the last sort that listed it. Older records lack it.
+  was_ignored: Bool? = none,
+}
 
 pub data Record {
   // The copies in each work's folders, by the keys of its assignment's and its student's ids.
@@ -97,21 +104,39 @@ fn keeps_time(origin: Origin, earlier: Origin) -> Bool {
   origin.received == earlier.received or origin.written_time == earlier.written_time
 }
 
-// Returns the paths of the files in marking folders that are, or stand for, a lost upload's copy.
+// An older record kept no lost upload's copy outside marking/, so its list of files tells as much.
+fn Record.was_ignored(self, one: Filed) -> Bool {
+  one.was_ignored else @uncounted.has(one.origin.file)
+}
+
+// Returns the paths of the files in marking folders that are, or stand for, a lost upload's copy,
+// and of the copies on other shelves that are all that's left of a student's on-time piece.
 pub fn Record.lost_copies(self, course: Course, holdings: Holdings) -> List<Text> {
   listing = Listing(course.uploads, self)
   var paths = List<Text>()
   for assignment in course.assignments {
+    uploads = course.uploads.filter(upload => upload.assignment == assignment.id)
     for student in course.students {
       copies = @copies.get(key_of(assignment.id, student.id)) else continue
       held = holdings.get((assignment.id, student.id)) else continue
       for one in copies {
         if not assignment.pieces.has(one.piece) or listing.find(one.origin) is not none { continue }
+        attempts = uploads.filter(upload => upload.is_for(assignment.id, student.id, one.piece))
+        due = deadline(assignment, student.id, course.extensions)
+        is_needed = times.came_by(one.origin.written_time, assignment.zone, due)
+          and attempts.all(upload => upload.received > due)
+          and not @was_ignored(one)
         marking = held.filter(file => file.place.shelf is :marking)
-        for file in marking.filter(
-          file => is_or_stands_for(file, one, marking, copies, assignment)
-        ) {
-          paths.push("{Shelf.marking.folder(assignment.id, student.id)}/{file.place.name}")
+        for file in held {
+          stops_run = match file.place.shelf {
+            :marking => is_or_stands_for(file, one, marking, copies, assignment)
+            :alternatives | :history => is_needed and file.place.name == one.name()
+            :spares => false
+          }
+
+          if stops_run {
+            paths.push("{file.place.shelf.folder(assignment.id, student.id)}/{file.place.name}")
+          }
         }
       }
     }
@@ -188,23 +213,25 @@ pub fn Record.updated(self, course: Course, holdings: Holdings) -> Record {
     for student in course.students {
       edit earlier = copies.get(key_of(assignment.id, student.id)) else continue
       held = holdings.get((assignment.id, student.id)) else []
-
-      // A lost upload is forgotten once its copy is out of the marking folder, since a twin's copy
-      // may come there under the same name.
       earlier.retain(one => {
         name = one.name()
-        held.any(
-          file => file.place.name == name
-            and (file.place.shelf is :marking or listing.find(one.origin) is not none)
-        )
+        held.any(file => file.place.name == name)
       })
     }
   }
 
+  withdrawn =
+    Set.of(course.uploads.filter(upload => upload.is_withdrawn()).map(upload => upload.file))
+
   // A row's sender and its file's name may both change, in two sorts.
   for _, edit kept in copies {
     for edit one in kept {
-      if listing.find(one.origin) is some(origin) { one.origin = origin }
+      if listing.find(one.origin) is some(origin) {
+        one.origin = origin
+        one.was_ignored = withdrawn.has(origin.file)
+      } else {
+        one.was_ignored = @was_ignored(one)
+      }
     }
   }
 
@@ -212,10 +239,15 @@ pub fn Record.updated(self, course: Course, holdings: Holdings) -> Record {
     origin = origin_of(upload)
     for member in upload.members {
       edit all = copies.get_or_insert(key_of(upload.assignment, member), [])
-      for piece in upload.pieces { all.push_unique(Filed { piece, tag: upload.tag, origin }) }
+      for piece in upload.pieces {
+        // A lost twin is forgotten, since its copy is this upload's now, and may go into marking/.
+        all.retain(
+          one => one.tag != upload.tag or one.piece != piece or listing.find(one.origin) is not none
+        )
+        all.push_unique(Filed { piece, tag: upload.tag, origin, was_ignored: false })
+      }
     }
   }
 
-  withdrawn = course.uploads.filter(upload => upload.is_withdrawn()).map(upload => upload.file)
-  Record { copies, uncounted: Set.of(withdrawn + course.doubts.map(doubt => doubt.file)) }
+  Record { copies, uncounted: withdrawn.union(Set.of(course.doubts.map(doubt => doubt.file))) }
 }

@@ -178,8 +178,7 @@ fn read_downloads(root: io.Folder) -> Map<Text, Download> {
   downloads
 }
 
-const lost_upload =
-  "is from an upload that's no longer listed, or has changed. Restore it, or take this copy out"
+const lost_upload = "is from an upload that's no longer listed, or has changed. Restore it, or take this copy out of the course"
 
 // Adds the path of each file in a marking folder whose name shows that its upload may be lost.
 fn read_holdings(root: io.Folder, course: Course, edit lost: Set<Text>) -> Holdings {
