@@ -2449,3 +2449,30 @@ test "an older record still tells which lost uploads a sort had ignored" with sc
     for _ in 0..2 { _ = sort_course() }
   })
 }
+
+test "a renamed copy that mentions a second piece keeps its lateness" with scenarios {
+  with_course(() => {
+    send("bobs.txt", "bob,2027-01-05 17:10,essay,p1;p2")
+    _ = sort_course()
+    [first, second] = files_in("marking/essay/bob") else panic("Bob has two pages")
+    move_file(first, first.replace("/p1_", "/p1 and p2_").replace(".txt", each(".txt", ".pdf")))
+    if each(false, true) { remove_file(second) }
+    send("again.txt", "bob,2027-01-06 09:00,essay,p1;p2")
+    expect sort_course().contains("Copied 2 files and moved 0.")
+    expect sheet_rows()[1].ends_with(" 17:10,10,p1; p2,,p1: again.txt; p2: again.txt,yes,,")
+  })
+}
+
+test "a lost upload is refused though its renamed copy mentions a second piece" with scenarios {
+  with_course(() => {
+    send("one.txt", "ann,2027-01-05 09:00,essay,p1")
+    send("late.txt", "ann,2027-01-06 09:00,essay,p1")
+    _ = sort_course()
+    page = files_in("marking")[0]
+    renamed = page.replace("/p1_", "/p1 better than p2_")
+    move_file(page, renamed)
+    expect sort_course().contains("1 complete")
+    drop_upload("one.txt")
+    expect_lost(renamed)
+  })
+}
