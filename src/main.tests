@@ -2476,3 +2476,54 @@ test "a lost upload is refused though its renamed copy mentions a second piece" 
     expect_lost(renamed)
   })
 }
+
+// Several of these names are within another.
+table Part    | title: Str {
+  one         | "1"
+  ten         | "10"
+  draft       | "draft"
+  final_draft | "final draft"
+  notes       | "notes"
+}
+
+type Parts = List<Part> where it.size <= 3
+
+test "a renamed copy stands for each piece of its upload that it mentions, listed or lost" (
+  own: Part,
+  also_sent: Parts,
+  before: Parts,
+  between: Parts,
+  after: Parts,
+  is_beside_ignored: Bool,
+) with scenarios {
+  set_time_limit(300s)
+  with_closing_essay(["ann"], "", () => {
+    set_assignments(["essay,2027-01-05,UTC,{Part.all.map(one => one.title).join(";")},"])
+    sent = Part.all.filter(one => one == own or also_sent.has(one))
+    cell = sent.map(one => one.title).join(";")
+    send("marked.txt", "ann,2027-01-04 09:00,essay,{cell}")
+    send("ignored.txt", "ann,2027-01-03 09:00,essay,{own.title}")
+    _ = sort_course()
+    tag = Text(files_in("marking")[0].cut('_').1 else "?")
+    for path in files_in("marking") { remove_file(path) }
+    ignored = files_in("history/essay")[0]
+    if is_beside_ignored { move_file(ignored, ignored.replace("history", "marking")) }
+    correct("ignored.txt,,-")
+
+    gap = each("_", " and ")
+    start = (before + [own] + between).map(one => one.title).join(gap)
+    end = after.map(one => "{gap}{one.title}").join("")
+    renamed = "c/marking/essay/ann/{start}_{tag.trim_suffix(".txt")}{end} (1).pdf"
+    write_file(renamed, "Good")
+    _ = sort_course()
+
+    // The copies that it doesn't stand for are made again.
+    unmentioned = sent.filter(one => one != own and not (before + between + after).has(one))
+    expect files_in("alternatives")
+      == unmentioned.map(one => "c/alternatives/essay/ann/{one.title}_{tag}").sorted()
+
+    for path in files_in("alternatives") { remove_file(path) }
+    drop_upload("marked.txt")
+    expect_lost(renamed)
+  })
+}
