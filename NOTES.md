@@ -36,7 +36,7 @@
 - Only the newest late attempt is an alternative, and not if it has the same bytes as the one that counts.
 - A choice is for one student and one file, and holds against later uploads. Two choices for one piece, or two marks for one work, are refused. A blank mark is no mark.
 - For marked work, the sheet describes the pieces in the marked folder. Of several versions there, one that the teacher edited counts, then a chosen one, then one that came on time, then one that isn't too late. Files that stand for copies rank as edited ones. A piece that isn't there in either way is judged as usual, and its copy goes to alternatives/.
-- A file that stands for a copy may have other words around or between the piece, time and hash, but each keeps its case. If the piece is apart from the time, it has to be there in whole words. An unchanged copy of that attempt on another shelf goes to spares/.
+- A file that stands for a copy may have other words around or between the piece, time and hash, but each keeps its case. If the piece is apart from the time, it has to be there in whole words. If some piece is joined to the time as in a copy's name, the file's ending mentions none. An unchanged copy of that attempt on another shelf goes to spares/.
 - Once `page1` becomes `Page1`, a marked `page1_…` keeps its work marked, but that piece is judged as if it weren't.
 - If two of a student's attempts have a renamed copy's piece, time and hash, it stands for both, and they rank as two edited copies.
 - An upload is set aside, and reported, if it's empty, if it's named like a file manager's own, if its assignment or piece can't be told, or if it counts for nobody on the roster. A file that uploads.csv doesn't list is reported too. Only the doubtful ones show on the sheet, and an empty file isn't doubtful even if it's reported for its assignment.

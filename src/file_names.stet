@@ -75,22 +75,43 @@ fn only_numbers_title(piece: [Text], title: [Text], in_name: [Text]) -> Bool {
 
 fn are_numbers(all: [Text]) -> Bool { all.all(word => word.to_u64() is not none) }
 
-// Whether a name still holds the piece, time and hash of the copy with this tag. The tag may be on
-// copies of several pieces, and "final_draft" doesn't hold "draft" if it's one of them.
+// Whether a name still holds the piece, time and hash of the copy with this tag. It may mention the
+// assignment's other pieces too, but "final draft" doesn't hold "draft" if it's one of them.
 pub fn is_named_after(name: Str, piece: Str, tag: Str, pieces: [Text]) -> Bool {
   stem = stem_of(tag)
   (time, some(hash)) = stem.cut_last('_') else return false
   if not name.contains(time) or not name.contains(hash) { return false }
-  var found = pieces.filter(one => name.contains("{one}_{stem}"))
+  var rest = name.replace("_{stem}", stem_mark).replace(time, " / ").replace(hash, " / ")
 
-  // The teacher has typed between the parts, so a piece has to be there in whole words.
-  if found.is_empty() {
-    rest = name.replace(time, "/").replace(hash, "/")
-    found =
-      pieces.filter(one => rest.contains(one) and find_run(words(rest), words(one)) is not none)
+  // Neither number at the end of "1_TIME_HASH (2).mp3" is a piece's.
+  if pieces.any(one => rest.contains(one + stem_mark)) {
+    rest = without_download_number(rest).trim_suffix(ending_of(rest))
   }
 
-  found.has(piece) and found.all(other => other == piece or not other.contains(piece))
+  others = pieces.filter(one => one != piece).flat_map(one => mentions(rest, one))
+  mentions(rest, piece).any(own => {
+    not others.any(other => other.start <= own.start and own.end <= other.end)
+  })
+}
+
+// Takes the place of a copy's "_TIME_HASH". No file's name has it.
+const stem_mark = "/"
+
+data Mention { start: Int, end: Int }
+
+// A piece is mentioned where it's joined to the time as in a copy's name, or is in whole words.
+fn mentions(name: Str, piece: Str) -> List<Mention> {
+  var found = List<Mention>()
+  for start in 0..name.size {
+    end = start + piece.size
+    if name.slice(start, end) != piece { continue }
+    (before, after) = (name[..start], name[end..])
+    if after.starts_with(stem_mark) or words(before) + words(piece) + words(after) == words(name) {
+      found.push(Mention { start, end })
+    }
+  }
+
+  found
 }
 
 // The ending that says which program opens the file, such as ".pdf", or "" if it has none.

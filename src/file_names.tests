@@ -137,6 +137,11 @@ test "a file is named after a copy only if it holds that copy's piece, time and 
     ("1_{time}_{hash} (2).pdf", "1"),
     ("{hash} {time} draft.pdf", "draft"),
     ("2 - 10 marks {time}_{hash}.pdf", "2"),
+    ("1_{time}_{hash}.mp2", "1"),
+    ("1_2_{time}_{hash}.pdf", "1;2"),
+    ("1_{time}_{hash} and 2.pdf", "1;2"),
+    ("draft and final draft_{time}_{hash}.pdf", "draft;final draft"),
+    ("final draft_{time}_{hash} redrafted.pdf", "final draft"),
     ("notes_{time}_{hash}.pdf", ""),
     ("Draft_{time}_{hash}.pdf", ""),
     ("draft_{time}.pdf", ""),

@@ -129,7 +129,7 @@ pub fn Record.lost_copies(self, course: Course, holdings: Holdings) -> List<Text
         marking = held.filter(file => file.place.shelf is :marking)
         for file in held {
           stops_run = match file.place.shelf {
-            :marking => is_or_stands_for(file, one, marking, copies, assignment)
+            :marking => is_or_stands_for(file, one, marking, attempts, assignment)
             :alternatives | :history => is_needed and file.place.name == one.name()
             :spares => false
           }
@@ -149,12 +149,11 @@ fn is_or_stands_for(
   file: Held,
   one: Filed,
   marking: [Held],
-  copies: [Filed],
+  attempts: [Upload],
   assignment: Assignment,
 ) -> Bool {
-  has_own_name = copies.any(
-    other => other.piece == one.piece and marking.any(there => there.place.name == other.name())
-  )
+  own_names = [one.name()] + attempts.map(upload => upload.copy_name(one.piece))
+  has_own_name = marking.any(there => own_names.has(there.place.name))
   if has_own_name { return file.place.name == one.name() }
   not file.is_untouched
     and file_names.is_named_after(file.place.name, one.piece, one.tag, assignment.pieces)

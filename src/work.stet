@@ -169,13 +169,15 @@ proof fn ranking_honors_uploads(course: Course, work: Work) {
 }
 
 // The code doesn't ask this of every file, so a proof can't suppose that each call returns.
-spec fn has_its_name(file: Held, upload: Upload, piece: Str) -> Bool {
-  is_made_from(file, upload, piece) returns _ and is_made_from(file, upload, piece)
+spec fn has_its_name(file: Held, upload: Upload, piece: Str, names: [Text]) -> Bool {
+  is_made_from(file, upload, piece, names) returns _ and is_made_from(file, upload, piece, names)
 }
+
+spec fn piece_names(work: Work) -> List<Text> { work.pieces.map(piece => piece.name) }
 
 spec fn has_other_name(work: Work, piece: Piece, upload: Upload) -> Bool {
   any file in work.held {
-    file.place.shelf is :marking and has_its_name(file, upload, piece.name)
+    file.place.shelf is :marking and has_its_name(file, upload, piece.name, piece_names(work))
   }
 }
 
@@ -384,9 +386,10 @@ fn assemble(
     due,
     closes,
     zone: assignment.zone,
-    pieces: assignment.pieces.map(
-      name => assemble_piece(name, own, due, closes, choices, marked, renamed_in(marked, name, own))
-    ),
+    pieces: assignment.pieces.map(name => {
+      renamed = renamed_in(marked, name, assignment.pieces, own)
+      assemble_piece(name, own, due, closes, choices, marked, renamed)
+    }),
     doubts: doubts.filter(doubt => doubt.members.has(student.id)),
     held,
     mark,
@@ -475,32 +478,38 @@ fn has_copy(files: [Held], upload: Upload, piece: Str) -> Bool {
   files.any(file => file.place.name == name)
 }
 
-spec fn is_renamed_in(marked: [Held], piece: Str, uploads: [Upload], upload: Upload) -> Bool {
+spec fn is_renamed_in(
+  marked: [Held],
+  piece: Str,
+  names: [Text],
+  uploads: [Upload],
+  upload: Upload,
+) -> Bool {
   uploads.has(upload)
     and upload.pieces.has(piece)
-    and (any file in marked { has_its_name(file, upload, piece) })
+    and (any file in marked { has_its_name(file, upload, piece, names) })
     and not any other in uploads {
       other.pieces.has(piece)
         and any file in marked { file.place.name == name_of_copy(other, piece) }
     }
 }
 
-// Returns the uploads whose copy of this piece a file of the teacher's stands for.
-fn renamed_in(marked: [Held], piece: Str, uploads: [Upload]) -> List<Upload> {
+// Returns the uploads whose copy of this piece a file of the teacher's stands for. The names are
+// those of all the assignment's pieces.
+fn renamed_in(marked: [Held], piece: Str, names: [Text], uploads: [Upload]) -> List<Upload> {
   claim every upload: Upload {
-    result.has(upload) == is_renamed_in(marked, piece, uploads, upload)
+    result.has(upload) == is_renamed_in(marked, piece, names, uploads, upload)
   }
 
   sent = uploads.filter(upload => upload.pieces.has(piece))
   if sent.any(upload => has_copy(marked, upload, piece)) { return [] }
 
-  sent.filter(upload => marked.any(file => is_made_from(file, upload, piece)))
+  sent.filter(upload => marked.any(file => is_made_from(file, upload, piece, names)))
 }
 
 // Whether this is a file of the teacher's that's named after the upload's copy of this piece.
-fn is_made_from(file: Held, upload: Upload, piece: Str) -> Bool {
-  not file.is_untouched
-    and file_names.is_named_after(file.place.name, piece, upload.tag, upload.pieces)
+fn is_made_from(file: Held, upload: Upload, piece: Str, names: [Text]) -> Bool {
+  not file.is_untouched and file_names.is_named_after(file.place.name, piece, upload.tag, names)
 }
 
 proof fn renamed_are_found(
@@ -510,7 +519,7 @@ proof fn renamed_are_found(
   own: [Upload],
   marked: [Held],
 ) {
-  require piece.renamed == renamed_in(marked, piece.name, own)
+  require piece.renamed == renamed_in(marked, piece.name, piece_names(work), own)
   require every upload: Upload {
     own.has(upload)
       == (course.uploads.has(upload)
@@ -526,7 +535,7 @@ proof fn renamed_are_found(
 
   prove every upload: Upload {
     has_other_name(work, piece, upload)
-      == any file in marked { has_its_name(file, upload, piece.name) }
+      == any file in marked { has_its_name(file, upload, piece.name, piece_names(work)) }
   }
 
   prove every upload: Upload {
