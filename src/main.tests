@@ -2527,3 +2527,14 @@ test "a renamed copy stands for each piece of its upload that it mentions, liste
     expect_lost(renamed)
   })
 }
+
+test "ignoring an upload doesn't make it lost, though its copy has another ending" with scenarios {
+  with_drafts(() => {
+    _ = sort_course()
+    move_file("{anns_draft}.docx", "{anns_draft}.md")
+    correct("essay/ann.docx,,-")
+    _ = sort_course()
+    expect files_in("marking/essay/ann") == ["{anns_draft}.md"]
+    expect sheet_rows()[0] == "essay,ann,,missing,2027-01-05 17:00,,,,draft,,yes,,"
+  })
+}
