@@ -2538,3 +2538,45 @@ test "ignoring an upload doesn't make it lost, though its copy has another endin
     expect sheet_rows()[0] == "essay,ann,,missing,2027-01-05 17:00,,,,draft,,yes,,"
   })
 }
+
+test "once an upload is ignored, a file that's named like its copy marks the work, whatever its bytes" (
+  sender: Who?,
+  is_listed_member: Bool,
+  format: Format,
+  contents: Text?,
+  sorts_between: Bool,
+  has_record: Bool,
+) with scenarios {
+  set_time_limit(300s)
+  with_course(() => {
+    members = if is_listed_member { "ann;bob" } else { "" }
+    send("scan.txt", "{sender?.name else "eve"},2027-01-05 09:00,essay,p1,{members}")
+    send("late.txt", "bob,2027-01-06 09:00,essay,p1")
+    correct("scan.txt,,,bob")
+    _ = sort_course()
+    page = files_in("marking/essay/bob")[0]
+    converted = page.replace(".txt", format.ending)
+    remove_file(page)
+    write_file(converted, contents else "scan.txt")
+    if sorts_between { _ = sort_course() }
+
+    // Without a record, only the upload's row can show that the file is no twin's.
+    if not has_record and (is_listed_member or sender is some(:bob)) { remove_file("c/.filed") }
+    correct("scan.txt,,-")
+    for _ in 0..2 { _ = sort_course() }
+    expect files_in("marking/essay/bob") == [converted]
+    expect sheet_rows()[1].ends_with(",p1: late.txt,yes,,")
+  })
+}
+
+test "a partner's ignored upload doesn't hide the loss of one with another ending" with scenarios {
+  with_course(() => {
+    send("twin.md", "ann,2027-01-05 09:00,essay,p1", contents: "the same")
+    send("bobs.txt", "bob,2027-01-05 09:00,essay,p1", contents: "the same")
+    _ = sort_course()
+    if each(false, true) { remove_file("c/.filed") }
+    correct("twin.md,,-")
+    drop_upload("bobs.txt")
+    expect_lost(files_in("marking/essay/bob")[0])
+  })
+}
