@@ -41,6 +41,7 @@ pub data Upload {
   members: List<Text>,  // the students that it counts for
   digest: [u8; 32],
   tag: Tag,
+  withdrawn_from: List<Text> = [],  // the students that its row names, if it's withdrawn
 }
 
 // The first of an upload's cells that the teacher has to settle.

@@ -81,7 +81,7 @@ pub fn take_survey(root: io.Folder) -> Survey {
   kept = read_record(root)
   earlier = kept else Record {}
   var lost = Set<Text>()
-  holdings = read_holdings(root, course, edit lost)
+  holdings = read_holdings(root, course, kept is not none, edit lost)
   lost.extend(earlier.lost_copies(course, holdings))
   problems = lost.map(path => "{path} {lost_upload}")
     + left_over_copies(root, course, holdings, earlier).map(path => "{path} {former_piece}")
@@ -113,7 +113,7 @@ pub fn confirm_marking(root: io.Folder, found: Survey) {
   roster = Roster.read(root.read("roster.csv"))
   marks = setup.marks(read_optional(root, "marks.csv"), roster, found.course.assignments)
   var lost = Set<Text>()
-  holdings = read_holdings(root, found.course, edit lost)
+  holdings = read_holdings(root, found.course, found.record is not none, edit lost)
   if marks != found.course.marks or holdings != found.holdings or not lost.is_empty() {
     fail Refusal { problems: [marked_meanwhile] }
   }
@@ -181,7 +181,12 @@ fn read_downloads(root: io.Folder) -> Map<Text, Download> {
 const lost_upload = "is from an upload that's no longer listed, or has changed. Restore it, or take this copy out of the course"
 
 // Adds the path of each file in a marking folder whose name shows that its upload may be lost.
-fn read_holdings(root: io.Folder, course: Course, edit lost: Set<Text>) -> Holdings {
+fn read_holdings(
+  root: io.Folder,
+  course: Course,
+  has_record: Bool,
+  edit lost: Set<Text>,
+) -> Holdings {
   claim if succeeds { trusts_only_listed(course, result) }
 
   digests = Map.of(course.uploads, upload => (Text(upload.tag), upload.digest))
@@ -205,7 +210,7 @@ fn read_holdings(root: io.Folder, course: Course, edit lost: Set<Text>) -> Holdi
           // If this piece were forgotten, a late one could take its place.
           if shelf is :marking
               and digest is none
-              and is_lost(root, assignment, student.id, entry, entries, by_stem) {
+              and is_lost(root, assignment, student.id, entry, entries, by_stem, has_record) {
             _ = lost.add("{folder}/{entry.name}")
           }
 
@@ -247,12 +252,16 @@ fn is_lost(
   entry: io.Entry,
   beside: [io.Entry],
   by_stem: Map<Text, List<Upload>>,
+  has_record: Bool,
 ) -> Bool {
   (piece, tag) = piece_and_tag(entry.name, assignment) else return false
   originals = by_stem.get(stem_of(tag)) else return true
   belongs_here = originals.any(upload => {
     upload.is_for(assignment.id, student, piece)
       or beside.any(other => other.name == upload.copy_name(piece))
+      or upload.withdrawn_from.has(student)
+      // Its row may no longer name the student, and the record would show a twin's loss.
+      or (upload.is_withdrawn() and has_record)
   })
 
   // Partners may send the same bytes at the same time, so one's upload can't vouch for what may be

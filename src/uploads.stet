@@ -248,7 +248,8 @@ fn Heap.withdraw(
   local = told?.zone else assignments.first()?.zone else return
   arrival = times.arrival(row.cell("received"), local) else return
   sent = unplaced_upload(row, file, download, arrival, roster)
-  upload = Upload { ..sent, assignment: told?.id else "" }
+  withdrawn_from = listed_members(row).filter_map(who => roster.find(who))
+  upload = Upload { ..sent, assignment: told?.id else "", withdrawn_from }
   if @has_other_bytes(upload) or @has_other_offset(upload) { return }
   @digests[upload.tag] = upload.digest
   @withdrawn.push(upload)
