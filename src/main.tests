@@ -2580,3 +2580,77 @@ test "a partner's ignored upload doesn't hide the loss of one with another endin
     expect_lost(files_in("marking/essay/bob")[0])
   })
 }
+
+// Sends a page of the essay, whose contents are its path and a newline.
+fn send_page(name: Str, time: Str) {
+  file = "essay/{name}.txt"
+  send(file, "{name.cut(' ').0},2027-01-{time}", contents: "{file}\n")
+}
+
+test "a course goes on through a misplaced copy, lost uploads and an ignored one" with scenarios {
+  with_closing_essay(["ann", "bob", "cat", "dan"], "", () => {
+    set_assignments(["essay,2027-01-05 17:00,UTC,page1;page2,"])
+    send_page("ann page1 old", "03 09:00")
+    send_page("ann page1", "04 09:00")
+    send_page("bob page1", "04 10:00")
+    send_page("bob page2", "05 10:00")
+    send_page("bob page2 new", "06 10:00")
+    send_page("cat page1", "04 11:00")
+    send_page("cat page2", "04 11:05")
+    send_page("cat page1 new", "06 11:00")
+    send_page("dan page1", "04 12:00")
+    folder = "c/marking/essay"
+    cats_page = "{folder}/cat/page1 better than page2_2027-01-04_110000_8016c374.txt"
+    write_file("{folder}/bob/page1_2027-01-04_100000_51454a82.txt", "Good work\n")
+    write_file(cats_page, "essay/cat page1.txt\n")
+    write_file("{folder}/cat/page2_2027-01-04_110500_f8862f6b.txt", "essay/cat page2.txt\n")
+    write_file("{folder}/dan/page1_2027-01-04_120000_d5ec7b3f.md", "essay/dan page1.txt\n")
+    expect sort_course()
+      == "essay: 2 complete, 0 late, 2 missing; 2 with an alternative\nCopied 5 files and moved 0.\nWrote gradebook.csv.\n"
+
+    anns_page = "{folder}/ann/page2_2027-01-04_090000_2b8c5948.txt"
+    write_file(anns_page, "essay/ann page1.txt\n")
+    expect_misplaced(anns_page)
+
+    list = read_file("c/uploads.csv") else "?"
+    correct("essay/ann page1.txt,,page1;page2")
+    unlist("essay/ann page1 old.txt")
+    expect run_command("sort c") == CommandResult {
+      exit_code: 1,
+      stdout: "essay: 3 complete, 0 late, 1 missing; 2 with an alternative\nCopied 0 files and moved 0.\nWrote gradebook.csv.\n",
+      stderr: "homework: uploads/essay/ann page1 old.txt isn't listed in uploads.csv\n",
+    }
+
+    write_file("c/uploads.csv", list)
+    unlist("essay/bob page2.txt")
+    expect_lost("c/alternatives/essay/bob/page2_2027-01-05_100000_8e6feb3c.txt")
+
+    write_file("c/uploads.csv", list)
+    unlist("essay/cat page1.txt")
+    expect_lost(cats_page)
+
+    write_file("c/uploads.csv", list)
+    correct("essay/ann page1.txt,,page1;page2\nessay/dan page1.txt,,-")
+    expect preview_course() == """
+      essay/ann: complete, due 2027-01-05 17:00
+        page1  history  2027-01-03 09:00  essay/ann page1 old.txt
+        page1  marking  2027-01-04 09:00  essay/ann page1.txt
+        page2  marking  2027-01-04 09:00  essay/ann page1.txt
+      essay/bob: complete, marked, due 2027-01-05 17:00
+        page1  marking       2027-01-04 10:00  essay/bob page1.txt
+        page2  alternatives  2027-01-05 10:00  essay/bob page2.txt
+        page2  alternatives  2027-01-06 10:00  essay/bob page2 new.txt (late)
+      essay/cat: complete, marked, due 2027-01-05 17:00
+        page1  marking       2027-01-04 11:00  essay/cat page1.txt
+        page1  alternatives  2027-01-06 11:00  essay/cat page1 new.txt (late)
+        page2  marking       2027-01-04 11:05  essay/cat page2.txt
+      essay/dan: missing, marked, due 2027-01-05 17:00
+        page1  missing
+        page2  missing
+
+      essay: 3 complete, 0 late, 1 missing; 2 with an alternative
+      A sort would copy 0 files and move 0. Nothing was changed.
+
+      """
+  })
+}
