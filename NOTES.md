@@ -56,7 +56,7 @@
 - A copy is named for its piece, its time as uploads.csv gives it, and a hash of its bytes. An upload with several pieces is copied once for each. A run is refused if two uploads with different bytes have the same time, ending and short hash, since one could pass for the other. So it is if two for one assignment have the same bytes, ending and written time, but other offsets.
 - If only an upload's ending changes in the download, its old copy is taken for the teacher's, and makes the work marked.
 - Dragging a copy between shelves isn't a choice, and the next sort moves it back. A copy that's deleted is made again, and a second one, as a power cut can leave, goes to spares/.
-- A second copy in a marking folder is refused, and doesn't go to spares/, if another copy of the same bytes has vanished. That's how it looks when a copy is renamed to a piece or work for which its upload is superseded, or used to count.
+- A second copy in a marking folder is refused, and doesn't go to spares/, if another copy of the same bytes has vanished. That's how it looks when a copy is renamed to a piece or work for which its upload is superseded, or used to count. A copy that an unfinished sort was taking out isn't refused as the teacher's doing.
 - A file that the teacher changed or added never moves, on any shelf. What a file manager leaves, such as .DS_Store, doesn't count as marking.
 - The folders of a student or an assignment that's no longer listed are left alone. If only an id's case changes, and the disk tells the two apart, the run is refused until its marking folder is renamed. A former piece's copies stay where they are, on any shelf.
 - Every version of the sheet is kept in history/_sheets/. A sheet that has no copy there counts as edited. A new sheet and its copy get the permissions of the one that's replaced.

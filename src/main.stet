@@ -5,6 +5,7 @@ import cli
 import io
 import ./disk
 import ./filing { Plan }
+import ./record
 import ./report
 import ./rules
 import ./sheet
@@ -99,11 +100,6 @@ fn misplaced_copies(found: Survey, plans: [Plan]) -> List<Text> {
   if found.record is some(earlier) { earlier.misplaced_copies(plans) } else { [] }
 }
 
-spec fn has_copy_to_settle(found: Survey, works: [work.Work]) -> Bool {
-  not misplaced_copies(found, works.map(one => filing.plan(one))).is_empty()
-    or any one in works { filing.displaces_a_copy(one, found.course.uploads) }
-}
-
 fn plans_for(found: Survey) -> List<Plan> {
   claim if succeeds {
     result.map(plan => plan.work) == work.assemble_all(found.course, found.holdings)
@@ -113,7 +109,15 @@ fn plans_for(found: Survey) -> List<Plan> {
     every plan in result { rules.keeps_rules(found.course, plan) }
   }
 
-  claim fails == has_copy_to_settle(found, work.assemble_all(found.course, found.holdings))
+  claim if succeeds and found.record is some(earlier) {
+    every plan in result { record.takes_out_only_filed(earlier, plan) }
+  }
+
+  claim last misplaced_copies returned paths
+    and fails
+      == (not paths.is_empty() or any one in work.assemble_all(found.course, found.holdings) {
+        filing.displaces_a_copy(one, found.course.uploads)
+      })
 
   works = work.assemble_all(found.course, found.holdings)
   plans = works.map(one => filing.plan(one))

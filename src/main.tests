@@ -6,7 +6,6 @@ import server/scenarios {
 }
 import sim
 import ./folders { Shelf }
-import ./record
 
 const roster = "id,name,email\nann,Ann Lee,ann@x\nbob,Bob Roy,bob@x\n"
 const assignments = "id,due,zone,pieces\nessay,2027-01-05 17:00,Europe/London,p1;p2\n"

@@ -170,9 +170,33 @@ fn Record.find(self, work: Work, name: Str) -> Filed? {
   copies.first_where(one => one.name() == name)
 }
 
+// Whatever the plan takes out of its marking folder is an attempt's copy, or one that an earlier
+// sort filed for that work or was already taking out.
+pub spec fn takes_out_only_filed(record: Record, plan: Plan) -> Bool {
+  every step in plan.steps {
+    if step is :move(from, _) and from.shelf is :marking {
+      plan.work.has_attempt_named(from.name)
+        or record.find(plan.work, from.name) is not none
+        or record.leaving.has(plan.work.path_of(from))
+    }
+  }
+}
+
 // Returns the paths of the copies that the plans would take out of marking folders, though it was
 // the teacher who gave them to that work and piece.
 pub fn Record.misplaced_copies(self, plans: [Plan]) -> List<Text> {
+  claim if result.is_empty() {
+    every plan in plans { takes_out_only_filed(self, plan) }
+  }
+
+  claim result.is_empty() or any plan in plans {
+    any step in plan.steps {
+      step is :move(from, to)
+        and from.shelf is :marking
+        and (to.shelf is :spares or @find(plan.work, from.name) is none)
+    }
+  }
+
   var vanished = Set<[u8; 32]>()  // the digests of the copies that would be made again
   for plan in plans {
     for step in plan.steps {

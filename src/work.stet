@@ -400,6 +400,39 @@ fn assemble(
     renamed_are_found(course, work, piece, own, marked)
   }
 
+  // Taking an attempt's facts one at a time keeps the search short.
+  prove every upload in own {
+    course.uploads.has(upload)
+      and upload.assignment == assignment.id
+      and upload.members.has(student.id)
+  }
+
+  prove every piece in work.pieces {
+    every attempt in piece.attempts {
+      own.has(attempt.upload) and attempt.upload.pieces.has(piece.name)
+    }
+  }
+
+  prove every piece in work.pieces {
+    every attempt in piece.attempts {
+      course.uploads.has(attempt.upload) and was_sent_for(attempt.upload, work, piece)
+    }
+  }
+
+  prove every piece in work.pieces {
+    every attempt in piece.attempts {
+      attempt.is_chosen == was_chosen(course, work, piece, attempt.upload)
+    }
+  }
+
+  prove every piece in work.pieces {
+    every attempt in piece.attempts { attempt.is_marked == was_marked(work, piece, attempt.upload) }
+  }
+
+  prove every piece in work.pieces {
+    every attempt in piece.attempts { attempt.is_edited == was_edited(work, piece, attempt.upload) }
+  }
+
   proof ranking_honors_uploads(course, work)
   proof filters_find_doubts(course.doubts, work)
   work
