@@ -58,3 +58,20 @@ mv ../closing.csv assignments.csv
 "$PROGRAM" sort . > ../fifth.txt
 tr -d , < ../fifth.txt | grep -qF "Copied 0 files and moved $((students * 10))."
 grep -qF "week10: $students complete, 0 late, 0 missing; $((students / 10)) with" ../fifth.txt
+
+# The download then loses the first day's uploads. Only a student who sent that page again on time
+# has nothing to restore.
+cp uploads.csv ../whole.csv
+grep -v ' d3\.txt' ../whole.csv > uploads.csv
+code=0
+"$PROGRAM" sort . 2> ../lost.txt || code=$?
+[ "$code" = 2 ]
+[ "$(wc -l < ../lost.txt)" -eq $((students * 9)) ]
+cp ../whole.csv uploads.csv
+
+# The teacher then puts a week's copies among the next week's.
+cp -R marking/week1/. marking/week2
+code=0
+"$PROGRAM" sort . 2> ../misplaced.txt || code=$?
+[ "$code" = 2 ]
+[ "$(grep -c 'marking/week2/.* no sort filed' ../misplaced.txt)" -eq $((students * 2)) ]
