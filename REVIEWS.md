@@ -1,4 +1,5 @@
 # Reviews
+Bugs 1 to 5 below have been fixed, and the owner has chosen to leave the gaps as they are.
 
 ## 2027-01-08, at 356624f
 Two bugs were found. Neither deletes a file, and neither is in `closes`.
