@@ -1,8 +1,5 @@
 # Notes
 
-## Open questions
-- **Should a lost upload's copy in history/ stop the run if the upload had already stopped counting there,** as when the student was taken off a group's list, or its piece was corrected? It does, if it came on time and they have no other on-time attempt, since the only exception that was asked for is an upload that a sort had ignored.
-
 ## Rules that must always hold
 1. A late upload never displaces an on-time piece, unless I chose it.
 2. Work that I've already marked is never replaced.
@@ -18,8 +15,7 @@
 12. A doubtful upload gives no credit: it never makes work complete, and is never copied.
 13. Apart from `-`, an accepted correction gives the same folders and sheet as typing it into uploads.csv.
 14. No sort puts a too-late upload into a marking folder, unless I chose it.
-15. An assignment that never closes is sorted as if there were no `closes` column: none of its uploads is too late.
-16. In a course with .filed, no sort undoes my renaming of a copy in marking/.
+15. In a course with .filed, no sort undoes my renaming of a copy in marking/.
 
 ## Other rules
 - Work with only some of its pieces is `missing`, unless a doubt makes it `check`, and the sheet names them. So is work that isn't due yet, since the program never looks at today's date. A late piece that fills a gap makes the work `late`.
@@ -49,6 +45,7 @@
 - A run is refused if a listed file is absent, is a link, is listed twice or has an unreadable time. Skipping such a row could let a late piece displace an on-time one.
 - A row keeps its upload's time if it gives the same moment, or is written as before under a corrected assignment or zone. But if it's rewritten with another hour and offset, its copy's name no longer fits, and passes for a lost upload's. A lost upload's copy is refused even if it's renamed, as to `done page1_…`, or a twin's would have the same name there, and a blank isn't a sender that two uploads share.
 - A lost upload is remembered while its copy is on any shelf under its own name, edited or not, unless a twin that's an attempt at that piece shares the copy. So a loss that stopped nothing is refused later, if an extension makes it on time or the other on-time attempt goes.
+- A lost upload's copy in history/ stops the run even if the upload had already stopped counting there, as when the student was taken off its group or its piece was corrected. It still has to have come on time, with no other on-time attempt.
 - .filed gets the permissions of uploads.csv whenever it changes. A run is refused if it's damaged.
 - A file's name is matched by whole words and numbers, so `Page_02` is page2 and `page10` isn't page1. An assignment with one piece takes any file. A name that fits two pieces isn't guessed at. The 1 of `hw1` isn't piece 1, and `lab/2.pdf` is only for lab2 if there's no lab.
 - Ids, names, addresses and headings ignore case, and files' names don't. A name that two students share finds neither, and one that's also another student's id or address finds that other student, with no warning. Unknown columns are skipped. So are the spaces around a cell, unless a file's name has them too.
