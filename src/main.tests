@@ -6,26 +6,13 @@ import server/scenarios {
 }
 import sim
 import ./folders { Shelf }
-
-const roster = "id,name,email\nann,Ann Lee,ann@x\nbob,Bob Roy,bob@x\n"
-const assignments = "id,due,zone,pieces\nessay,2027-01-05 17:00,Europe/London,p1;p2\n"
-
-// Runs a test on a course in which Ann has sent both pages on time, and Bob nothing.
-fn with_course(scene: fn()) {
-  scenarios.run(main, autostart: false, () => {
-    write_file("c/roster.csv", roster)
-    write_file("c/assignments.csv", assignments)
-    write_file("c/uploads.csv", "file,sender,received,assignment,pieces,members\n")
-    send("first.txt", "ann@x,2027-01-04 09:00,essay,p1;p2")
-    scene()
-  })
+import ./scenes/helpers {
+  Setup, anns_draft, anns_twin, essay, roster, send, set_assignments, sort_course, with_course,
+  with_drafts, with_pages, with_twins,
 }
 
-// Adds an upload, whose contents are its name unless they're given.
-fn send(file: Str, rest_of_row: Str, contents: Str? = none) {
-  write_file("c/uploads/{file}", contents else file)
-  write_file("c/uploads.csv", "{read_file("c/uploads.csv") else ""}{file},{rest_of_row}\n")
-}
+// Only this file can name main, so every scene starts here.
+pub fn with_machine(scene: fn()) { scenarios.run(main, autostart: false, scene) }
 
 // The paths of the files below this one, in order.
 fn files_in(folder: Str) -> List<Text> {
@@ -40,14 +27,8 @@ fn contents_of(folder: Str) -> Text {
   files_in(folder).map(path => read_file(path) else "?").join(" ")
 }
 
-fn sort_course() -> Text {
-  result = run_command("sort c")
-  expect result.stderr == "" and result.exit_code == 0
-  result.stdout
-}
-
 test "a preview shows where each attempt goes" with scenarios {
-  with_course(() => {
+  with_pages(() => {
     send("essay-p1.txt", "bob@x,2027-01-05 17:00:59,,,ann;bob")
     send("essay-p2.txt", "ann@x,2027-01-05 17:01")
     expected = """
@@ -69,7 +50,7 @@ test "a preview shows where each attempt goes" with scenarios {
 }
 
 test "an upload that doesn't count is reported, with exit code 1" with scenarios {
-  with_course(() => {
+  with_pages(() => {
     send("essay-p1.txt", "\u{1b}[2Jeve,2027-01-05 10:00")
     write_file("c/uploads/stray.txt", "?")
     write_file("c/uploads/.DS_Store", "?")
@@ -84,13 +65,9 @@ test "an upload that doesn't count is reported, with exit code 1" with scenarios
 }
 
 test "a spare number in a file's name doesn't misfile it" with scenarios {
-  with_course(() => {
-    write_file("c/roster.csv", "id\nann\n")
-    tasks = [("essay", "page1;page2"), ("lab", "report"), ("lab2", "report")]
-    rows = tasks.map(((id, pieces)) => "{id},2027-01-05 17:00,UTC,{pieces}\n")
-    write_file("c/assignments.csv", "id,due,zone,pieces\n{rows.join("")}")
-    unlist("first.txt")
-    remove_file("c/uploads/first.txt")
+  tasks = [("essay", "page1;page2"), ("lab", "report"), ("lab2", "report")]
+  assignments = tasks.map(((id, pieces)) => "{id},2027-01-05 17:00,UTC,{pieces}")
+  with_course(Setup { roster: "id\nann\n", assignments }, () => {
     names = [
       "lab2", "lab (2)", "essay/page1 (2)", "essay/page2 v1", "essay/page (2)", "essay/page 1-2",
     ]
@@ -145,7 +122,7 @@ test "a partner who's typed under a blank heading is reported, and gets no credi
 }
 
 test "an upload counts, and can be chosen, though its name has a space at one end" with scenarios {
-  with_course(() => {
+  with_pages(() => {
     send(" late.txt", "ann,2027-01-06 10:00,essay,p1")
     send("first.txt ", "bob,2027-01-05 10:00,essay,p1")
     write_file("c/choices.csv", "student,file\nann, late.txt\n")
@@ -156,7 +133,7 @@ test "an upload counts, and can be chosen, though its name has a space at one en
 }
 
 test "a file manager's own file is set aside if it's listed" with scenarios {
-  with_course(() => {
+  with_pages(() => {
     name = each("._first.txt", "essay/Thumbs.db", ".DS_Store")
     send(name, "ann,2027-01-05 10:00,essay,p1")
     result = run_command("sort c")
@@ -166,7 +143,7 @@ test "a file manager's own file is set aside if it's listed" with scenarios {
 }
 
 test "no name that a student gives a file stops the run" (drawn: Text) with scenarios {
-  with_course(() => {
+  with_pages(() => {
     middle = drawn.first_bytes(100).replace("/", "").replace("\u{0}", "")  // No disk allows more.
     name = "{each("", " ", "._")}{middle}x{middle}{each("", "\u{a0}")}"
     write_file("c/uploads/{name}", "Bob's")
@@ -182,7 +159,7 @@ test "no name that a student gives a file stops the run" (drawn: Text) with scen
 }
 
 test "a mistake in a table exits with 2, and a file that can't be read with 3" with scenarios {
-  with_course(() => {
+  with_pages(() => {
     write_file("c/extensions.csv", "student,assignment,due\nanne,essay,2027-01-09\n")
     expect run_command("preview c") == CommandResult {
       exit_code: 2,
@@ -196,7 +173,7 @@ test "a mistake in a table exits with 2, and a file that can't be read with 3" w
 }
 
 test "a page that's sent again moves the old one to history" with scenarios {
-  with_course(() => {
+  with_pages(() => {
     expect sort_course().ends_with("Copied 2 files and moved 0.\nWrote gradebook.csv.\n")
     send("essay-p2.txt", "ann,2027-01-05 10:00")
     expect sort_course() == """
@@ -214,7 +191,7 @@ test "a page that's sent again moves the old one to history" with scenarios {
 }
 
 test "a late page waits for the teacher's choice, which can be taken back" with scenarios {
-  with_course(() => {
+  with_pages(() => {
     send("essay-p2.txt", "ann,2027-01-06 10:00")
     _ = sort_course()
     expect contents_of("marking") == "first.txt first.txt"
@@ -234,7 +211,7 @@ test "a late page waits for the teacher's choice, which can be taken back" with 
 type Marking = annotate | add_feedback | add_hidden_file | make_folder | rename | record_mark
 
 test "marked work stays, however it was marked" with scenarios {
-  with_course(() => {
+  with_pages(() => {
     _ = sort_course()
     page = files_in("marking")[0]
     match each(Marking.all) {
@@ -264,7 +241,7 @@ test "marked work stays, however it was marked" with scenarios {
 }
 
 test "marked work isn't forgotten when its student's id gets a capital" with scenarios {
-  with_course(() => {
+  with_pages(() => {
     _ = sort_course()
     write_file(files_in("marking")[0], "annotated")
     send("better.txt", "ann,2027-01-05 10:00,essay,p1;p2")
@@ -277,7 +254,7 @@ test "marked work isn't forgotten when its student's id gets a capital" with sce
 }
 
 test "however an id is respelled, a work keeps one marking folder" with scenarios {
-  with_course(() => {
+  with_pages(() => {
     write_file("c/roster.csv", "id,email\nzoë,ann@x\n")
     _ = sort_course()
     filed = files_in("marking")
@@ -293,7 +270,7 @@ test "however an id is respelled, a work keeps one marking folder" with scenario
 }
 
 test "on a disk that ignores case, a respelled id finds its folder" with scenarios {
-  with_course(() => {
+  with_pages(() => {
     main_host().edit_disk(disk => { disk.ignores_case = true })
     _ = sort_course()
     write_file("c/roster.csv", roster.replace("ann,", "Ann,"))
@@ -302,7 +279,7 @@ test "on a disk that ignores case, a respelled id finds its folder" with scenari
 }
 
 test "looking at a folder doesn't mark it" with scenarios {
-  with_course(() => {
+  with_pages(() => {
     _ = sort_course()
     name = each(".DS_Store", ".directory", "Thumbs.db", "desktop.ini", "._p1.txt")
     write_file("c/marking/essay/ann/{name}", "-")
@@ -313,7 +290,7 @@ test "looking at a folder doesn't mark it" with scenarios {
 }
 
 test "a student who is taken off a group's list loses its upload" with scenarios {
-  with_course(() => {
+  with_pages(() => {
     send("group.txt", "ann,2027-01-05 10:00,essay,p1,ann;bob")
     _ = sort_course()
     expect contents_of("marking/essay/bob") == "group.txt"
@@ -325,7 +302,7 @@ test "a student who is taken off a group's list loses its upload" with scenarios
 }
 
 test "a late page only replaces a former group's on-time one at the teacher's word" with scenarios {
-  with_course(() => {
+  with_pages(() => {
     send("group.txt", "ann,2027-01-05 10:00,essay,p1,ann;bob")
     send("late.txt", "bob,2027-01-06 10:00,essay,p1")
     _ = sort_course()
@@ -345,7 +322,7 @@ test "a late page only replaces a former group's on-time one at the teacher's wo
 }
 
 test "a late page replaces a former group's late one" with scenarios {
-  with_course(() => {
+  with_pages(() => {
     send("late.txt", "bob,2027-01-06 10:00,essay,p1")
     send("group.txt", "ann,2027-01-07 10:00,essay,p1,ann;bob")
     _ = sort_course()
@@ -357,7 +334,7 @@ test "a late page replaces a former group's late one" with scenarios {
 
 test "a download that has lost the on-time upload can't put a late one in its place"
     with scenarios {
-  with_course(() => {
+  with_pages(() => {
     _ = sort_course()
     if each(true, false) {
       write_file("c/uploads.csv", "file,sender,received,assignment,pieces\n")
@@ -373,7 +350,7 @@ test "a download that has lost the on-time upload can't put a late one in its pl
 }
 
 test "a late upload can't get into a marking folder under an on-time copy's name" with scenarios {
-  with_course(() => {
+  with_pages(() => {
     // The hashes of both begin with ef12abd0. Such a pair takes under a second to find.
     send("late.txt", "bob,2027-01-05 16:00-05:00,essay,p1", contents: "late 44364")
     send("on time.txt", "bob,2027-01-05 16:00,essay,p1", contents: "on time 76846")
@@ -391,7 +368,7 @@ test "a late upload can't get into a marking folder under an on-time copy's name
 // If both were accepted, marking the on-time copy would make the work late, and losing the on-time
 // upload would go unnoticed.
 test "one copy can't stand for two times, unless they're in the same second" with scenarios {
-  with_course(() => {
+  with_pages(() => {
     send("on time.txt", "bob,2027-01-05 16:00,essay,p1", contents: "the same")
     send("twice.txt", "bob,2027-01-05 16:00:00.999999Z,essay,p1", contents: "the same")
     _ = sort_course()
@@ -407,7 +384,7 @@ fn sheet_rows() -> List<Text> {
 }
 
 test "the sheet says what's late, missing, offered and marked" with scenarios {
-  with_course(() => {
+  with_pages(() => {
     send("late.txt", "bob,2027-01-05 17:30,essay,p2,ann;bob")
     _ = sort_course()
     write_file("c/marks.csv", "student,assignment,mark\nann,essay,=A\n")
@@ -421,7 +398,7 @@ test "the sheet says what's late, missing, offered and marked" with scenarios {
 
 test "a late page that's dragged beside the on-time one only counts if it's edited or chosen"
     with scenarios {
-  with_course(() => {
+  with_pages(() => {
     send("late.txt", "ann,2027-01-06 09:00,essay,p1")
     _ = sort_course()
     on_time = files_in("marking")[0]
@@ -445,8 +422,8 @@ test "a late page that's dragged beside the on-time one only counts if it's edit
 
 test "marking a copy that came both just before and just after the deadline leaves it on time"
     with scenarios {
-  with_course(() => {
-    write_file("c/assignments.csv", assignments.replace("17:00", "17:00:00.5"))
+  with_pages(() => {
+    set_assignments([essay.replace("17:00", "17:00:00.5")])
     send("once.txt", "ann,2027-01-05 17:00:00.2,essay,p1", contents: "the same")
     send("twice.txt", "ann,2027-01-05 17:00:00.7,essay,p1", contents: "the same")
     _ = sort_course()
@@ -456,7 +433,7 @@ test "marking a copy that came both just before and just after the deadline leav
 }
 
 test "marks that were typed into the sheet are never written over" with scenarios {
-  with_course(() => {
+  with_pages(() => {
     _ = sort_course()
     edited = (read_file("c/gradebook.csv") else "").replace(",no,", ",no,B")
     write_file("c/gradebook.csv", edited)
@@ -467,21 +444,6 @@ test "marks that were typed into the sheet are never written over" with scenario
     expect contents_of("marking") == "first.txt first.txt"
   })
 }
-
-// Runs a test on a course whose essay has one piece, which Ann and Bob have both sent on time.
-fn with_drafts(scene: fn()) {
-  scenarios.run(main, autostart: false, () => {
-    write_file("c/roster.csv", "id\nann\nbob\n")
-    write_file("c/assignments.csv", "id,due,zone,pieces\nessay,2027-01-05 17:00,UTC,draft\n")
-    write_file("c/uploads.csv", "file,sender,received,members\n")
-    send("essay/ann.docx", "ann,2027-01-04 09:00", contents: "Ann's essay\n")
-    send("essay/bob.docx", "bob,2027-01-04 10:00", contents: "Bob's essay\n")
-    scene()
-  })
-}
-
-// The path of the copy of Ann's draft, without its ending.
-const anns_draft = "c/marking/essay/ann/draft_2027-01-04_090000_af658c44"
 
 fn drafts_preview(anns_status: Str, anns_shelf: Str, offers: Int, copies: Str) -> CommandResult {
   stdout = """
@@ -611,10 +573,10 @@ fn without_names(text: Str) -> Text {
 
 test "renaming marked copies shows the same as editing them" (renaming: Renaming, kept: [Bool; 3])
     with scenarios {
-  with_course(() => {
+  with_pages(() => {
     // Each of these names is within another.
     pieces = ["p1", "p10", "top_p1"]
-    write_file("c/assignments.csv", assignments.replace("p1;p2", pieces.join(";")))
+    set_assignments([essay.replace("p1;p2", pieces.join(";"))])
     unlist("first.txt")
     remove_file("c/uploads/first.txt")
     for (file, minute) in versions {
@@ -696,8 +658,8 @@ test "a lost upload's copy stops the run, with or without a PDF beside it" with 
 }
 
 test "a lost upload isn't hidden by another with the same time and bytes" with scenarios {
-  with_course(() => {
-    write_file("c/assignments.csv", "{assignments}lab,2027-01-05,UTC,p1\n")
+  with_pages(() => {
+    set_assignments([essay, "lab,2027-01-05,UTC,p1"])
     (sender, task) = each(("ann", "essay,p1"), ("bob", "essay,p2"), ("bob", "lab,p1"))
     send("twin.md", "{sender},2027-01-05 09:00,{task}", contents: "the same")
     send("bobs.txt", "bob,2027-01-05 09:00,essay,p1", contents: "the same")
@@ -709,7 +671,7 @@ test "a lost upload isn't hidden by another with the same time and bytes" with s
 }
 
 test "losing one of a student's two identical uploads keeps a late one out" with scenarios {
-  with_course(() => {
+  with_pages(() => {
     send("twin.md", "bob,2027-01-05 09:00,essay,p1", contents: "the same")
     send("bobs.txt", "bob,2027-01-05 09:00,essay,p1", contents: "the same")
     send("late.txt", "bob,2027-01-06 09:00,essay,p1")
@@ -725,7 +687,7 @@ test "losing one of a student's two identical uploads keeps a late one out" with
 }
 
 test "a partner's identical upload doesn't let a late one replace a lost one" with scenarios {
-  with_course(() => {
+  with_pages(() => {
     send("twin.txt", "ann,2027-01-05 09:00,essay,p1", contents: "the same")
     send("bobs.txt", "bob,2027-01-05 09:00,essay,p1", contents: "the same")
     send("late.txt", "bob,2027-01-06 09:00,essay,p1")
@@ -737,27 +699,6 @@ test "a partner's identical upload doesn't let a late one replace a lost one" wi
     expect result.exit_code == 2 and result.stderr.contains("marking/essay/bob/p1_2027-01-05")
   })
 }
-
-// Runs a test on a sorted course in which Ann and Bob sent the same bytes at the same time, and Bob
-// sent his for Cat too.
-fn with_twins(scene: fn()) {
-  scenarios.run(main, autostart: false, () => {
-    write_file("c/roster.csv", "id\nann\nbob\ncat\n")
-    write_file("c/assignments.csv", "id,due,zone,pieces\nessay,2027-01-05 17:00,UTC,draft\n")
-    write_file("c/uploads.csv", "file,sender,received,members\n")
-    send("essay/ann.docx", "ann,2027-01-04 09:00,", contents: "Our essay\n")
-    send("essay/bob.docx", "bob,2027-01-04 09:00,bob;cat", contents: "Our essay\n")
-    expect sort_course() == """
-      essay: 3 complete, 0 late, 0 missing; 0 with an alternative
-      Copied 3 files and moved 0.
-      Wrote gradebook.csv.
-
-      """
-    scene()
-  })
-}
-
-const anns_twin = "c/marking/essay/ann/draft_2027-01-04_090000_07b51e58.docx"
 
 fn edit_file(path: Str, from: Str, to: Str) {
   write_file(path, (read_file(path) else "").replace(from, to))
@@ -782,11 +723,8 @@ test "a lost upload with a twin stops the very next sort, but leaving a group do
 }
 
 test "a lost upload isn't hidden by its sender's late one with the same stamp" with scenarios {
-  with_course(() => {
-    write_file(
-      "c/assignments.csv",
-      "{assignments.replace("17:00", "17:00:00.5")}lab,2027-01-05,UTC,p1\n",
-    )
+  with_pages(() => {
+    set_assignments([essay.replace("17:00", "17:00:00.5"), "lab,2027-01-05,UTC,p1"])
     (lost, twin) =
       each(("18:00+02:00,essay", "18:00,lab"), ("17:00:00.2,essay", "17:00:00.7,essay"))
     send("bobs.txt", "bob,2027-01-05 {lost},p1", contents: "the same")
@@ -845,7 +783,7 @@ test "a damaged record is refused, and isn't written over" with scenarios {
 }
 
 test "two uploads with no sender can't hide each other's loss" with scenarios {
-  with_course(() => {
+  with_pages(() => {
     for who in ["ann", "bob"] {
       send("{who}.txt", ",2027-01-05 09:00,essay,p1,{who}", contents: "the same")
     }
@@ -858,7 +796,7 @@ test "two uploads with no sender can't hide each other's loss" with scenarios {
 
 test "a lost upload whose copy is in history doesn't stop its twin from being filed"
     with scenarios {
-  with_course(() => {
+  with_pages(() => {
     for who in ["ann", "bob"] {
       send("{who}.txt", "{who},2027-01-05 09:00,essay,p1,bob", contents: "the same")
     }
@@ -887,8 +825,8 @@ test "whatever cuts a sort short, the record has each copy that it filed" with s
 
 test "a twin in another assignment's zone doesn't let a late upload replace a lost one"
     with scenarios {
-  with_course(() => {
-    write_file("c/assignments.csv", "{assignments}lab,2027-01-05,America/New_York,p1\n")
+  with_pages(() => {
+    set_assignments([essay, "lab,2027-01-05,America/New_York,p1"])
     send("twin.txt", "bob,2027-01-05 16:00,lab,p1", contents: "the same")
     send("bobs.txt", "bob,2027-01-05 16:00,essay,p1", contents: "the same")
     send("late.txt", "bob,2027-01-06 09:00,essay,p1")
@@ -904,8 +842,8 @@ test "a twin in another assignment's zone doesn't let a late upload replace a lo
 }
 
 test "a late page replaces a late one that was listed for the wrong assignment" with scenarios {
-  with_course(() => {
-    write_file("c/assignments.csv", "{assignments}lab,2027-01-05,America/New_York,p1\n")
+  with_pages(() => {
+    set_assignments([essay, "lab,2027-01-05,America/New_York,p1"])
     send("late.txt", "bob,2027-01-06 09:00,essay,p1")
     send("wrong.txt", "bob,2027-01-06 10:00,essay,p1")
     _ = sort_course()
@@ -917,7 +855,7 @@ test "a late page replaces a late one that was listed for the wrong assignment" 
 }
 
 test "a PDF is still the teacher's once its student is taken off the group's list" with scenarios {
-  with_course(() => {
+  with_pages(() => {
     send("group.txt", "ann,2027-01-05 10:00,essay,p1,ann;bob")
     _ = sort_course()
     page = files_in("marking/essay/bob")[0]
@@ -944,7 +882,7 @@ fn prepare_busy_sort() {
 
 test "whatever cuts a sort short, the next one finishes it" with scenarios {
   set_time_limit(300s)
-  with_course(() => {
+  with_pages(() => {
     prepare_busy_sort()
     _ = simulate(() => run_command("sort c"))
 
@@ -966,7 +904,7 @@ test "whatever cuts a sort short, the next one finishes it" with scenarios {
 
 test "two commands at once act as if one ran after the other" with scenarios {
   set_time_limit(300s)
-  with_course(() => {
+  with_pages(() => {
     _ = sort_course()
     send("again.txt", "ann,2027-01-05 09:00,essay,p1")
     (first, second) = each(("sort c", "sort c"), ("sort c", "preview c"), ("preview c", "sort c"))
@@ -975,7 +913,7 @@ test "two commands at once act as if one ran after the other" with scenarios {
 }
 
 test "a preview changes no file" with scenarios {
-  with_course(() => {
+  with_pages(() => {
     prepare_busy_sort()
     before = main_host().edit_disk(disk => disk.files)
     expect run_command("preview c").stdout.contains("would copy 4 files and move 3")
@@ -985,7 +923,7 @@ test "a preview changes no file" with scenarios {
 }
 
 test "work that's marked while a sort is copying stays in its folder" with scenarios {
-  with_course(() => {
+  with_pages(() => {
     _ = sort_course()
     page = files_in("marking")[0]
     send("again.txt", "ann,2027-01-05 09:00,essay,p1")
@@ -1049,7 +987,7 @@ fn start_slow_sort() -> scenarios.HostProcess {
 }
 
 test "marks that are typed into the sheet during a sort aren't written over" with scenarios {
-  with_course(() => {
+  with_pages(() => {
     _ = sort_course()
     send("again.txt", "ann,2027-01-05 09:00,essay,p1")
     sorting = start_slow_sort()
@@ -1060,7 +998,7 @@ test "marks that are typed into the sheet during a sort aren't written over" wit
 }
 
 test "an upload that's replaced during a sort isn't filed under its old name" with scenarios {
-  with_course(() => {
+  with_pages(() => {
     send("bobs.txt", "bob,2027-01-05 09:00,essay,p1")
 
     // This holds the sort after its survey, and before its first copy.
@@ -1361,7 +1299,7 @@ test "a term whose essay closes from the start matches the model" (closes: Closi
 }
 
 fn play(term: [Event]) {
-  with_course(() => {
+  with_pages(() => {
     first = Slot { sent: [Sent { file: "first.txt", day: 4 }] }
     var pupils: List<Pupil> = [Pupil { slots: [first, first] }, Pupil {}]
     for number, event in term {
@@ -1408,8 +1346,8 @@ fn play(term: [Event]) {
 }
 
 test "no late upload replaces a lost one, whatever other upload is like it" with scenarios {
-  with_course(() => {
-    write_file("c/assignments.csv", "{assignments}lab,2027-01-05,UTC,p1;p2\n")
+  with_pages(() => {
+    set_assignments([essay, "lab,2027-01-05,UTC,p1;p2"])
     sender = each(Who.all)
     row = "{sender.name},2027-01-05 09:00,{each("essay", "lab")},{each(Page.all).name}"
     (ending, loss) = (each(".txt", ".md", ""), each(Loss.all))
@@ -1456,8 +1394,8 @@ test "an upload's loss is refused, whatever twin it has and whatever came betwee
   is_late_waiting: Bool,
 ) with scenarios {
   set_time_limit(300s)
-  with_course(() => {
-    write_file("c/assignments.csv", "{assignments}lab,2027-01-05,America/New_York,p1;p2\n")
+  with_pages(() => {
+    set_assignments([essay, "lab,2027-01-05,America/New_York,p1;p2"])
     var file = "bobs.txt", sender = Who.bob
     send(file, "bob,2027-01-05 16:00,essay,p1,bob", contents: "the same")
     _ = sort_course()
@@ -1520,8 +1458,8 @@ test "an upload's loss is refused, whatever twin it has and whatever came betwee
 
 test "no correction to a row passes for a loss, if it keeps the file's name or the sender"
     with scenarios {
-  with_course(() => {
-    write_file("c/assignments.csv", "{assignments}lab,2027-01-05,America/New_York,p1;p2\n")
+  with_pages(() => {
+    set_assignments([essay, "lab,2027-01-05,America/New_York,p1;p2"])
     send("bobs.txt", "bob,2027-01-05 16:00,essay,p1", contents: "the same")
     _ = sort_course()
     unlist("bobs.txt")
@@ -1551,7 +1489,7 @@ type Touches = List<Touch> where it.size <= 2
 
 test "a change of pieces only leaves work marked if the teacher marked it" (touches: Touches)
     with scenarios {
-  with_course(() => {
+  with_pages(() => {
     _ = sort_course()
     [first, second] = files_in("marking") else panic("Ann has two pages")
     for touch in touches {
@@ -1593,7 +1531,7 @@ test "a change of pieces only leaves work marked if the teacher marked it" (touc
 
 test "a former piece's copy is refused even if its upload no longer counts, or it was dragged in"
     with scenarios {
-  with_course(() => {
+  with_pages(() => {
     send("second.txt", "ann,2027-01-05 10:00,essay,p2")
     _ = sort_course()
     edit_file("c/assignments.csv", "p1;p2", "p1")
@@ -1614,7 +1552,7 @@ fn correct(rows: Str) {
 }
 
 test "a corrected upload counts, and can be chosen" with scenarios {
-  with_course(() => {
+  with_pages(() => {
     send("IMG_1.jpg", "ann,2027-01-06 09:00")
     correct("IMG_1.jpg,essay,p1,Ann Lee;bob")
     write_file("c/choices.csv", "student,file\nann,IMG_1.jpg\n")
@@ -1645,8 +1583,8 @@ type Corrections = List<Corrected> where it.size <= 5
 test "corrections give the same output and files as typing them into uploads.csv" (all: Corrections)
     with scenarios {
   set_time_limit(300s)
-  with_course(() => {
-    write_file("c/assignments.csv", "{assignments}lab,2027-01-05,America/New_York,p1;p2\n")
+  with_pages(() => {
+    set_assignments([essay, "lab,2027-01-05,America/New_York,p1;p2"])
     var typed = read_file("c/uploads.csv") else "?", rows = ""
     for number, one in all {
       start = "{one.sender?.name else "eve"},2027-01-0{one.day} 09:00"
@@ -1677,10 +1615,10 @@ test "corrections give the same output and files as typing them into uploads.csv
 test "ignoring a file by a correction is like taking its student off a group's list"
     with scenarios {
   set_time_limit(300s)
-  with_course(() => {
+  with_pages(() => {
     // The file's name doesn't say which zone it's in, and the first assignment's would mislead.
     zone = each("Asia/Tokyo", "America/New_York")
-    write_file("c/assignments.csv", assignments.replace("essay", "lab,2027-01-05,{zone},p1\nessay"))
+    set_assignments(["lab,2027-01-05,{zone},p1", essay])
     (time, is_on_time) =
       each(("17:00", true), ("17:01", false), ("18:00+02:00", true), ("16:00-02:00", false))
     send("scan.txt", "bob,2027-01-05 {time}")
@@ -1711,7 +1649,7 @@ test "ignoring a file by a correction is like taking its student off a group's l
 
 test "an upload is lost if uploads.csv ignores it, or if it's ignored and has changed"
     with scenarios {
-  with_course(() => {
+  with_pages(() => {
     send("bobs.txt", "bob,2027-01-05 09:00,essay,p2")
     _ = sort_course()
     if each(true, false) {
@@ -1727,7 +1665,7 @@ test "an upload is lost if uploads.csv ignores it, or if it's ignored and has ch
 }
 
 test "a file that a correction ignores doesn't hide the loss of its twin" with scenarios {
-  with_course(() => {
+  with_pages(() => {
     for file in ["bobs.txt", "twin.txt"] {
       send(file, "bob,2027-01-05 09:00,essay,p1", contents: "the same")
     }
@@ -1742,7 +1680,7 @@ test "a file that a correction ignores doesn't hide the loss of its twin" with s
 }
 
 test "a file that a correction ignores may be renamed, and may count again" with scenarios {
-  with_course(() => {
+  with_pages(() => {
     _ = sort_course()
     filed = files_in("marking")
     if each(true, false) {
@@ -1762,7 +1700,7 @@ test "a file that a correction ignores may be renamed, and may count again" with
 }
 
 test "a correction can ignore a file that would stop the run" with scenarios {
-  with_course(() => {
+  with_pages(() => {
     send("absent.txt", "bob,2027-01-05 09:00,essay,p1")
     remove_file("c/uploads/absent.txt")
     send("timeless.txt", "bob,noon,essay,p1")
@@ -1776,7 +1714,7 @@ test "a correction can ignore a file that would stop the run" with scenarios {
 }
 
 test "a doubtful file that's then ignored doesn't hide the loss of its twin" with scenarios {
-  with_course(() => {
+  with_pages(() => {
     send("bobs.txt", "bob,2027-01-05 09:00,essay,p1", contents: "the same")
     send("twin.txt", "bob,2027-01-05 09:00", contents: "the same")
     expect run_command("sort c").exit_code == 1
@@ -1789,7 +1727,7 @@ test "a doubtful file that's then ignored doesn't hide the loss of its twin" wit
 const doubts_heading = "file,assignment,pieces,members,sender,needs\n"
 
 test "doubts works whatever else is wrong, and writes nothing" with scenarios {
-  with_course(() => {
+  with_pages(() => {
     _ = sort_course()
     unlist("first.txt")
     for name in ["extensions.csv", "choices.csv", "marks.csv", "gradebook.csv", ".filed"] {
@@ -1806,7 +1744,7 @@ test "doubts works whatever else is wrong, and writes nothing" with scenarios {
 }
 
 test "doubts refuses a mistake in its own tables as a preview does" with scenarios {
-  with_course(() => {
+  with_pages(() => {
     write_file(
       "c/{each("roster", "assignments", "uploads", "corrections")}.csv",
       "file\nscan.txt\n",
@@ -1818,7 +1756,7 @@ test "doubts refuses a mistake in its own tables as a preview does" with scenari
 
 test "the list of doubts changes nothing as corrections.csv, whatever the names" (drawn: Text)
     with scenarios {
-  with_course(() => {
+  with_pages(() => {
     middle = drawn.first_bytes(100).replace("/", "").replace("\u{0}", "")  // No disk allows more.
     for start in ["", " ", "=", "'=", "-", "\u{1b}", "\r", "\n", "\";,;"] {
       name = "{start}x{middle}x"
@@ -1836,7 +1774,7 @@ test "the list of doubts changes nothing as corrections.csv, whatever the names"
 }
 
 test "a doubtful file's name can't drive the terminal" with scenarios {
-  with_course(() => {
+  with_pages(() => {
     send("\u{1b}[2J.txt", "ann,2027-01-05 10:00")
     command = start_command("doubts c", has_terminal: true)
     expect command.wait_for_exit(1h) == 1
@@ -1848,13 +1786,13 @@ test "a doubtful file's name can't drive the terminal" with scenarios {
 // Runs a test on a course with an upload that needs its pieces, one that needs its members, one
 // that needs its assignment, and an empty one.
 fn with_doubts(scene: fn()) {
-  scenarios.run(main, autostart: false, () => {
-    write_file("c/roster.csv", "id\nann\nbob\ncat\n")
-    write_file(
-      "c/assignments.csv",
-      "id,due,zone,pieces\nessay,2027-01-05 17:00,UTC,page1;page2\nlab,2027-01-03 17:00,UTC,report\n",
-    )
-    write_file("c/uploads.csv", "file,sender,received\n")
+  setup = Setup {
+    roster: "id\nann\nbob\ncat\n",
+    assignments: ["essay,2027-01-05 17:00,UTC,page1;page2", "lab,2027-01-03 17:00,UTC,report"],
+    upload_columns: "file,sender,received",
+  }
+
+  with_course(setup, () => {
     send("essay/IMG_1.jpg", "ann,2027-01-04 09:00", contents: "Ann's first page\n")
     send("essay/ann page1.pdf", "ann,2027-01-06 09:00", contents: "Ann's first page again\n")
     send("essay/ann page2.pdf", "ann,2027-01-04 09:05", contents: "Ann's second page\n")
@@ -1958,15 +1896,15 @@ test "the teacher fills in the list of doubts, and then changes it" with scenari
 }
 
 test "a doubt concerns its members, marked or not, each by their own deadline" with scenarios {
-  scenarios.run(main, autostart: false, () => {
-    write_file("c/roster.csv", "id\nann\nbob\ncat\n")
-    write_file(
-      "c/assignments.csv",
-      "id,due,zone,pieces\nessay,2027-01-05 17:00,America/New_York,draft\n",
-    )
+  setup = Setup {
+    roster: "id\nann\nbob\ncat\n",
+    assignments: ["essay,2027-01-05 17:00,America/New_York,draft"],
+    upload_columns: "file,sender,received,members",
+  }
+
+  with_course(setup, () => {
     write_file("c/extensions.csv", "student,assignment,due\nbob,essay,2027-01-06 09:00\n")
     write_file("c/marks.csv", "student,assignment,mark\nbob,essay,7\n")
-    write_file("c/uploads.csv", "file,sender,received,members\n")
     send("scan.pdf", "cat,2027-01-06 09:00:59,ann;bob")
     send("essay/ours.pdf", "ann,2027-01-07 09:00,ann;bob")
     result = run_command("preview c")
@@ -1988,23 +1926,9 @@ test "a doubt concerns its members, marked or not, each by their own deadline" w
   })
 }
 
-fn set_assignments(rows: [Text]) {
-  write_file("c/assignments.csv", "id,due,zone,pieces,closes\n{rows.join("\n")}\n")
-}
+fn essay_closing(closes: Str) -> Text { "essay,2027-01-05 17:00,Europe/London,text,{closes}" }
 
-fn close_essay(closes: Str) {
-  set_assignments(["essay,2027-01-05 17:00,Europe/London,text,{closes}"])
-}
-
-// Runs a test on a course in which nobody has sent the essay's one piece yet.
-fn with_closing_essay(students: [Text], closes: Str, scene: fn()) {
-  scenarios.run(main, autostart: false, () => {
-    write_file("c/roster.csv", "id\n{students.join("\n")}\n")
-    write_file("c/uploads.csv", "file,sender,received,assignment,pieces\n")
-    close_essay(closes)
-    scene()
-  })
-}
+fn close_essay(closes: Str) { set_assignments([essay_closing(closes)]) }
 
 fn preview_course() -> Text {
   result = run_command("preview c")
@@ -2013,7 +1937,12 @@ fn preview_course() -> Text {
 }
 
 test "an upload that comes after the closing time goes to history" with scenarios {
-  with_closing_essay(["ann", "bob", "cat", "dan"], "2027-01-07 17:00", () => {
+  setup = Setup {
+    roster: "id\nann\nbob\ncat\ndan\n",
+    assignments: [essay_closing("2027-01-07 17:00")],
+  }
+
+  with_course(setup, () => {
     send("a1.txt", "ann,2027-01-07 17:00:59,essay")
     send("b1.txt", "bob,2027-01-07 17:01,essay")
     send("c1.txt", "cat,2027-01-05 09:00,essay")
@@ -2042,12 +1971,16 @@ test "an upload that comes after the closing time goes to history" with scenario
 }
 
 test "each assignment closes at its own time, or never" with scenarios {
-  with_closing_essay(["ann"], "", () => {
-    set_assignments([
+  setup = Setup {
+    roster: "id\nann\n",
+    assignments: [
       "essay,2027-01-05 17:00,America/New_York,page1;page2,2027-01-06",
       "lab,2027-01-05 17:00,UTC,report,",
       "quiz,2027-01-05 17:00,UTC,sheet,2027-01-05 17:00",
-    ])
+    ],
+  }
+
+  with_course(setup, () => {
     send("a1.txt", "ann,2027-01-07T04:59:59Z,essay,page1")
     send("a2.txt", "ann,2027-01-07T05:00:00Z,essay,page1;page2")
     send("a3.txt", "ann,2027-03-01 12:00,lab")
@@ -2075,7 +2008,8 @@ test "each assignment closes at its own time, or never" with scenarios {
 
 test "the copies follow a closing time that's added, changed or cleared, and a choice"
     with scenarios {
-  with_closing_essay(["ann", "bob"], "", () => {
+  setup = Setup { assignments: [essay_closing("")] }
+  with_course(setup, () => {
     send("a1.txt", "ann,2027-01-06 09:00,essay", contents: "a1.txt\n")
     send("a2.txt", "ann,2027-01-08 09:00,essay", contents: "a2.txt\n")
     send("b1.txt", "bob,2027-01-08 10:00,essay", contents: "b1.txt\n")
@@ -2120,7 +2054,12 @@ test "the copies follow a closing time that's added, changed or cleared, and a c
 }
 
 test "a closing time that's early or unreadable stops every command" with scenarios {
-  with_closing_essay(["ann"], each("2027-01-05 16:59", "Friday"), () => {
+  setup = Setup {
+    roster: "id\nann\n",
+    assignments: [essay_closing(each("2027-01-05 16:59", "Friday"))],
+  }
+
+  with_course(setup, () => {
     send("a1.txt", "ann,2027-01-05 09:00,essay")
     result = run_command("{each("sort", "preview", "doubts")} c")
     expect result.exit_code == 2 and result.stdout == ""
@@ -2129,7 +2068,8 @@ test "a closing time that's early or unreadable stops every command" with scenar
 }
 
 test "an upload that was marked before it became too late stays, and still counts" with scenarios {
-  with_closing_essay(["ann"], "", () => {
+  setup = Setup { roster: "id\nann\n", assignments: [essay_closing("")] }
+  with_course(setup, () => {
     send("a1.txt", "ann,2027-01-06 09:00,essay")
     send("a2.txt", "ann,2027-01-08 09:00,essay")
     _ = sort_course()
@@ -2154,7 +2094,8 @@ test "an upload that was marked before it became too late stays, and still count
 }
 
 test "a too-late upload isn't offered for sharing a late one's copy" with scenarios {
-  with_closing_essay(["ann"], "2027-01-07 17:00:00.5", () => {
+  setup = Setup { roster: "id\nann\n", assignments: [essay_closing("2027-01-07 17:00:00.5")] }
+  with_course(setup, () => {
     send("a1.txt", "ann,2027-01-05 09:00,essay")
     send("a2.txt", "ann,2027-01-07 17:00:00.5,essay", contents: "the same")
     send("a3.txt", "ann,2027-01-07 17:00:00.6,essay", contents: "the same")
@@ -2164,11 +2105,14 @@ test "a too-late upload isn't offered for sharing a late one's copy" with scenar
 }
 
 test "a file that's named for its piece isn't filed as a shorter one" with scenarios {
-  with_closing_essay(["ann", "bob"], "", () => {
-    set_assignments([
+  setup = Setup {
+    assignments: [
       "lab,2027-01-05 17:00,UTC,pre-lab report;report,",
       "final,2027-01-05 17:00,UTC,draft;final draft,",
-    ])
+    ],
+  }
+
+  with_course(setup, () => {
     send("lab/report.txt", "ann,2027-01-03 10:00")
     send("lab/pre-lab report.txt", "ann,2027-01-04 10:00")
     send("lab/Bob Pre_Lab Report (2).txt", "bob,2027-01-03 11:00")
@@ -2211,7 +2155,7 @@ fn expect_misplaced(path: Text) {
 
 test "a copy that's given to another piece or student is refused until its upload counts there"
     with scenarios {
-  with_course(() => {
+  with_pages(() => {
     send("bobs.txt", "bob,2027-01-05 09:00,essay,p1")
     _ = sort_course()
     page = files_in("marking/essay/bob")[0]
@@ -2238,8 +2182,8 @@ test "no sort undoes a renaming in marking/, whatever was sent and corrected bef
   page: Page,
 ) with scenarios {
   set_time_limit(300s)
-  with_course(() => {
-    write_file("c/assignments.csv", "{assignments}lab,2027-01-05,America/New_York,p1;p2\n")
+  with_pages(() => {
+    set_assignments([essay, "lab,2027-01-05,America/New_York,p1;p2"])
     var rows = ""
     for number, one in all {
       file = "essay p1 v{number}.txt"
@@ -2267,7 +2211,7 @@ test "no sort undoes a renaming in marking/, whatever was sent and corrected bef
 }
 
 test "a copy that's dragged or copied in from its own work's history moves back" with scenarios {
-  with_course(() => {
+  with_pages(() => {
     send("second.txt", "ann,2027-01-05 09:00,essay,p2")
     _ = sort_course()
     (filed, earlier) = (files_in("marking"), files_in("history/essay"))
@@ -2279,7 +2223,7 @@ test "a copy that's dragged or copied in from its own work's history moves back"
 }
 
 test "a course without a record takes a misplaced copy out, but only once" with scenarios {
-  with_course(() => {
+  with_pages(() => {
     _ = sort_course()
     misplaced = files_in("marking")[0].replace("/ann/", "/bob/")
     write_file(misplaced, "first.txt")
@@ -2317,7 +2261,7 @@ fn drop_upload(file: Str) {
 const restore_advice = "is from an upload that's no longer listed, or has changed. Restore it, or take this copy out of the course"
 
 test "a lost on-time page is refused while its copy waits beside marked work" with scenarios {
-  with_course(() => {
+  with_pages(() => {
     send("one.txt", "bob,2027-01-04 10:00,essay,p1")
     _ = sort_course()
     write_file("c/marking/essay/bob/notes.txt", "Good")
@@ -2378,7 +2322,7 @@ test "a loss is refused exactly when it matters, on whatever shelf and however m
   turns: Turns,
 ) with scenarios {
   set_time_limit(300s)
-  with_course(() => {
+  with_pages(() => {
     var tries = List<Try>(), due: Day = 5, chosen: Size? = none
     for number, day in days { tries.push(Try { file: "{number}.txt", day }) }
     for edit one in tries { one.list() }
@@ -2426,7 +2370,7 @@ test "a loss is refused exactly when it matters, on whatever shelf and however m
 }
 
 test "an older record still tells which lost uploads a sort had ignored" with scenarios {
-  with_course(() => {
+  with_pages(() => {
     _ = sort_course()
     was_ignored = each(true, false)
     correct(if was_ignored { "first.txt,,-" } else { "first.txt,,,bob" })
@@ -2450,7 +2394,7 @@ test "an older record still tells which lost uploads a sort had ignored" with sc
 }
 
 test "a renamed copy that mentions a second piece keeps its lateness" with scenarios {
-  with_course(() => {
+  with_pages(() => {
     send("bobs.txt", "bob,2027-01-05 17:10,essay,p1;p2")
     _ = sort_course()
     [first, second] = files_in("marking/essay/bob") else panic("Bob has two pages")
@@ -2463,7 +2407,7 @@ test "a renamed copy that mentions a second piece keeps its lateness" with scena
 }
 
 test "a lost upload is refused though its renamed copy mentions a second piece" with scenarios {
-  with_course(() => {
+  with_pages(() => {
     send("one.txt", "ann,2027-01-05 09:00,essay,p1")
     send("late.txt", "ann,2027-01-06 09:00,essay,p1")
     _ = sort_course()
@@ -2496,8 +2440,12 @@ test "a renamed copy stands for each piece of its upload that it mentions, liste
   is_beside_ignored: Bool,
 ) with scenarios {
   set_time_limit(300s)
-  with_closing_essay(["ann"], "", () => {
-    set_assignments(["essay,2027-01-05,UTC,{Part.all.map(one => one.title).join(";")},"])
+  setup = Setup {
+    roster: "id\nann\n",
+    assignments: ["essay,2027-01-05,UTC,{Part.all.map(one => one.title).join(";")},"],
+  }
+
+  with_course(setup, () => {
     sent = Part.all.filter(one => one == own or also_sent.has(one))
     cell = sent.map(one => one.title).join(";")
     send("marked.txt", "ann,2027-01-04 09:00,essay,{cell}")
@@ -2547,7 +2495,7 @@ test "once an upload is ignored, a file that's named like its copy marks the wor
   has_record: Bool,
 ) with scenarios {
   set_time_limit(300s)
-  with_course(() => {
+  with_pages(() => {
     members = if is_listed_member { "ann;bob" } else { "" }
     send("scan.txt", "{sender?.name else "eve"},2027-01-05 09:00,essay,p1,{members}")
     send("late.txt", "bob,2027-01-06 09:00,essay,p1")
@@ -2569,7 +2517,7 @@ test "once an upload is ignored, a file that's named like its copy marks the wor
 }
 
 test "a partner's ignored upload doesn't hide the loss of one with another ending" with scenarios {
-  with_course(() => {
+  with_pages(() => {
     send("twin.md", "ann,2027-01-05 09:00,essay,p1", contents: "the same")
     send("bobs.txt", "bob,2027-01-05 09:00,essay,p1", contents: "the same")
     _ = sort_course()
@@ -2587,8 +2535,12 @@ fn send_page(name: Str, time: Str) {
 }
 
 test "a course goes on through a misplaced copy, lost uploads and an ignored one" with scenarios {
-  with_closing_essay(["ann", "bob", "cat", "dan"], "", () => {
-    set_assignments(["essay,2027-01-05 17:00,UTC,page1;page2,"])
+  setup = Setup {
+    roster: "id\nann\nbob\ncat\ndan\n",
+    assignments: ["essay,2027-01-05 17:00,UTC,page1;page2,"],
+  }
+
+  with_course(setup, () => {
     send_page("ann page1 old", "03 09:00")
     send_page("ann page1", "04 09:00")
     send_page("bob page1", "04 10:00")
