@@ -1,31 +1,20 @@
 // These tests run the real main on a simulated machine, where the course's folder is c.
 import csv
-import server/scenarios {
-  CommandResult, check_concurrent, main_host, power_loss, becomes_true, set_disk_fault,
-  start_command, read_file, read_file_bytes, remove_file, run_command, write_file,
-}
 import sim
+import server/scenarios {
+  CommandResult, becomes_true, check_concurrent, main_host, power_loss, read_file, read_file_bytes,
+  remove_file, run_command, set_disk_fault, start_command, write_file,
+}
 import ./folders { Shelf }
 import ./scenes/helpers {
-  Setup, anns_draft, anns_twin, essay, roster, send, set_assignments, sort_course, with_course,
-  with_drafts, with_pages, with_twins,
+  Objection, Setup, all_files, anns_draft, anns_twin, complaint, contents_of, correct, drop_upload,
+  edit_file, essay, expect_refusal, files_in, give_mark, list_upload, move_file, preview_course,
+  refusal, roster, send, set_assignments, sheet_rows, sort_course, unlist, with_course, with_drafts,
+  with_pages, with_twins,
 }
 
 // Only this file can name main, so every scene starts here.
 pub fn with_machine(scene: fn()) { scenarios.run(main, autostart: false, scene) }
-
-// The paths of the files below this one, in order.
-fn files_in(folder: Str) -> List<Text> {
-  main_host()
-    .edit_disk(disk => disk.files.keys())
-    .filter(path => path.starts_with("c/{folder}/"))
-    .sorted()
-}
-
-// What the files in a folder contain.
-fn contents_of(folder: Str) -> Text {
-  files_in(folder).map(path => read_file(path) else "?").join(" ")
-}
 
 test "a preview shows where each attempt goes" with scenarios {
   with_pages(() => {
@@ -102,9 +91,12 @@ test "a spare number in a file's name doesn't misfile it" with scenarios {
 }
 
 test "a partner who's typed under a blank heading is reported, and gets no credit" with scenarios {
-  with_drafts(() => {
-    for path in files_in("uploads") { remove_file(path) }
-    write_file("c/uploads.csv", "file,sender,received,members,\n")
+  setup = Setup {
+    assignments: ["essay,2027-01-05 17:00,UTC,draft"],
+    upload_columns: "file,sender,received,members,",
+  }
+
+  with_course(setup, () => {
     send("essay/ours.docx", "ann,2027-01-04 09:00,ann,bob", contents: "Our essay\n")
     stdout = """
       essay/ann: complete, due 2027-01-05 17:00
@@ -147,8 +139,7 @@ test "no name that a student gives a file stops the run" (drawn: Text) with scen
     middle = drawn.first_bytes(100).replace("/", "").replace("\u{0}", "")  // No disk allows more.
     name = "{each("", " ", "._")}{middle}x{middle}{each("", "\u{a0}")}"
     write_file("c/uploads/{name}", "Bob's")
-    row = "\"{name.replace("\"", "\"\"")}\",bob,2027-01-05 10:00,essay,p1\n"
-    write_file("c/uploads.csv", "{read_file("c/uploads.csv") else ""}{row}")
+    list_upload("\"{name.replace("\"", "\"\"")}\",bob,2027-01-05 10:00,essay,p1")
     exit_code = run_command("sort c").exit_code
     if name.starts_with("._") {
       expect exit_code == 1 and contents_of("marking/essay/bob") == ""
@@ -223,11 +214,8 @@ test "marked work stays, however it was marked" with scenarios {
         remove_file(page)
         write_file("{page}/contents", "Good")
       }
-      :rename => {
-        write_file(page.replace("/p1_", "/done p1_"), "first.txt")
-        remove_file(page)
-      }
-      :record_mark => write_file("c/marks.csv", "student,assignment,mark\nann,essay,B\n")
+      :rename => move_file(page, page.replace("/p1_", "/done p1_"))
+      :record_mark => give_mark("ann")
     }
 
     marked = (files_in("marking"), contents_of("marking"))
@@ -245,7 +233,7 @@ test "marked work isn't forgotten when its student's id gets a capital" with sce
     _ = sort_course()
     write_file(files_in("marking")[0], "annotated")
     send("better.txt", "ann,2027-01-05 10:00,essay,p1;p2")
-    write_file("c/roster.csv", roster.replace("ann,", "Ann,"))
+    edit_file("c/roster.csv", "ann,", "Ann,")
     result = run_command("sort c")
     expect contents_of("marking") == "annotated first.txt"
     expect result.exit_code == 2
@@ -263,7 +251,7 @@ test "however an id is respelled, a work keeps one marking folder" with scenario
       ("c/roster.csv", "zoë", "zoe\u{308}"),
       ("c/assignments.csv", "essay", "Essay"),
     )
-    write_file(table, (read_file(table) else "").replace(id, respelled))
+    edit_file(table, id, respelled)
     expect run_command(each("sort c", "preview c")).exit_code == 2
     expect files_in("marking") == filed
   })
@@ -273,7 +261,7 @@ test "on a disk that ignores case, a respelled id finds its folder" with scenari
   with_pages(() => {
     main_host().edit_disk(disk => { disk.ignores_case = true })
     _ = sort_course()
-    write_file("c/roster.csv", roster.replace("ann,", "Ann,"))
+    edit_file("c/roster.csv", "ann,", "Ann,")
     expect sort_course().contains("Copied 0 files")
   })
 }
@@ -294,7 +282,7 @@ test "a student who is taken off a group's list loses its upload" with scenarios
     send("group.txt", "ann,2027-01-05 10:00,essay,p1,ann;bob")
     _ = sort_course()
     expect contents_of("marking/essay/bob") == "group.txt"
-    write_file("c/uploads.csv", (read_file("c/uploads.csv") else "").replace("ann;bob", "ann"))
+    edit_file("c/uploads.csv", "ann;bob", "ann")
     _ = sort_course()
     expect contents_of("marking/essay/bob") == ""
     expect contents_of("history/essay/bob") == "group.txt"
@@ -306,7 +294,7 @@ test "a late page only replaces a former group's on-time one at the teacher's wo
     send("group.txt", "ann,2027-01-05 10:00,essay,p1,ann;bob")
     send("late.txt", "bob,2027-01-06 10:00,essay,p1")
     _ = sort_course()
-    write_file("c/uploads.csv", (read_file("c/uploads.csv") else "").replace("ann;bob", "ann"))
+    edit_file("c/uploads.csv", "ann;bob", "ann")
     result = run_command("sort c")
     expect result.exit_code == 2 and result.stderr.contains("a late upload would take its place")
 
@@ -326,7 +314,7 @@ test "a late page replaces a former group's late one" with scenarios {
     send("late.txt", "bob,2027-01-06 10:00,essay,p1")
     send("group.txt", "ann,2027-01-07 10:00,essay,p1,ann;bob")
     _ = sort_course()
-    write_file("c/uploads.csv", (read_file("c/uploads.csv") else "").replace("ann;bob", "ann"))
+    edit_file("c/uploads.csv", "ann;bob", "ann")
     _ = sort_course()
     expect contents_of("marking/essay/bob") == "late.txt"
   })
@@ -377,10 +365,6 @@ test "one copy can't stand for two times, unless they're in the same second" wit
     result = run_command("sort c")
     expect result.exit_code == 2 and result.stderr.contains(`row 5: "other.txt" and "on time.txt"`)
   })
-}
-
-fn sheet_rows() -> List<Text> {
-  csv.rows(read_file("c/gradebook.csv") else "", ',')[1..].map(cells => cells.join(","))
 }
 
 test "the sheet says what's late, missing, offered and marked" with scenarios {
@@ -577,8 +561,7 @@ test "renaming marked copies shows the same as editing them" (renaming: Renaming
     // Each of these names is within another.
     pieces = ["p1", "p10", "top_p1"]
     set_assignments([essay.replace("p1;p2", pieces.join(";"))])
-    unlist("first.txt")
-    remove_file("c/uploads/first.txt")
+    drop_upload("first.txt")
     for (file, minute) in versions {
       send(file, "ann,2027-01-05 {minute},essay,{pieces.join(";")}")
     }
@@ -627,33 +610,19 @@ test "a PDF on another shelf stays there, and marks nothing" with scenarios {
   })
 }
 
-// Expects a sort to change nothing, and to say that this is the copy of a lost upload.
-fn expect_lost(path: Str) {
-  before = main_host().edit_disk(disk => disk.files)
-  result = run_command("sort c")
-  expect result.exit_code == 2 and result.stdout == ""
-  expect result.stderr.contains("{path.trim_prefix("c/")} is from an upload that's no longer")
-  expect main_host().edit_disk(disk => disk.files) == before
-}
-
-fn unlist(file: Str) {
-  rows = (read_file("c/uploads.csv") else "").lines().map(row => "{row}\n")
-  write_file("c/uploads.csv", rows.filter(row => not row.starts_with("{file},")).join(""))
-}
-
 test "a lost upload's copy stops the run, with or without a PDF beside it" with scenarios {
   with_drafts(() => {
     write_file("{anns_draft}.docx", "Ann's essay\n")
     if each(true, false) { write_file("{anns_draft}.pdf", "Good work\n") }
+    filed = files_in("marking")
     if each(true, false) {
-      unlist("essay/ann.docx")
-      remove_file("c/uploads/essay/ann.docx")
+      drop_upload("essay/ann.docx")
       send("essay/ann late.docx", "ann,2027-01-06 09:00", contents: "Ann's late try\n")
     } else {
       write_file("c/uploads/essay/ann.docx", "Other words\n")
     }
 
-    expect_lost("{anns_draft}.docx")
+    expect_refusal(:lost, filed)
   })
 }
 
@@ -666,7 +635,7 @@ test "a lost upload isn't hidden by another with the same time and bytes" with s
     send("late.txt", "bob,2027-01-06 09:00,essay,p1")
     _ = sort_course()
     unlist("bobs.txt")
-    expect_lost(files_in("marking/essay/bob")[0])
+    expect_refusal(:lost, [files_in("marking/essay/bob")[0]])
   })
 }
 
@@ -679,8 +648,7 @@ test "losing one of a student's two identical uploads keeps a late one out" with
     filed = files_in("marking/essay/bob")
 
     // Its copy can't be told from the other's, renamed by the teacher.
-    unlist("bobs.txt")
-    remove_file("c/uploads/bobs.txt")
+    drop_upload("bobs.txt")
     _ = sort_course()
     expect files_in("marking/essay/bob") == filed
   })
@@ -692,23 +660,18 @@ test "a partner's identical upload doesn't let a late one replace a lost one" wi
     send("bobs.txt", "bob,2027-01-05 09:00,essay,p1", contents: "the same")
     send("late.txt", "bob,2027-01-06 09:00,essay,p1")
     _ = sort_course()
-    unlist("bobs.txt")
-    remove_file("c/uploads/bobs.txt")
+    drop_upload("bobs.txt")
     result = run_command(each("sort c", "preview c"))
     expect contents_of("marking/essay/bob") == "the same"
     expect result.exit_code == 2 and result.stderr.contains("marking/essay/bob/p1_2027-01-05")
   })
 }
 
-fn edit_file(path: Str, from: Str, to: Str) {
-  write_file(path, (read_file(path) else "").replace(from, to))
-}
-
 test "a lost upload with a twin stops the very next sort, but leaving a group doesn't"
     with scenarios {
   with_twins(() => {
     unlist("essay/ann.docx")
-    expect_lost(anns_twin)
+    expect_refusal(:lost, [anns_twin])
 
     send("essay/ann.docx", "ann,2027-01-04 09:00,", contents: "Our essay\n")
     edit_file("c/uploads.csv", "bob;cat", "bob")
@@ -732,33 +695,17 @@ test "a lost upload isn't hidden by its sender's late one with the same stamp" w
     send("late.txt", "bob,2027-01-06 09:00,essay,p1")
     _ = sort_course()
     unlist("bobs.txt")
-    expect_lost(files_in("marking/essay/bob")[0])
+    expect_refusal(:lost, [files_in("marking/essay/bob")[0]])
   })
 }
 
 test "renaming a piece stops the run, and names the copies that would look marked" with scenarios {
   with_twins(() => {
     edit_file("c/assignments.csv", "draft", "Draft")
-    expect_left_over(["ann", "bob", "cat"].map(who => anns_twin.replace("ann", who)))
+    expect_refusal(:former_piece, ["ann", "bob", "cat"].map(who => anns_twin.replace("ann", who)))
     edit_file("c/assignments.csv", "Draft", "draft")
     expect sort_course().contains("Copied 0 files and moved 0.")
   })
-}
-
-fn expect_left_over(paths: [Text]) {
-  advice = "is a copy of a piece that's been renamed or dropped. Restore the piece in assignments.csv, or take this copy out"
-  expect_refusal(paths, advice)
-}
-
-// Expects a run to change nothing, and to give this advice on just these files.
-fn expect_refusal(paths: [Text], advice: Str) {
-  before = main_host().edit_disk(disk => disk.files)
-  stderr = paths.map(path => "homework: {path.trim_prefix("c/")} {advice}\n").join("")
-  for command in ["preview c", "sort c"] {
-    expect run_command(command) == CommandResult { exit_code: 2, stderr }
-  }
-
-  expect main_host().edit_disk(disk => disk.files) == before
 }
 
 test "a course without a record sorts, and starts one" with scenarios {
@@ -767,7 +714,7 @@ test "a course without a record sorts, and starts one" with scenarios {
     expect run_command("preview c").exit_code == 0 and read_file_bytes("c/.filed") is none
     expect sort_course().ends_with("Copied 0 files and moved 0.\nWrote gradebook.csv.\n")
     unlist("essay/ann.docx")
-    expect_lost(anns_twin)
+    expect_refusal(:lost, [anns_twin])
   })
 }
 
@@ -790,7 +737,7 @@ test "two uploads with no sender can't hide each other's loss" with scenarios {
 
     _ = sort_course()
     unlist("bob.txt")
-    expect_lost(files_in("marking/essay/bob")[0])
+    expect_refusal(:lost, [files_in("marking/essay/bob")[0]])
   })
 }
 
@@ -803,8 +750,7 @@ test "a lost upload whose copy is in history doesn't stop its twin from being fi
 
     send("newer.txt", "bob,2027-01-05 10:00,essay,p1")
     _ = sort_course()
-    unlist("ann.txt")
-    remove_file("c/uploads/ann.txt")
+    drop_upload("ann.txt")
     write_file("c/choices.csv", "student,file\nbob,bob.txt\n")
     for _ in 0..2 { _ = sort_course() }
     expect contents_of("marking/essay/bob") == "the same"
@@ -819,7 +765,7 @@ test "whatever cuts a sort short, the record has each copy that it filed" with s
     power_loss()
     if files_in("marking/essay/ann").is_empty() { return }
     unlist("essay/ann.docx")
-    expect_lost("{anns_draft}.docx")
+    expect_refusal(:lost, ["{anns_draft}.docx"])
   })
 }
 
@@ -832,7 +778,7 @@ test "a twin in another assignment's zone doesn't let a late upload replace a lo
     send("late.txt", "bob,2027-01-06 09:00,essay,p1")
     _ = sort_course()
     unlist("bobs.txt")
-    expect_lost(files_in("marking/essay/bob")[0])
+    expect_refusal(:lost, [files_in("marking/essay/bob")[0]])
 
     remove_file("c/.filed")
     result = run_command("sort c")
@@ -864,7 +810,7 @@ test "a PDF is still the teacher's once its student is taken off the group's lis
     if deletes_copy { remove_file(page) }
     marked = files_in("marking/essay/bob")
 
-    write_file("c/uploads.csv", (read_file("c/uploads.csv") else "").replace("ann;bob", "ann"))
+    edit_file("c/uploads.csv", "ann;bob", "ann")
     _ = sort_course()
     expect files_in("marking/essay/bob") == marked
   })
@@ -915,9 +861,9 @@ test "two commands at once act as if one ran after the other" with scenarios {
 test "a preview changes no file" with scenarios {
   with_pages(() => {
     prepare_busy_sort()
-    before = main_host().edit_disk(disk => disk.files)
+    before = all_files()
     expect run_command("preview c").stdout.contains("would copy 4 files and move 3")
-    expect main_host().edit_disk(disk => disk.files) == before
+    expect all_files() == before
     expect sort_course().contains("Copied 4 files and moved 3")
   })
 }
@@ -928,11 +874,7 @@ test "work that's marked while a sort is copying stays in its folder" with scena
     page = files_in("marking")[0]
     send("again.txt", "ann,2027-01-05 09:00,essay,p1")
     sorting = start_slow_sort()
-    if each(true, false) {
-      write_file(page, "annotated")
-    } else {
-      write_file("c/marks.csv", "student,assignment,mark\nann,essay,B\n")
-    }
+    if each(true, false) { write_file(page, "annotated") } else { give_mark("ann") }
 
     expect sorting.wait_for_exit(1h) == 2 and sorting.stderr().contains("during the sort")
     expect files_in("marking")[0] == page
@@ -1158,9 +1100,9 @@ fn Pupil.cells(self) -> Text {
 // Expects a preview to change nothing, and to give the moves and counts of the sort that follows.
 // Returns the piece, shelf and file of each attempt that it shows, and each doubtful file's line.
 fn preview_and_sort(doubts: [Sent]) -> List<Text> {
-  before = main_host().edit_disk(disk => disk.files)
+  before = all_files()
   (details, summary) = run_command("preview c").stdout.cut_text("\n\n")
-  expect main_host().edit_disk(disk => disk.files) == before
+  expect all_files() == before
   sorted = run_command("sort c")
   expect sorted.exit_code == if doubts.is_empty() { 0 } else { 1 }
   expect sorted.stderr.lines().size == doubts.size
@@ -1276,7 +1218,7 @@ fn Pupil.lose(self, who: Who, page: Page, loss: Loss) {
   file = read_file(path) else "?"
   list = read_file("c/uploads.csv") else "?"
   lose_upload(file, who, page, loss)
-  expect_lost(path)
+  expect refusal().contains(complaint(:lost, path))  // The upload may have other copies.
   write_file("c/uploads.csv", list)
   write_file("c/uploads/{file}", file)
 }
@@ -1410,13 +1352,12 @@ test "an upload's loss is refused, whatever twin it has and whatever came betwee
     )
     _ = sort_course()
     for upkeep in upkeeps {
-      unlist(file)
-      remove_file("c/uploads/{file}")
+      drop_upload(file)
       match upkeep {
         :rename_file => file = "new {file}"
         :change_sender => sender = if sender is :bob { :ann } else { :bob }
         :drop_bob => write_file("c/roster.csv", "id,email\nann,ann@x\n")
-        :mark => write_file("c/marks.csv", "student,assignment,mark\nbob,essay,B\n")
+        :mark => give_mark("bob")
         :edit_copy => write_file(filed, "Good")
         :keep_pdf | :rename_copy => {
           remove_file(filed)
@@ -1447,9 +1388,9 @@ test "an upload's loss is refused, whatever twin it has and whatever came betwee
       return
     }
 
-    expect_lost(filed)
+    expect_refusal(:lost, [filed])
     send("later.txt", "bob,2027-01-07 09:00,essay,p1")
-    expect_lost(filed)
+    expect_refusal(:lost, [filed])
 
     remove_file(filed)
     for _ in 0..2 { expect run_command("sort c").exit_code <= 1 }
@@ -1462,8 +1403,7 @@ test "no correction to a row passes for a loss, if it keeps the file's name or t
     set_assignments([essay, "lab,2027-01-05,America/New_York,p1;p2"])
     send("bobs.txt", "bob,2027-01-05 16:00,essay,p1", contents: "the same")
     _ = sort_course()
-    unlist("bobs.txt")
-    remove_file("c/uploads/bobs.txt")
+    drop_upload("bobs.txt")
     (file, sender) = each(("bobs.txt", "ann"), ("renamed.txt", "Bob Roy"))
     (time, task) = each(
       ("16:00", "essay,p1,bob"),
@@ -1502,7 +1442,7 @@ test "a change of pieces only leaves work marked if the teacher marked it" (touc
           remove_file(path)
         }
         :add_notes => write_file("c/marking/essay/ann/notes.txt", "Good")
-        :record_mark => write_file("c/marks.csv", "student,assignment,mark\nann,essay,B\n")
+        :record_mark => give_mark("ann")
       }
     }
 
@@ -1517,7 +1457,7 @@ test "a change of pieces only leaves work marked if the teacher marked it" (touc
       remove_file("c/marks.csv")
     }
 
-    expect_left_over([second])
+    expect_refusal(:former_piece, [second])
     remove_file(second)
     _ = sort_course()
     expect contents_of("marking").contains("better.txt") and sheet_rows()[0].contains(",no,")
@@ -1537,18 +1477,14 @@ test "a former piece's copy is refused even if its upload no longer counts, or i
     edit_file("c/assignments.csv", "p1;p2", "p1")
     edit_file("c/uploads.csv", "p1;p2", "p1")
     filed = files_in("marking")[1]
-    expect_left_over([filed])
+    expect_refusal(:former_piece, [filed])
 
     remove_file(filed)
     expect run_command("sort c").exit_code == 1
     dragged = files_in("history/essay")[0].replace("history", "marking")
     write_file(dragged, "first.txt")
-    expect_left_over([dragged])
+    expect_refusal(:former_piece, [dragged])
   })
-}
-
-fn correct(rows: Str) {
-  write_file("c/corrections.csv", "file,assignment,pieces,members\n{rows}")
 }
 
 test "a corrected upload counts, and can be chosen" with scenarios {
@@ -1596,19 +1532,19 @@ test "corrections give the same output and files as typing them into uploads.csv
     }
 
     expect run_command("sort c").exit_code <= 1
-    before = main_host().edit_disk(disk => disk.files)
+    before = all_files()
     correct(rows)
     result = run_command("sort c")
     expect not result.stderr.contains("corrections.csv")
     remove_file("c/corrections.csv")
     write_file("c/uploads.csv", typed)
-    after = main_host().edit_disk(disk => disk.files)
+    after = all_files()
 
     for path, _ in after { remove_file(path) }
     for path, contents in before { write_file(path, contents) }
     write_file("c/uploads.csv", typed)
     expect run_command("sort c") == result
-    expect main_host().edit_disk(disk => disk.files) == after
+    expect all_files() == after
   })
 }
 
@@ -1635,9 +1571,7 @@ test "ignoring a file by a correction is like taking its student off a group's l
 
     correct(each("scan.txt,,-", "scan.txt,essay,p1,ann"))
     if is_on_time and has_late and not is_chosen and not is_marked {
-      stderr = "homework: {page.trim_prefix("c/")} {displaced_copy}\n"
-      expect run_command("sort c") == CommandResult { exit_code: 2, stderr }
-      return
+      return expect_refusal(:displaced, [page])
     }
 
     _ = sort_course()
@@ -1660,7 +1594,7 @@ test "an upload is lost if uploads.csv ignores it, or if it's ignored and has ch
       correct("bobs.txt,,-")
     }
 
-    expect_lost(files_in("marking/essay/bob")[0])
+    expect_refusal(:lost, [files_in("marking/essay/bob")[0]])
   })
 }
 
@@ -1675,7 +1609,7 @@ test "a file that a correction ignores doesn't hide the loss of its twin" with s
     correct("twin.txt,,-")
     if each(true, false) { _ = sort_course() }
     unlist("bobs.txt")
-    expect_lost(files_in("marking/essay/bob")[0])
+    expect_refusal(:lost, [files_in("marking/essay/bob")[0]])
   })
 }
 
@@ -1683,9 +1617,7 @@ test "a file that a correction ignores may be renamed, and may count again" with
   with_pages(() => {
     _ = sort_course()
     filed = files_in("marking")
-    if each(true, false) {
-      write_file("c/marks.csv", "student,assignment,mark\nann,essay,B\n")
-    }
+    if each(true, false) { give_mark("ann") }
 
     correct(each("", "first.txt,,-"))
     _ = sort_course()
@@ -1720,7 +1652,7 @@ test "a doubtful file that's then ignored doesn't hide the loss of its twin" wit
     expect run_command("sort c").exit_code == 1
     correct("twin.txt,,-")
     unlist("bobs.txt")
-    expect_lost(files_in("marking/essay/bob")[0])
+    expect_refusal(:lost, [files_in("marking/essay/bob")[0]])
   })
 }
 
@@ -1736,10 +1668,10 @@ test "doubts works whatever else is wrong, and writes nothing" with scenarios {
 
     expect run_command("doubts c") == CommandResult { stdout: doubts_heading }
     send("scan.txt", "ANN@x,2027-01-05 09:00,essay,p9,bob")
-    before = main_host().edit_disk(disk => disk.files)
+    before = all_files()
     expect run_command("doubts c")
       == CommandResult { exit_code: 1, stdout: "{doubts_heading}scan.txt,,,,ANN@x,pieces\n" }
-    expect main_host().edit_disk(disk => disk.files) == before
+    expect all_files() == before
   })
 }
 
@@ -1762,8 +1694,7 @@ test "the list of doubts changes nothing as corrections.csv, whatever the names"
       name = "{start}x{middle}x"
       write_file("c/uploads/{name}", "?")
       cell = "\"{name.replace("\"", "\"\"")}\""
-      row = "{cell},{cell},2027-01-05 10:00\n"
-      write_file("c/uploads.csv", "{read_file("c/uploads.csv") else ""}{row}")
+      list_upload("{cell},{cell},2027-01-05 10:00")
     }
 
     (list, shown) = (run_command("doubts c"), run_command("preview c"))
@@ -1875,9 +1806,7 @@ test "the teacher fills in the list of doubts, and then changes it" with scenari
       """
 
     correct(filled.replace("IMG_1.jpg,,page1", "IMG_1.jpg,,-"))
-    page = "marking/essay/ann/page1_2027-01-04_090000_b143fb30.jpg"
-    expect run_command("sort c")
-      == CommandResult { exit_code: 2, stderr: "homework: {page} {displaced_copy}\n" }
+    expect_refusal(:displaced, ["c/marking/essay/ann/page1_2027-01-04_090000_b143fb30.jpg"])
 
     correct(filled.replace(",,,bob", ",,-,"))
     expect sort_course() == """
@@ -1929,12 +1858,6 @@ test "a doubt concerns its members, marked or not, each by their own deadline" w
 fn essay_closing(closes: Str) -> Text { "essay,2027-01-05 17:00,Europe/London,text,{closes}" }
 
 fn close_essay(closes: Str) { set_assignments([essay_closing(closes)]) }
-
-fn preview_course() -> Text {
-  result = run_command("preview c")
-  expect result.stderr == "" and result.exit_code == 0
-  result.stdout
-}
 
 test "an upload that comes after the closing time goes to history" with scenarios {
   setup = Setup {
@@ -2142,17 +2065,6 @@ test "a file that's named for its piece isn't filed as a shorter one" with scena
   })
 }
 
-fn move_file(from: Str, to: Str) {
-  contents = read_file(from) else panic("it isn't there to move")
-  remove_file(from)
-  write_file(to, contents)
-}
-
-fn expect_misplaced(path: Text) {
-  advice = "is a copy that no sort filed for this work and piece. Undo your change, or correct the upload in corrections.csv"
-  expect_refusal([path], advice)
-}
-
 test "a copy that's given to another piece or student is refused until its upload counts there"
     with scenarios {
   with_pages(() => {
@@ -2162,11 +2074,11 @@ test "a copy that's given to another piece or student is refused until its uploa
     (from, to, correction) = each(("/p1_", "/p2_", "p2"), ("/bob/", "/ann/", "p1,ann"))
     renamed = page.replace(from, to)
     move_file(page, renamed)
-    expect_misplaced(renamed)
+    expect_refusal(:misplaced, [renamed])
 
     (day, shelf) = each((6, "marking"), (5, "history"))
     send("again.txt", "bob,2027-01-0{day} 10:00,essay,p1;p2,ann;bob")
-    expect_misplaced(renamed)
+    expect_refusal(:misplaced, [renamed])
 
     correct("bobs.txt,,{correction}")
     _ = sort_course()
@@ -2194,14 +2106,14 @@ test "no sort undoes a renaming in marking/, whatever was sent and corrected bef
 
     _ = sort_course()
     correct(rows)
-    if run_command("sort c").stderr.contains(displaced_copy) { correct("") }
+    if run_command("sort c").stderr.contains(Objection.displaced.advice) { correct("") }
 
     filed = files_in("marking")
     original = filed[Int(pick) % filed.size]
     renamed = "c/marking/{task.name}/{who.name}/{page.name}_{original.cut('_').1 else "?"}"
     move_file(original, renamed)
     if not filed.has(renamed) {
-      expect_misplaced(renamed)
+      expect_refusal(:misplaced, [renamed])
       move_file(renamed, original)
     }
 
@@ -2232,7 +2144,7 @@ test "a course without a record takes a misplaced copy out, but only once" with 
     expect contents_of("history/essay/bob") == "first.txt"
 
     write_file(misplaced, "first.txt")
-    expect_misplaced(misplaced)
+    expect_refusal(:misplaced, [misplaced])
   })
 }
 
@@ -2252,14 +2164,6 @@ test "a copy that a sort was about to take out isn't then blamed on the teacher"
   })
 }
 
-// Takes an upload out of the download altogether.
-fn drop_upload(file: Str) {
-  unlist(file)
-  remove_file("c/uploads/{file}")
-}
-
-const restore_advice = "is from an upload that's no longer listed, or has changed. Restore it, or take this copy out of the course"
-
 test "a lost on-time page is refused while its copy waits beside marked work" with scenarios {
   with_pages(() => {
     send("one.txt", "bob,2027-01-04 10:00,essay,p1")
@@ -2270,10 +2174,10 @@ test "a lost on-time page is refused while its copy waits beside marked work" wi
     _ = sort_course()
     waiting = files_in("alternatives/essay/bob")[0]
     drop_upload("two.txt")
-    expect_refusal([waiting], restore_advice)
+    expect_refusal(:lost, [waiting])
 
     for path in files_in("marking/essay/bob") { remove_file(path) }
-    expect_refusal([waiting], restore_advice)
+    expect_refusal(:lost, [waiting])
 
     if each(true, false) {
       send("two.txt", "bob,2027-01-05 10:00,essay,p2")
@@ -2343,7 +2247,7 @@ test "a loss is refused exactly when it matters, on whatever shelf and however m
           for path in tries[Int(pick) % days.size].copies(shelf.name) { remove_file(path) }
         }
         :extend(day) => due = max(day, 5)
-        :mark => write_file("c/marks.csv", "student,assignment,mark\nbob,essay,B\n")
+        :mark => give_mark("bob")
       }
 
       listed = tries.filter(one => not one.is_lost)
@@ -2354,7 +2258,7 @@ test "a loss is refused exactly when it matters, on whatever shelf and however m
 
       refused = copies_to_refuse(tries, due).map(path => Text(path.trim_prefix("c/")))
       result = run_command("sort c")
-      if refused.is_empty() and result.stderr.contains(displaced_copy) {
+      if refused.is_empty() and result.stderr.contains(Objection.displaced.advice) {
         expect listed.any(one => one.is_ignored and not one.copies("marking").is_empty())
         continue
       }
@@ -2385,9 +2289,7 @@ test "an older record still tells which lost uploads a sort had ignored" with sc
     for path in files_in("marking") { remove_file(path) }
     correct("")
     drop_upload("first.txt")
-    if not was_ignored {
-      return expect_refusal(files_in("history/essay"), restore_advice)
-    }
+    if not was_ignored { return expect_refusal(:lost, files_in("history/essay")) }
 
     for _ in 0..2 { _ = sort_course() }
   })
@@ -2416,7 +2318,7 @@ test "a lost upload is refused though its renamed copy mentions a second piece" 
     move_file(page, renamed)
     expect sort_course().contains("1 complete")
     drop_upload("one.txt")
-    expect_lost(renamed)
+    expect_refusal(:lost, [renamed])
   })
 }
 
@@ -2471,7 +2373,7 @@ test "a renamed copy stands for each piece of its upload that it mentions, liste
 
     for path in files_in("alternatives") { remove_file(path) }
     drop_upload("marked.txt")
-    expect_lost(renamed)
+    expect_refusal(:lost, [renamed])
   })
 }
 
@@ -2524,7 +2426,7 @@ test "a partner's ignored upload doesn't hide the loss of one with another endin
     if each(false, true) { remove_file("c/.filed") }
     correct("twin.md,,-")
     drop_upload("bobs.txt")
-    expect_lost(files_in("marking/essay/bob")[0])
+    expect_refusal(:lost, [files_in("marking/essay/bob")[0]])
   })
 }
 
@@ -2561,7 +2463,7 @@ test "a course goes on through a misplaced copy, lost uploads and an ignored one
 
     anns_page = "{folder}/ann/page2_2027-01-04_090000_2b8c5948.txt"
     write_file(anns_page, "essay/ann page1.txt\n")
-    expect_misplaced(anns_page)
+    expect_refusal(:misplaced, [anns_page])
 
     list = read_file("c/uploads.csv") else "?"
     correct("essay/ann page1.txt,,page1;page2")
@@ -2574,11 +2476,11 @@ test "a course goes on through a misplaced copy, lost uploads and an ignored one
 
     write_file("c/uploads.csv", list)
     unlist("essay/bob page2.txt")
-    expect_lost("c/alternatives/essay/bob/page2_2027-01-05_100000_8e6feb3c.txt")
+    expect_refusal(:lost, ["c/alternatives/essay/bob/page2_2027-01-05_100000_8e6feb3c.txt"])
 
     write_file("c/uploads.csv", list)
     unlist("essay/cat page1.txt")
-    expect_lost(cats_page)
+    expect_refusal(:lost, [cats_page])
 
     write_file("c/uploads.csv", list)
     correct("essay/ann page1.txt,,page1;page2\nessay/dan page1.txt,,-")

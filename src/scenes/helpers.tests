@@ -1,6 +1,7 @@
 // What the scenes share. A scene runs the real main on a simulated machine, where the course's
 // folder is c.
-import server/scenarios { read_file, run_command, write_file }
+import csv
+import server/scenarios { main_host, read_file, remove_file, run_command, write_file }
 import ../main { with_machine }
 
 // A course's tables, before anything is sent.
@@ -71,14 +72,101 @@ pub fn with_twins(scene: fn()) {
 
 pub const anns_twin = "c/marking/essay/ann/draft_2027-01-04_090000_07b51e58.docx"
 
+pub fn edit_file(path: Str, from: Str, to: Str) {
+  write_file(path, (read_file(path) else "").replace(from, to))
+}
+
+pub fn move_file(from: Str, to: Str) {
+  contents = read_file(from) else panic("it isn't there to move")
+  remove_file(from)
+  write_file(to, contents)
+}
+
 // Adds an upload, whose contents are its name unless they're given.
 pub fn send(file: Str, rest_of_row: Str, contents: Str? = none) {
   write_file("c/uploads/{file}", contents else file)
-  write_file("c/uploads.csv", "{read_file("c/uploads.csv") else ""}{file},{rest_of_row}\n")
+  list_upload("{file},{rest_of_row}")
+}
+
+pub fn list_upload(row: Str) {
+  write_file("c/uploads.csv", "{read_file("c/uploads.csv") else ""}{row}\n")
+}
+
+// Takes an upload out of uploads.csv, and leaves its file.
+pub fn unlist(file: Str) {
+  rows = (read_file("c/uploads.csv") else "").lines().map(row => "{row}\n")
+  write_file("c/uploads.csv", rows.filter(row => not row.starts_with("{file},")).join(""))
+}
+
+// Takes an upload out of the download altogether.
+pub fn drop_upload(file: Str) {
+  unlist(file)
+  remove_file("c/uploads/{file}")
+}
+
+pub fn correct(rows: Str) {
+  write_file("c/corrections.csv", "file,assignment,pieces,members\n{rows}")
+}
+
+pub fn give_mark(student: Str) {
+  write_file("c/marks.csv", "student,assignment,mark\n{student},essay,B\n")
+}
+
+pub fn preview_course() -> Text {
+  result = run_command("preview c")
+  expect result.stderr == "" and result.exit_code == 0
+  result.stdout
 }
 
 pub fn sort_course() -> Text {
   result = run_command("sort c")
   expect result.stderr == "" and result.exit_code == 0
   result.stdout
+}
+
+pub fn all_files() -> Map<Text, List<u8>> { main_host().edit_disk(disk => disk.files) }
+
+// The paths of the files below this one, in order.
+pub fn files_in(folder: Str) -> List<Text> {
+  main_host()
+    .edit_disk(disk => disk.files.keys())
+    .filter(path => path.starts_with("c/{folder}/"))
+    .sorted()
+}
+
+// What the files in a folder contain.
+pub fn contents_of(folder: Str) -> Text {
+  files_in(folder).map(path => read_file(path) else "?").join(" ")
+}
+
+pub fn sheet_rows() -> List<Text> {
+  csv.rows(read_file("c/gradebook.csv") else "", ',')[1..].map(cells => cells.join(","))
+}
+
+// Expects a preview and a sort to be refused in the same words, and to change nothing. Returns
+// those words.
+pub fn refusal() -> Text {
+  before = all_files()
+  result = run_command("preview c")
+  expect result.exit_code == 2 and result.stdout == ""
+  expect run_command("sort c") == result
+  expect all_files() == before
+  result.stderr
+}
+
+// Why a copy stops a run.
+pub table Objection | advice: Str {
+  lost              | "is from an upload that's no longer listed, or has changed. Restore it, or take this copy out of the course"
+  former_piece      | "is a copy of a piece that's been renamed or dropped. Restore the piece in assignments.csv, or take this copy out"
+  misplaced         | "is a copy that no sort filed for this work and piece. Undo your change, or correct the upload in corrections.csv"
+  displaced         | "came on time but no longer counts here, and a late upload would take its place. Restore its upload, choose the late one, or take this copy out"
+}
+
+pub fn complaint(objection: Objection, path: Str) -> Text {
+  "homework: {path.trim_prefix("c/")} {objection.advice}\n"
+}
+
+// Expects just these files to stop a run.
+pub fn expect_refusal(objection: Objection, paths: [Text]) {
+  expect refusal() == paths.map(path => complaint(objection, path)).join("")
 }
