@@ -170,3 +170,46 @@ pub fn complaint(objection: Objection, path: Str) -> Text {
 pub fn expect_refusal(objection: Objection, paths: [Text]) {
   expect refusal() == paths.map(path => complaint(objection, path)).join("")
 }
+
+// The values that several subjects' tests draw.
+pub type Who = ann | bob
+pub type Page = p1 | p2
+pub type Day = Int where 3 <= it <= 8  // The essay is due on the 5th.
+
+// What the teacher may save a copy as, whose own ending is .txt.
+pub table Format | ending: Str {
+  pdf            | ".pdf"
+  bare           | ""
+  capitals       | ".TXT"
+  archive        | ".tar.gz"
+  added          | ".txt.pdf"
+}
+
+pub type Loss = unlisted | set_aside | other_bytes | other_time
+
+pub fn lose_upload(file: Str, who: Who, page: Page, loss: Loss) {
+  match loss {
+    :unlisted => unlist(file)
+    :set_aside => write_file("c/uploads/{file}", "")
+    :other_bytes => write_file("c/uploads/{file}", "other words")
+    :other_time => {
+      unlist(file)
+      send(file, "{who.name},2027-01-09 09:00,essay,{page.name}")
+    }
+  }
+}
+
+// What a row of either table says of an upload. Both assignments have both pages.
+pub data Cells { task: Task?, pages: [Bool; 2], members: [Bool; 2] }
+pub type Task = essay | lab
+
+pub fn Cells.texts(self) -> List<Text> {
+  [
+    @task?.name else "",
+    Page.all.filter(page => @pages[Int(page)]).map(page => page.name).join(";"),
+    Who.all.filter(who => @members[Int(who)]).map(who => who.name).join(";"),
+  ]
+}
+
+pub data Corrected { sender: Who?, day: Day, listed: Cells, correction: Cells }
+pub type Corrections = List<Corrected> where it.size <= 5
