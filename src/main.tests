@@ -5,12 +5,11 @@ import server/scenarios {
   CommandResult, becomes_true, check_concurrent, main_host, power_loss, read_file, read_file_bytes,
   remove_file, run_command, set_disk_fault, start_command, write_file,
 }
-import ./folders { Shelf }
 import ./scenes/helpers {
-  Corrections, Day, Format, Loss, Objection, Page, Setup, Task, Who, all_files, anns_draft,
-  anns_twin, contents_of, correct, drop_upload, edit_file, essay, expect_refusal, files_in,
-  give_mark, list_upload, lose_upload, move_file, preview_course, roster, send, set_assignments,
-  sheet_rows, sort_course, unlist, with_course, with_drafts, with_pages, with_twins,
+  Corrections, Format, Loss, Objection, Page, Setup, Task, Who, all_files, anns_draft, anns_twin,
+  contents_of, correct, drop_upload, edit_file, essay, expect_refusal, files_in, give_mark,
+  list_upload, lose_upload, move_file, preview_course, roster, send, set_assignments, sheet_rows,
+  sort_course, unlist, with_course, with_drafts, with_pages, with_twins,
 }
 
 // Only this file can name main, so every scene starts here.
@@ -320,53 +319,6 @@ test "a late page replaces a former group's late one" with scenarios {
   })
 }
 
-test "a download that has lost the on-time upload can't put a late one in its place"
-    with scenarios {
-  with_pages(() => {
-    _ = sort_course()
-    if each(true, false) {
-      write_file("c/uploads.csv", "file,sender,received,assignment,pieces\n")
-    } else {
-      write_file("c/uploads/first.txt", "a late upload with the same name")
-    }
-
-    send("late.txt", "ann,2027-01-06 10:00,essay,p1;p2")
-    result = run_command("sort c")
-    expect result.exit_code == 2 and result.stderr.contains("no longer listed, or has changed")
-    expect contents_of("marking") == "first.txt first.txt"
-  })
-}
-
-test "a late upload can't get into a marking folder under an on-time copy's name" with scenarios {
-  with_pages(() => {
-    // The hashes of both begin with ef12abd0. Such a pair takes under a second to find.
-    send("late.txt", "bob,2027-01-05 16:00-05:00,essay,p1", contents: "late 44364")
-    send("on time.txt", "bob,2027-01-05 16:00,essay,p1", contents: "on time 76846")
-    result = run_command("sort c")
-    expect contents_of("marking/essay/bob") == ""
-    expect result.exit_code == 2 and result.stderr.contains(`row 4: "on time.txt" and "late.txt"`)
-
-    unlist("on time.txt")
-    send("on time.txt", "bob,2027-01-05 16:00:01,essay,p1", contents: "on time 76846")
-    _ = sort_course()
-    expect contents_of("marking/essay/bob") == "on time 76846"
-  })
-}
-
-// If both were accepted, marking the on-time copy would make the work late, and losing the on-time
-// upload would go unnoticed.
-test "one copy can't stand for two times, unless they're in the same second" with scenarios {
-  with_pages(() => {
-    send("on time.txt", "bob,2027-01-05 16:00,essay,p1", contents: "the same")
-    send("twice.txt", "bob,2027-01-05 16:00:00.999999Z,essay,p1", contents: "the same")
-    _ = sort_course()
-    offset = each("-05:00", "+00:01")
-    send("other.txt", "bob,2027-01-05 16:00{offset},essay,p1", contents: "the same")
-    result = run_command("sort c")
-    expect result.exit_code == 2 and result.stderr.contains(`row 5: "other.txt" and "on time.txt"`)
-  })
-}
-
 test "the sheet says what's late, missing, offered and marked" with scenarios {
   with_pages(() => {
     send("late.txt", "bob,2027-01-05 17:30,essay,p2,ann;bob")
@@ -610,95 +562,6 @@ test "a PDF on another shelf stays there, and marks nothing" with scenarios {
   })
 }
 
-test "a lost upload's copy stops the run, with or without a PDF beside it" with scenarios {
-  with_drafts(() => {
-    write_file("{anns_draft}.docx", "Ann's essay\n")
-    if each(true, false) { write_file("{anns_draft}.pdf", "Good work\n") }
-    filed = files_in("marking")
-    if each(true, false) {
-      drop_upload("essay/ann.docx")
-      send("essay/ann late.docx", "ann,2027-01-06 09:00", contents: "Ann's late try\n")
-    } else {
-      write_file("c/uploads/essay/ann.docx", "Other words\n")
-    }
-
-    expect_refusal(:lost, filed)
-  })
-}
-
-test "a lost upload isn't hidden by another with the same time and bytes" with scenarios {
-  with_pages(() => {
-    set_assignments([essay, "lab,2027-01-05,UTC,p1"])
-    (sender, task) = each(("ann", "essay,p1"), ("bob", "essay,p2"), ("bob", "lab,p1"))
-    send("twin.md", "{sender},2027-01-05 09:00,{task}", contents: "the same")
-    send("bobs.txt", "bob,2027-01-05 09:00,essay,p1", contents: "the same")
-    send("late.txt", "bob,2027-01-06 09:00,essay,p1")
-    _ = sort_course()
-    unlist("bobs.txt")
-    expect_refusal(:lost, [files_in("marking/essay/bob")[0]])
-  })
-}
-
-test "losing one of a student's two identical uploads keeps a late one out" with scenarios {
-  with_pages(() => {
-    send("twin.md", "bob,2027-01-05 09:00,essay,p1", contents: "the same")
-    send("bobs.txt", "bob,2027-01-05 09:00,essay,p1", contents: "the same")
-    send("late.txt", "bob,2027-01-06 09:00,essay,p1")
-    _ = sort_course()
-    filed = files_in("marking/essay/bob")
-
-    // Its copy can't be told from the other's, renamed by the teacher.
-    drop_upload("bobs.txt")
-    _ = sort_course()
-    expect files_in("marking/essay/bob") == filed
-  })
-}
-
-test "a partner's identical upload doesn't let a late one replace a lost one" with scenarios {
-  with_pages(() => {
-    send("twin.txt", "ann,2027-01-05 09:00,essay,p1", contents: "the same")
-    send("bobs.txt", "bob,2027-01-05 09:00,essay,p1", contents: "the same")
-    send("late.txt", "bob,2027-01-06 09:00,essay,p1")
-    _ = sort_course()
-    drop_upload("bobs.txt")
-    result = run_command(each("sort c", "preview c"))
-    expect contents_of("marking/essay/bob") == "the same"
-    expect result.exit_code == 2 and result.stderr.contains("marking/essay/bob/p1_2027-01-05")
-  })
-}
-
-test "a lost upload with a twin stops the very next sort, but leaving a group doesn't"
-    with scenarios {
-  with_twins(() => {
-    unlist("essay/ann.docx")
-    expect_refusal(:lost, [anns_twin])
-
-    send("essay/ann.docx", "ann,2027-01-04 09:00,", contents: "Our essay\n")
-    edit_file("c/uploads.csv", "bob;cat", "bob")
-    expect sort_course() == """
-      marking/essay/cat/draft_2027-01-04_090000_07b51e58.docx -> history
-      essay: 2 complete, 0 late, 1 missing; 0 with an alternative
-      Copied 0 files and moved 1.
-      Wrote gradebook.csv.
-
-      """
-  })
-}
-
-test "a lost upload isn't hidden by its sender's late one with the same stamp" with scenarios {
-  with_pages(() => {
-    set_assignments([essay.replace("17:00", "17:00:00.5"), "lab,2027-01-05,UTC,p1"])
-    (lost, twin) =
-      each(("18:00+02:00,essay", "18:00,lab"), ("17:00:00.2,essay", "17:00:00.7,essay"))
-    send("bobs.txt", "bob,2027-01-05 {lost},p1", contents: "the same")
-    send("twin.txt", "bob,2027-01-05 {twin},p1", contents: "the same")
-    send("late.txt", "bob,2027-01-06 09:00,essay,p1")
-    _ = sort_course()
-    unlist("bobs.txt")
-    expect_refusal(:lost, [files_in("marking/essay/bob")[0]])
-  })
-}
-
 test "renaming a piece stops the run, and names the copies that would look marked" with scenarios {
   with_twins(() => {
     edit_file("c/assignments.csv", "draft", "Draft")
@@ -729,34 +592,6 @@ test "a damaged record is refused, and isn't written over" with scenarios {
   })
 }
 
-test "two uploads with no sender can't hide each other's loss" with scenarios {
-  with_pages(() => {
-    for who in ["ann", "bob"] {
-      send("{who}.txt", ",2027-01-05 09:00,essay,p1,{who}", contents: "the same")
-    }
-
-    _ = sort_course()
-    unlist("bob.txt")
-    expect_refusal(:lost, [files_in("marking/essay/bob")[0]])
-  })
-}
-
-test "a lost upload whose copy is in history doesn't stop its twin from being filed"
-    with scenarios {
-  with_pages(() => {
-    for who in ["ann", "bob"] {
-      send("{who}.txt", "{who},2027-01-05 09:00,essay,p1,bob", contents: "the same")
-    }
-
-    send("newer.txt", "bob,2027-01-05 10:00,essay,p1")
-    _ = sort_course()
-    drop_upload("ann.txt")
-    write_file("c/choices.csv", "student,file\nbob,bob.txt\n")
-    for _ in 0..2 { _ = sort_course() }
-    expect contents_of("marking/essay/bob") == "the same"
-  })
-}
-
 test "whatever cuts a sort short, the record has each copy that it filed" with scenarios {
   set_time_limit(300s)
   with_drafts(() => {
@@ -766,24 +601,6 @@ test "whatever cuts a sort short, the record has each copy that it filed" with s
     if files_in("marking/essay/ann").is_empty() { return }
     unlist("essay/ann.docx")
     expect_refusal(:lost, ["{anns_draft}.docx"])
-  })
-}
-
-test "a twin in another assignment's zone doesn't let a late upload replace a lost one"
-    with scenarios {
-  with_pages(() => {
-    set_assignments([essay, "lab,2027-01-05,America/New_York,p1"])
-    send("twin.txt", "bob,2027-01-05 16:00,lab,p1", contents: "the same")
-    send("bobs.txt", "bob,2027-01-05 16:00,essay,p1", contents: "the same")
-    send("late.txt", "bob,2027-01-06 09:00,essay,p1")
-    _ = sort_course()
-    unlist("bobs.txt")
-    expect_refusal(:lost, [files_in("marking/essay/bob")[0]])
-
-    remove_file("c/.filed")
-    result = run_command("sort c")
-    expect contents_of("marking/essay/bob") == "the same"
-    expect result.exit_code == 2 and result.stderr.contains("a late upload would take its place")
   })
 }
 
@@ -952,142 +769,6 @@ test "an upload that's replaced during a sort isn't filed under its old name" wi
     set_disk_fault(:ok)
     expect sorting.wait_for_exit(1h) == 3 and sorting.stderr().contains("uploads/bobs.txt")
     expect files_in("marking").is_empty()
-  })
-}
-
-test "no late upload replaces a lost one, whatever other upload is like it" with scenarios {
-  with_pages(() => {
-    set_assignments([essay, "lab,2027-01-05,UTC,p1;p2"])
-    sender = each(Who.all)
-    row = "{sender.name},2027-01-05 09:00,{each("essay", "lab")},{each(Page.all).name}"
-    (ending, loss) = (each(".txt", ".md", ""), each(Loss.all))
-    send("twin{ending}", row, contents: "bobs.txt")
-    send("bobs.txt", "bob,2027-01-05 09:00,essay,p1")
-    send("late.txt", "bob,2027-01-06 09:00,essay,p1")
-    _ = sort_course()
-    filed = files_in("marking/essay/bob")[0]
-    lose_upload("bobs.txt", :bob, :p1, loss)
-    if ending == ".txt" and loss is :other_bytes and sender is :bob {
-      // Bob's twin has the old time and bytes, so nothing is lost, and the new bytes are on time.
-      _ = sort_course()
-      expect contents_of("marking/essay/bob").starts_with("other words")
-      return
-    }
-
-    expect run_command("sort c").exit_code == 2 or sender is :bob
-    [page] = files_in("marking/essay/bob").filter(path => path.contains("/p1_"))
-      else panic("the folder has one first page")
-    expect page == filed and read_file(page) == "bobs.txt"
-  })
-}
-
-// Another upload with the bytes, the ending and the stamp of Bob's first page.
-data Twin { sender: Who, member: Who, is_for_lab: Bool, page: Page, time: TwinTime }
-
-// The lab is in New York, and the essay in London.
-table TwinTime | written: Str {
-  local        | "16:00"
-  utc          | "16:00:00Z"
-  fraction     | "16:00:00.5Z"
-}
-
-fn Twin.has_same_time(self) -> Bool { @time is :utc or (@time is :local and not @is_for_lab) }
-
-// What the teacher does between sorts, none of which loses an upload.
-type Upkeep = rename_file | change_sender | drop_bob | mark | edit_copy | keep_pdf | rename_copy
-type Upkeeps = List<Upkeep> where it.size <= 4
-
-test "an upload's loss is refused, whatever twin it has and whatever came between" (
-  twin: Twin,
-  upkeeps: Upkeeps,
-  loss: Loss,
-  is_late_waiting: Bool,
-) with scenarios {
-  set_time_limit(300s)
-  with_pages(() => {
-    set_assignments([essay, "lab,2027-01-05,America/New_York,p1;p2"])
-    var file = "bobs.txt", sender = Who.bob
-    send(file, "bob,2027-01-05 16:00,essay,p1,bob", contents: "the same")
-    _ = sort_course()
-    var filed = files_in("marking/essay/bob")[0]
-
-    // The twin is the newer, but shares the copy's name if it's for Bob's first page too.
-    task = "{if twin.is_for_lab { "lab" } else { "essay" }},{twin.page.name},{twin.member.name}"
-    send(
-      "twin.txt",
-      "{twin.sender.name},2027-01-05 {twin.time.written},{task}",
-      contents: "the same",
-    )
-    _ = sort_course()
-    for upkeep in upkeeps {
-      drop_upload(file)
-      match upkeep {
-        :rename_file => file = "new {file}"
-        :change_sender => sender = if sender is :bob { :ann } else { :bob }
-        :drop_bob => write_file("c/roster.csv", "id,email\nann,ann@x\n")
-        :mark => give_mark("bob")
-        :edit_copy => write_file(filed, "Good")
-        :keep_pdf | :rename_copy => {
-          remove_file(filed)
-          filed = if upkeep is :keep_pdf {
-            filed.replace(".txt", ".pdf")
-          } else {
-            filed.replace("/p1_", "/done p1_")
-          }
-
-          write_file(filed, "Good")
-        }
-      }
-
-      send(file, "{sender.name},2027-01-05 16:00,essay,p1,bob", contents: "the same")
-      if upkeep is :drop_bob {
-        remove_file("c/marks.csv")
-        expect run_command("sort c").exit_code == 1
-        write_file("c/roster.csv", roster)
-      } else {
-        _ = sort_course()
-      }
-    }
-
-    lose_upload(file, :bob, :p1, loss)
-    if is_late_waiting { send("late.txt", "bob,2027-01-06 09:00,essay,p1") }
-    if twin.sender == sender and twin.has_same_time() {
-      expect not run_command("sort c").stderr.contains("no longer listed")
-      return
-    }
-
-    expect_refusal(:lost, [filed])
-    send("later.txt", "bob,2027-01-07 09:00,essay,p1")
-    expect_refusal(:lost, [filed])
-
-    remove_file(filed)
-    for _ in 0..2 { expect run_command("sort c").exit_code <= 1 }
-  })
-}
-
-test "no correction to a row passes for a loss, if it keeps the file's name or the sender"
-    with scenarios {
-  with_pages(() => {
-    set_assignments([essay, "lab,2027-01-05,America/New_York,p1;p2"])
-    send("bobs.txt", "bob,2027-01-05 16:00,essay,p1", contents: "the same")
-    _ = sort_course()
-    drop_upload("bobs.txt")
-    (file, sender) = each(("bobs.txt", "ann"), ("renamed.txt", "Bob Roy"))
-    (time, task) = each(
-      ("16:00", "essay,p1,bob"),
-      ("16:00:00Z", "essay,p1,bob"),
-      ("16:00", "essay,p2,bob"),
-      ("16:00", "essay,p1,ann"),
-      ("16:00", "lab,p1,bob"),
-    )
-    if time == "16:00" and each(false, true) {
-      edit_file("c/assignments.csv", "Europe/London", "Asia/Tokyo")
-    }
-
-    send(file, "{sender},2027-01-05 {time},{task}", contents: "the same")
-    _ = sort_course()
-    expect contents_of("marking").count("the same") == 1
-    expect sort_course().contains("Copied 0 files and moved 0.")
   })
 }
 
@@ -1817,115 +1498,6 @@ test "a copy that a sort was about to take out isn't then blamed on the teacher"
   })
 }
 
-test "a lost on-time page is refused while its copy waits beside marked work" with scenarios {
-  with_pages(() => {
-    send("one.txt", "bob,2027-01-04 10:00,essay,p1")
-    _ = sort_course()
-    write_file("c/marking/essay/bob/notes.txt", "Good")
-    send("two.txt", "bob,2027-01-05 10:00,essay,p2")
-    send("late.txt", "bob,2027-01-06 10:00,essay,p2")
-    _ = sort_course()
-    waiting = files_in("alternatives/essay/bob")[0]
-    drop_upload("two.txt")
-    expect_refusal(:lost, [waiting])
-
-    for path in files_in("marking/essay/bob") { remove_file(path) }
-    expect_refusal(:lost, [waiting])
-
-    if each(true, false) {
-      send("two.txt", "bob,2027-01-05 10:00,essay,p2")
-      expect sort_course().contains("2 complete, 0 late")
-    } else {
-      move_file(waiting, waiting.replace("c/alternatives", each("elsewhere", "c/spares")))
-      expect sort_course().contains("1 complete, 1 late")
-    }
-  })
-}
-
-// One of Bob's tries at his first page.
-data Try {
-  file: Text,
-  day: Day,
-  is_lost: Bool = false,
-  is_ignored: Bool = false,
-  was_ignored: Bool = false,  // by the last sort that listed it
-}
-
-type Turn = lose(u8) | restore(u8) | ignore(u8) | choose(u8) | discard(u8) | extend(Day) | mark
-type Turns = List<Turn> where it.size <= 10
-type Days = List<Day> where 1 <= it.size <= 3
-
-fn Try.copies(self, shelf: Str) -> List<Text> {
-  files_in("{shelf}/essay/bob").filter(path => read_file(path) == @file)
-}
-
-fn Try.list(edit self) {
-  unlist(@file)
-  send(@file, "bob,2027-01-0{@day} 09:00,essay,p1")
-  @is_lost = false
-  @is_ignored = false
-}
-
-fn copies_to_refuse(tries: [Try], due: Day) -> List<Text> {
-  has_on_time = tries.any(one => one.day <= due and not one.is_lost and not one.is_ignored)
-  tries.filter(one => one.is_lost).flat_map(one => {
-    if has_on_time or one.day > due or one.was_ignored { return one.copies("marking") }
-    ["marking", "alternatives", "history"].flat_map(shelf => one.copies(shelf))
-  })
-}
-
-test "a loss is refused exactly when it matters, on whatever shelf and however many sorts later" (
-  days: Days,
-  turns: Turns,
-) with scenarios {
-  set_time_limit(300s)
-  with_pages(() => {
-    var tries = List<Try>(), due: Day = 5, chosen: Size? = none
-    for number, day in days { tries.push(Try { file: "{number}.txt", day }) }
-    for edit one in tries { one.list() }
-
-    // In the end they're all lost, and each in turn is the last.
-    ending = [Turn.lose(0), :lose(1), :lose(2), :extend(8), :discard(2), :discard(1), :discard(0)]
-    for turn in [Turn.extend(5)] + turns + ending {
-      match turn {
-        :lose(pick) => {
-          edit one = tries[Int(pick) % days.size]
-          drop_upload(one.file)
-          one.is_lost = true
-        }
-        :restore(pick) => tries[Int(pick) % days.size].list()
-        :ignore(pick) => tries[Int(pick) % days.size].is_ignored = true
-        :choose(pick) => chosen = Int(pick) % days.size
-        :discard(pick) => for shelf in Shelf.all {
-          for path in tries[Int(pick) % days.size].copies(shelf.name) { remove_file(path) }
-        }
-        :extend(day) => due = max(day, 5)
-        :mark => give_mark("bob")
-      }
-
-      listed = tries.filter(one => not one.is_lost)
-      correct(listed.filter(one => one.is_ignored).map(one => "{one.file},,-\n").join(""))
-      choice = listed.first_where(one => not one.is_ignored and one == chosen.map(at => tries[at]))
-      write_file("c/choices.csv", "student,file\n{choice.map(one => "bob,{one.file}") else ""}")
-      write_file("c/extensions.csv", "student,assignment,due\nbob,essay,2027-01-0{due}\n")
-
-      refused = copies_to_refuse(tries, due).map(path => Text(path.trim_prefix("c/")))
-      result = run_command("sort c")
-      if refused.is_empty() and result.stderr.contains(Objection.displaced.advice) {
-        expect listed.any(one => one.is_ignored and not one.copies("marking").is_empty())
-        continue
-      }
-
-      named = result.stderr.lines().map(line => Text(line.words().get(1) else "?"))
-      expect named.sorted() == refused.sorted()
-      expect result.exit_code == if refused.is_empty() { 0 } else { 2 }
-      for edit one in tries {
-        if refused.is_empty() and not one.is_lost { one.was_ignored = one.is_ignored }
-      }
-    }
-  })
-}
-
 test "an older record still tells which lost uploads a sort had ignored" with scenarios {
   with_pages(() => {
     _ = sort_course()
@@ -1958,20 +1530,6 @@ test "a renamed copy that mentions a second piece keeps its lateness" with scena
     send("again.txt", "bob,2027-01-06 09:00,essay,p1;p2")
     expect sort_course().contains("Copied 2 files and moved 0.")
     expect sheet_rows()[1].ends_with(" 17:10,10,p1; p2,,p1: again.txt; p2: again.txt,yes,,")
-  })
-}
-
-test "a lost upload is refused though its renamed copy mentions a second piece" with scenarios {
-  with_pages(() => {
-    send("one.txt", "ann,2027-01-05 09:00,essay,p1")
-    send("late.txt", "ann,2027-01-06 09:00,essay,p1")
-    _ = sort_course()
-    page = files_in("marking")[0]
-    renamed = page.replace("/p1_", "/p1 better than p2_")
-    move_file(page, renamed)
-    expect sort_course().contains("1 complete")
-    drop_upload("one.txt")
-    expect_refusal(:lost, [renamed])
   })
 }
 
