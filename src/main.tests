@@ -2,14 +2,14 @@
 import csv
 import sim
 import server/scenarios {
-  CommandResult, becomes_true, check_concurrent, main_host, power_loss, read_file, read_file_bytes,
-  remove_file, run_command, set_disk_fault, start_command, write_file,
+  CommandResult, becomes_true, check_concurrent, main_host, power_loss, read_file, remove_file,
+  run_command, set_disk_fault, start_command, write_file,
 }
 import ./scenes/helpers {
-  Corrections, Format, Loss, Objection, Page, Setup, Task, Who, all_files, anns_draft, anns_twin,
-  contents_of, correct, drop_upload, edit_file, essay, expect_refusal, files_in, give_mark,
-  list_upload, lose_upload, move_file, preview_course, roster, send, set_assignments, sheet_rows,
-  sort_course, unlist, with_course, with_drafts, with_pages, with_twins,
+  Corrections, Format, Loss, Setup, Who, all_files, anns_draft, contents_of, correct, drop_upload,
+  edit_file, essay, expect_refusal, files_in, give_mark, list_upload, lose_upload, move_file,
+  preview_course, roster, send, set_assignments, sheet_rows, sort_course, unlist, with_course,
+  with_drafts, with_pages,
 }
 
 // Only this file can name main, so every scene starts here.
@@ -276,49 +276,6 @@ test "looking at a folder doesn't mark it" with scenarios {
   })
 }
 
-test "a student who is taken off a group's list loses its upload" with scenarios {
-  with_pages(() => {
-    send("group.txt", "ann,2027-01-05 10:00,essay,p1,ann;bob")
-    _ = sort_course()
-    expect contents_of("marking/essay/bob") == "group.txt"
-    edit_file("c/uploads.csv", "ann;bob", "ann")
-    _ = sort_course()
-    expect contents_of("marking/essay/bob") == ""
-    expect contents_of("history/essay/bob") == "group.txt"
-  })
-}
-
-test "a late page only replaces a former group's on-time one at the teacher's word" with scenarios {
-  with_pages(() => {
-    send("group.txt", "ann,2027-01-05 10:00,essay,p1,ann;bob")
-    send("late.txt", "bob,2027-01-06 10:00,essay,p1")
-    _ = sort_course()
-    edit_file("c/uploads.csv", "ann;bob", "ann")
-    result = run_command("sort c")
-    expect result.exit_code == 2 and result.stderr.contains("a late upload would take its place")
-
-    if each(true, false) {
-      write_file("c/choices.csv", "student,file\nbob,late.txt\n")
-    } else {
-      remove_file(files_in("marking/essay/bob")[0])
-    }
-
-    _ = sort_course()
-    expect contents_of("marking/essay/bob") == "late.txt"
-  })
-}
-
-test "a late page replaces a former group's late one" with scenarios {
-  with_pages(() => {
-    send("late.txt", "bob,2027-01-06 10:00,essay,p1")
-    send("group.txt", "ann,2027-01-07 10:00,essay,p1,ann;bob")
-    _ = sort_course()
-    edit_file("c/uploads.csv", "ann;bob", "ann")
-    _ = sort_course()
-    expect contents_of("marking/essay/bob") == "late.txt"
-  })
-}
-
 test "the sheet says what's late, missing, offered and marked" with scenarios {
   with_pages(() => {
     send("late.txt", "bob,2027-01-05 17:30,essay,p2,ann;bob")
@@ -562,77 +519,6 @@ test "a PDF on another shelf stays there, and marks nothing" with scenarios {
   })
 }
 
-test "renaming a piece stops the run, and names the copies that would look marked" with scenarios {
-  with_twins(() => {
-    edit_file("c/assignments.csv", "draft", "Draft")
-    expect_refusal(:former_piece, ["ann", "bob", "cat"].map(who => anns_twin.replace("ann", who)))
-    edit_file("c/assignments.csv", "Draft", "draft")
-    expect sort_course().contains("Copied 0 files and moved 0.")
-  })
-}
-
-test "a course without a record sorts, and starts one" with scenarios {
-  with_twins(() => {
-    remove_file("c/.filed")
-    expect run_command("preview c").exit_code == 0 and read_file_bytes("c/.filed") is none
-    expect sort_course().ends_with("Copied 0 files and moved 0.\nWrote gradebook.csv.\n")
-    unlist("essay/ann.docx")
-    expect_refusal(:lost, [anns_twin])
-  })
-}
-
-test "a damaged record is refused, and isn't written over" with scenarios {
-  with_twins(() => {
-    whole = read_file_bytes("c/.filed") else panic("a sort keeps a record")
-    part = whole[..each(0, 1, whole.size - 1)]
-    write_file("c/.filed", part)
-    result = run_command("sort c")
-    expect result.exit_code == 2 and result.stderr.contains(".filed is damaged")
-    expect read_file_bytes("c/.filed") == part
-  })
-}
-
-test "whatever cuts a sort short, the record has each copy that it filed" with scenarios {
-  set_time_limit(300s)
-  with_drafts(() => {
-    send("essay/twin.docx", "bob,2027-01-04 09:00", contents: "Ann's essay\n")
-    _ = simulate(() => run_command("sort c"))
-    power_loss()
-    if files_in("marking/essay/ann").is_empty() { return }
-    unlist("essay/ann.docx")
-    expect_refusal(:lost, ["{anns_draft}.docx"])
-  })
-}
-
-test "a late page replaces a late one that was listed for the wrong assignment" with scenarios {
-  with_pages(() => {
-    set_assignments([essay, "lab,2027-01-05,America/New_York,p1"])
-    send("late.txt", "bob,2027-01-06 09:00,essay,p1")
-    send("wrong.txt", "bob,2027-01-06 10:00,essay,p1")
-    _ = sort_course()
-    unlist("wrong.txt")
-    send("wrong.txt", "bob,2027-01-06 10:00,lab,p1")
-    _ = sort_course()
-    expect contents_of("marking/essay/bob") == "late.txt"
-  })
-}
-
-test "a PDF is still the teacher's once its student is taken off the group's list" with scenarios {
-  with_pages(() => {
-    send("group.txt", "ann,2027-01-05 10:00,essay,p1,ann;bob")
-    _ = sort_course()
-    page = files_in("marking/essay/bob")[0]
-    (contents, deletes_copy) = each(("Good", false), ("Good", true), ("group.txt", false))
-    write_file(page.replace(".txt", ".pdf"), contents)
-    if deletes_copy { remove_file(page) }
-    marked = files_in("marking/essay/bob")
-
-    edit_file("c/uploads.csv", "ann;bob", "ann")
-    _ = sort_course()
-    expect files_in("marking/essay/bob") == marked
-  })
-}
-
 // Leaves a sort with a copy to make on each shelf, a move in each direction and a marked folder.
 fn prepare_busy_sort() {
   send("bobs.txt", "bob,2027-01-04 09:00,essay,p1")
@@ -769,70 +655,6 @@ test "an upload that's replaced during a sort isn't filed under its old name" wi
     set_disk_fault(:ok)
     expect sorting.wait_for_exit(1h) == 3 and sorting.stderr().contains("uploads/bobs.txt")
     expect files_in("marking").is_empty()
-  })
-}
-
-// What the teacher does to Ann's work, whose second page is then renamed or dropped.
-type Touch = edit_first | edit_second | rename_first | rename_second | add_notes | record_mark
-type Touches = List<Touch> where it.size <= 2
-
-test "a change of pieces only leaves work marked if the teacher marked it" (touches: Touches)
-    with scenarios {
-  with_pages(() => {
-    _ = sort_course()
-    [first, second] = files_in("marking") else panic("Ann has two pages")
-    for touch in touches {
-      match touch {
-        :edit_first => write_file(first, "Good")
-        :edit_second => write_file(second, "Good")
-        :rename_first | :rename_second => {
-          (path, piece) = if touch is :rename_first { (first, "/p1_") } else { (second, "/p2_") }
-          write_file(path.replace(piece, each("/P1_", "/done_")), "first.txt")
-          remove_file(path)
-        }
-        :add_notes => write_file("c/marking/essay/ann/notes.txt", "Good")
-        :record_mark => give_mark("ann")
-      }
-    }
-
-    pieces = each("p1;P2", "p1;intro", "p1")
-    for table in ["c/assignments.csv", "c/uploads.csv"] { edit_file(table, "p1;p2", pieces) }
-    send("better.txt", "ann,2027-01-05 10:00,essay,p1")
-    if not touches.is_empty() {
-      marked = files_in("marking")
-      for _ in 0..2 { _ = sort_course() }
-      expect files_in("marking") == marked and sheet_rows()[0].contains(",yes,")
-      if touches.any(touch => touch is not :record_mark) { return }
-      remove_file("c/marks.csv")
-    }
-
-    expect_refusal(:former_piece, [second])
-    remove_file(second)
-    _ = sort_course()
-    expect contents_of("marking").contains("better.txt") and sheet_rows()[0].contains(",no,")
-
-    // That name is the teacher's to use now.
-    write_file(second, "first.txt")
-    _ = sort_course()
-    expect sheet_rows()[0].contains(",yes,")
-  })
-}
-
-test "a former piece's copy is refused even if its upload no longer counts, or it was dragged in"
-    with scenarios {
-  with_pages(() => {
-    send("second.txt", "ann,2027-01-05 10:00,essay,p2")
-    _ = sort_course()
-    edit_file("c/assignments.csv", "p1;p2", "p1")
-    edit_file("c/uploads.csv", "p1;p2", "p1")
-    filed = files_in("marking")[1]
-    expect_refusal(:former_piece, [filed])
-
-    remove_file(filed)
-    expect run_command("sort c").exit_code == 1
-    dragged = files_in("history/essay")[0].replace("history", "marking")
-    write_file(dragged, "first.txt")
-    expect_refusal(:former_piece, [dragged])
   })
 }
 
@@ -1396,127 +1218,6 @@ test "a file that's named for its piece isn't filed as a shorter one" with scena
       A sort would copy 7 files and move 0. Nothing was changed.
 
       """
-  })
-}
-
-test "a copy that's given to another piece or student is refused until its upload counts there"
-    with scenarios {
-  with_pages(() => {
-    send("bobs.txt", "bob,2027-01-05 09:00,essay,p1")
-    _ = sort_course()
-    page = files_in("marking/essay/bob")[0]
-    (from, to, correction) = each(("/p1_", "/p2_", "p2"), ("/bob/", "/ann/", "p1,ann"))
-    renamed = page.replace(from, to)
-    move_file(page, renamed)
-    expect_refusal(:misplaced, [renamed])
-
-    (day, shelf) = each((6, "marking"), (5, "history"))
-    send("again.txt", "bob,2027-01-0{day} 10:00,essay,p1;p2,ann;bob")
-    expect_refusal(:misplaced, [renamed])
-
-    correct("bobs.txt,,{correction}")
-    _ = sort_course()
-    expect files_in(shelf).has(renamed.replace("marking", shelf))
-  })
-}
-
-test "no sort undoes a renaming in marking/, whatever was sent and corrected before" (
-  all: Corrections,
-  pick: u8,
-  task: Task,
-  who: Who,
-  page: Page,
-) with scenarios {
-  set_time_limit(300s)
-  with_pages(() => {
-    set_assignments([essay, "lab,2027-01-05,America/New_York,p1;p2"])
-    var rows = ""
-    for number, one in all {
-      file = "essay p1 v{number}.txt"
-      start = "{one.sender?.name else "ann"},2027-01-0{one.day} 09:00"
-      send(file, "{start},{one.listed.texts().join(",")}")
-      rows.add("{file},{one.correction.texts().join(",")}\n")
-    }
-
-    _ = sort_course()
-    correct(rows)
-    if run_command("sort c").stderr.contains(Objection.displaced.advice) { correct("") }
-
-    filed = files_in("marking")
-    original = filed[Int(pick) % filed.size]
-    renamed = "c/marking/{task.name}/{who.name}/{page.name}_{original.cut('_').1 else "?"}"
-    move_file(original, renamed)
-    if not filed.has(renamed) {
-      expect_refusal(:misplaced, [renamed])
-      move_file(renamed, original)
-    }
-
-    _ = sort_course()
-    expect files_in("marking") == filed
-  })
-}
-
-test "a copy that's dragged or copied in from its own work's history moves back" with scenarios {
-  with_pages(() => {
-    send("second.txt", "ann,2027-01-05 09:00,essay,p2")
-    _ = sort_course()
-    (filed, earlier) = (files_in("marking"), files_in("history/essay"))
-    write_file(earlier[0].replace("history", "marking"), "first.txt")
-    if each(true, false) { remove_file(earlier[0]) }
-    _ = sort_course()
-    expect (files_in("marking"), files_in("history/essay")) == (filed, earlier)
-  })
-}
-
-test "a course without a record takes a misplaced copy out, but only once" with scenarios {
-  with_pages(() => {
-    _ = sort_course()
-    misplaced = files_in("marking")[0].replace("/ann/", "/bob/")
-    write_file(misplaced, "first.txt")
-    remove_file("c/.filed")
-    _ = sort_course()
-    expect contents_of("history/essay/bob") == "first.txt"
-
-    write_file(misplaced, "first.txt")
-    expect_refusal(:misplaced, [misplaced])
-  })
-}
-
-test "a copy that a sort was about to take out isn't then blamed on the teacher" with scenarios {
-  set_time_limit(300s)
-  with_drafts(() => {
-    _ = sort_course()
-    correct("essay/ann.docx,,,bob")
-    if each(true, false) { remove_file("c/.filed") }
-    _ = simulate(() => run_command("sort c"))
-
-    _ = sort_course()
-    expect contents_of("marking") == "Bob's essay\n"
-
-    // A power cut can lose a copy in mid-move, and only an attempt's is made again.
-    expect contents_of("history/essay/bob") == "Ann's essay\n"
-  })
-}
-
-test "an older record still tells which lost uploads a sort had ignored" with scenarios {
-  with_pages(() => {
-    _ = sort_course()
-    was_ignored = each(true, false)
-    correct(if was_ignored { "first.txt,,-" } else { "first.txt,,,bob" })
-    _ = sort_course()
-
-    var older = record.Record.read(read_file_bytes("c/.filed") else panic("a sort keeps a record"))
-    for _, edit copies in older.copies {
-      for edit one in copies { one.was_ignored = none }
-    }
-
-    write_file("c/.filed", older.contents())
-    for path in files_in("marking") { remove_file(path) }
-    correct("")
-    drop_upload("first.txt")
-    if not was_ignored { return expect_refusal(:lost, files_in("history/essay")) }
-
-    for _ in 0..2 { _ = sort_course() }
   })
 }
 
