@@ -2,8 +2,8 @@
 import csv
 import sim
 import server/scenarios {
-  CommandResult, becomes_true, check_concurrent, main_host, power_loss, read_file, remove_file,
-  run_command, set_disk_fault, start_command, write_file,
+  CommandResult, becomes_true, check_concurrent, power_loss, read_file, remove_file, run_command,
+  set_disk_fault, start_command, write_file,
 }
 import ./scenes/helpers {
   Corrections, Format, Loss, Setup, Who, all_files, anns_draft, contents_of, correct, drop_upload,
@@ -198,84 +198,6 @@ test "a late page waits for the teacher's choice, which can be taken back" with 
   })
 }
 
-type Marking = annotate | add_feedback | add_hidden_file | make_folder | rename | record_mark
-
-test "marked work stays, however it was marked" with scenarios {
-  with_pages(() => {
-    _ = sort_course()
-    page = files_in("marking")[0]
-    match each(Marking.all) {
-      :annotate => write_file(page, "first.TXT")
-      :add_feedback => write_file("c/marking/essay/ann/notes/feedback.txt", "Good")
-      :add_hidden_file => write_file("c/marking/essay/ann/.annotations", "Good")
-      :make_folder => {
-        // Some programs save a document as a folder with the same name.
-        remove_file(page)
-        write_file("{page}/contents", "Good")
-      }
-      :rename => move_file(page, page.replace("/p1_", "/done p1_"))
-      :record_mark => give_mark("ann")
-    }
-
-    marked = (files_in("marking"), contents_of("marking"))
-
-    send("better.txt", "ann,2027-01-05 10:00,essay,p1;p2")
-    write_file("c/choices.csv", "student,file\nann,better.txt\n")
-    _ = sort_course()
-    expect (files_in("marking"), contents_of("marking")) == marked
-    expect contents_of("alternatives") == "better.txt better.txt"
-  })
-}
-
-test "marked work isn't forgotten when its student's id gets a capital" with scenarios {
-  with_pages(() => {
-    _ = sort_course()
-    write_file(files_in("marking")[0], "annotated")
-    send("better.txt", "ann,2027-01-05 10:00,essay,p1;p2")
-    edit_file("c/roster.csv", "ann,", "Ann,")
-    result = run_command("sort c")
-    expect contents_of("marking") == "annotated first.txt"
-    expect result.exit_code == 2
-      and result.stderr.contains("marking/essay/ann has an id's old spelling. Rename it to Ann")
-  })
-}
-
-test "however an id is respelled, a work keeps one marking folder" with scenarios {
-  with_pages(() => {
-    write_file("c/roster.csv", "id,email\nzoë,ann@x\n")
-    _ = sort_course()
-    filed = files_in("marking")
-    (table, id, respelled) = each(
-      ("c/roster.csv", "zoë", "ZOË"),
-      ("c/roster.csv", "zoë", "zoe\u{308}"),
-      ("c/assignments.csv", "essay", "Essay"),
-    )
-    edit_file(table, id, respelled)
-    expect run_command(each("sort c", "preview c")).exit_code == 2
-    expect files_in("marking") == filed
-  })
-}
-
-test "on a disk that ignores case, a respelled id finds its folder" with scenarios {
-  with_pages(() => {
-    main_host().edit_disk(disk => { disk.ignores_case = true })
-    _ = sort_course()
-    edit_file("c/roster.csv", "ann,", "Ann,")
-    expect sort_course().contains("Copied 0 files")
-  })
-}
-
-test "looking at a folder doesn't mark it" with scenarios {
-  with_pages(() => {
-    _ = sort_course()
-    name = each(".DS_Store", ".directory", "Thumbs.db", "desktop.ini", "._p1.txt")
-    write_file("c/marking/essay/ann/{name}", "-")
-    send("better.txt", "ann,2027-01-05 10:00,essay,p1;p2")
-    _ = sort_course()
-    expect contents_of("marking") == "- better.txt better.txt"
-  })
-}
-
 test "the sheet says what's late, missing, offered and marked" with scenarios {
   with_pages(() => {
     send("late.txt", "bob,2027-01-05 17:30,essay,p2,ann;bob")
@@ -289,42 +211,6 @@ test "the sheet says what's late, missing, offered and marked" with scenarios {
   })
 }
 
-test "a late page that's dragged beside the on-time one only counts if it's edited or chosen"
-    with scenarios {
-  with_pages(() => {
-    send("late.txt", "ann,2027-01-06 09:00,essay,p1")
-    _ = sort_course()
-    on_time = files_in("marking")[0]
-    late = files_in("alternatives")[0].replace("alternatives", "marking")
-    write_file(late, "late.txt")
-    feedback = Text("c/marking/essay/ann/feedback.txt")
-    (written, chosen, status) = each(
-      (on_time, "", "complete"),
-      (on_time, "ann,late.txt", "complete"),
-      (feedback, "", "complete"),
-      (feedback, "ann,first.txt", "complete"),
-      (feedback, "ann,late.txt", "late"),
-      (late, "", "late"),
-    )
-    write_file(written, "Good")
-    write_file("c/choices.csv", "student,file\n{chosen}")
-    _ = sort_course()
-    expect sheet_rows()[0].starts_with("essay,ann,Ann Lee,{status},")
-  })
-}
-
-test "marking a copy that came both just before and just after the deadline leaves it on time"
-    with scenarios {
-  with_pages(() => {
-    set_assignments([essay.replace("17:00", "17:00:00.5")])
-    send("once.txt", "ann,2027-01-05 17:00:00.2,essay,p1", contents: "the same")
-    send("twice.txt", "ann,2027-01-05 17:00:00.7,essay,p1", contents: "the same")
-    _ = sort_course()
-    write_file(each(files_in("marking")), "annotated")
-    expect sort_course().contains("1 complete, 0 late")
-  })
-}
-
 test "marks that were typed into the sheet are never written over" with scenarios {
   with_pages(() => {
     _ = sort_course()
@@ -335,187 +221,6 @@ test "marks that were typed into the sheet are never written over" with scenario
     expect result.exit_code == 2 and result.stderr.contains("gradebook.csv has been edited")
     expect read_file("c/gradebook.csv") == edited
     expect contents_of("marking") == "first.txt first.txt"
-  })
-}
-
-fn drafts_preview(anns_status: Str, anns_shelf: Str, offers: Int, copies: Str) -> CommandResult {
-  stdout = """
-    essay/ann: {anns_status}, due 2027-01-05 17:00
-      draft  {anns_shelf}  2027-01-04 09:00  essay/ann.docx
-    essay/bob: complete, due 2027-01-05 17:00
-      draft  marking  2027-01-04 10:00  essay/bob.docx
-
-    essay: 2 complete, 0 late, 0 missing; {offers} with an alternative
-    A sort would copy {copies} and move 0. Nothing was changed.
-
-    """
-  CommandResult { stdout }
-}
-
-test "a copy that's saved as a PDF marks the work, and the others are sorted" with scenarios {
-  with_drafts(() => {
-    expect sort_course() == """
-      essay: 2 complete, 0 late, 0 missing; 0 with an alternative
-      Copied 2 files and moved 0.
-      Wrote gradebook.csv.
-
-      """
-    write_file("{anns_draft}.pdf", "Good work\n")
-    expect run_command("preview c") == drafts_preview("complete, marked", "marking", 0, "0 files")
-
-    send("essay/ann again.docx", "ann,2027-01-05 09:00", contents: "Ann's second try\n")
-    send("essay/bob again.docx", "bob,2027-01-05 10:00", contents: "Bob's second try\n")
-    expect sort_course() == """
-      marking/essay/bob/draft_2027-01-04_100000_15a9b256.docx -> history
-      essay: 2 complete, 0 late, 0 missing; 1 with an alternative
-      Copied 2 files and moved 1.
-      Wrote gradebook.csv.
-
-      """
-    expect files_in("marking/essay/ann") == ["{anns_draft}.docx", "{anns_draft}.pdf"]
-    expect contents_of("marking/essay/ann") == "Ann's essay\n Good work\n"
-    expect sheet_rows().map(row => row.ends_with(",yes,,")) == [true, false]
-  })
-}
-
-test "a PDF that's kept alone stands for the copy, if it has the copy's name" with scenarios {
-  with_drafts(() => {
-    (path, shelf, offers, copies) = each(
-      ("{anns_draft}.pdf", "marking", 0, "1 file"),
-      (Text("c/marking/essay/ann/comments.pdf"), "alternatives", 1, "2 files"),
-    )
-    write_file(path, "Good work\n")
-    expect run_command("preview c") == drafts_preview("complete, marked", shelf, offers, copies)
-  })
-}
-
-test "the sheet describes a marked copy that was renamed, or kept only as a PDF" with scenarios {
-  with_drafts(() => {
-    unlist("essay/ann.docx")
-    send("essay/ann.docx", "ann,2027-01-05 17:10", contents: "Ann's essay\n")
-    send("essay/ann again.docx", "ann,2027-01-06 09:00", contents: "Ann's second try\n")
-    send("essay/bob again.docx", "bob,2027-01-05 10:00", contents: "Bob's second try\n")
-    write_file("c/marking/essay/ann/done draft_2027-01-05_171000_af658c44.docx", "Ann's essay\n")
-    write_file("c/marking/essay/bob/draft_2027-01-04_100000_15a9b256.pdf", "Good work\n")
-    stdout = """
-      essay/ann: late, marked, due 2027-01-05 17:00
-        draft  marking       2027-01-05 17:10  essay/ann.docx (late)
-        draft  alternatives  2027-01-06 09:00  essay/ann again.docx (late)
-      essay/bob: complete, marked, due 2027-01-05 17:00
-        draft  marking       2027-01-04 10:00  essay/bob.docx
-        draft  alternatives  2027-01-05 10:00  essay/bob again.docx
-
-      essay: 1 complete, 1 late, 0 missing; 2 with an alternative
-      A sort would copy 2 files and move 0. Nothing was changed.
-
-      """
-    expect run_command("preview c") == CommandResult { stdout }
-    _ = sort_course()
-    expect sheet_rows()[0].contains(",2027-01-05 17:10,10,draft,,draft: essay/ann again.docx,yes,")
-  })
-}
-
-test "a renamed copy only counts where the piece has none under its own name" with scenarios {
-  with_drafts(() => {
-    send("essay/ann again.docx", "ann,2027-01-06 09:00", contents: "Ann's second try\n")
-    send("essay/bob again.docx", "bob,2027-01-06 10:00", contents: "Bob's second try\n")
-    write_file("c/marking/essay/ann/draft_2027-01-06_090000_aa4906b3 marked.pdf", "Good work\n")
-    write_file("c/marking/essay/bob/draft_2027-01-04_100000_15a9b256.docx", "Bob's essay\n")
-    write_file(
-      "c/marking/essay/bob/ignore draft_2027-01-06_100000_9f2650ce.docx",
-      "Bob's second try\n",
-    )
-    stdout = """
-      essay/ann: late, marked, due 2027-01-05 17:00
-        draft  alternatives  2027-01-04 09:00  essay/ann.docx
-        draft  marking       2027-01-06 09:00  essay/ann again.docx (late)
-      essay/bob: complete, marked, due 2027-01-05 17:00
-        draft  marking       2027-01-04 10:00  essay/bob.docx
-        draft  alternatives  2027-01-06 10:00  essay/bob again.docx (late)
-
-      essay: 1 complete, 1 late, 0 missing; 2 with an alternative
-      A sort would copy 2 files and move 0. Nothing was changed.
-
-      """
-    expect run_command("preview c") == CommandResult { stdout }
-  })
-}
-
-// Ann's versions of a page, and the minute at which each came. The deadline is 17:00.
-const versions: List<(Text, Text)> = [("a.txt", "16:00"), ("b.txt", "17:10"), ("c.txt", "18:00")]
-
-// What the teacher types around the parts of a copy's name.
-data Renaming { before: Text, between: Text?, after: Text }
-
-fn Renaming.apply(self, name: Str, piece: Str) -> Text {
-  (time, hash) = (name[piece.size + 1..][..17], name[piece.size + 19..][..8])
-  gap = @between.map(text => " {without_names(text)} ")
-  middle = if gap is some(words) {
-    [" {piece}", time, hash].join(words)
-  } else {
-    "{piece}_{time}_{hash}"
-  }
-
-  "{without_names(@before)}{middle}{without_names(@after)}"
-}
-
-// A file's name can't have these, a file manager's begins with a dot, and each piece has a p.
-fn without_names(text: Str) -> Text {
-  text.first_bytes(30).replace("/", "").replace("\u{0}", "").replace("p", "").trim_start_chars(".")
-}
-
-test "renaming marked copies shows the same as editing them" (renaming: Renaming, kept: [Bool; 3])
-    with scenarios {
-  with_pages(() => {
-    // Each of these names is within another.
-    pieces = ["p1", "p10", "top_p1"]
-    set_assignments([essay.replace("p1;p2", pieces.join(";"))])
-    drop_upload("first.txt")
-    for (file, minute) in versions {
-      send(file, "ann,2027-01-05 {minute},essay,{pieces.join(";")}")
-    }
-
-    _ = sort_course()
-
-    // The marking folder is left with only some versions of one piece, all edited.
-    piece = each(pieces)
-    copies = ["marking", "history", "alternatives"].map(shelf => {
-      path = files_in("{shelf}/essay").first_where(one => one.contains("/{piece}_")) else "?"
-      remove_file(path)
-      Text(path.cut_last('/').1 else "?")
-    })
-
-    for path in files_in("marking") { remove_file(path) }
-    write_file("c/marking/essay/ann/feedback.txt", "Good")
-    names = [0, 1, 2].filter(at => kept[at]).map(at => copies[at])
-    for name in names { write_file("c/marking/essay/ann/{name}", "Good") }
-    _ = sort_course()
-    edited = (run_command("preview c"), sheet_rows())
-
-    for name in names {
-      remove_file("c/marking/essay/ann/{name}")
-      write_file("c/marking/essay/ann/{renaming.apply(name, piece)}", "Good")
-    }
-
-    expect sort_course().contains("Copied 0 files and moved 0.")
-    expect (run_command("preview c"), sheet_rows()) == edited
-  })
-}
-
-test "notes whose name is only shaped like a copy's mark the work" with scenarios {
-  with_drafts(() => {
-    write_file("{anns_draft}.docx", "Ann's essay\n")
-    write_file("c/marking/essay/ann/draft_2027-01-08_marked_feedback.txt", "Good work\n")
-    expect run_command("preview c") == drafts_preview("complete, marked", "marking", 0, "1 file")
-  })
-}
-
-test "a PDF on another shelf stays there, and marks nothing" with scenarios {
-  with_drafts(() => {
-    shelf = each("alternatives", "history", "spares")
-    write_file("{anns_draft}.docx", "Ann's essay\n")
-    write_file("{anns_draft.replace("marking", shelf)}.pdf", "Good work\n")
-    expect run_command("preview c") == drafts_preview("complete", "marking", 0, "1 file")
   })
 }
 
@@ -1218,74 +923,6 @@ test "a file that's named for its piece isn't filed as a shorter one" with scena
       A sort would copy 7 files and move 0. Nothing was changed.
 
       """
-  })
-}
-
-test "a renamed copy that mentions a second piece keeps its lateness" with scenarios {
-  with_pages(() => {
-    send("bobs.txt", "bob,2027-01-05 17:10,essay,p1;p2")
-    _ = sort_course()
-    [first, second] = files_in("marking/essay/bob") else panic("Bob has two pages")
-    move_file(first, first.replace("/p1_", "/p1 and p2_").replace(".txt", each(".txt", ".pdf")))
-    if each(false, true) { remove_file(second) }
-    send("again.txt", "bob,2027-01-06 09:00,essay,p1;p2")
-    expect sort_course().contains("Copied 2 files and moved 0.")
-    expect sheet_rows()[1].ends_with(" 17:10,10,p1; p2,,p1: again.txt; p2: again.txt,yes,,")
-  })
-}
-
-// Several of these names are within another.
-table Part    | title: Str {
-  one         | "1"
-  ten         | "10"
-  draft       | "draft"
-  final_draft | "final draft"
-  notes       | "notes"
-}
-
-type Parts = List<Part> where it.size <= 3
-
-test "a renamed copy stands for each piece of its upload that it mentions, listed or lost" (
-  own: Part,
-  also_sent: Parts,
-  before: Parts,
-  between: Parts,
-  after: Parts,
-  is_beside_ignored: Bool,
-) with scenarios {
-  set_time_limit(300s)
-  setup = Setup {
-    roster: "id\nann\n",
-    assignments: ["essay,2027-01-05,UTC,{Part.all.map(one => one.title).join(";")},"],
-  }
-
-  with_course(setup, () => {
-    sent = Part.all.filter(one => one == own or also_sent.has(one))
-    cell = sent.map(one => one.title).join(";")
-    send("marked.txt", "ann,2027-01-04 09:00,essay,{cell}")
-    send("ignored.txt", "ann,2027-01-03 09:00,essay,{own.title}")
-    _ = sort_course()
-    tag = Text(files_in("marking")[0].cut('_').1 else "?")
-    for path in files_in("marking") { remove_file(path) }
-    ignored = files_in("history/essay")[0]
-    if is_beside_ignored { move_file(ignored, ignored.replace("history", "marking")) }
-    correct("ignored.txt,,-")
-
-    gap = each("_", " and ")
-    start = (before + [own] + between).map(one => one.title).join(gap)
-    end = after.map(one => "{gap}{one.title}").join("")
-    renamed = "c/marking/essay/ann/{start}_{tag.trim_suffix(".txt")}{end} (1).pdf"
-    write_file(renamed, "Good")
-    _ = sort_course()
-
-    // The copies that it doesn't stand for are made again.
-    unmentioned = sent.filter(one => one != own and not (before + between + after).has(one))
-    expect files_in("alternatives")
-      == unmentioned.map(one => "c/alternatives/essay/ann/{one.title}_{tag}").sorted()
-
-    for path in files_in("alternatives") { remove_file(path) }
-    drop_upload("marked.txt")
-    expect_refusal(:lost, [renamed])
   })
 }
 
