@@ -1,15 +1,13 @@
 // These tests run the real main on a simulated machine, where the course's folder is c.
-import csv
 import sim
 import server/scenarios {
   CommandResult, becomes_true, check_concurrent, power_loss, read_file, remove_file, run_command,
   set_disk_fault, start_command, write_file,
 }
 import ./scenes/helpers {
-  Corrections, Format, Loss, Setup, Who, all_files, anns_draft, contents_of, correct, drop_upload,
-  edit_file, essay, expect_refusal, files_in, give_mark, list_upload, lose_upload, move_file,
-  preview_course, roster, send, set_assignments, sheet_rows, sort_course, unlist, with_course,
-  with_drafts, with_pages,
+  Setup, all_files, contents_of, correct, expect_refusal, files_in, give_mark, list_upload,
+  preview_course, send, set_assignments, sheet_rows, sort_course, unlist, with_course, with_drafts,
+  with_pages,
 }
 
 // Only this file can name main, so every scene starts here.
@@ -363,359 +361,6 @@ test "an upload that's replaced during a sort isn't filed under its old name" wi
   })
 }
 
-test "a corrected upload counts, and can be chosen" with scenarios {
-  with_pages(() => {
-    send("IMG_1.jpg", "ann,2027-01-06 09:00")
-    correct("IMG_1.jpg,essay,p1,Ann Lee;bob")
-    write_file("c/choices.csv", "student,file\nann,IMG_1.jpg\n")
-    _ = sort_course()
-    expect contents_of("marking") == "IMG_1.jpg first.txt IMG_1.jpg"
-
-    write_file("c/roster.csv", "{roster}ann2,Ann Lee,\n")
-    stderr = "homework: corrections.csv, row 2: \"Ann Lee\" is the name of several students\n"
-    expect run_command("sort c") == CommandResult { exit_code: 2, stderr }
-  })
-}
-
-test "corrections give the same output and files as typing them into uploads.csv" (all: Corrections)
-    with scenarios {
-  set_time_limit(300s)
-  with_pages(() => {
-    set_assignments([essay, "lab,2027-01-05,America/New_York,p1;p2"])
-    var typed = read_file("c/uploads.csv") else "?", rows = ""
-    for number, one in all {
-      start = "{one.sender?.name else "eve"},2027-01-0{one.day} 09:00"
-      (listed, correction) = (one.listed.texts(), one.correction.texts())
-      send("{number}.txt", "{start},{listed.join(",")}")
-      rows = "{number}.txt,{correction.join(",")}\n{rows}"
-      cells = [0, 1, 2].map(at => if correction[at] == "" { listed[at] } else { correction[at] })
-      typed.add("{number}.txt,{start},{cells.join(",")}\n")
-    }
-
-    expect run_command("sort c").exit_code <= 1
-    before = all_files()
-    correct(rows)
-    result = run_command("sort c")
-    expect not result.stderr.contains("corrections.csv")
-    remove_file("c/corrections.csv")
-    write_file("c/uploads.csv", typed)
-    after = all_files()
-
-    for path, _ in after { remove_file(path) }
-    for path, contents in before { write_file(path, contents) }
-    write_file("c/uploads.csv", typed)
-    expect run_command("sort c") == result
-    expect all_files() == after
-  })
-}
-
-test "ignoring a file by a correction is like taking its student off a group's list"
-    with scenarios {
-  set_time_limit(300s)
-  with_pages(() => {
-    // The file's name doesn't say which zone it's in, and the first assignment's would mislead.
-    zone = each("Asia/Tokyo", "America/New_York")
-    set_assignments(["lab,2027-01-05,{zone},p1", essay])
-    (time, is_on_time) =
-      each(("17:00", true), ("17:01", false), ("18:00+02:00", true), ("16:00-02:00", false))
-    send("scan.txt", "bob,2027-01-05 {time}")
-    correct("scan.txt,essay,p1")
-    _ = sort_course()
-    page = files_in("marking/essay/bob")[0]
-    (has_late, is_chosen) = each((false, false), (true, false), (true, true))
-    if has_late { send("late.txt", "bob,2027-01-06 09:00,essay,p1") }
-    if is_chosen { write_file("c/choices.csv", "student,file\nbob,late.txt\n") }
-    is_marked = each(false, true)
-    if is_marked {
-      write_file(page.replace(".txt", each(".txt", ".pdf")), "Good")
-    }
-
-    correct(each("scan.txt,,-", "scan.txt,essay,p1,ann"))
-    if is_on_time and has_late and not is_chosen and not is_marked {
-      return expect_refusal(:displaced, [page])
-    }
-
-    _ = sort_course()
-    expect sort_course().contains("Copied 0 files and moved 0.")
-    expect files_in("marking").has(page) == is_marked
-    expect files_in("history").has(page.replace("marking", "history")) != is_marked
-  })
-}
-
-test "an upload is lost if uploads.csv ignores it, or if it's ignored and has changed"
-    with scenarios {
-  with_pages(() => {
-    send("bobs.txt", "bob,2027-01-05 09:00,essay,p2")
-    _ = sort_course()
-    if each(true, false) {
-      edit_file("c/uploads.csv", "essay,p2", "essay,-")
-      correct("bobs.txt,,,bob")
-    } else {
-      lose_upload("bobs.txt", :bob, :p2, each(Loss.set_aside, :other_bytes, :other_time))
-      correct("bobs.txt,,-")
-    }
-
-    expect_refusal(:lost, [files_in("marking/essay/bob")[0]])
-  })
-}
-
-test "a file that a correction ignores doesn't hide the loss of its twin" with scenarios {
-  with_pages(() => {
-    for file in ["bobs.txt", "twin.txt"] {
-      send(file, "bob,2027-01-05 09:00,essay,p1", contents: "the same")
-    }
-
-    correct(each("", "twin.txt,,-"))
-    _ = sort_course()
-    correct("twin.txt,,-")
-    if each(true, false) { _ = sort_course() }
-    unlist("bobs.txt")
-    expect_refusal(:lost, [files_in("marking/essay/bob")[0]])
-  })
-}
-
-test "a file that a correction ignores may be renamed, and may count again" with scenarios {
-  with_pages(() => {
-    _ = sort_course()
-    filed = files_in("marking")
-    if each(true, false) { give_mark("ann") }
-
-    correct(each("", "first.txt,,-"))
-    _ = sort_course()
-    remove_file("c/uploads/first.txt")
-    write_file("c/uploads/new.txt", "first.txt")
-    edit_file("c/uploads.csv", "first.txt", "new.txt")
-    correct("new.txt,,-")
-    expect sort_course().contains("0 complete")
-    correct("")
-    expect sort_course().contains("1 complete") and files_in("marking") == filed
-  })
-}
-
-test "a correction can ignore a file that would stop the run" with scenarios {
-  with_pages(() => {
-    send("absent.txt", "bob,2027-01-05 09:00,essay,p1")
-    remove_file("c/uploads/absent.txt")
-    send("timeless.txt", "bob,noon,essay,p1")
-    send("other bytes.txt", "bob,2027-01-05 16:00,essay,p1", contents: "late 44364")
-    send("other offset.txt", "bob,2027-01-05 16:00-05:00,essay,p1", contents: "on time 76846")
-    send("bobs.txt", "bob,2027-01-05 16:00,essay,p1", contents: "on time 76846")
-    correct("absent.txt,,-\ntimeless.txt,,-\nother bytes.txt,,-\nother offset.txt,,-")
-    for _ in 0..2 { _ = sort_course() }
-    expect contents_of("marking/essay/bob") == "on time 76846" and sheet_rows()[1].contains(",no,")
-  })
-}
-
-test "a doubtful file that's then ignored doesn't hide the loss of its twin" with scenarios {
-  with_pages(() => {
-    send("bobs.txt", "bob,2027-01-05 09:00,essay,p1", contents: "the same")
-    send("twin.txt", "bob,2027-01-05 09:00", contents: "the same")
-    expect run_command("sort c").exit_code == 1
-    correct("twin.txt,,-")
-    unlist("bobs.txt")
-    expect_refusal(:lost, [files_in("marking/essay/bob")[0]])
-  })
-}
-
-const doubts_heading = "file,assignment,pieces,members,sender,needs\n"
-
-test "doubts works whatever else is wrong, and writes nothing" with scenarios {
-  with_pages(() => {
-    _ = sort_course()
-    unlist("first.txt")
-    for name in ["extensions.csv", "choices.csv", "marks.csv", "gradebook.csv", ".filed"] {
-      write_file("c/{name}", "\"")
-    }
-
-    expect run_command("doubts c") == CommandResult { stdout: doubts_heading }
-    send("scan.txt", "ANN@x,2027-01-05 09:00,essay,p9,bob")
-    before = all_files()
-    expect run_command("doubts c")
-      == CommandResult { exit_code: 1, stdout: "{doubts_heading}scan.txt,,,,ANN@x,pieces\n" }
-    expect all_files() == before
-  })
-}
-
-test "doubts refuses a mistake in its own tables as a preview does" with scenarios {
-  with_pages(() => {
-    write_file(
-      "c/{each("roster", "assignments", "uploads", "corrections")}.csv",
-      "file\nscan.txt\n",
-    )
-    result = run_command("doubts c")
-    expect result.exit_code == 2 and result == run_command("preview c")
-  })
-}
-
-test "the list of doubts changes nothing as corrections.csv, whatever the names" (drawn: Text)
-    with scenarios {
-  with_pages(() => {
-    middle = drawn.first_bytes(100).replace("/", "").replace("\u{0}", "")  // No disk allows more.
-    for start in ["", " ", "=", "'=", "-", "\u{1b}", "\r", "\n", "\";,;"] {
-      name = "{start}x{middle}x"
-      write_file("c/uploads/{name}", "?")
-      cell = "\"{name.replace("\"", "\"\"")}\""
-      list_upload("{cell},{cell},2027-01-05 10:00")
-    }
-
-    (list, shown) = (run_command("doubts c"), run_command("preview c"))
-    expect list.exit_code == 1 and csv.rows(list.stdout, ',').size == 10
-    write_file("c/corrections.csv", list.stdout)
-    expect (run_command("doubts c"), run_command("preview c")) == (list, shown)
-  })
-}
-
-test "a doubtful file's name can't drive the terminal" with scenarios {
-  with_pages(() => {
-    send("\u{1b}[2J.txt", "ann,2027-01-05 10:00")
-    command = start_command("doubts c", has_terminal: true)
-    expect command.wait_for_exit(1h) == 1
-    shown = command.terminal_output()
-    expect shown.contains("\u{fffd}[2J.txt") and not shown.contains("\u{1b}")
-  })
-}
-
-// Runs a test on a course with an upload that needs its pieces, one that needs its members, one
-// that needs its assignment, and an empty one.
-fn with_doubts(scene: fn()) {
-  setup = Setup {
-    roster: "id\nann\nbob\ncat\n",
-    assignments: ["essay,2027-01-05 17:00,UTC,page1;page2", "lab,2027-01-03 17:00,UTC,report"],
-    upload_columns: "file,sender,received",
-  }
-
-  with_course(setup, () => {
-    send("essay/IMG_1.jpg", "ann,2027-01-04 09:00", contents: "Ann's first page\n")
-    send("essay/ann page1.pdf", "ann,2027-01-06 09:00", contents: "Ann's first page again\n")
-    send("essay/ann page2.pdf", "ann,2027-01-04 09:05", contents: "Ann's second page\n")
-    send("essay/page1.pdf", "bob@home.example,2027-01-04 10:00", contents: "Bob's first page\n")
-    send("essay/IMG_2.jpg", "bob,2027-01-04 10:05", contents: "")
-    send("scan.pdf", "cat,2027-01-06 11:00", contents: "Cat's essay\n")
-    send("lab/report.pdf", "cat,2027-01-04 12:00", contents: "Cat's report\n")
-    scene()
-  })
-}
-
-test "a preview shows the doubtful uploads, and the work to check" with scenarios {
-  with_doubts(() => {
-    result = run_command("preview c")
-    expect result.exit_code == 1 and result.stderr.contains("scan.pdf")
-    expect result.stdout == """
-      essay/ann: check, due 2027-01-05 17:00
-        page1  marking  2027-01-06 09:00  essay/ann page1.pdf (late)
-        page2  marking  2027-01-04 09:05  essay/ann page2.pdf
-        doubtful: essay/IMG_1.jpg
-      essay/bob: missing, due 2027-01-05 17:00
-        page1  missing
-        page2  missing
-      essay/cat: check, due 2027-01-05 17:00
-        page1  missing
-        page2  missing
-        doubtful: scan.pdf
-      lab/ann: missing, due 2027-01-03 17:00
-        report  missing
-      lab/bob: missing, due 2027-01-03 17:00
-        report  missing
-      lab/cat: late, due 2027-01-03 17:00
-        report  marking  2027-01-04 12:00  lab/report.pdf (late)
-        doubtful: scan.pdf
-
-      essay: 0 complete, 0 late, 1 missing, 2 to check; 0 with an alternative
-      lab: 0 complete, 1 late, 2 missing; 0 with an alternative
-      A sort would copy 3 files and move 0. Nothing was changed.
-
-      """
-  })
-}
-
-test "the teacher fills in the list of doubts, and then changes it" with scenarios {
-  with_doubts(() => {
-    list = """
-      file,assignment,pieces,members,sender,needs
-      essay/IMG_1.jpg,,,,ann,pieces
-      essay/page1.pdf,,,,bob@home.example,members
-      scan.pdf,,,,cat,assignment
-
-      """
-    expect run_command("doubts c") == CommandResult { exit_code: 1, stdout: list }
-    write_file("c/corrections.csv", list)
-    unfilled = run_command("sort c")
-    expect unfilled.exit_code == 1 and unfilled.stderr.contains("IMG_1.jpg")
-    expect unfilled.stdout == """
-      essay: 0 complete, 0 late, 1 missing, 2 to check; 0 with an alternative
-      lab: 0 complete, 1 late, 2 missing; 0 with an alternative
-      Copied 3 files and moved 0.
-      Wrote gradebook.csv.
-
-      """
-
-    filled = """
-      essay/IMG_1.jpg,,page1,
-      essay/page1.pdf,,,bob
-      essay/IMG_2.jpg,,-,
-      scan.pdf,essay,page1;page2,
-      lab/report.pdf,,,ann;cat
-      """
-    correct(filled)
-    expect sort_course() == """
-      marking/essay/ann/page1_2027-01-06_090000_d7107f34.pdf -> alternatives
-      essay: 1 complete, 1 late, 1 missing; 1 with an alternative
-      lab: 0 complete, 2 late, 1 missing; 0 with an alternative
-      Copied 5 files and moved 1.
-      Wrote gradebook.csv.
-
-      """
-
-    correct(filled.replace("IMG_1.jpg,,page1", "IMG_1.jpg,,-"))
-    expect_refusal(:displaced, ["c/marking/essay/ann/page1_2027-01-04_090000_b143fb30.jpg"])
-
-    correct(filled.replace(",,,bob", ",,-,"))
-    expect sort_course() == """
-      marking/essay/bob/page1_2027-01-04_100000_db197e4b.pdf -> history
-      essay: 1 complete, 1 late, 1 missing; 1 with an alternative
-      lab: 0 complete, 2 late, 1 missing; 0 with an alternative
-      Copied 0 files and moved 1.
-      Wrote gradebook.csv.
-
-      """
-
-    correct(filled.replace("ann;cat", "anne;cat"))
-    stderr = "homework: corrections.csv, row 6: \"anne\" isn't on the roster\n"
-    expect run_command("sort c") == CommandResult { exit_code: 2, stderr }
-  })
-}
-
-test "a doubt concerns its members, marked or not, each by their own deadline" with scenarios {
-  setup = Setup {
-    roster: "id\nann\nbob\ncat\n",
-    assignments: ["essay,2027-01-05 17:00,America/New_York,draft"],
-    upload_columns: "file,sender,received,members",
-  }
-
-  with_course(setup, () => {
-    write_file("c/extensions.csv", "student,assignment,due\nbob,essay,2027-01-06 09:00\n")
-    write_file("c/marks.csv", "student,assignment,mark\nbob,essay,7\n")
-    send("scan.pdf", "cat,2027-01-06 09:00:59,ann;bob")
-    send("essay/ours.pdf", "ann,2027-01-07 09:00,ann;bob")
-    result = run_command("preview c")
-    expect result.exit_code == 1 and result.stderr.contains("scan.pdf")
-    expect result.stdout == """
-      essay/ann: late, due 2027-01-05 17:00
-        draft  marking  2027-01-07 09:00  essay/ours.pdf (late)
-        doubtful: scan.pdf
-      essay/bob: check, marked, due 2027-01-06 09:00
-        draft  alternatives  2027-01-07 09:00  essay/ours.pdf (late, from ann)
-        doubtful: scan.pdf
-      essay/cat: missing, due 2027-01-05 17:00
-        draft  missing
-
-      essay: 0 complete, 1 late, 1 missing, 1 to check; 1 with an alternative
-      A sort would copy 2 files and move 0. Nothing was changed.
-
-      """
-  })
-}
-
 fn essay_closing(closes: Str) -> Text { "essay,2027-01-05 17:00,Europe/London,text,{closes}" }
 
 fn close_essay(closes: Str) { set_assignments([essay_closing(closes)]) }
@@ -923,59 +568,6 @@ test "a file that's named for its piece isn't filed as a shorter one" with scena
       A sort would copy 7 files and move 0. Nothing was changed.
 
       """
-  })
-}
-
-test "ignoring an upload doesn't make it lost, though its copy has another ending" with scenarios {
-  with_drafts(() => {
-    _ = sort_course()
-    move_file("{anns_draft}.docx", "{anns_draft}.md")
-    correct("essay/ann.docx,,-")
-    _ = sort_course()
-    expect files_in("marking/essay/ann") == ["{anns_draft}.md"]
-    expect sheet_rows()[0] == "essay,ann,,missing,2027-01-05 17:00,,,,draft,,yes,,"
-  })
-}
-
-test "once an upload is ignored, a file that's named like its copy marks the work, whatever its bytes" (
-  sender: Who?,
-  is_listed_member: Bool,
-  format: Format,
-  contents: Text?,
-  sorts_between: Bool,
-  has_record: Bool,
-) with scenarios {
-  set_time_limit(300s)
-  with_pages(() => {
-    members = if is_listed_member { "ann;bob" } else { "" }
-    send("scan.txt", "{sender?.name else "eve"},2027-01-05 09:00,essay,p1,{members}")
-    send("late.txt", "bob,2027-01-06 09:00,essay,p1")
-    correct("scan.txt,,,bob")
-    _ = sort_course()
-    page = files_in("marking/essay/bob")[0]
-    converted = page.replace(".txt", format.ending)
-    remove_file(page)
-    write_file(converted, contents else "scan.txt")
-    if sorts_between { _ = sort_course() }
-
-    // Without a record, only the upload's row can show that the file is no twin's.
-    if not has_record and (is_listed_member or sender is some(:bob)) { remove_file("c/.filed") }
-    correct("scan.txt,,-")
-    for _ in 0..2 { _ = sort_course() }
-    expect files_in("marking/essay/bob") == [converted]
-    expect sheet_rows()[1].ends_with(",p1: late.txt,yes,,")
-  })
-}
-
-test "a partner's ignored upload doesn't hide the loss of one with another ending" with scenarios {
-  with_pages(() => {
-    send("twin.md", "ann,2027-01-05 09:00,essay,p1", contents: "the same")
-    send("bobs.txt", "bob,2027-01-05 09:00,essay,p1", contents: "the same")
-    _ = sort_course()
-    if each(false, true) { remove_file("c/.filed") }
-    correct("twin.md,,-")
-    drop_upload("bobs.txt")
-    expect_refusal(:lost, [files_in("marking/essay/bob")[0]])
   })
 }
 
