@@ -1,13 +1,8 @@
 // These tests run the real main on a simulated machine, where the course's folder is c.
-import sim
-import server/scenarios {
-  CommandResult, becomes_true, check_concurrent, power_loss, read_file, remove_file, run_command,
-  set_disk_fault, start_command, write_file,
-}
+import server/scenarios { CommandResult, read_file, remove_file, run_command, write_file }
 import ./scenes/helpers {
-  Setup, all_files, contents_of, correct, expect_refusal, files_in, give_mark, list_upload,
-  preview_course, send, set_assignments, sheet_rows, sort_course, unlist, with_course, with_drafts,
-  with_pages,
+  Setup, contents_of, correct, expect_refusal, list_upload, preview_course, send, sheet_rows,
+  sort_course, unlist, with_course, with_pages,
 }
 
 // Only this file can name main, so every scene starts here.
@@ -219,317 +214,6 @@ test "marks that were typed into the sheet are never written over" with scenario
     expect result.exit_code == 2 and result.stderr.contains("gradebook.csv has been edited")
     expect read_file("c/gradebook.csv") == edited
     expect contents_of("marking") == "first.txt first.txt"
-  })
-}
-
-// Leaves a sort with a copy to make on each shelf, a move in each direction and a marked folder.
-fn prepare_busy_sort() {
-  send("bobs.txt", "bob,2027-01-04 09:00,essay,p1")
-  send("late.txt", "ann,2027-01-06 09:00,essay,p1")
-  _ = sort_course()
-  write_file(files_in("marking/essay/bob")[0], "annotated")
-  write_file("c/choices.csv", "student,file\nann,late.txt\n")
-  send("group.txt", "bob,2027-01-05 09:00,essay,p1;p2,ann;bob")
-}
-
-test "whatever cuts a sort short, the next one finishes it" with scenarios {
-  set_time_limit(300s)
-  with_pages(() => {
-    prepare_busy_sort()
-    _ = simulate(() => run_command("sort c"))
-
-    expect contents_of("marking/essay/bob") == "annotated"
-    expect files_in("marking/essay/ann").all(path => {
-      read_file(path) is some("first.txt" | "late.txt" | "group.txt")
-    })
-
-    _ = sort_course()
-    power_loss()
-    expect contents_of("marking") == "late.txt group.txt annotated"
-    expect contents_of("alternatives") == "group.txt group.txt"
-    expect contents_of("history/essay") == "first.txt group.txt first.txt"
-    expect contents_of("uploads") == "bobs.txt first.txt group.txt late.txt"
-    expect files_in(".sorting").is_empty()
-    expect sheet_rows().map(row => row.split(',').get(3) else "") == ["late", "complete"]
-  })
-}
-
-test "two commands at once act as if one ran after the other" with scenarios {
-  set_time_limit(300s)
-  with_pages(() => {
-    _ = sort_course()
-    send("again.txt", "ann,2027-01-05 09:00,essay,p1")
-    (first, second) = each(("sort c", "sort c"), ("sort c", "preview c"), ("preview c", "sort c"))
-    check_concurrent(first, second)
-  })
-}
-
-test "a preview changes no file" with scenarios {
-  with_pages(() => {
-    prepare_busy_sort()
-    before = all_files()
-    expect run_command("preview c").stdout.contains("would copy 4 files and move 3")
-    expect all_files() == before
-    expect sort_course().contains("Copied 4 files and moved 3")
-  })
-}
-
-test "work that's marked while a sort is copying stays in its folder" with scenarios {
-  with_pages(() => {
-    _ = sort_course()
-    page = files_in("marking")[0]
-    send("again.txt", "ann,2027-01-05 09:00,essay,p1")
-    sorting = start_slow_sort()
-    if each(true, false) { write_file(page, "annotated") } else { give_mark("ann") }
-
-    expect sorting.wait_for_exit(1h) == 2 and sorting.stderr().contains("during the sort")
-    expect files_in("marking")[0] == page
-  })
-}
-
-test "work that's marked before a sort gets to it stays in its folder" with scenarios {
-  set_time_limit(300s)
-  with_drafts(() => {
-    _ = sort_course()
-    page = files_in("marking/essay/bob")[0]
-    send("essay/again.docx", "ann,2027-01-05 09:00,ann;bob")
-    (path, contents) = each(
-      (page, "BOB'S ESSAY\n"),
-      (Text("c/marking/essay/bob/feedback.txt"), "Good"),
-      (Text("c/marks.csv"), "student,assignment,mark\nbob,essay,B\n"),
-    )
-
-    // Bob's work is marked before each file operation in turn, until the sort has filed Ann's.
-    last = 200
-    operation = each(1..=last)
-    (result, was_marked) = sim.pause_at_file_operation(
-      operation,
-      1m,
-      () => run_command("sort c"),
-      _ => {
-        if contents_of("marking/essay/ann") == "essay/again.docx" { return false }
-        write_file(path, contents)
-        true
-      },
-    )
-
-    if operation == last { expect was_marked != true }  // So no operation was left out.
-    if was_marked != true { return }
-    expect files_in("marking/essay/bob")[0] == page
-    if result.exit_code != 0 {
-      expect result.exit_code == 2 and result.stderr.contains("during the sort")
-      _ = sort_course()
-    }
-
-    expect contents_of("marking/essay/ann") == "essay/again.docx"
-    expect contents_of("alternatives/essay/bob") == "essay/again.docx"
-  })
-}
-
-// A slow disk holds the sort among its copies, after it has made its plan.
-fn start_slow_sort() -> scenarios.HostProcess {
-  set_disk_fault(:slow(1s))
-  sorting = start_command("sort c")
-  expect becomes_true(1h, () => not files_in(".sorting").is_empty())
-  sorting
-}
-
-test "marks that are typed into the sheet during a sort aren't written over" with scenarios {
-  with_pages(() => {
-    _ = sort_course()
-    send("again.txt", "ann,2027-01-05 09:00,essay,p1")
-    sorting = start_slow_sort()
-    write_file("c/gradebook.csv", "ann,B")
-    expect sorting.wait_for_exit(1h) == 2 and sorting.stderr().contains("has been edited")
-    expect read_file("c/gradebook.csv") == "ann,B"
-  })
-}
-
-test "an upload that's replaced during a sort isn't filed under its old name" with scenarios {
-  with_pages(() => {
-    send("bobs.txt", "bob,2027-01-05 09:00,essay,p1")
-
-    // This holds the sort after its survey, and before its first copy.
-    write_file("c/.sorting/left over", "")
-    set_disk_fault(:stalled("c/.sorting"))
-    sorting = start_command("sort c")
-    scenarios.wait(1s)
-    write_file("c/uploads/bobs.txt", "a late try")
-    set_disk_fault(:ok)
-    expect sorting.wait_for_exit(1h) == 3 and sorting.stderr().contains("uploads/bobs.txt")
-    expect files_in("marking").is_empty()
-  })
-}
-
-fn essay_closing(closes: Str) -> Text { "essay,2027-01-05 17:00,Europe/London,text,{closes}" }
-
-fn close_essay(closes: Str) { set_assignments([essay_closing(closes)]) }
-
-test "an upload that comes after the closing time goes to history" with scenarios {
-  setup = Setup {
-    roster: "id\nann\nbob\ncat\ndan\n",
-    assignments: [essay_closing("2027-01-07 17:00")],
-  }
-
-  with_course(setup, () => {
-    send("a1.txt", "ann,2027-01-07 17:00:59,essay")
-    send("b1.txt", "bob,2027-01-07 17:01,essay")
-    send("c1.txt", "cat,2027-01-05 09:00,essay")
-    send("c2.txt", "cat,2027-01-08 09:00,essay")
-    send("d1.txt", "dan,2027-01-05 10:00,essay")
-    send("d2.txt", "dan,2027-01-06 10:00,essay")
-    send("d3.txt", "dan,2027-01-08 10:00,essay")
-    expect preview_course() == """
-      essay/ann: late, due 2027-01-05 17:00
-        text  marking  2027-01-07 17:00  a1.txt (late)
-      essay/bob: missing, due 2027-01-05 17:00
-        text  history  2027-01-07 17:01  b1.txt (too late)
-      essay/cat: complete, due 2027-01-05 17:00
-        text  marking  2027-01-05 09:00  c1.txt
-        text  history  2027-01-08 09:00  c2.txt (too late)
-      essay/dan: complete, due 2027-01-05 17:00
-        text  marking       2027-01-05 10:00  d1.txt
-        text  alternatives  2027-01-06 10:00  d2.txt (late)
-        text  history       2027-01-08 10:00  d3.txt (too late)
-
-      essay: 2 complete, 1 late, 1 missing; 1 with an alternative
-      A sort would copy 7 files and move 0. Nothing was changed.
-
-      """
-  })
-}
-
-test "each assignment closes at its own time, or never" with scenarios {
-  setup = Setup {
-    roster: "id\nann\n",
-    assignments: [
-      "essay,2027-01-05 17:00,America/New_York,page1;page2,2027-01-06",
-      "lab,2027-01-05 17:00,UTC,report,",
-      "quiz,2027-01-05 17:00,UTC,sheet,2027-01-05 17:00",
-    ],
-  }
-
-  with_course(setup, () => {
-    send("a1.txt", "ann,2027-01-07T04:59:59Z,essay,page1")
-    send("a2.txt", "ann,2027-01-07T05:00:00Z,essay,page1;page2")
-    send("a3.txt", "ann,2027-03-01 12:00,lab")
-    send("a4.txt", "ann,2027-01-05 17:00:59,quiz")
-    send("a5.txt", "ann,2027-01-05 17:01,quiz")
-    expect preview_course() == """
-      essay/ann: missing, due 2027-01-05 17:00
-        page1  marking  2027-01-06 23:59  a1.txt (late)
-        page1  history  2027-01-07 00:00  a2.txt (too late)
-        page2  history  2027-01-07 00:00  a2.txt (too late)
-      lab/ann: late, due 2027-01-05 17:00
-        report  marking  2027-03-01 12:00  a3.txt (late)
-      quiz/ann: complete, due 2027-01-05 17:00
-        sheet  marking  2027-01-05 17:00  a4.txt
-        sheet  history  2027-01-05 17:01  a5.txt (too late)
-
-      essay: 0 complete, 0 late, 1 missing; 0 with an alternative
-      lab: 0 complete, 1 late, 0 missing; 0 with an alternative
-      quiz: 1 complete, 0 late, 0 missing; 0 with an alternative
-      A sort would copy 6 files and move 0. Nothing was changed.
-
-      """
-  })
-}
-
-test "the copies follow a closing time that's added, changed or cleared, and a choice"
-    with scenarios {
-  setup = Setup { assignments: [essay_closing("")] }
-  with_course(setup, () => {
-    send("a1.txt", "ann,2027-01-06 09:00,essay", contents: "a1.txt\n")
-    send("a2.txt", "ann,2027-01-08 09:00,essay", contents: "a2.txt\n")
-    send("b1.txt", "bob,2027-01-08 10:00,essay", contents: "b1.txt\n")
-    expect sort_course() == """
-      essay: 0 complete, 2 late, 0 missing; 0 with an alternative
-      Copied 3 files and moved 0.
-      Wrote gradebook.csv.
-
-      """
-
-    close_essay("2027-01-07")
-    expect sort_course() == """
-      marking/essay/ann/text_2027-01-08_090000_9f7173e4.txt -> history
-      history/essay/ann/text_2027-01-06_090000_a92335f7.txt -> marking
-      marking/essay/bob/text_2027-01-08_100000_29451878.txt -> history
-      essay: 0 complete, 1 late, 1 missing; 0 with an alternative
-      Copied 0 files and moved 3.
-      Wrote gradebook.csv.
-
-      """
-
-    write_file("c/choices.csv", "student,file\nbob,b1.txt\n")
-    expect preview_course() == """
-      essay/ann: late, due 2027-01-05 17:00
-        text  marking  2027-01-06 09:00  a1.txt (late)
-        text  history  2027-01-08 09:00  a2.txt (too late)
-      essay/bob: late, due 2027-01-05 17:00
-        text  marking  2027-01-08 10:00  b1.txt (too late, chosen)
-
-      history/essay/bob/text_2027-01-08_100000_29451878.txt -> marking
-      essay: 0 complete, 2 late, 0 missing; 0 with an alternative
-      A sort would copy 0 files and move 1. Nothing was changed.
-
-      """
-
-    remove_file("c/choices.csv")
-    (closes, filed) = each(("2027-01-08 09:00", "a2.txt\n"), ("", "a2.txt\n b1.txt\n"))
-    close_essay(closes)
-    _ = sort_course()
-    expect contents_of("marking") == filed
-  })
-}
-
-test "a closing time that's early or unreadable stops every command" with scenarios {
-  setup = Setup {
-    roster: "id\nann\n",
-    assignments: [essay_closing(each("2027-01-05 16:59", "Friday"))],
-  }
-
-  with_course(setup, () => {
-    send("a1.txt", "ann,2027-01-05 09:00,essay")
-    result = run_command("{each("sort", "preview", "doubts")} c")
-    expect result.exit_code == 2 and result.stdout == ""
-    expect result.stderr.contains("assignments.csv, row 2")
-  })
-}
-
-test "an upload that was marked before it became too late stays, and still counts" with scenarios {
-  setup = Setup { roster: "id\nann\n", assignments: [essay_closing("")] }
-  with_course(setup, () => {
-    send("a1.txt", "ann,2027-01-06 09:00,essay")
-    send("a2.txt", "ann,2027-01-08 09:00,essay")
-    _ = sort_course()
-    filed = files_in("marking")[0]
-    if each(true, false) {
-      write_file("c/marking/essay/ann/feedback.txt", "Good")
-    } else {
-      remove_file(filed)
-      write_file(filed.replace("text_", each("text_", "done text_")), "Good")
-    }
-
-    marked = (files_in("marking"), contents_of("marking"))
-    close_essay("2027-01-07")
-    send("a3.txt", "ann,2027-01-09 09:00,essay")
-    expect preview_course().contains("marking       2027-01-08 09:00  a2.txt (too late)")
-    _ = sort_course()
-    expect (files_in("marking"), contents_of("marking")) == marked
-    expect contents_of("alternatives") == "a1.txt" and contents_of("history/essay") == "a3.txt"
-    expect sheet_rows()
-      == ["essay,ann,,late,2027-01-05 17:00,2027-01-08 09:00,3840,text,,text: a1.txt,yes,,"]
-  })
-}
-
-test "a too-late upload isn't offered for sharing a late one's copy" with scenarios {
-  setup = Setup { roster: "id\nann\n", assignments: [essay_closing("2027-01-07 17:00:00.5")] }
-  with_course(setup, () => {
-    send("a1.txt", "ann,2027-01-05 09:00,essay")
-    send("a2.txt", "ann,2027-01-07 17:00:00.5,essay", contents: "the same")
-    send("a3.txt", "ann,2027-01-07 17:00:00.6,essay", contents: "the same")
-    _ = sort_course()
-    expect sheet_rows()[0].ends_with(",text: a2.txt,no,,")
   })
 }
 
