@@ -2,8 +2,8 @@
 // other subjects.
 import server/scenarios { CommandResult, read_file, remove_file, run_command, write_file }
 import ./scenes/helpers {
-  Setup, contents_of, correct, expect_refusal, preview_course, send, sheet_rows, sort_course,
-  unlist, with_course, with_pages,
+  Setup, contents_of, correct, expect_refusal, preview_course, refusal, send, sheet_rows,
+  sort_course, unlist, with_course, with_pages,
 }
 
 // Only this file can name main, so every scene starts here.
@@ -67,6 +67,92 @@ test "a late page waits for the teacher's choice, which can be taken back" with 
   })
 }
 
+test "a group's members go by any of their names, and one's choice isn't the other's"
+    with scenarios {
+  setup = Setup {
+    roster: "id,name,email\nann,Ann Lee,ann@school.example;lee@home.example\nbob,Bob Roy,bob@school.example\n",
+    assignments: ["essay,2027-01-05 17:00,UTC,page1;page2"],
+  }
+
+  with_course(setup, () => {
+    send(
+      "ours.txt",
+      "LEE@home.example,2027-01-04 09:00,essay,page1;page2,Ann Lee;bob@school.example",
+    )
+    send("late.txt", "bob roy,2027-01-06 09:00,essay,page1;page2,ann;bob")
+    write_file("c/choices.csv", "student,file,pieces\nBob Roy,late.txt,page2\n")
+    expect preview_course() == """
+      essay/ann (Ann Lee): complete, due 2027-01-05 17:00
+        page1  marking       2027-01-04 09:00  ours.txt
+        page1  alternatives  2027-01-06 09:00  late.txt (late, from bob)
+        page2  marking       2027-01-04 09:00  ours.txt
+        page2  alternatives  2027-01-06 09:00  late.txt (late, from bob)
+      essay/bob (Bob Roy): late, due 2027-01-05 17:00
+        page1  marking       2027-01-04 09:00  ours.txt (from ann)
+        page1  alternatives  2027-01-06 09:00  late.txt (late)
+        page2  history       2027-01-04 09:00  ours.txt (from ann)
+        page2  marking       2027-01-06 09:00  late.txt (late, chosen)
+
+      essay: 1 complete, 1 late, 0 missing; 2 with an alternative
+      A sort would copy 8 files and move 0. Nothing was changed.
+
+      """
+  })
+}
+
+test "the lower row wins a tie, the same bytes aren't offered, and the latest deadline holds"
+    with scenarios {
+  setup = Setup { roster: "id\nann\nbob\ncat\n", assignments: ["essay,2027-01-05 17:00,UTC,text"] }
+  with_course(setup, () => {
+    send("a2.txt", "ann,2027-01-05 09:00,essay")
+    send("a1.txt", "ann,2027-01-05 09:00,essay")
+    send("b1.txt", "bob,2027-01-05 10:00,essay", contents: "The same\n")
+    send("b2.txt", "bob,2027-01-06 10:00,essay", contents: "The same\n")
+    send("c1.txt", "cat,2027-01-08 23:59:59,essay")
+    rows = "ann,essay,2027-01-03\ncat,essay,2027-01-08\ncat,essay,2027-01-06\n"
+    write_file("c/extensions.csv", "student,assignment,due\n{rows}")
+    expect preview_course() == """
+      essay/ann: complete, due 2027-01-05 17:00
+        text  history  2027-01-05 09:00  a2.txt
+        text  marking  2027-01-05 09:00  a1.txt
+      essay/bob: complete, due 2027-01-05 17:00
+        text  marking  2027-01-05 10:00  b1.txt
+        text  history  2027-01-06 10:00  b2.txt (late)
+      essay/cat: complete, due 2027-01-08 23:59
+        text  marking  2027-01-08 23:59  c1.txt
+
+      essay: 3 complete, 0 late, 0 missing; 0 with an alternative
+      A sort would copy 5 files and move 0. Nothing was changed.
+
+      """
+  })
+}
+
+test "a deadline in the hour that's repeated favors the student" with scenarios {
+  setup = Setup {
+    roster: "id\nann\nbob\ncat\n",
+    assignments: ["essay,2026-10-25 01:30,Europe/London,text"],
+  }
+
+  with_course(setup, () => {
+    send("a.txt", "ann,2026-10-25T01:30:59Z,essay")
+    send("b.txt", "bob,2026-10-25T01:31:00Z,essay")
+    send("c.txt", "cat,2026-10-25 01:45,essay")
+    expect preview_course() == """
+      essay/ann: complete, due 2026-10-25 01:30
+        text  marking  2026-10-25 01:30  a.txt
+      essay/bob: late, due 2026-10-25 01:30
+        text  marking  2026-10-25 01:31  b.txt (late)
+      essay/cat: complete, due 2026-10-25 01:30
+        text  marking  2026-10-25 01:45  c.txt
+
+      essay: 2 complete, 1 late, 0 missing; 0 with an alternative
+      A sort would copy 3 files and move 0. Nothing was changed.
+
+      """
+  })
+}
+
 test "the sheet says what's late, missing, offered and marked" with scenarios {
   with_pages(() => {
     send("late.txt", "bob,2027-01-05 17:30,essay,p2,ann;bob")
@@ -91,6 +177,17 @@ test "marks that were typed into the sheet are never written over" with scenario
     expect read_file("c/gradebook.csv") == edited
     expect contents_of("marking") == "first.txt first.txt"
   })
+}
+
+test "a gradebook that no sort wrote counts as edited" with scenarios {
+  with_course(
+    Setup { roster: "id\nann\n", assignments: ["essay,2027-01-05 17:00,UTC,text"] },
+    () => {
+      send("a.txt", "ann,2027-01-04 09:00,essay")
+      write_file("c/gradebook.csv", "assignment,student,mark\nessay,ann,7\n")
+      expect refusal().contains("gradebook.csv has been edited")
+    },
+  )
 }
 
 test "an upload that doesn't count is reported, with exit code 1" with scenarios {

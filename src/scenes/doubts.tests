@@ -149,6 +149,22 @@ test "the teacher fills in the list of doubts, and then changes it" with scenari
 
 const doubts_heading = "file,assignment,pieces,members,sender,needs\n"
 
+test "doubts lists a sender whose name is shared, and an assignment that doesn't exist"
+    with scenarios {
+  setup = Setup {
+    roster: "id,name\nsam1,Sam Fox\nsam2,Sam Fox\n",
+    assignments: ["essay,2027-01-05 17:00,UTC,text"],
+  }
+
+  with_course(setup, () => {
+    send("a.txt", "Sam Fox,2027-01-04 09:00,essay")
+    send("b.txt", "sam2,2027-01-04 10:00,essay")
+    send("c.txt", "sam1,2027-01-04 11:00,poem")
+    stdout = "{doubts_heading}a.txt,,,,Sam Fox,members\nc.txt,,,,sam1,assignment\n"
+    expect run_command("doubts c") == CommandResult { exit_code: 1, stdout }
+  })
+}
+
 test "doubts works whatever else is wrong, and writes nothing" with scenarios {
   with_pages(() => {
     _ = sort_course()

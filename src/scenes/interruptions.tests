@@ -147,3 +147,17 @@ test "an upload that's replaced during a sort isn't filed under its old name" wi
     expect files_in("marking").is_empty()
   })
 }
+
+test "a file that comes to look like a lost upload's copy during a sort stops it" with scenarios {
+  with_pages(() => {
+    _ = sort_course()
+    notes = files_in("marking")[0].replace("/ann/", "/bob/").replace(".txt", ".pdf")
+    write_file(notes, "Good")
+    send("again.txt", "ann,2027-01-05 09:00,essay,p1")
+    sorting = start_slow_sort()
+    (contents, exit_code) = each(("first.txt", 2), ("Very good", 0))
+    write_file(notes, contents)
+    expect sorting.wait_for_exit(1h) == exit_code
+    expect sorting.stderr().contains("during the sort") == (exit_code == 2)
+  })
+}

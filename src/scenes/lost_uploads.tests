@@ -3,9 +3,9 @@
 import server/scenarios { read_file, remove_file, run_command, write_file }
 import ../folders { Shelf }
 import ./helpers {
-  Day, Objection, anns_draft, contents_of, correct, drop_upload, edit_file, essay, expect_refusal,
-  files_in, give_mark, move_file, send, set_assignments, sort_course, unlist, with_drafts,
-  with_pages,
+  Day, Objection, Setup, anns_draft, contents_of, correct, drop_upload, edit_file, essay,
+  expect_refusal, files_in, give_mark, move_file, send, set_assignments, sort_course, unlist,
+  with_course, with_drafts, with_pages,
 }
 
 test "a download that has lost the on-time upload can't put a late one in its place"
@@ -63,6 +63,33 @@ test "a lost on-time page is refused while its copy waits beside marked work" wi
       move_file(waiting, waiting.replace("c/alternatives", each("elsewhere", "c/spares")))
       expect sort_course().contains("1 complete, 1 late")
     }
+  })
+}
+
+test "a lost upload's copy in history is refused, though its student had left the group"
+    with scenarios {
+  with_course(Setup { assignments: ["essay,2027-01-05 17:00,UTC,text"] }, () => {
+    send("ours.txt", "ann,2027-01-04 09:00,essay,,ann;bob", contents: "ours.txt\n")
+    expect sort_course() == """
+      essay: 2 complete, 0 late, 0 missing; 0 with an alternative
+      Copied 2 files and moved 0.
+      Wrote gradebook.csv.
+
+      """
+
+    correct("ours.txt,,,bob")
+    expect sort_course() == """
+      marking/essay/ann/text_2027-01-04_090000_47cbfff3.txt -> history
+      essay: 1 complete, 0 late, 1 missing; 0 with an alternative
+      Copied 0 files and moved 1.
+      Wrote gradebook.csv.
+
+      """
+
+    correct("")
+    unlist("ours.txt")
+    name = "text_2027-01-04_090000_47cbfff3.txt"
+    expect_refusal(:lost, ["c/marking/essay/bob/{name}", "c/history/essay/ann/{name}"])
   })
 }
 
