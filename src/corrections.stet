@@ -41,7 +41,7 @@ fn corrected_rows(
   for at, row in rows {
     invariant every file, i in positions { i < rows.size and names_file(rows[i], file) }
 
-    positions[file_of(row, downloads)] = at
+    positions[downloaded_file(row, downloads)] = at
   }
 
   var problems = List<Text>(), corrected = Set<Size>()
@@ -60,7 +60,7 @@ fn corrected_rows(
     }
 
     {
-      file = file_in(correction, name => positions.has(name))
+      file = correction.required_name("file", name => positions.has(name))
       at = positions.get(file)
         else fail correction.refusal("\"{file}\" isn't listed in uploads.csv")
       if not corrected.add(at) {
@@ -83,12 +83,12 @@ fn corrected_rows(
 fn confirm_correction(correction: Row, corrected: Row, roster: Roster, assignments: [Assignment]) {
   if correction.cell("assignment") != "" { _ = setup.assignment_in(correction, assignments) }
   for who in correction.items("members") {
-    if roster.find(who) is none { fail correction.refusal(roster.doubt(who)) }
+    if roster.find(who) is none { fail correction.refusal(roster.why_not_found(who)) }
   }
 
   if correction.items("pieces").is_empty() or corrected.is_withdrawn { return }
   assignment = told_assignment(corrected, assignments) else return
-  _ = pieces_in(corrected, assignment) catch SetAside(aside) {
+  _ = pieces_or_set_aside(corrected, assignment) catch SetAside(aside) {
     fail correction.refusal(aside.reason)
   }
 }

@@ -2,7 +2,7 @@
 import ./course { Upload, name_of_copy }
 import ./folders { Place, Shelf }
 import ./shelving {
-  Step, Wanted, ends_with_file, is_at, spares_teachers_work, starts_with_file, steps_toward,
+  Step, Wanted, ends_with_file, is_at, respects_teachers_work, starts_with_file, steps_toward,
   uses_free_places,
 }
 import ./times
@@ -10,7 +10,7 @@ import ./work { Piece, Work }
 
 pub type Plan { pub readonly work: Work, pub readonly steps: List<Step> }
   // Nothing enters or leaves a marked folder, and no file that the teacher changed or added moves.
-  claim every step in @steps { spares_teachers_work(@work, step) }
+  claim every step in @steps { respects_teachers_work(@work, step) }
   // Any other marking folder ends up with a copy of each piece that counts, and nothing else.
   claim @work.is_marked or leaves_only_what_counts(@work, @steps)
   // Every attempt ends up on its shelf, unless a file of the teacher's stands for it there. Only a
@@ -188,7 +188,7 @@ spec fn places_none_twice(work: Work, steps: [Step]) -> Bool {
             or shelf is :spares
             or any file in work.held {
               is_at(file.place, shelf, name_of_copy(attempt.upload, piece.name))
-                and not file.is_untouched
+                and not file.is_exact_copy
             }
         }
       }
@@ -216,7 +216,7 @@ spec fn keeps_names_true(work: Work, step: Step) -> Bool {
 
 pub fn plan(work: Work) -> Plan {
   claim result.work == work
-  claim every step in result.steps { spares_teachers_work(work, step) }
+  claim every step in result.steps { respects_teachers_work(work, step) }
 
   Plan { work, steps: steps_toward(work, wanted_copies(work)) }
 }

@@ -3,8 +3,8 @@ import ./samples { class_with, stamp, upload }
 import ./work { assemble_all }
 
 // These tests leave the stamp out of the names that they give and show.
-fn held(shelf: Shelf, name: Str, is_untouched: Bool = true) -> Held {
-  Held { place: Place { shelf, name: name.replace("_", "_{stamp}") }, is_untouched }
+fn held(shelf: Shelf, name: Str, is_exact_copy: Bool = true) -> Held {
+  Held { place: Place { shelf, name: name.replace("_", "_{stamp}") }, is_exact_copy }
 }
 
 // Plans Ann's folders. Of her uploads, a and b came on time, and c came late.
@@ -34,19 +34,21 @@ test "a superseded piece leaves before the new one comes" {
 }
 
 test "a marked folder stays as it is, and what's newer is offered beside it" {
-  expect steps_from([held(:marking, "p1_a", is_untouched: false)])
+  expect steps_from([held(:marking, "p1_a", is_exact_copy: false)])
     == "+alternatives/p1_b +alternatives/p1_c"
-  expect steps_from([held(:marking, "feedback.txt", is_untouched: false)])
+  expect steps_from([held(:marking, "feedback.txt", is_exact_copy: false)])
     == "+history/p1_a +alternatives/p1_b +alternatives/p1_c"
 }
 
 test "a copy that was made again before a renamed one stood for it goes among the spares" {
-  expect steps_from([held(:marking, "done p1_b", is_untouched: false), held(:alternatives, "p1_b")])
-    == "alternatives>spares/p1_b +history/p1_a +alternatives/p1_c"
+  expect steps_from([
+    held(:marking, "done p1_b", is_exact_copy: false),
+    held(:alternatives, "p1_b"),
+  ]) == "alternatives>spares/p1_b +history/p1_a +alternatives/p1_c"
 }
 
 test "a file that the teacher changed stays, on any shelf" {
-  expect steps_from([held(:alternatives, "p1_b", is_untouched: false)])
+  expect steps_from([held(:alternatives, "p1_b", is_exact_copy: false)])
     == "+history/p1_a +marking/p1_b +alternatives/p1_c"
 }
 
@@ -68,14 +70,14 @@ fn take_step(edit files: List<Held>, step: Step) {
     :add(_, place) => place
     :move(from, place) => {
       _ = files.remove(
-        files.find(Held { place: from, is_untouched: true }) else panic("it isn't there to move")
+        files.find(Held { place: from, is_exact_copy: true }) else panic("it isn't there to move")
       )
       place
     }
   }
 
   expect files.all(file => file.place != to)
-  files.push(Held { place: to, is_untouched: true })
+  files.push(Held { place: to, is_exact_copy: true })
 }
 
 fn names_on(shelf: Shelf, files: [Held]) -> Text {

@@ -12,7 +12,8 @@ pub data Place { shelf: Shelf, name: Text }
 // A file that was found in one of a student's folders.
 pub data Held {
   place: Place,
-  is_untouched: Bool,  // It's a copy that this program made, and is still as it was made.
+  // It has the name and the bytes of a listed upload's copy. That doesn't say who put it here.
+  is_exact_copy: Bool,
 }
 
 // What the folders hold, by the ids of the assignment and the student.

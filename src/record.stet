@@ -155,7 +155,7 @@ fn is_or_stands_for(
   own_names = [one.name()] + attempts.map(upload => upload.copy_name(one.piece))
   has_own_name = marking.any(there => own_names.has(there.place.name))
   if has_own_name { return file.place.name == one.name() }
-  not file.is_untouched
+  not file.is_exact_copy
     and file_names.is_named_after(file.place.name, one.piece, one.tag, assignment.pieces)
 }
 

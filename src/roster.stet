@@ -73,7 +73,7 @@ pub fn Roster.knows(self, who: Str) -> Bool {
 }
 
 // Says why `find` found nobody.
-pub fn Roster.doubt(self, who: Str) -> Text {
+pub fn Roster.why_not_found(self, who: Str) -> Text {
   if @by_name.has(unicode.name_key(who)) {
     "\"{who}\" is the name of several students"
   } else {
@@ -84,5 +84,5 @@ pub fn Roster.doubt(self, who: Str) -> Text {
 // Returns the id of the student that a row of the teacher's is about.
 pub fn Roster.student_in(self, row: Row) -> Text {
   who = row.required("student")
-  @find(who) else fail row.refusal(@doubt(who))
+  @find(who) else fail row.refusal(@why_not_found(who))
 }

@@ -21,7 +21,7 @@ test "a student is found by id, address or name" {
 test "a name that two students share finds neither" {
   roster = Roster.read(class)
   expect roster.find("Sam Roy") is none
-  expect roster.doubt("Sam Roy") == `"Sam Roy" is the name of several students`
+  expect roster.why_not_found("Sam Roy") == `"Sam Roy" is the name of several students`
 }
 
 test "no id or address belongs to two students" {

@@ -16,10 +16,10 @@ pub spec fn starts_with_file(work: Work, shelf: Shelf, name: [u8]) -> Bool {
   any file in work.held { file.place.shelf == shelf and file.place.name == name }
 }
 
-pub spec fn spares_teachers_work(work: Work, step: Step) -> Bool {
+pub spec fn respects_teachers_work(work: Work, step: Step) -> Bool {
   match step {
     :add(_, to) => not (work.is_marked and to.shelf is :marking)
-    :move(from, to) => work.held.has(Held { place: from, is_untouched: true })
+    :move(from, to) => work.held.has(Held { place: from, is_exact_copy: true })
       and not (work.is_marked and (from.shelf is :marking or to.shelf is :marking))
   }
 }
@@ -56,7 +56,7 @@ spec fn is_toward(wanted: [Wanted], step: Step) -> Bool {
 
 // The file either has a reason to stay, or leaves.
 spec fn is_settled(work: Work, wanted: [Wanted], steps: [Step], file: Held) -> Bool {
-  not file.is_untouched
+  not file.is_exact_copy
     or file.place.shelf is :spares
     or (work.is_marked and file.place.shelf is :marking)
     or belongs(wanted, file.place)
@@ -81,7 +81,10 @@ pub fn steps_toward(work: Work, wanted: [Wanted]) -> List<Step> {
     }
   }
 
-  claim every step in result { spares_teachers_work(work, step) and is_toward(wanted, step) }
+  claim every step in result {
+    respects_teachers_work(work, step) and is_toward(wanted, step)
+  }
+
   claim every file in work.held { is_settled(work, wanted, result, file) }
 
   claim every one in wanted {
@@ -104,7 +107,7 @@ pub fn steps_toward(work: Work, wanted: [Wanted]) -> List<Step> {
 
       invariant taken == work.held.map(each => each.place) + steps.map(step => destination(step))
 
-      if file.place.shelf != shelf or not file.is_untouched { continue }
+      if file.place.shelf != shelf or not file.is_exact_copy { continue }
       name = file.place.name
       var to = wanted.first_where(one => one.place.name == name)?.place
         else Place { shelf: :history, name }

@@ -19,7 +19,7 @@ pub data Survey { course: Course, holdings: Holdings, record: Record?, warnings:
 spec fn trusts_only_listed(course: Course, holdings: Holdings) -> Bool {
   every _, files in holdings {
     every file in files {
-      if file.is_untouched { is_listed_name(course, file.place.name) }
+      if file.is_exact_copy { is_listed_name(course, file.place.name) }
     }
   }
 }
@@ -214,8 +214,8 @@ fn read_holdings(
             _ = lost.add("{folder}/{entry.name}")
           }
 
-          is_untouched = digest is some(listed) and has_digest(root, folder, entry, listed)
-          held = Held { place: Place { shelf, name: entry.name }, is_untouched }
+          is_exact_copy = digest is some(listed) and has_digest(root, folder, entry, listed)
+          held = Held { place: Place { shelf, name: entry.name }, is_exact_copy }
           holdings.get_or_insert((assignment.id, student.id), []).push(held)
         }
       }
@@ -303,7 +303,7 @@ fn left_over_copies(
       held = holdings.get((assignment.id, student.id)) else continue
       folder = Shelf.marking.folder(assignment.id, student.id)
       others = list_files(root, folder).filter(entry => {
-        held.has(Held { place: Place { shelf: :marking, name: entry.name }, is_untouched: false })
+        held.has(Held { place: Place { shelf: :marking, name: entry.name }, is_exact_copy: false })
       })
 
       are_left_over = others.all(entry => former.any(one => {

@@ -25,6 +25,11 @@ pub fn Row.required(self, column: Str) -> Str {
   cell
 }
 
+// The spaces around the cell are kept only if something by that very name exists.
+pub fn Row.required_name(self, column: Str, exists: fn(Str) -> Bool) -> Text {
+  if exists(@written(column)) { @written(column) } else { @required(column) }
+}
+
 // The items of a cell that lists several, as in "ann; bob".
 pub fn Row.items(self, column: Str) -> List<Text> { items_in(@cell(column)) }
 

@@ -119,7 +119,7 @@ pub fn read(
       every i in 0..at { is_covered(rows[i], heap.uploads, roster, assignments) }
     }
 
-    file = file_of(row, downloads)
+    file = downloaded_file(row, downloads)
     if not listed.add(file) {
       problems.push(row.remark("\"{file}\" is on an earlier row too"))
     } else if row.cell("pieces") != "-" {
@@ -164,20 +164,20 @@ fn Heap.add_or_set_aside(
   claim @uploads == old @uploads
     or (@uploads.last() is some(added)
       and @uploads == old @uploads + [added]
-      and added.file == file_of(row, downloads)
+      and added.file == downloaded_file(row, downloads)
       and is_from(added, row, roster, assignments)
       and @doubts == old @doubts)
   claim @doubts == old @doubts
     or (@doubts.last() is some(added)
       and @doubts == old @doubts + [added]
-      and added.file == file_of(row, downloads)
+      and added.file == downloaded_file(row, downloads)
       and is_about(added, row, roster))
   claim @warnings.size >= old @warnings.size
   claim if succeeds and @warnings.is_empty() { @uploads != old @uploads }
   claim if fails Refusal(refusal) { not refusal.problems.is_empty() }
 
   @add(row, downloads, roster, assignments) catch SetAside(aside) {
-    file = file_of(row, downloads)
+    file = downloaded_file(row, downloads)
     @warnings.push(row.remark("\"{file}\" is set aside: {aside.reason}"))
     if aside.needs is some(needs) and downloads.get(file)?.size != 0 {
       @doubts.push(doubt_in(row, file, needs, roster, assignments))
@@ -209,7 +209,7 @@ fn Heap.add(
   } else {
     @uploads.last() is some(added)
       and @uploads == old @uploads + [added]
-      and added.file == file_of(row, downloads)
+      and added.file == downloaded_file(row, downloads)
       and is_from(added, row, roster, assignments)
   }
 
@@ -217,17 +217,17 @@ fn Heap.add(
   claim @warnings.size >= old @warnings.size
   claim if fails Refusal(refusal) { not refusal.problems.is_empty() }
 
-  file = file_of(row, downloads)
+  file = downloaded_file(row, downloads)
   if file_names.is_clutter(file) {
     fail SetAside { reason: "it's named like a file manager's own" }
   }
 
   download = downloads.get(file) else fail row.refusal("\"{file}\" isn't a file in uploads/")
-  assignment = assignment_in(row, assignments)
+  assignment = assignment_or_set_aside(row, assignments)
   arrival = arrival_in(row, assignment.zone)
   if download.size == 0 { fail SetAside { reason: "it's empty" } }
-  pieces = pieces_in(row, assignment)
-  members = @members_in(row, roster)
+  pieces = pieces_or_set_aside(row, assignment)
+  members = @members_or_set_aside(row, roster)
 
   sent = unplaced_upload(row, file, download, arrival, roster)
   @push(row, Upload { ..sent, assignment: assignment.id, pieces, members })
@@ -242,7 +242,7 @@ fn Heap.withdraw(
   roster: Roster,
   assignments: [Assignment],
 ) {
-  file = file_of(row, downloads)
+  file = downloaded_file(row, downloads)
   download = downloads.get(file) else return
   told = told_assignment(row, assignments)
   local = told?.zone else assignments.first()?.zone else return
@@ -314,13 +314,8 @@ pub fn is_tag(text: Str) -> Bool {
     and text[26..] == file_names.ending_of(text)
 }
 
-// The spaces around the cell are kept only if a file's name has them too.
-fn file_in(row: Row, exists: fn(Str) -> Bool) -> Text {
-  if exists(row.written("file")) { row.written("file") } else { row.required("file") }
-}
-
-fn file_of(row: Row, downloads: Map<Text, Download>) -> Text {
-  file_in(row, name => downloads.has(name))
+fn downloaded_file(row: Row, downloads: Map<Text, Download>) -> Text {
+  row.required_name("file", name => downloads.has(name))
 }
 
 fn arrival_in(row: Row, local: Zone) -> Arrival {
@@ -329,7 +324,7 @@ fn arrival_in(row: Row, local: Zone) -> Arrival {
     else fail row.refusal("\"{received}\" isn't a time, such as 2027-01-05 14:03")
 }
 
-fn assignment_in(row: Row, assignments: [Assignment]) -> read Assignment {
+fn assignment_or_set_aside(row: Row, assignments: [Assignment]) -> read Assignment {
   var id = Text(row.cell("assignment"))
   if id.is_empty() {
     id = file_names.assignment_of(row.cell("file"), assignments) else fail SetAside {
@@ -343,10 +338,10 @@ fn assignment_in(row: Row, assignments: [Assignment]) -> read Assignment {
 }
 
 fn told_assignment(row: Row, assignments: [Assignment]) -> read Assignment? {
-  assignment_in(row, assignments) catch SetAside(_) { return none }
+  assignment_or_set_aside(row, assignments) catch SetAside(_) { return none }
 }
 
-fn pieces_in(row: Row, assignment: Assignment) -> List<Text> {
+fn pieces_or_set_aside(row: Row, assignment: Assignment) -> List<Text> {
   names = row.items("pieces")
   if names.is_empty() {
     piece = file_names.piece_of(row.cell("file"), assignment) else fail SetAside {
@@ -372,13 +367,13 @@ fn listed_members(row: Row) -> List<Text> {
   listed
 }
 
-fn Heap.members_in(edit self, row: Row, roster: Roster) -> List<Text> {
+fn Heap.members_or_set_aside(edit self, row: Row, roster: Roster) -> List<Text> {
   claim if succeeds { are_members(result, row, roster) }
   claim @warnings.size >= old @warnings.size
 
   listed = listed_members(row)
   members = listed.filter_map(who => roster.find(who))
-  unknown = listed.filter(who => roster.find(who) is none).map(who => roster.doubt(who))
+  unknown = listed.filter(who => roster.find(who) is none).map(who => roster.why_not_found(who))
   if members.is_empty() {
     fail SetAside { reason: unknown.join(", and "), needs: :members }
   }
@@ -458,7 +453,7 @@ fn choices_in(row: Row, roster: Roster, uploads: [Upload]) -> ChosenUpload {
   }
 
   student = roster.student_in(row)
-  file = file_in(row, name => uploads.any(sent => sent.file == name))
+  file = row.required_name("file", name => uploads.any(sent => sent.file == name))
   upload = uploads.first_where(sent => sent.file == file and sent.members.has(student))
     else fail row.refusal("\"{file}\" isn't one of the uploads that count for {student}")
   listed = row.items("pieces")

@@ -32,7 +32,7 @@ pub type Work {
   claim every j in 0..@pieces.size {
     every i in 0..j { @pieces[i].name != @pieces[j].name }
   }
-  claim @is_marked or every file in @held { file.is_untouched or file.place.shelf is not :marking }
+  claim @is_marked or every file in @held { file.is_exact_copy or file.place.shelf is not :marking }
 
 pub type Status = complete | late | missing | check
 
@@ -110,7 +110,7 @@ spec fn was_edited(work: Work, piece: Piece, upload: Upload) -> Bool {
   (work.is_marked and piece.renamed.has(upload)) or any file in work.held {
     file.place.shelf is :marking
       and file.place.name == name_of_copy(upload, piece.name)
-      and not file.is_untouched
+      and not file.is_exact_copy
   }
 }
 
@@ -252,7 +252,8 @@ spec fn is_as_found(course: Course, holdings: Holdings, work: Work) -> Bool {
   )
   work.held == (holdings.get((work.assignment, work.student.id)) else [])
     and work.is_marked
-      == (has_mark or work.held.any(file => file.place.shelf is :marking and not file.is_untouched))
+      == (has_mark
+        or work.held.any(file => file.place.shelf is :marking and not file.is_exact_copy))
 }
 
 pub spec fn concerns(doubt: Doubt, work: Work) -> Bool {
@@ -362,7 +363,7 @@ fn assemble(
   claim result.held == held
   claim result.is_marked
     == (course.marks.any(given => given.student == student.id and given.assignment == assignment.id)
-      or held.any(file => file.place.shelf is :marking and not file.is_untouched))
+      or held.any(file => file.place.shelf is :marking and not file.is_exact_copy))
   claim lists_attempts(course, result)
   claim lists_doubts(course, result)
   claim counts_only_own(course, result)
@@ -375,7 +376,7 @@ fn assemble(
     given => given.student == student.id and given.assignment == assignment.id
   )?.mark
   in_marking = held.filter(file => file.place.shelf is :marking)
-  is_marked = mark is not none or in_marking.any(file => not file.is_untouched)
+  is_marked = mark is not none or in_marking.any(file => not file.is_exact_copy)
   marked = if is_marked { in_marking } else { [] }
   choices = course.choices.filter(choice => choice.student == student.id)
   own = uploads.filter(upload => upload.members.has(student.id))
@@ -476,7 +477,7 @@ fn assemble_piece(
           or any file in marked { file.place.name == name_of_copy(attempt.upload, name) })
       and attempt.is_edited
         == (renamed.has(attempt.upload) or any file in marked {
-          file.place.name == name_of_copy(attempt.upload, name) and not file.is_untouched
+          file.place.name == name_of_copy(attempt.upload, name) and not file.is_exact_copy
         })
   }
 
@@ -492,7 +493,7 @@ fn assemble_piece(
     is_chosen: choices.any(choice => choice.file == upload.file and choice.piece == name),
     is_marked: renamed.has(upload) or has_copy(marked, upload, name),
     is_edited: renamed.has(upload)
-      or marked.any(file => file.place.name == upload.copy_name(name) and not file.is_untouched),
+      or marked.any(file => file.place.name == upload.copy_name(name) and not file.is_exact_copy),
   })
 
   Piece {
@@ -542,7 +543,7 @@ fn renamed_in(marked: [Held], piece: Str, names: [Text], uploads: [Upload]) -> L
 
 // Whether this is a file of the teacher's that's named after the upload's copy of this piece.
 fn is_made_from(file: Held, upload: Upload, piece: Str, names: [Text]) -> Bool {
-  not file.is_untouched and file_names.is_named_after(file.place.name, piece, upload.tag, names)
+  not file.is_exact_copy and file_names.is_named_after(file.place.name, piece, upload.tag, names)
 }
 
 proof fn renamed_are_found(

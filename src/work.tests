@@ -74,10 +74,10 @@ test "a choice covers one student and one piece" {
 test "a mark, or a changed file, keeps the version that's in the folder" {
   var course = class_with([whole_essay("first", 1, ["ann"]), upload("again", 2)])
   place = Place { shelf: :marking, name: upload("first", 1).copy_name("p1") }
-  expect outcome(course, [Held { place, is_untouched: true }]).starts_with("ann complete again ")
-  expect outcome(course, [Held { place, is_untouched: false }]).starts_with("ann complete first ")
+  expect outcome(course, [Held { place, is_exact_copy: true }]).starts_with("ann complete again ")
+  expect outcome(course, [Held { place, is_exact_copy: false }]).starts_with("ann complete first ")
   course.marks.push(Mark { student: "ann", assignment: "essay", mark: "B" })
-  expect outcome(course, [Held { place, is_untouched: true }]).starts_with("ann complete first ")
+  expect outcome(course, [Held { place, is_exact_copy: true }]).starts_with("ann complete first ")
 }
 
 test "an extension holds past the closing time, and nothing is taken after it" {
