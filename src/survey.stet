@@ -2,6 +2,7 @@
 import io
 import sha256
 import unicode
+import ./choices
 import ./course { Assignment, Course, Doubt, Upload, name_of_copy, stem_of }
 import ./file_names
 import ./folders { Held, Holdings, Place, Shelf }
@@ -54,7 +55,7 @@ pub fn take_survey(root: io.Folder) -> Survey {
   }
 
   claim if succeeds {
-    last uploads.choices returned chosen and result.course.choices == chosen
+    last choices.read returned chosen and result.course.choices == chosen
   }
 
   claim if succeeds {
@@ -73,7 +74,7 @@ pub fn take_survey(root: io.Folder) -> Survey {
     uploads: heap.uploads + heap.withdrawn,
     doubts: heap.doubts,
     extensions: setup.extensions(read_optional(root, "extensions.csv"), roster, assignments),
-    choices: uploads.choices(read_optional(root, "choices.csv"), roster, heap.uploads),
+    choices: choices.read(read_optional(root, "choices.csv"), roster, heap.uploads),
     marks: setup.marks(read_optional(root, "marks.csv"), roster, assignments),
   }
 

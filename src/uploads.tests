@@ -1,5 +1,5 @@
 import sha256
-import ./samples { essay, upload }
+import ./samples { essay }
 
 fn class() -> Roster { Roster.read("id,email\nann,ann@x\nbob,\ncat,\n") }
 
@@ -235,34 +235,4 @@ test "the first and last times, and those that roll over, give tags" {
   received =
     each("0000-01-01 00:00+14:00", "9999-12-31 24:00", "2016-12-31 23:59:60", "2028-02-28 24:00")
   expect is_tag(heap_of("essay p1", "ann,{received}").uploads[0].tag)
-}
-
-fn chosen(rows: Str) -> Text {
-  sent = [Upload { ..upload("all", 11), pieces: ["p1", "p2"] }, upload("one", 12)]
-  found = choices("student,file,pieces\n{rows}", class(), sent) catch refusal {
-    return refusal.problems.join("; ")
-  }
-
-  found.map(choice => "{choice.piece}={choice.file}").join(" ")
-}
-
-test "a choice takes a whole file, or some of its pieces" {
-  expect chosen("ann,all") == "p1=all p2=all"
-  expect chosen("ann,all,P2\nann,one\nann,one") == "p2=all p1=one"
-}
-
-test "choices for other students and assignments don't clash" {
-  sent = [
-    upload("a", 11),
-    Upload { ..upload("b", 11), assignment: "lab" },
-    Upload { ..upload("c", 11), members: ["bob"] },
-  ]
-  expect choices("student,file\nann,a\nann,b\nbob,c", class(), sent).map(choice => choice.file)
-    == ["a", "b", "c"]
-}
-
-test "a choice that can't be followed is refused" {
-  expect chosen("bob,all").contains("isn't one of the uploads that count for bob")
-  expect chosen("ann,one,p2").contains("holds no piece")
-  expect chosen("ann,all\nann,one").ends_with(`an earlier row chooses "all" as ann's p1`)
 }
