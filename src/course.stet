@@ -1,5 +1,6 @@
 // What the teacher has set: who is in the class, what each assignment needs, and by when.
 import zone
+import ./copy_names { Tag }
 
 pub data Student { id: Text, name: Text }
 
@@ -22,13 +23,6 @@ pub data Extension { student: Text, assignment: Text, due: Moment }
 pub data Choice { student: Text, file: Text, piece: Text }
 
 pub data Mark { student: Text, assignment: Text, mark: Text }
-
-// How the names of an upload's copies end, as in 2027-01-05_140309_3fa9c2d1.pdf. A piece's name may
-// have underscores too, so it's their number here that says where a copy's name divides.
-pub type Tag = Text where it.bytes.count(byte => byte == '_') == 2
-
-// A tag without its ending, which leaves the upload's time and hash.
-pub fn stem_of(tag: Str) -> Str { tag.cut('.').0 }
 
 // One file that was handed in. It may hold several pieces, and count for several students.
 pub data Upload {
@@ -81,34 +75,11 @@ pub data Course {
 pub fn Upload.copy_name(self, piece: Str) -> Text {
   claim result == name_of_copy(self, piece)
 
-  "{piece}_{@tag}"
+  copy_names.join(piece, @tag)
 }
 
 pub spec fn name_of_copy(upload: Upload, piece: Str) -> [u8] {
-  piece.bytes + ['_'] + upload.tag.bytes
-}
-
-// A copy of one piece can't pass for a copy of another, whatever the pieces are called.
-pub proof fn names_tell_copies_apart(a: Upload, piece_a: Str, b: Upload, piece_b: Str) {
-  about name_of_copy(a, piece_a), name_of_copy(b, piece_b)
-  claim (name_of_copy(a, piece_a) == name_of_copy(b, piece_b))
-    == (piece_a == piece_b and a.tag == b.tag)
-
-  // Neither piece's name is shorter, so both names divide at the same place.
-  if name_of_copy(a, piece_a) == name_of_copy(b, piece_b) {
-    piece_is_no_shorter(a, piece_a, b, piece_b)
-    piece_is_no_shorter(b, piece_b, a, piece_a)
-  }
-}
-
-proof fn piece_is_no_shorter(a: Upload, piece_a: Str, b: Upload, piece_b: Str) {
-  require name_of_copy(a, piece_a) == name_of_copy(b, piece_b)
-  claim piece_a.size >= piece_b.size
-
-  if piece_a.size < piece_b.size {
-    // Then a's tag would have a third underscore.
-    prove a.tag.bytes == piece_b.bytes[piece_a.size + 1..] + ['_'] + b.tag.bytes
-  }
+  copy_names.joined(piece, upload.tag)
 }
 
 // An upload that a correction ignores is withdrawn. It counts for nobody, like a group's whose

@@ -1,7 +1,6 @@
-// Finds which assignment and piece a file's name speaks of, where the list of uploads doesn't say,
-// and which copy a file of the teacher's was named after.
+// Finds which assignment and piece a file's name speaks of, where the list of uploads doesn't say.
 import unicode
-import ./course { Assignment, stem_of }
+import ./course { Assignment }
 import ./folders
 
 // The assignment may be named by a folder above the file.
@@ -34,7 +33,7 @@ pub fn piece_of(file: Str, assignment: Assignment) -> Text? {
 }
 
 // A browser calls the second download of "lab.pdf" "lab (2).pdf".
-fn without_download_number(file: Str) -> Text {
+pub fn without_download_number(file: Str) -> Text {
   ending = ending_of(file)
   bracketed = file.trim_suffix(ending).strip_suffix(")") else return file
   (name, some(number)) = bracketed.cut_last('(') else return file
@@ -74,45 +73,6 @@ fn only_numbers_title(piece: [Text], title: [Text], in_name: [Text]) -> Bool {
 }
 
 fn are_numbers(all: [Text]) -> Bool { all.all(word => word.to_u64() is not none) }
-
-// Whether a name still holds the piece, time and hash of the copy with this tag. It may mention the
-// assignment's other pieces too, but "final draft" doesn't hold "draft" if it's one of them.
-pub fn is_named_after(name: Str, piece: Str, tag: Str, pieces: [Text]) -> Bool {
-  stem = stem_of(tag)
-  (time, some(hash)) = stem.cut_last('_') else return false
-  if not name.contains(time) or not name.contains(hash) { return false }
-  var rest = name.replace("_{stem}", stem_mark).replace(time, " / ").replace(hash, " / ")
-
-  // Neither number at the end of "1_TIME_HASH (2).mp3" is a piece's.
-  if pieces.any(one => rest.contains(one + stem_mark)) {
-    rest = without_download_number(rest).trim_suffix(ending_of(rest))
-  }
-
-  others = pieces.filter(one => one != piece).flat_map(one => mentions(rest, one))
-  mentions(rest, piece).any(own => {
-    not others.any(other => other.start <= own.start and own.end <= other.end)
-  })
-}
-
-// Takes the place of a copy's "_TIME_HASH". No file's name has it.
-const stem_mark = "/"
-
-data Mention { start: Int, end: Int }
-
-// A piece is mentioned where it's joined to the time as in a copy's name, or is in whole words.
-fn mentions(name: Str, piece: Str) -> List<Mention> {
-  var found = List<Mention>()
-  for start in 0..name.size {
-    end = start + piece.size
-    if name.slice(start, end) != piece { continue }
-    (before, after) = (name[..start], name[end..])
-    if after.starts_with(stem_mark) or words(before) + words(piece) + words(after) == words(name) {
-      found.push(Mention { start, end })
-    }
-  }
-
-  found
-}
 
 // The ending that says which program opens the file, such as ".pdf", or "" if it has none.
 pub fn ending_of(file: Str) -> Text {
@@ -164,7 +124,7 @@ fn without_run(all: [Text], run: [Text]) -> List<Text>? {
 }
 
 // Splits a name into words and numbers, so that "Page_02" and "page2" are alike.
-fn words(name: Str) -> List<Text> {
+pub fn words(name: Str) -> List<Text> {
   var spaced = "", was_digit = false
   for c in unicode.name_key(name).chars {
     if c.is_digit() != was_digit { spaced.push(' ') }

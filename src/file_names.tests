@@ -128,29 +128,6 @@ test "a number that runs on in an assignment's name isn't a piece's" {
   expect piece_of("page1 7.pdf", task("essay", ["page", "page1"])) == "page1"
 }
 
-test "a file is named after a copy only if it holds that copy's piece, time and hash" {
-  (time, hash) = ("2027-01-05_171000", "af658c44")
-  pieces: List<Text> = ["1", "2", "d", "draft", "final draft"]
-  (name, expected) = each(
-    ("donedraft_{time}_{hash}.pdf", "draft"),
-    ("done final draft_{time}_{hash}", "final draft"),
-    ("1_{time}_{hash} (2).pdf", "1"),
-    ("{hash} {time} draft.pdf", "draft"),
-    ("2 - 10 marks {time}_{hash}.pdf", "2"),
-    ("1_{time}_{hash}.mp2", "1"),
-    ("1_2_{time}_{hash}.pdf", "1;2"),
-    ("1_{time}_{hash} and 2.pdf", "1;2"),
-    ("draft and final draft_{time}_{hash}.pdf", "draft;final draft"),
-    ("final draft_{time}_{hash} redrafted.pdf", "final draft"),
-    ("notes_{time}_{hash}.pdf", ""),
-    ("Draft_{time}_{hash}.pdf", ""),
-    ("draft_{time}.pdf", ""),
-    ("draft_2027-01-05_171001_{hash}.pdf", ""),
-  )
-  expect pieces.filter(piece => is_named_after(name, piece, "{time}_{hash}.docx", pieces)).join(";")
-    == expected
-}
-
 test "a copy keeps a plain ending" {
   expect ending_of("a.b/scan.PDF") == ".PDF"
   expect ending_of("code.tar.gz") == ".tar.gz"

@@ -1,4 +1,5 @@
 // Decides where each attempt's copy belongs, and plans a student's folders to match.
+import ./copy_names
 import ./course { Upload, name_of_copy }
 import ./folders { Place, Shelf }
 import ./shelving {
@@ -102,21 +103,33 @@ pub fn displaced(work: Work, uploads: [Upload]) -> List<Text> {
   claim result.is_empty() != displaces_a_copy(work, uploads)
 
   if work.is_marked { return [] }
-  var paths = List<Text>()
-  for piece in work.pieces {
-    counted = piece.counted else continue
-    if not counted.is_late() or counted.is_chosen { continue }
-    for file in work.held {
-      if file.place.shelf is not :marking { continue }
-      tag = file.place.name.strip_prefix("{piece.name}_") else continue
-      if piece.attempts.any(attempt => attempt.upload.tag == tag) { continue }
-      if uploads.any(upload => upload.tag == tag and looks_on_time(work, upload)) {
-        paths.push(work.path_of(file.place))
-      }
-    }
+  work.pieces.flat_map(piece => displaced_in(work, piece, uploads))
+}
+
+fn displaced_in(work: Work, piece: Piece, uploads: [Upload]) -> List<Text> {
+  claim result.is_empty() != any upload in uploads { is_displaced(work, piece, upload) }
+
+  counted = piece.counted else return []
+  if not counted.is_late() or counted.is_chosen { return [] }
+  work.held
+    .filter(
+      file => file.place.shelf is :marking
+        and is_on_time_stray(work, piece, file.place.name, uploads)
+    )
+    .map(file => work.path_of(file.place))
+}
+
+// Whether this is the name of a copy that looks on time, but is none of the piece's attempts'.
+fn is_on_time_stray(work: Work, piece: Piece, name: Str, uploads: [Upload]) -> Bool {
+  claim result == any upload in uploads {
+    name == name_of_copy(upload, piece.name)
+      and piece.attempts.all(attempt => attempt.upload.tag != upload.tag)
+      and looks_on_time(work, upload)
   }
 
-  paths
+  tag = copy_names.after_piece(name, piece.name) else return false
+  piece.attempts.all(attempt => attempt.upload.tag != tag)
+    and uploads.any(upload => upload.tag == tag and looks_on_time(work, upload))
 }
 
 // A withdrawn upload may no longer say which assignment it was for, so its time is read in the
@@ -143,7 +156,7 @@ fn looks_on_time(work: Work, upload: Upload) -> Bool {
 
   if upload.received <= work.due { return true }
   upload.assignment != work.assignment
-    and times.read_stamp(upload.tag.first_bytes(17), work.zone) is some(arrival)
+    and times.read_stamp(copy_names.stamp_of(upload.tag), work.zone) is some(arrival)
     and arrival.moment <= work.due
 }
 

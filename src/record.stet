@@ -2,8 +2,8 @@
 // the same time and bytes.
 import bytes { Bytes }
 import unicode
+import ./copy_names
 import ./course { Assignment, Course, Upload, deadline }
-import ./file_names
 import ./filing { Plan }
 import ./folders { Held, Holdings }
 import ./tables { Refusal }
@@ -42,7 +42,7 @@ pub fn Record.read(contents: [u8]) -> Record {
 
 pub fn Record.contents(self) -> List<u8> { bytes.encode(self) }
 
-pub fn Filed.name(self) -> Text { "{@piece}_{@tag}" }
+pub fn Filed.name(self) -> Text { copy_names.join(@piece, @tag) }
 
 fn key_of(assignment: Str, student: Str) -> (Text, Text) {
   (unicode.name_key(assignment), unicode.name_key(student))
@@ -156,7 +156,7 @@ fn is_or_stands_for(
   has_own_name = marking.any(there => own_names.has(there.place.name))
   if has_own_name { return file.place.name == one.name() }
   not file.is_exact_copy
-    and file_names.is_named_after(file.place.name, one.piece, one.tag, assignment.pieces)
+    and copy_names.is_named_after(file.place.name, one.piece, one.tag, assignment.pieces)
 }
 
 // Returns the copies that were made for pieces that the assignment no longer has.

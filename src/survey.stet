@@ -3,7 +3,8 @@ import io
 import sha256
 import unicode
 import ./choices
-import ./course { Assignment, Course, Doubt, Upload, name_of_copy, stem_of }
+import ./copy_names { stem_of }
+import ./course { Assignment, Course, Doubt, Upload, name_of_copy }
 import ./file_names
 import ./folders { Held, Holdings, Place, Shelf }
 import ./record { Record }
@@ -230,17 +231,12 @@ fn read_holdings(
 fn listed_digest(name: Str, assignment: Assignment, digests: Map<Text, [u8; 32]>) -> [u8; 32]? {
   claim if result is not none {
     any piece in assignment.pieces {
-      any tag, _ in digests { name == piece.bytes + ['_'] + tag.bytes }
+      any tag, _ in digests { name == copy_names.joined(piece, tag) }
     }
   }
 
-  for piece in assignment.pieces {
-    if name.strip_prefix("{piece}_") is some(tag) and digests.get(tag) is some(digest) {
-      return digest
-    }
-  }
-
-  none
+  (_, tag) = try copy_names.split(name, assignment.pieces)
+  digests.get(tag)
 }
 
 // Whether a file in a marking folder, which isn't a listed upload's copy, may be a lost upload's.
@@ -255,7 +251,8 @@ fn is_lost(
   by_stem: Map<Text, List<Upload>>,
   has_record: Bool,
 ) -> Bool {
-  (piece, tag) = piece_and_tag(entry.name, assignment) else return false
+  (piece, tag) = copy_names.split(entry.name, assignment.pieces) else return false
+  if not copy_names.is_tag(tag) { return false }
   originals = by_stem.get(stem_of(tag)) else return true
   belongs_here = originals.any(upload => {
     upload.is_for(assignment.id, student, piece)
@@ -269,15 +266,6 @@ fn is_lost(
   // the copy of the other's.
   folder = Shelf.marking.folder(assignment.id, student)
   not belongs_here and originals.any(upload => has_digest(root, folder, entry, upload.digest))
-}
-
-// Splits a name of the kind that the program gives to copies, or returns none for any other.
-fn piece_and_tag(name: Str, assignment: Assignment) -> (Str, Str)? {
-  for piece in assignment.pieces {
-    if name.strip_prefix("{piece}_") is some(rest) and uploads.is_tag(rest) { return (piece, rest) }
-  }
-
-  none
 }
 
 const former_piece = "is a copy of a piece that's been renamed or dropped. Restore the piece in assignments.csv, or take this copy out"

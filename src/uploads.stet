@@ -1,9 +1,9 @@
 // Reads uploads.csv, which says who sent each file and when, and what it's for.
 part corrections
 
-import codec
 import zone { Zone }
-import ./course { Assignment, Choice, Doubt, Need, Upload, stem_of }
+import ./copy_names
+import ./course { Assignment, Doubt, Need, Upload }
 import ./file_names
 import ./roster { Roster }
 import ./setup
@@ -271,7 +271,7 @@ fn unplaced_upload(
     pieces: [],
     members: [],
     digest: download.digest,
-    tag: "{arrival.stamp}_{codec.hex(download.digest[..4])}{file_names.ending_of(file)}",
+    tag: copy_names.tag_for(arrival.stamp, download.digest, file),
   }
 }
 
@@ -301,16 +301,6 @@ fn Heap.has_other_bytes(self, upload: Upload) -> Bool {
 fn Heap.has_other_offset(self, upload: Upload) -> Bool {
   first = @arrivals.get((upload.assignment, Text(upload.tag))) else return false
   not (first - 1s < upload.received < first + 1s)
-}
-
-// Whether some upload could have been given this tag, as in 2027-01-05_140309_3fa9c2d1.pdf.
-pub fn is_tag(text: Str) -> Bool {
-  stem = stem_of(text)
-  stem.size == 26
-    and stem[17] == '_'
-    and times.is_stamp(stem[..17])
-    and stem[18..].bytes.all(byte => byte is '0'..='9' | 'a'..='f')
-    and text[26..] == file_names.ending_of(text)
 }
 
 fn downloaded_file(row: Row, downloads: Map<Text, Download>) -> Text {

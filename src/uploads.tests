@@ -1,4 +1,5 @@
 import sha256
+import ./copy_names { Written, is_tag }
 import ./samples { essay }
 
 fn class() -> Roster { Roster.read("id,email\nann,ann@x\nbob,\ncat,\n") }
@@ -176,51 +177,6 @@ test "no name or cell that a student sends can cause a panic" (file: Text, cell:
   _ = outcome("essay {file}", "{cell},{noon}")
   _ = outcome("essay p1.{file}", "ann,{noon}{cell}")
   _ = outcome("essay p1", "ann,{noon},,,{cell}")
-}
-
-// These run a little past what a calendar and a clock allow.
-data Written { year: Year, month: Month, day: Day, hour: Hour, minute: Sixtieth, second: Sixtieth }
-type Year = Int where 0 <= it <= 9999
-type Month = Int where 0 <= it <= 13
-type Day = Int where 0 <= it <= 32
-type Hour = Int where 0 <= it <= 24
-type Sixtieth = Int where 0 <= it <= 60
-
-fn Written.date(self) -> Text {
-  "{@year.zero_pad(4)}-{@month.zero_pad(2)}-{@day.zero_pad(2)}"
-}
-
-fn Written.time(self, between: Str) -> Text {
-  [@hour, @minute, @second].map(part => part.zero_pad(2)).join(between)
-}
-
-fn Written.is_real(self) -> Bool {
-  is_leap = @year % 4 == 0 and (@year % 100 != 0 or @year % 400 == 0)
-  lengths = [31, if is_leap { 29 } else { 28 }, 31, 30, 31, 30, 31, 31, 30, 31, 30, 31]
-  1 <= @month <= 12
-    and 1 <= @day <= lengths[@month - 1]
-    and @hour < 24
-    and @minute < 60
-    and @second < 60
-}
-
-test "a tag has a real date and time" (at: Written, hash: u32) {
-  expect is_tag("{at.date()}_{at.time("")}_{Int(hash).hex(8)}.pdf") == at.is_real()
-}
-
-test "a tag has only the characters that one is given" (drawn: Char) {
-  stem = "2020-01-01_101010_3fa9c2d1"
-  for at, kind in "9999-19-39_295959_ffffffff".char_list() {
-    for c in [drawn] + "0139afgAF-_+: Té".char_list() {
-      fits = match kind {
-        '-' | '_' => c == kind
-        'f' => c is '0'..='9' | 'a'..='f'
-        else => '0' <= c <= kind
-      }
-
-      if not fits { expect not is_tag("{stem[..at]}{c}{stem[at + 1..]}.pdf") }
-    }
-  }
 }
 
 // Otherwise its copy would pass for the teacher's, and its loss wouldn't be noticed.

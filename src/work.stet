@@ -1,7 +1,7 @@
 // Assembles each student's version of each assignment.
 import zone { Zone }
+import ./copy_names
 import ./course { Assignment, Choice, Course, Doubt, Student, Upload, deadline, name_of_copy }
-import ./file_names
 import ./folders { Held, Holdings, Place }
 import ./pieces { Attempt, Timing }
 import ./times
@@ -543,7 +543,7 @@ fn renamed_in(marked: [Held], piece: Str, names: [Text], uploads: [Upload]) -> L
 
 // Whether this is a file of the teacher's that's named after the upload's copy of this piece.
 fn is_made_from(file: Held, upload: Upload, piece: Str, names: [Text]) -> Bool {
-  not file.is_exact_copy and file_names.is_named_after(file.place.name, piece, upload.tag, names)
+  not file.is_exact_copy and copy_names.is_named_after(file.place.name, piece, upload.tag, names)
 }
 
 proof fn renamed_are_found(
