@@ -225,7 +225,7 @@ pub proof fn status_is_fair(course: Course, holdings: Holdings, work: Work) {
     not came_on_time(course, work, piece) or teacher_took_late(course, work, piece)
   }
 
-  prove lists_doubts(course, work)
+  prove lists_attempts(course, work) and lists_doubts(course, work)
   prove every piece in work.pieces {
     (piece.counted is none) == is_absent(course, work, piece)
   } by {
@@ -254,6 +254,6 @@ pub proof fn doubts_are_heeded(course: Course, holdings: Holdings, work: Work) {
 
   claim if has_gap(course, work) { work.status() is :missing | :check }
 
-  prove lists_doubts(course, work)
+  prove lists_attempts(course, work) and lists_doubts(course, work)
   prove has_gap(course, work) == any piece in work.pieces { piece.counted is none }
 }

@@ -1,4 +1,6 @@
 // Assembles each student's version of each assignment.
+part work_spec, work_proofs
+
 import zone { Zone }
 import ./copy_names
 import ./course { Assignment, Choice, Course, Doubt, Student, Upload, deadline, name_of_copy }
@@ -66,214 +68,6 @@ pub fn Work.status(self) -> Status {
   if @doubts.any(doubt => times.came_by(doubt.written_time, @zone, @due)) { :check } else { :late }
 }
 
-pub spec fn was_sent_for(upload: Upload, work: Work, piece: Piece) -> Bool {
-  upload.assignment == work.assignment
-    and upload.members.has(work.student.id)
-    and upload.pieces.has(piece.name)
-}
-
-fn timing_of(received: Moment, due: Moment, closes: Moment?) -> Timing {
-  if received <= due { return :on_time }
-  if closes is some(last) and received > last { :too_late } else { :late }
-}
-
-pub spec fn came_too_late(upload: Upload, work: Work) -> Bool {
-  upload.received > work.due and work.closes is some(closes) and upload.received > closes
-}
-
-// A piece is only ever filled from an upload that lists the student.
-spec fn counts_only_own(course: Course, work: Work) -> Bool {
-  every piece in work.pieces {
-    if piece.counted is some(attempt) {
-      course.uploads.has(attempt.upload)
-        and was_sent_for(attempt.upload, work, piece)
-        and attempt.is_late() == (attempt.upload.received > work.due)
-    }
-  }
-}
-
-pub spec fn was_chosen(course: Course, work: Work, piece: Piece, upload: Upload) -> Bool {
-  course.choices.has(Choice { student: work.student.id, file: upload.file, piece: piece.name })
-}
-
-spec fn has_own_name(work: Work, piece: Piece, upload: Upload) -> Bool {
-  work.is_marked and any file in work.held {
-    file.place.shelf is :marking and file.place.name == name_of_copy(upload, piece.name)
-  }
-}
-
-pub spec fn was_marked(work: Work, piece: Piece, upload: Upload) -> Bool {
-  has_own_name(work, piece, upload) or (work.is_marked and piece.renamed.has(upload))
-}
-
-spec fn was_edited(work: Work, piece: Piece, upload: Upload) -> Bool {
-  (work.is_marked and piece.renamed.has(upload)) or any file in work.held {
-    file.place.shelf is :marking
-      and file.place.name == name_of_copy(upload, piece.name)
-      and not file.is_exact_copy
-  }
-}
-
-// The teacher accepted this late upload. It isn't enough that it lies beside an on-time one.
-pub spec fn teacher_took(course: Course, work: Work, piece: Piece, upload: Upload) -> Bool {
-  was_chosen(course, work, piece, upload)
-    or (was_marked(work, piece, upload) and every other in course.uploads {
-      if was_sent_for(other, work, piece)
-          and other.received <= work.due
-          and was_marked(work, piece, other) {
-        was_edited(work, piece, upload) and not was_edited(work, piece, other)
-      }
-    })
-}
-
-// A piece's attempts are the uploads that were sent for it, and each says truly whether it's late,
-// too late, chosen, marked or edited.
-pub spec fn lists_attempts(course: Course, work: Work) -> Bool {
-  every piece in work.pieces {
-    (every attempt in piece.attempts {
-      course.uploads.has(attempt.upload)
-        and was_sent_for(attempt.upload, work, piece)
-        and attempt.is_late() == (attempt.upload.received > work.due)
-        and (attempt.timing is :too_late) == came_too_late(attempt.upload, work)
-        and attempt.is_chosen == was_chosen(course, work, piece, attempt.upload)
-        and attempt.is_marked == was_marked(work, piece, attempt.upload)
-        and attempt.is_edited == was_edited(work, piece, attempt.upload)
-    })
-      and every upload in course.uploads {
-        if was_sent_for(upload, work, piece) {
-          any attempt in piece.attempts { attempt.upload == upload }
-        }
-      }
-  }
-}
-
-// A piece that was sent isn't missing, unless it came too late, and one that came on time gives way
-// to a late one only at the teacher's word.
-spec fn honors_uploads(course: Course, work: Work) -> Bool {
-  opaque
-  every piece in work.pieces {
-    every upload in course.uploads {
-      if was_sent_for(upload, work, piece) and not came_too_late(upload, work) {
-        piece.counted is some(attempt)
-          and if upload.received <= work.due {
-            attempt.upload.received <= work.due or teacher_took(course, work, piece, attempt.upload)
-          }
-      }
-    }
-  }
-}
-
-proof fn ranking_honors_uploads(course: Course, work: Work) {
-  require lists_attempts(course, work)
-  claim honors_uploads(course, work)
-}
-
-// The code doesn't ask this of every file, so a proof can't suppose that each call returns.
-spec fn has_its_name(file: Held, upload: Upload, piece: Str, names: [Text]) -> Bool {
-  is_made_from(file, upload, piece, names) returns _ and is_made_from(file, upload, piece, names)
-}
-
-spec fn piece_names(work: Work) -> List<Text> { work.pieces.map(piece => piece.name) }
-
-spec fn has_other_name(work: Work, piece: Piece, upload: Upload) -> Bool {
-  any file in work.held {
-    file.place.shelf is :marking and has_its_name(file, upload, piece.name, piece_names(work))
-  }
-}
-
-// A file of the teacher's stands for an attempt's copy exactly when it's named after it, and no
-// version of the piece is in the folder under its own name.
-spec fn finds_renamed(course: Course, work: Work, piece: Piece) -> Bool {
-  opaque
-  every upload: Upload {
-    piece.renamed.has(upload)
-      == (course.uploads.has(upload)
-        and was_sent_for(upload, work, piece)
-        and has_other_name(work, piece, upload)
-        and not any other in course.uploads {
-          was_sent_for(other, work, piece) and has_own_name(work, piece, other)
-        })
-  }
-}
-
-spec fn lies_in_marking(work: Work, piece: Piece, upload: Upload) -> Bool {
-  has_own_name(work, piece, upload) or has_other_name(work, piece, upload)
-}
-
-// If a marked folder has any version of a piece, under whatever name, one that it has counts. So
-// renaming its only version can't change the piece's lateness.
-pub proof fn marked_version_counts(course: Course, holdings: Holdings, work: Work, piece: Piece) {
-  require assemble_all(course, holdings).has(work), work.pieces.has(piece)
-  claim every upload in course.uploads {
-    if was_sent_for(upload, work, piece) and lies_in_marking(work, piece, upload) {
-      piece.counted is some(counted) and lies_in_marking(work, piece, counted.upload)
-    }
-  }
-
-  marked_version_outranks(course, work, piece)
-}
-
-proof fn marked_version_outranks(course: Course, work: Work, piece: Piece) {
-  require lists_attempts(course, work), finds_renamed(course, work, piece), work.pieces.has(piece)
-  claim every upload in course.uploads {
-    if was_sent_for(upload, work, piece) and lies_in_marking(work, piece, upload) {
-      piece.counted is some(counted) and lies_in_marking(work, piece, counted.upload)
-    }
-  }
-
-  prove every upload in course.uploads {
-    if was_sent_for(upload, work, piece) and lies_in_marking(work, piece, upload) {
-      any other in course.uploads {
-        was_sent_for(other, work, piece) and was_marked(work, piece, other)
-      }
-    }
-  }
-
-  prove every upload in course.uploads {
-    if was_sent_for(upload, work, piece) and was_marked(work, piece, upload) {
-      piece.counted is some(counted) and was_marked(work, piece, counted.upload)
-    }
-  }
-}
-
-// The work has this assignment's pieces and closing time, and its student's own deadline.
-spec fn is_set_by(course: Course, assignment: Assignment, work: Work) -> Bool {
-  work.assignment == assignment.id
-    and work.due == deadline(assignment, work.student.id, course.extensions)
-    and work.closes == assignment.closes
-    and work.pieces.map(piece => piece.name) == assignment.pieces
-}
-
-// The work holds what was found in its own folders. It's marked exactly when it has a mark, or its
-// marking folder has a file that the teacher changed or added.
-spec fn is_as_found(course: Course, holdings: Holdings, work: Work) -> Bool {
-  has_mark = course.marks.any(
-    given => given.student == work.student.id and given.assignment == work.assignment
-  )
-  work.held == (holdings.get((work.assignment, work.student.id)) else [])
-    and work.is_marked
-      == (has_mark
-        or work.held.any(file => file.place.shelf is :marking and not file.is_exact_copy))
-}
-
-pub spec fn concerns(doubt: Doubt, work: Work) -> Bool {
-  doubt.members.has(work.student.id) and if doubt.assignment is some(id) { id == work.assignment }
-}
-
-pub spec fn lists_doubts(course: Course, work: Work) -> Bool {
-  opaque
-  work.doubts == course.doubts.filter(doubt => concerns(doubt, work))
-}
-
-proof fn filters_find_doubts(doubts: [Doubt], work: Work) {
-  claim doubts
-      .filter(doubt => doubt.may_be_for(work.assignment))
-      .filter(doubt => doubt.members.has(work.student.id))
-    == doubts.filter(doubt => concerns(doubt, work))
-
-  if not doubts.is_empty() { filters_find_doubts(doubts[..doubts.size - 1], work) }
-}
-
 // Returns one Work for each assignment and student, in the order that the teacher listed them.
 pub fn assemble_all(course: Course, holdings: Holdings) -> List<Work> {
   // Every student appears exactly once for each assignment, and nobody else appears.
@@ -284,21 +78,12 @@ pub fn assemble_all(course: Course, holdings: Holdings) -> List<Work> {
   }
 
   claim result.size == course.assignments.size * course.students.size
-  claim every work in result {
-    lists_attempts(course, work) and counts_only_own(course, work) and honors_uploads(course, work)
-  }
-
-  claim every work in result {
-    every piece in work.pieces { finds_renamed(course, work, piece) }
-  }
-
+  claim every work in result { is_true_to(course, work) }
   claim every work in result {
     course.students.has(work.student)
       and is_as_found(course, holdings, work)
       and any assignment in course.assignments { is_set_by(course, assignment, work) }
   }
-
-  claim every work in result { lists_doubts(course, work) }
 
   var works = List<Work>()
   for done, assignment in course.assignments {
@@ -323,20 +108,11 @@ fn assemble_class(course: Course, assignment: Assignment, holdings: Holdings) ->
   }
 
   claim every work in result {
-    lists_attempts(course, work) and counts_only_own(course, work) and honors_uploads(course, work)
-  }
-
-  claim every work in result {
-    every piece in work.pieces { finds_renamed(course, work, piece) }
-  }
-
-  claim every work in result {
     course.students.has(work.student)
+      and is_true_to(course, work)
       and is_as_found(course, holdings, work)
       and is_set_by(course, assignment, work)
   }
-
-  claim every work in result { lists_doubts(course, work) }
 
   uploads = course.uploads.filter(upload => upload.assignment == assignment.id)
   doubts = course.doubts.filter(doubt => doubt.may_be_for(assignment.id))
@@ -356,19 +132,11 @@ fn assemble(
 ) -> Work {
   proved require uploads == course.uploads.filter(upload => upload.assignment == assignment.id)
   proved require doubts == course.doubts.filter(doubt => doubt.may_be_for(assignment.id))
-  claim result.student == student and result.assignment == assignment.id
-  claim result.due == deadline(assignment, student.id, course.extensions)
-  claim result.closes == assignment.closes
-  claim result.pieces.map(piece => piece.name) == assignment.pieces
-  claim result.held == held
+  claim result.student == student and result.held == held
+  claim is_set_by(course, assignment, result) and is_true_to(course, result)
   claim result.is_marked
     == (course.marks.any(given => given.student == student.id and given.assignment == assignment.id)
       or held.any(file => file.place.shelf is :marking and not file.is_exact_copy))
-  claim lists_attempts(course, result)
-  claim lists_doubts(course, result)
-  claim counts_only_own(course, result)
-  claim honors_uploads(course, result)
-  claim every piece in result.pieces { finds_renamed(course, result, piece) }
 
   due = deadline(assignment, student.id, course.extensions)
   closes = assignment.closes
@@ -401,39 +169,7 @@ fn assemble(
     renamed_are_found(course, work, piece, own, marked)
   }
 
-  // Taking an attempt's facts one at a time keeps the search short.
-  prove every upload in own {
-    course.uploads.has(upload)
-      and upload.assignment == assignment.id
-      and upload.members.has(student.id)
-  }
-
-  prove every piece in work.pieces {
-    every attempt in piece.attempts {
-      own.has(attempt.upload) and attempt.upload.pieces.has(piece.name)
-    }
-  }
-
-  prove every piece in work.pieces {
-    every attempt in piece.attempts {
-      course.uploads.has(attempt.upload) and was_sent_for(attempt.upload, work, piece)
-    }
-  }
-
-  prove every piece in work.pieces {
-    every attempt in piece.attempts {
-      attempt.is_chosen == was_chosen(course, work, piece, attempt.upload)
-    }
-  }
-
-  prove every piece in work.pieces {
-    every attempt in piece.attempts { attempt.is_marked == was_marked(work, piece, attempt.upload) }
-  }
-
-  prove every piece in work.pieces {
-    every attempt in piece.attempts { attempt.is_edited == was_edited(work, piece, attempt.upload) }
-  }
-
+  proof attempts_are_listed(course, work, own, choices, marked)
   proof ranking_honors_uploads(course, work)
   proof filters_find_doubts(course.doubts, work)
   work
@@ -449,12 +185,6 @@ fn assemble_piece(
   renamed: [Upload],
 ) -> Piece {
   claim result.name == name and result.renamed == renamed
-  claim if result.counted is some(attempt) {
-    uploads.has(attempt.upload)
-      and attempt.upload.pieces.has(name)
-      and attempt.is_late() == (attempt.upload.received > due)
-  }
-
   claim every upload in uploads {
     if upload.pieces.has(name) and timing_of(upload.received, due, closes) is not :too_late {
       result.counted is some(attempt)
@@ -466,26 +196,7 @@ fn assemble_piece(
     }
   }
 
-  claim every attempt in result.attempts {
-    uploads.has(attempt.upload)
-      and attempt.upload.pieces.has(name)
-      and attempt.timing == timing_of(attempt.upload.received, due, closes)
-      and attempt.is_chosen
-        == choices.any(choice => choice.file == attempt.upload.file and choice.piece == name)
-      and attempt.is_marked
-        == (renamed.has(attempt.upload)
-          or any file in marked { file.place.name == name_of_copy(attempt.upload, name) })
-      and attempt.is_edited
-        == (renamed.has(attempt.upload) or any file in marked {
-          file.place.name == name_of_copy(attempt.upload, name) and not file.is_exact_copy
-        })
-  }
-
-  claim every upload in uploads {
-    if upload.pieces.has(name) {
-      any attempt in result.attempts { attempt.upload == upload }
-    }
-  }
+  claim has_attempts_from(result, uploads, due, closes, choices, marked)
 
   attempts = uploads.filter(upload => upload.pieces.has(name)).map(upload => Attempt {
     upload,
@@ -505,27 +216,16 @@ fn assemble_piece(
   }
 }
 
+fn timing_of(received: Moment, due: Moment, closes: Moment?) -> Timing {
+  if received <= due { return :on_time }
+  if closes is some(last) and received > last { :too_late } else { :late }
+}
+
 fn has_copy(files: [Held], upload: Upload, piece: Str) -> Bool {
   claim result == any file in files { file.place.name == name_of_copy(upload, piece) }
 
   name = upload.copy_name(piece)
   files.any(file => file.place.name == name)
-}
-
-spec fn is_renamed_in(
-  marked: [Held],
-  piece: Str,
-  names: [Text],
-  uploads: [Upload],
-  upload: Upload,
-) -> Bool {
-  uploads.has(upload)
-    and upload.pieces.has(piece)
-    and (any file in marked { has_its_name(file, upload, piece, names) })
-    and not any other in uploads {
-      other.pieces.has(piece)
-        and any file in marked { file.place.name == name_of_copy(other, piece) }
-    }
 }
 
 // Returns the uploads whose copy of this piece a file of the teacher's stands for. The names are
@@ -544,36 +244,4 @@ fn renamed_in(marked: [Held], piece: Str, names: [Text], uploads: [Upload]) -> L
 // Whether this is a file of the teacher's that's named after the upload's copy of this piece.
 fn is_made_from(file: Held, upload: Upload, piece: Str, names: [Text]) -> Bool {
   not file.is_exact_copy and copy_names.is_named_after(file.place.name, piece, upload.tag, names)
-}
-
-proof fn renamed_are_found(
-  course: Course,
-  work: Work,
-  piece: Piece,
-  own: [Upload],
-  marked: [Held],
-) {
-  require piece.renamed == renamed_in(marked, piece.name, piece_names(work), own)
-  require every upload: Upload {
-    own.has(upload)
-      == (course.uploads.has(upload)
-        and upload.assignment == work.assignment
-        and upload.members.has(work.student.id))
-  }
-
-  require every file: Held {
-    marked.has(file) == (work.is_marked and work.held.has(file) and file.place.shelf is :marking)
-  }
-
-  claim finds_renamed(course, work, piece)
-
-  prove every upload: Upload {
-    has_other_name(work, piece, upload)
-      == any file in marked { has_its_name(file, upload, piece.name, piece_names(work)) }
-  }
-
-  prove every upload: Upload {
-    has_own_name(work, piece, upload)
-      == any file in marked { file.place.name == name_of_copy(upload, piece.name) }
-  }
 }
