@@ -1,12 +1,10 @@
 // Decides where each attempt's copy belongs, and plans a student's folders to match.
-import ./copy_names
 import ./course { Upload, name_of_copy }
 import ./folders { Place, Shelf }
 import ./shelving {
   Step, Wanted, ends_with_file, is_at, respects_teachers_work, starts_with_file, steps_toward,
   uses_free_places,
 }
-import ./times
 import ./work { Piece, Work }
 
 pub type Plan { pub readonly work: Work, pub readonly steps: List<Step> }
@@ -76,88 +74,6 @@ pub fn offered(work: Work) -> List<Text> {
       )
       .map(attempt => "{piece.name}: {attempt.upload.file}")
   })
-}
-
-// The marking folder has what looks like an on-time copy of this upload, though none of the piece's
-// attempts would have that name, and what counts now is late and wasn't chosen.
-pub spec fn is_displaced(work: Work, piece: Piece, upload: Upload) -> Bool {
-  piece.counted is some(counted)
-    and counted.is_late()
-    and not counted.is_chosen
-    and starts_with_file(work, :marking, name_of_copy(upload, piece.name))
-    and piece.attempts.all(attempt => attempt.upload.tag != upload.tag)
-    and looks_on_time(work, upload)
-}
-
-pub spec fn displaces_a_copy(work: Work, uploads: [Upload]) -> Bool {
-  opaque
-  not work.is_marked and any piece in work.pieces {
-    any upload in uploads { is_displaced(work, piece, upload) }
-  }
-}
-
-// Returns the paths of the on-time copies in a marking folder that no longer count for their piece,
-// and that a late upload would replace without the teacher's choice. The download may have lost
-// such a copy's upload, and only list someone else's with the same time and bytes.
-pub fn displaced(work: Work, uploads: [Upload]) -> List<Text> {
-  claim result.is_empty() != displaces_a_copy(work, uploads)
-
-  if work.is_marked { return [] }
-  work.pieces.flat_map(piece => displaced_in(work, piece, uploads))
-}
-
-fn displaced_in(work: Work, piece: Piece, uploads: [Upload]) -> List<Text> {
-  claim result.is_empty() != any upload in uploads { is_displaced(work, piece, upload) }
-
-  counted = piece.counted else return []
-  if not counted.is_late() or counted.is_chosen { return [] }
-  work.held
-    .filter(
-      file => file.place.shelf is :marking
-        and is_on_time_stray(work, piece, file.place.name, uploads)
-    )
-    .map(file => work.path_of(file.place))
-}
-
-// Whether this is the name of a copy that looks on time, but is none of the piece's attempts'.
-fn is_on_time_stray(work: Work, piece: Piece, name: Str, uploads: [Upload]) -> Bool {
-  claim result == any upload in uploads {
-    name == name_of_copy(upload, piece.name)
-      and piece.attempts.all(attempt => attempt.upload.tag != upload.tag)
-      and looks_on_time(work, upload)
-  }
-
-  tag = copy_names.after_piece(name, piece.name) else return false
-  piece.attempts.all(attempt => attempt.upload.tag != tag)
-    and uploads.any(upload => upload.tag == tag and looks_on_time(work, upload))
-}
-
-// A withdrawn upload may no longer say which assignment it was for, so its time is read in the
-// work's zone.
-pub spec fn came_by_deadline(work: Work, upload: Upload) -> Bool {
-  if upload.members.is_empty() {
-    times.is_no_later(upload.written_time, work.zone, work.due)
-  } else {
-    upload.received <= work.due
-  }
-}
-
-// Whether a copy with this upload's tag may have come on time for this work. Another assignment may
-// have another zone, in which the same written time is later.
-fn looks_on_time(work: Work, upload: Upload) -> Bool {
-  claim if came_by_deadline(work, upload) { result }
-  claim if upload.assignment == work.assignment or upload.is_withdrawn() {
-    result == came_by_deadline(work, upload)
-  }
-
-  if upload.is_withdrawn() {
-    return times.came_by(upload.written_time, work.zone, work.due)
-  }
-
-  if upload.received <= work.due { return true }
-  upload.assignment != work.assignment
-    and times.read_stamp(copy_names.stamp_of(upload.tag), work.zone) is some(arrival)
-    and arrival.moment <= work.due
 }
 
 spec fn is_copy_of(one: Wanted, work: Work, piece: Piece, upload: Upload) -> Bool {

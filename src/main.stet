@@ -3,9 +3,9 @@
 // homework doubts COURSE
 import cli
 import io
+import ./blockers
 import ./disk
 import ./filing { Plan }
-import ./record
 import ./report
 import ./rules
 import ./sheet
@@ -92,14 +92,6 @@ fn doubts(course: Path) -> Outcome {
   Outcome { text, lists_doubts: not found.is_empty() }
 }
 
-const displaced_copy = "came on time but no longer counts here, and a late upload would take its place. Restore its upload, choose the late one, or take this copy out"
-const misplaced_copy = "is a copy that no sort filed for this work and piece. Undo your change, or correct the upload in corrections.csv"
-
-// Without a record, a copy that the teacher renamed can't be told from one that a sort filed.
-fn misplaced_copies(found: Survey, plans: [Plan]) -> List<Text> {
-  if found.record is some(earlier) { earlier.misplaced_copies(plans) } else { [] }
-}
-
 fn plans_for(found: Survey) -> List<Plan> {
   claim if succeeds {
     result.map(plan => plan.work) == work.assemble_all(found.course, found.holdings)
@@ -110,33 +102,23 @@ fn plans_for(found: Survey) -> List<Plan> {
   }
 
   claim if succeeds and found.record is some(earlier) {
-    every plan in result { record.takes_out_only_filed(earlier, plan) }
+    every plan in result { blockers.takes_out_only_filed(earlier, plan) }
   }
 
-  claim last misplaced_copies returned paths
+  claim last blockers.misplaced_copies returned paths
     and fails
       == (not paths.is_empty() or any one in work.assemble_all(found.course, found.holdings) {
-        filing.displaces_a_copy(one, found.course.uploads)
+        blockers.displaces_a_copy(one, found.course.uploads)
       })
 
   works = work.assemble_all(found.course, found.holdings)
   plans = works.map(one => filing.plan(one))
-  misplaced = misplaced_copies(found, plans)
-  if not misplaced.is_empty() {
-    fail Refusal { problems: misplaced.map(path => "{path} {misplaced_copy}") }
-  }
 
-  displaced = works.flat_map(one => filing.displaced(one, found.course.uploads))
-  if not displaced.is_empty() {
-    fail Refusal { problems: displaced.map(path => "{path} {displaced_copy}") }
-  }
+  // Without these steps, the proofs take a long search.
+  prove plans.size == works.size and every at, one in works { identical(plans[at].work, one) }
+  prove every plan in plans { work.lists_attempts(found.course, plan.work) }
 
-  // Without this step, the proof of the rules takes a long search.
-  prove every one in works {
-    work.lists_attempts(found.course, one)
-      and not filing.displaces_a_copy(one, found.course.uploads)
-  }
-
+  blockers.confirm_plans(found.course, found.record, plans)
   prove every plan in plans { rules.keeps_rules(found.course, plan) } by {
     rules.plan_keeps_rules(found.course, plan)
   }

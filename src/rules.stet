@@ -1,7 +1,8 @@
 // The teacher's rules, said of the uploads that were read and the folders that a plan leaves. They
 // don't mention how attempts are ranked, so a mistake in the ranking can't be repeated here.
+import ./blockers { came_by_deadline, displaces_a_copy, is_displaced }
 import ./course { Course, Doubt, Upload, name_of_copy }
-import ./filing { Plan, came_by_deadline, displaces_a_copy, is_displaced }
+import ./filing { Plan }
 import ./folders { Holdings }
 import ./shelving { ends_with_file, starts_with_file }
 import ./times

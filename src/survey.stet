@@ -1,10 +1,12 @@
 // Reads a course's folder: the teacher's tables, the download, and what has been filed so far.
+// Whether a copy that's found there stops the run is for blockers to say.
 import io
 import sha256
 import unicode
+import ./blockers
 import ./choices
-import ./copy_names { stem_of }
-import ./course { Assignment, Course, Doubt, Upload, name_of_copy }
+import ./copy_names
+import ./course { Assignment, Course, Doubt, name_of_copy }
 import ./file_names
 import ./folders { Held, Holdings, Place, Shelf }
 import ./record { Record }
@@ -81,13 +83,8 @@ pub fn take_survey(root: io.Folder) -> Survey {
 
   confirm_spellings(root, course)
   kept = read_record(root)
-  earlier = kept else Record {}
-  var lost = Set<Text>()
-  holdings = read_holdings(root, course, kept is not none, edit lost)
-  lost.extend(earlier.lost_copies(course, holdings))
-  problems = lost.map(path => "{path} {lost_upload}")
-    + left_over_copies(root, course, holdings, earlier).map(path => "{path} {former_piece}")
-  if not problems.is_empty() { fail Refusal { problems } }
+  holdings = read_holdings(root, course)
+  blockers.confirm_found(course, holdings, kept, (path, digest) => has_digest(root, path, digest))
   Survey { course, holdings, record: kept, warnings: heap.warnings }
 }
 
@@ -114,8 +111,15 @@ const marked_meanwhile = "some work was marked or moved during the sort. Run it 
 pub fn confirm_marking(root: io.Folder, found: Survey) {
   roster = Roster.read(root.read("roster.csv"))
   marks = setup.marks(read_optional(root, "marks.csv"), roster, found.course.assignments)
-  var lost = Set<Text>()
-  holdings = read_holdings(root, found.course, found.record is not none, edit lost)
+  holdings = read_holdings(root, found.course)
+
+  // The holdings don't show new bytes in a file of the teacher's, which may make it look lost.
+  lost = blockers.lost_by_name(
+    found.course,
+    holdings,
+    found.record is not none,
+    (path, digest) => has_digest(root, path, digest),
+  )
   if marks != found.course.marks or holdings != found.holdings or not lost.is_empty() {
     fail Refusal { problems: [marked_meanwhile] }
   }
@@ -180,15 +184,7 @@ fn read_downloads(root: io.Folder) -> Map<Text, Download> {
   downloads
 }
 
-const lost_upload = "is from an upload that's no longer listed, or has changed. Restore it, or take this copy out of the course"
-
-// Adds the path of each file in a marking folder whose name shows that its upload may be lost.
-fn read_holdings(
-  root: io.Folder,
-  course: Course,
-  has_record: Bool,
-  edit lost: Set<Text>,
-) -> Holdings {
+fn read_holdings(root: io.Folder, course: Course) -> Holdings {
   claim if succeeds { trusts_only_listed(course, result) }
 
   digests = Map.of(course.uploads, upload => (Text(upload.tag), upload.digest))
@@ -196,7 +192,6 @@ fn read_holdings(
     any upload in course.uploads { upload.tag == tag }
   }
 
-  by_stem = course.uploads.group_by(upload => Text(stem_of(upload.tag)))
   var holdings: Holdings = Map()
   for assignment in course.assignments {
     invariant trusts_only_listed(course, holdings)
@@ -204,19 +199,13 @@ fn read_holdings(
     for student in course.students {
       for shelf in Shelf.all {
         folder = shelf.folder(assignment.id, student.id)
-        entries = list_files(root, folder)
-        for entry in entries {
+        for entry in list_files(root, folder) {
           digest = listed_digest(entry.name, assignment, digests)
           prove digest is none or is_listed_name(course, entry.name)
 
-          // If this piece were forgotten, a late one could take its place.
-          if shelf is :marking
-              and digest is none
-              and is_lost(root, assignment, student.id, entry, entries, by_stem, has_record) {
-            _ = lost.add("{folder}/{entry.name}")
-          }
-
-          is_exact_copy = digest is some(listed) and has_digest(root, folder, entry, listed)
+          is_exact_copy = digest is some(listed)
+            and entry.stat.kind is :file
+            and digest_of(root, "{folder}/{entry.name}") == listed
           held = Held { place: Place { shelf, name: entry.name }, is_exact_copy }
           holdings.get_or_insert((assignment.id, student.id), []).push(held)
         }
@@ -239,80 +228,13 @@ fn listed_digest(name: Str, assignment: Assignment, digests: Map<Text, [u8; 32]>
   digests.get(tag)
 }
 
-// Whether a file in a marking folder, which isn't a listed upload's copy, may be a lost upload's.
-// Otherwise it's the teacher's: no copy could have its name, or it's one saved under another
-// ending.
-fn is_lost(
-  root: io.Folder,
-  assignment: Assignment,
-  student: Str,
-  entry: io.Entry,
-  beside: [io.Entry],
-  by_stem: Map<Text, List<Upload>>,
-  has_record: Bool,
-) -> Bool {
-  (piece, tag) = copy_names.split(entry.name, assignment.pieces) else return false
-  if not copy_names.is_tag(tag) { return false }
-  originals = by_stem.get(stem_of(tag)) else return true
-  belongs_here = originals.any(upload => {
-    upload.is_for(assignment.id, student, piece)
-      or beside.any(other => other.name == upload.copy_name(piece))
-      or upload.withdrawn_from.has(student)
-      // Its row may no longer name the student, and the record would show a twin's loss.
-      or (upload.is_withdrawn() and has_record)
-  })
-
-  // Partners may send the same bytes at the same time, so one's upload can't vouch for what may be
-  // the copy of the other's.
-  folder = Shelf.marking.folder(assignment.id, student)
-  not belongs_here and originals.any(upload => has_digest(root, folder, entry, upload.digest))
-}
-
-const former_piece = "is a copy of a piece that's been renamed or dropped. Restore the piece in assignments.csv, or take this copy out"
-
-// Returns the paths of the unchanged copies of former pieces, where they're all that would make a
-// work marked. Only the record tells them from copies that the teacher renamed.
-fn left_over_copies(
-  root: io.Folder,
-  course: Course,
-  holdings: Holdings,
-  earlier: Record,
-) -> List<Text> {
-  var paths = List<Text>()
-  for assignment in course.assignments {
-    for student in course.students {
-      former = earlier.former_copies(assignment, student.id)
-      if former.is_empty() { continue }
-      if course.marks.any(
-        given => given.student == student.id and given.assignment == assignment.id
-      ) {
-        continue
-      }
-
-      held = holdings.get((assignment.id, student.id)) else continue
-      folder = Shelf.marking.folder(assignment.id, student.id)
-      others = list_files(root, folder).filter(entry => {
-        held.has(Held { place: Place { shelf: :marking, name: entry.name }, is_exact_copy: false })
-      })
-
-      are_left_over = others.all(entry => former.any(one => {
-        one.name() == entry.name and has_digest(root, folder, entry, one.origin.digest)
-      }))
-
-      if are_left_over { paths.append(others.map(entry => "{folder}/{entry.name}")) }
-    }
-  }
-
-  paths
-}
-
 fn list_files(root: io.Folder, folder: Str) -> List<io.Entry> {
   entries = root.list(folder) catch io.Error { reason: :missing, .. } { return [] }
   entries.filter(entry => not file_names.is_clutter(entry.name))
 }
 
-fn has_digest(root: io.Folder, folder: Str, entry: io.Entry, digest: [u8; 32]) -> Bool {
-  entry.stat.kind is :file and digest_of(root, "{folder}/{entry.name}") == digest
+fn has_digest(root: io.Folder, path: Str, digest: [u8; 32]) -> Bool {
+  root.stat(path)?.kind == :file and digest_of(root, path) == digest
 }
 
 fn digest_of(root: io.Folder, path: Str) -> [u8; 32] {

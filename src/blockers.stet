@@ -1,0 +1,336 @@
+// Decides which copies stop a run, and what the teacher is told about each.
+//
+// The copies of lost uploads and of former pieces show in the folders, so `confirm_found` refuses
+// them first. Misplaced and displaced copies show in what a sort would do, so `confirm_plans`
+// refuses those.
+import io
+import ./copy_names { stem_of }
+import ./course { Assignment, Course, Upload, deadline, name_of_copy }
+import ./filing { Plan }
+import ./folders { Held, Holdings }
+import ./record { Filed, Listing, Record }
+import ./shelving { starts_with_file }
+import ./tables { Refusal }
+import ./times
+import ./work { Piece, Work }
+
+const lost_upload = "is from an upload that's no longer listed, or has changed. Restore it, or take this copy out of the course"
+const former_piece = "is a copy of a piece that's been renamed or dropped. Restore the piece in assignments.csv, or take this copy out"
+const displaced_copy = "came on time but no longer counts here, and a late upload would take its place. Restore its upload, choose the late one, or take this copy out"
+const misplaced_copy = "is a copy that no sort filed for this work and piece. Undo your change, or correct the upload in corrections.csv"
+
+// `has_digest` reads the file at a path, so it's only asked where a name leaves the question open.
+pub fn confirm_found(
+  course: Course,
+  holdings: Holdings,
+  record: Record?,
+  has_digest: fn(Str, [u8; 32]) -> Bool fails io.Error,
+) {
+  var lost = Set.of(lost_by_name(course, holdings, record is not none, has_digest))
+  var former = List<Text>()
+  if record is some(earlier) {
+    // It takes both searches to notice a loss. Names work without a record, and for a copy that's
+    // older than it. But only the record knows a copy that's been renamed or is outside marking/,
+    // and can tell a lost upload from a listed twin, whose copy has the same name.
+    all = folders_of(course, holdings)
+    lost.extend(lost_by_record(course, all, earlier))
+    former = all.flat_map(folders => former_copies(course, folders, earlier, has_digest))
+  }
+
+  refuse_any(lost.map(path => "{path} {lost_upload}") + former.map(path => "{path} {former_piece}"))
+}
+
+pub fn confirm_plans(course: Course, record: Record?, plans: [Plan]) {
+  claim if succeeds and record is some(earlier) {
+    every plan in plans { takes_out_only_filed(earlier, plan) }
+  }
+
+  claim last misplaced_copies returned paths
+    and fails
+      == (not paths.is_empty() or any plan in plans { displaces_a_copy(plan.work, course.uploads) })
+
+  refuse_any(misplaced_copies(record, plans).map(path => "{path} {misplaced_copy}"))
+  displaced = plans.flat_map(plan => displaced_copies(plan.work, course.uploads))
+  refuse_any(displaced.map(path => "{path} {displaced_copy}"))
+}
+
+fn refuse_any(take problems: List<Text>) {
+  if not problems.is_empty() { fail Refusal { problems } }
+}
+
+// One work's folders, on every shelf.
+data Folders { assignment: read Assignment, student: Str, held: [Held] }
+
+// Leaves out the works that have no files.
+fn folders_of(course: Course, holdings: Holdings) -> List<Folders> {
+  var all = List<Folders>()
+  for assignment in course.assignments {
+    for student in course.students {
+      held = holdings.get((assignment.id, student.id)) else continue
+      all.push(Folders { assignment, student: student.id, held })
+    }
+  }
+
+  all
+}
+
+fn Folders.path_of(self, file: Held) -> Text {
+  "{file.place.shelf.folder(@assignment.id, @student)}/{file.place.name}"
+}
+
+fn Folders.has_in_marking(self, name: Str) -> Bool {
+  @held.any(file => file.place.shelf is :marking and file.place.name == name)
+}
+
+// The files that make the work marked, unless they turn out not to be the teacher's.
+fn Folders.signs_of_marking(self) -> List<Held> {
+  @held.filter(file => file.place.shelf is :marking and not file.is_exact_copy)
+}
+
+// Returns the paths of the files in marking folders whose names show that their uploads may be
+// lost. If such a piece were forgotten, a late one could take its place.
+pub fn lost_by_name(
+  course: Course,
+  holdings: Holdings,
+  has_record: Bool,
+  has_digest: fn(Str, [u8; 32]) -> Bool fails io.Error,
+) -> List<Text> {
+  by_stem = course.uploads.group_by(upload => Text(stem_of(upload.tag)))
+  folders_of(course, holdings).flat_map(folders => {
+    folders.signs_of_marking()
+      .filter(file => looks_lost(folders, file, by_stem, has_record, has_digest))
+      .map(file => folders.path_of(file))
+  })
+}
+
+// A file that doesn't look lost is the teacher's: no copy could have its name, or it's a listed
+// upload's copy that was edited, or saved under another ending.
+fn looks_lost(
+  folders: Folders,
+  file: Held,
+  by_stem: Map<Text, List<Upload>>,
+  has_record: Bool,
+  has_digest: fn(Str, [u8; 32]) -> Bool fails io.Error,
+) -> Bool {
+  (piece, tag) = copy_names.split(file.place.name, folders.assignment.pieces) else return false
+  originals = by_stem.get(stem_of(tag)) else return copy_names.is_tag(tag)
+  belongs_here = originals.any(upload => {
+    upload.tag == tag
+      or upload.is_for(folders.assignment.id, folders.student, piece)
+      or folders.has_in_marking(upload.copy_name(piece))
+      or upload.withdrawn_from.has(folders.student)
+      // Its row may no longer name the student, and the record would show a twin's loss.
+      or (upload.is_withdrawn() and has_record)
+  })
+
+  if belongs_here or not copy_names.is_tag(tag) { return false }
+
+  // Partners may send the same bytes at the same time, so one's upload can't vouch for what may be
+  // the copy of the other's.
+  originals.any(upload => has_digest(folders.path_of(file), upload.digest))
+}
+
+// Returns the paths of the files in marking folders that are, or stand for, a lost upload's copy,
+// and of the copies on other shelves that are all that's left of a student's on-time piece.
+fn lost_by_record(course: Course, all: [Folders], record: Record) -> List<Text> {
+  listing = Listing(course.uploads, record)
+  by_assignment = course.uploads.group_by(upload => upload.assignment)
+  var paths = List<Text>()
+  for folders in all {
+    Folders { assignment, student, held } = folders
+    for one in record.filed_for(assignment.id, student) {
+      if not assignment.pieces.has(one.piece) or listing.find(one.origin) is not none { continue }
+      uploads: [Upload] = by_assignment.get(assignment.id) else []
+      attempts = uploads.filter(upload => upload.is_for(assignment.id, student, one.piece))
+      due = deadline(assignment, student, course.extensions)
+      is_needed = times.came_by(one.origin.written_time, assignment.zone, due)
+        and attempts.all(upload => upload.received > due)
+        and not record.was_ignored(one)
+      for file in held {
+        stops_run = match file.place.shelf {
+          :marking => is_or_stands_for(folders, file, one, attempts)
+          :alternatives | :history => is_needed and file.place.name == one.name()
+          :spares => false
+        }
+
+        if stops_run { paths.push(folders.path_of(file)) }
+      }
+    }
+  }
+
+  paths
+}
+
+// A file of the teacher's only stands for a copy if no version of the piece has its own name there.
+fn is_or_stands_for(folders: Folders, file: Held, one: Filed, attempts: [Upload]) -> Bool {
+  own_names = [one.name()] + attempts.map(upload => upload.copy_name(one.piece))
+  if own_names.any(name => folders.has_in_marking(name)) { return file.place.name == one.name() }
+  not file.is_exact_copy
+    and copy_names.is_named_after(file.place.name, one.piece, one.tag, folders.assignment.pieces)
+}
+
+// Returns the paths of the unchanged copies of former pieces, if they're all that would make the
+// work marked. Only the record tells them from copies that the teacher renamed.
+fn former_copies(
+  course: Course,
+  folders: Folders,
+  record: Record,
+  has_digest: fn(Str, [u8; 32]) -> Bool fails io.Error,
+) -> List<Text> {
+  Folders { assignment, student, .. } = folders
+  former =
+    record.filed_for(assignment.id, student).filter(one => not assignment.pieces.has(one.piece))
+  if former.is_empty()
+      or course.marks.any(given => given.student == student and given.assignment == assignment.id) {
+    return []
+  }
+
+  signs = folders.signs_of_marking()
+  are_all_former = signs.all(file => former.any(one => {
+    one.name() == file.place.name and has_digest(folders.path_of(file), one.origin.digest)
+  }))
+
+  if are_all_former { signs.map(file => folders.path_of(file)) } else { [] }
+}
+
+// Whatever the plan takes out of its marking folder is an attempt's copy, or one that an earlier
+// sort filed for that work or was already taking out.
+pub spec fn takes_out_only_filed(record: Record, plan: Plan) -> Bool {
+  every step in plan.steps {
+    if step is :move(from, _) and from.shelf is :marking {
+      plan.work.has_attempt_named(from.name)
+        or record.find(plan.work, from.name) is not none
+        or record.leaving.has(plan.work.path_of(from))
+    }
+  }
+}
+
+// Returns the paths of the copies that the plans would take out of marking folders, though it was
+// the teacher who gave them to that work and piece. Without a record, those can't be told
+// from the copies that a sort filed.
+pub fn misplaced_copies(record: Record?, plans: [Plan]) -> List<Text> {
+  if record is some(earlier) { unfiled_copies(earlier, plans) } else { [] }
+}
+
+fn unfiled_copies(record: Record, plans: [Plan]) -> List<Text> {
+  claim if result.is_empty() {
+    every plan in plans { takes_out_only_filed(record, plan) }
+  }
+
+  claim result.is_empty() or any plan in plans {
+    any step in plan.steps {
+      step is :move(from, to)
+        and from.shelf is :marking
+        and (to.shelf is :spares or record.find(plan.work, from.name) is none)
+    }
+  }
+
+  var vanished = Set<[u8; 32]>()  // the digests of the copies that would be made again
+  for plan in plans {
+    for step in plan.steps {
+      if step is :add(upload, to) and record.find(plan.work, to.name) is not none {
+        _ = vanished.add(upload.digest)
+      }
+    }
+  }
+
+  var paths = List<Text>()
+  for plan in plans {
+    for step in plan.steps {
+      :move(from, to) = step else continue
+      copy_path = plan.work.path_of(from)
+      if from.shelf is not :marking or record.leaving.has(copy_path) { continue }
+      is_misplaced = match record.find(plan.work, from.name) {
+        none => not plan.work.has_attempt_named(from.name)
+        // The copy that a sort filed is on another shelf, so this is one that vanished, renamed.
+        some(one) => to.shelf is :spares and vanished.has(one.origin.digest)
+      }
+
+      if is_misplaced { paths.push(copy_path) }
+    }
+  }
+
+  paths
+}
+
+// The marking folder has what looks like an on-time copy of this upload, though none of the piece's
+// attempts would have that name, and what counts now is late and wasn't chosen.
+pub spec fn is_displaced(work: Work, piece: Piece, upload: Upload) -> Bool {
+  piece.counted is some(counted)
+    and counted.is_late()
+    and not counted.is_chosen
+    and starts_with_file(work, :marking, name_of_copy(upload, piece.name))
+    and piece.attempts.all(attempt => attempt.upload.tag != upload.tag)
+    and looks_on_time(work, upload)
+}
+
+pub spec fn displaces_a_copy(work: Work, uploads: [Upload]) -> Bool {
+  opaque
+  not work.is_marked and any piece in work.pieces {
+    any upload in uploads { is_displaced(work, piece, upload) }
+  }
+}
+
+// Returns the paths of the on-time copies in a marking folder that no longer count for their piece,
+// and that a late upload would replace without the teacher's choice. The download may have lost
+// such a copy's upload, and only list someone else's with the same time and bytes.
+fn displaced_copies(work: Work, uploads: [Upload]) -> List<Text> {
+  claim result.is_empty() != displaces_a_copy(work, uploads)
+
+  if work.is_marked { return [] }
+  work.pieces.flat_map(piece => displaced_in(work, piece, uploads))
+}
+
+fn displaced_in(work: Work, piece: Piece, uploads: [Upload]) -> List<Text> {
+  claim result.is_empty() != any upload in uploads { is_displaced(work, piece, upload) }
+
+  counted = piece.counted else return []
+  if not counted.is_late() or counted.is_chosen { return [] }
+  work.held
+    .filter(
+      file => file.place.shelf is :marking
+        and is_on_time_stray(work, piece, file.place.name, uploads)
+    )
+    .map(file => work.path_of(file.place))
+}
+
+// Whether this is the name of a copy that looks on time, but is none of the piece's attempts'.
+fn is_on_time_stray(work: Work, piece: Piece, name: Str, uploads: [Upload]) -> Bool {
+  claim result == any upload in uploads {
+    name == name_of_copy(upload, piece.name)
+      and piece.attempts.all(attempt => attempt.upload.tag != upload.tag)
+      and looks_on_time(work, upload)
+  }
+
+  tag = copy_names.after_piece(name, piece.name) else return false
+  piece.attempts.all(attempt => attempt.upload.tag != tag)
+    and uploads.any(upload => upload.tag == tag and looks_on_time(work, upload))
+}
+
+// A withdrawn upload may no longer say which assignment it was for, so its time is read in the
+// work's zone.
+pub spec fn came_by_deadline(work: Work, upload: Upload) -> Bool {
+  if upload.members.is_empty() {
+    times.is_no_later(upload.written_time, work.zone, work.due)
+  } else {
+    upload.received <= work.due
+  }
+}
+
+// Whether a copy with this upload's tag may have come on time for this work. Another assignment may
+// have another zone, in which the same written time is later.
+fn looks_on_time(work: Work, upload: Upload) -> Bool {
+  claim if came_by_deadline(work, upload) { result }
+  claim if upload.assignment == work.assignment or upload.is_withdrawn() {
+    result == came_by_deadline(work, upload)
+  }
+
+  if upload.is_withdrawn() {
+    return times.came_by(upload.written_time, work.zone, work.due)
+  }
+
+  if upload.received <= work.due { return true }
+  upload.assignment != work.assignment
+    and times.read_stamp(copy_names.stamp_of(upload.tag), work.zone) is some(arrival)
+    and arrival.moment <= work.due
+}
