@@ -61,12 +61,15 @@ pub type Listing {
   by_file: Map<Text, Origin>,
   by_sender: Map<(Text, [u8; 32]), List<Origin>>,  // and by their bytes
   recorded_files: Set<Text>,
+  withdrawn_files: Set<Text>,
 }
 
 pub fn Listing.new(uploads: [Upload], record: Record) -> Listing {
   var recorded_files = Set<Text>()
   for _, copies in record.copies { recorded_files.extend(copies.map(one => one.origin.file)) }
-  var listing = Listing { by_file: Map(), by_sender: Map(), recorded_files }
+  withdrawn_files =
+    Set.of(uploads.filter(upload => upload.is_withdrawn()).map(upload => upload.file))
+  var listing = Listing { by_file: Map(), by_sender: Map(), recorded_files, withdrawn_files }
   for upload in uploads {
     origin = origin_of(upload)
     listing.by_file[origin.file] = origin
@@ -120,48 +123,55 @@ pub fn Record.find(self, work: Work, name: Str) -> Filed? {
 // still there, so it also holds if the sort is cut short.
 pub fn Record.updated(self, course: Course, holdings: Holdings) -> Record {
   listing = Listing(course.uploads, self)
-  var copies = copy @copies
+  var next = Record { copies: @copies }
+  next.forget_absent_copies(course, holdings)
+  next.follow_uploads(listing, self)
+  next.add_attempts(course.uploads, listing)
+  next.uncounted = listing.withdrawn_files.union(Set.of(course.doubts.map(doubt => doubt.file)))
+  next
+}
 
-  // A work that's no longer listed keeps its record, as it does its folders.
+// A work that's no longer listed keeps its record, as it does its folders.
+fn Record.forget_absent_copies(edit self, course: Course, holdings: Holdings) {
   for assignment in course.assignments {
     for student in course.students {
-      edit earlier = copies.get(key_of(assignment.id, student.id)) else continue
+      edit filed = @copies.get(key_of(assignment.id, student.id)) else continue
       held = holdings.get((assignment.id, student.id)) else []
-      earlier.retain(one => {
+      filed.retain(one => {
         name = one.name()
         held.any(file => file.place.name == name)
       })
     }
   }
+}
 
-  withdrawn =
-    Set.of(course.uploads.filter(upload => upload.is_withdrawn()).map(upload => upload.file))
-
-  // A row's sender and its file's name may both change, in two sorts.
-  for _, edit kept in copies {
-    for edit one in kept {
+// Notes how each copy's upload is listed now, since a row's sender and its file's name may both
+// change, in two sorts.
+fn Record.follow_uploads(edit self, listing: Listing, earlier: Record) {
+  for _, edit filed in @copies {
+    for edit one in filed {
       if listing.find(one.origin) is some(origin) {
         one.origin = origin
-        one.was_ignored = withdrawn.has(origin.file)
+        one.was_ignored = listing.withdrawn_files.has(origin.file)
       } else {
-        one.was_ignored = @was_ignored(one)
+        one.was_ignored = earlier.was_ignored(one)
       }
     }
   }
+}
 
-  for upload in course.uploads {
+fn Record.add_attempts(edit self, uploads: [Upload], listing: Listing) {
+  for upload in uploads {
     origin = origin_of(upload)
     for member in upload.members {
-      edit all = copies.get_or_insert(key_of(upload.assignment, member), [])
+      edit filed = @copies.get_or_insert(key_of(upload.assignment, member), [])
       for piece in upload.pieces {
         // A lost twin is forgotten, since its copy is this upload's now, and may go into marking/.
-        all.retain(
+        filed.retain(
           one => one.tag != upload.tag or one.piece != piece or listing.find(one.origin) is not none
         )
-        all.push_unique(Filed { piece, tag: upload.tag, origin, was_ignored: false })
+        filed.push_unique(Filed { piece, tag: upload.tag, origin, was_ignored: false })
       }
     }
   }
-
-  Record { copies, uncounted: withdrawn.union(Set.of(course.doubts.map(doubt => doubt.file))) }
 }
