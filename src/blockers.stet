@@ -4,8 +4,8 @@
 // them first. Misplaced and displaced copies show in what a sort would do, so `confirm_plans`
 // refuses those.
 import io
-import ./copy_names { stem_of }
-import ./course { Assignment, Course, Upload, deadline, name_of_copy }
+import ./copy_names { joined, stem_of }
+import ./course { Assignment, Course, Ignored, Upload, deadline }
 import ./filing { Plan }
 import ./folders { Held, Holdings }
 import ./record { Filed, Listing, Record }
@@ -45,12 +45,15 @@ pub fn confirm_plans(course: Course, record: Record?, plans: [Plan]) {
     every plan in plans { takes_out_only_filed(earlier, plan) }
   }
 
+  claim if succeeds {
+    every plan in plans { not displaces_a_copy(course, plan.work) }
+  }
+
   claim last misplaced_copies returned paths
-    and fails
-      == (not paths.is_empty() or any plan in plans { displaces_a_copy(plan.work, course.uploads) })
+    and fails == (not paths.is_empty() or any plan in plans { displaces_a_copy(course, plan.work) })
 
   refuse_any(misplaced_copies(record, plans).map(path => "{path} {misplaced_copy}"))
-  displaced = plans.flat_map(plan => displaced_copies(plan.work, course.uploads))
+  displaced = plans.flat_map(plan => displaced_copies(course, plan.work))
   refuse_any(displaced.map(path => "{path} {displaced_copy}"))
 }
 
@@ -87,6 +90,9 @@ fn Folders.signs_of_marking(self) -> List<Held> {
   @held.filter(file => file.place.shelf is :marking and not file.is_exact_copy)
 }
 
+// What's listed, by the time and hash in its copies' names.
+data ByStem { uploads: Map<Text, List<Upload>>, ignored: Map<Text, List<Ignored>> }
+
 // Returns the paths of the files in marking folders whose names show that their uploads may be
 // lost. If such a piece were forgotten, a late one could take its place.
 pub fn lost_by_name(
@@ -95,7 +101,11 @@ pub fn lost_by_name(
   has_record: Bool,
   has_digest: fn(Str, [u8; 32]) -> Bool fails io.Error,
 ) -> List<Text> {
-  by_stem = course.uploads.group_by(upload => Text(stem_of(upload.tag)))
+  by_stem = ByStem {
+    uploads: course.uploads.group_by(upload => Text(stem_of(upload.tag))),
+    ignored: course.ignored.group_by(one => Text(stem_of(one.tag))),
+  }
+
   folders_of(course, holdings).flat_map(folders => {
     folders.signs_of_marking()
       .filter(file => looks_lost(folders, file, by_stem, has_record, has_digest))
@@ -108,32 +118,39 @@ pub fn lost_by_name(
 fn looks_lost(
   folders: Folders,
   file: Held,
-  by_stem: Map<Text, List<Upload>>,
+  by_stem: ByStem,
   has_record: Bool,
   has_digest: fn(Str, [u8; 32]) -> Bool fails io.Error,
 ) -> Bool {
   (piece, tag) = copy_names.split(file.place.name, folders.assignment.pieces) else return false
-  originals = by_stem.get(stem_of(tag)) else return copy_names.is_tag(tag)
-  belongs_here = originals.any(upload => {
-    upload.tag == tag
-      or upload.is_for(folders.assignment.id, folders.student, piece)
+
+  // A file that has a listed copy's very name finds itself in the folder.
+  uploads: [Upload] = by_stem.uploads.get(stem_of(tag)) else []
+  belongs_here = uploads.any(upload => {
+    upload.is_for(folders.assignment.id, folders.student, piece)
       or folders.has_in_marking(upload.copy_name(piece))
-      or upload.withdrawn_from.has(folders.student)
-      // Its row may no longer name the student, and the record would show a twin's loss.
-      or (upload.is_withdrawn() and has_record)
   })
 
-  if belongs_here or not copy_names.is_tag(tag) { return false }
+  // An ignored upload's row may no longer name the student, and a record would show a twin's loss.
+  ignored: [Ignored] = by_stem.ignored.get(stem_of(tag)) else []
+  is_ignored = ignored.any(one => {
+    has_record
+      or one.students.has(folders.student)
+      or folders.has_in_marking(copy_names.join(piece, one.tag))
+  })
+
+  if belongs_here or is_ignored or not copy_names.is_tag(tag) { return false }
 
   // Partners may send the same bytes at the same time, so one's upload can't vouch for what may be
   // the copy of the other's.
-  originals.any(upload => has_digest(folders.path_of(file), upload.digest))
+  digests = uploads.map(upload => upload.digest) + ignored.map(one => one.digest)
+  digests.is_empty() or digests.any(digest => has_digest(folders.path_of(file), digest))
 }
 
 // Returns the paths of the files in marking folders that are, or stand for, a lost upload's copy,
 // and of the copies on other shelves that are all that's left of a student's on-time piece.
 fn lost_by_record(course: Course, all: [Folders], record: Record) -> List<Text> {
-  listing = Listing(course.uploads, record)
+  listing = Listing(course, record)
   by_assignment = course.uploads.group_by(upload => upload.assignment)
   var paths = List<Text>()
   for folders in all {
@@ -253,81 +270,82 @@ fn unfiled_copies(record: Record, plans: [Plan]) -> List<Text> {
   paths
 }
 
-// The marking folder has what looks like an on-time copy of this upload, though none of the piece's
-// attempts would have that name, and what counts now is late and wasn't chosen.
-pub spec fn is_displaced(work: Work, piece: Piece, upload: Upload) -> Bool {
+// The marking folder has a copy with this tag, though none of the piece's attempts has it, and what
+// counts now is late and wasn't chosen.
+spec fn gives_way_to_late(work: Work, piece: Piece, tag: Str) -> Bool {
   piece.counted is some(counted)
     and counted.is_late()
     and not counted.is_chosen
-    and starts_with_file(work, :marking, name_of_copy(upload, piece.name))
-    and piece.attempts.all(attempt => attempt.upload.tag != upload.tag)
-    and looks_on_time(work, upload)
+    and starts_with_file(work, :marking, joined(piece.name, tag))
+    and piece.attempts.all(attempt => attempt.upload.tag != tag)
 }
 
-pub spec fn displaces_a_copy(work: Work, uploads: [Upload]) -> Bool {
+pub spec fn has_displaced_copy(course: Course, work: Work, piece: Piece) -> Bool {
+  (any upload in course.uploads {
+    gives_way_to_late(work, piece, upload.tag) and looks_on_time(work, upload)
+  })
+    or any one in course.ignored {
+      gives_way_to_late(work, piece, one.tag)
+        and times.is_no_later(one.written_time, work.zone, work.due)
+    }
+}
+
+pub spec fn displaces_a_copy(course: Course, work: Work) -> Bool {
   opaque
-  not work.is_marked and any piece in work.pieces {
-    any upload in uploads { is_displaced(work, piece, upload) }
-  }
+  not work.is_marked and any piece in work.pieces { has_displaced_copy(course, work, piece) }
 }
 
 // Returns the paths of the on-time copies in a marking folder that no longer count for their piece,
 // and that a late upload would replace without the teacher's choice. The download may have lost
 // such a copy's upload, and only list someone else's with the same time and bytes.
-fn displaced_copies(work: Work, uploads: [Upload]) -> List<Text> {
-  claim result.is_empty() != displaces_a_copy(work, uploads)
+fn displaced_copies(course: Course, work: Work) -> List<Text> {
+  claim result.is_empty() != displaces_a_copy(course, work)
 
   if work.is_marked { return [] }
-  work.pieces.flat_map(piece => displaced_in(work, piece, uploads))
+  work.pieces.flat_map(piece => displaced_in(course, work, piece))
 }
 
-fn displaced_in(work: Work, piece: Piece, uploads: [Upload]) -> List<Text> {
-  claim result.is_empty() != any upload in uploads { is_displaced(work, piece, upload) }
+fn displaced_in(course: Course, work: Work, piece: Piece) -> List<Text> {
+  claim result.is_empty() != has_displaced_copy(course, work, piece)
 
   counted = piece.counted else return []
   if not counted.is_late() or counted.is_chosen { return [] }
   work.held
     .filter(
       file => file.place.shelf is :marking
-        and is_on_time_stray(work, piece, file.place.name, uploads)
+        and is_on_time_stray(course, work, piece, file.place.name)
     )
     .map(file => work.path_of(file.place))
 }
 
 // Whether this is the name of a copy that looks on time, but is none of the piece's attempts'.
-fn is_on_time_stray(work: Work, piece: Piece, name: Str, uploads: [Upload]) -> Bool {
-  claim result == any upload in uploads {
-    name == name_of_copy(upload, piece.name)
-      and piece.attempts.all(attempt => attempt.upload.tag != upload.tag)
-      and looks_on_time(work, upload)
-  }
+fn is_on_time_stray(course: Course, work: Work, piece: Piece, name: Str) -> Bool {
+  claim result
+    == (piece.attempts.all(attempt => name != joined(piece.name, attempt.upload.tag))
+      and ((any upload in course.uploads {
+        name == joined(piece.name, upload.tag) and looks_on_time(work, upload)
+      })
+        or any one in course.ignored {
+          name == joined(piece.name, one.tag)
+            and times.is_no_later(one.written_time, work.zone, work.due)
+        }))
 
   tag = copy_names.after_piece(name, piece.name) else return false
-  piece.attempts.all(attempt => attempt.upload.tag != tag)
-    and uploads.any(upload => upload.tag == tag and looks_on_time(work, upload))
-}
+  if piece.attempts.any(attempt => attempt.upload.tag == tag) { return false }
 
-// A withdrawn upload may no longer say which assignment it was for, so its time is read in the
-// work's zone.
-pub spec fn came_by_deadline(work: Work, upload: Upload) -> Bool {
-  if upload.members.is_empty() {
-    times.is_no_later(upload.written_time, work.zone, work.due)
-  } else {
-    upload.received <= work.due
-  }
+  // An ignored upload may no longer say which assignment it was for, so its time is read in the
+  // work's zone.
+  course.uploads.any(upload => upload.tag == tag and looks_on_time(work, upload))
+    or course.ignored.any(
+      one => one.tag == tag and times.came_by(one.written_time, work.zone, work.due)
+    )
 }
 
 // Whether a copy with this upload's tag may have come on time for this work. Another assignment may
 // have another zone, in which the same written time is later.
 fn looks_on_time(work: Work, upload: Upload) -> Bool {
-  claim if came_by_deadline(work, upload) { result }
-  claim if upload.assignment == work.assignment or upload.is_withdrawn() {
-    result == came_by_deadline(work, upload)
-  }
-
-  if upload.is_withdrawn() {
-    return times.came_by(upload.written_time, work.zone, work.due)
-  }
+  claim if upload.received <= work.due { result }
+  claim if upload.assignment == work.assignment { result == (upload.received <= work.due) }
 
   if upload.received <= work.due { return true }
   upload.assignment != work.assignment

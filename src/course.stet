@@ -30,12 +30,24 @@ pub data Upload {
   sender: Text,
   received: Moment,
   written_time: Text,  // as uploads.csv gives it
-  assignment: Text,    // blank if it's withdrawn, and that can't be told
+  assignment: Text,
   pieces: List<Text>,
   members: List<Text>,  // the students that it counts for
   digest: [u8; 32],
   tag: Tag,
-  withdrawn_from: List<Text> = [],  // the students that its row names, if it's withdrawn
+}
+
+// A file that a correction ignores, by a - under its pieces. It's nobody's attempt, and is only
+// kept so that any copies of it don't pass for a lost upload's. A - in uploads.csv itself gives
+// none of these, since that file is as good as unlisted.
+pub data Ignored {
+  file: Text,
+  sender: Text,
+  received: Moment,      // in the first assignment's zone, if its own can't be told
+  written_time: Text,    // as uploads.csv gives it
+  students: List<Text>,  // those that its row names
+  digest: [u8; 32],
+  tag: Tag,
 }
 
 // The first of an upload's cells that the teacher has to settle.
@@ -65,6 +77,7 @@ pub data Course {
   students: Students,
   assignments: Assignments,
   uploads: List<Upload> = [],
+  ignored: List<Ignored> = [],
   doubts: List<Doubt> = [],
   extensions: List<Extension> = [],
   choices: List<Choice> = [],
@@ -81,10 +94,6 @@ pub fn Upload.copy_name(self, piece: Str) -> Text {
 pub spec fn name_of_copy(upload: Upload, piece: Str) -> [u8] {
   copy_names.joined(piece, upload.tag)
 }
-
-// An upload that a correction ignores is withdrawn. It counts for nobody, like a group's whose
-// members have all been taken off its list, so its copies are still known for what they are.
-pub fn Upload.is_withdrawn(self) -> Bool { @members.is_empty() }
 
 pub fn Upload.is_for(self, assignment: Str, student: Str, piece: Str) -> Bool {
   @assignment == assignment and @members.has(student) and @pieces.has(piece)

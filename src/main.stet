@@ -108,7 +108,7 @@ fn plans_for(found: Survey) -> List<Plan> {
   claim last blockers.misplaced_copies returned paths
     and fails
       == (not paths.is_empty() or any one in work.assemble_all(found.course, found.holdings) {
-        blockers.displaces_a_copy(one, found.course.uploads)
+        blockers.displaces_a_copy(found.course, one)
       })
 
   works = work.assemble_all(found.course, found.holdings)

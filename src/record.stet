@@ -3,7 +3,7 @@
 import bytes { Bytes }
 import unicode
 import ./copy_names
-import ./course { Course, Upload }
+import ./course { Course, Ignored, Upload }
 import ./folders { Holdings }
 import ./tables { Refusal }
 import ./work { Work }
@@ -17,14 +17,16 @@ pub data Filed {
   piece: Text,
   tag: Text,
   origin: Origin,
-  // Whether a correction ignored the upload in the last sort that listed it. Older records lack it.
+  // Whether the upload was ignored in the last sort that listed it, which outlasts its loss. Older
+  // records lack this, so ask `Record.was_ignored`.
   was_ignored: Bool? = none,
 }
 
 pub data Record {
   // The copies in each work's folders, by the keys of its assignment's and its student's ids.
   copies: Map<(Text, Text), List<Filed>> = Map(),
-  // The files that were withdrawn or doubtful, which may have no copies to be known by.
+  // The files that were ignored or doubtful. They may have no copies to be known by, and mustn't
+  // later pass for new names of other uploads.
   uncounted: Set<Text> = Set(),
   // The paths of the copies that an unfinished sort was taking out of marking folders. What it left
   // half done can look like the teacher's renaming.
@@ -56,32 +58,46 @@ fn origin_of(upload: Upload) -> Origin {
   }
 }
 
-// The uploads that count now, or are withdrawn.
+fn origin_of_ignored(ignored: Ignored) -> Origin {
+  Origin {
+    file: ignored.file,
+    sender: unicode.name_key(ignored.sender),
+    written_time: ignored.written_time,
+    received: ignored.received,
+    digest: ignored.digest,
+  }
+}
+
+// The uploads that are listed now, including those that a correction ignores.
 pub type Listing {
   by_file: Map<Text, Origin>,
   by_sender: Map<(Text, [u8; 32]), List<Origin>>,  // and by their bytes
   recorded_files: Set<Text>,
-  withdrawn_files: Set<Text>,
+  ignored_files: Set<Text>,
 }
 
-pub fn Listing.new(uploads: [Upload], record: Record) -> Listing {
+pub fn Listing.new(course: Course, record: Record) -> Listing {
   var recorded_files = Set<Text>()
   for _, copies in record.copies { recorded_files.extend(copies.map(one => one.origin.file)) }
-  withdrawn_files =
-    Set.of(uploads.filter(upload => upload.is_withdrawn()).map(upload => upload.file))
-  var listing = Listing { by_file: Map(), by_sender: Map(), recorded_files, withdrawn_files }
-  for upload in uploads {
-    origin = origin_of(upload)
-    listing.by_file[origin.file] = origin
+  ignored_files = Set.of(course.ignored.map(one => one.file))
+  var listing = Listing { by_file: Map(), by_sender: Map(), recorded_files, ignored_files }
+  for upload in course.uploads { listing.add(origin_of(upload), may_stand_in: true) }
 
-    // A withdrawn upload may be an earlier one, renamed, but it can't make up for a twin's loss.
-    is_new = not listing.recorded_files.has(origin.file) and not record.uncounted.has(origin.file)
-    if is_new or not upload.is_withdrawn() {
-      listing.by_sender.get_or_insert((origin.sender, origin.digest), []).push(origin)
-    }
+  // An ignored upload may be an earlier one, renamed, but it can't make up for a twin's loss.
+  for one in course.ignored {
+    is_new = not listing.recorded_files.has(one.file) and not record.uncounted.has(one.file)
+    listing.add(origin_of_ignored(one), may_stand_in: is_new)
   }
 
   listing
+}
+
+// An upload that may stand in for one with another file's name is found by its sender too.
+fn Listing.add(edit self, take origin: Origin, may_stand_in: Bool) {
+  @by_file[origin.file] = origin
+  if may_stand_in {
+    @by_sender.get_or_insert((origin.sender, origin.digest), []).push(origin)
+  }
 }
 
 // Returns the upload as it's listed now, or none if it's lost: no row has its time and bytes
@@ -122,12 +138,12 @@ pub fn Record.find(self, work: Work, name: Str) -> Filed? {
 // Returns the record for a sort to leave. It has every attempt's copy, and each earlier copy that's
 // still there, so it also holds if the sort is cut short.
 pub fn Record.updated(self, course: Course, holdings: Holdings) -> Record {
-  listing = Listing(course.uploads, self)
+  listing = Listing(course, self)
   var next = Record { copies: @copies }
   next.forget_absent_copies(course, holdings)
   next.follow_uploads(listing, self)
   next.add_attempts(course.uploads, listing)
-  next.uncounted = listing.withdrawn_files.union(Set.of(course.doubts.map(doubt => doubt.file)))
+  next.uncounted = listing.ignored_files.union(Set.of(course.doubts.map(doubt => doubt.file)))
   next
 }
 
@@ -152,7 +168,7 @@ fn Record.follow_uploads(edit self, listing: Listing, earlier: Record) {
     for edit one in filed {
       if listing.find(one.origin) is some(origin) {
         one.origin = origin
-        one.was_ignored = listing.withdrawn_files.has(origin.file)
+        one.was_ignored = listing.ignored_files.has(origin.file)
       } else {
         one.was_ignored = earlier.was_ignored(one)
       }

@@ -1,6 +1,7 @@
 // The teacher's rules, said of the uploads that were read and the folders that a plan leaves. They
 // don't mention how attempts are ranked, so a mistake in the ranking can't be repeated here.
-import ./blockers { came_by_deadline, displaces_a_copy, is_displaced }
+import ./blockers { displaces_a_copy, has_displaced_copy }
+import ./copy_names
 import ./course { Course, Doubt, Upload, name_of_copy }
 import ./filing { Plan }
 import ./folders { Holdings }
@@ -85,17 +86,23 @@ spec fn came_on_time(course: Course, work: Work, piece: Piece) -> Bool {
 }
 
 // Before the sort, the folder has a copy of an upload that came by this student's deadline, whoever
-// it counts for now. The copy isn't also one of a late upload of the student's own.
+// it counts for now, and even if it's ignored.
 spec fn has_on_time_copy(course: Course, plan: Plan, piece: Piece) -> Bool {
-  any upload in course.uploads {
-    starts_with_file(plan.work, :marking, name_of_copy(upload, piece.name))
-      and came_by_deadline(plan.work, upload)
-      and every own in course.uploads {
-        if was_sent_for(own, plan.work, piece) and own.tag == upload.tag {
-          own.received <= plan.work.due
-        }
-      }
-  }
+  (any upload in course.uploads {
+    upload.received <= plan.work.due and starts_with_copy(course, plan, piece, upload.tag)
+  })
+    or any one in course.ignored {
+      times.is_no_later(one.written_time, plan.work.zone, plan.work.due)
+        and starts_with_copy(course, plan, piece, one.tag)
+    }
+}
+
+// The marking folder has a copy with this tag, which no late upload of the student's own shares.
+spec fn starts_with_copy(course: Course, plan: Plan, piece: Piece, tag: Str) -> Bool {
+  starts_with_file(plan.work, :marking, copy_names.joined(piece.name, tag))
+    and every own in course.uploads {
+      if was_sent_for(own, plan.work, piece) and own.tag == tag { own.received <= plan.work.due }
+    }
 }
 
 // Whatever the folder ends up with for this piece came on time, or was chosen.
@@ -118,34 +125,53 @@ spec fn is_too_late_copy(course: Course, work: Work, piece: Piece, upload: Uploa
   }
 }
 
-// Such a copy only ends up in a marking folder if it was there already, and the work is marked.
-// Unless it was marked, it ends up in history.
 spec fn keeps_too_late_out(course: Course, plan: Plan, piece: Piece) -> Bool {
   opaque
   every upload in course.uploads {
-    if is_too_late_copy(course, plan.work, piece, upload) {
-      name = name_of_copy(upload, piece.name)
-      (if is_filed(plan, piece, upload) {
-        plan.work.is_marked and starts_with_file(plan.work, :marking, name)
-      })
-        and (ends_with_file(plan.work, plan.steps, :history, name)
-          or any own: Upload { own.tag == upload.tag and was_marked(plan.work, piece, own) })
-    }
+    if is_too_late_copy(course, plan.work, piece, upload) { is_kept_out(plan, piece, upload) }
   }
+}
+
+// The copy only ends up in a marking folder if it was there already, and the work is marked. Unless
+// it was marked, it ends up in history.
+spec fn is_kept_out(plan: Plan, piece: Piece, upload: Upload) -> Bool {
+  name = name_of_copy(upload, piece.name)
+  (if is_filed(plan, piece, upload) {
+    plan.work.is_marked and starts_with_file(plan.work, :marking, name)
+  })
+    and (ends_with_file(plan.work, plan.steps, :history, name)
+      or any own: Upload { own.tag == upload.tag and was_marked(plan.work, piece, own) })
 }
 
 proof fn closing_is_heeded(course: Course, plan: Plan, piece: Piece) {
   require lists_attempts(course, plan.work), plan.work.pieces.has(piece)
   claim keeps_too_late_out(course, plan, piece)
 
+  prove every upload in course.uploads {
+    if is_too_late_copy(course, plan.work, piece, upload) { is_kept_out(plan, piece, upload) }
+  } by {
+    too_late_copy_is_kept_out(course, plan, piece, upload)
+  }
+}
+
+proof fn too_late_copy_is_kept_out(course: Course, plan: Plan, piece: Piece, upload: Upload) {
+  require lists_attempts(course, plan.work), plan.work.pieces.has(piece)
+  require course.uploads.has(upload), is_too_late_copy(course, plan.work, piece, upload)
+  claim is_kept_out(plan, piece, upload)
+
   // Such a copy is neither offered, nor counts unless it was marked.
+  prove any attempt in piece.attempts { attempt.upload == upload }
   prove every offer in piece.alternatives { is_accepted(course, plan.work, piece, offer.upload) }
+  prove every offer in piece.alternatives { offer.upload.tag != upload.tag }
 
   counting_is_fair(course, plan.work, piece)
+  prove if piece.counted is some(counted) and counted.upload.tag == upload.tag {
+    was_marked(plan.work, piece, counted.upload)
+  }
 }
 
 pub proof fn plan_keeps_rules(course: Course, plan: Plan) {
-  require lists_attempts(course, plan.work), not displaces_a_copy(plan.work, course.uploads)
+  require lists_attempts(course, plan.work), not displaces_a_copy(course, plan.work)
   claim keeps_rules(course, plan)
 
   // Taking the rules one at a time keeps the search short.
@@ -162,7 +188,7 @@ pub proof fn plan_keeps_rules(course: Course, plan: Plan) {
 }
 
 proof fn filing_is_fair(course: Course, plan: Plan, piece: Piece) {
-  require lists_attempts(course, plan.work), not displaces_a_copy(plan.work, course.uploads)
+  require lists_attempts(course, plan.work), not displaces_a_copy(course, plan.work)
   require not plan.work.is_marked, plan.work.pieces.has(piece)
   claim piece_keeps_rules(course, plan, piece)
 
@@ -178,7 +204,7 @@ proof fn filing_is_fair(course: Course, plan: Plan, piece: Piece) {
   if piece.counted is some(counted) and counted.is_late() and not counted.is_chosen {
     prove every attempt in piece.attempts { attempt.is_late() }
     prove not came_on_time(course, plan.work, piece)
-    prove every upload in course.uploads { not is_displaced(plan.work, piece, upload) }
+    prove not has_displaced_copy(course, plan.work, piece)
     prove not has_on_time_copy(course, plan, piece)
   } else {
     prove keeps_late_out(course, plan, piece)

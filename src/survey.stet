@@ -31,7 +31,8 @@ spec fn trusts_only_listed(course: Course, holdings: Holdings) -> Bool {
 spec fn is_listed_name(course: Course, name: Str) -> Bool {
   any assignment in course.assignments {
     any piece in assignment.pieces {
-      any upload in course.uploads { name == name_of_copy(upload, piece) }
+      (any upload in course.uploads { name == name_of_copy(upload, piece) })
+        or any one in course.ignored { name == copy_names.joined(piece, one.tag) }
     }
   }
 }
@@ -44,7 +45,8 @@ pub fn take_survey(root: io.Folder) -> Survey {
 
   claim if succeeds {
     last uploads.read returned sent
-      and result.course.uploads == sent.uploads + sent.withdrawn
+      and result.course.uploads == sent.uploads
+      and result.course.ignored == sent.ignored
       and result.course.doubts == sent.doubts
       and result.warnings == sent.warnings
   }
@@ -74,7 +76,8 @@ pub fn take_survey(root: io.Folder) -> Survey {
   course = Course {
     students: roster.students,
     assignments,
-    uploads: heap.uploads + heap.withdrawn,
+    uploads: heap.uploads,
+    ignored: heap.ignored,
     doubts: heap.doubts,
     extensions: setup.extensions(read_optional(root, "extensions.csv"), roster, assignments),
     choices: choices.read(read_optional(root, "choices.csv"), roster, heap.uploads),
@@ -187,9 +190,11 @@ fn read_downloads(root: io.Folder) -> Map<Text, Download> {
 fn read_holdings(root: io.Folder, course: Course) -> Holdings {
   claim if succeeds { trusts_only_listed(course, result) }
 
-  digests = Map.of(course.uploads, upload => (Text(upload.tag), upload.digest))
+  var digests = Map.of(course.uploads, upload => (Text(upload.tag), upload.digest))
+  for one in course.ignored { digests[one.tag] = one.digest }
   prove every tag, _ in digests {
-    any upload in course.uploads { upload.tag == tag }
+    (any upload in course.uploads { upload.tag == tag })
+      or any one in course.ignored { one.tag == tag }
   }
 
   var holdings: Holdings = Map()

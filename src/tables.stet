@@ -9,8 +9,7 @@ pub type Row {
   file: Text,
   number: Int,
   cells: Map<Text, Text>,
-  pub readonly unheaded: List<Text> = [],   // the cells that are under a blank heading
-  pub readonly is_withdrawn: Bool = false,  // A correction has put - under its pieces.
+  pub readonly unheaded: List<Text> = [],  // the cells that are under a blank heading
 }
 
 // The cell as it was written, or "" if there's no such column.
@@ -52,8 +51,6 @@ pub fn Row.correct(edit self, correction: Row) {
   for column in ["assignment", "pieces", "members"] {
     if correction.cell(column) != "" { @cells[column] = correction.written(column) }
   }
-
-  @is_withdrawn = correction.cell("pieces") == "-"
 }
 
 pub fn items_in(cell: Str) -> List<Text> {

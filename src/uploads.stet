@@ -3,7 +3,7 @@ part corrections
 
 import zone { Zone }
 import ./copy_names
-import ./course { Assignment, Doubt, Need, Upload }
+import ./course { Assignment, Doubt, Ignored, Need, Upload }
 import ./file_names
 import ./roster { Roster }
 import ./setup
@@ -15,7 +15,7 @@ pub data Download { size: Int, digest: [u8; 32] }
 
 pub type Heap {
   pub readonly uploads: List<Upload> = [],
-  pub readonly withdrawn: List<Upload> = [],
+  pub readonly ignored: List<Ignored> = [],
   pub readonly doubts: List<Doubt> = [],
   pub readonly warnings: List<Text> = [],       // what doesn't count, and why
   digests: Map<Text, [u8; 32]> = Map(),         // by tag
@@ -23,8 +23,7 @@ pub type Heap {
 }
   // A tag stands for one file's bytes, so the rest of the program can tell copies by their names.
   claim every upload in @uploads { @digests.get(upload.tag) == upload.digest }
-  claim every upload in @withdrawn { @digests.get(upload.tag) == upload.digest }
-  claim every upload in @withdrawn { upload.members.is_empty() }
+  claim every one in @ignored { @digests.get(one.tag) == one.digest }
 
 // A student's mistake, which keeps one upload from counting but doesn't stop the run.
 data SetAside {
@@ -83,7 +82,7 @@ pub fn read(
 ) -> Heap {
   claim if succeeds {
     every upload in result.uploads {
-      any row in corrected_rows(contents, corrections, downloads, roster, assignments) {
+      any row in corrected_list(contents, corrections, downloads, roster, assignments).rows {
         is_from(upload, row, roster, assignments)
       }
     }
@@ -91,14 +90,14 @@ pub fn read(
 
   // A row is never dropped without a word, unless it says to ignore its file.
   claim if succeeds and result.warnings.is_empty() {
-    every row in corrected_rows(contents, corrections, downloads, roster, assignments) {
+    every row in corrected_list(contents, corrections, downloads, roster, assignments).rows {
       is_covered(row, result.uploads, roster, assignments)
     }
   }
 
   claim if succeeds {
     every doubt in result.doubts {
-      any row in corrected_rows(contents, corrections, downloads, roster, assignments) {
+      any row in corrected_list(contents, corrections, downloads, roster, assignments).rows {
         is_about(doubt, row, roster)
       }
     }
@@ -112,7 +111,8 @@ pub fn read(
   }
 
   var heap = Heap {}, problems = List<Text>(), listed = Set<Text>()
-  rows = corrected_rows(contents, corrections, downloads, roster, assignments)
+  CorrectedList { rows, ignored } =
+    corrected_list(contents, corrections, downloads, roster, assignments)
   for at, row in rows {
     invariant if problems.is_empty() and heap.warnings.is_empty() {
       every i in 0..at { is_covered(rows[i], heap.uploads, roster, assignments) }
@@ -121,7 +121,7 @@ pub fn read(
     file = downloaded_file(row, downloads)
     if not listed.add(file) {
       problems.push(row.remark("\"{file}\" is on an earlier row too"))
-    } else if row.cell("pieces") != "-" {
+    } else if not ignores_its_file(row) {
       heap.add_or_set_aside(row, downloads, roster, assignments) catch refusal {
         problems.extend(refusal.problems)
       }
@@ -129,8 +129,8 @@ pub fn read(
   }
 
   if not problems.is_empty() { fail Refusal { problems } }
-  for row in rows {
-    if row.is_withdrawn { heap.withdraw(row, downloads, roster, assignments) }
+  for at, row in rows {
+    if ignored.has(at) { heap.add_ignored(row, downloads, roster, assignments) }
   }
 
   heap.warnings.append(rows.flat_map(row => stray_names(row, roster)))
@@ -228,51 +228,23 @@ fn Heap.add(
   pieces = pieces_or_set_aside(row, assignment)
   members = @members_or_set_aside(row, roster)
 
-  sent = unplaced_upload(row, file, download, arrival, roster)
-  @push(row, Upload { ..sent, assignment: assignment.id, pieces, members })
-}
-
-// Nothing is asked of a file that's ignored. If it can't account for its copies, it's left out, and
-// they're found to be a lost upload's.
-fn Heap.withdraw(
-  edit self,
-  row: Row,
-  downloads: Map<Text, Download>,
-  roster: Roster,
-  assignments: [Assignment],
-) {
-  file = downloaded_file(row, downloads)
-  download = downloads.get(file) else return
-  told = told_assignment(row, assignments)
-  local = told?.zone else assignments.first()?.zone else return
-  arrival = times.arrival(row.cell("received"), local) else return
-  sent = unplaced_upload(row, file, download, arrival, roster)
-  withdrawn_from = listed_members(row).filter_map(who => roster.find(who))
-  upload = Upload { ..sent, assignment: told?.id else "", withdrawn_from }
-  if @has_other_bytes(upload) or @has_other_offset(upload) { return }
-  @digests[upload.tag] = upload.digest
-  @withdrawn.push(upload)
-}
-
-// Returns what was sent, without saying what it counts as, or for whom.
-fn unplaced_upload(
-  row: Row,
-  file: Str,
-  download: Download,
-  arrival: Arrival,
-  roster: Roster,
-) -> Upload {
-  Upload {
+  upload = Upload {
     file,
-    sender: roster.find(row.cell("sender")) else row.cell("sender"),
+    sender: sender_in(row, roster),
     received: arrival.moment,
     written_time: row.cell("received"),
-    assignment: "",
-    pieces: [],
-    members: [],
+    assignment: assignment.id,
+    pieces,
+    members,
     digest: download.digest,
     tag: copy_names.tag_for(arrival.stamp, download.digest, file),
   }
+
+  @push(row, upload)
+}
+
+fn sender_in(row: Row, roster: Roster) -> Text {
+  roster.find(row.cell("sender")) else row.cell("sender")
 }
 
 const name_clash = "differ in bytes or offset, but their copies would have one name. Change either's time by a second"
@@ -280,8 +252,8 @@ const name_clash = "differ in bytes or offset, but their copies would have one n
 // A tag has only 32 bits of the hash, so a student can easily make two files that share it. Nor has
 // it an offset, or the fraction of a second that may lie between two clicks.
 fn Heap.push(edit self, row: Row, take upload: Upload) {
-  has_other_bytes = @has_other_bytes(upload)
-  if has_other_bytes or @has_other_offset(upload) {
+  has_other_bytes = @has_other_bytes(upload.tag, upload.digest)
+  if has_other_bytes or @has_other_offset(upload.assignment, upload.tag, upload.received) {
     other = @uploads.first_where(
       earlier => earlier.tag == upload.tag
         and (has_other_bytes or earlier.assignment == upload.assignment)
@@ -294,13 +266,13 @@ fn Heap.push(edit self, row: Row, take upload: Upload) {
   @uploads.push(upload)
 }
 
-fn Heap.has_other_bytes(self, upload: Upload) -> Bool {
-  @digests.get(upload.tag) is some(digest) and digest != upload.digest
+fn Heap.has_other_bytes(self, tag: Str, digest: [u8; 32]) -> Bool {
+  @digests.get(tag) is some(other) and other != digest
 }
 
-fn Heap.has_other_offset(self, upload: Upload) -> Bool {
-  first = @arrivals.get((upload.assignment, Text(upload.tag))) else return false
-  not (first - 1s < upload.received < first + 1s)
+fn Heap.has_other_offset(self, assignment: Str, tag: Str, received: Moment) -> Bool {
+  first = @arrivals.get((Text(assignment), Text(tag))) else return false
+  not (first - 1s < received < first + 1s)
 }
 
 fn downloaded_file(row: Row, downloads: Map<Text, Download>) -> Text {
