@@ -114,9 +114,8 @@ fn plans_for(found: Survey) -> List<Plan> {
   works = work.assemble_all(found.course, found.holdings)
   plans = works.map(one => filing.plan(one))
 
-  // Without these steps, the proofs take a long search.
+  // Without this step, the proofs take a long search.
   prove plans.size == works.size and every at, one in works { identical(plans[at].work, one) }
-  prove every plan in plans { work.lists_attempts(found.course, plan.work) }
 
   blockers.confirm_plans(found.course, found.record, plans)
   prove every plan in plans { rules.keeps_rules(found.course, plan) } by {
