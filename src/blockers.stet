@@ -101,12 +101,14 @@ pub fn lost_by_name(
   has_record: Bool,
   has_digest: fn(Str, [u8; 32]) -> Bool fails io.Error,
 ) -> List<Text> {
+  marked = folders_of(course, holdings).filter(folders => not folders.signs_of_marking().is_empty())
+  if marked.is_empty() { return [] }
   by_stem = ByStem {
     uploads: course.uploads.group_by(upload => Text(stem_of(upload.tag))),
     ignored: course.ignored.group_by(one => Text(stem_of(one.tag))),
   }
 
-  folders_of(course, holdings).flat_map(folders => {
+  marked.flat_map(folders => {
     folders.signs_of_marking()
       .filter(file => looks_lost(folders, file, by_stem, has_record, has_digest))
       .map(file => folders.path_of(file))
@@ -151,13 +153,15 @@ fn looks_lost(
 // and of the copies on other shelves that are all that's left of a student's on-time piece.
 fn lost_by_record(course: Course, all: [Folders], record: Record) -> List<Text> {
   listing = Listing(course, record)
-  by_assignment = course.uploads.group_by(upload => upload.assignment)
-  var paths = List<Text>()
+  var paths = List<Text>(), by_assignment = Map<Text, List<Upload>>()
   for folders in all {
     Folders { assignment, student, held } = folders
     for one in record.filed_for(assignment.id, student) {
       if not assignment.pieces.has(one.piece) or listing.find(one.origin) is not none { continue }
-      uploads: [Upload] = by_assignment.get(assignment.id) else []
+      uploads = by_assignment.get_or_insert_by(assignment.id, () => {
+        course.uploads.filter(upload => upload.assignment == assignment.id)
+      })
+
       attempts = uploads.filter(upload => upload.is_for(assignment.id, student, one.piece))
       due = deadline(assignment, student, course.extensions)
       is_needed = times.came_by(one.origin.written_time, assignment.zone, due)
